@@ -1,5 +1,9 @@
 // Derives from a formula's arithmetic, and never from its values, a shift that changes nothing.
-import ./formula { Axis, Formula, Operator, Span }
+import ./formula {
+  Axis, BitOperator, Formula, Operator, Point, Span, bitwise, operation, quotient, value,
+}
+
+part proofs/period
 
 pub type Period = Int where it > 0
 
@@ -16,76 +20,156 @@ const exactly: Modulus = 0
 // Each shift by `period` adds `step` to the value. `column // 3` has a period of 3 and a step of 1.
 data Drift { period: Period, step: Int }
 
+pub spec fn shifted(point: Point, axis: Axis, distance: Int) -> Point {
+  match axis {
+    :row => Point { row: point.row + distance, column: point.column }
+    :column => Point { row: point.row, column: point.column + distance }
+  }
+}
+
+// A crossing, and a number of shifts in either direction.
+pub spec data Probe { point: Point, times: Int }
+
+// No number of shifts changes the value anywhere, or whether there is one.
+pub spec fn repeats(formula: Formula, axis: Axis, period: Int) -> Bool {
+  every probe: Probe {
+    value(formula, shifted(probe.point, axis, probe.times * period)) == value(formula, probe.point)
+  }
+}
+
 // Returns a shift along the axis that leaves the formula's value as it is. It needn't be the least.
 pub fn derive(formula: Formula, axis: Axis) -> Period {
-  period_of(formula, axis, exactly, formula.span)
+  claim if succeeds { repeats(formula, axis, result) }
+
+  period = period_of(formula, axis, exactly, formula.span)
+  proof exact_drift_repeats(formula, axis, period)
+  period
 }
 
 // Returns a shift whose steps add up to a multiple of the modulus. `user` is what needs it.
 fn period_of(formula: Formula, axis: Axis, modulus: Modulus, user: Span) -> Period {
+  claim if succeeds { drifts(formula, axis, modulus, result, 0) }
+
   drift = drift_of(formula, axis, modulus)
   if drift.step == 0 { return drift.period }
   if modulus == exactly { fail Obstacle.unwrapped(user) }
 
-  product(drift.period, steps_to_multiple(drift.step, modulus), user)
+  times = steps_to_multiple(drift.step, modulus)
+  proof stretch(formula, axis, modulus, drift.period, drift.step, times)
+  proof drop_step(formula, axis, modulus, drift.period * times, drift.step * times)
+  product(drift.period, times, user)
 }
 
 // The modulus says how much of the value the operations around this one can see. Inside `… % 5`,
 // `column * column` repeats, though its exact value doesn't.
 fn drift_of(formula: Formula, axis: Axis, modulus: Modulus) -> Drift {
+  claim if succeeds { drifts(formula, axis, modulus, result.period, result.step) }
+
   span = formula.span
+  proof leaf_rule(formula, axis, modulus)
   match formula.shape {
     :number(_) => Drift { period: 1, step: 0 }
     :position(moving) => Drift { period: 1, step: if moving == axis { 1 } else { 0 } }
     :binary(operator, left, right) =>
-      binary_drift(operator, left.value, right.value, axis, modulus, span)
+      binary_drift(formula, operator, left.value, right.value, axis, modulus)
     :pick(index, options) => {
       var period = period_of(index.value, axis, exactly, span)
-      for option in options.value {
-        period = common_multiple(period, period_of(option, axis, modulus, span), span)
+      for at, option in options.value {
+        invariant drifts(index.value, axis, 0, period, 0)
+        invariant every i in 0..at { drifts(options.value[i], axis, modulus, period, 0) }
+
+        own = period_of(option, axis, modulus, span)
+        longer = common_multiple(period, own, span)
+        proof lengthen(index.value, axis, 0, period, 0, longer)
+        proof lengthen(option, axis, modulus, own, 0, longer)
+        prove every i in 0..at { drifts(options.value[i], axis, modulus, longer, 0) } by {
+          lengthen(options.value[i], axis, modulus, period, 0, longer)
+        }
+
+        period = longer
       }
 
+      proof pick_rule(formula, axis, modulus, period)
       Drift { period, step: 0 }
     }
   }
 }
 
 fn binary_drift(
+  formula: Formula,
   operator: Operator,
   left: Formula,
   right: Formula,
   axis: Axis,
   modulus: Modulus,
-  span: Span,
 ) -> Drift {
+  proved require applies(formula, operator, left, right)
+  claim if succeeds { drifts(formula, axis, modulus, result.period, result.step) }
+
+  span = formula.span
   match (operator, left.shape, right.shape) {
-    (:add, _, _) => sum(drift_of(left, axis, modulus), drift_of(right, axis, modulus), span)
-    (:subtract, _, _) =>
-      sum(drift_of(left, axis, modulus), scaled(drift_of(right, axis, modulus), -1, span), span)
-    // Modulo 1 all values are the same, so only the left operand's errors have to repeat.
-    (:then, _, _) =>
-      sum(scaled(drift_of(left, axis, 1), 0, span), drift_of(right, axis, modulus), span)
-    (:multiply, _, :number(factor)) => scaled(drift_of(left, axis, modulus), factor, span)
-    (:multiply, :number(factor), _) => scaled(drift_of(right, axis, modulus), factor, span)
-    (:divide, _, :number(divisor)) if divisor != 0 => {
-      size = magnitude(divisor, span)
-      divided(drift_of(left, axis, product(modulus, size, span)), divisor, span)
+    (:add | :subtract | :then, _, _) => {
+      // Modulo 1 all values are the same, so only the errors of an unused value have to repeat.
+      left_modulus = if operator is :then { 1 } else { modulus }
+      a = drift_of(left, axis, left_modulus)
+      b = drift_of(right, axis, modulus)
+      period = common_multiple(a.period, b.period, span)
+      a_step = product(a.step, period / a.period, span)
+      b_step = product(b.step, period / b.period, span)
+      step = operator.apply(a_step, b_step) catch _ { fail Obstacle.too_large(span) }
+      proof lengthen(left, axis, left_modulus, a.period, a.step, period)
+      proof lengthen(right, axis, modulus, b.period, b.step, period)
+      proof sum_rule(formula, operator, left, right, axis, modulus, period, a_step, b_step, step)
+      Drift { period, step }
     }
-    (:remainder, _, :number(divisor)) if divisor != 0 => Drift {
-      period: period_of(left, axis, magnitude(divisor, span), span),
-      step: 0,
+    (:multiply, _, :number(factor)) => {
+      drift = drift_of(left, axis, modulus)
+      proof factor_rule(formula, left, factor, axis, modulus, drift.period, drift.step)
+      Drift { period: drift.period, step: product(drift.step, factor, span) }
+    }
+    (:multiply, :number(factor), _) => {
+      drift = drift_of(right, axis, modulus)
+      proof factor_rule(formula, right, factor, axis, modulus, drift.period, drift.step)
+      Drift { period: drift.period, step: product(drift.step, factor, span) }
+    }
+    (:divide, _, :number(divisor)) if divisor != 0 => {
+      // A quotient moves evenly once the dividend has moved by a whole number of divisors.
+      size = magnitude(divisor, span)
+      wider = product(modulus, size, span)
+      drift = drift_of(left, axis, wider)
+      times = steps_to_multiple(drift.step, size)
+      period = product(drift.period, times, span)
+      moved = product(drift.step, times, span)
+      step = moved.checked_div(divisor) else fail Obstacle.too_large(span)
+      proof stretch(left, axis, wider, drift.period, drift.step, times)
+      proof exact_division(moved, divisor, size)
+      proof quotient_rule(formula, left, right, divisor, axis, modulus, wider, period, step)
+      Drift { period, step }
+    }
+    (:remainder, _, :number(divisor)) if divisor != 0 => {
+      size = magnitude(divisor, span)
+      period = period_of(left, axis, size, span)
+      proof remainder_rule(formula, left, right, divisor, axis, modulus, size, period)
+      Drift { period, step: 0 }
     }
     else => {
       seen = operand_modulus(operator, modulus)
       left_period = period_of(left, axis, seen, span)
       right_period = period_of(right, axis, seen, span)
-      Drift { period: common_multiple(left_period, right_period, span), step: 0 }
+      period = common_multiple(left_period, right_period, span)
+      proof lengthen(left, axis, seen, left_period, 0, period)
+      proof lengthen(right, axis, seen, right_period, 0, period)
+      proof operands_rule(formula, operator, left, right, axis, modulus, seen, period)
+      Drift { period, step: 0 }
     }
   }
 }
 
 // How much of its operands an operator needs, to give its result up to the modulus.
 fn operand_modulus(operator: Operator, modulus: Modulus) -> Modulus {
+  claim is_enough(operator, modulus, result)
+
+  proof machine_power_of_two(modulus)
   match operator {
     :multiply => modulus
     :bits(_) if modulus.is_power_of_two() => modulus
@@ -93,31 +177,21 @@ fn operand_modulus(operator: Operator, modulus: Modulus) -> Modulus {
   }
 }
 
-fn sum(a: Drift, b: Drift, span: Span) -> Drift {
-  period = common_multiple(a.period, b.period, span)
-  a_step = product(a.step, period / a.period, span)
-  b_step = product(b.step, period / b.period, span)
-  Drift { period, step: a_step.checked_add(b_step) else fail Obstacle.too_large(span) }
-}
-
-fn scaled(drift: Drift, factor: Int, span: Span) -> Drift {
-  Drift { period: drift.period, step: product(drift.step, factor, span) }
-}
-
-// A quotient moves evenly once the dividend has moved by a whole number of divisors.
-fn divided(drift: Drift, divisor: Int, span: Span) -> Drift {
-  require divisor != 0
-
-  times = steps_to_multiple(drift.step, magnitude(divisor, span))
-  step = product(drift.step, times, span).checked_div(divisor) else fail Obstacle.too_large(span)
-  Drift { period: product(drift.period, times, span), step }
-}
-
 // The fewest steps that add up to a multiple of `size`.
-fn steps_to_multiple(step: Int, size: Period) -> Period { size / size.gcd(step % size) }
+fn steps_to_multiple(step: Int, size: Period) -> Period {
+  claim divides(size, step * result)
+
+  shared_factor = size.gcd(step % size)
+  proof steps_reach_multiple(step, size, shared_factor)
+  size / shared_factor
+}
 
 fn common_multiple(a: Period, b: Period, span: Span) -> Period {
-  product(a, steps_to_multiple(a, b), span)
+  claim if succeeds { divides(a, result) and divides(b, result) }
+
+  times = steps_to_multiple(a, b)
+  proof multiple(a, times)
+  product(a, times, span)
 }
 
 fn product(a: Int, b: Int, span: Span) -> Int {

@@ -1,0 +1,195 @@
+"""Turns Python's ast into the tree of syntax.stet. The designer's code is never run."""
+import ast
+import importlib.util
+import itertools
+import types
+import warnings
+
+from stet import (Action, Arithmetic, Collection, Comparison, Expression, Form, Function, InvalidPython,
+                  Logic, Parameter, Script, Span, Statement, Target, Unary)
+
+# The compiler's advice on style would land in the command's own output.
+warnings.simplefilter("ignore")
+
+ARITHMETIC = {
+    ast.Add: Arithmetic.add, ast.Sub: Arithmetic.subtract, ast.Mult: Arithmetic.multiply,
+    ast.FloorDiv: Arithmetic.divide, ast.Mod: Arithmetic.remainder, ast.Pow: Arithmetic.power,
+    ast.LShift: Arithmetic.shift_left, ast.RShift: Arithmetic.shift_right,
+    ast.BitAnd: Arithmetic.bit_and, ast.BitOr: Arithmetic.bit_or, ast.BitXor: Arithmetic.bit_xor,
+}
+COMPARISONS = {
+    ast.Eq: Comparison.equal, ast.NotEq: Comparison.unequal, ast.Lt: Comparison.less,
+    ast.LtE: Comparison.at_most, ast.Gt: Comparison.greater, ast.GtE: Comparison.at_least,
+    ast.In: Comparison.inside, ast.NotIn: Comparison.outside,
+}
+UNARY = {ast.UAdd: Unary.plus, ast.USub: Unary.minus, ast.Invert: Unary.invert, ast.Not: Unary.negate}
+COLLECTIONS = {ast.List: Collection.list, ast.Tuple: Collection.tuple, ast.Set: Collection.set}
+MAIN_GUARD = ast.dump(ast.parse("__name__ == '__main__'", mode="eval").body)
+
+
+def parse(file: bytes) -> Script:
+    try:
+        source = importlib.util.decode_source(file)
+        tree = ast.parse(source)
+        # Some mistakes, such as a `return` outside a function, are only found by compiling.
+        compiled(tree.body)
+        reader = Reader(source)
+        top_level = reader.block([node for node in tree.body if not is_main_guard(node)])
+        return Script(source, reader.all_expressions, reader.all_blocks, top_level)
+    except SyntaxError as error:
+        raise InvalidPython(error.lineno or None, printable(error.msg))
+    except (ValueError, LookupError) as error:  # The bytes aren't text in the file's encoding.
+        raise InvalidPython(None, printable(str(error)))
+    except (RecursionError, MemoryError):
+        raise InvalidPython(None, "the code is nested too deeply")
+
+
+def printable(text):
+    return text.encode(errors="replace").decode()
+
+
+def compiled(statements):
+    return compile(ast.Module(statements, []), "pattern", "exec", dont_inherit=True)
+
+
+def is_main_guard(node):
+    return isinstance(node, ast.If) and not node.orelse and ast.dump(node.test) == MAIN_GUARD
+
+
+def contains(node, *kinds):
+    return node is not None and any(isinstance(part, kinds) for part in ast.walk(node))
+
+
+def has_effects(annotation):
+    return contains(annotation, ast.Call, ast.NamedExpr)
+
+
+def target(node):
+    """Returns None for anything but plain names, such as `table[0]`."""
+    match node:
+        case ast.Name(name):
+            return Target.variable(name)
+        case ast.Tuple(items) | ast.List(items) if all(isinstance(item, ast.Name) for item in items):
+            return Target.unpack([item.id for item in items])
+
+
+class Reader:
+    def __init__(self, source):
+        sizes = (len(line.encode()) + 1 for line in source.split("\n"))
+        self.line_starts = [0, *itertools.accumulate(sizes)]
+        self.all_expressions = []
+        self.all_blocks = []
+
+    def span(self, first, last=None):
+        last = last or first
+        start = self.line_starts[first.lineno - 1] + first.col_offset
+        return Span(first.lineno, start, self.line_starts[last.end_lineno - 1] + last.end_col_offset)
+
+    def block(self, nodes):
+        actions = ((node, self.action(node)) for node in nodes)
+        statements = [Statement(self.span(node), action) for node, action in actions if action is not None]
+        self.all_blocks.append(statements)
+        return len(self.all_blocks) - 1
+
+    def action(self, node):
+        """Returns None for a statement that does nothing."""
+        match node:
+            case ast.Pass() | ast.Expr(ast.Constant()):
+                return None
+            case ast.Assign(targets, value) if all(map(target, targets)):
+                return Action.assign([target(each) for each in targets], self.expression(value))
+            case ast.AnnAssign(ast.Name(name), annotation, value) if value and not has_effects(annotation):
+                return Action.assign([Target.variable(name)], self.expression(value))
+            case ast.AugAssign(ast.Name(name), operator, value) if type(operator) in ARITHMETIC:
+                return Action.update(name, ARITHMETIC[type(operator)], self.expression(value))
+            case ast.If(test, yes, no):
+                return Action.branch(self.expression(test), self.block(yes), self.block(no))
+            case ast.Return(None):
+                return Action.give(self.add(self.span(node), Form.nothing))
+            case ast.Return(value):
+                return Action.give(self.expression(value))
+            case ast.FunctionDef():
+                return self.definition(node)
+            case ast.Import(names) | ast.ImportFrom(_, names) if names[0].name != "*":
+                return Action.imports([each.asname or each.name.partition(".")[0] for each in names])
+            case ast.For() | ast.While():
+                return Action.unsupported("a loop")
+        return Action.unsupported("this kind of statement")
+
+    def definition(self, node):
+        signature = node.args
+        parameters = signature.posonlyargs + signature.args
+        if node.decorator_list:
+            return Action.unsupported("a decorator")
+        if signature.vararg or signature.kwarg or signature.kwonlyargs:
+            return Action.unsupported("a function with * in its parameters")
+        if any(map(has_effects, [node.returns, *(each.annotation for each in parameters)])):
+            return Action.unsupported("an annotation that runs code")
+        # These change what a function means, even from a line that's never reached.
+        if contains(node, ast.Yield, ast.YieldFrom, ast.Global, ast.Nonlocal):
+            return Action.unsupported("a function with yield, global or nonlocal")
+
+        code = next(each for each in compiled([node]).co_consts
+                    if isinstance(each, types.CodeType) and each.co_name == node.name)
+        return Action.define(Function(
+            node.name,
+            [Parameter(self.span(each), each.arg) for each in parameters],
+            self.expressions(signature.defaults),
+            list(code.co_varnames + code.co_cellvars),
+            self.block(node.body),
+        ))
+
+    def expressions(self, nodes):
+        return [self.expression(node) for node in nodes]
+
+    def expression(self, node):
+        return self.add(self.span(node), self.form(node))
+
+    def add(self, span, form):
+        self.all_expressions.append(Expression(span, form))
+        return len(self.all_expressions) - 1
+
+    def form(self, node):
+        match node:
+            case ast.Constant(None):
+                return Form.nothing
+            case ast.Constant(int(number)):
+                return Form.number(int(number)) if number < 2**63 else Form.unsupported("a number past 64 bits")
+            case ast.Constant(str(text)) if printable(text) == text:
+                return Form.text(text)
+            case ast.Constant(float()) | ast.BinOp(_, ast.Div()):
+                return Form.unsupported("arithmetic with fractions")
+            case ast.Name(name):
+                return Form.variable(name)
+            case ast.List(items) | ast.Tuple(items) | ast.Set(items):
+                return Form.collection(COLLECTIONS[type(node)], self.expressions(items))
+            case ast.Dict(keys, values) if all(keys):
+                return Form.dictionary(list(zip(self.expressions(keys), self.expressions(values))))
+            case ast.UnaryOp(operator, operand):
+                return Form.unary(UNARY[type(operator)], self.expression(operand))
+            case ast.BinOp(left, operator, right) if type(operator) in ARITHMETIC:
+                return Form.arithmetic(ARITHMETIC[type(operator)], self.expression(left), self.expression(right))
+            case ast.Compare(first, operators, rest) if all(type(each) in COMPARISONS for each in operators):
+                comparisons = [COMPARISONS[type(each)] for each in operators]
+                return Form.comparison(self.expression(first), list(zip(comparisons, self.expressions(rest))))
+            case ast.BoolOp(operator, operands):
+                return self.logic(Logic.both if isinstance(operator, ast.And) else Logic.either, operands)
+            case ast.IfExp(test, yes, no):
+                return Form.conditional(*self.expressions([test, yes, no]))
+            case ast.Subscript(table, index):
+                return Form.subscript(self.expression(table), self.expression(index))
+            case ast.Call(ast.Name(name), arguments, []):
+                return Form.call(name, self.expressions(arguments))
+            case ast.Call(ast.Name()):
+                return Form.unsupported("a call with named arguments")
+            case ast.Call():
+                return Form.unsupported("a call to a method or a library")
+        return Form.unsupported("this kind of expression")
+
+    def logic(self, operator, operands):
+        """Reads `a and b and c` as `a and (b and c)`."""
+        first, *rest = operands
+        left = self.expression(first)
+        if len(rest) == 1:
+            return Form.logic(operator, left, self.expression(rest[0]))
+        return Form.logic(operator, left, self.add(self.span(rest[0], rest[-1]), self.logic(operator, rest)))

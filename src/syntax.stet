@@ -1,0 +1,81 @@
+// The designer's file as Python's ast reads it. syntax.py answers the port, and never runs the
+// file.
+import ./formula { Span }
+
+pub port Parser {
+  parse(file: [u8]) readonly -> Script fails InvalidPython
+}
+
+pub data InvalidPython { line: Int?, message: Text }
+
+// Spans point into `source`, which is the file as UTF-8, with LF at the end of each line.
+// The tree is sent as two lists, since a long sum nests deeper than a port's values may.
+pub data Script {
+  source: Text,
+  expressions: List<Expression>,
+  blocks: List<List<Statement>>,
+  top_level: BlockId,
+}
+
+pub type ExpressionId = Size
+pub type BlockId = Size
+
+pub data Statement { span: Span, action: Action }
+
+pub type Action =
+  | assign(List<Target>, ExpressionId)
+  | update(Text, Arithmetic, ExpressionId)  // As in `x += 1`.
+  | branch(ExpressionId, BlockId, BlockId)
+  | give(ExpressionId)  // A `return`.
+  | define(Function)
+  | imports(List<Text>)
+  | unsupported(Text)  // Says what kind of thing it is, as in "a loop".
+
+pub type Target = variable(Text) | unpack(List<Text>)
+
+pub data Function {
+  title: Text,
+  parameters: List<Parameter>,
+  defaults: List<ExpressionId>,  // For the last parameters.
+  locals: List<Text>,            // These names hide the file's own, even before they're assigned.
+  body: BlockId,
+}
+
+pub data Parameter { span: Span, title: Text }
+
+pub data Expression { span: Span, form: Form }
+
+pub type Form =
+  | number(Int)
+  | text(Text)
+  | nothing
+  | variable(Text)
+  | collection(Collection, List<ExpressionId>)
+  | dictionary(List<(ExpressionId, ExpressionId)>)
+  | unary(Unary, ExpressionId)
+  | arithmetic(Arithmetic, ExpressionId, ExpressionId)
+  | comparison(ExpressionId, List<(Comparison, ExpressionId)>)
+  | logic(Logic, ExpressionId, ExpressionId)
+  | conditional(ExpressionId, ExpressionId, ExpressionId)  // The test comes first.
+  | subscript(ExpressionId, ExpressionId)
+  | call(Text, List<ExpressionId>)
+  | unsupported(Text)
+
+pub type Collection = list | tuple | set | range
+pub type Unary = plus | minus | invert | negate
+pub type Logic = both | either
+
+pub type Arithmetic =
+  | add
+  | subtract
+  | multiply
+  | divide
+  | remainder
+  | power
+  | shift_left
+  | shift_right
+  | bit_and
+  | bit_or
+  | bit_xor
+
+pub type Comparison = equal | unequal | less | at_most | greater | at_least | inside | outside

@@ -1,0 +1,53 @@
+fn only_action(source: Str) -> Action {
+  script = Parser.parse(source)
+  [statement] = script.blocks[script.top_level] else panic("expected one statement")
+  statement.action
+}
+
+test "a function comes with its parameters and its local names" {
+  :define(function) = only_action("def f(row, col, n=4):\n  'Doc.'\n  x = row\n  return x\n")
+    else panic("expected a function")
+  expect function.parameters.map(parameter => parameter.title) == ["row", "col", "n"]
+  expect function.locals == ["row", "col", "n", "x"]
+  expect function.defaults.size == 1
+}
+
+test "spans count bytes, whatever the file's encoding and line endings" {
+  script = Parser.parse(concat(["# coding: latin-1\r\n", [0xe9], " = 1 + 2\r\n"]))
+  :assign(_, sum) = script.blocks[script.top_level][0].action else panic("expected an assignment")
+  span = script.expressions[sum].span
+  expect span.line == 2 and script.source[span.start..span.end] == "1 + 2"
+}
+
+test "the file isn't run, and its main block is left out" {
+  expect only_action("while True: pass\nif __name__ == '__main__': print(1)")
+    == :unsupported("a loop")
+}
+
+test "what could change a table or a function unseen is unsupported" {
+  source = each(
+    "t[0] = 1",
+    "t.append(1)",
+    "from tables import *",
+    "x: t.pop() = 1",
+    "@flip\ndef f(): pass",
+    "def f():\n  return 1\n  yield",
+    "def f():\n  global t",
+  )
+  expect only_action(source) is :unsupported(_)
+}
+
+test "a file that isn't Python is refused" {
+  expect Parser.parse("x = 1\ndef f(:\n") fails InvalidPython { line: some(2), .. }
+  expect Parser.parse("return 1") fails InvalidPython { line: some(1), .. }
+  expect Parser.parse([0xff, 0xfe]) fails InvalidPython { .. }
+  expect Parser.parse([0]) fails InvalidPython { .. }
+}
+
+test "deep code is read or refused, and crashes nothing" {
+  size = each(10, 100, 130, 200, 300, 450, 100_000)
+  _ = Parser.parse("x = 1" + " + 1".repeat(size)) catch e {
+    expect size > 200 and e.message == "the code is nested too deeply"
+    return
+  }
+}

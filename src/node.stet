@@ -1,0 +1,152 @@
+// Builds Python's operations on integers out of a formula's operators, in the forms that the
+// derivation has rules for. Constants are worked out on the way.
+import ./formula { Axis, Formula, Operator, Shape, Span }
+import ./syntax { Arithmetic }
+
+// Code that has no formula. `what` completes "the command can't follow …".
+pub data Unsupported { span: Span, what: Text }
+
+// A name stands for a copy of its formula, so a few lines can double it many times over. These
+// limits keep such a file from using up the stack, or days of time.
+pub const max_size = 2_000_000
+const max_height = 2_000
+
+// Powers up to this are written out as products. A higher power of 2 or more doesn't fit in 64
+// bits.
+const max_exponent = 63
+
+// A formula, with what's known of it.
+pub type Node {
+  pub readonly formula: Frozen<Formula>,
+  pub readonly size: Int,
+  pub readonly may_raise: Bool,
+  height: Int,
+  bound: Int?,  // If there is one, every value is from 0 up to this.
+}
+
+pub fn too_long(span: Span) -> Unsupported {
+  Unsupported { span, what: "a formula that's this long once it's written out" }
+}
+
+fn leaf(take shape: Shape, bound: Int?, span: Span) -> Node {
+  Node { formula: Frozen.of(Formula { span, shape }), size: 1, may_raise: false, height: 1, bound }
+}
+
+fn parent(take shape: Shape, children: [Node], may_raise: Bool, bound: Int?, span: Span) -> Node {
+  size = 1 + children.sum(child => child.size)
+  height = 1 + (children.map(child => child.height).max() else 0)
+  if size > max_size or height > max_height { fail too_long(span) }
+
+  Node {
+    formula: Frozen.of(Formula { span, shape }),
+    size,
+    may_raise: may_raise or children.any(child => child.may_raise),
+    height,
+    bound,
+  }
+}
+
+pub fn number(n: Int, span: Span) -> Node {
+  leaf(:number(n), if n >= 0 { n } else { none }, span)
+}
+
+pub fn position(axis: Axis, span: Span) -> Node { leaf(:position(axis), none, span) }
+
+pub fn Node.constant(self) -> Int? {
+  if @formula.shape is :number(n) { n } else { none }
+}
+
+fn Node.is_index_below(self, size: Int) -> Bool { @bound is some(bound) and bound < size }
+
+pub fn binary(left: Node, operator: Operator, right: Node, span: Span) -> Node {
+  if folded(left, operator, right, span) is some(n) { return number(n, span) }
+
+  may_raise = match operator {
+    :divide | :remainder => right.constant() is none | some(0)
+    :power => right.bound is none
+    else => false
+  }
+
+  bound: Int? = match operator {
+    :less | :equal => 1
+    :remainder if right.constant() is some(divisor) and divisor > 0 => divisor - 1
+    :then => right.bound
+    else => none
+  }
+
+  parent(:binary(operator, left.formula, right.formula), [left, right], may_raise, bound, span)
+}
+
+// A constant that raises stays as it is, since no crossing may reach it.
+fn folded(left: Node, operator: Operator, right: Node, span: Span) -> Int? {
+  operator.apply(try left.constant(), try right.constant()) catch fault {
+    if fault is :too_large { fail Unsupported { span, what: "a number past 64 bits" } }
+    return none
+  }
+}
+
+pub fn pick(index: Node, options: [Node], span: Span) -> Node {
+  shape = Shape.pick(index.formula, Frozen.of(options.map(option => option.formula.value)))
+  bounds = options.filter_map(option => option.bound)
+  bound = if bounds.size == options.size { bounds.max() } else { none }
+  parent(shape, [index] + options, not index.is_index_below(options.size), bound, span)
+}
+
+// 1 where the node is true, and 0 elsewhere.
+pub fn Node.truth(self) -> Node {
+  if @is_index_below(2) { self } else { @negated(@formula.span).negated(@formula.span) }
+}
+
+pub fn Node.negated(self, span: Span) -> Node { binary(self, :equal, number(0, span), span) }
+
+// Compares the difference with 0, since that can repeat when neither side does.
+pub fn compare(left: Node, operator: Operator, right: Node, span: Span) -> Node {
+  require operator is :less | :equal
+
+  if left.constant() is not none or right.constant() is not none {
+    return binary(left, operator, right, span)
+  }
+
+  binary(binary(left, :subtract, right, span), operator, number(0, span), span)
+}
+
+pub fn arithmetic(left: Node, operator: Arithmetic, right: Node, span: Span) -> Node {
+  match operator {
+    :add => binary(left, :add, right, span)
+    :subtract => binary(left, :subtract, right, span)
+    :multiply => binary(left, :multiply, right, span)
+    :divide => binary(left, :divide, right, span)
+    :remainder => binary(left, :remainder, right, span)
+    :power => power(left, right, span)
+    :shift_left => binary(left, :multiply, power(number(2, span), right, span), span)
+    :shift_right => binary(left, :divide, power(number(2, span), right, span), span)
+    :bit_and if left.constant() is not none => masked(right, left, span)
+    :bit_and => masked(left, right, span)
+    :bit_or => binary(left, :bits(:either), right, span)
+    :bit_xor => binary(left, :bits(:differ), right, span)
+  }
+}
+
+fn power(base: Node, exponent: Node, span: Span) -> Node {
+  if exponent.constant() is some(times) and 1 <= times <= max_exponent {
+    var product = base
+    for _ in 1..times { product = binary(product, :multiply, base, span) }
+    return product
+  }
+
+  binary(base, :power, exponent, span)
+}
+
+// A constant mask sees only the low bits, so `x & 6` is `x % 8 & 6`.
+fn masked(operand: Node, mask: Node, span: Span) -> Node {
+  if mask.constant() is some(bits) and 0 <= bits < 1 << 62 {
+    low_bits = binary(operand, :remainder, number(1 << bits.bit_width(), span), span)
+    return if (bits + 1).is_power_of_two() {
+      low_bits
+    } else {
+      binary(low_bits, :bits(:both), mask, span)
+    }
+  }
+
+  binary(operand, :bits(:both), mask, span)
+}

@@ -56,7 +56,7 @@ pub fn Node.constant(self) -> Int? {
   if @formula.shape is :number(n) { n } else { none }
 }
 
-fn Node.is_index_below(self, size: Int) -> Bool { @bound is some(bound) and bound < size }
+pub fn Node.is_index_below(self, size: Int) -> Bool { @bound is some(bound) and bound < size }
 
 pub fn binary(left: Node, operator: Operator, right: Node, span: Span) -> Node {
   if folded(left, operator, right, span) is some(n) { return number(n, span) }

@@ -1,0 +1,158 @@
+// What a Python expression stands for while the row and the column are still unknown.
+//
+// An operation that leaves an operand out of its result has to keep that operand's errors, by
+// `after`. Otherwise a function that crashes in Python would get a repeat.
+import ./formula { Span, position_in }
+import ./node { Node, Unsupported }
+import ./syntax { Arithmetic, Comparison, Function, Unary }
+
+pub type Value =
+  | number(Node)
+  | nothing
+  | routine(Frozen<Routine>)
+  // The option at an index that depends on the crossing. Numbers stay in this form only while all
+  // are constants, so that `col % (4 if odd else 6)` can be derived for each divisor.
+  | choice(Node, Frozen<List<Value>>)
+
+pub data Routine { function: Function, defaults: List<Value> }
+
+pub fn number(n: Int, span: Span) -> Value { :number(node.number(n, span)) }
+
+pub fn Value.constant(self) -> Int? {
+  if self is :number(own) { own.constant() } else { none }
+}
+
+fn Value.is_numeric(self) -> Bool {
+  match self {
+    :number(_) => true
+    :choice(_, options) => options.value.all(option => option.constant() is not none)
+    else => false
+  }
+}
+
+fn Value.size(self) -> Int {
+  match self {
+    :number(own) => own.size
+    :choice(index, options) => index.size + options.value.sum(option => option.size())
+    :nothing | :routine(_) => 1
+  }
+}
+
+fn Value.as_node(self, span: Span) -> Node {
+  match self {
+    :number(own) => own
+    :choice(index, options) =>
+      node.pick(index, options.value.map(option => option.as_node(span)), span)
+    else => fail Unsupported { span, what: "an operation on something that may not be a number" }
+  }
+}
+
+pub fn choose(index: Node, take options: List<Value>, span: Span) -> Value {
+  if index.constant() is some(n) and position_in(n, options.size) is some(at) { return options[at] }
+
+  is_formula =
+    options.all(option => option.is_numeric()) and options.any(option => option.constant() is none)
+  choice = Value.choice(index, Frozen.of(options))
+  if choice.size() > node.max_size { fail node.too_long(span) }
+  if is_formula { :number(choice.as_node(span)) } else { choice }
+}
+
+// Applies `change` to each value that this one may turn out to be.
+pub fn Value.for_each_case(
+  self,
+  span: Span,
+  change: fn(Value) -> Value fails Unsupported,
+) -> Value {
+  :choice(index, options) = self else return change(self)
+
+  var changed = List<Value>(), size = 0
+  for option in options.value {
+    case = option.for_each_case(span, change)
+    size += case.size()
+    if size > node.max_size { fail node.too_long(span) }
+    changed.push(case)
+  }
+
+  choose(index, changed, span)
+}
+
+// Gives `wanted`, but raises wherever working out one of `earlier` would.
+pub fn after(earlier: [Value], take wanted: Value, span: Span) -> Value {
+  var checked = wanted
+  for value in reverse earlier {
+    errors = value
+      .for_each_case(span, case => if case is :number(_) { case } else { number(0, span) })
+      .as_node(span)
+    if not errors.may_raise { continue }
+
+    checked = if checked is :number(own) and own.constant() is none {
+      :number(node.binary(errors, :then, own, span))
+    } else {
+      choose(node.binary(errors, :then, node.number(0, span), span), [checked], span)
+    }
+  }
+
+  checked
+}
+
+// 1 where Python counts the value as true, and 0 elsewhere.
+pub fn Value.truth(self, span: Span) -> Node {
+  @for_each_case(span, case => match case {
+    :number(own) => Value.number(own.truth())
+    :nothing => number(0, span)
+    :routine(_) => number(1, span)
+    :choice(_, _) => panic("a case is never a choice")
+  }).as_node(span)
+}
+
+// `left and right`, which gives one of its operands. A number that's false can only be 0.
+pub fn both(left: Value, take right: Value, span: Span) -> Value {
+  choose(left.truth(span), [if left.is_numeric() { number(0, span) } else { left }, right], span)
+}
+
+pub fn either(left: Value, take right: Value, span: Span) -> Value {
+  is_flag = left is :number(own) and own.is_index_below(2)
+  choose(left.truth(span), [right, if is_flag { number(1, span) } else { left }], span)
+}
+
+pub fn unary(operator: Unary, operand: Value, span: Span) -> Value {
+  match operator {
+    :plus => arithmetic(number(0, span), :add, operand, span)
+    :minus => arithmetic(number(0, span), :subtract, operand, span)
+    :invert => arithmetic(number(-1, span), :subtract, operand, span)
+    :negate => :number(operand.truth(span).negated(span))
+  }
+}
+
+pub fn arithmetic(left: Value, operator: Arithmetic, right: Value, span: Span) -> Value {
+  needs_constant = operator is :divide | :remainder | :shift_right | :bit_and
+  if right is :choice(_, _) and (needs_constant or left.constant() is not none) {
+    return right.for_each_case(span, case => arithmetic(left, operator, case, span))
+  }
+
+  if left is :choice(_, _) and right.constant() is not none {
+    return left.for_each_case(span, case => arithmetic(case, operator, right, span))
+  }
+
+  :number(node.arithmetic(left.as_node(span), operator, right.as_node(span), span))
+}
+
+pub fn compare(left: Value, comparison: Comparison, right: Value, span: Span) -> Value {
+  :number(match comparison {
+    :equal => equal(left, right, span)
+    :unequal => equal(left, right, span).negated(span)
+    :less => less(left, right, span)
+    :at_least => less(left, right, span).negated(span)
+    :greater => less(right, left, span)
+    :at_most => less(right, left, span).negated(span)
+    :inside | :outside => fail Unsupported { span, what: "this kind of expression" }
+  })
+}
+
+fn less(left: Value, right: Value, span: Span) -> Node {
+  node.compare(left.as_node(span), :less, right.as_node(span), span)
+}
+
+fn equal(left: Value, right: Value, span: Span) -> Node {
+  node.compare(left.as_node(span), :equal, right.as_node(span), span)
+}

@@ -1,0 +1,265 @@
+// Follows a pattern function with the row and the column left open, which gives its formula.
+// Names and helper functions are written out, and an `if` is followed both ways.
+import ./formula { Axis, Formula, Span }
+import ./node { Unsupported }
+import ./syntax { BlockId, Comparison, ExpressionId, Function, Script, Statement, Target }
+import ./value { Routine, Value }
+
+// Recursion and rows of `if`s can multiply the paths through a function without end.
+const max_steps = 5_000_000
+
+pub data Pattern { title: Text, row_name: Text, column_name: Text, formula: Formula }
+
+pub type NoPattern = no_functions | not_found(Text) | several(List<Text>) | wrong_parameters(Text)
+
+// A name with no value is a local that isn't assigned yet, or an import.
+type Scope = Map<Text, Value?>
+
+type Translator { script: read Script, globals: Scope = Map(), steps: Int = 0 }
+
+pub fn pattern(script: Script, wanted: Str?) -> Pattern {
+  (title, span) = find_function(script, wanted)
+  translated(script, title, span) catch TooDeep {} {
+    fail Unsupported { span, what: "code that recurses or branches this deeply" }
+  }
+}
+
+// Without a name, it's the file's only function, or else the one called `pattern`.
+fn find_function(script: Script, wanted: Str?) -> (Text, Span) {
+  var defined = Map<Text, Span>()
+  for statement in script.blocks[script.top_level] {
+    match statement.action {
+      :define(function) => defined[function.title] = statement.span
+      :unsupported(what) => fail Unsupported { span: statement.span, what }
+      else => {}
+    }
+  }
+
+  titles = defined.keys()
+  title: Text = match (wanted, titles.size) {
+    (some(given), _) => given
+    (none, 0) => fail NoPattern.no_functions
+    (none, 1) => titles[0]
+    (none, _) => if defined.has("pattern") { "pattern" } else { fail NoPattern.several(titles) }
+  }
+
+  (title, defined.get(title) else fail NoPattern.not_found(title))
+}
+
+fn translated(script: Script, title: Str, span: Span) -> Pattern {
+  var translator = Translator { script }, assigned = List<Value>()
+  for statement in script.blocks[script.top_level] {
+    assigned.extend(translator.declare(statement))
+  }
+
+  some(some(:routine(routine))) = translator.globals.get(title) else fail NoPattern.not_found(title)
+  parameters = routine.function.parameters
+  if not (parameters.size - routine.defaults.size <= 2 <= parameters.size) {
+    fail NoPattern.wrong_parameters(title)
+  }
+
+  first = parameters[0]
+  second = parameters[1]
+  is_swapped = named_axis(first.title) == :column or named_axis(second.title) == :row
+  (row, column) = if is_swapped { (second, first) } else { (first, second) }
+  var arguments: List<Value> = [
+    :number(node.position(:row, row.span)),
+    :number(node.position(:column, column.span)),
+  ]
+  if is_swapped { arguments.reverse() }
+
+  answer = value.after(assigned, translator.call(routine.value, arguments, span), span)
+  Pattern {
+    title,
+    row_name: row.title,
+    column_name: column.title,
+    formula: answer.truth(span).formula.value,
+  }
+}
+
+// The row comes first, unless the parameters' names say otherwise.
+fn named_axis(parameter: Str) -> Axis? {
+  match parameter {
+    "row" | "r" | "y" | "pick" => :row
+    "column" | "col" | "c" | "x" | "end" => :column
+    else => none
+  }
+}
+
+// Follows a statement at the top of the file, and returns the values that it worked out.
+fn Translator.declare(edit self, statement: Statement) -> List<Value> {
+  var scope: Scope = Map()
+  computed: List<Value> = match statement.action {
+    :define(function) => {
+      defaults = @values_of(function.defaults, scope)
+      scope[function.title] = Value.routine(Frozen.of(Routine { function, defaults }))
+      defaults
+    }
+    :imports(names) => {
+      for name in names { scope[name] = none }
+      []
+    }
+    else => [@assign(statement, edit scope)]
+  }
+
+  for name, bound in scope { @globals[name] = bound }
+  computed
+}
+
+// Follows an assignment, and returns its value. Any other statement is unsupported.
+fn Translator.assign(edit self, statement: Statement, edit scope: Scope) -> Value {
+  span = statement.span
+  match statement.action {
+    :assign(targets, source) => {
+      assigned = @value_of(source, scope)
+      for target in targets { bind(target, assigned, edit scope, span) }
+      assigned
+    }
+    :update(name, operator, source) => {
+      before = @look_up(name, scope, span)
+      assigned = value.arithmetic(before, operator, @value_of(source, scope), span)
+      scope[name] = assigned
+      assigned
+    }
+    :unsupported(what) => fail Unsupported { span, what }
+    else => fail Unsupported { span, what: "this kind of statement here" }
+  }
+}
+
+fn bind(target: Target, assigned: Value, edit scope: Scope, span: Span) {
+  match target {
+    :variable(name) => scope[name] = assigned
+    :unpack(_) => fail Unsupported { span, what: "this kind of statement" }
+  }
+}
+
+fn Translator.look_up(self, name: Str, scope: Scope, span: Span) -> Value {
+  binding = if scope.has(name) { scope.get(name) } else { @globals.get(name) }
+  some(some(found)) = binding
+    else fail Unsupported { span, what: "a name that the file gives no value here" }
+  found
+}
+
+fn Translator.call(edit self, routine: Routine, arguments: [Value], span: Span) -> Value {
+  function = routine.function
+  missing = function.parameters.size - arguments.size
+  if not (0 <= missing <= routine.defaults.size) {
+    fail Unsupported { span, what: "a call with the wrong number of arguments" }
+  }
+
+  var scope: Scope = Map()
+  for name in function.locals { scope[name] = none }
+  for at, argument in arguments + routine.defaults.last_items(missing) {
+    scope[function.parameters[at].title] = argument
+  }
+
+  value.after(arguments, @run(function.body, [], scope), span)
+}
+
+// Returns what a function gives from the start of the block. `later` is what's left of the blocks
+// around it, with the last statement first.
+fn Translator.run(edit self, block: BlockId, later: [Statement], take scope: Scope) -> Value {
+  max_depth 1_000
+
+  var pending = later + @script.blocks[block].reversed()
+  var assigned = List<(Value, Span)>(), answer = Value.nothing
+  while pending.pop() is some(statement) {
+    match statement.action {
+      :give(source) => {
+        answer = @value_of(source, scope)
+        break
+      }
+      :branch(condition, yes, no) => {
+        truth = @value_of(condition, scope).truth(statement.span)
+        if truth.constant() is some(known) {
+          pending.extend(@script.blocks[if known == 0 { no } else { yes }].reversed())
+          continue
+        }
+
+        if_true = @run(yes, pending, scope)
+        answer = value.choose(truth, [@run(no, pending, scope), if_true], statement.span)
+        break
+      }
+      else => assigned.push((@assign(statement, edit scope), statement.span))
+    }
+  }
+
+  for (earlier, span) in reverse assigned { answer = value.after([earlier], answer, span) }
+  answer
+}
+
+fn Translator.values_of(edit self, ids: [ExpressionId], scope: Scope) -> List<Value> {
+  ids.map(id => @value_of(id, scope))
+}
+
+// What a constant condition skips isn't followed, which lets a recursion on constants end.
+fn Translator.value_of(edit self, id: ExpressionId, scope: Scope) -> Value {
+  max_depth 1_000
+
+  expression = @script.expressions[id]
+  span = expression.span
+  @steps += 1
+  if @steps > max_steps { fail node.too_long(span) }
+
+  match expression.form {
+    :number(n) => value.number(n, span)
+    :nothing => :nothing
+    :variable(name) => @look_up(name, scope, span)
+    :unary(operator, operand) => value.unary(operator, @value_of(operand, scope), span)
+    :arithmetic(operator, left, right) => {
+      first = @value_of(left, scope)
+      value.arithmetic(first, operator, @value_of(right, scope), span)
+    }
+    :comparison(first, rest) => {
+      left = @value_of(first, scope)
+      @chain(left, rest, scope, span)
+    }
+    :logic(operator, left, right) => {
+      first = @value_of(left, scope)
+      deciding = if operator is :both { 0 } else { 1 }
+      if first.truth(span).constant() == deciding { return first }
+      second = @value_of(right, scope)
+      if operator is :both {
+        value.both(first, second, span)
+      } else {
+        value.either(first, second, span)
+      }
+    }
+    :conditional(condition, yes, no) => {
+      truth = @value_of(condition, scope).truth(span)
+      if truth.constant() is some(known) {
+        return @value_of(if known == 0 { no } else { yes }, scope)
+      }
+
+      value.choose(truth, @values_of([no, yes], scope), span)
+    }
+    :call(name, arguments) => {
+      given = @values_of(arguments, scope)
+      :routine(routine) = @look_up(name, scope, span)
+        else fail Unsupported { span, what: "a call to something that may not be a function" }
+      @call(routine.value, given, span)
+    }
+    :text(_) | :collection(_, _) | :dictionary(_) | :subscript(_, _) => fail Unsupported {
+      span,
+      what: "this kind of expression",
+    }
+    :unsupported(what) => fail Unsupported { span, what }
+  }
+}
+
+// `a < b < c` is `a < b and b < c`.
+fn Translator.chain(
+  edit self,
+  left: Value,
+  links: [(Comparison, ExpressionId)],
+  scope: Scope,
+  span: Span,
+) -> Value {
+  max_depth 1_000
+
+  (comparison, next) = links[0]
+  right = @value_of(next, scope)
+  holds = value.compare(left, comparison, right, span)
+  if links.size == 1 or holds.constant() == 0 { return holds }
+  value.both(holds, @chain(right, links[1..], scope, span), span)
+}

@@ -1,0 +1,83 @@
+import ./formula { FaultAt }
+import ./syntax { Parser }
+
+fn pattern_of(source: Str, wanted: Str? = none) -> Pattern { pattern(Parser.parse(source), wanted) }
+
+// The first eight crossings of a row.
+fn row_of(source: Str, row: Int = 0) -> Text {
+  found = pattern_of(source)
+  var drawn = ""
+  for column in 0..8 {
+    drawn.add(if found.formula.evaluate(row, column) != 0 { "#" } else { "." })
+  }
+
+  drawn
+}
+
+fn returning(expression: Str) -> Text { "def f(row, col): return {expression}" }
+
+test "expressions have Python's meaning" {
+  expect row_of(returning("(col - row) % 4 < 2"), 1) == ".##..##."
+  expect row_of(returning("2 <= col < 5 != col + 1")) == "..##...."
+  expect row_of(returning("(col % 3 or 5) + (col > 5 and -1) == 5")) == "#..#...."
+  expect row_of(returning("not ~col & 1 if col < 4 else -col // 2 == -3")) == ".#.#.##."
+}
+
+test "each branch carries its own assignments on, and a missing return is false" {
+  source = """
+    def f(row, col):
+        c = col % 8
+        if c >= 4:
+            c = 7 - c
+        c += 1
+        if c == 1: return True
+        elif c == 4: return 2
+    """
+  expect row_of(source) == "#..##..#"
+}
+
+test "helpers, defaults and the file's constants are followed" {
+  source = """
+    import math
+    SIZE = 2
+    def total(n, start=SIZE): return start if n == 0 else n + total(n - 1)
+    SIZE = 0
+    def pattern(row, col): return col % total(2) == SIZE
+    """
+  expect row_of(source) == "#....#.."
+}
+
+test "an error counts if Python would meet it, even in a value that isn't used" {
+  expect row_of(returning("col and 4 // col")) == ".####..."
+  expect row_of("def f(row, col):\n  x = 1 // (col - 3)\n  return 1") fails FaultAt { .. }
+  expect row_of("def g(x): return 1\ndef pattern(row, col): return g(1 % col)") fails FaultAt { .. }
+  expect row_of("N = 1 // 0\n" + returning("1")) fails FaultAt { .. }
+}
+
+test "a local name hides the file's, even before it's assigned" {
+  expect pattern_of("n = 2\ndef f(row, col):\n  n += 1\n  return col % n") fails Unsupported { .. }
+}
+
+test "the row comes first, unless the names say otherwise" {
+  expect row_of("def f(i, j): return j % 2") == ".#.#.#.#"
+  expect row_of("def f(x, y): return x % 2") == ".#.#.#.#"
+  expect pattern_of("def f(col, row): return 1").row_name == "row"
+}
+
+test "the function is the one that's named, the only one, or `pattern`" {
+  two = "def a(r, c): pass\ndef b(r, c): pass\n"
+  expect pattern_of(two, "b").title == "b"
+  expect pattern_of(two + "def pattern(r, c): pass").title == "pattern"
+  expect pattern_of(two) fails NoPattern.several(_)
+  expect pattern_of(two, "c") fails NoPattern.not_found(_)
+  expect pattern_of("") fails NoPattern.no_functions
+  expect pattern_of(
+    each("def f(a): pass", "def f(a, b, c): pass")
+  ) fails NoPattern.wrong_parameters(_)
+}
+
+test "endless recursion and a flood of branches are unsupported" {
+  expect pattern_of(returning("col == 0 or f(row, col - 1)")) fails Unsupported { .. }
+  branches = "  if col % 7 == 1: row += 1\n".repeat(40)
+  expect pattern_of("def f(row, col):\n{branches}  return row % 2") fails Unsupported { .. }
+}

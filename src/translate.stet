@@ -68,7 +68,7 @@ fn translated(script: Script, title: Str, span: Span) -> Pattern {
   ]
   if is_swapped { arguments.reverse() }
 
-  answer = value.after(assigned, translator.call(routine.value, arguments, span), span)
+  answer = value.after(assigned, translator.call(copy routine.value, arguments, span), span)
   Pattern {
     title,
     row_name: row.title,
@@ -176,7 +176,7 @@ fn Translator.run(edit self, block: BlockId, later: [Statement], take scope: Sco
           continue
         }
 
-        if_true = @run(yes, pending, scope)
+        if_true = @run(yes, pending, copy scope)
         answer = value.choose(truth, [@run(no, pending, scope), if_true], statement.span)
         break
       }

@@ -1,0 +1,69 @@
+// Takes a formula from its arithmetic to a draft, and judges that against the loom.
+import ./draft { BadCrossing, Draft, Tile, is_least_shift, shares_frames_rightly, weaves }
+import ./formula { Axis, Formula }
+import ./period { Obstacle, repeats }
+
+pub type Limit = Int where it >= 1
+
+// A limit that isn't given isn't checked.
+pub data Loom { width: Limit?, height: Limit?, frames: Limit? }
+
+pub type Measure = width | height | frames
+
+pub type Finding =
+  | woven(derived: Tile, Draft)
+  | unevaluated(Tile)  // It has too many crossings.
+  | underived(Axis, Obstacle)
+  | faulty(BadCrossing)
+
+pub fn examine(formula: Formula, max_crossings: Limit) -> Finding {
+  claim if result is :woven(_, found) {
+    is_least_shift(formula, :column, found.tile.width)
+      and is_least_shift(formula, :row, found.tile.height)
+      and weaves(found, formula)
+      and shares_frames_rightly(found, formula)
+  }
+
+  // Values are only looked at once the arithmetic has given a repeat.
+  claim if result is :woven(tile, _) | :unevaluated(tile) {
+    repeats(formula, :column, tile.width) and repeats(formula, :row, tile.height)
+  }
+
+  width = period.derive(formula, :column) catch obstacle { return :underived(:column, obstacle) }
+  height = period.derive(formula, :row) catch obstacle { return :underived(:row, obstacle) }
+  derived = Tile { width, height }
+  if width > max_crossings / height { return :unevaluated(derived) }
+
+  found = draft.smallest(formula, derived) catch bad { return :faulty(bad) }
+  :woven(derived, found)
+}
+
+pub fn Loom.limit(self, measure: Measure) -> Limit? {
+  match measure {
+    :width => @width
+    :height => @height
+    :frames => @frames
+  }
+}
+
+// How much a design needs of something that the loom has less of.
+pub data Excess { measure: Measure, needed: Int, limit: Limit }
+
+pub fn Loom.excesses(self, found: Draft) -> List<Excess> {
+  claim result.is_empty()
+    == ((@width is not some(width) or found.tile.width <= width)
+      and (@height is not some(height) or found.tile.height <= height)
+      and (@frames is not some(frames) or found.lifts.size <= frames))
+
+  @excess(:width, found.tile.width)
+    + @excess(:height, found.tile.height)
+    + @excess(:frames, found.lifts.size)
+}
+
+fn Loom.excess(self, measure: Measure, needed: Int) -> List<Excess> {
+  if @limit(measure) is some(limit) and needed > limit {
+    [Excess { measure, needed, limit }]
+  } else {
+    []
+  }
+}

@@ -1,0 +1,139 @@
+// Words a finding for the designer.
+import printf
+import ./draft { BadCrossing, Draft, Tile }
+import ./finding { Excess, Finding, Loom }
+import ./formula { Axis, Span }
+import ./node { Unsupported }
+import ./period { Obstacle }
+import ./translate { Pattern }
+
+const max_quoted_chars = 60
+
+pub table Verdict | exit_code: u8 {
+  fits            | 0
+  too_large       | 1
+  broken          | 2
+  unknown         | 3
+}
+
+pub data Report { verdict: Verdict, text: Text }
+
+pub data Request { source: Str, loom: Loom, shows_draft: Bool }
+
+pub fn Request.unsupported(self, problem: Unsupported) -> Report {
+  @unknown(problem.span, "The derivation can't follow {problem.what}.")
+}
+
+pub fn Request.report(self, pattern: Pattern, found: Finding) -> Report {
+  match found {
+    :woven(derived, design) => @woven(pattern, derived, design)
+    :unevaluated(derived) => @unevaluated(pattern, derived)
+    :underived(axis, obstacle) => @underived(axis, obstacle)
+    :faulty(bad) => @faulty(bad)
+  }
+}
+
+fn Request.woven(self, pattern: Pattern, derived: Tile, design: Draft) -> Report {
+  var sections: List<Text> = [
+    heading(pattern, derived)
+      + "Repeat: {dimensions(design.tile)}\nFrames: {design.lifts.size.with_commas()}\n",
+  ]
+  if @shows_draft { sections.push(drawing(design)) }
+
+  excesses = @loom.excesses(design)
+  for excess in excesses { sections.push(complaint(excess)) }
+  if excesses.is_empty() and @loom != Loom { width: none, height: none, frames: none } {
+    sections.push("It fits the loom.\n")
+  }
+
+  Report {
+    verdict: if excesses.is_empty() { :fits } else { :too_large },
+    text: sections.join("\n"),
+  }
+}
+
+fn Request.unevaluated(self, pattern: Pattern, derived: Tile) -> Report {
+  text = heading(pattern, derived)
+    + "Repeat: not reduced, since the tile has more crossings than --max-crossings allows\n"
+    + "Frames: not counted\n"
+  Report { verdict: :unknown, text }
+}
+
+fn Request.underived(self, axis: Axis, obstacle: Obstacle) -> Report {
+  match obstacle {
+    :unwrapped(span) => @unknown(
+      span,
+      "This uses a value that changes with the {axis.name}, and that no remainder wraps around.",
+    )
+    :too_large(span) => @unknown(span, "Deriving this takes numbers past 64 bits.")
+  }
+}
+
+fn Request.faulty(self, bad: BadCrossing) -> Report {
+  span = bad.cause.span
+  at = "row {bad.row}, column {bad.column}"
+  match bad.cause.fault {
+    :zero_divisor => Report { verdict: :broken, text: "{@quote(span)} divides by zero at {at}" }
+    :bad_index => Report {
+      verdict: :broken,
+      text: "{@quote(span)} looks outside its table at {at}",
+    }
+    :negative_power => @unknown(span, "This has a negative power or shift at {at}.")
+    :too_large => @unknown(span, "This takes numbers past 64 bits at {at}.")
+  }
+}
+
+fn Request.unknown(self, span: Span, reason: Str) -> Report {
+  Report { verdict: :unknown, text: "Repeat: unknown\n  {@quote(span)}\n  {reason}\n" }
+}
+
+fn heading(pattern: Pattern, derived: Tile) -> Text {
+  "Function: {pattern.title}, with `{pattern.row_name}` as the row and `{pattern.column_name}` as the column\n"
+    + "Derived tile: {dimensions(derived)}\n"
+}
+
+fn dimensions(tile: Tile) -> Text {
+  "{tile.width.with_noun("column", "columns")} by {tile.height.with_noun("row", "rows")}"
+}
+
+fn complaint(excess: Excess) -> Text {
+  needed = excess.needed.with_commas()
+  limit = excess.limit.with_commas()
+  match excess.measure {
+    :width => "Too wide: {needed} columns, and the loom allows {limit}.\n"
+    :height => "Too tall: {needed} rows, and the loom allows {limit}.\n"
+    :frames => "Too many frames: {needed}, and the loom has {limit}.\n"
+  }
+}
+
+// Each column's frame, counting from 1, above its crossings.
+fn drawing(design: Draft) -> Text {
+  cell_size = "{design.lifts.size}".size + 1
+  var text = "Each column's frame, and # where its thread lies on top:\n"
+  for frame in design.threading { text.add("{frame + 1}".pad_start(cell_size)) }
+  text.add("\n")
+
+  on_top = "#".pad_start(cell_size)
+  below = ".".pad_start(cell_size)
+  for row in 0..design.tile.height {
+    for frame in design.threading {
+      text.add(if design.lifts[frame][row] { on_top } else { below })
+    }
+
+    text.add("\n")
+  }
+
+  text
+}
+
+fn Request.quote(self, span: Span) -> Text { "line {span.line}: `{@excerpt(span)}`" }
+
+// The code on one line, cut short if it's long, and safe to print.
+fn Request.excerpt(self, span: Span) -> Text {
+  code = printf.replace_control_chars(@source[span.start..span.end].words().list().join(" "))
+  if code.char_count() <= max_quoted_chars { return code }
+
+  var start = ""
+  for char in code.char_list().first_items(max_quoted_chars - 1) { start.push_char(char) }
+  start + "…"
+}

@@ -50,6 +50,10 @@ pub fn number(n: Int, span: Span) -> Node {
   leaf(:number(n), if n >= 0 { n } else { none }, span)
 }
 
+pub fn flag(is_true: Bool, span: Span) -> Node {
+  number(if is_true { 1 } else { 0 }, span)
+}
+
 pub fn position(axis: Axis, span: Span) -> Node { leaf(:position(axis), none, span) }
 
 pub fn Node.constant(self) -> Int? {

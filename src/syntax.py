@@ -69,7 +69,7 @@ def target(node):
     match node:
         case ast.Name(name):
             return Target.variable(name)
-        case ast.Tuple(items) | ast.List(items) if all(isinstance(item, ast.Name) for item in items):
+        case ast.Tuple(items) | ast.List(items) if items and all(isinstance(item, ast.Name) for item in items):
             return Target.unpack([item.id for item in items])
 
 

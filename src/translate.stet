@@ -4,6 +4,7 @@ import ./formula { Axis, Formula, Span }
 import ./node { Unsupported }
 import ./syntax { BlockId, Comparison, ExpressionId, Function, Script, Statement, Target }
 import ./value { Routine, Value }
+import ./tables
 
 // Recursion and rows of `if`s can multiply the paths through a function without end.
 const max_steps = 5_000_000
@@ -117,6 +118,9 @@ fn Translator.assign(edit self, statement: Statement, edit scope: Scope) -> Valu
     }
     :update(name, operator, source) => {
       before = @look_up(name, scope, span)
+
+      // On a list, this would change it under its other names too.
+      if not before.is_numeric() { fail value.not_a_number(span) }
       assigned = value.arithmetic(before, operator, @value_of(source, scope), span)
       scope[name] = assigned
       assigned
@@ -129,7 +133,11 @@ fn Translator.assign(edit self, statement: Statement, edit scope: Scope) -> Valu
 fn bind(target: Target, assigned: Value, edit scope: Scope, span: Span) {
   match target {
     :variable(name) => scope[name] = assigned
-    :unpack(_) => fail Unsupported { span, what: "this kind of statement" }
+    :unpack(names) => {
+      for at, name in names {
+        scope[name] = tables.unpacked(assigned, at, names.size, span)
+      }
+    }
   }
 }
 
@@ -239,9 +247,15 @@ fn Translator.value_of(edit self, id: ExpressionId, scope: Scope) -> Value {
         else fail Unsupported { span, what: "a call to something that may not be a function" }
       @call(routine.value, given, span)
     }
-    :text(_) | :collection(_, _) | :dictionary(_) | :subscript(_, _) => fail Unsupported {
-      span,
-      what: "this kind of expression",
+    :text(text) => :text(text)
+    :collection(kind, items) => tables.collection(kind, @values_of(items, scope), span)
+    :dictionary(entries) => {
+      keys = entries.map(entry => @value_of(entry.0, scope))
+      tables.dictionary(keys, entries.map(entry => @value_of(entry.1, scope)), span)
+    }
+    :subscript(table, index) => {
+      found = @value_of(table, scope)
+      tables.subscript(found, @value_of(index, scope), span)
     }
     :unsupported(what) => fail Unsupported { span, what }
   }

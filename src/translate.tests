@@ -81,3 +81,41 @@ test "endless recursion and a flood of branches are unsupported" {
   branches = "  if col % 7 == 1: row += 1\n".repeat(40)
   expect pattern_of("def f(row, col):\n{branches}  return row % 2") fails Unsupported { .. }
 }
+
+test "lists, strings and dictionaries are looked up" {
+  expect row_of(returning("([1] * 2 + 2 * [0])[col % 4 - 1]")) == ".##..##."
+  expect row_of(returning("('é..', '.é')[row % 2][col % 2] == 'é'"), 1) == ".#.#.#.#"
+  expect row_of(returning(`{0: 0, 1: 0, 2: 1, 0: 1}[col % 3]`)) == "#.##.##."
+  expect row_of(returning(`{(0, 0): 'a', (0, 1): ''}[row, col % 2]`)) == "#.#.#.#."
+  expect row_of(returning("'01'[col % 2]")) == "########"
+}
+
+test "`in` searches a table" {
+  expect row_of(returning("col % 4 in (0, 3)")) == "#..##..#"
+  expect row_of(returning(`(row, col % 4) not in {(0, 1), (1, 2), ()}`)) == "#.###.##"
+  expect row_of(returning("'abc'[col % 3] in 'ac'")) == "#.##.##."
+}
+
+test "names are unpacked, each from the old values" {
+  expect row_of("def f(row, col):\n  row, col = col, row\n  return row % 4 == col") == "#...#..."
+  expect pattern_of("def f(row, col):\n  a, b = 1, 2, 3") fails Unsupported { .. }
+}
+
+test "a lookup raises where Python's would" {
+  expression = each(
+    "[1, 0][col % 3]",
+    "[[1, 0], [1]][col % 2][1]",
+    `{0: 1}[col]`,
+    "[1, 1 // col][0]",
+    "1 // col in []",
+    "[1 // col] == []",
+  )
+  expect row_of(returning(expression)) fails FaultAt { .. }
+}
+
+test "a table that's changed, huge or misused is unsupported" {
+  expect pattern_of("a = [1]\nb = a\nb += [0]\n" + returning("a[-1]")) fails Unsupported { .. }
+  expression =
+    each("[0] * 10**12", "[1] + (1,)", `{1, 2}[0]`, `{[1]}`, "'a' < 'b'", "col[0]", "'a' * col")
+  expect pattern_of(returning(expression)) fails Unsupported { .. }
+}

@@ -4,11 +4,15 @@
 // `after`. Otherwise a function that crashes in Python would get a repeat.
 import ./formula { Span, position_in }
 import ./node { Node, Unsupported }
-import ./syntax { Arithmetic, Comparison, Function, Unary }
+import ./syntax { Arithmetic, Collection, Comparison, Function, Unary }
+import ./tables
 
 pub type Value =
   | number(Node)
   | nothing
+  | text(Text)
+  | collection(Collection, Frozen<List<Value>>)
+  | dictionary(keys: Frozen<List<Value>>, items: Frozen<List<Value>>)
   | routine(Frozen<Routine>)
   // The option at an index that depends on the crossing. Numbers stay in this form only while all
   // are constants, so that `col % (4 if odd else 6)` can be derived for each divisor.
@@ -22,7 +26,7 @@ pub fn Value.constant(self) -> Int? {
   if self is :number(own) { own.constant() } else { none }
 }
 
-fn Value.is_numeric(self) -> Bool {
+pub fn Value.is_numeric(self) -> Bool {
   match self {
     :number(_) => true
     :choice(_, options) => options.value.all(option => option.constant() is not none)
@@ -30,20 +34,28 @@ fn Value.is_numeric(self) -> Bool {
   }
 }
 
-fn Value.size(self) -> Int {
+pub fn Value.size(self) -> Int {
   match self {
     :number(own) => own.size
     :choice(index, options) => index.size + options.value.sum(option => option.size())
+    :text(text) => 1 + text.size
+    :collection(_, items) => 1 + items.value.sum(item => item.size())
+    :dictionary(keys, items) =>
+      1 + keys.value.sum(key => key.size()) + items.value.sum(item => item.size())
     :nothing | :routine(_) => 1
   }
 }
 
-fn Value.as_node(self, span: Span) -> Node {
+pub fn not_a_number(span: Span) -> Unsupported {
+  Unsupported { span, what: "an operation on something that may not be a number" }
+}
+
+pub fn Value.as_node(self, span: Span) -> Node {
   match self {
     :number(own) => own
     :choice(index, options) =>
       node.pick(index, options.value.map(option => option.as_node(span)), span)
-    else => fail Unsupported { span, what: "an operation on something that may not be a number" }
+    else => fail not_a_number(span)
   }
 }
 
@@ -76,23 +88,32 @@ pub fn Value.for_each_case(
   choose(index, changed, span)
 }
 
+pub fn for_each_pair(
+  left: Value,
+  right: Value,
+  span: Span,
+  change: fn(Value, Value) -> Value fails Unsupported,
+) -> Value {
+  left.for_each_case(span, a => right.for_each_case(span, b => change(a, b)))
+}
+
 // Gives `wanted`, but raises wherever working out one of `earlier` would.
 pub fn after(earlier: [Value], take wanted: Value, span: Span) -> Value {
-  var checked = wanted
-  for value in reverse earlier {
-    errors = value
-      .for_each_case(span, case => if case is :number(_) { case } else { number(0, span) })
-      .as_node(span)
-    if not errors.may_raise { continue }
+  risks = earlier.map(value => value.numbers_only(span)).filter(risk => risk.may_raise)
+  if risks.is_empty() { return wanted }
 
-    checked = if checked is :number(own) and own.constant() is none {
-      :number(node.binary(errors, :then, own, span))
-    } else {
-      choose(node.binary(errors, :then, node.number(0, span), span), [checked], span)
-    }
+  errors = tables.combined(risks, :then, span)
+  if wanted is :number(own) and own.constant() is none {
+    return :number(node.binary(errors, :then, own, span))
   }
 
-  checked
+  choose(node.binary(errors, :then, node.number(0, span), span), [wanted], span)
+}
+
+// A formula that raises wherever the value does.
+fn Value.numbers_only(self, span: Span) -> Node {
+  @for_each_case(span, case => if case is :number(_) { case } else { number(0, span) })
+    .as_node(span)
 }
 
 // 1 where Python counts the value as true, and 0 elsewhere.
@@ -100,6 +121,9 @@ pub fn Value.truth(self, span: Span) -> Node {
   @for_each_case(span, case => match case {
     :number(own) => Value.number(own.truth())
     :nothing => number(0, span)
+    :text(text) => Value.number(node.flag(not text.is_empty(), span))
+    :collection(_, items) | :dictionary(_, items) =>
+      Value.number(node.flag(not items.is_empty(), span))
     :routine(_) => number(1, span)
     :choice(_, _) => panic("a case is never a choice")
   }).as_node(span)
@@ -125,6 +149,16 @@ pub fn unary(operator: Unary, operand: Value, span: Span) -> Value {
 }
 
 pub fn arithmetic(left: Value, operator: Arithmetic, right: Value, span: Span) -> Value {
+  if not left.is_numeric() or not right.is_numeric() {
+    return for_each_pair(left, right, span, (a, b) => {
+      if a is :number(_) and b is :number(_) {
+        arithmetic(a, operator, b, span)
+      } else {
+        tables.arithmetic(a, operator, b, span)
+      }
+    })
+  }
+
   needs_constant = operator is :divide | :remainder | :shift_right | :bit_and
   if right is :choice(_, _) and (needs_constant or left.constant() is not none) {
     return right.for_each_case(span, case => arithmetic(left, operator, case, span))
@@ -139,20 +173,17 @@ pub fn arithmetic(left: Value, operator: Arithmetic, right: Value, span: Span) -
 
 pub fn compare(left: Value, comparison: Comparison, right: Value, span: Span) -> Value {
   :number(match comparison {
-    :equal => equal(left, right, span)
-    :unequal => equal(left, right, span).negated(span)
+    :equal => tables.equal(left, right, span)
+    :unequal => tables.equal(left, right, span).negated(span)
     :less => less(left, right, span)
     :at_least => less(left, right, span).negated(span)
     :greater => less(right, left, span)
     :at_most => less(right, left, span).negated(span)
-    :inside | :outside => fail Unsupported { span, what: "this kind of expression" }
+    :inside => tables.has(right, left, span)
+    :outside => tables.has(right, left, span).negated(span)
   })
 }
 
 fn less(left: Value, right: Value, span: Span) -> Node {
   node.compare(left.as_node(span), :less, right.as_node(span), span)
-}
-
-fn equal(left: Value, right: Value, span: Span) -> Node {
-  node.compare(left.as_node(span), :equal, right.as_node(span), span)
 }

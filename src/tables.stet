@@ -1,0 +1,171 @@
+// Lists, tuples, sets, ranges, strings and dictionaries. None of them is ever changed.
+//
+// A table's items have had their errors kept when it was built, so a lookup may drop the others.
+import ./formula { Operator, Span }
+import ./node { Node, Unsupported }
+import ./syntax { Arithmetic, Collection }
+import ./value { Value }
+
+pub fn collection(kind: Collection, items: [Value], span: Span) -> Value {
+  if kind is :set { require_keys(items, span) }
+  value.after(items, checked_size(:collection(kind, Frozen.of(copy items)), span), span)
+}
+
+pub fn dictionary(keys: [Value], items: [Value], span: Span) -> Value {
+  require_keys(keys, span)
+  table = Value.dictionary(Frozen.of(copy keys), Frozen.of(copy items))
+  value.after(keys + items, checked_size(table, span), span)
+}
+
+fn checked_size(take table: Value, span: Span) -> Value {
+  if table.size() > node.max_size { fail node.too_long(span) }
+  table
+}
+
+fn require_keys(keys: [Value], span: Span) {
+  if not keys.all(is_key) {
+    fail Unsupported { span, what: "a key that Python can't hash" }
+  }
+}
+
+fn is_key(key: Value) -> Bool {
+  match key {
+    :collection(:list | :set, _) | :dictionary(_, _) => false
+    :collection(:tuple | :range, parts) | :choice(_, parts) => parts.value.all(part => is_key(part))
+    :number(_) | :nothing | :routine(_) | :text(_) => true
+  }
+}
+
+// The items of one case of a value, in order.
+pub fn items_of(table: Value, span: Span) -> List<Value> {
+  match table {
+    :collection(kind, items) if kind is not :set => items.value
+    :text(text) => text.char_list().map(letter => Value.text("{letter}"))
+    else => fail Unsupported { span, what: "a lookup in something that may not be a table" }
+  }
+}
+
+pub fn subscript(table: Value, index: Value, span: Span) -> Value {
+  table.for_each_case(span, case => {
+    :dictionary(keys, items) =
+      case else return value.choose(index.as_node(span), items_of(case, span), span)
+    value.choose(key_position(keys.value, index, span), items.value, span)
+  })
+}
+
+// The last key that's equal, or else a position past the end, so that the lookup raises.
+fn key_position(keys: [Value], wanted: Value, span: Span) -> Node {
+  var position = value.number(keys.size, span)
+  for at, key in keys {
+    position = value.choose(equal(wanted, key, span), [position, value.number(at, span)], span)
+  }
+
+  position.as_node(span)
+}
+
+// The value of the name at `at`, in an assignment to `count` names.
+pub fn unpacked(table: Value, at: Size, count: Size, span: Span) -> Value {
+  table.for_each_case(span, case => {
+    items = items_of(case, span)
+    if items.size != count {
+      fail Unsupported { span, what: "an assignment to the wrong number of names" }
+    }
+
+    items[at]
+  })
+}
+
+// Joins or repeats tables, for one case of each operand.
+pub fn arithmetic(left: Value, operator: Arithmetic, right: Value, span: Span) -> Value {
+  joined: Value = match (left, operator, right) {
+    (:text(a), :add, :text(b)) => :text(a + b)
+    (:collection(kind, a), :add, :collection(other, b))
+      if kind == other and kind is :list | :tuple => :collection(kind, Frozen.of(a.value + b.value))
+    (:number(_), :multiply, _) => repeated(right, left, span)
+    (_, :multiply, :number(_)) => repeated(left, right, span)
+    else => fail value.not_a_number(span)
+  }
+
+  checked_size(joined, span)
+}
+
+fn repeated(table: Value, count: Value, span: Span) -> Value {
+  asked = count.constant()
+    else fail Unsupported { span, what: "a table whose length keeps changing" }
+  times = max(asked, 0)  // Python gives an empty table for a negative count.
+  if times > node.max_size / table.size() { fail node.too_long(span) }
+
+  match table {
+    :text(text) => :text(text.repeat(times))
+    :collection(kind, items) if kind is :list | :tuple => {
+      var all = List<Value>()
+      for _ in 0..times { all.extend(items.value) }
+      :collection(kind, Frozen.of(all))
+    }
+    else => fail value.not_a_number(span)
+  }
+}
+
+// 1 where the two are equal, and 0 elsewhere.
+pub fn equal(left: Value, right: Value, span: Span) -> Node {
+  if left.is_numeric() and right.is_numeric() {
+    return node.compare(left.as_node(span), :equal, right.as_node(span), span)
+  }
+
+  value
+    .for_each_pair(left, right, span, (a, b) => Value.number(equal_cases(a, b, span)))
+    .as_node(span)
+}
+
+fn equal_cases(left: Value, right: Value, span: Span) -> Node {
+  match (left, right) {
+    (:number(a), :number(b)) => node.compare(a, :equal, b, span)
+    (:text(a), :text(b)) => node.flag(a == b, span)
+    (:collection(kind, a), :collection(other, b)) if kind == other and kind is not :set => {
+      if a.size != b.size { return node.flag(false, span) }
+      matches = List.filled_by(a.size, at => equal(a.value[at], b.value[at], span))
+      if matches.is_empty() { node.flag(true, span) } else { combined(matches, :minimum, span) }
+    }
+    else => fail Unsupported { span, what: "a comparison of these kinds of value" }
+  }
+}
+
+// 1 where `wanted in table`, and 0 elsewhere.
+pub fn has(table: Value, wanted: Value, span: Span) -> Node {
+  table
+    .for_each_case(span, case => {
+      if case is :collection(:set, _) | :dictionary(_, _) { require_keys([wanted], span) }
+      match case {
+        :collection(_, members) | :dictionary(members, _) => has_member(members.value, wanted, span)
+        else => has_part(case, wanted, span)
+      }
+    })
+    .as_node(span)
+}
+
+fn has_member(members: [Value], wanted: Value, span: Span) -> Value {
+  if members.is_empty() { return value.after([wanted], value.number(0, span), span) }
+  :number(combined(members.map(member => equal(wanted, member, span)), :maximum, span))
+}
+
+fn has_part(whole: Value, wanted: Value, span: Span) -> Value {
+  wanted.for_each_case(span, case => {
+    (:text(text), :text(part)) = (whole, case)
+      else fail Unsupported { span, what: "a search in something that may not be a table" }
+    Value.number(node.flag(text.contains(part), span))
+  })
+}
+
+// Splits the operands in halves, so that a long table doesn't make a deep formula.
+pub fn combined(operands: [Node], operator: Operator, span: Span) -> Node {
+  require not operands.is_empty()
+
+  if operands.size == 1 { return operands[0] }
+  half = operands.size / 2
+  node.binary(
+    combined(operands[..half], operator, span),
+    operator,
+    combined(operands[half..], operator, span),
+    span,
+  )
+}

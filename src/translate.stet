@@ -1,5 +1,6 @@
 // Follows a pattern function with the row and the column left open, which gives its formula.
 // Names and helper functions are written out, and an `if` is followed both ways.
+import ./builtins { Builtin }
 import ./formula { Axis, Formula, Span }
 import ./node { Unsupported }
 import ./syntax { BlockId, Comparison, ExpressionId, Function, Script, Statement, Target }
@@ -243,6 +244,12 @@ fn Translator.value_of(edit self, id: ExpressionId, scope: Scope) -> Value {
     }
     :call(name, arguments) => {
       given = @values_of(arguments, scope)
+      if not scope.has(name)
+          and not @globals.has(name)
+          and Builtin.from_name(name) is some(builtin) {
+        return builtin.call(given, span)
+      }
+
       :routine(routine) = @look_up(name, scope, span)
         else fail Unsupported { span, what: "a call to something that may not be a function" }
       @call(routine.value, given, span)

@@ -119,3 +119,19 @@ test "a table that's changed, huge or misused is unsupported" {
     each("[0] * 10**12", "[1] + (1,)", `{1, 2}[0]`, `{[1]}`, "'a' < 'b'", "col[0]", "'a' * col")
   expect pattern_of(returning(expression)) fails Unsupported { .. }
 }
+
+test "the built-in functions have Python's meaning" {
+  expect row_of(returning("abs(col - 4) < 2")) == "...###.."
+  expect row_of(returning("min(col, 7 - col, 2) == max([1, row])")) == ".#....#."
+  expect row_of(returning("int('0110'[col % len('0110')])")) == ".##..##."
+  expect row_of(returning("divmod(col, 3)[0] == bool(col)")) == "#..###.."
+  expect row_of(returning("col in range(2) or col in range(7, 2, -2)")) == "##.#.#.#"
+  expect pattern_of(
+    returning(each("min()", "max([])", "int('x')", "range(col)", "range(10**12)"))
+  ) fails Unsupported { .. }
+}
+
+test "the file's own names hide the built-in functions" {
+  expect row_of("def abs(n): return 0\ndef pattern(row, col): return abs(1)") == "........"
+  expect pattern_of("from other import abs\n" + returning("abs(1)")) fails Unsupported { .. }
+}

@@ -1,0 +1,62 @@
+// The few of Python's own functions that patterns use.
+import ./formula { Operator, Span }
+import ./node { Unsupported }
+import ./tables
+import ./value { Value }
+
+pub type Builtin = abs | bool | divmod | int | len | max | min | range
+
+pub fn Builtin.call(self, arguments: [Value], span: Span) -> Value {
+  match (self, arguments) {
+    (:abs, [only]) => extreme([only, value.unary(:minus, only, span)], :maximum, span)
+    (:bool, [only]) => :number(only.truth(span))
+    (:divmod, [a, b]) => {
+      parts = [value.arithmetic(a, :divide, b, span), value.arithmetic(a, :remainder, b, span)]
+      tables.collection(:tuple, parts, span)
+    }
+    (:int, [only]) => only.for_each_case(span, case => integer(case, span))
+    (:len, [only]) =>
+      only.for_each_case(span, case => value.number(tables.items_of(case, span).size, span))
+    (:max | :min, _) => {
+      operator = if self is :max { Operator.maximum } else { Operator.minimum }
+      [table] = arguments else return extreme(arguments, operator, span)
+      table.for_each_case(span, case => extreme(tables.items_of(case, span), operator, span))
+    }
+    (:range, _) => range(arguments, span)
+    else => fail misused(span)
+  }
+}
+
+fn misused(span: Span) -> Unsupported { Unsupported { span, what: "a call with these arguments" } }
+
+fn extreme(operands: [Value], operator: Operator, span: Span) -> Value {
+  if operands.is_empty() { fail misused(span) }
+  :number(tables.combined(operands.map(operand => operand.as_node(span)), operator, span))
+}
+
+fn integer(case: Value, span: Span) -> Value {
+  match case {
+    :number(_) => case
+    :text(digits) => value.number(digits.parse_digits(10) else fail misused(span), span)
+    else => fail misused(span)
+  }
+}
+
+fn range(arguments: [Value], span: Span) -> Value {
+  bounds = arguments.map(argument => argument.constant() else fail misused(span))
+  (start, stop, step) = match bounds {
+    [last] => (0, last, 1)
+    [first, last] => (first, last, 1)
+    [first, last, stride] if stride != 0 => (first, last, stride)
+    else => fail misused(span)
+  }
+
+  var items = List<Value>(), next: Int? = start
+  while next is some(n) and (if step > 0 { n < stop } else { n > stop }) {
+    if items.size == node.max_size { fail node.too_long(span) }
+    items.push(value.number(n, span))
+    next = n.checked_add(step)
+  }
+
+  tables.collection(:range, items, span)
+}

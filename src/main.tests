@@ -21,6 +21,10 @@ test "a design is reduced, threaded and drawn" with scenarios {
     Repeat: 4 columns by 2 rows
     Frames: 2
 
+    Line  Term                      Cycle
+       2  (col % 8 // 2 + row) % 2  2 rows
+       2  col % 8                   8 columns
+
     Each column's frame, and # where its thread lies on top:
      1 1 2 2
      . . # #

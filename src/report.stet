@@ -1,10 +1,12 @@
 // Words a finding for the designer.
 import printf
+import unicode
 import ./draft { BadCrossing, Draft, Tile }
 import ./finding { Excess, Finding, Loom }
-import ./formula { Axis, Span }
+import ./formula { Axis, Formula, Span }
 import ./node { Unsupported }
 import ./period { Obstacle }
+import ./terms
 import ./translate { Pattern }
 
 const max_quoted_chars = 60
@@ -38,6 +40,7 @@ fn Request.woven(self, pattern: Pattern, derived: Tile, design: Draft) -> Report
     heading(pattern, derived)
       + "Repeat: {dimensions(design.tile)}\nFrames: {design.lifts.size.with_commas()}\n",
   ]
+  sections.extend(@term_table(pattern.formula))
   if @shows_draft { sections.push(drawing(design)) }
 
   excesses = @loom.excesses(design)
@@ -56,7 +59,8 @@ fn Request.unevaluated(self, pattern: Pattern, derived: Tile) -> Report {
   text = heading(pattern, derived)
     + "Repeat: not reduced, since the tile has more crossings than --max-crossings allows\n"
     + "Frames: not counted\n"
-  Report { verdict: :unknown, text }
+  sections = [text] + @term_table(pattern.formula)
+  Report { verdict: :unknown, text: sections.join("\n") }
 }
 
 fn Request.underived(self, axis: Axis, obstacle: Obstacle) -> Report {
@@ -93,7 +97,27 @@ fn heading(pattern: Pattern, derived: Tile) -> Text {
 }
 
 fn dimensions(tile: Tile) -> Text {
-  "{tile.width.with_noun("column", "columns")} by {tile.height.with_noun("row", "rows")}"
+  "{threads(tile.width, :column)} by {threads(tile.height, :row)}"
+}
+
+fn threads(count: Int, axis: Axis) -> Text { count.with_noun(axis.name, "{axis.name}s") }
+
+// Returns no section if the formula has no terms.
+fn Request.term_table(self, formula: Formula) -> List<Text> {
+  var cycles = Map<Span, List<Text>>()
+  for axis in [Axis.column, Axis.row] {
+    for term in terms.along(formula, axis) {
+      cycles.get_or_insert(term.span, []).push(threads(term.period, axis))
+    }
+  }
+
+  if cycles.is_empty() { return [] }
+  var rows: List<List<Text>> = [["Line", "Term", "Cycle"]]
+  for entry in cycles.entry_list().sorted_by(entry => entry.key.start) {
+    rows.push(["{entry.key.line}", @excerpt(entry.key), entry.value.join(", ")])
+  }
+
+  [unicode.format_table(rows, [:right])]
 }
 
 fn complaint(excess: Excess) -> Text {

@@ -1,0 +1,29 @@
+import ./syntax { Parser }
+import ./translate
+
+// Each term as its code and its period.
+fn terms_of(expression: Str, axis: Axis = :column) -> List<Text> {
+  script = Parser.parse("def wrap(x, n): return x % n\ndef pattern(row, col): return {expression}")
+  along(translate.pattern(script, none).formula, axis)
+    .map(term => "{script.source[term.span.start..term.span.end]}: {term.period}")
+}
+
+test "each axis has its own terms" {
+  expression = "(col + row) % 4 < 2 or col // 5 % 3 == 0"
+  expect terms_of(expression) == ["(col + row) % 4: 4", "col // 5 % 3: 15"]
+  expect terms_of(expression, :row) == ["(col + row) % 4: 4"]
+}
+
+test "a term isn't charged for the terms inside it" {
+  expect terms_of("(col + [0, 2, 1][col % 3]) % 4")
+    == ["(col + [0, 2, 1][col % 3]) % 4: 4", "col % 3: 3"]
+  expect terms_of("(col % 9 + row) % 4") == ["col % 9: 9"]
+}
+
+test "a mask and a difference are terms too" {
+  expect terms_of("col & 4 or col // 3 * 3 == col") == ["col & 4: 8", "col // 3 * 3 == col: 3"]
+}
+
+test "a helper's term is listed once for each of its periods" {
+  expect terms_of("wrap(col, 7) + wrap(col + 1, 7) + wrap(col, 2)") == ["x % n: 2", "x % n: 7"]
+}

@@ -4,7 +4,7 @@
 - **What are the loom's limits?** SPEC.md names none. So the designer gives them, as a number of
   frames, a width and a height, and a limit that's left out isn't checked.
 - **Which term is at fault when several share the blame?** Cycles of 4 and 7 make a width of 28, and
-  dropping either would fit 24. The report names as few terms as it can find, and in a tie keeps the
+  dropping either would fit 24. The report names as few different cycles as it can find, and in a tie keeps the
   smaller ones, so here it names the 7.
 - **Is Python that the command can't follow an error?** It's reported as unknown, with the place,
   since it's a formula with no derivable repeat.

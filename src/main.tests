@@ -105,3 +105,53 @@ test "quoted code is one short line, with no control characters" with scenarios 
     expect answer.stdout.lines()[1] == "  line 2: `('\u{fffd}[2J' '{"é".repeat(50)}…`"
   })
 }
+
+test "each limit that's passed comes with its terms" with scenarios {
+  source = """
+    def pattern(row, col):
+        twill = (col + row) % 12 < 6
+        block = col // 10 % 2
+        return twill or block or row % 5 == 0
+    """
+  expected = """
+    Function: pattern, with `row` as the row and `col` as the column
+    Derived tile: 60 columns by 60 rows
+    Repeat: 60 columns by 60 rows
+    Frames: 13
+
+    Line  Term              Cycle
+       2  (col + row) % 12  12 columns, 12 rows
+       3  col // 10 % 2     20 columns
+       4  row % 5           5 rows
+
+    Too wide: 60 columns, and the loom allows 48.
+      line 3: `col // 10 % 2` brings a cycle of 20 columns.
+      The other terms come to 12 columns.
+
+    Too tall: 60 rows, and the loom allows 10.
+      line 2: `(col + row) % 12` brings a cycle of 12 rows.
+      The other terms come to 5 rows.
+
+    Too many frames: 13, and the loom has 8.
+      line 2: `(col + row) % 12` makes 12 kinds of column.
+      The other terms need at most 2 frames.
+
+    """
+  with_tool(() => {
+    expect weave(source, "--width 48 --height 10 --frames 8")
+      == CommandResult { exit_code: 1, stdout: expected }
+  })
+}
+
+test "a tile that's too large to evaluate still has its terms named" with scenarios {
+  expected = """
+    It may be too wide: up to 4,000,012, and the limit is 96.
+      line 2: `col % 1000003` brings a cycle of 1,000,003 columns.
+      The other terms come to 4 columns.
+
+    """
+  with_tool(() => {
+    answer = weave(returning("(col + row) % 4 < 2 or col % 1000003 == 0"), "--width 96 --height 4")
+    expect answer.exit_code == 3 and answer.stdout.ends_with(expected)
+  })
+}

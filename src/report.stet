@@ -1,8 +1,9 @@
 // Words a finding for the designer.
 import printf
 import unicode
+import ./blame { Blame }
 import ./draft { BadCrossing, Draft, Tile }
-import ./finding { Excess, Finding, Loom }
+import ./finding { Excess, Finding, Loom, Measure }
 import ./formula { Axis, Formula, Span }
 import ./node { Unsupported }
 import ./period { Obstacle }
@@ -44,7 +45,10 @@ fn Request.woven(self, pattern: Pattern, derived: Tile, design: Draft) -> Report
   if @shows_draft { sections.push(drawing(design)) }
 
   excesses = @loom.excesses(design)
-  for excess in excesses { sections.push(complaint(excess)) }
+  for excess in excesses {
+    sections.push(@complaint(pattern.formula, design.tile, excess))
+  }
+
   if excesses.is_empty() and @loom != Loom { width: none, height: none, frames: none } {
     sections.push("It fits the loom.\n")
   }
@@ -59,7 +63,8 @@ fn Request.unevaluated(self, pattern: Pattern, derived: Tile) -> Report {
   text = heading(pattern, derived)
     + "Repeat: not reduced, since the tile has more crossings than --max-crossings allows\n"
     + "Frames: not counted\n"
-  sections = [text] + @term_table(pattern.formula)
+  warnings = Measure.all.filter_map(measure => @warning(pattern.formula, derived, measure))
+  sections = [text] + @term_table(pattern.formula) + warnings
   Report { verdict: :unknown, text: sections.join("\n") }
 }
 
@@ -120,14 +125,58 @@ fn Request.term_table(self, formula: Formula) -> List<Text> {
   [unicode.format_table(rows, [:right])]
 }
 
-fn complaint(excess: Excess) -> Text {
+fn Request.complaint(self, formula: Formula, repeat: Tile, excess: Excess) -> Text {
   needed = excess.needed.with_commas()
   limit = excess.limit.with_commas()
   match excess.measure {
     :width => "Too wide: {needed} columns, and the loom allows {limit}.\n"
+      + @cycles_at_fault(formula, :column, repeat, excess.limit)
     :height => "Too tall: {needed} rows, and the loom allows {limit}.\n"
+      + @cycles_at_fault(formula, :row, repeat, excess.limit)
     :frames => "Too many frames: {needed}, and the loom has {limit}.\n"
+      + @kinds_at_fault(blame.for_frames(formula, repeat, excess.limit))
   }
+}
+
+// A tile that wasn't evaluated only bounds the repeat. It needs at most a frame for each column.
+fn Request.warning(self, formula: Formula, derived: Tile, measure: Measure) -> Text? {
+  (axis, doubt) = match measure {
+    :width => (Axis.column, "be too wide")
+    :height => (Axis.row, "be too tall")
+    :frames => (Axis.column, "need too many frames")
+  }
+
+  limit = try @loom.limit(measure)
+  if derived.along(axis) <= limit { return none }
+  "It may {doubt}: up to {derived.along(axis).with_commas()}, and the limit is {limit.with_commas()}.\n"
+    + @cycles_at_fault(formula, axis, derived, limit)
+}
+
+fn Request.cycles_at_fault(self, formula: Formula, axis: Axis, tile: Tile, limit: Int) -> Text {
+  found = blame.for_length(formula, axis, tile.along(axis), limit)
+  var text = ""
+  for culprit in found.culprits {
+    text.add("  {@quote(culprit.span)} brings a cycle of {threads(culprit.size, axis)}.\n")
+  }
+
+  if found.others > 1 {
+    text.add("  The other terms come to {threads(found.others, axis)}.\n")
+  }
+
+  text
+}
+
+fn Request.kinds_at_fault(self, found: Blame) -> Text {
+  var text = ""
+  for culprit in found.culprits {
+    text.add("  {@quote(culprit.span)} makes {culprit.size.with_commas()} kinds of column.\n")
+  }
+
+  if found.others > 1 {
+    text.add("  The other terms need at most {found.others.with_commas()} frames.\n")
+  }
+
+  text
 }
 
 // Each column's frame, counting from 1, above its crossings.

@@ -39,7 +39,7 @@ fn Search.visit(edit self, formula: Formula, is_used: Bool) -> Reach {
     :number(_) => Reach { sources: :nothing, rest: none }
     :position(axis) => Reach { sources: :nothing, rest: if axis == @axis { formula } else { none } }
     :binary(:then, unused, wanted) => {
-      _ = @visit(unused.value, false)
+      _ = @join(formula, [unused.value, Formula { span: formula.span, shape: :number(0) }], false)
       @visit(wanted.value, is_used)
     }
     :binary(_, left, right) => @join(formula, [left.value, right.value], is_used)

@@ -27,3 +27,7 @@ test "a mask and a difference are terms too" {
 test "a helper's term is listed once for each of its periods" {
   expect terms_of("wrap(col, 7) + wrap(col + 1, 7) + wrap(col, 2)") == ["x % n: 2", "x % n: 7"]
 }
+
+test "a value that's only kept for its errors is a term, since it lengthens the tile" {
+  expect terms_of("[1, [0, 1][row % 3] + col // 7][0]") == ["[1, [0, 1][row % 3] + col // 7]: 7"]
+}

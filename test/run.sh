@@ -33,3 +33,11 @@ expect_text err 'no such file or folder'
 
 expect_exit 0 "$PROGRAM" --help
 expect_text out usage
+
+# The largest tiles that are evaluated by default, a square one and a single row.
+printf 'def f(row, col): return (col + row) %% 3162 < 1500\n' > square.py
+expect_exit 1 "$PROGRAM" square.py --frames 8
+expect_text out 'makes 3,162 kinds of column'
+printf 'def f(row, col): return col %% 10_000_000 == 0\n' > wide.py
+expect_exit 1 "$PROGRAM" wide.py --width 96
+expect_text out 'Repeat: 10,000,000 columns by 1 row'

@@ -155,3 +155,10 @@ test "a tile that's too large to evaluate still has its terms named" with scenar
     expect answer.exit_code == 3 and answer.stdout.ends_with(expected)
   })
 }
+
+test "a term that's written twice on a line is listed once, and named once" with scenarios {
+  with_tool(() => {
+    expect weave(returning("col % 9 == 0 or col % 9 == 2"), "--width 8").stdout.count("col % 9")
+      == 2
+  })
+}

@@ -122,7 +122,7 @@ fn Request.term_table(self, formula: Formula) -> List<Text> {
     rows.push(["{entry.key.line}", @excerpt(entry.key), entry.value.join(", ")])
   }
 
-  [unicode.format_table(rows, [:right])]
+  [unicode.format_table(distinct(rows), [:right])]
 }
 
 fn Request.complaint(self, formula: Formula, repeat: Tile, excess: Excess) -> Text {
@@ -154,30 +154,29 @@ fn Request.warning(self, formula: Formula, derived: Tile, measure: Measure) -> T
 
 fn Request.cycles_at_fault(self, formula: Formula, axis: Axis, tile: Tile, limit: Int) -> Text {
   found = blame.for_length(formula, axis, tile.along(axis), limit)
-  var text = ""
-  for culprit in found.culprits {
-    text.add("  {@quote(culprit.span)} brings a cycle of {threads(culprit.size, axis)}.\n")
-  }
-
+  var lines = found.culprits.map(
+    culprit => "  {@quote(culprit.span)} brings a cycle of {threads(culprit.size, axis)}.\n"
+  )
   if found.others > 1 {
-    text.add("  The other terms come to {threads(found.others, axis)}.\n")
+    lines.push("  The other terms come to {threads(found.others, axis)}.\n")
   }
 
-  text
+  distinct(lines).join("")
 }
 
 fn Request.kinds_at_fault(self, found: Blame) -> Text {
-  var text = ""
-  for culprit in found.culprits {
-    text.add("  {@quote(culprit.span)} makes {culprit.size.with_commas()} kinds of column.\n")
-  }
-
+  var lines = found.culprits.map(
+    culprit => "  {@quote(culprit.span)} makes {culprit.size.with_commas()} kinds of column.\n"
+  )
   if found.others > 1 {
-    text.add("  The other terms need at most {found.others.with_commas()} frames.\n")
+    lines.push("  The other terms need at most {found.others.with_commas()} frames.\n")
   }
 
-  text
+  distinct(lines).join("")
 }
+
+// A term that's written several times on one line is shown once.
+fn distinct<T: Key + Owned + Copy>(lines: [T]) -> List<T> { Set.of(lines).keys() }
 
 // Each column's frame, counting from 1, above its crossings.
 fn drawing(design: Draft) -> Text {

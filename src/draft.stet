@@ -83,7 +83,10 @@ pub fn smallest(formula: Formula, derived: Tile) -> Draft {
     weaves(result, formula) and shares_frames_rightly(result, formula)
   }
 
+  // Equal values make equal crossings.
   proof repeat_survives(formula, :column, derived.width)
+
+  // The same goes for the rows.
   proof repeat_survives(formula, :row, derived.height)
   whole = thread(formula, derived)
   proof tile_covers_cloth(whole, formula)
@@ -93,6 +96,8 @@ pub fn smallest(formula: Formula, derived: Tile) -> Draft {
   }
 
   reduced = if tile == derived { whole } else { thread(formula, tile) }
+
+  // The smaller tile covers the cloth for the same reason as the whole one.
   proof tile_covers_cloth(reduced, formula)
   proof frames_follow_columns(reduced, formula)
   reduced
@@ -107,8 +112,6 @@ fn thread(formula: Formula, tile: Tile) -> Draft {
     invariant threading.size == column
     invariant every lift, frame in frames { frame < lifts.size and lifts[frame] == lift }
     invariant every frame in 0..lifts.size { frames.get(lifts[frame]) == frame }
-    invariant every frame in 0..lifts.size { threading.has(frame) }
-    invariant every lift in lifts { lift.size == tile.height }
     invariant every done in 0..column {
       threading[done] < lifts.size and is_column(lifts[threading[done]], formula, done)
     }
@@ -131,8 +134,6 @@ fn evaluate_column(formula: Formula, column: Int, height: Period) -> List<Bool> 
 
   var lift = List<Bool>()
   for row in 0..height {
-    invariant lift.size == row and is_column(lift, formula, column)
-
     number = formula.evaluate(row, column) catch cause { fail BadCrossing { row, column, cause } }
     lift.push(number != 0)
   }
@@ -147,6 +148,7 @@ fn Draft.least_shift(self, axis: Axis, formula: ProofOnly<Formula>) -> Period {
 
   size = @tile.along(axis)
   for shift in 1..size {
+    // If this shift worked without dividing the size, the remainder would be a smaller one.
     invariant every less in 1..shift { not survives(formula, axis, less) }
 
     proof rotation_is_shift(self, formula, axis, shift)

@@ -171,7 +171,6 @@ proof fn machine_bits_are_exact(operator: BitOperator, a: Int, b: Int) {
   claim operator.apply(a, b) == bitwise(operator, a, b)
 
   if -1 <= a <= 0 and -1 <= b <= 0 { return }
-  prove quotient(a, 2) == a >> 1 and quotient(b, 2) == b >> 1
   machine_bits_are_exact(operator, a >> 1, b >> 1)
   prove operator.apply(a, b)
     == 2 * operator.apply(a >> 1, b >> 1) + operator.apply(a & 1, b & 1) by bits

@@ -41,9 +41,7 @@ pub spec fn repeats(formula: Formula, axis: Axis, period: Int) -> Bool {
 pub fn derive(formula: Formula, axis: Axis) -> Period {
   claim if succeeds { repeats(formula, axis, result) }
 
-  period = period_of(formula, axis, exactly, formula.span)
-  proof exact_drift_repeats(formula, axis, period)
-  period
+  period_of(formula, axis, exactly, formula.span)
 }
 
 // Returns a shift whose steps add up to a multiple of the modulus. `user` is what needs it.
@@ -66,7 +64,6 @@ fn drift_of(formula: Formula, axis: Axis, modulus: Modulus) -> Drift {
   claim if succeeds { drifts(formula, axis, modulus, result.period, result.step) }
 
   span = formula.span
-  proof leaf_rule(formula, axis, modulus)
   match formula.shape {
     :number(_) => Drift { period: 1, step: 0 }
     :position(moving) => Drift { period: 1, step: if moving == axis { 1 } else { 0 } }
@@ -75,8 +72,9 @@ fn drift_of(formula: Formula, axis: Axis, modulus: Modulus) -> Drift {
     :pick(index, options) => {
       var period = period_of(index.value, axis, exactly, span)
       for at, option in options.value {
+        // The period so far suits the index, and each option before this one.
         invariant drifts(index.value, axis, 0, period, 0)
-        invariant every i in 0..at { drifts(options.value[i], axis, modulus, period, 0) }
+          and every i in 0..at { drifts(options.value[i], axis, modulus, period, 0) }
 
         own = period_of(option, axis, modulus, span)
         longer = common_multiple(period, own, span)
@@ -190,7 +188,6 @@ fn common_multiple(a: Period, b: Period, span: Span) -> Period {
   claim if succeeds { divides(a, result) and divides(b, result) }
 
   times = steps_to_multiple(a, b)
-  proof multiple(a, times)
   product(a, times, span)
 }
 

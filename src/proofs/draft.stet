@@ -48,12 +48,8 @@ proof fn many_shifts(formula: Formula, axis: Axis, distance: Int, point: Point, 
 
   if times > 0 {
     many_shifts(formula, axis, distance, point, times - 1)
-    prove shifted(shifted(point, axis, distance * (times - 1)), axis, distance)
-      == shifted(point, axis, distance * times)
   } else if times < 0 {
     many_shifts(formula, axis, distance, point, times + 1)
-    prove shifted(shifted(point, axis, distance * times), axis, distance)
-      == shifted(point, axis, distance * (times + 1))
   }
 }
 
@@ -66,8 +62,6 @@ proof fn remainder_survives(formula: Formula, axis: Axis, size: Int, shift: Int)
     crossing(formula, shifted(point, axis, size % shift)) == crossing(formula, point)
   } by {
     many_shifts(formula, axis, shift, shifted(point, axis, size % shift), size / shift)
-    prove shifted(shifted(point, axis, size % shift), axis, shift * (size / shift))
-      == shifted(point, axis, size)
   }
 }
 
@@ -92,7 +86,6 @@ proof fn tile_covers_cloth(draft: Draft, formula: Formula) {
       Point { row, column: point.column },
       quotient(point.row, height),
     )
-    prove is_column(draft.lifts[draft.threading[column]], formula, column)
   }
 }
 
@@ -132,8 +125,6 @@ proof fn frames_follow_columns(draft: Draft, formula: Formula) {
       (draft.threading[a] == draft.threading[b]) == columns_match(formula, a, b)
     }
   } by {
-    wrapping(a, 0, draft.tile.width)
-    wrapping(b, 0, draft.tile.width)
     same_frame(draft, formula, a, b)
   }
 }
@@ -147,22 +138,11 @@ proof fn rotation_is_shift(draft: Draft, formula: Formula, axis: Axis, shift: In
   if rotates(draft, axis, shift) {
     prove every point: Point {
       crossing(formula, shifted(point, axis, shift)) == crossing(formula, point)
-    } by {
-      wrapping(if axis is :row { point.row } else { point.column }, shift, draft.tile.along(axis))
     }
   } else if survives(formula, axis, shift) and axis is :column {
     prove every column in 0..width {
       draft.threading[turned(column, shift, width)] == draft.threading[column]
     } by {
-      wrapping(column, shift, width)
-      prove every point: Point {
-        crossing(formula, Point { row: point.row, column })
-          == crossing(formula, Point { row: point.row, column: column + shift })
-      } by {
-        prove shifted(Point { row: point.row, column }, axis, shift)
-          == Point { row: point.row, column: column + shift }
-      }
-
       same_frame(draft, formula, column, column + shift)
     }
   } else if survives(formula, axis, shift) {
@@ -172,18 +152,8 @@ proof fn rotation_is_shift(draft: Draft, formula: Formula, axis: Axis, shift: In
           == draft.lifts[draft.threading[column]][row]
       }
     } by {
-      wrapping(column, 0, width)
-      wrapping(row, shift, height)
       prove crossing(formula, shifted(Point { row, column }, axis, shift))
         == crossing(formula, Point { row, column })
-    }
-
-    prove every frame in 0..draft.lifts.size {
-      every row in 0..height {
-        draft.lifts[frame][turned(row, shift, height)] == draft.lifts[frame][row]
-      }
-    } by {
-      prove draft.threading.has(frame)
     }
   }
 }

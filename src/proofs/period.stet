@@ -80,9 +80,7 @@ proof fn steps_reach_multiple(step: Int, size: Int, factor: Int) {
 
   spec times = size / factor
   spec rest = step % size / factor
-  prove size == factor * times and step == size * (step / size) + factor * rest
   prove step * times == size * (step / size * times + rest)
-  multiple(size, step / size * times + rest)
 }
 
 proof fn exact_division(number: Int, divisor: Int, size: Int) {
@@ -106,11 +104,6 @@ proof fn machine_power_of_two(n: Int) {
   }
 }
 
-proof fn lowest_bit(operator: BitOperator, a: Int, b: Int) {
-  claim bitwise(operator, a, b) - 2 * bitwise(operator, quotient(a, 2), quotient(b, 2))
-    == bitwise(operator, if a % 2 == 0 { 0 } else { 1 }, if b % 2 == 0 { 0 } else { 1 })
-}
-
 proof fn low_bits_agree(operator: BitOperator, a: Int, b: Int, i: Int, j: Int, modulus: Int) {
   require is_two_power(modulus)
   decreases modulus
@@ -120,22 +113,14 @@ proof fn low_bits_agree(operator: BitOperator, a: Int, b: Int, i: Int, j: Int, m
   )
 
   spec change = bitwise(operator, a + modulus * i, b + modulus * j) - bitwise(operator, a, b)
-  if modulus == 1 {
-    multiple(1, change)
-    return
-  }
+  if modulus == 1 { return }
 
   spec half = modulus / 2
   spec x = quotient(a, 2)
   spec y = quotient(b, 2)
   spec upper = bitwise(operator, x + half * i, y + half * j) - bitwise(operator, x, y)
   low_bits_agree(operator, x, y, i, j, half)
-  prove modulus * i == 2 * (half * i) and modulus * j == 2 * (half * j)
-  lowest_bit(operator, a, b)
-  lowest_bit(operator, a + modulus * i, b + modulus * j)
-  prove change == 2 * upper
   prove change == modulus * cofactor(half, upper)
-  multiple(modulus, cofactor(half, upper))
 }
 
 proof fn operands_settle(
@@ -150,10 +135,8 @@ proof fn operands_settle(
   require is_enough(operator, modulus, seen), divides(seen, a2 - a), divides(seen, b2 - b)
   claim differs_by(operation(operator, a, b), operation(operator, a2, b2), 0, modulus)
 
-  if seen == 0 {
-    prove a2 == a and b2 == b
-    multiple(modulus, 0)
-  } else if operator is :bits(bit_operator) {
+  if seen == 0 { return }
+  if operator is :bits(bit_operator) {
     low_bits_agree(bit_operator, a, b, cofactor(seen, a2 - a), cofactor(seen, b2 - b), seen)
   } else {
     combination(modulus, a2 - a, b2 - b, b2, a)
@@ -180,8 +163,6 @@ proof fn lengthen(f: Formula, axis: Axis, modulus: Int, period: Int, step: Int, 
   require drifts(f, axis, modulus, period, step), period > 0, divides(period, longer)
   claim drifts(f, axis, modulus, longer, step * (longer / period))
 
-  prove longer == period * (longer / period)
-
   stretch(f, axis, modulus, period, step, longer / period)
 }
 
@@ -190,47 +171,19 @@ proof fn drop_step(f: Formula, axis: Axis, modulus: Int, period: Int, step: Int)
   claim drifts(f, axis, modulus, period, 0)
 
   prove every probe: Probe { drifts_at(f, axis, modulus, period, 0, probe) } by {
-    prove drifts_at(f, axis, modulus, period, step, probe)
     if value(f, probe.point) is some(a) and value(f, landing(probe, axis, period)) is some(b) {
       combination(modulus, b - a - probe.times * step, step, 1, probe.times)
     }
   }
 }
 
-proof fn exact_drift_repeats(f: Formula, axis: Axis, period: Int) {
-  require drifts(f, axis, 0, period, 0)
-  claim repeats(f, axis, period)
-
-  prove every probe: Probe {
-    value(f, landing(probe, axis, period)) == value(f, probe.point)
-  } by {
-    prove drifts_at(f, axis, 0, period, 0, probe)
-  }
-}
-
 // The rules
-
-proof fn leaf_rule(f: Formula, axis: Axis, modulus: Int) {
-  claim if f.shape is :number(_) { drifts(f, axis, modulus, 1, 0) }
-  claim if f.shape is :position(moving) {
-    drifts(f, axis, modulus, 1, if moving == axis { 1 } else { 0 })
-  }
-
-  multiple(modulus, 0)
-}
 
 proof fn pick_rule(f: Formula, axis: Axis, modulus: Int, period: Int) {
   require f.shape is :pick(index, options)
     and drifts(index.value, axis, 0, period, 0)
     and every option in options.value { drifts(option, axis, modulus, period, 0) }
   claim drifts(f, axis, modulus, period, 0)
-
-  :pick(index, options) = f.shape else return
-  prove every probe: Probe { drifts_at(f, axis, modulus, period, 0, probe) } by {
-    prove drifts_at(index.value, axis, 0, period, 0, probe)
-    prove value(index.value, landing(probe, axis, period)) == value(index.value, probe.point)
-    prove every option in options.value { drifts_at(option, axis, modulus, period, 0, probe) }
-  }
 }
 
 proof fn sum_rule(
@@ -253,15 +206,6 @@ proof fn sum_rule(
 
   prove every probe: Probe { drifts_at(f, axis, modulus, period, step, probe) } by {
     spec far = landing(probe, axis, period)
-    prove drifts_at(
-      left,
-      axis,
-      if operator is :then { 1 } else { modulus },
-      period,
-      left_step,
-      probe,
-    )
-    prove drifts_at(right, axis, modulus, period, right_step, probe)
     if operator is not :then
         and value(left, probe.point) is some(a)
         and value(left, far) is some(a2)
@@ -293,12 +237,7 @@ proof fn factor_rule(
   require drifts(operand, axis, modulus, period, step)
   claim drifts(f, axis, modulus, period, step * factor)
 
-  prove every point: Point {
-    value(f, point) == if value(operand, point) is some(a) { a * factor } else { none }
-  }
-
   prove every probe: Probe { drifts_at(f, axis, modulus, period, step * factor, probe) } by {
-    prove drifts_at(operand, axis, modulus, period, step, probe)
     if value(operand, probe.point) is some(a)
         and value(operand, landing(probe, axis, period)) is some(b) {
       combination(modulus, b - a - probe.times * step, b - a - probe.times * step, factor, 0)
@@ -328,7 +267,8 @@ proof fn quotient_rule(
         and value(left, landing(probe, axis, period)) is some(b) {
       spec excess = b - a - probe.times * (step * divisor)
       spec laps = if divisor > 0 { cofactor(wider, excess) } else { -cofactor(wider, excess) }
-      prove excess == wider * cofactor(wider, excess)
+
+      // The dividend has moved by a whole number of divisors.
       prove b == a + divisor * (probe.times * step + modulus * laps)
       quotient_moves(a, divisor, probe.times * step + modulus * laps)
       multiple(modulus, laps)
@@ -357,9 +297,7 @@ proof fn remainder_rule(
     prove drifts_at(left, axis, size, period, 0, probe)
     if value(left, probe.point) is some(a)
         and value(left, landing(probe, axis, period)) is some(b) {
-      exact_division(b - a, divisor, size)
       quotient_moves(a, divisor, (b - a) / divisor)
-      prove operation(:remainder, a, divisor) == operation(:remainder, b, divisor)
     }
   }
 }
@@ -380,8 +318,6 @@ proof fn operands_rule(
 
   prove every probe: Probe { drifts_at(f, axis, modulus, period, 0, probe) } by {
     spec far = landing(probe, axis, period)
-    prove drifts_at(left, axis, seen, period, 0, probe)
-      and drifts_at(right, axis, seen, period, 0, probe)
     if value(left, probe.point) is some(a)
         and value(left, far) is some(a2)
         and value(right, probe.point) is some(b)

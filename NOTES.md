@@ -19,3 +19,21 @@
    crossing, no repeat is reported.
 6. A design is said to fit only if it's within every limit. If it's past one, a term is named.
 7. The designer's file is read, and never run.
+
+## Other rules
+- The first parameter is the row, unless it's named `col`, `column`, `c`, `x` or `end`, or the second
+  is named `row`, `r`, `y` or `pick`. Any further parameters need defaults.
+- The thread is on top where Python counts the result as true, so a missing `return` means below.
+- Rows and columns count from 0, and the cloth has no edges. So a selvage such as `col < 4` has no
+  repeat, and nor does a function that only repeats from column 0 on.
+- A column that's always up, or always down, takes a frame like any other.
+- An `if __name__ == "__main__":` block is ignored. Any other code at the top of the file, apart from
+  imports, assignments and functions, makes the repeat unknown, since it could change a table.
+- A name with no value, or a call with the wrong arguments, makes the repeat unknown.
+- An error in a tile that's too large to evaluate isn't found. Such a tile gets no verdict, only a
+  warning for each limit that it may pass.
+- A term's cycle in the table is the derived one. Under a limit that's passed, it's the part of that
+  cycle that's left in the smallest repeat.
+- A formula is unknown if, with its names, helpers and branches written out, it has over 2,000,000
+  parts or 2,000 levels, or takes over 5,000,000 steps or 1,000 nested steps to write out. About 15
+  `if`s in a row that don't return can reach that.

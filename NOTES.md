@@ -35,5 +35,5 @@
 - A term's cycle in the table is the derived one. Under a limit that's passed, it's the part of that
   cycle that's left in the smallest repeat.
 - A formula is unknown if, with its names, helpers and branches written out, it has over 2,000,000
-  parts or 2,000 levels, or takes over 5,000,000 steps or 1,000 nested steps to write out. About 15
+  parts or 2,000 levels, or takes over 5,000,000 steps or 1,000 nested steps to write out. About 18
   `if`s in a row that don't return can reach that.

@@ -1,6 +1,6 @@
 // Evaluates a derived tile, reduces it to the smallest repeat, and gives each distinct column a
 // frame.
-import ./formula { Axis, FaultAt, Formula, Point, quotient, value }
+import ./formula { Axis, FaultAt, Formula, Point, meets_fault, quotient, value }
 import ./period { Period, Probe, repeats, shifted }
 
 part proofs/draft
@@ -30,6 +30,13 @@ pub data BadCrossing { row: Int, column: Int, cause: FaultAt }
 
 // Whether the lengthwise thread lies on top, or none if the formula has no value there.
 pub spec fn crossing(formula: Formula, point: Point) -> Bool? { (try value(formula, point)) != 0 }
+
+// The formula has that fault there. Unless it's a number past 64 bits, Python gives no integer.
+pub spec fn is_real(bad: BadCrossing, formula: Formula) -> Bool {
+  point = Point { row: bad.row, column: bad.column }
+  meets_fault(formula, point, bad.cause)
+    and (bad.cause.fault is :too_large or value(formula, point) is none)
+}
 
 // The shift changes no crossing of the endless cloth.
 pub spec fn survives(formula: Formula, axis: Axis, distance: Int) -> Bool {
@@ -83,6 +90,8 @@ pub fn smallest(formula: Formula, derived: Tile) -> Draft {
     weaves(result, formula) and shares_frames_rightly(result, formula)
   }
 
+  claim if fails bad { is_real(bad, formula) }
+
   // Equal values make equal crossings.
   proof repeat_survives(formula, :column, derived.width)
 
@@ -106,6 +115,7 @@ pub fn smallest(formula: Formula, derived: Tile) -> Draft {
 // Evaluates the tile a column at a time. Frames are numbered in the order that they're first used.
 fn thread(formula: Formula, tile: Tile) -> Draft {
   claim if succeeds { result.tile == tile and fills_tile(result, formula) }
+  claim if fails bad { is_real(bad, formula) }
 
   var threading = List<Size>(), lifts = List<List<Bool>>(), frames = Map<List<Bool>, Size>()
   for column in 0..tile.width {
@@ -131,6 +141,7 @@ fn thread(formula: Formula, tile: Tile) -> Draft {
 
 fn evaluate_column(formula: Formula, column: Int, height: Period) -> List<Bool> {
   claim if succeeds { result.size == height and is_column(result, formula, column) }
+  claim if fails bad { is_real(bad, formula) }
 
   var lift = List<Bool>()
   for row in 0..height {

@@ -1,5 +1,5 @@
 // Takes a formula from its arithmetic to a draft, and judges that against the loom.
-import ./draft { BadCrossing, Draft, Tile, is_least_shift, shares_frames_rightly, weaves }
+import ./draft { BadCrossing, Draft, Tile, is_least_shift, is_real, shares_frames_rightly, weaves }
 import ./formula { Axis, Formula }
 import ./period { Obstacle, repeats }
 
@@ -28,6 +28,14 @@ pub fn examine(formula: Formula, max_crossings: Limit) -> Finding {
   claim if result is :woven(tile, _) | :unevaluated(tile) {
     repeats(formula, :column, tile.width) and repeats(formula, :row, tile.height)
   }
+
+  claim if result is :faulty(bad) { is_real(bad, formula) }
+
+  // It gives up only where the derivation does, or on a tile that's too large.
+  claim (result is :underived(_, _))
+    == (period.derive(formula, :column) fails _ or period.derive(formula, :row) fails _)
+  claim if result is :unevaluated(tile) { tile.width * tile.height > max_crossings }
+  claim if result is :woven(tile, _) { tile.width * tile.height <= max_crossings }
 
   width = period.derive(formula, :column) catch obstacle { return :underived(:column, obstacle) }
   height = period.derive(formula, :row) catch obstacle { return :underived(:row, obstacle) }

@@ -102,8 +102,40 @@ pub spec fn bitwise(operator: BitOperator, a: Int, b: Int) -> Int {
   2 * bitwise(operator, quotient(a, 2), quotient(b, 2)) + lowest
 }
 
+// Working the formula out from left to right reaches the part at the cause's span, and that part
+// has the cause's fault.
+pub spec fn meets_fault(formula: Formula, point: Point, cause: FaultAt) -> Bool {
+  match formula.shape {
+    :number(_) | :position(_) => false
+    :binary(operator, left, right) => {
+      if meets_fault(left.value, point, cause) { return true }
+      a = value(left.value, point) else return false
+      if meets_fault(right.value, point, cause) { return true }
+      b = value(right.value, point) else return false
+      cause.span == formula.span and has_fault(operator, a, b, cause.fault)
+    }
+    :pick(index, options) => {
+      if meets_fault(index.value, point, cause) { return true }
+      number = value(index.value, point) else return false
+      at = place(number, options.value.size)
+        else return cause.span == formula.span and cause.fault is :bad_index
+      meets_fault(options.value[at], point, cause)
+    }
+  }
+}
+
+pub spec fn has_fault(operator: Operator, a: Int, b: Int, fault: Fault) -> Bool {
+  match fault {
+    :zero_divisor => operator is :divide | :remainder and b == 0
+    :negative_power => operator is :power and b < 0
+    :bad_index => false
+    :too_large => operation(operator, a, b) is some(n) and not (-(1 << 63) <= n < 1 << 63)
+  }
+}
+
 pub fn Formula.evaluate(self, row: Int, column: Int) -> Int {
   claim if succeeds { value(self, Point { row, column }) == result }
+  claim if fails cause { meets_fault(self, Point { row, column }, cause) }
   claim if fails FaultAt { fault, .. } {
     fault is :too_large or value(self, Point { row, column }) is none
   }
@@ -133,6 +165,7 @@ pub fn position_in(index: Int, size: Size) -> Size? {
 
 pub fn Operator.apply(self, a: Int, b: Int) -> Int {
   claim if succeeds { operation(self, a, b) == result }
+  claim if fails fault { has_fault(self, a, b, fault) }
   claim if fails fault { fault is :too_large or operation(self, a, b) is none }
 
   match self {

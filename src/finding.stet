@@ -57,11 +57,27 @@ pub fn Loom.limit(self, measure: Measure) -> Limit? {
 // How much a design needs of something that the loom has less of.
 pub data Excess { measure: Measure, needed: Int, limit: Limit }
 
+pub spec fn is_within(loom: Loom, found: Draft) -> Bool {
+  (loom.width is not some(width) or found.tile.width <= width)
+    and (loom.height is not some(height) or found.tile.height <= height)
+    and (loom.frames is not some(frames) or found.lifts.size <= frames)
+}
+
+// The list has the measure once, with both figures, if its limit is passed, and otherwise not at
+// all.
+spec fn accounts_for(excesses: [Excess], measure: Measure, needed: Int, limit: Int?) -> Bool {
+  is_passed = limit is some(most) and needed > most
+  excesses.count(excess => excess.measure == measure) == (if is_passed { 1 } else { 0 })
+    and every excess in excesses {
+      if excess.measure == measure { excess.needed == needed and limit == excess.limit }
+    }
+}
+
 pub fn Loom.excesses(self, found: Draft) -> List<Excess> {
-  claim result.is_empty()
-    == ((@width is not some(width) or found.tile.width <= width)
-      and (@height is not some(height) or found.tile.height <= height)
-      and (@frames is not some(frames) or found.lifts.size <= frames))
+  claim result.is_empty() == is_within(self, found)
+  claim accounts_for(result, :width, found.tile.width, @width)
+  claim accounts_for(result, :height, found.tile.height, @height)
+  claim accounts_for(result, :frames, found.lifts.size, @frames)
 
   @excess(:width, found.tile.width)
     + @excess(:height, found.tile.height)

@@ -3,7 +3,7 @@ import printf
 import unicode
 import ./blame { Blame }
 import ./draft { BadCrossing, Draft, Tile }
-import ./finding { Excess, Finding, Loom, Measure }
+import ./finding { Excess, Finding, Loom, Measure, is_within }
 import ./formula { Axis, Formula, Span }
 import ./node { Unsupported }
 import ./period { Obstacle }
@@ -28,6 +28,13 @@ pub fn Request.unsupported(self, problem: Unsupported) -> Report {
 }
 
 pub fn Request.report(self, pattern: Pattern, found: Finding) -> Report {
+  // Only a design that was woven gets a verdict on its size, and that follows the loom's limits.
+  claim (result.verdict is :fits) == (found is :woven(_, design) and is_within(@loom, design))
+  claim (result.verdict is :too_large)
+    == (found is :woven(_, design) and not is_within(@loom, design))
+  claim (result.verdict is :broken)
+    == (found is :faulty(bad) and bad.cause.fault is :zero_divisor | :bad_index)
+
   match found {
     :woven(derived, design) => @woven(pattern, derived, design)
     :unevaluated(derived) => @unevaluated(pattern, derived)

@@ -1,6 +1,6 @@
 // Builds Python's operations on integers out of a formula's operators, in the forms that the
 // derivation has rules for. Constants are worked out on the way.
-import ./formula { Axis, Formula, Operator, Shape, Span }
+import ./formula { Axis, Formula, Operator, Point, Shape, Span, operation, place, value }
 import ./syntax { Arithmetic }
 
 // Code that has no formula. `what` completes "the command can't follow …".
@@ -21,7 +21,32 @@ pub type Node {
   pub readonly size: Int,
   pub readonly may_raise: Bool,
   height: Int,
-  bound: Int?,  // If there is one, every value is from 0 up to this.
+  bound: Int?,
+}
+  // An unused value's errors are dropped on the strength of these.
+  claim @may_raise or never_raises(@formula.value)
+  claim is_bounded(@formula.value, @bound)
+
+pub spec fn never_raises(formula: Formula) -> Bool {
+  every point: Point { value(formula, point) is not none }
+}
+
+// If there's a bound, every value is from 0 up to it.
+spec fn is_bounded(formula: Formula, bound: Int?) -> Bool {
+  most = bound else return true
+  every point: Point { value(formula, point) is not some(n) or 0 <= n <= most }
+}
+
+// The node's value at a crossing, or none if it raises there.
+pub spec fn Node.at(self, point: Point) -> Int? { value(@formula.value, point) }
+
+// An operator on two values, either of which may have raised.
+pub spec fn applied(left: Int?, operator: Operator, right: Int?) -> Int? {
+  operation(operator, try left, try right)
+}
+
+pub spec fn picked(index: Node, options: [Node], point: Point) -> Int? {
+  options[try place(try index.at(point), options.size)].at(point)
 }
 
 pub fn too_long(span: Span) -> Unsupported {
@@ -29,10 +54,17 @@ pub fn too_long(span: Span) -> Unsupported {
 }
 
 fn leaf(take shape: Shape, bound: Int?, span: Span) -> Node {
+  proved require shape is :number(_) | :position(_), is_bounded(Formula { span, shape }, bound)
+
   Node { formula: Frozen.of(Formula { span, shape }), size: 1, may_raise: false, height: 1, bound }
 }
 
 fn parent(take shape: Shape, children: [Node], may_raise: Bool, bound: Int?, span: Span) -> Node {
+  proved require may_raise
+    or children.any(child => child.may_raise)
+    or never_raises(Formula { span, shape })
+  proved require is_bounded(Formula { span, shape }, bound)
+
   size = 1 + children.sum(child => child.size)
   height = 1 + (children.map(child => child.height).max() else 0)
   if size > max_size or height > max_height { fail too_long(span) }
@@ -47,6 +79,8 @@ fn parent(take shape: Shape, children: [Node], may_raise: Bool, bound: Int?, spa
 }
 
 pub fn number(n: Int, span: Span) -> Node {
+  claim every point: Point { result.at(point) == n }
+
   leaf(:number(n), if n >= 0 { n } else { none }, span)
 }
 
@@ -57,12 +91,28 @@ pub fn flag(is_true: Bool, span: Span) -> Node {
 pub fn position(axis: Axis, span: Span) -> Node { leaf(:position(axis), none, span) }
 
 pub fn Node.constant(self) -> Int? {
+  claim if result is some(n) {
+    every point: Point { @at(point) == n }
+  }
+
   if @formula.shape is :number(n) { n } else { none }
 }
 
-pub fn Node.is_index_below(self, size: Int) -> Bool { @bound is some(bound) and bound < size }
+pub fn Node.is_index_below(self, size: Int) -> Bool {
+  claim if result {
+    every point: Point { @at(point) is not some(n) or 0 <= n < size }
+  }
+
+  @bound is some(bound) and bound < size
+}
 
 pub fn binary(left: Node, operator: Operator, right: Node, span: Span) -> Node {
+  claim if succeeds {
+    every point: Point {
+      result.at(point) == applied(left.at(point), operator, right.at(point))
+    }
+  }
+
   if folded(left, operator, right, span) is some(n) { return number(n, span) }
 
   may_raise = match operator {
@@ -90,6 +140,10 @@ fn folded(left: Node, operator: Operator, right: Node, span: Span) -> Int? {
 }
 
 pub fn pick(index: Node, options: [Node], span: Span) -> Node {
+  claim if succeeds {
+    every point: Point { result.at(point) == picked(index, options, point) }
+  }
+
   shape = Shape.pick(index.formula, Frozen.of(options.map(option => option.formula.value)))
   bounds = options.filter_map(option => option.bound)
   bound = if bounds.size == options.size { bounds.max() } else { none }

@@ -1,7 +1,11 @@
 // Builds Python's operations on integers out of a formula's operators, in the forms that the
 // derivation has rules for. Constants are worked out on the way.
-import ./formula { Axis, Formula, Operator, Point, Shape, Span, operation, place, value }
+import ./formula {
+  Axis, Formula, Operator, Point, Shape, Span, bitwise, operation, place, quotient, value,
+}
 import ./syntax { Arithmetic }
+
+part proofs/node
 
 // Code that has no formula. `what` completes "the command can't follow …".
 pub data Unsupported { span: Span, what: Text }
@@ -47,6 +51,30 @@ pub spec fn applied(left: Int?, operator: Operator, right: Int?) -> Int? {
 
 pub spec fn picked(index: Node, options: [Node], point: Point) -> Int? {
   options[try place(try index.at(point), options.size)].at(point)
+}
+
+// What Python's own operator gives, before any rewriting, or none where it gives no integer.
+pub spec fn in_python(left: Int?, operator: Arithmetic, right: Int?) -> Int? {
+  a = try left
+  b = try right
+  match operator {
+    :add => a + b
+    :subtract => a - b
+    :multiply => a * b
+    :divide => if b == 0 { none } else { quotient(a, b) }
+    :remainder => if b == 0 { none } else { a - b * quotient(a, b) }
+    :power => if b < 0 { none } else { a.power(b) }
+    :shift_left => if b < 0 { none } else { a * Int(2).power(b) }
+    :shift_right => if b < 0 { none } else { quotient(a, Int(2).power(b)) }
+    :bit_and => bitwise(:both, a, b)
+    :bit_or => bitwise(:either, a, b)
+    :bit_xor => bitwise(:differ, a, b)
+  }
+}
+
+// 1 for a number that Python counts as true, and 0 for one that it doesn't.
+pub spec fn truth_of(number: Int?) -> Int? {
+  if (try number) != 0 { 1 } else { 0 }
 }
 
 pub fn too_long(span: Span) -> Unsupported {
@@ -152,14 +180,31 @@ pub fn pick(index: Node, options: [Node], span: Span) -> Node {
 
 // 1 where the node is true, and 0 elsewhere.
 pub fn Node.truth(self) -> Node {
+  claim if succeeds {
+    every point: Point { result.at(point) == truth_of(@at(point)) }
+  }
+
   if @is_index_below(2) { self } else { @negated(@formula.span).negated(@formula.span) }
 }
 
-pub fn Node.negated(self, span: Span) -> Node { binary(self, :equal, number(0, span), span) }
+pub fn Node.negated(self, span: Span) -> Node {
+  claim if succeeds {
+    every point: Point {
+      result.at(point) == applied(1, :subtract, truth_of(@at(point)))
+    }
+  }
+
+  binary(self, :equal, number(0, span), span)
+}
 
 // Compares the difference with 0, since that can repeat when neither side does.
 pub fn compare(left: Node, operator: Operator, right: Node, span: Span) -> Node {
   require operator is :less | :equal
+  claim if succeeds {
+    every point: Point {
+      result.at(point) == applied(left.at(point), operator, right.at(point))
+    }
+  }
 
   if left.constant() is not none or right.constant() is not none {
     return binary(left, operator, right, span)
@@ -169,6 +214,12 @@ pub fn compare(left: Node, operator: Operator, right: Node, span: Span) -> Node 
 }
 
 pub fn arithmetic(left: Node, operator: Arithmetic, right: Node, span: Span) -> Node {
+  claim if succeeds {
+    every point: Point {
+      result.at(point) == in_python(left.at(point), operator, right.at(point))
+    }
+  }
+
   match operator {
     :add => binary(left, :add, right, span)
     :subtract => binary(left, :subtract, right, span)
@@ -178,7 +229,10 @@ pub fn arithmetic(left: Node, operator: Arithmetic, right: Node, span: Span) -> 
     :power => power(left, right, span)
     :shift_left => binary(left, :multiply, power(number(2, span), right, span), span)
     :shift_right => binary(left, :divide, power(number(2, span), right, span), span)
-    :bit_and if left.constant() is not none => masked(right, left, span)
+    :bit_and if left.constant() is not none => {
+      proof swap_rule(left, right)
+      masked(right, left, span)
+    }
     :bit_and => masked(left, right, span)
     :bit_or => binary(left, :bits(:either), right, span)
     :bit_xor => binary(left, :bits(:differ), right, span)
@@ -186,9 +240,20 @@ pub fn arithmetic(left: Node, operator: Arithmetic, right: Node, span: Span) -> 
 }
 
 fn power(base: Node, exponent: Node, span: Span) -> Node {
+  claim if succeeds {
+    every point: Point {
+      result.at(point) == in_python(base.at(point), :power, exponent.at(point))
+    }
+  }
+
   if exponent.constant() is some(times) and 1 <= times <= max_exponent {
     var product = base
-    for _ in 1..times { product = binary(product, :multiply, base, span) }
+    for done in 1..times {
+      invariant every point: Point { product.at(point) == in_python(base.at(point), :power, done) }
+
+      product = binary(product, :multiply, base, span)
+    }
+
     return product
   }
 
@@ -197,7 +262,14 @@ fn power(base: Node, exponent: Node, span: Span) -> Node {
 
 // A constant mask sees only the low bits, so `x & 6` is `x % 8 & 6`.
 fn masked(operand: Node, mask: Node, span: Span) -> Node {
+  claim if succeeds {
+    every point: Point {
+      result.at(point) == in_python(operand.at(point), :bit_and, mask.at(point))
+    }
+  }
+
   if mask.constant() is some(bits) and 0 <= bits < 1 << 62 {
+    proof mask_rule(operand, bits, 1 << bits.bit_width())
     low_bits = binary(operand, :remainder, number(1 << bits.bit_width(), span), span)
     return if (bits + 1).is_power_of_two() {
       low_bits

@@ -1,7 +1,7 @@
 // Lists, tuples, sets, ranges, strings and dictionaries. None of them is ever changed.
 //
 // A table's items have had their errors kept when it was built, so a lookup may drop the others.
-import ./formula { Operator, Span }
+import ./formula { Operator, Point, Span }
 import ./node { Node, Unsupported }
 import ./syntax { Arithmetic, Collection }
 import ./value { Value }
@@ -159,6 +159,11 @@ fn has_part(whole: Value, wanted: Value, span: Span) -> Value {
 // Splits the operands in halves, so that a long table doesn't make a deep formula.
 pub fn combined(operands: [Node], operator: Operator, span: Span) -> Node {
   require not operands.is_empty()
+  claim if succeeds and operator is :then {
+    every point: Point {
+      (result.at(point) is none) == any operand in operands { operand.at(point) is none }
+    }
+  }
 
   if operands.size == 1 { return operands[0] }
   half = operands.size / 2

@@ -2,7 +2,7 @@
 //
 // An operation that leaves an operand out of its result has to keep that operand's errors, by
 // `after`. Otherwise a function that crashes in Python would get a repeat.
-import ./formula { Span, position_in }
+import ./formula { Point, Span, place, position_in }
 import ./node { Node, Unsupported }
 import ./syntax { Arithmetic, Collection, Comparison, Function, Unary }
 import ./tables
@@ -19,6 +19,40 @@ pub type Value =
   | choice(Node, Frozen<List<Value>>)
 
 pub data Routine { function: Function, defaults: List<Value> }
+
+// What a value comes to at one crossing.
+pub spec type Outcome = raised | integer(Int) | other(Value)
+
+pub spec fn Value.at(self, point: Point) -> Outcome {
+  match self {
+    :number(own) => outcome_of(own.at(point))
+    :choice(index, options) => {
+      number = index.at(point) else return :raised
+      at = place(number, options.value.size) else return :raised
+      options.value[at].at(point)
+    }
+    else => :other(self)
+  }
+}
+
+pub spec fn outcome_of(number: Int?) -> Outcome {
+  if number is some(n) { :integer(n) } else { :raised }
+}
+
+pub spec fn is_exactly(value: Value, number: Node) -> Bool {
+  every point: Point { identical(value.at(point), outcome_of(number.at(point))) }
+}
+
+pub spec fn raise_together(value: Value, number: Node) -> Bool {
+  every point: Point { (value.at(point) is :raised) == (number.at(point) is none) }
+}
+
+// The option at the index, which raises if there's no such option.
+pub spec fn chosen(index: Node, options: [Value], point: Point) -> Outcome {
+  number = index.at(point) else return :raised
+  at = place(number, options.size) else return :raised
+  options[at].at(point)
+}
 
 pub fn number(n: Int, span: Span) -> Value { :number(node.number(n, span)) }
 
@@ -51,15 +85,26 @@ pub fn not_a_number(span: Span) -> Unsupported {
 }
 
 pub fn Value.as_node(self, span: Span) -> Node {
+  claim if succeeds { is_exactly(self, result) }
+
   match self {
     :number(own) => own
-    :choice(index, options) =>
-      node.pick(index, options.value.map(option => option.as_node(span)), span)
+    :choice(index, options) => {
+      nodes = options.value.map(option => option.as_node(span))
+      prove every at, option in options.value { is_exactly(option, nodes[at]) }
+      node.pick(index, nodes, span)
+    }
     else => fail not_a_number(span)
   }
 }
 
 pub fn choose(index: Node, take options: List<Value>, span: Span) -> Value {
+  claim if succeeds {
+    every point: Point {
+      identical(result.at(point), chosen(index, old options, point))
+    }
+  }
+
   if index.constant() is some(n) and position_in(n, options.size) is some(at) { return options[at] }
 
   is_formula =
@@ -99,6 +144,16 @@ pub fn for_each_pair(
 
 // Gives `wanted`, but raises wherever working out one of `earlier` would.
 pub fn after(earlier: [Value], take wanted: Value, span: Span) -> Value {
+  claim if succeeds {
+    every point: Point {
+      if any value in earlier { value.at(point) is :raised } {
+        result.at(point) is :raised
+      } else {
+        identical(result.at(point), (old wanted).at(point))
+      }
+    }
+  }
+
   risks = earlier.map(value => value.numbers_only(span)).filter(risk => risk.may_raise)
   if risks.is_empty() { return wanted }
 
@@ -112,8 +167,17 @@ pub fn after(earlier: [Value], take wanted: Value, span: Span) -> Value {
 
 // A formula that raises wherever the value does.
 fn Value.numbers_only(self, span: Span) -> Node {
-  @for_each_case(span, case => if case is :number(_) { case } else { number(0, span) })
-    .as_node(span)
+  claim if succeeds { raise_together(self, result) }
+
+  match self {
+    :number(own) => own
+    :choice(index, options) => {
+      risks = options.value.map(option => option.numbers_only(span))
+      prove every at, option in options.value { raise_together(option, risks[at]) }
+      node.pick(index, risks, span)
+    }
+    else => node.number(0, span)
+  }
 }
 
 // 1 where Python counts the value as true, and 0 elsewhere.

@@ -3,7 +3,7 @@
 // An operation that leaves an operand out of its result has to keep that operand's errors, by
 // `after`. Otherwise a function that crashes in Python would get a repeat.
 import ./formula { Point, Span, place, position_in }
-import ./node { Node, Unsupported }
+import ./node { Node, Unsupported, in_python }
 import ./syntax { Arithmetic, Collection, Comparison, Function, Unary }
 import ./tables
 
@@ -61,6 +61,10 @@ pub fn Value.constant(self) -> Int? {
 }
 
 pub fn Value.is_numeric(self) -> Bool {
+  claim if result {
+    every point: Point { @at(point) is not :other(_) }
+  }
+
   match self {
     :number(_) => true
     :choice(_, options) => options.value.all(option => option.constant() is not none)
@@ -180,30 +184,88 @@ fn Value.numbers_only(self, span: Span) -> Node {
   }
 }
 
-// 1 where Python counts the value as true, and 0 elsewhere.
+// Whether Python counts the value as true, or none if it raises.
+pub spec fn is_true(outcome: Outcome) -> Bool? {
+  match outcome {
+    :raised => none
+    :integer(n) => n != 0
+    :other(:nothing) => false
+    :other(:text(text)) => text.size > 0
+    :other(:collection(_, items) | :dictionary(_, items)) => items.value.size > 0
+    :other(_) => true
+  }
+}
+
+pub spec fn as_flag(answer: Bool?) -> Int? {
+  if try answer { 1 } else { 0 }
+}
+
+pub spec fn is_truth_of(value: Value, flag: Node) -> Bool {
+  every point: Point { flag.at(point) == as_flag(is_true(value.at(point))) }
+}
+
 pub fn Value.truth(self, span: Span) -> Node {
-  @for_each_case(span, case => match case {
-    :number(own) => Value.number(own.truth())
-    :nothing => number(0, span)
-    :text(text) => Value.number(node.flag(not text.is_empty(), span))
-    :collection(_, items) | :dictionary(_, items) =>
-      Value.number(node.flag(not items.is_empty(), span))
-    :routine(_) => number(1, span)
-    :choice(_, _) => panic("a case is never a choice")
-  }).as_node(span)
+  claim if succeeds { is_truth_of(self, result) }
+
+  match self {
+    :number(own) => own.truth()
+    :nothing => node.flag(false, span)
+    :text(text) => node.flag(not text.is_empty(), span)
+    :collection(_, items) | :dictionary(_, items) => node.flag(not items.is_empty(), span)
+    :routine(_) => node.flag(true, span)
+    :choice(index, options) => {
+      flags = options.value.map(option => option.truth(span))
+      prove every at, option in options.value { is_truth_of(option, flags[at]) }
+      node.pick(index, flags, span)
+    }
+  }
 }
 
 // `left and right`, which gives one of its operands. A number that's false can only be 0.
 pub fn both(left: Value, take right: Value, span: Span) -> Value {
+  claim if succeeds {
+    every point: Point {
+      identical(
+        result.at(point),
+        if is_true(left.at(point)) == true { (old right).at(point) } else { left.at(point) },
+      )
+    }
+  }
+
   choose(left.truth(span), [if left.is_numeric() { number(0, span) } else { left }, right], span)
 }
 
 pub fn either(left: Value, take right: Value, span: Span) -> Value {
+  claim if succeeds {
+    every point: Point {
+      identical(
+        result.at(point),
+        if is_true(left.at(point)) == false { (old right).at(point) } else { left.at(point) },
+      )
+    }
+  }
+
   is_flag = left is :number(own) and own.is_index_below(2)
   choose(left.truth(span), [right, if is_flag { number(1, span) } else { left }], span)
 }
 
+spec fn unary_in_python(operator: Unary, operand: Int?) -> Int? {
+  n = try operand
+  match operator {
+    :plus => n
+    :minus => -n
+    :invert => -(n + 1)
+    :negate => as_flag(n == 0)
+  }
+}
+
 pub fn unary(operator: Unary, operand: Value, span: Span) -> Value {
+  claim if succeeds and operand is :number(own) {
+    every point: Point {
+      identical(result.at(point), outcome_of(unary_in_python(operator, own.at(point))))
+    }
+  }
+
   match operator {
     :plus => arithmetic(number(0, span), :add, operand, span)
     :minus => arithmetic(number(0, span), :subtract, operand, span)
@@ -213,6 +275,12 @@ pub fn unary(operator: Unary, operand: Value, span: Span) -> Value {
 }
 
 pub fn arithmetic(left: Value, operator: Arithmetic, right: Value, span: Span) -> Value {
+  claim if succeeds and left is :number(a) and right is :number(b) {
+    every point: Point {
+      identical(result.at(point), outcome_of(in_python(a.at(point), operator, b.at(point))))
+    }
+  }
+
   if not left.is_numeric() or not right.is_numeric() {
     return for_each_pair(left, right, span, (a, b) => {
       if a is :number(_) and b is :number(_) {
@@ -235,7 +303,33 @@ pub fn arithmetic(left: Value, operator: Arithmetic, right: Value, span: Span) -
   :number(node.arithmetic(left.as_node(span), operator, right.as_node(span), span))
 }
 
+spec fn compares(left: Int?, comparison: Comparison, right: Int?) -> Bool? {
+  a = try left
+  b = try right
+  match comparison {
+    :equal => a == b
+    :unequal => a != b
+    :less => a < b
+    :at_most => a <= b
+    :greater => a > b
+    :at_least => a >= b
+    :inside | :outside => none  // A number can't be searched.
+  }
+}
+
 pub fn compare(left: Value, comparison: Comparison, right: Value, span: Span) -> Value {
+  claim if succeeds
+      and left is :number(a)
+      and right is :number(b)
+      and comparison is not :inside | :outside {
+    every point: Point {
+      identical(
+        result.at(point),
+        outcome_of(as_flag(compares(a.at(point), comparison, b.at(point)))),
+      )
+    }
+  }
+
   :number(match comparison {
     :equal => tables.equal(left, right, span)
     :unequal => tables.equal(left, right, span).negated(span)

@@ -6,6 +6,7 @@ import ./draft { Tile }
 import ./formula { Axis, Formula, Span }
 import ./period { Period }
 import ./terms { Term }
+import ./trim
 
 // `size` is the term's cycle, or how many kinds of column it makes.
 pub data Culprit { span: Span, size: Int }
@@ -16,14 +17,14 @@ pub data Blame { culprits: List<Culprit>, others: Int }
 // For a repeat of `length` threads. A term only answers for the part of its cycle that's left in
 // it.
 pub fn for_length(formula: Formula, axis: Axis, length: Period, limit: Int) -> Blame {
-  found = terms.along(formula, axis)
+  found = terms.along(trim.without_unused(formula), axis)
   cycles = found.map(term => term.period.gcd(length))
   assign(found, cycles, 1, limit, cycle => cycle, (a, b) => a / a.gcd(b) * b)
 }
 
 // Columns that no term tells apart share a frame. So a wide stripe costs less than a narrow twill.
 pub fn for_frames(formula: Formula, repeat: Tile, limit: Int) -> Blame {
-  found = terms.along(formula, :column)
+  found = terms.along(trim.without_unused(formula), :column)
   kinds = found.map(term => kinds_by(term, repeat))
   assign(
     found,

@@ -162,3 +162,48 @@ test "a term that's written twice on a line is listed once, and named once" with
       == 2
   })
 }
+
+const with_unused_spot = """
+  T = [0, 1]
+  def pattern(row, col):
+      spot = T[col % 16 // 8]
+      return (row + col) % 8 < 4
+  """
+
+test "a term whose value is never used lengthens the tile, and isn't named" with scenarios {
+  expected = """
+    Function: pattern, with `row` as the row and `col` as the column
+    Derived tile: 16 columns by 8 rows
+    Repeat: 8 columns by 8 rows
+    Frames: 8
+
+    Line  Term             Cycle
+       3  col % 16         16 columns
+       4  (row + col) % 8  8 columns, 8 rows
+
+    Too wide: 8 columns, and the loom allows 4.
+      line 4: `(row + col) % 8` brings a cycle of 8 columns.
+
+    Too many frames: 8, and the loom has 4.
+      line 4: `(row + col) % 8` makes 8 kinds of column.
+
+    """
+  with_tool(() => {
+    expect weave(with_unused_spot, "--width 4 --frames 4")
+      == CommandResult { exit_code: 1, stdout: expected }
+  })
+}
+
+test "a term whose value is never used brings no warning" with scenarios {
+  expected = """
+
+    It may be too wide: up to 8, and the limit is 4.
+      line 4: `(row + col) % 8` brings a cycle of 8 columns.
+
+    """
+  with_tool(() => {
+    expect weave(with_unused_spot, "--max-crossings 99 --width 4").stdout.ends_with(expected)
+    at_limit = weave(with_unused_spot, "--max-crossings 99 --width 8")
+    expect at_limit.exit_code == 3 and not at_limit.stdout.contains("It may")
+  })
+}

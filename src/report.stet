@@ -6,9 +6,10 @@ import ./draft { BadCrossing, Draft, Tile }
 import ./finding { Excess, Finding, Loom, Measure, is_within }
 import ./formula { Axis, Formula, Span }
 import ./node { Unsupported }
-import ./period { Obstacle }
+import ./period { Obstacle, Period }
 import ./terms
 import ./translate { Pattern }
+import ./trim
 
 const max_quoted_chars = 60
 
@@ -70,9 +71,15 @@ fn Request.unevaluated(self, pattern: Pattern, derived: Tile) -> Report {
   text = heading(pattern, derived)
     + "Repeat: not reduced, since the tile has more crossings than --max-crossings allows\n"
     + "Frames: not counted\n"
-  warnings = Measure.all.filter_map(measure => @warning(pattern.formula, derived, measure))
+  used = trim.without_unused(pattern.formula)
+  bound = Tile { width: shorter_period(used, :column), height: shorter_period(used, :row) }
+  warnings = Measure.all.filter_map(measure => @warning(used, bound, measure))
   sections = [text] + @term_table(pattern.formula) + warnings
   Report { verdict: :unknown, text: sections.join("\n") }
+}
+
+fn shorter_period(used: Formula, axis: Axis) -> Period {
+  period.derive(used, axis) catch _ { panic("leaving out unused values can only shorten a period") }
 }
 
 fn Request.underived(self, axis: Axis, obstacle: Obstacle) -> Report {
@@ -146,7 +153,7 @@ fn Request.complaint(self, formula: Formula, repeat: Tile, excess: Excess) -> Te
 }
 
 // A tile that wasn't evaluated only bounds the repeat. It needs at most a frame for each column.
-fn Request.warning(self, formula: Formula, derived: Tile, measure: Measure) -> Text? {
+fn Request.warning(self, formula: Formula, bound: Tile, measure: Measure) -> Text? {
   (axis, doubt) = match measure {
     :width => (Axis.column, "be too wide")
     :height => (Axis.row, "be too tall")
@@ -154,9 +161,9 @@ fn Request.warning(self, formula: Formula, derived: Tile, measure: Measure) -> T
   }
 
   limit = try @loom.limit(measure)
-  if derived.along(axis) <= limit { return none }
-  "It may {doubt}: up to {derived.along(axis).with_commas()}, and the limit is {limit.with_commas()}.\n"
-    + @cycles_at_fault(formula, axis, derived, limit)
+  if bound.along(axis) <= limit { return none }
+  "It may {doubt}: up to {bound.along(axis).with_commas()}, and the limit is {limit.with_commas()}.\n"
+    + @cycles_at_fault(formula, axis, bound, limit)
 }
 
 fn Request.cycles_at_fault(self, formula: Formula, axis: Axis, tile: Tile, limit: Int) -> Text {

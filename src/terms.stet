@@ -23,7 +23,7 @@ type Search { axis: Axis, uses: Map<TermId, List<Formula>> = Map() }
 // The terms are in the file's order. The formula has to have a period along the axis.
 pub fn along(formula: Formula, axis: Axis) -> List<Term> {
   var search = Search { axis }
-  reach = search.visit(formula, true)
+  reach = search.visit(formula)
   if reach.rest is not none { panic("a formula with a period grows only inside its terms") }
   search.note_use(formula, reach)
 
@@ -33,27 +33,26 @@ pub fn along(formula: Formula, axis: Axis) -> List<Term> {
     .sorted_by(term => (term.span.start, term.span.end, term.period))
 }
 
-// A formula that isn't used can only raise. It may lengthen the tile, but it needs no frames.
-fn Search.visit(edit self, formula: Formula, is_used: Bool) -> Reach {
+fn Search.visit(edit self, formula: Formula) -> Reach {
   match formula.shape {
     :number(_) => Reach { sources: :nothing, rest: none }
     :position(axis) => Reach { sources: :nothing, rest: if axis == @axis { formula } else { none } }
     :binary(:then, unused, wanted) => {
-      _ = @join(formula, [unused.value, Formula { span: formula.span, shape: :number(0) }], false)
-      @visit(wanted.value, is_used)
+      _ = @join(formula, [unused.value, Formula { span: formula.span, shape: :number(0) }])
+      @visit(wanted.value)
     }
-    :binary(_, left, right) => @join(formula, [left.value, right.value], is_used)
-    :pick(index, options) => @join(formula, [index.value] + options.value, is_used)
+    :binary(_, left, right) => @join(formula, [left.value, right.value])
+    :pick(index, options) => @join(formula, [index.value] + options.value)
   }
 }
 
-fn Search.join(edit self, formula: Formula, operands: [Formula], is_used: Bool) -> Reach {
-  reaches = operands.map(operand => @visit(operand, is_used))
+fn Search.join(edit self, formula: Formula, operands: [Formula]) -> Reach {
+  reaches = operands.map(operand => @visit(operand))
   var sources = Sources.nothing
   for reach in reaches { sources = merged(sources, reach.sources) }
 
   is_growing = reaches.any(reach => reach.rest is not none)
-  if is_used and (is_growing or sources is :several) {
+  if is_growing or sources is :several {
     for at, reach in reaches { @note_use(operands[at], reach) }
   }
 
@@ -71,7 +70,7 @@ fn Search.join(edit self, formula: Formula, operands: [Formula], is_used: Bool) 
   if not has_inner_terms { return Reach { sources: :only(id), rest: none } }
 
   // Its values mix with those of the terms inside it, so its own part is its place in its cycle.
-  if is_used { uses.push(place_in_cycle(@axis, own, formula.span)) }
+  uses.push(place_in_cycle(@axis, own, formula.span))
   Reach { sources: :several, rest: none }
 }
 

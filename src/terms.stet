@@ -8,6 +8,8 @@ pub data Term {
   period: Period,
   // All that the formula takes from this term. Of `col % 100` it may use only `col % 100 < 50`.
   uses: List<Formula>,
+  // The mentions of the position that this term wraps around. They count from the formula's left.
+  mentions: Set<Int>,
 }
 
 // A name or a helper puts a term in many places, and a helper may give it several periods.
@@ -18,7 +20,12 @@ type Sources = nothing | only(TermId) | several
 // `rest` is there while a formula still grows along the axis. It has its terms held still.
 type Reach { sources: Sources, rest: Formula? }
 
-type Search { axis: Axis, uses: Map<TermId, List<Formula>> = Map() }
+type Search {
+  axis: Axis,
+  found: Map<TermId, Term> = Map(),
+  mention_count: Int = 0,
+  unwrapped: List<Int> = [],  // The mentions that no term has wrapped yet.
+}
 
 // The terms are in the file's order. The formula has to have a period along the axis.
 pub fn along(formula: Formula, axis: Axis) -> List<Term> {
@@ -27,16 +34,19 @@ pub fn along(formula: Formula, axis: Axis) -> List<Term> {
   if reach.rest is not none { panic("a formula with a period grows only inside its terms") }
   search.note_use(formula, reach)
 
-  terms = search.uses.map((id, uses) => Term { span: id.0, period: id.1, uses })
-  terms
+  search.found.values()
     .filter(term => term.period > 1)
     .sorted_by(term => (term.span.start, term.span.end, term.period))
 }
 
 fn Search.visit(edit self, formula: Formula) -> Reach {
   match formula.shape {
-    :number(_) => Reach { sources: :nothing, rest: none }
-    :position(axis) => Reach { sources: :nothing, rest: if axis == @axis { formula } else { none } }
+    :position(axis) if axis == @axis => {
+      @unwrapped.push(@mention_count)
+      @mention_count += 1
+      Reach { sources: :nothing, rest: formula }
+    }
+    :number(_) | :position(_) => Reach { sources: :nothing, rest: none }
     :binary(:then, unused, wanted) => {
       _ = @join(formula, [unused.value, Formula { span: formula.span, shape: :number(0) }])
       @visit(wanted.value)
@@ -47,6 +57,7 @@ fn Search.visit(edit self, formula: Formula) -> Reach {
 }
 
 fn Search.join(edit self, formula: Formula, operands: [Formula]) -> Reach {
+  outside = @unwrapped.size
   reaches = operands.map(operand => @visit(operand))
   var sources = Sources.nothing
   for reach in reaches { sources = merged(sources, reach.sources) }
@@ -66,11 +77,13 @@ fn Search.join(edit self, formula: Formula, operands: [Formula]) -> Reach {
   }
 
   id = (formula.span, own)
-  edit uses = @uses.get_or_insert(id, [])
+  edit term =
+    @found.get_or_insert(id, Term { span: formula.span, period: own, uses: [], mentions: Set() })
+  term.mentions.extend(@unwrapped.split_off(outside))
   if not has_inner_terms { return Reach { sources: :only(id), rest: none } }
 
   // Its values mix with those of the terms inside it, so its own part is its place in its cycle.
-  uses.push(place_in_cycle(@axis, own, formula.span))
+  term.uses.push(place_in_cycle(@axis, own, formula.span))
   Reach { sources: :several, rest: none }
 }
 
@@ -79,7 +92,7 @@ fn merged(a: Sources, b: Sources) -> Sources {
 }
 
 fn Search.note_use(edit self, formula: Formula, reach: Reach) {
-  if reach.sources is :only(id) { @uses.get_or_insert(id, []).push(formula) }
+  if reach.sources is :only(id) { @found[id].uses.push(formula) }
 }
 
 // The position on the other axis stands for any value that doesn't move along this one.
@@ -104,4 +117,47 @@ fn place_in_cycle(axis: Axis, size: Period, span: Span) -> Formula {
     span,
     shape: :binary(:remainder, position, Frozen.of(Formula { span, shape: :number(size) })),
   }
+}
+
+// The formula, with this term going round just the first `cycle` positions of its own. At 1 the
+// term is held still. The formula has to be the one that the term was found in, or a cut of that
+// one.
+pub fn Term.cut(self, formula: Formula, axis: Axis, cycle: Period) -> Formula {
+  var mention_count = 0
+  @cut_part(formula, axis, cycle, edit mention_count) else formula
+}
+
+// Returns none if the part doesn't change.
+fn Term.cut_part(
+  self,
+  part: Formula,
+  axis: Axis,
+  cycle: Period,
+  edit mention_count: Int,
+) -> Formula? {
+  shape: Shape = match part.shape {
+    :position(moving) if moving == axis => {
+      is_own = @mentions.has(mention_count)
+      mention_count += 1
+      return if is_own { place_in_cycle(axis, cycle, part.span) } else { none }
+    }
+    :number(_) | :position(_) => return none
+    :binary(operator, left, right) => {
+      a = @cut_part(left.value, axis, cycle, edit mention_count)
+      b = @cut_part(right.value, axis, cycle, edit mention_count)
+      if a is none and b is none { return none }
+      :binary(operator, Frozen.of(a else left.value), Frozen.of(b else right.value))
+    }
+    :pick(index, options) => {
+      cut_index = @cut_part(index.value, axis, cycle, edit mention_count)
+      cuts = options.value.map(option => @cut_part(option, axis, cycle, edit mention_count))
+      if cut_index is none and cuts.all(cut => cut is none) { return none }
+      :pick(
+        Frozen.of(cut_index else index.value),
+        Frozen.of(List.filled_by(cuts.size, at => cuts[at] else options.value[at])),
+      )
+    }
+  }
+
+  Formula { span: part.span, shape }
 }

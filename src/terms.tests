@@ -31,3 +31,27 @@ test "a helper's term is listed once for each of its periods" {
 test "a value that's only kept for its errors is a term, since it lengthens the tile" {
   expect terms_of("[1, [0, 1][row % 3] + col // 7][0]") == ["[1, [0, 1][row % 3] + col // 7]: 7"]
 }
+
+// The first eight crossings of row 0, once the term at `at` is cut.
+fn row_after_cut(expression: Str, at: Size, cycle: Period) -> Text {
+  formula = translate.pattern(Parser.parse("def f(row, col): return {expression}"), none).formula
+  cut = along(formula, :column)[at].cut(formula, :column, cycle)
+  List.filled_by(8, column => if cut.evaluate(0, column) != 0 { "#" } else { "." }).join("")
+}
+
+test "a cut shortens one term, and leaves the others alone" {
+  expression = "col % 4 == 3 or col * col % 8 == 4"
+  expect row_after_cut(expression, 0, 4) == "..##..##"
+  expect row_after_cut(expression, 0, 1) == "..#...#."
+  expect row_after_cut(expression, 1, 2) == "...#...#"
+}
+
+test "a cut tells a term from the terms inside it" {
+  expression = "(col + [0, 2][col % 2] + col) % 8 == 0"
+  expect row_after_cut(expression, 0, 1) == "#.#.#.#."
+  expect row_after_cut(expression, 1, 1) == "#...#..."
+}
+
+test "a cut reaches each place where the term is used" {
+  expect row_after_cut("divmod(col % 8, 2) in [(1, 1), (2, 0)]", 0, 4) == "...#...#"
+}

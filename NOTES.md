@@ -19,6 +19,10 @@
    crossing, no repeat is reported.
 6. A design is said to fit only if it's within every limit. If it's past one, a term is named.
 7. The designer's file is read, and never run.
+8. A term that's named matters to the cloth: holding it still, as it is at column or row 0, would change a
+   crossing or cause an error. If the tile wasn't evaluated, it's at least a value that the function uses.
+9. The terms that aren't named are within the limit together, and each one that's named would take
+   them past it.
 
 ## Other rules
 - The first parameter is the row, unless it's named `col`, `column`, `c`, `x` or `end`, or the second
@@ -32,8 +36,12 @@
 - A name with no value, or a call with the wrong arguments, makes the repeat unknown.
 - An error in a tile that's too large to evaluate isn't found. Such a tile gets no verdict, only a
   warning for each limit that it may pass.
-- A term's cycle in the table is the derived one. Under a limit that's passed, it's the part of that
-  cycle that's left in the smallest repeat.
+- A term's cycle in the table is the derived one. A value that's never used is listed if it may raise
+  an error, since it then lengthens the derived tile.
+- Under a limit that's passed, a term answers only for the part of its cycle that shows in the cloth
+  and is left in the smallest repeat. So in `col % 16 % 2`, the `col % 16` brings a cycle of 2.
+- Terms that can't change a crossing are held still before the others are judged. If several stand
+  in for each other, enough of them are kept to make the cloth.
 - A formula is unknown if, with its names, helpers and branches written out, it has over 2,000,000
   parts or 2,000 levels, or takes over 5,000,000 steps or 1,000 nested steps to write out. About 18
   `if`s in a row that don't return can reach that.

@@ -3,10 +3,9 @@
 // The terms that aren't named are within the limit together, and each one that's named would take
 // them past it.
 import ./draft { Tile }
-import ./formula { Axis, Formula, Span }
+import ./formula { Formula, Span }
 import ./period { Period }
 import ./terms { Term }
-import ./trim
 
 // `size` is the term's cycle, or how many kinds of column it makes.
 pub data Culprit { span: Span, size: Int }
@@ -16,16 +15,14 @@ pub data Blame { culprits: List<Culprit>, others: Int }
 
 // For a repeat of `length` threads. A term only answers for the part of its cycle that's left in
 // it.
-pub fn for_length(formula: Formula, axis: Axis, length: Period, limit: Int) -> Blame {
-  found = terms.along(trim.without_unused(formula), axis)
-  cycles = found.map(term => term.period.gcd(length))
-  assign(found, cycles, 1, limit, cycle => cycle, (a, b) => a / a.gcd(b) * b)
+pub fn for_length(found: [Term], cycles: [Period], length: Period, limit: Int) -> Blame {
+  left = cycles.map(cycle => cycle.gcd(length))
+  assign(found, left, 1, limit, cycle => cycle, (a, b) => a / a.gcd(b) * b)
 }
 
 // Columns that no term tells apart share a frame. So a wide stripe costs less than a narrow twill.
-pub fn for_frames(formula: Formula, repeat: Tile, limit: Int) -> Blame {
-  found = terms.along(trim.without_unused(formula), :column)
-  kinds = found.map(term => kinds_by(term, repeat))
+pub fn for_frames(found: [Term], cycles: [Period], repeat: Tile, limit: Int) -> Blame {
+  kinds = List.filled_by(found.size, at => kinds_by(found[at], cycles[at], repeat))
   assign(
     found,
     kinds,
@@ -78,14 +75,17 @@ fn refined<T: Key + Owned + Copy>(kinds: Kinds, trait_of: fn(Int) -> T) -> Kinds
   Kinds { of_column, count: numbers.size }
 }
 
-fn kinds_by(term: Term, repeat: Tile) -> Kinds {
-  var kinds = all_alike(repeat.width)
+fn kinds_by(term: Term, cycle: Period, repeat: Tile) -> Kinds {
+  var kinds = all_alike(min(cycle, repeat.width))
   for use in term.uses {
     kinds =
       refined(kinds, column => List.filled_by(repeat.height, row => value_at(use, row, column)))
   }
 
-  kinds
+  Kinds {
+    ..kinds,
+    of_column: List.filled_by(repeat.width, column => kinds.of_column[column % cycle]),
+  }
 }
 
 // The whole formula has a value everywhere, so a part with none is one that a condition skips here.

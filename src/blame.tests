@@ -1,16 +1,21 @@
+import ./cloth { Cloth }
 import ./finding
+import ./formula { Axis }
 import ./syntax { Parser }
 import ./translate
+import ./trim
 
 // The terms that are named, each with its size, and then what the others need.
 fn blamed(expression: Str, measure: finding.Measure, limit: Int) -> Text {
   script = Parser.parse("def pattern(row, col): return {expression}")
   design = translate.pattern(script, none).formula
-  :woven(_, found) = finding.examine(design, 1_000_000) else panic("expected a repeat")
+  :woven(derived, found) = finding.examine(design, 1_000_000) else panic("expected a repeat")
+  axis: Axis = if measure is :height { :row } else { :column }
+  shown = trim.trimmed(design, Cloth { design: found, derived, axis })
   blame = match measure {
-    :width => for_length(design, :column, found.tile.width, limit)
-    :height => for_length(design, :row, found.tile.height, limit)
-    :frames => for_frames(design, found.tile, limit)
+    :width => for_length(shown.terms, shown.cycles, found.tile.width, limit)
+    :height => for_length(shown.terms, shown.cycles, found.tile.height, limit)
+    :frames => for_frames(shown.terms, shown.cycles, found.tile, limit)
   }
 
   named = blame.culprits.map(
@@ -54,4 +59,39 @@ test "frames are blamed on a twill, and width on a wide block" {
 test "a lookup that a condition guards doesn't stop the count" {
   expect blamed("(col % 9 < 2 and [0, 1][col % 9]) or (col + row) % 5 == 0", :frames, 4)
     == "(col + row) % 5: 5; others: 3"
+}
+
+test "a term that can't change a crossing isn't named" {
+  idle = each(
+    "col % 16 * 0",
+    "col % 16 > 99",
+    "col % 16 == 3 and col % 2 == 0",
+    "(col % 16 + col % 3) * 0",
+    "row % 2 == 2 and col % 16",
+    "(8 // (col % 16) if col % 16 else 0) * 0",
+  )
+  expect blamed("({idle}) or (row + col) % 8 < 4", each(:width, :frames), 4)
+    == "(row + col) % 8: 8; others: 1"
+}
+
+test "a term isn't named for a part of its cycle that never shows" {
+  expect blamed("col % 16 % 2 or (row + col) % 8 < 3", :width, 4) == "(row + col) % 8: 8; others: 2"
+  expect blamed("row % 16 % 2 or (row + col) % 8 < 3", :height, 4)
+    == "(row + col) % 8: 8; others: 2"
+  expect blamed("(col % 100 + col % 7) % 2 or (row + col) % 5 == 0", :frames, 14)
+    == "col % 7: 7; others: 10"
+}
+
+test "of three terms that outvote each other, some are still named" {
+  expect blamed("(col % 5 == 0) + (col % 5 == 0) + (col % 5 == 0) >= 2", :width, 4)
+    == "col % 5: 5, col % 5: 5; others: 1"
+}
+
+test "a term that changes a single crossing is named" {
+  expect blamed("col % 50 == 49 and row % 30 == 29", :width, 24) == "col % 50: 50; others: 1"
+  expect blamed("col % 50 == 49 and row % 30 == 29", :height, 24) == "row % 30: 30; others: 1"
+}
+
+test "a term keeps the part of its cycle that a condition hides" {
+  expect blamed("col % 9 < 2 and [0, 1][col % 9]", :width, 4) == "col % 9: 9, col % 9: 9; others: 1"
 }

@@ -56,14 +56,21 @@ pub spec fn wrapped(position: Int, size: Int) -> Int {
   position - size * quotient(position, size)
 }
 
-// A loom that's set up by the draft, and repeats it, makes every crossing of the endless cloth.
+// What a loom that's set up by the draft, and repeats it, makes at a crossing.
+pub spec fn drawn(draft: Draft, point: Point) -> Bool {
+  frame = draft.threading[wrapped(point.column, draft.tile.width)]
+  draft.lifts[frame][wrapped(point.row, draft.tile.height)]
+}
+
+pub fn Draft.is_on_top(self, row: Int, column: Int) -> Bool {
+  claim result == drawn(self, Point { row, column })
+
+  @lifts[@threading[column.floor_mod(@tile.width)]][row.floor_mod(@tile.height)]
+}
+
+// The draft makes every crossing of the endless cloth.
 pub spec fn weaves(draft: Draft, formula: Formula) -> Bool {
-  every point: Point {
-    crossing(formula, point)
-      == draft.lifts[draft.threading[wrapped(point.column, draft.tile.width)]][wrapped(
-        point.row, draft.tile.height,
-      )]
-  }
+  every point: Point { crossing(formula, point) == drawn(draft, point) }
 }
 
 pub spec fn columns_match(formula: Formula, a: Int, b: Int) -> Bool {

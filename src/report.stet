@@ -2,14 +2,15 @@
 import printf
 import unicode
 import ./blame { Blame }
-import ./draft { BadCrossing, Draft, Tile }
-import ./finding { Excess, Finding, Loom, Measure, is_within }
+import ./cloth { Cloth }
+import ./draft { BadCrossing, Draft, Tile, weaves }
+import ./finding { Excess, Finding, Limit, Loom, Measure, is_within }
 import ./formula { Axis, Formula, Span }
 import ./node { Unsupported }
 import ./period { Obstacle, Period }
-import ./terms
+import ./terms { Term }
 import ./translate { Pattern }
-import ./trim
+import ./trim { Trimmed }
 
 const max_quoted_chars = 60
 
@@ -29,6 +30,8 @@ pub fn Request.unsupported(self, problem: Unsupported) -> Report {
 }
 
 pub fn Request.report(self, pattern: Pattern, found: Finding) -> Report {
+  proved require if found is :woven(_, design) { weaves(design, pattern.formula) }
+
   // Only a design that was woven gets a verdict on its size, and that follows the loom's limits.
   claim (result.verdict is :fits) == (found is :woven(_, design) and is_within(@loom, design))
   claim (result.verdict is :too_large)
@@ -45,6 +48,8 @@ pub fn Request.report(self, pattern: Pattern, found: Finding) -> Report {
 }
 
 fn Request.woven(self, pattern: Pattern, derived: Tile, design: Draft) -> Report {
+  proved require weaves(design, pattern.formula)
+
   var sections: List<Text> = [
     heading(pattern, derived)
       + "Repeat: {dimensions(design.tile)}\nFrames: {design.lifts.size.with_commas()}\n",
@@ -53,8 +58,14 @@ fn Request.woven(self, pattern: Pattern, derived: Tile, design: Draft) -> Report
   if @shows_draft { sections.push(drawing(design)) }
 
   excesses = @loom.excesses(design)
+  var by_axis = Map<Axis, Trimmed>()
   for excess in excesses {
-    sections.push(@complaint(pattern.formula, design.tile, excess))
+    axis = axis_of(excess.measure)
+    if not by_axis.has(axis) {
+      by_axis[axis] = trim.trimmed(pattern.formula, Cloth { design, derived, axis })
+    }
+
+    sections.push(@complaint(by_axis[axis], design.tile, excess))
   }
 
   if excesses.is_empty() and @loom != Loom { width: none, height: none, frames: none } {
@@ -139,35 +150,49 @@ fn Request.term_table(self, formula: Formula) -> List<Text> {
   [unicode.format_table(distinct(rows), [:right])]
 }
 
-fn Request.complaint(self, formula: Formula, repeat: Tile, excess: Excess) -> Text {
+fn Request.complaint(self, found: Trimmed, repeat: Tile, excess: Excess) -> Text {
   needed = excess.needed.with_commas()
   limit = excess.limit.with_commas()
   match excess.measure {
     :width => "Too wide: {needed} columns, and the loom allows {limit}.\n"
-      + @cycles_at_fault(formula, :column, repeat, excess.limit)
+      + @cycles_at_fault(found.terms, found.cycles, :column, repeat, excess.limit)
     :height => "Too tall: {needed} rows, and the loom allows {limit}.\n"
-      + @cycles_at_fault(formula, :row, repeat, excess.limit)
+      + @cycles_at_fault(found.terms, found.cycles, :row, repeat, excess.limit)
     :frames => "Too many frames: {needed}, and the loom has {limit}.\n"
-      + @kinds_at_fault(blame.for_frames(formula, repeat, excess.limit))
+      + @kinds_at_fault(blame.for_frames(found.terms, found.cycles, repeat, excess.limit))
   }
+}
+
+// Frames are counted along the columns.
+fn axis_of(measure: Measure) -> Axis {
+  if measure is :height { :row } else { :column }
 }
 
 // A tile that wasn't evaluated only bounds the repeat. It needs at most a frame for each column.
 fn Request.warning(self, formula: Formula, bound: Tile, measure: Measure) -> Text? {
-  (axis, doubt) = match measure {
-    :width => (Axis.column, "be too wide")
-    :height => (Axis.row, "be too tall")
-    :frames => (Axis.column, "need too many frames")
+  doubt = match measure {
+    :width => "be too wide"
+    :height => "be too tall"
+    :frames => "need too many frames"
   }
 
+  axis = axis_of(measure)
   limit = try @loom.limit(measure)
   if bound.along(axis) <= limit { return none }
+  found = terms.along(formula, axis)
   "It may {doubt}: up to {bound.along(axis).with_commas()}, and the limit is {limit.with_commas()}.\n"
-    + @cycles_at_fault(formula, axis, bound, limit)
+    + @cycles_at_fault(found, found.map(term => term.period), axis, bound, limit)
 }
 
-fn Request.cycles_at_fault(self, formula: Formula, axis: Axis, tile: Tile, limit: Int) -> Text {
-  found = blame.for_length(formula, axis, tile.along(axis), limit)
+fn Request.cycles_at_fault(
+  self,
+  all: [Term],
+  cycles: [Period],
+  axis: Axis,
+  tile: Tile,
+  limit: Limit,
+) -> Text {
+  found = blame.for_length(all, cycles, tile.along(axis), limit)
   var lines = found.culprits.map(
     culprit => "  {@quote(culprit.span)} brings a cycle of {threads(culprit.size, axis)}.\n"
   )

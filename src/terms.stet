@@ -1,5 +1,5 @@
 // Finds a formula's terms: the places where a position that keeps growing turns into a cycle.
-import ./formula { Axis, Formula, Shape, Span }
+import ./formula { Axis, Formula, Operator, Shape, Span }
 import ./period { Period }
 
 pub data Term {
@@ -112,49 +112,62 @@ fn with_operands(formula: Formula, operands: [Formula]) -> Formula {
 }
 
 fn place_in_cycle(axis: Axis, size: Period, span: Span) -> Formula {
+  on_position(axis, :remainder, size, span)
+}
+
+fn on_position(axis: Axis, operator: Operator, number: Int, span: Span) -> Formula {
   position = Frozen.of(Formula { span, shape: :position(axis) })
   Formula {
     span,
-    shape: :binary(:remainder, position, Frozen.of(Formula { span, shape: :number(size) })),
+    shape: :binary(operator, position, Frozen.of(Formula { span, shape: :number(number) })),
   }
 }
 
-// The formula, with this term going round just the first `cycle` positions of its own. At 1 the
-// term is held still. The formula has to be the one that the term was found in, or a cut of that
-// one.
+// The formula, with this term going round just its first `cycle` positions. At 1 it's held still.
+// The formula has to be the one that the term was found in, or a cut of that one.
 pub fn Term.cut(self, formula: Formula, axis: Axis, cycle: Period) -> Formula {
+  @reading(formula, axis, place_in_cycle(axis, cycle, @span))
+}
+
+// The formula, with this term alone shifted along the axis.
+pub fn Term.shifted(self, formula: Formula, axis: Axis, distance: Int) -> Formula {
+  @reading(formula, axis, on_position(axis, :add, distance, @span))
+}
+
+// The stand-in mentions the position once, so the mentions keep their numbers.
+fn Term.reading(self, formula: Formula, axis: Axis, stand_in: Formula) -> Formula {
   var mention_count = 0
-  @cut_part(formula, axis, cycle, edit mention_count) else formula
+  @replace_in(formula, axis, stand_in, edit mention_count) else formula
 }
 
 // Returns none if the part doesn't change.
-fn Term.cut_part(
+fn Term.replace_in(
   self,
   part: Formula,
   axis: Axis,
-  cycle: Period,
+  stand_in: Formula,
   edit mention_count: Int,
 ) -> Formula? {
   shape: Shape = match part.shape {
     :position(moving) if moving == axis => {
       is_own = @mentions.has(mention_count)
       mention_count += 1
-      return if is_own { place_in_cycle(axis, cycle, part.span) } else { none }
+      return if is_own { stand_in } else { none }
     }
     :number(_) | :position(_) => return none
     :binary(operator, left, right) => {
-      a = @cut_part(left.value, axis, cycle, edit mention_count)
-      b = @cut_part(right.value, axis, cycle, edit mention_count)
+      a = @replace_in(left.value, axis, stand_in, edit mention_count)
+      b = @replace_in(right.value, axis, stand_in, edit mention_count)
       if a is none and b is none { return none }
       :binary(operator, Frozen.of(a else left.value), Frozen.of(b else right.value))
     }
     :pick(index, options) => {
-      cut_index = @cut_part(index.value, axis, cycle, edit mention_count)
-      cuts = options.value.map(option => @cut_part(option, axis, cycle, edit mention_count))
-      if cut_index is none and cuts.all(cut => cut is none) { return none }
+      new_index = @replace_in(index.value, axis, stand_in, edit mention_count)
+      changed = options.value.map(option => @replace_in(option, axis, stand_in, edit mention_count))
+      if new_index is none and changed.all(option => option is none) { return none }
       :pick(
-        Frozen.of(cut_index else index.value),
-        Frozen.of(List.filled_by(cuts.size, at => cuts[at] else options.value[at])),
+        Frozen.of(new_index else index.value),
+        Frozen.of(List.filled_by(changed.size, at => changed[at] else options.value[at])),
       )
     }
   }

@@ -13,14 +13,16 @@ fn blamed(expression: Str, measure: finding.Measure, limit: Int) -> Text {
   axis: Axis = if measure is :height { :row } else { :column }
   shown = trim.trimmed(design, Cloth { design: found, derived, axis })
   blame = match measure {
-    :width => for_length(shown.terms, shown.cycles, found.tile.width, limit)
-    :height => for_length(shown.terms, shown.cycles, found.tile.height, limit)
+    :width => for_length(shown.cycles, found.tile.width, limit)
+    :height => for_length(shown.cycles, found.tile.height, limit)
     :frames => for_frames(shown.terms, shown.cycles, found.tile, limit)
   }
 
-  named = blame.culprits.map(
-    culprit => "{script.source[culprit.span.start..culprit.span.end]}: {culprit.size}"
-  )
+  named = blame.culprits.map(culprit => {
+    span = shown.terms[culprit.term].span
+    "{script.source[span.start..span.end]}: {culprit.size}"
+  })
+
   "{named.join(", ")}; others: {blame.others}"
 }
 

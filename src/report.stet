@@ -4,7 +4,7 @@ import unicode
 import ./blame { Blame }
 import ./cloth { Cloth }
 import ./draft { BadCrossing, Draft, Tile, weaves }
-import ./finding { Excess, Finding, Limit, Loom, Measure, is_within }
+import ./finding { Excess, Finding, Loom, Measure, is_within }
 import ./formula { Axis, Formula, Span }
 import ./node { Unsupported }
 import ./period { Obstacle, Period }
@@ -154,12 +154,20 @@ fn Request.complaint(self, found: Trimmed, repeat: Tile, excess: Excess) -> Text
   needed = excess.needed.with_commas()
   limit = excess.limit.with_commas()
   match excess.measure {
-    :width => "Too wide: {needed} columns, and the loom allows {limit}.\n"
-      + @cycles_at_fault(found.terms, found.cycles, :column, repeat, excess.limit)
-    :height => "Too tall: {needed} rows, and the loom allows {limit}.\n"
-      + @cycles_at_fault(found.terms, found.cycles, :row, repeat, excess.limit)
-    :frames => "Too many frames: {needed}, and the loom has {limit}.\n"
-      + @kinds_at_fault(blame.for_frames(found.terms, found.cycles, repeat, excess.limit))
+    :width => "Too wide: {needed} columns, and the loom allows {limit}.\n" + @cycles_at_fault(
+      found.terms,
+      blame.for_length(found.cycles, repeat.width, excess.limit),
+      :column,
+    )
+    :height => "Too tall: {needed} rows, and the loom allows {limit}.\n" + @cycles_at_fault(
+      found.terms,
+      blame.for_length(found.cycles, repeat.height, excess.limit),
+      :row,
+    )
+    :frames => "Too many frames: {needed}, and the loom has {limit}.\n" + @kinds_at_fault(
+      found.terms,
+      blame.for_frames(found.terms, found.cycles, repeat, excess.limit),
+    )
   }
 }
 
@@ -181,20 +189,16 @@ fn Request.warning(self, formula: Formula, bound: Tile, measure: Measure) -> Tex
   if bound.along(axis) <= limit { return none }
   found = terms.along(formula, axis)
   "It may {doubt}: up to {bound.along(axis).with_commas()}, and the limit is {limit.with_commas()}.\n"
-    + @cycles_at_fault(found, found.map(term => term.period), axis, bound, limit)
+    + @cycles_at_fault(
+      found,
+      blame.for_length(found.map(term => term.period), bound.along(axis), limit),
+      axis,
+    )
 }
 
-fn Request.cycles_at_fault(
-  self,
-  all: [Term],
-  cycles: [Period],
-  axis: Axis,
-  tile: Tile,
-  limit: Limit,
-) -> Text {
-  found = blame.for_length(all, cycles, tile.along(axis), limit)
+fn Request.cycles_at_fault(self, all: [Term], found: Blame, axis: Axis) -> Text {
   var lines = found.culprits.map(
-    culprit => "  {@quote(culprit.span)} brings a cycle of {threads(culprit.size, axis)}.\n"
+    culprit => "  {@quote(all[culprit.term].span)} brings a cycle of {threads(culprit.size, axis)}.\n"
   )
   if found.others > 1 {
     lines.push("  The other terms come to {threads(found.others, axis)}.\n")
@@ -203,9 +207,9 @@ fn Request.cycles_at_fault(
   distinct(lines).join("")
 }
 
-fn Request.kinds_at_fault(self, found: Blame) -> Text {
+fn Request.kinds_at_fault(self, all: [Term], found: Blame) -> Text {
   var lines = found.culprits.map(
-    culprit => "  {@quote(culprit.span)} makes {culprit.size.with_commas()} kinds of column.\n"
+    culprit => "  {@quote(all[culprit.term].span)} makes {culprit.size.with_commas()} kinds of column.\n"
   )
   if found.others > 1 {
     lines.push("  The other terms need at most {found.others.with_commas()} frames.\n")

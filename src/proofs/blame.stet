@@ -1,0 +1,136 @@
+// Why keeping whichever terms fit, one at a time, gives a fair blame.
+part of blame
+
+spec fn is_order(order: [Size], count: Int) -> Bool {
+  every term in order { term < count } and every term in 0..count {
+    any listed in order { listed == term }
+  }
+}
+
+// Multiples
+
+spec fn is_least_multiple(least: Int, a: Int, b: Int) -> Bool {
+  least > 0 and a > 0 and b > 0 and least % a == 0 and least % b == 0 and every length: Period {
+    if length % a == 0 and length % b == 0 { length % least == 0 }
+  }
+}
+
+proof fn divides_in_turn(a: Int, b: Int, c: Int) {
+  require a > 0, b > 0, b % a == 0, c % b == 0
+  claim c % a == 0
+
+  prove c == a * (b / a * (c / b))
+}
+
+spec fn euclid(a: Int, b: Int) -> Int {
+  decreases b
+
+  if b <= 0 { a } else { euclid(b, a % b) }
+}
+
+proof fn multiple_of(divisor: Int, times: Int, number: Int) {
+  require divisor > 0, number == divisor * times
+  claim number % divisor == 0
+}
+
+// Euclid's number divides both, and whatever divides the same multiple of both divides that
+// multiple of it.
+proof fn euclid_rule(a: Int, b: Int, times: Int, divisor: Int) {
+  require a > 0, b >= 0, divisor > 0, times * a % divisor == 0, times * b % divisor == 0
+  decreases b
+  claim euclid(a, b) > 0 and a % euclid(a, b) == 0 and b % euclid(a, b) == 0
+  claim times * euclid(a, b) % divisor == 0
+
+  if b == 0 { return }
+  multiple_of(divisor, times * a / divisor - a / b * (times * b / divisor), times * (a % b))
+  euclid_rule(b, a % b, times, divisor)
+  spec common = euclid(a, b)
+  multiple_of(common, a / b * (b / common) + a % b / common, a)
+}
+
+proof fn divides_common_multiple(a: Period, b: Period, length: Int) {
+  require length > 0, length % a == 0, length % b == 0
+  claim length % (a / a.gcd(b) * b) == 0
+
+  multiple_of(a * b, length / b, length * a)
+  multiple_of(a * b, length / a, length * b)
+  euclid_rule(a, b, length, a * b)
+  spec common = euclid(a, b)
+  spec greatest = a.gcd(b)
+  prove greatest % common == 0
+  spec times = length * common / (a * b) * (greatest / common)
+  prove length * greatest == a * b * times
+  prove length * greatest == a / greatest * b * times * greatest
+  multiple_of(a / greatest * b, times, length)
+}
+
+proof fn gcd_gives_least_multiple(a: Period, b: Period, greatest: Int) {
+  require greatest == a.gcd(b)
+  claim is_least_multiple(a / greatest * b, a, b)
+
+  multiple_of(a, b / greatest, a / greatest * b)
+  multiple_of(b, a / greatest, a / greatest * b)
+  prove every length: Period {
+    if length % a == 0 and length % b == 0 { length % (a / greatest * b) == 0 }
+  } by {
+    divides_common_multiple(a, b, length)
+  }
+}
+
+// Keeping cycles
+
+// The size is in the repeat already, or can't be added to it.
+spec fn is_settled(others: Period, size: Period, limit: Int) -> Bool {
+  others % size == 0 or clash(others, size, limit)
+}
+
+// A length that holds all the sizes that `others` holds is a multiple of it.
+spec fn is_least_for(others: Period, sizes: [Period]) -> Bool {
+  every length: Period {
+    if holds_same(length, others, sizes) { length % others == 0 }
+  }
+}
+
+spec fn holds_same(length: Period, others: Period, sizes: [Period]) -> Bool {
+  every size in sizes { others % size != 0 or length % size == 0 }
+}
+
+proof fn keeping_step(others: Period, sizes: [Period], term: Size, joined: Period, limit: Limit) {
+  require term < sizes.size,
+    is_least_multiple(joined, others, sizes[term]),
+    is_least_for(others, sizes)
+  claim if joined > limit { clash(others, sizes[term], limit) }
+  claim is_least_for(joined, sizes)
+  claim every size in sizes {
+    if is_settled(others, size, limit) { is_settled(joined, size, limit) }
+  }
+
+  prove every size in sizes {
+    if others % size == 0 { joined % size == 0 }
+  } by {
+    divides_in_turn(size, others, joined)
+  }
+
+  prove every length in 1..=limit {
+    if length % joined == 0 { length % others == 0 }
+  } by {
+    divides_in_turn(others, joined, length)
+  }
+
+  prove every length: Period {
+    if holds_same(length, joined, sizes) { length % joined == 0 }
+  } by {
+    prove holds_same(length, others, sizes)
+  }
+}
+
+proof fn nothing_shorter_suits(blame: Blame, others: Period, sizes: [Period]) {
+  require is_least_for(others, sizes)
+  require every culprit in blame.culprits {
+    culprit.term < sizes.size and others % sizes[culprit.term] != 0
+  }
+
+  claim every less in 1..others { not suits_the_rest(less, blame, sizes) } by {
+    prove not holds_same(less, others, sizes)
+  }
+}

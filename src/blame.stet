@@ -5,6 +5,7 @@
 import ./draft { Tile }
 import ./finding { Limit }
 import ./formula { Formula }
+import ./kinds { Kinds, all_alike }
 import ./period { Period }
 import ./terms { Term }
 
@@ -85,27 +86,96 @@ fn least_common_multiple(a: Period, b: Period) -> Period {
   a / a.gcd(b) * b
 }
 
+// Two columns are of one kind exactly if no term that isn't named tells them apart.
+spec fn sorts_by_the_rest(kept: Kinds, blame: Blame, sortings: [Kinds]) -> Bool {
+  every a in 0..kept.of_column.size {
+    every b in 0..kept.of_column.size {
+      kept.is_alike(a, b)
+        == every term, sorted in sortings { blame.names(term) or sorted.is_alike(a, b) }
+    }
+  }
+}
+
+// Between them, the two tell apart all the kinds of `joint`.
+spec fn tell_apart(first: Kinds, second: Kinds, joint: Kinds) -> Bool {
+  joint.of_column.size == first.of_column.size and every a in 0..first.of_column.size {
+    every b in 0..first.of_column.size {
+      if first.is_alike(a, b) and second.is_alike(a, b) { joint.is_alike(a, b) }
+    }
+  }
+}
+
+spec fn need_more_frames(first: Kinds, second: Kinds, limit: Int) -> Bool {
+  any joint: Kinds { joint.count > limit and tell_apart(first, second, joint) }
+}
+
+spec fn is_fair_with(kept: Kinds, blame: Blame, sortings: [Kinds], limit: Int) -> Bool {
+  blame.others == kept.count <= limit
+    and sorts_by_the_rest(kept, blame, sortings)
+    and every culprit in blame.culprits {
+      culprit.term < sortings.size
+        and culprit.size == sortings[culprit.term].count
+        and culprit.size > 1
+        and need_more_frames(kept, sortings[culprit.term], limit)
+    }
+}
+
+spec fn is_fair_by_frames(blame: Blame, sortings: [Kinds], width: Int, limit: Int) -> Bool {
+  any kept: Kinds {
+    kept.of_column.size == width and is_fair_with(kept, blame, sortings, limit)
+  }
+}
+
 // Columns that no term tells apart share a frame. So a wide stripe costs less than a narrow twill.
 pub fn for_frames(found: [Term], cycles: [Period], repeat: Tile, limit: Limit) -> Blame {
-  kinds = List.filled_by(found.size, at => kinds_by(found[at], cycles[at], repeat))
-  best(
-    orders(kinds.map(sorted => Period(sorted.count)))
-      .map(order => keep_kinds(kinds, order, repeat.width, limit))
+  claim every culprit in result.culprits { cycles[culprit.term] > 1 }
+
+  for_kinds(
+    List.filled_by(found.size, at => kinds_by(found[at], cycles[at], repeat)),
+    repeat.width,
+    limit,
   )
 }
 
-fn keep_kinds(kinds: [Kinds], order: [Size], width: Period, limit: Limit) -> Blame {
-  var kept = all_alike(width), culprits = List<Culprit>()
-  for term in order {
-    joined = refined(kept, column => kinds[term].of_column[column])
+fn for_kinds(sortings: [Kinds], width: Period, limit: Limit) -> Blame {
+  proved require every sorted in sortings { sorted.of_column.size == width }
+  claim is_fair_by_frames(result, sortings, width, limit)
+
+  best(
+    orders(sortings.map(sorted => sorted.count))
+      .map(order => keep_kinds(sortings, order, width, limit))
+  )
+}
+
+fn keep_kinds(sortings: [Kinds], order: [Size], width: Period, limit: Limit) -> Blame {
+  proved require is_order(order, sortings.size),
+    every sorted in sortings { sorted.of_column.size == width }
+  claim is_fair_by_frames(result, sortings, width, limit)
+
+  var kept = all_alike(width), is_kept = List.filled(sortings.size, false)
+  for at, term in order {
+    invariant kept.count <= limit and kept.of_column.size == width and is_kept.size == sortings.size
+    invariant sorts_by(kept, is_kept, sortings)
+    invariant every tried in order[..at] {
+      is_kept[tried]
+        or (sortings[tried].count > 1 and need_more_frames(kept, sortings[tried], limit))
+    }
+
+    joined = kept.refined(column => sortings[term].of_column[column])
+    proof joining_step(kept, sortings, term, joined, limit)
     if joined.count <= limit {
       kept = joined
-    } else {
-      culprits.push(Culprit { term, size: kinds[term].count })
+      is_kept[term] = true
     }
   }
 
-  Blame { culprits: culprits.sorted_by(culprit => culprit.term), others: kept.count }
+  named = List
+    .filled_by(sortings.size, term => Culprit { term, size: sortings[term].count })
+    .filter(culprit => not is_kept[culprit.term])
+  blame = Blame { culprits: named, others: kept.count }
+  prove every term in 0..sortings.size { blame.names(term) == not is_kept[term] }
+  prove is_fair_with(kept, blame, sortings, limit)
+  blame
 }
 
 // The orders in which to try keeping the terms: each in turn first, and then all from the smallest
@@ -128,33 +198,19 @@ fn best(tries: [Blame]) -> Blame {
   chosen
 }
 
-// The columns of a repeat, sorted into kinds that are numbered from 0.
-data Kinds { of_column: List<Int>, count: Int }
-
-fn all_alike(width: Period) -> Kinds { Kinds { of_column: List.filled(width, 0), count: 1 } }
-
-// Splits each kind by a further trait of its columns.
-fn refined<T: Key + Owned + Copy>(kinds: Kinds, trait_of: fn(Int) -> T) -> Kinds {
-  var numbers = Map<(Int, T), Int>(), of_column = List<Int>()
-  for column, kind in kinds.of_column {
-    next = numbers.size
-    of_column.push(numbers.get_or_insert((kind, trait_of(column)), next))
-  }
-
-  Kinds { of_column, count: numbers.size }
-}
-
 fn kinds_by(term: Term, cycle: Period, repeat: Tile) -> Kinds {
-  var kinds = all_alike(min(cycle, repeat.width))
+  claim result.of_column.size == repeat.width
+  claim if cycle == 1 { result.count == 1 }
+
+  var sorted = all_alike(min(cycle, repeat.width))
   for use in term.uses {
-    kinds =
-      refined(kinds, column => List.filled_by(repeat.height, row => value_at(use, row, column)))
+    invariant sorted.of_column.size == min(cycle, repeat.width)
+
+    sorted =
+      sorted.refined(column => List.filled_by(repeat.height, row => value_at(use, row, column)))
   }
 
-  Kinds {
-    ..kinds,
-    of_column: List.filled_by(repeat.width, column => kinds.of_column[column % cycle]),
-  }
+  sorted.repeated(repeat.width)
 }
 
 // The whole formula has a value everywhere, so a part with none is one that a condition skips here.

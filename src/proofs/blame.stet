@@ -134,3 +134,54 @@ proof fn nothing_shorter_suits(blame: Blame, others: Period, sizes: [Period]) {
     prove not holds_same(less, others, sizes)
   }
 }
+
+// Keeping kinds
+
+spec fn sorts_by(kept: Kinds, is_kept: [Bool], sortings: [Kinds]) -> Bool {
+  every a in 0..kept.of_column.size {
+    every b in 0..kept.of_column.size {
+      kept.is_alike(a, b)
+        == every term, sorted in sortings { is_kept.get(term) != true or sorted.is_alike(a, b) }
+    }
+  }
+}
+
+proof fn joining_step(kept: Kinds, sortings: [Kinds], term: Size, joined: Kinds, limit: Limit) {
+  require term < sortings.size, kept.count <= limit
+  require joined.of_column.size == kept.of_column.size,
+    sortings[term].of_column.size == kept.of_column.size
+  require every a in 0..kept.of_column.size {
+    every b in 0..kept.of_column.size {
+      joined.is_alike(a, b) == (kept.is_alike(a, b) and sortings[term].is_alike(a, b))
+    }
+  }
+
+  claim if joined.count > limit { need_more_frames(kept, sortings[term], limit) }
+  claim if sortings[term].count == 1 { joined.count <= kept.count }
+  claim every sorted in sortings {
+    if need_more_frames(kept, sorted, limit) { need_more_frames(joined, sorted, limit) }
+  }
+
+  prove tell_apart(kept, sortings[term], joined)
+
+  if sortings[term].count == 1 { fewer_kinds(joined, kept) }
+}
+
+// If each kind of `fine` lies within one of `coarse`, it has at least as many.
+proof fn fewer_kinds(coarse: Kinds, fine: Kinds) {
+  require coarse.of_column.size == fine.of_column.size
+  require every a in 0..fine.of_column.size {
+    every b in 0..fine.of_column.size {
+      if fine.is_alike(a, b) { coarse.is_alike(a, b) }
+    }
+  }
+
+  claim coarse.count <= fine.count
+
+  pigeonhole_in_range(
+    range_list(0, coarse.count),
+    kind => fine.of_column.get(coarse.of_column.find_where(own => own == kind) else 0) else 0,
+    0,
+    fine.count,
+  )
+}

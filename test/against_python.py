@@ -4,11 +4,13 @@
 It takes a seed and a count, for a longer search by hand.
 """
 import collections
-import os
+import math
 import random
 import re
-import subprocess
 import sys
+
+import reports
+from reports import numbers
 
 PRELUDE = '''\
 STEPS = [0, 2, 1, 3]
@@ -37,6 +39,13 @@ REPEATING = [
 # These may raise, or have no repeat.
 RISKY = ["G", "G < 500", "G * G", "G ^ G", "R // R", "G % R", "STEPS[R]", "RAGGED[G % 2][G % 3]", "BY_KEY[R]", "2 ** R", "1 << R"]
 
+# A function's parameters, and then which of them are the row and the column.
+SIGNATURES = [
+    ("row, col", "row", "col"), ("i, j", "i", "j"), ("y, x, scale=2", "y", "x"), ("j, i", "j", "i"),
+    *((f"{column}, i", "i", column) for column in ["col", "column", "c", "x", "end"]),
+    *((f"j, {row}", row, "j") for row in ["row", "r", "y", "pick"]),
+]
+
 
 class Writer:
     def __init__(self, rng, is_risky):
@@ -54,20 +63,16 @@ class Writer:
         part = lambda hole: self.expression(hole[0], depth - self.rng.choice([1, 1, 2]))
         return "(" + re.sub(r"\b[GRK]\b", part, template) + ")"
 
-    def function(self):
-        lines = ["def pattern(row, col):"]
-        for name in "abc"[:self.rng.randrange(4)]:
+    def body(self):
+        lines = []
+        for name in "uvw"[:self.rng.randrange(4)]:
             lines.append(f"    {name} = {self.expression('R', 2)}")
             self.names.append(name)
             if self.rng.random() < 0.4:
                 action = self.rng.choice([f"{name} +=", f"{name} =", "return"])
                 lines += [f"    if {self.expression('R', 2)}:", f"        {action} {self.expression('R', 2)}"]
         lines.append(f"    return {self.expression('R', 3)} % 2 != {self.expression('R', 2)} % 2")
-        return PRELUDE + "\n".join(lines) + "\n"
-
-
-def numbers(expression, text):
-    return [int(number.replace(",", "")) for number in re.search(expression, text).groups()]
+        return "\n".join(lines) + "\n"
 
 
 def least_shift(items):
@@ -87,16 +92,60 @@ def check_draft(pattern, report, rng):
 
     assert (least_shift(columns), least_shift(rows)) == (width, height)
     assert frames == len(set(columns)) == len(set(threading)) == len(set(zip(threading, columns)))
-    return {"Too wide": width, "Too tall": height, "Too many frames": frames}
+    return {"width": width, "height": height, "frames": frames}
 
 
-def check_blame(report, needs, limit):
-    for title, needed in needs.items():
-        section = next((part for part in report.split("\n\n") if part.startswith(title)), None)
-        assert (section is not None) == (needed > limit), title
-        if section:
-            assert "\n  line " in section, "no term is named"
-            assert "other terms" not in section or numbers(r"other terms \D+(\d+)", section)[0] <= limit
+def check_table(report):
+    for axis, size in reports.derived_tile(report).items():
+        assert math.lcm(*(term.cycle for term in reports.table(report) if term.axis == axis)) == size, axis
+
+
+def check_named(report, blame, measure, limit):
+    """What has to hold for any function. named_terms.py checks the figures against the terms themselves."""
+    assert blame.needed > blame.limit == limit >= blame.others
+    assert blame.named, "no term is named"
+    for named in blame.named:
+        cycles = [term.cycle for term in reports.table(report) if term[:3] == (named.line, named.code, reports.AXES[measure])]
+        assert cycles and 1 < named.size <= max(cycles), named
+
+
+def check_cycles(blame):
+    assert math.lcm(blame.others, *(named.size for named in blame.named)) == blame.needed
+    assert all(math.lcm(blame.others, named.size) > blame.limit for named in blame.named)
+
+
+def check_complaints(report, needs, limits):
+    for measure, needed in needs.items():
+        blame = reports.blame(report, reports.COMPLAINTS[measure])
+        assert (blame is not None) == (needed > limits.get(measure, needed)), measure
+        if blame:
+            assert blame.needed == needed
+            check_named(report, blame, measure, limits[measure])
+            if measure != "frames":
+                check_cycles(blame)
+
+
+def check_warnings(pattern, report, limits, rng):
+    """A warning's figure is a true repeat, and so is some length within a limit that gets no warning."""
+    for measure, limit in limits.items():
+        blame = reports.blame(report, reports.WARNINGS[measure])
+        if blame:
+            check_named(report, blame, measure, limit)
+            check_cycles(blame)
+        lengths = [blame.needed] if blame else range(1, limit + 1)
+        assert any(seems_to_repeat(pattern, reports.AXES[measure], length, rng) for length in lengths), measure
+
+
+def seems_to_repeat(pattern, axis, length, rng):
+    for _ in range(100):
+        row, column = rng.randrange(-10**9, 10**9), rng.randrange(-10**9, 10**9)
+        shifted = (row + length, column) if axis == "row" else (row, column + length)
+        try:
+            if bool(pattern(row, column)) != bool(pattern(*shifted)):
+                return False
+        except (ZeroDivisionError, LookupError, ValueError, TypeError):
+            pass  # The errors of a tile that isn't evaluated aren't looked for.
+    return True
 
 
 def check_raises(pattern, message):
@@ -107,31 +156,32 @@ def check_raises(pattern, message):
     raise AssertionError("Python doesn't raise there")
 
 
-def check(source, is_risky, rng):
-    with open("design.py", "w") as file:
-        file.write(source)
-    limit = rng.choice([1, 2, 4, 8, 24])
-    limits = [f"--{option}={limit}" for option in ["width", "height", "frames"]]
-    command = [os.environ["PROGRAM"], "design.py", "--draft", "--max-crossings=20000", *limits]
-    run = subprocess.run(command, capture_output=True, text=True, timeout=60)
+def check(source, title, row_name, column_name, is_risky, max_crossings, rng):
+    limits = {measure: rng.choice([1, 2, 4, 8, 24]) for measure in reports.AXES if rng.random() < 0.8}
+    choice = [] if title == "pattern" else [f"--function={title}"]
+    run = reports.weave(source, limits, "--draft", f"--max-crossings={max_crossings}", *choice)
     names = {}
     exec(source, names)
+    pattern = lambda row, column: names[title](**{row_name: row, column_name: column})
 
-    if "\nRepeat: not reduced" in run.stdout:
-        width, height = numbers(r"Derived tile: (\S+) columns? by (\S+) row", run.stdout)
-        assert run.returncode == 3 and width * height > 20000
-        return "not reduced"
     if run.stdout.startswith("Repeat: unknown"):
         assert run.returncode == 3 and is_risky, run.stdout
         return "unknown"
     if run.returncode == 2:
-        check_raises(names["pattern"], run.stderr)
+        check_raises(pattern, run.stderr)
         return "raises"
 
     assert not run.stderr, run.stderr
-    needs = check_draft(names["pattern"], run.stdout, rng)
-    check_blame(run.stdout, needs, limit)
-    assert run.returncode == (max(needs.values()) > limit)
+    assert run.stdout.startswith(f"Function: {title}, with `{row_name}` as the row and `{column_name}` as the column")
+    check_table(run.stdout)
+    if "\nRepeat: not reduced" in run.stdout:
+        assert run.returncode == 3 and math.prod(reports.derived_tile(run.stdout).values()) > max_crossings
+        check_warnings(pattern, run.stdout, limits, rng)
+        return "not reduced"
+
+    needs = check_draft(pattern, run.stdout, rng)
+    check_complaints(run.stdout, needs, limits)
+    assert run.returncode == any(needs[measure] > limit for measure, limit in limits.items())
     return "too large" if run.returncode else "fits"
 
 
@@ -140,15 +190,21 @@ def main(seed=1, count=200):
     outcomes = collections.Counter()
     for number in range(count):
         is_risky = number % 2
-        source = Writer(rng, is_risky).function()
+        title = rng.choice(["pattern", "twill"])
+        parameters, row_name, column_name = rng.choice(SIGNATURES)
+        renamed = lambda word: row_name if word[0] == "row" else column_name
+        body = re.sub(r"\b(row|col)\b", renamed, Writer(rng, is_risky).body())
+        source = f"{PRELUDE}def {title}({parameters}):\n{body}"
         try:
-            outcomes[check(source, is_risky, rng)] += 1
+            # These tiles are small, so it takes a second run to get one that isn't reduced.
+            for max_crossings in [20000, 6] if number % 3 == 0 else [20000]:
+                outcomes[check(source, title, row_name, column_name, is_risky, max_crossings, rng)] += 1
         except Exception:
             print(source)
             raise
 
     print(dict(outcomes))
-    assert all(outcomes[each] for each in ["fits", "too large", "unknown", "raises"])
+    assert all(outcomes[each] for each in ["fits", "too large", "unknown", "raises", "not reduced"])
 
 
 main(*map(int, sys.argv[1:]))

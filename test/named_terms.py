@@ -1,0 +1,194 @@
+#!/usr/bin/env python3
+"""Builds random designs out of terms whose cycles are known, and checks what's said about each term.
+
+Python can give each of these terms a position of its own, and so see what the cloth owes to it.
+It takes a seed and a count, for a longer search by hand.
+"""
+import collections
+import itertools
+import math
+import random
+import sys
+
+import reports
+
+# `cycles` is the term's own along each axis, `inner` is the term inside it, and `view` is what the design takes from it.
+Term = collections.namedtuple("Term", "code cycles inner view")
+
+VIEWS = ["{} < 2", "{} < 3", "{} == 0", "{} == 1", "{} % 2 == 0", "{} % 3 == 1", "[1, 0, 0, 1][{} % 4] == 1", "{} > 99"]
+JOINS = ["({} and {})", "({} or {})", "({} != {})", "({} if {} else {})", "({} + {} + {} >= 2)"]
+MAX_CROSSINGS = 1500
+
+
+def random_term(rng, earlier):
+    size, stretch = rng.choice([2, 3, 4, 5, 6, 8, 12]), rng.choice([2, 3])
+    choices = [
+        (f"col % {size}", size, 1, None),
+        (f"row % {size}", 1, size, None),
+        (f"(col + row) % {size}", size, size, None),
+        (f"(col * row) % {size}", size, size, None),
+        (f"({stretch} * col - row) % {size * stretch}", size, size * stretch, None),
+        (f"(col // {stretch} + row) % {size}", size * stretch, size, None),
+        (f"col - col // {size} * {size}", size, 1, None),
+        ("(col ^ row) & 6", 8, 8, None),
+    ]
+    if earlier:
+        inner = rng.randrange(earlier)
+        choices.append((f"(col + t{inner}) % {size}", size, 1, inner))
+    code, columns, rows, inner = rng.choice(choices)
+    return Term(code, {"column": columns, "row": rows}, inner, rng.choice(VIEWS))
+
+
+class Design:
+    """Term n is on line n + 2. A spare one is left out of the result, and only looked up in a table."""
+
+    def __init__(self, rng):
+        self.terms = [random_term(rng, earlier) for earlier in range(rng.randint(1, 4))]
+        self.all = range(len(self.terms))
+        self.viewed = [at for at in self.all if at == 0 or rng.random() < 0.85]
+        self.used = set(self.viewed)
+        for at in reversed(self.all):
+            if at in self.used and self.terms[at].inner is not None:
+                self.used.add(self.terms[at].inner)
+
+        parts = [f"({self.terms[at].view.format(f't{at}')})" for at in self.viewed]
+        while len(parts) > 1:
+            rng.shuffle(parts)
+            join = rng.choice([each for each in JOINS if each.count("{}") <= len(parts)])
+            parts.append(join.format(*(parts.pop() for _ in range(join.count("{}")))))
+        spares = "".join(f"    spare = [0][t{at} // 99]\n" for at in self.all if at not in self.viewed)
+        ending = f"{spares}    return {parts[0]}\n"
+        self.source = "def pattern(row, col):\n" + "".join(f"    t{at} = {self.terms[at].code}\n" for at in self.all) + ending
+
+        own = lambda at: self.terms[at].code.replace("col", f"columns[{at}]").replace("row", f"rows[{at}]")
+        start = "(rows, columns):\n" + "".join(f"    t{at} = {own(at)}\n" for at in self.all)
+        names = {}
+        exec(f"def crossing{start}{ending}def values{start}    return [{', '.join(f't{at}' for at in self.all)}]", names)
+        self.crossing, self.values = names["crossing"], names["values"]
+        self.tile = {axis: math.lcm(*(term.cycles[axis] for term in self.terms)) for axis in ["column", "row"]}
+
+    def thread(self, axis, positions):
+        """The crossings of one column or row, where each term has its own position along the axis."""
+        if axis == "column":
+            return tuple(bool(self.crossing([row] * len(positions), positions)) for row in range(self.tile["row"]))
+        return tuple(bool(self.crossing(positions, [column] * len(positions))) for column in range(self.tile["column"]))
+
+    def is_same_cloth(self, axis, move):
+        """`move` gives a term's position from its number and the real position."""
+        return all(
+            self.thread(axis, [move(at, position) for at in self.all]) == self.thread(axis, [position] * len(self.terms))
+            for position in range(self.tile[axis])
+        )
+
+    def can_cut(self, axis, cycles):
+        return self.is_same_cloth(axis, lambda at, position: position % cycles[at])
+
+    def can_shorten(self, axis, cycles, term, shorter):
+        shifted = lambda at, position: (position + shorter * (at == term)) % cycles[at]
+        return (self.can_cut(axis, [shorter if at == term else cycles[at] for at in self.all])
+                and (shorter == 1 or self.is_same_cloth(axis, shifted)))
+
+    def tightest_cycles(self, axis):
+        """Each way to give the terms cycles that make the cloth, where none could be shorter or be held still."""
+        choices = [divisors(self.terms[at].cycles[axis]) if at in self.used else [1] for at in self.all]
+        for cycles in itertools.product(*choices):
+            if self.can_cut(axis, cycles) and not any(
+                self.can_shorten(axis, cycles, at, shorter) for at in self.all for shorter in divisors(cycles[at])[:-1]
+            ):
+                yield cycles
+
+    def kinds(self, term, cycle, width, height):
+        """For each column of the repeat, all that the design takes from the term."""
+        if self.terms[term].inner is not None and self.moves_with_column(self.terms[term].inner):
+            return [column % cycle for column in range(width)]
+        is_inner = any(self.terms[at].inner == term for at in self.used)
+        view = eval(f"lambda value: {'value' if is_inner else self.terms[term].view.format('value')}")
+        count = len(self.terms)
+        return [
+            tuple(view(self.values([row] * count, [column % cycle] * count)[term]) for row in range(height))
+            for column in range(width)
+        ]
+
+    def moves_with_column(self, term):
+        return self.terms[term].cycles["column"] > 1
+
+
+def divisors(number):
+    return [each for each in range(1, number + 1) if number % each == 0]
+
+
+def check_table(design, report):
+    expected = [
+        reports.Listed(at + 2, term.code, axis, cycle)
+        for at, term in enumerate(design.terms) for axis, cycle in term.cycles.items() if cycle > 1
+    ]
+    assert reports.table(report) == expected
+    assert reports.derived_tile(report) == design.tile
+
+
+def explains_length(design, cycles, named, blame):
+    sizes = [math.gcd(cycle, blame.needed) for cycle in cycles]
+    return (all(sizes[at] == size and math.lcm(blame.others, size) > blame.limit for at, size in named.items())
+            and math.lcm(*(sizes[at] for at in design.all if at not in named)) == blame.others)
+
+
+def explains_frames(design, cycles, named, blame, width, height):
+    kinds = [design.kinds(at, cycles[at], width, height) for at in design.all]
+    together = lambda terms: len({tuple(kinds[at][column] for at in terms) for column in range(width)})
+    rest = [at for at in design.all if at not in named]
+
+    # Wherever the named terms are held, the rest make no more columns than the figure says.
+    for held in range(width):
+        columns = {
+            design.thread("column", [(held if at in named else column) % cycles[at] for at in design.all])[:height]
+            for column in range(width)
+        }
+        if len(columns) > blame.others:
+            return False
+
+    # A term of the rows alone can hide some of another's kinds, so then these counts are only bounds.
+    is_exact = all(map(design.moves_with_column, design.used))
+    matches = lambda reported, counted: reported == counted if is_exact else reported <= counted
+    return matches(blame.others, together(rest)) and all(
+        matches(size, together([at])) and size > 1 and together(rest + [at]) > blame.limit for at, size in named.items()
+    )
+
+
+def check(design, rng):
+    limits = {measure: rng.choice([1, 2, 3, 4, 6, 8, 12]) for measure in reports.AXES}
+    run = reports.weave(design.source, limits)
+    assert run.returncode in (0, 1) and not run.stderr, run.stderr
+    check_table(design, run.stdout)
+    width, height = reports.numbers(r"Repeat: (\S+) columns? by (\S+) row", run.stdout)
+
+    for measure, axis in reports.AXES.items():
+        blame = reports.blame(run.stdout, reports.COMPLAINTS[measure])
+        if blame is None:
+            continue
+        named = {term.line - 2: term.size for term in blame.named}
+        assert named and [design.terms[at].code for at in named] == [term.code for term in blame.named]
+        assert blame.others <= limits[measure]
+        assert any(
+            explains_frames(design, cycles, named, blame, width, height) if measure == "frames"
+            else explains_length(design, cycles, named, blame)
+            for cycles in design.tightest_cycles(axis)
+        ), f"{measure}\n{run.stdout}"
+        yield measure, "with others" if blame.others > 1 else "alone"
+
+
+def main(seed=1, count=150):
+    rng = random.Random(seed)
+    outcomes = collections.Counter()
+    designs = (design for design in iter(lambda: Design(rng), None) if math.prod(design.tile.values()) <= MAX_CROSSINGS)
+    for design in itertools.islice(designs, count):
+        try:
+            outcomes.update(check(design, rng))
+        except Exception:
+            print(design.source)
+            raise
+
+    print(dict(outcomes))
+    assert len(outcomes) == 6
+
+
+main(*map(int, sys.argv[1:]))

@@ -140,7 +140,8 @@ fn Term.reading(self, formula: Formula, axis: Axis, stand_in: Formula) -> Formul
   @replace_in(formula, axis, stand_in, edit mention_count) else formula
 }
 
-// Returns none if the part doesn't change.
+// Returns none if the part doesn't change. What doesn't change is shared, since a table may be
+// long.
 fn Term.replace_in(
   self,
   part: Formula,
@@ -159,18 +160,25 @@ fn Term.replace_in(
       a = @replace_in(left.value, axis, stand_in, edit mention_count)
       b = @replace_in(right.value, axis, stand_in, edit mention_count)
       if a is none and b is none { return none }
-      :binary(operator, Frozen.of(a else left.value), Frozen.of(b else right.value))
+      :binary(operator, frozen_or(a, left), frozen_or(b, right))
     }
     :pick(index, options) => {
       new_index = @replace_in(index.value, axis, stand_in, edit mention_count)
-      changed = options.value.map(option => @replace_in(option, axis, stand_in, edit mention_count))
-      if new_index is none and changed.all(option => option is none) { return none }
-      :pick(
-        Frozen.of(new_index else index.value),
-        Frozen.of(List.filled_by(changed.size, at => changed[at] else options.value[at])),
-      )
+      var new_options = options, is_changed = new_index is not none
+      for at, option in options.value {
+        changed = @replace_in(option, axis, stand_in, edit mention_count) else continue
+        new_options.edit_value(all => all[at] = changed)
+        is_changed = true
+      }
+
+      if not is_changed { return none }
+      :pick(frozen_or(new_index, index), new_options)
     }
   }
 
   Formula { span: part.span, shape }
+}
+
+fn frozen_or(take changed: Formula?, original: Frozen<Formula>) -> Frozen<Formula> {
+  if take changed is some(formula) { Frozen.of(formula) } else { original }
 }

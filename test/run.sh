@@ -41,3 +41,17 @@ expect_text out 'makes 3,162 kinds of column'
 printf 'def f(row, col): return col %% 10_000_000 == 0\n' > wide.py
 expect_exit 1 "$PROGRAM" wide.py --width 96
 expect_text out 'Repeat: 10,000,000 columns by 1 row'
+
+# Finding the terms that matter mustn't read the tile once for each term.
+{
+  printf 'def f(row, col): return (False'
+  for at in $(seq 999000 -16000 1000); do printf ' or col %% 1000000 == %s' "$at"; done
+  echo ')'
+} > dots.py
+expect_exit 1 timeout 30 "$PROGRAM" dots.py --width 96
+expect_text out 'brings a cycle of 1,000,000 columns'
+
+# A table that's near the largest, with a length that has many divisors to try.
+printf 'T = [0] * 720719 + [1]\ndef f(row, col): return T[col %% len(T)]\n' > table.py
+expect_exit 1 "$PROGRAM" table.py --width 96
+expect_text out 'brings a cycle of 720,720 columns'

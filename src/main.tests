@@ -207,3 +207,48 @@ test "a term whose value is never used brings no warning" with scenarios {
     expect at_limit.exit_code == 3 and not at_limit.stdout.contains("It may")
   })
 }
+
+test "each kind of fault is told with its own place" with scenarios {
+  with_tool(() => {
+    expect weave(returning("[1, 0][row % 3] + col % 2"))
+      == refused("line 2: `[1, 0][row % 3]` looks outside its table at row 2, column 0")
+    for (expression, part, reason) in [
+      (
+        "row % 2 + (1 << 1 - col % 3)",
+        "1 << 1 - col % 3",
+        "This has a negative power or shift at row 0, column 2.",
+      ),
+      (
+        "col % 2 + row % 3 * 2**62",
+        "row % 3 * 2**62",
+        "This takes numbers past 64 bits at row 2, column 0.",
+      ),
+      (
+        "col % 2**62 + col % 3",
+        "col % 2**62 + col % 3",
+        "Deriving this takes numbers past 64 bits.",
+      ),
+      (
+        "col % 2 or row < 9",
+        "row < 9",
+        "This uses a value that changes with the row, and that no remainder wraps around.",
+      ),
+    ] {
+      expect weave(returning(expression)) == CommandResult {
+        exit_code: 3,
+        stdout: "Repeat: unknown\n  line 2: `{part}`\n  {reason}\n",
+      }
+    }
+  })
+}
+
+test "a lookup that fails is quoted itself, whatever is done with its value" with scenarios {
+  ending = each("return ?", "return ? * 2 == 2", "spot = ?", "return abs(?)")
+  source = "T = [1, 0]\ndef pattern(row, col):\n    {ending}\n"
+  with_tool(() => {
+    expect weave(source.replace("?", "T[col % 3]"))
+      == refused("line 3: `T[col % 3]` looks outside its table at row 0, column 2")
+    expect weave(source.replace("?", "T[col]")).stdout
+      .starts_with("Repeat: unknown\n  line 3: `T[col]`\n")
+  })
+}

@@ -31,7 +31,8 @@ fn require_keys(keys: [Value], span: Span) {
 fn is_key(key: Value) -> Bool {
   match key {
     :collection(:list | :set, _) | :dictionary(_, _) => false
-    :collection(:tuple | :range, parts) | :choice(_, parts) => parts.value.all(part => is_key(part))
+    :collection(:tuple | :range, parts) | :choice(_, parts, _) =>
+      parts.value.all(part => is_key(part))
     :number(_) | :nothing | :routine(_) | :text(_) => true
   }
 }

@@ -15,8 +15,9 @@ pub type Value =
   | dictionary(keys: Frozen<List<Value>>, items: Frozen<List<Value>>)
   | routine(Frozen<Routine>)
   // The option at an index that depends on the crossing. Numbers stay in this form only while all
-  // are constants, so that `col % (4 if odd else 6)` can be derived for each divisor.
-  | choice(Node, Frozen<List<Value>>)
+  // are constants, so that `col % (4 if odd else 6)` can be derived for each divisor. The span
+  // is where the choice is made, which is the place to report if that fails.
+  | choice(Node, Frozen<List<Value>>, Span)
 
 pub data Routine { function: Function, defaults: List<Value> }
 
@@ -26,7 +27,7 @@ pub spec type Outcome = raised | integer(Int) | other(Value)
 pub spec fn Value.at(self, point: Point) -> Outcome {
   match self {
     :number(own) => outcome_of(own.at(point))
-    :choice(index, options) => {
+    :choice(index, options, _) => {
       number = index.at(point) else return :raised
       at = place(number, options.value.size) else return :raised
       options.value[at].at(point)
@@ -67,7 +68,7 @@ pub fn Value.is_numeric(self) -> Bool {
 
   match self {
     :number(_) => true
-    :choice(_, options) => options.value.all(option => option.constant() is not none)
+    :choice(_, options, _) => options.value.all(option => option.constant() is not none)
     else => false
   }
 }
@@ -75,7 +76,7 @@ pub fn Value.is_numeric(self) -> Bool {
 pub fn Value.size(self) -> Int {
   match self {
     :number(own) => own.size
-    :choice(index, options) => index.size + options.value.sum(option => option.size())
+    :choice(index, options, _) => index.size + options.value.sum(option => option.size())
     :text(text) => 1 + text.size
     :collection(_, items) => 1 + items.value.sum(item => item.size())
     :dictionary(keys, items) =>
@@ -93,10 +94,10 @@ pub fn Value.as_node(self, span: Span) -> Node {
 
   match self {
     :number(own) => own
-    :choice(index, options) => {
+    :choice(index, options, made_at) => {
       nodes = options.value.map(option => option.as_node(span))
       prove every at, option in options.value { is_exactly(option, nodes[at]) }
-      node.pick(index, nodes, span)
+      node.pick(index, nodes, made_at)
     }
     else => fail not_a_number(span)
   }
@@ -113,7 +114,7 @@ pub fn choose(index: Node, take options: List<Value>, span: Span) -> Value {
 
   is_formula =
     options.all(option => option.is_numeric()) and options.any(option => option.constant() is none)
-  choice = Value.choice(index, Frozen.of(options))
+  choice = Value.choice(index, Frozen.of(options), span)
   if choice.size() > node.max_size { fail node.too_long(span) }
   if is_formula { :number(choice.as_node(span)) } else { choice }
 }
@@ -124,7 +125,7 @@ pub fn Value.for_each_case(
   span: Span,
   change: fn(Value) -> Value fails Unsupported,
 ) -> Value {
-  :choice(index, options) = self else return change(self)
+  :choice(index, options, made_at) = self else return change(self)
 
   var changed = List<Value>(), size = 0
   for option in options.value {
@@ -134,7 +135,7 @@ pub fn Value.for_each_case(
     changed.push(case)
   }
 
-  choose(index, changed, span)
+  choose(index, changed, made_at)
 }
 
 pub fn for_each_pair(
@@ -175,10 +176,10 @@ fn Value.numbers_only(self, span: Span) -> Node {
 
   match self {
     :number(own) => own
-    :choice(index, options) => {
+    :choice(index, options, made_at) => {
       risks = options.value.map(option => option.numbers_only(span))
       prove every at, option in options.value { raise_together(option, risks[at]) }
-      node.pick(index, risks, span)
+      node.pick(index, risks, made_at)
     }
     else => node.number(0, span)
   }
@@ -213,10 +214,10 @@ pub fn Value.truth(self, span: Span) -> Node {
     :text(text) => node.flag(not text.is_empty(), span)
     :collection(_, items) | :dictionary(_, items) => node.flag(not items.is_empty(), span)
     :routine(_) => node.flag(true, span)
-    :choice(index, options) => {
+    :choice(index, options, made_at) => {
       flags = options.value.map(option => option.truth(span))
       prove every at, option in options.value { is_truth_of(option, flags[at]) }
-      node.pick(index, flags, span)
+      node.pick(index, flags, made_at)
     }
   }
 }
@@ -292,11 +293,11 @@ pub fn arithmetic(left: Value, operator: Arithmetic, right: Value, span: Span) -
   }
 
   needs_constant = operator is :divide | :remainder | :shift_right | :bit_and
-  if right is :choice(_, _) and (needs_constant or left.constant() is not none) {
+  if right is :choice(_, _, _) and (needs_constant or left.constant() is not none) {
     return right.for_each_case(span, case => arithmetic(left, operator, case, span))
   }
 
-  if left is :choice(_, _) and right.constant() is not none {
+  if left is :choice(_, _, _) and right.constant() is not none {
     return left.for_each_case(span, case => arithmetic(case, operator, right, span))
   }
 

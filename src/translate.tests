@@ -135,3 +135,32 @@ test "the file's own names hide the built-in functions" {
   expect row_of("def abs(n): return 0\ndef pattern(row, col): return abs(1)") == "........"
   expect pattern_of("from other import abs\n" + returning("abs(1)")) fails Unsupported { .. }
 }
+
+test "what a constant condition skips isn't followed, and doesn't raise" {
+  source = """
+    WIDE = False
+    def f(row, col):
+        if WIDE: return math.sin(col)
+        elif not WIDE: col //= 2
+        return (WIDE and 1 // 0) or (col % 2 if 1 or math.pi else 1 // 0)
+    """
+  expect row_of(source) == "..##..##"
+}
+
+test "a wrong call, or code that could change a name unseen, is unsupported" {
+  source = each(
+    "def g(a): return 1\ndef pattern(row, col): return g(row, col)",
+    "def g(a, b): return 1\ndef pattern(row, col): return g(row)",
+    "g = 1\n" + returning("g(row)"),
+    "n = 2\nfor n in [3]: pass\n" + returning("col % n"),
+    "n = 2\nif n: n = 3\n" + returning("col % n"),
+    "def f(row, col):\n  while col > 3: col -= 3\n  return col % 2",
+  )
+  expect pattern_of(source) fails Unsupported { .. }
+}
+
+test "an operation that Python would refuse is unsupported" {
+  source =
+    returning(each("None * 2", "1 in 'a'", "1 in 2", "int(None)", "abs(1, 2)", "range(0, 1, 0)"))
+  expect pattern_of(source) fails Unsupported { .. }
+}

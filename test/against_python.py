@@ -35,9 +35,13 @@ REPEATING = [
     "R if R else R", "abs(R)", "min(R, R)", "max([R, R, 1])", "bool(R)", "int(R)", "R in (0, 2, R)",
     "R not in range(1, 4, 2)", "(R, R) in {(0, 1), (1, 1)}", "STEPS[G % -4]", "GRID[G % 2][G % 3]", "[R, R][G & 1]",
     "LETTERS[G % len(LETTERS)] == 'x'", "BY_KEY[G % 3]", "len(RAGGED[G % 2])", "0b1011 >> G % 4 & 1",
+    "+R", "5 & G", "R ** 0", "K and R", "0 and R", "K or R", "R if K > 2 else R", "bool(R or None)", "R in range(1, 3)",
+    "bool((['', 'x'][G % 2] and R) or [[], [0]][G % 2])", "('x' * 2 + '.')[G % 3] == 'x'", "[R, 1] == [R, R]",
 ]
 # These may raise, or have no repeat.
 RISKY = ["G", "G < 500", "G * G", "G ^ G", "R // R", "G % R", "STEPS[R]", "RAGGED[G % 2][G % 3]", "BY_KEY[R]", "2 ** R", "1 << R"]
+# These drop a value, and have to keep its error.
+RISKY += ["[R, 6 // R][0]", "len([STEPS[R]])", "6 // R in []", "(6 % R) * 0", "6 // R & 0", "(6 // R) ** 0"]
 
 # A function's parameters, and then which of them are the row and the column.
 SIGNATURES = [
@@ -71,6 +75,9 @@ class Writer:
             if self.rng.random() < 0.4:
                 action = self.rng.choice([f"{name} +=", f"{name} =", "return"])
                 lines += [f"    if {self.expression('R', 2)}:", f"        {action} {self.expression('R', 2)}"]
+                if self.rng.random() < 0.4:
+                    branch = self.rng.choice(["else", "elif 1", "elif 0", f"elif {self.expression('R', 1)}"])
+                    lines += [f"    {branch}:", f"        {name}, _ = {self.expression('R', 1)}, {self.expression('R', 1)}"]
         lines.append(f"    return {self.expression('R', 3)} % 2 != {self.expression('R', 2)} % 2")
         return "\n".join(lines) + "\n"
 

@@ -64,6 +64,8 @@ fn keep_cycles(sizes: [Period], order: [Size], limit: Limit) -> Blame {
   for at, term in order {
     invariant others <= limit
     invariant every tried in order[..at] { is_settled(others, sizes[tried], limit) }
+
+    // The repeat so far is no longer than the kept cycles need.
     invariant is_least_for(others, sizes)
 
     joined = least_common_multiple(others, sizes[term])
@@ -204,8 +206,6 @@ fn kinds_by(term: Term, cycle: Period, repeat: Tile) -> Kinds {
 
   var sorted = all_alike(min(cycle, repeat.width))
   for use in term.uses {
-    invariant sorted.of_column.size == min(cycle, repeat.width)
-
     sorted =
       sorted.refined(column => List.filled_by(repeat.height, row => value_at(use, row, column)))
   }

@@ -29,7 +29,6 @@ pub fn Kinds.refined<T: Key + Owned + Copy>(self, trait_of: fn(Int) -> T) -> Kin
   for column, kind in @of_column {
     invariant of_column.size == column
     invariant every at, entry in numbers.entry_list() { entry.value == at }
-    invariant every number in 0..numbers.size { of_column.has(number) }
     invariant every done in 0..column {
       numbers.get((@of_column[done], trait_of(done))) == of_column[done]
     }

@@ -77,11 +77,11 @@ pub fn trimmed(formula: Formula, cloth: Cloth) -> Trimmed {
 
   // One cut can make way for another, so this goes on until a whole round finds none.
   loop {
-    invariant cycles.size == found.size and cloth.is_drawn_by(current)
+    // Only cuts that leave the cloth as it is are kept.
+    invariant cloth.is_drawn_by(current)
 
     var is_settled = true
     for at, term in found {
-      invariant cycles.size == found.size and cloth.is_drawn_by(current)
       invariant if is_settled {
         every done in 0..at { needs_cycle(found[done], cycles[done], current, cloth) }
       }

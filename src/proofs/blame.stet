@@ -15,13 +15,6 @@ spec fn is_least_multiple(least: Int, a: Int, b: Int) -> Bool {
   }
 }
 
-proof fn divides_in_turn(a: Int, b: Int, c: Int) {
-  require a > 0, b > 0, b % a == 0, c % b == 0
-  claim c % a == 0
-
-  prove c == a * (b / a * (c / b))
-}
-
 spec fn euclid(a: Int, b: Int) -> Int {
   decreases b
 
@@ -42,24 +35,17 @@ proof fn euclid_rule(a: Int, b: Int, times: Int, divisor: Int) {
   claim times * euclid(a, b) % divisor == 0
 
   if b == 0 { return }
-  multiple_of(divisor, times * a / divisor - a / b * (times * b / divisor), times * (a % b))
   euclid_rule(b, a % b, times, divisor)
-  spec common = euclid(a, b)
-  multiple_of(common, a / b * (b / common) + a % b / common, a)
 }
 
 proof fn divides_common_multiple(a: Period, b: Period, length: Int) {
   require length > 0, length % a == 0, length % b == 0
   claim length % (a / a.gcd(b) * b) == 0
 
-  multiple_of(a * b, length / b, length * a)
-  multiple_of(a * b, length / a, length * b)
   euclid_rule(a, b, length, a * b)
   spec common = euclid(a, b)
   spec greatest = a.gcd(b)
-  prove greatest % common == 0
   spec times = length * common / (a * b) * (greatest / common)
-  prove length * greatest == a * b * times
   prove length * greatest == a / greatest * b * times * greatest
   multiple_of(a / greatest * b, times, length)
 }
@@ -68,8 +54,6 @@ proof fn gcd_gives_least_multiple(a: Period, b: Period, greatest: Int) {
   require greatest == a.gcd(b)
   claim is_least_multiple(a / greatest * b, a, b)
 
-  multiple_of(a, b / greatest, a / greatest * b)
-  multiple_of(b, a / greatest, a / greatest * b)
   prove every length: Period {
     if length % a == 0 and length % b == 0 { length % (a / greatest * b) == 0 }
   } by {
@@ -107,20 +91,6 @@ proof fn keeping_step(others: Period, sizes: [Period], term: Size, joined: Perio
 
   prove every size in sizes {
     if others % size == 0 { joined % size == 0 }
-  } by {
-    divides_in_turn(size, others, joined)
-  }
-
-  prove every length in 1..=limit {
-    if length % joined == 0 { length % others == 0 }
-  } by {
-    divides_in_turn(others, joined, length)
-  }
-
-  prove every length: Period {
-    if holds_same(length, joined, sizes) { length % joined == 0 }
-  } by {
-    prove holds_same(length, others, sizes)
   }
 }
 
@@ -161,8 +131,6 @@ proof fn joining_step(kept: Kinds, sortings: [Kinds], term: Size, joined: Kinds,
   claim every sorted in sortings {
     if need_more_frames(kept, sorted, limit) { need_more_frames(joined, sorted, limit) }
   }
-
-  prove tell_apart(kept, sortings[term], joined)
 
   if sortings[term].count == 1 { fewer_kinds(joined, kept) }
 }

@@ -14,7 +14,6 @@ proof fn mask_rule(operand: Node, mask: Int, size: Int) {
   require 0 <= mask < 1 << 62, size == 1 << mask.bit_width()
   claim (mask + 1).is_power_of_two() == (mask + 1 == size)
   claim every point: Point { is_masked_by_remainder(operand.at(point), mask, size) } by {
-    mask_width(mask)
     shift_is_power(mask.bit_width())
     if operand.at(point) is some(number) { mask_sees_low_bits(number, mask, mask.bit_width()) }
   }
@@ -32,12 +31,6 @@ proof fn either_order(a: Int, b: Int) {
 
   if -1 <= a <= 0 and -1 <= b <= 0 { return }
   either_order(quotient(a, 2), quotient(b, 2))
-}
-
-proof fn mask_width(mask: Int) {
-  require 0 <= mask < 1 << 62
-  claim mask < 1 << mask.bit_width()
-  claim if (mask + 1).is_power_of_two() { mask + 1 == 1 << mask.bit_width() }
 }
 
 // The number's lowest `width` bits.
@@ -58,12 +51,6 @@ proof fn nothing_is_masked(number: Int) {
   if not (-1 <= number <= 0) { nothing_is_masked(quotient(number, 2)) }
 }
 
-proof fn lowest_bit_splits_off(number: Int, width: Int) {
-  require width > 0
-  claim low_part(number, width)
-    == 2 * low_part(quotient(number, 2), width - 1) + (number - 2 * quotient(number, 2))
-}
-
 proof fn mask_sees_low_bits(number: Int, mask: Int, width: Int) {
   require width >= 0, 0 <= mask < Int(2).power(width)
   decreases width
@@ -76,5 +63,4 @@ proof fn mask_sees_low_bits(number: Int, mask: Int, width: Int) {
   }
 
   mask_sees_low_bits(quotient(number, 2), quotient(mask, 2), width - 1)
-  lowest_bit_splits_off(number, width)
 }

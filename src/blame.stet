@@ -130,22 +130,15 @@ spec fn is_fair_by_frames(blame: Blame, sortings: [Kinds], width: Int, limit: In
 
 // Columns that no term tells apart share a frame. So a wide stripe costs less than a narrow twill.
 pub fn for_frames(found: [Term], cycles: [Period], repeat: Tile, limit: Limit) -> Blame {
+  claim is_fair_by_frames(result, sortings_by(found, cycles, repeat), repeat.width, limit)
+
+  // So a term that's held still is never named.
   claim every culprit in result.culprits { cycles[culprit.term] > 1 }
 
-  for_kinds(
-    List.filled_by(found.size, at => kinds_by(found[at], cycles[at], repeat)),
-    repeat.width,
-    limit,
-  )
-}
-
-fn for_kinds(sortings: [Kinds], width: Period, limit: Limit) -> Blame {
-  proved require every sorted in sortings { sorted.of_column.size == width }
-  claim is_fair_by_frames(result, sortings, width, limit)
-
+  sortings = sortings_by(found, cycles, repeat)
   best(
     orders(sortings.map(sorted => sorted.count))
-      .map(order => keep_kinds(sortings, order, width, limit))
+      .map(order => keep_kinds(sortings, order, repeat.width, limit))
   )
 }
 
@@ -198,6 +191,10 @@ fn best(tries: [Blame]) -> Blame {
     else panic("a design with no terms has one crossing, which fits any loom")
   if chosen.culprits.is_empty() { panic("a design that's past a limit has a term to blame") }
   chosen
+}
+
+fn sortings_by(found: [Term], cycles: [Period], repeat: Tile) -> List<Kinds> {
+  List.filled_by(found.size, at => kinds_by(found[at], cycles[at], repeat))
 }
 
 fn kinds_by(term: Term, cycle: Period, repeat: Tile) -> Kinds {

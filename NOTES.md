@@ -6,6 +6,10 @@
 - **Which term is at fault when several share the blame?** Cycles of 4 and 7 make a width of 28, and
   dropping either would fit 24. The report names as few different cycles as it can find, and in a tie keeps the
   smaller ones, so here it names the 7.
+- **When does a term matter?** It's judged on the cloth as it is, one term at a time. So two terms that
+  cancel each other both matter, and may be named. And the figure for the other terms is about this
+  cloth: taking a named term out may uncover a cycle that it hid, as `col % 6 != 1` hides most of
+  `col % 10 == 0` when they're joined by `or`.
 - **Is Python that the command can't follow an error?** It's reported as unknown, with the place,
   since it's a formula with no derivable repeat.
 
@@ -19,8 +23,9 @@
    crossing, no repeat is reported.
 6. A design is said to fit only if it's within every limit. If it's past one, a term is named.
 7. The designer's file is read, and never run.
-8. A term that's named matters to the cloth: holding it still, as it is at column or row 0, would change a
-   crossing or cause an error. If the tile wasn't evaluated, it's at least a value that the function uses.
+8. A term that's named matters to the cloth. Once what doesn't show is taken out, holding the term at
+   its column or row 0 would change a crossing, or leave one that can't be worked out. In a tile that
+   wasn't evaluated, it's at least a value that the function uses.
 9. The terms that aren't named are within the limit together, and each one that's named would take
    them past it.
 
@@ -33,9 +38,10 @@
 - A column that's always up, or always down, takes a frame like any other.
 - An `if __name__ == "__main__":` block is ignored. Any other code at the top of the file, apart from
   imports, assignments and functions, makes the repeat unknown, since it could change a table.
+- Imports and annotations are taken to work. One that would stop Python loading the file isn't noticed.
 - A name with no value, or a call with the wrong arguments, makes the repeat unknown.
 - An error in a tile that's too large to evaluate isn't found. Such a tile gets no verdict, only a
-  warning for each limit that it may pass.
+  warning for each limit that it may pass. A warning's figure leaves out values that are never used.
 - A term's cycle in the table is the derived one. A value that's never used is listed if it may raise
   an error, since it then lengthens the derived tile.
 - Under a limit that's passed, a term answers only for the part of its cycle that shows in the cloth

@@ -58,7 +58,6 @@ proof fn mask_sees_low_bits(number: Int, mask: Int, width: Int) {
 
   if width == 0 {
     nothing_is_masked(number)
-    nothing_is_masked(low_part(number, width))
     return
   }
 

@@ -252,3 +252,28 @@ test "a lookup that fails is quoted itself, whatever is done with its value" wit
       .starts_with("Repeat: unknown\n  line 3: `T[col]`\n")
   })
 }
+
+test "stripes that need two frames between them aren't blamed for a twill's" with scenarios {
+  stripes = "col % 3 == 0 or col % 5 == 0 or col % 7 == 0"
+  expected = """
+    Too many frames: 9, and the loom has 4.
+      line 2: `(row + col) % 8` makes 8 kinds of column.
+      The other terms need at most 2 frames.
+
+    """
+  with_tool(() => {
+    expect weave(returning("{stripes} or (row + col) % 8 < 4"), "--frames 4").stdout
+      .ends_with(expected)
+  })
+}
+
+test "a damask's blocks make two kinds of column, however wide they are" with scenarios {
+  blocks = "(col // 16 + row // 16 + ((col + row) % 12 < 6)) % 2"
+  twill = "  line 2: `(col + row) % 12` makes 12 kinds of column.\n"
+  with_tool(() => {
+    expect weave(returning(blocks), "--frames 8").stdout
+      .ends_with("the loom has 8.\n{twill}  The other terms need at most 2 frames.\n")
+    expect weave(returning(blocks), "--frames 1").stdout
+      .ends_with("the loom has 1.\n  line 2: `{blocks}` makes 2 kinds of column.\n{twill}")
+  })
+}

@@ -34,7 +34,11 @@ def random_term(rng, earlier):
     ]
     if earlier:
         inner = rng.randrange(earlier)
-        choices.append((f"(col + t{inner}) % {size}", size, 1, inner))
+        choices += [
+            (f"(col + t{inner}) % {size}", size, 1, inner),
+            (f"(col // {stretch} + t{inner}) % {size}", size * stretch, 1, inner),
+            (f"(col + t{inner}) // {stretch} % {size}", size * stretch, 1, inner),
+        ]
     code, columns, rows, inner = rng.choice(choices)
     return Term(code, {"column": columns, "row": rows}, inner, rng.choice(VIEWS))
 
@@ -61,10 +65,9 @@ class Design:
         self.source = "def pattern(row, col):\n" + "".join(f"    t{at} = {self.terms[at].code}\n" for at in self.all) + ending
 
         own = lambda at: self.terms[at].code.replace("col", f"columns[{at}]").replace("row", f"rows[{at}]")
-        start = "(rows, columns):\n" + "".join(f"    t{at} = {own(at)}\n" for at in self.all)
         names = {}
-        exec(f"def crossing{start}{ending}def values{start}    return [{', '.join(f't{at}' for at in self.all)}]", names)
-        self.crossing, self.values = names["crossing"], names["values"]
+        exec("def crossing(rows, columns):\n" + "".join(f"    t{at} = {own(at)}\n" for at in self.all) + ending, names)
+        self.crossing = names["crossing"]
         self.tile = {axis: math.lcm(*(term.cycles[axis] for term in self.terms)) for axis in ["column", "row"]}
 
     def thread(self, axis, positions):
@@ -97,20 +100,14 @@ class Design:
             ):
                 yield cycles
 
-    def kinds(self, term, cycle, width, height):
-        """For each column of the repeat, all that the design takes from the term."""
-        if self.terms[term].inner is not None and self.moves_with_column(self.terms[term].inner):
-            return [column % cycle for column in range(width)]
-        is_inner = any(self.terms[at].inner == term for at in self.used)
-        view = eval(f"lambda value: {'value' if is_inner else self.terms[term].view.format('value')}")
-        count = len(self.terms)
-        return [
-            tuple(view(self.values([row] * count, [column % cycle] * count)[term]) for row in range(height))
-            for column in range(width)
-        ]
-
-    def moves_with_column(self, term):
-        return self.terms[term].cycles["column"] > 1
+    def frames_for(self, moving, cycles):
+        """The most different columns that these terms make, wherever the rest are held."""
+        positions = lambda terms: range(math.lcm(*(cycles[at] for at in terms)))
+        column_at = lambda column, held: self.thread("column", [(column if at in moving else held) % cycles[at] for at in self.all])
+        return max(
+            len({column_at(column, held) for column in positions(moving)})
+            for held in positions(at for at in self.all if at not in moving)
+        )
 
 
 def divisors(number):
@@ -132,25 +129,11 @@ def explains_length(design, cycles, named, blame):
             and math.lcm(*(sizes[at] for at in design.all if at not in named)) == blame.others)
 
 
-def explains_frames(design, cycles, named, blame, width, height):
-    kinds = [design.kinds(at, cycles[at], width, height) for at in design.all]
-    together = lambda terms: len({tuple(kinds[at][column] for at in terms) for column in range(width)})
+def explains_frames(design, cycles, named, blame):
     rest = [at for at in design.all if at not in named]
-
-    # Wherever the named terms are held, the rest make no more columns than the figure says.
-    for held in range(width):
-        columns = {
-            design.thread("column", [(held if at in named else column) % cycles[at] for at in design.all])[:height]
-            for column in range(width)
-        }
-        if len(columns) > blame.others:
-            return False
-
-    # A term of the rows alone can hide some of another's kinds, so then these counts are only bounds.
-    is_exact = all(map(design.moves_with_column, design.used))
-    matches = lambda reported, counted: reported == counted if is_exact else reported <= counted
-    return matches(blame.others, together(rest)) and all(
-        matches(size, together([at])) and size > 1 and together(rest + [at]) > blame.limit for at, size in named.items()
+    return design.frames_for(rest, cycles) == blame.others and all(
+        design.frames_for([at], cycles) == size > 1 and design.frames_for(rest + [at], cycles) > blame.limit
+        for at, size in named.items()
     )
 
 
@@ -159,7 +142,6 @@ def check(design, rng):
     run = reports.weave(design.source, limits)
     assert run.returncode in (0, 1) and not run.stderr, run.stderr
     check_table(design, run.stdout)
-    width, height = reports.numbers(r"Repeat: (\S+) columns? by (\S+) row", run.stdout)
 
     for measure, axis in reports.AXES.items():
         blame = reports.blame(run.stdout, reports.COMPLAINTS[measure])
@@ -169,7 +151,7 @@ def check(design, rng):
         assert named and [design.terms[at].code for at in named] == [term.code for term in blame.named]
         assert blame.others <= limits[measure]
         assert any(
-            explains_frames(design, cycles, named, blame, width, height) if measure == "frames"
+            explains_frames(design, cycles, named, blame) if measure == "frames"
             else explains_length(design, cycles, named, blame)
             for cycles in design.tightest_cycles(axis)
         ), f"{measure}\n{run.stdout}"

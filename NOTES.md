@@ -45,7 +45,11 @@
 - A term's cycle in the table is the derived one. A value that's never used is listed if it may raise
   an error, since it then lengthens the derived tile.
 - Under a limit that's passed, a term answers only for the part of its cycle that shows in the cloth
-  and is left in the smallest repeat. So in `col % 16 % 2`, the `col % 16` brings a cycle of 2.
+  and, for a length, is left in the smallest repeat. So in `col % 16 % 2`, the `col % 16` brings a cycle of 2.
+- The frames that some terms need are the most different columns that they make in the derived tile,
+  with the rest held at any one column. A term's "kinds of column" is that figure for it alone. If
+  counting takes more than `--max-crossings`, the report says so. Its figures are then only upper
+  bounds, and a term may be named that would fit.
 - Terms that can't change a crossing are held still before the others are judged. If several stand
   in for each other, enough of them are kept to make the cloth.
 - A formula is unknown if, with its names, helpers and branches written out, it has over 2,000,000

@@ -1,13 +1,11 @@
 // Chooses the terms that push a design past one of the loom's limits.
 //
 // The terms that aren't named are within the limit together, and each one that's named would take
-// them past it.
-import ./draft { Tile }
+// them past it. For frames, that takes trials that weren't cut short.
 import ./finding { Limit }
-import ./formula { Formula }
 import ./kinds { Kinds, all_alike }
 import ./period { Period }
-import ./terms { Term }
+import ./trial { Trials }
 
 part proofs/blame
 
@@ -128,17 +126,75 @@ spec fn is_fair_by_frames(blame: Blame, sortings: [Kinds], width: Int, limit: In
   }
 }
 
-// Columns that no term tells apart share a frame. So a wide stripe costs less than a narrow twill.
-pub fn for_frames(found: [Term], cycles: [Period], repeat: Tile, limit: Limit) -> Blame {
-  claim is_fair_by_frames(result, sortings_by(found, cycles, repeat), repeat.width, limit)
+// Several kinds of column may weave alike, as where stripes cross. So the kinds only pick out the
+// suspects, and each that fits beside the others in a trial is let off.
+pub fn for_frames(edit trials: Trials, limit: Limit) -> Blame {
+  claim result.others <= limit and not result.culprits.is_empty()
 
   // So a term that's held still is never named.
-  claim every culprit in result.culprits { cycles[culprit.term] > 1 }
+  claim every culprit in result.culprits { (old trials).found.cycles.get(culprit.term) != 1 }
 
-  sortings = sortings_by(found, cycles, repeat)
+  var blame = by_kinds(trials.sortings, trials.samples.size, limit)
+  count = trials.sortings.size
+
+  // Terms can cancel, so letting one off may make room for another.
+  loop {
+    invariant blame.others <= limit and not blame.culprits.is_empty()
+    invariant every culprit in blame.culprits { (old trials).found.cycles.get(culprit.term) != 1 }
+
+    suspects = blame.culprits.sorted_by(culprit => culprit.size).map(culprit => culprit.term)
+    blame = let_off(edit trials, blame, suspects, limit)
+    if blame.culprits.size == suspects.size { break }
+  }
+
+  // Where a trial is cut short, the kinds are still a bound.
+  others = trials.frames_for(blame.rest(count), blame.others) else blame.others
+  culprits = blame.culprits.map(culprit => Culprit {
+    term: culprit.term,
+    size: trials.frames_for(Set.of([culprit.term]), culprit.size) else culprit.size,
+  })
+
+  Blame { culprits, others }
+}
+
+// Tries the suspects together and then by halves, so that many stripes take a single trial.
+fn let_off(edit trials: Trials, take blame: Blame, suspects: [Size], limit: Limit) -> Blame {
+  claim result.others <= max((old blame).others, limit)
+  claim (old blame).culprits.is_empty() or not result.culprits.is_empty()
+  claim every culprit in result.culprits { (old blame).culprits.has(culprit) }
+
+  fewer = Blame {
+    ..blame,
+    culprits: blame.culprits.filter(culprit => not suspects.has(culprit.term)),
+  }
+
+  // With no term named, it would be the whole design, which is past the limit.
+  if not fewer.culprits.is_empty()
+      and trials.frames_for(fewer.rest(trials.sortings.size), limit + 1) is some(frames)
+      and frames <= limit {
+    return Blame { ..fewer, others: frames }
+  }
+
+  if suspects.size <= 1 { return blame }
+  half = suspects.size / 2
+  halfway = let_off(edit trials, blame, suspects[..half], limit)
+  let_off(edit trials, halfway, suspects[half..], limit)
+}
+
+// The terms that aren't named.
+fn Blame.rest(self, count: Size) -> Set<Size> {
+  Set.of(List.filled_by(count, term => Size(term)))
+    .difference(Set.of(@culprits.map(culprit => culprit.term)))
+}
+
+// Columns that no term tells apart share a frame. So a wide stripe costs less than a narrow twill.
+fn by_kinds(sortings: [Kinds], width: Period, limit: Limit) -> Blame {
+  proved require every sorted in sortings { sorted.of_column.size == width }
+  claim is_fair_by_frames(result, sortings, width, limit)
+
   best(
     orders(sortings.map(sorted => sorted.count))
-      .map(order => keep_kinds(sortings, order, repeat.width, limit))
+      .map(order => keep_kinds(sortings, order, width, limit))
   )
 }
 
@@ -191,26 +247,4 @@ fn best(tries: [Blame]) -> Blame {
     else panic("a design with no terms has one crossing, which fits any loom")
   if chosen.culprits.is_empty() { panic("a design that's past a limit has a term to blame") }
   chosen
-}
-
-fn sortings_by(found: [Term], cycles: [Period], repeat: Tile) -> List<Kinds> {
-  List.filled_by(found.size, at => kinds_by(found[at], cycles[at], repeat))
-}
-
-fn kinds_by(term: Term, cycle: Period, repeat: Tile) -> Kinds {
-  claim result.of_column.size == repeat.width
-  claim if cycle == 1 { result.count == 1 }
-
-  var sorted = all_alike(min(cycle, repeat.width))
-  for use in term.uses {
-    sorted =
-      sorted.refined(column => List.filled_by(repeat.height, row => value_at(use, row, column)))
-  }
-
-  sorted.repeated(repeat.width)
-}
-
-// The whole formula has a value everywhere, so a part with none is one that a condition skips here.
-fn value_at(use: Formula, row: Int, column: Int) -> Int? {
-  use.evaluate(row, column) catch _ { none }
 }

@@ -1,4 +1,4 @@
-// Sorts the columns of a repeat into kinds, which is how frames are counted for some of the terms.
+// Sorts columns into the kinds that some terms tell apart. Columns of one kind share a frame.
 import ./period { Period }
 
 // The kinds are numbered from 0, and `count` is exactly how many there are.
@@ -40,13 +40,17 @@ pub fn Kinds.refined<T: Key + Owned + Copy>(self, trait_of: fn(Int) -> T) -> Kin
   Kinds { of_column, count: numbers.size }
 }
 
-// These kinds again and again, across a repeat that's at least as wide.
-pub fn Kinds.repeated(self, width: Period) -> Kinds {
-  require width >= @of_column.size
-  claim result.of_column.size == width and result.count == @count
+// The column's kind, if these go on again and again.
+pub fn Kinds.of_repeated(self, column: Int) -> Size { @of_column[column % @of_column.size] }
 
-  Kinds {
-    of_column: List.filled_by(width, column => @of_column[column % @of_column.size]),
-    count: @count,
+// The first column of each kind.
+pub fn Kinds.first_columns(self) -> List<Size> {
+  claim not result.is_empty()
+
+  var seen = Set<Size>(), firsts = List<Size>()
+  for column, kind in @of_column {
+    if seen.add(kind) { firsts.push(column) }
   }
+
+  firsts
 }

@@ -26,7 +26,13 @@ Options is cli.Cli { file as "FILE", function as "--function NAME" }
 fn examine(file: [u8], options: Options) -> Report {
   script = Parser.parse(file) catch e { return broken(invalid_python(e)) }
   loom = Loom { width: options.width, height: options.height, frames: options.frames }
-  request = Request { source: script.source, loom, shows_draft: options.draft }
+  request = Request {
+    source: script.source,
+    loom,
+    shows_draft: options.draft,
+    max_crossings: options.max_crossings,
+  }
+
   pattern = translate.pattern(script, options.function) catch e {
     return match e {
       Unsupported(problem) => request.unsupported(problem)

@@ -277,3 +277,15 @@ test "a damask's blocks make two kinds of column, however wide they are" with sc
       .ends_with("the loom has 1.\n  line 2: `{blocks}` makes 2 kinds of column.\n{twill}")
   })
 }
+
+test "the report says so if the frames of each term weren't all counted" with scenarios {
+  source = returning("(col % 8 + col % 8 // 2 + (col + row) % 8) % 3 == 0")
+  warning = "  Counting stopped at --max-crossings, so some of these may need fewer frames.\n"
+  with_tool(() => {
+    expect not weave(source, "--frames 2").stdout.contains(warning)
+    answer = weave(source, "--frames 2 --max-crossings 64")
+    expect answer.exit_code == 1
+      and answer.stdout.contains("`(col + row) % 8` makes 8 kinds of column.")
+      and answer.stdout.ends_with(warning)
+  })
+}

@@ -4,12 +4,13 @@ import unicode
 import ./blame { Blame }
 import ./cloth { Cloth }
 import ./draft { BadCrossing, Draft, Tile, weaves }
-import ./finding { Excess, Finding, Loom, Measure, is_within }
+import ./finding { Excess, Finding, Limit, Loom, Measure, is_within }
 import ./formula { Axis, Formula, Span }
 import ./node { Unsupported }
 import ./period { Obstacle, Period }
 import ./terms { Term }
 import ./translate { Pattern }
+import ./trial { Trials }
 import ./trim { Trimmed }
 
 const max_quoted_chars = 60
@@ -23,7 +24,7 @@ pub table Verdict | exit_code: u8 {
 
 pub data Report { verdict: Verdict, text: Text }
 
-pub data Request { source: Str, loom: Loom, shows_draft: Bool }
+pub data Request { source: Str, loom: Loom, shows_draft: Bool, max_crossings: Limit }
 
 pub fn Request.unsupported(self, problem: Unsupported) -> Report {
   @unknown(problem.span, "The derivation can't follow {problem.what}.")
@@ -65,7 +66,7 @@ fn Request.woven(self, pattern: Pattern, derived: Tile, design: Draft) -> Report
       by_axis[axis] = trim.trimmed(pattern.formula, Cloth { design, derived, axis })
     }
 
-    sections.push(@complaint(by_axis[axis], design.tile, excess))
+    sections.push(@complaint(by_axis[axis], derived, design.tile, excess))
   }
 
   if excesses.is_empty() and @loom != Loom { width: none, height: none, frames: none } {
@@ -150,7 +151,7 @@ fn Request.term_table(self, formula: Formula) -> List<Text> {
   [unicode.format_table(distinct(rows), [:right])]
 }
 
-fn Request.complaint(self, found: Trimmed, repeat: Tile, excess: Excess) -> Text {
+fn Request.complaint(self, found: Trimmed, derived: Tile, repeat: Tile, excess: Excess) -> Text {
   needed = excess.needed.with_commas()
   limit = excess.limit.with_commas()
   match excess.measure {
@@ -164,10 +165,8 @@ fn Request.complaint(self, found: Trimmed, repeat: Tile, excess: Excess) -> Text
       blame.for_length(found.cycles, repeat.height, excess.limit),
       :row,
     )
-    :frames => "Too many frames: {needed}, and the loom has {limit}.\n" + @kinds_at_fault(
-      found.terms,
-      blame.for_frames(found.terms, found.cycles, repeat, excess.limit),
-    )
+    :frames => "Too many frames: {needed}, and the loom has {limit}.\n"
+      + @kinds_at_fault(found, derived, excess.limit)
   }
 }
 
@@ -207,12 +206,18 @@ fn Request.cycles_at_fault(self, all: [Term], found: Blame, axis: Axis) -> Text 
   distinct(lines).join("")
 }
 
-fn Request.kinds_at_fault(self, all: [Term], found: Blame) -> Text {
+fn Request.kinds_at_fault(self, shown: Trimmed, derived: Tile, limit: Limit) -> Text {
+  var trials = Trials(shown, derived, @max_crossings)
+  found = blame.for_frames(edit trials, limit)
   var lines = found.culprits.map(
-    culprit => "  {@quote(all[culprit.term].span)} makes {culprit.size.with_commas()} kinds of column.\n"
+    culprit => "  {@quote(shown.terms[culprit.term].span)} makes {culprit.size.with_commas()} kinds of column.\n"
   )
   if found.others > 1 {
     lines.push("  The other terms need at most {found.others.with_commas()} frames.\n")
+  }
+
+  if trials.is_cut_short {
+    lines.push("  Counting stopped at --max-crossings, so some of these may need fewer frames.\n")
   }
 
   distinct(lines).join("")

@@ -24,7 +24,8 @@ type Search {
   axis: Axis,
   found: Map<TermId, Term> = Map(),
   mention_count: Int = 0,
-  unwrapped: List<Int> = [],  // The mentions that no term has wrapped yet.
+  unwrapped: List<Int> = [],    // The mentions that no term has wrapped yet.
+  growing: List<Formula> = [],  // The parts that hold those, where they're mixed with a term.
 }
 
 // The terms are in the file's order. The formula has to have a period along the axis.
@@ -58,6 +59,7 @@ fn Search.visit(edit self, formula: Formula) -> Reach {
 
 fn Search.join(edit self, formula: Formula, operands: [Formula]) -> Reach {
   outside = @unwrapped.size
+  growing_outside = @growing.size
   reaches = operands.map(operand => @visit(operand))
   var sources = Sources.nothing
   for reach in reaches { sources = merged(sources, reach.sources) }
@@ -72,6 +74,12 @@ fn Search.join(edit self, formula: Formula, operands: [Formula]) -> Reach {
   held = List.filled_by(operands.size, at => reaches[at].rest else @held_still(operands[at]))
   rest = with_operands(formula, held)
   has_inner_terms = sources is not :nothing
+  for at, reach in reaches {
+    if has_inner_terms and reach.rest is not none and reach.sources is :nothing {
+      @growing.push(operands[at])
+    }
+  }
+
   own = period.derive(rest, @axis) catch _ {
     return Reach { sources: if has_inner_terms { :several } else { :nothing }, rest }
   }
@@ -82,8 +90,8 @@ fn Search.join(edit self, formula: Formula, operands: [Formula]) -> Reach {
   term.mentions.extend(@unwrapped.split_off(outside))
   if not has_inner_terms { return Reach { sources: :only(id), rest: none } }
 
-  // Its values mix with those of the terms inside it, so its own part is its place in its cycle.
-  term.uses.push(place_in_cycle(@axis, own, formula.span))
+  // Its values mix with those of the terms inside it, so it only answers for the parts that grow.
+  term.uses.extend(@growing.split_off(growing_outside))
   Reach { sources: :several, rest: none }
 }
 
@@ -111,10 +119,6 @@ fn with_operands(formula: Formula, operands: [Formula]) -> Formula {
   Formula { span: formula.span, shape }
 }
 
-fn place_in_cycle(axis: Axis, size: Period, span: Span) -> Formula {
-  on_position(axis, :remainder, size, span)
-}
-
 fn on_position(axis: Axis, operator: Operator, number: Int, span: Span) -> Formula {
   position = Frozen.of(Formula { span, shape: :position(axis) })
   Formula {
@@ -126,7 +130,7 @@ fn on_position(axis: Axis, operator: Operator, number: Int, span: Span) -> Formu
 // The formula, with this term going round just its first `cycle` positions. At 1 it's held still.
 // The formula has to be the one that the term was found in, or a cut of that one.
 pub fn Term.cut(self, formula: Formula, axis: Axis, cycle: Period) -> Formula {
-  @reading(formula, axis, place_in_cycle(axis, cycle, @span))
+  @reading(formula, axis, on_position(axis, :remainder, cycle, @span))
 }
 
 // The formula, with this term alone shifted along the axis.
@@ -134,39 +138,56 @@ pub fn Term.shifted(self, formula: Formula, axis: Axis, distance: Int) -> Formul
   @reading(formula, axis, on_position(axis, :add, distance, @span))
 }
 
-// The stand-in mentions the position once, so the mentions keep their numbers.
 fn Term.reading(self, formula: Formula, axis: Axis, stand_in: Formula) -> Formula {
+  with_stand_ins(formula, axis, mention => if @mentions.has(mention) { stand_in } else { none })
+}
+
+// Column `a * width + b` of the result has the held terms at column a, and the others at column b.
+pub fn paired(formula: Formula, held: [Term], width: Period) -> Formula {
+  var mentions = Set<Int>()
+  for term in held { mentions.add_all(term.mentions) }
+
+  with_stand_ins(formula, :column, mention => {
+    on_position(
+      :column,
+      if mentions.has(mention) { :divide } else { :remainder },
+      width,
+      formula.span,
+    )
+  })
+}
+
+// A stand-in mentions the position once, so the mentions keep their numbers.
+fn with_stand_ins(formula: Formula, axis: Axis, stand_in: fn(Int) -> Formula?) -> Formula {
   var mention_count = 0
-  @replace_in(formula, axis, stand_in, edit mention_count) else formula
+  replace_in(formula, axis, stand_in, edit mention_count) else formula
 }
 
 // Returns none if the part doesn't change. What doesn't change is shared, since a table may be
 // long.
-fn Term.replace_in(
-  self,
+fn replace_in(
   part: Formula,
   axis: Axis,
-  stand_in: Formula,
+  stand_in: fn(Int) -> Formula?,
   edit mention_count: Int,
 ) -> Formula? {
   shape: Shape = match part.shape {
     :position(moving) if moving == axis => {
-      is_own = @mentions.has(mention_count)
       mention_count += 1
-      return if is_own { stand_in } else { none }
+      return stand_in(mention_count - 1)
     }
     :number(_) | :position(_) => return none
     :binary(operator, left, right) => {
-      a = @replace_in(left.value, axis, stand_in, edit mention_count)
-      b = @replace_in(right.value, axis, stand_in, edit mention_count)
+      a = replace_in(left.value, axis, stand_in, edit mention_count)
+      b = replace_in(right.value, axis, stand_in, edit mention_count)
       if a is none and b is none { return none }
       :binary(operator, frozen_or(a, left), frozen_or(b, right))
     }
     :pick(index, options) => {
-      new_index = @replace_in(index.value, axis, stand_in, edit mention_count)
+      new_index = replace_in(index.value, axis, stand_in, edit mention_count)
       var new_options = options, is_changed = new_index is not none
       for at, option in options.value {
-        changed = @replace_in(option, axis, stand_in, edit mention_count) else continue
+        changed = replace_in(option, axis, stand_in, edit mention_count) else continue
         new_options.edit_value(all => all[at] = changed)
         is_changed = true
       }

@@ -141,6 +141,7 @@ def check(design, rng):
     limits = {measure: rng.choice([1, 2, 3, 4, 6, 8, 12]) for measure in reports.AXES}
     run = reports.weave(design.source, limits)
     assert run.returncode in (0, 1) and not run.stderr, run.stderr
+    assert "Counting stopped" not in run.stdout
     check_table(design, run.stdout)
 
     for measure, axis in reports.AXES.items():

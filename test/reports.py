@@ -53,6 +53,8 @@ def blame(report, title):
     if lines is None:
         return None
     needed, limit = map(number, re.findall(r"\d+(?:,\d+)*", lines.pop(0)))
+    if lines[-1].startswith("  Counting stopped at --max-crossings"):
+        lines.pop()
     others = numbers(r"(\d[\d,]*)", lines.pop())[0] if lines and lines[-1].startswith("  The other terms") else 1
     named = [re.fullmatch(r"  line (\d+): `(.*)` (?:brings a cycle of|makes) (\S+) .*", line).groups() for line in lines]
     return Blame(needed, limit, [Named(int(line), code, number(size)) for line, code, size in named], others)

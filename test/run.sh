@@ -38,6 +38,7 @@ expect_text out usage
 printf 'def f(row, col): return (col + row) %% 3162 < 1500\n' > square.py
 expect_exit 1 "$PROGRAM" square.py --frames 8
 expect_text out 'makes 3,162 kinds of column'
+if grep -q 'Counting stopped' out; then echo 'the frames were not all counted'; exit 1; fi
 printf 'def f(row, col): return col %% 10_000_000 == 0\n' > wide.py
 expect_exit 1 "$PROGRAM" wide.py --width 96
 expect_text out 'Repeat: 10,000,000 columns by 1 row'
@@ -50,6 +51,11 @@ expect_text out 'Repeat: 10,000,000 columns by 1 row'
 } > dots.py
 expect_exit 1 timeout 30 "$PROGRAM" dots.py --width 96
 expect_text out 'brings a cycle of 1,000,000 columns'
+
+# A wide damask's blocks are let off within the crossings that are allowed.
+printf 'def f(row, col): return (col // 100 + row // 100 + ((row + col) %% 600 < 300)) %% 2 or col %% 9 == 0\n' > damask.py
+expect_exit 1 "$PROGRAM" damask.py --frames 8
+if grep -q 'col // 100.*kinds' out; then echo 'the blocks were blamed'; exit 1; fi
 
 # A table that's near the largest, with a length that has many divisors to try.
 printf 'T = [0] * 720719 + [1]\ndef f(row, col): return T[col %% len(T)]\n' > table.py

@@ -164,3 +164,8 @@ test "an operation that Python would refuse is unsupported" {
     returning(each("None * 2", "1 in 'a'", "1 in 2", "int(None)", "abs(1, 2)", "range(0, 1, 0)"))
   expect pattern_of(source) fails Unsupported { .. }
 }
+
+test "a chain of 300 elifs is followed" {
+  cases = List.filled_by(300, at => "  elif c == {299 - at}: return c % 3\n").join("")
+  expect row_of("def f(row, col):\n  c = col % 300\n  if c < 0: return 0\n{cases}") == ".##.##.#"
+}

@@ -44,10 +44,26 @@ test "a file that isn't Python is refused" {
   expect Parser.parse([0]) fails InvalidPython { .. }
 }
 
-test "deep code is read or refused, and crashes nothing" {
-  size = each(10, 100, 130, 200, 300, 450, 100_000)
-  _ = Parser.parse("x = 1" + " + 1".repeat(size)) catch e {
-    expect size > 200 and e.message == "the code is nested too deeply"
-    return
+// Python itself stops at just under 3,000 levels.
+test "code is read if it's no deeper than Python allows, and otherwise refused" {
+  size = each(10, 100, 130, 200, 300, 450, 1_100, 2_800, 100_000)
+  (start, step, end) = each(
+    ("x = 1", " + 1", ""),
+    ("x = ", "-", "1"),
+    ("x = t", "[0]", ""),
+    ("x = ", "1 if c else ", "0"),
+    ("if 1", " + 1", ": pass"),
+    ("def f(c=1", " + 1", "): pass"),
+    ("def f(c):\n  if c: pass", "\n  elif c: pass", ""),
+  )
+  source = start + step.repeat(size) + end
+  if size < 3_000 {
+    _ = Parser.parse(source)
+  } else {
+    expect Parser.parse(source) fails InvalidPython { message: "the code is nested too deeply", .. }
   }
+}
+
+test "a run of `or`s is read, however long it is" {
+  _ = Parser.parse("x = 1" + " or 1".repeat(each(10, 1_100, 20_000)))
 }

@@ -2,7 +2,7 @@
 import ast
 import importlib.util
 import itertools
-import types
+import symtable
 import warnings
 
 from stet import (Action, Arithmetic, Collection, Comparison, Expression, Form, Function, InvalidPython,
@@ -24,7 +24,6 @@ COMPARISONS = {
 }
 UNARY = {ast.UAdd: Unary.plus, ast.USub: Unary.minus, ast.Invert: Unary.invert, ast.Not: Unary.negate}
 COLLECTIONS = {ast.List: Collection.list, ast.Tuple: Collection.tuple, ast.Set: Collection.set}
-MAIN_GUARD = ast.dump(ast.parse("__name__ == '__main__'", mode="eval").body)
 
 
 def parse(file: bytes) -> Script:
@@ -32,9 +31,10 @@ def parse(file: bytes) -> Script:
         source = importlib.util.decode_source(file)
         tree = ast.parse(source)
         # Some mistakes, such as a `return` outside a function, are only found by compiling.
-        compiled(tree.body)
+        compile(source, "pattern", "exec", dont_inherit=True)
         reader = Reader(source)
         top_level = reader.block([node for node in tree.body if not is_main_guard(node)])
+        reader.finish()
         return Script(source, reader.all_expressions, reader.all_blocks, top_level)
     except SyntaxError as error:
         raise InvalidPython(error.lineno or None, printable(error.msg))
@@ -48,12 +48,11 @@ def printable(text):
     return text.encode(errors="replace").decode()
 
 
-def compiled(statements):
-    return compile(ast.Module(statements, []), "pattern", "exec", dont_inherit=True)
-
-
 def is_main_guard(node):
-    return isinstance(node, ast.If) and not node.orelse and ast.dump(node.test) == MAIN_GUARD
+    match node:
+        case ast.If(ast.Compare(ast.Name("__name__"), [ast.Eq()], [ast.Constant("__main__")]), _, []):
+            return True
+    return False
 
 
 def contains(node, *kinds):
@@ -74,11 +73,27 @@ def target(node):
 
 
 class Reader:
+    """Gives each block and expression its id at once, and reads it later, so that deep code takes no recursion."""
+
     def __init__(self, source):
         sizes = (len(line.encode()) + 1 for line in source.split("\n"))
         self.line_starts = [0, *itertools.accumulate(sizes)]
         self.all_expressions = []
         self.all_blocks = []
+        self.unread = []
+        scopes = symtable.symtable(source, "pattern", "exec").get_children()
+        self.locals = {(scope.get_name(), scope.get_lineno()): list(scope.get_locals())
+                       for scope in scopes if isinstance(scope, symtable.Function)}
+
+    def reserve(self, items, read):
+        self.unread.append((items, len(items), read))
+        items.append(None)
+        return len(items) - 1
+
+    def finish(self):
+        while self.unread:
+            items, at, read = self.unread.pop()
+            items[at] = read()
 
     def span(self, first, last=None):
         last = last or first
@@ -86,10 +101,11 @@ class Reader:
         return Span(first.lineno, start, self.line_starts[last.end_lineno - 1] + last.end_col_offset)
 
     def block(self, nodes):
+        return self.reserve(self.all_blocks, lambda: self.statements(nodes))
+
+    def statements(self, nodes):
         actions = ((node, self.action(node)) for node in nodes)
-        statements = [Statement(self.span(node), action) for node, action in actions if action is not None]
-        self.all_blocks.append(statements)
-        return len(self.all_blocks) - 1
+        return [Statement(self.span(node), action) for node, action in actions if action is not None]
 
     def action(self, node):
         """Returns None for a statement that does nothing."""
@@ -108,7 +124,7 @@ class Reader:
                 return Action.give(self.add(self.span(node), Form.nothing))
             case ast.Return(value):
                 return Action.give(self.expression(value))
-            case ast.FunctionDef():
+            case ast.FunctionDef(name) if (name, node.lineno) in self.locals:
                 return self.definition(node)
             case ast.Import(names) | ast.ImportFrom(_, names) if names[0].name != "*":
                 return Action.imports([each.asname or each.name.partition(".")[0] for each in names])
@@ -129,13 +145,11 @@ class Reader:
         if contains(node, ast.Yield, ast.YieldFrom, ast.Global, ast.Nonlocal):
             return Action.unsupported("a function with yield, global or nonlocal")
 
-        code = next(each for each in compiled([node]).co_consts
-                    if isinstance(each, types.CodeType) and each.co_name == node.name)
         return Action.define(Function(
             node.name,
             [Parameter(self.span(each), each.arg) for each in parameters],
             self.expressions(signature.defaults),
-            list(code.co_varnames + code.co_cellvars),
+            self.locals[node.name, node.lineno],
             self.block(node.body),
         ))
 
@@ -143,7 +157,7 @@ class Reader:
         return [self.expression(node) for node in nodes]
 
     def expression(self, node):
-        return self.add(self.span(node), self.form(node))
+        return self.reserve(self.all_expressions, lambda: Expression(self.span(node), self.form(node)))
 
     def add(self, span, form):
         self.all_expressions.append(Expression(span, form))
@@ -188,8 +202,7 @@ class Reader:
 
     def logic(self, operator, operands):
         """Reads `a and b and c` as `a and (b and c)`."""
-        first, *rest = operands
-        left = self.expression(first)
-        if len(rest) == 1:
-            return Form.logic(operator, left, self.expression(rest[0]))
-        return Form.logic(operator, left, self.add(self.span(rest[0], rest[-1]), self.logic(operator, rest)))
+        right = self.expression(operands[-1])
+        for operand in reversed(operands[1:-1]):
+            right = self.add(self.span(operand, operands[-1]), Form.logic(operator, self.expression(operand), right))
+        return Form.logic(operator, self.expression(operands[0]), right)

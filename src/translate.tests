@@ -169,3 +169,8 @@ test "a chain of 300 elifs is followed" {
   cases = List.filled_by(300, at => "  elif c == {299 - at}: return c % 3\n").join("")
   expect row_of("def f(row, col):\n  c = col % 300\n  if c < 0: return 0\n{cases}") == ".##.##.#"
 }
+
+test "a motif of 48 by 48 can be kept in a dictionary" {
+  entries = List.filled_by(48 * 48, at => "({at / 48}, {at % 48}): {at % 3}").join(", ")
+  expect row_of(returning("\{{entries}}[row % 48, col % 48]"), 47) == ".##.##.#"
+}

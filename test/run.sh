@@ -61,3 +61,8 @@ if grep -q 'col // 100.*kinds' out; then echo 'the blocks were blamed'; exit 1; 
 printf 'T = [0] * 720719 + [1]\ndef f(row, col): return T[col %% len(T)]\n' > table.py
 expect_exit 1 "$PROGRAM" table.py --width 96
 expect_text out 'brings a cycle of 720,720 columns'
+
+# A crossing mustn't be compared with each number of a range.
+printf 'def f(row, col): return (col + row) %% 3000 in range(1500)\n' > band.py
+expect_exit 0 timeout 30 "$PROGRAM" band.py
+expect_text out 'Frames: 3,000'

@@ -3,6 +3,7 @@
 // A table's items have had their errors kept when it was built, so a lookup may drop the others.
 import ./formula { Operator, Point, Span }
 import ./node { Node, Unsupported }
+import ./search
 import ./syntax { Arithmetic, Collection }
 import ./value { Value }
 
@@ -56,12 +57,17 @@ pub fn subscript(table: Value, index: Value, span: Span) -> Value {
 
 // The last key that's equal, or else a position past the end, so that the lookup raises.
 fn key_position(keys: [Value], wanted: Value, span: Span) -> Node {
-  var position = value.number(keys.size, span)
-  for at, key in keys {
-    position = value.choose(equal(wanted, key, span), [position, value.number(at, span)], span)
-  }
+  search
+    .narrowed(keys, wanted, span, (places, sought) => {
+      var position = value.number(keys.size, span)
+      for at in places {
+        position =
+          value.choose(equal(sought, keys[at], span), [position, value.number(at, span)], span)
+      }
 
-  position.as_node(span)
+      position
+    })
+    .as_node(span)
 }
 
 // The value of the name at `at`, in an assignment to `count` names.
@@ -146,7 +152,9 @@ pub fn has(table: Value, wanted: Value, span: Span) -> Node {
 
 fn has_member(members: [Value], wanted: Value, span: Span) -> Value {
   if members.is_empty() { return value.after([wanted], value.number(0, span), span) }
-  :number(combined(members.map(member => equal(wanted, member, span)), :maximum, span))
+  search.narrowed(members, wanted, span, (places, sought) => {
+    Value.number(combined(places.map(at => equal(sought, members[at], span)), :maximum, span))
+  })
 }
 
 fn has_part(whole: Value, wanted: Value, span: Span) -> Value {

@@ -66,3 +66,13 @@ expect_text out 'brings a cycle of 720,720 columns'
 printf 'def f(row, col): return (col + row) %% 3000 in range(1500)\n' > band.py
 expect_exit 0 timeout 30 "$PROGRAM" band.py
 expect_text out 'Frames: 3,000'
+
+# Each `if` doubles the places where the twill is used, and blaming it mustn't read the tile for each.
+{
+  echo 'def f(row, col):'
+  echo '    up = False'
+  for at in $(seq 0 3 42); do echo "    if col % 480 == $at: up = True"; done
+  echo '    return up or (row + col) % 480 < 240'
+} > ifs.py
+expect_exit 1 timeout 30 "$PROGRAM" ifs.py --frames 8
+expect_text out 'makes 480 kinds of column'

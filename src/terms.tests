@@ -55,3 +55,16 @@ test "a cut tells a term from the terms inside it" {
 test "a cut reaches each place where the term is used" {
   expect row_after_cut("divmod(col % 8, 2) in [(1, 1), (2, 0)]", 0, 4) == "...#...#"
 }
+
+// Each use costs a reading of the tile when frames are blamed.
+test "a term has one use for each thing that's taken from it, however often that's written" {
+  times = each(1, 2, 6)
+  (step, ending) = each(
+    ("  if row % 7 == 1: up += 1\n", "up + col % 2 + (t < 4)"),
+    ("  up += (t < 4) + col % 2\n", "up"),
+    ("  up += up + (t < 4) * (col % 2)\n", "up"),
+    ("  up += (t < 4, col % 2) in [(1, 0), (1, 1)]\n", "up"),
+  )
+  source = "def f(row, col):\n  t = col % 8\n  up = row % 2\n{step.repeat(times)}  return {ending}"
+  expect along(translate.pattern(Parser.parse(source), none).formula, :column)[0].uses.size == 1
+}

@@ -127,6 +127,29 @@ fn on_position(axis: Axis, operator: Operator, number: Int, span: Span) -> Formu
   }
 }
 
+// Branches and names copy a use many times over. Copies differ at most in their spans.
+pub fn Term.distinct_uses(self) -> List<Formula> {
+  if @uses.size <= 1 { return @uses }
+  Set.of(@uses.map(use => placed_at(use, @span))).keys()
+}
+
+fn placed_at(formula: Formula, span: Span) -> Formula {
+  shape: Shape = match formula.shape {
+    :number(_) | :position(_) => formula.shape
+    :binary(operator, left, right) => :binary(
+      operator,
+      Frozen.of(placed_at(left.value, span)),
+      Frozen.of(placed_at(right.value, span)),
+    )
+    :pick(index, options) => :pick(
+      Frozen.of(placed_at(index.value, span)),
+      Frozen.of(options.value.map(option => placed_at(option, span))),
+    )
+  }
+
+  Formula { span, shape }
+}
+
 // The formula, with this term going round just its first `cycle` positions. At 1 it's held still.
 // The formula has to be the one that the term was found in, or a cut of that one.
 pub fn Term.cut(self, formula: Formula, axis: Axis, cycle: Period) -> Formula {

@@ -66,5 +66,7 @@ test "a term has one use for each thing that's taken from it, however often that
     ("  up += (t < 4, col % 2) in [(1, 0), (1, 1)]\n", "up"),
   )
   source = "def f(row, col):\n  t = col % 8\n  up = row % 2\n{step.repeat(times)}  return {ending}"
-  expect along(translate.pattern(Parser.parse(source), none).formula, :column)[0].uses.size == 1
+  expect along(translate.pattern(Parser.parse(source), none).formula, :column)[0]
+      .distinct_uses().size
+    == 1
 }

@@ -42,7 +42,8 @@ fn kinds_by(term: Term, cycle: Period, height: Period) -> Kinds {
   claim if cycle == 1 { result.count == 1 }
 
   var sorted = all_alike(cycle)
-  for use in term.uses {
+  for use in term.distinct_uses() {
+    if sorted.count == cycle { break }
     sorted = sorted.refined(column => List.filled_by(height, row => value_at(use, row, column)))
   }
 

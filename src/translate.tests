@@ -174,3 +174,7 @@ test "a motif of 48 by 48 can be kept in a dictionary" {
   entries = List.filled_by(48 * 48, at => "({at / 48}, {at % 48}): {at % 3}").join(", ")
   expect row_of(returning("\{{entries}}[row % 48, col % 48]"), 47) == ".##.##.#"
 }
+
+test "a motif of 8 by 8 can be kept in the bits of one number" {
+  expect row_of(returning("0x0F1E3C78F0E1C387 >> (row % 8 * 8 + col % 8) & 1"), 7) == "####...."
+}

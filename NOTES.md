@@ -39,6 +39,8 @@
 - An `if __name__ == "__main__":` block is ignored. Any other code at the top of the file, apart from
   imports, assignments and functions, makes the repeat unknown, since it could change a table.
 - Imports and annotations are taken to work. One that would stop Python loading the file isn't noticed.
+- Numbers have 64 bits with a sign, so 2**63 and any shift of 63 or more to the left make the repeat
+  unknown. So does a negative power or shift, even where Python would raise an error.
 - A name with no value, or a call with the wrong arguments, makes the repeat unknown.
 - An error in a tile that's too large to evaluate isn't found. Such a tile gets no verdict, only a
   warning for each limit that it may pass. A warning's figure leaves out values that are never used.

@@ -16,6 +16,7 @@ pub type Operator =
   | divide
   | remainder
   | power
+  | shift_right
   | bits(BitOperator)
   | less
   | equal
@@ -70,6 +71,7 @@ pub spec fn operation(operator: Operator, a: Int, b: Int) -> Int? {
     :divide => if b == 0 { none } else { quotient(a, b) }
     :remainder => if b == 0 { none } else { a - b * quotient(a, b) }
     :power => if b < 0 { none } else { a.power(b) }
+    :shift_right => if b < 0 { none } else { quotient(a, Int(2).power(b)) }
     :bits(bit_operator) => bitwise(bit_operator, a, b)
     :less => if a < b { 1 } else { 0 }
     :equal => if a == b { 1 } else { 0 }
@@ -127,7 +129,7 @@ pub spec fn meets_fault(formula: Formula, point: Point, cause: FaultAt) -> Bool 
 pub spec fn has_fault(operator: Operator, a: Int, b: Int, fault: Fault) -> Bool {
   match fault {
     :zero_divisor => operator is :divide | :remainder and b == 0
-    :negative_power => operator is :power and b < 0
+    :negative_power => operator is :power | :shift_right and b < 0
     :bad_index => false
     :too_large => operation(operator, a, b) is some(n) and not (-(1 << 63) <= n < 1 << 63)
   }
@@ -176,8 +178,9 @@ pub fn Operator.apply(self, a: Int, b: Int) -> Int {
     :divide if b == -1 => a.checked_mul(-1) else fail Fault.too_large
     :divide => a.floor_div(b)
     :remainder => a.floor_mod(b)
-    :power if b < 0 => fail Fault.negative_power
+    :power | :shift_right if b < 0 => fail Fault.negative_power
     :power => a.checked_pow(b) else fail Fault.too_large
+    :shift_right => shifted_right(a, b)
     :bits(operator) => {
       proof machine_bits_are_exact(operator, a, b)
       operator.apply(a, b)
@@ -188,6 +191,18 @@ pub fn Operator.apply(self, a: Int, b: Int) -> Int {
     :maximum => max(a, b)
     :then => b
   }
+}
+
+fn shifted_right(number: Int, places: Int) -> Int {
+  proved require places >= 0
+  claim result == quotient(number, Int(2).power(places))
+
+  proof shift_is_power(places)
+  if places < 63 { return number.floor_div(1 << places) }
+
+  // Only the sign is left.
+  proof power_grows_with_exponent(2, 63, places)
+  if number < 0 { -1 } else { 0 }
 }
 
 fn BitOperator.apply(self, a: Int, b: Int) -> Int {

@@ -145,7 +145,7 @@ pub fn binary(left: Node, operator: Operator, right: Node, span: Span) -> Node {
 
   may_raise = match operator {
     :divide | :remainder => right.constant() is none | some(0)
-    :power => right.bound is none
+    :power | :shift_right => right.bound is none
     else => false
   }
 
@@ -228,7 +228,10 @@ pub fn arithmetic(left: Node, operator: Arithmetic, right: Node, span: Span) -> 
     :remainder => binary(left, :remainder, right, span)
     :power => power(left, right, span)
     :shift_left => binary(left, :multiply, power(number(2, span), right, span), span)
-    :shift_right => binary(left, :divide, power(number(2, span), right, span), span)
+    // The derivation can follow a division by a constant, but that has to fit in 64 bits.
+    :shift_right if right.constant() is some(places) and places < 63 =>
+      binary(left, :divide, power(number(2, span), right, span), span)
+    :shift_right => binary(left, :shift_right, right, span)
     :bit_and if left.constant() is not none => {
       proof swap_rule(left, right)
       masked(right, left, span)

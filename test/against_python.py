@@ -35,7 +35,7 @@ REPEATING = [
     "R + R", "R * R", "R & R", "R < R", "R == R", "R != R", "R >= R > R", "R <= 1", "R and R", "R or R", "not R",
     "R if R else R", "abs(R)", "min(R, R)", "max([R, R, 1])", "bool(R)", "int(R)", "R in (0, 2, R)",
     "R not in range(1, 4, 2)", "(R, R) in {(0, 1), (1, 1)}", "STEPS[G % -4]", "GRID[G % 2][G % 3]", "[R, R][G & 1]",
-    "LETTERS[G % len(LETTERS)] == 'x'", "BY_KEY[G % 3]", "len(RAGGED[G % 2])", "0b1011 >> G % 4 & 1",
+    "LETTERS[G % len(LETTERS)] == 'x'", "BY_KEY[G % 3]", "len(RAGGED[G % 2])", "0b1011 >> G % 4 & 1", "-5 >> G % 3 * 40",
     "+R", "5 & G", "R ** 0", "K and R", "0 and R", "K or R", "R if K > 2 else R", "bool(R or None)", "R in range(1, 3)",
     "bool((['', 'x'][G % 2] and R) or [[], [0]][G % 2])", "('x' * 2 + '.')[G % 3] == 'x'", "[R, 1] == [R, R]",
     "R in range(-12, 12, 2)", "(R, R) in MOTIF", "MOTIF[G % 3, G % 3]", "(4 if R else 5) in range(-20, 5)",
@@ -44,7 +44,7 @@ REPEATING = [
 RISKY = ["G", "G < 500", "G * G", "G ^ G", "R // R", "G % R", "STEPS[R]", "RAGGED[G % 2][G % 3]", "BY_KEY[R]", "2 ** R", "1 << R"]
 # These drop a value, and have to keep its error.
 RISKY += ["[R, 6 // R][0]", "len([STEPS[R]])", "6 // R in []", "(6 % R) * 0", "6 // R & 0", "(6 // R) ** 0"]
-RISKY += ["(9, 6 // R) in MOTIF", "MOTIF[R, R]"]
+RISKY += ["(9, 6 // R) in MOTIF", "MOTIF[R, R]", "9 >> R"]
 
 # A function's parameters, and then which of them are the row and the column.
 SIGNATURES = [

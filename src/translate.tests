@@ -178,3 +178,7 @@ test "a motif of 48 by 48 can be kept in a dictionary" {
 test "a motif of 8 by 8 can be kept in the bits of one number" {
   expect row_of(returning("0x0F1E3C78F0E1C387 >> (row % 8 * 8 + col % 8) & 1"), 7) == "####...."
 }
+
+test "a dictionary's length can be its cycle" {
+  expect row_of("D = \{0: 1, 1: 0, 2: 0}\n" + returning("D[col % len(D)]")) == "#..#..#."
+}

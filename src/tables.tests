@@ -52,3 +52,25 @@ test "a search finds just the keys that are there, and the last of equal ones" (
     }
   }
 }
+
+test "len, min and max work on each kind of table" (first: i8, more: List<i8>) {
+  numbers = [Int(first) / 16] + more.map(number => Int(number) / 16)
+  (form, entry, size) = each(
+    ("[E]", "N", numbers.size),
+    ("(E,)", "N", numbers.size),
+    (`{E}`, "N", Set.of(numbers).size),
+    (`{E}`, "N: 99", Set.of(numbers).size),
+  )
+  table = form.replace("E", numbers.map(number => entry.replace("N", "{number}")).join(", "))
+  for (builtin, expected) in [("len", some(size)), ("min", numbers.min()), ("max", numbers.max())] {
+    expect formula_of("{builtin}({table}) == col").evaluate(0, expected else panic("empty")) == 1
+  }
+}
+
+test "keys that Python counts as equal are counted once, and keys that change aren't counted" {
+  keys = `1, True, '1', (1,), (True,), ('1',), (), None, ('a', 'b'), ('a,b',), (('a',), 'b'), ''`
+  expect formula_of("len(\{{keys}}) == 10").evaluate(0, 0) == 1
+  expect formula_of(each(`len({col % 2, 1})`, `len({(col % 2,): 0, (1,): 0})`)) fails Unsupported {
+    ..,
+  }
+}

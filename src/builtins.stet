@@ -16,11 +16,11 @@ pub fn Builtin.call(self, arguments: [Value], span: Span) -> Value {
     }
     (:int, [only]) => only.for_each_case(span, case => integer(case, span))
     (:len, [only]) =>
-      only.for_each_case(span, case => value.number(tables.items_of(case, span).size, span))
+      only.for_each_case(span, case => value.number(tables.length(case, span), span))
     (:max | :min, _) => {
       operator = if self is :max { Operator.maximum } else { Operator.minimum }
       [table] = arguments else return extreme(arguments, operator, span)
-      table.for_each_case(span, case => extreme(tables.items_of(case, span), operator, span))
+      table.for_each_case(span, case => extreme(tables.members_of(case, span), operator, span))
     }
     (:range, _) => range(arguments, span)
     else => fail misused(span)

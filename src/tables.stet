@@ -47,6 +47,30 @@ pub fn items_of(table: Value, span: Span) -> List<Value> {
   }
 }
 
+// What a loop over one case of a value would meet, in any order and perhaps more than once.
+pub fn members_of(table: Value, span: Span) -> List<Value> {
+  :collection(:set, keys) | :dictionary(keys, _) = table else return items_of(table, span)
+  keys.value
+}
+
+pub fn length(table: Value, span: Span) -> Size {
+  :collection(:set, keys) | :dictionary(keys, _) = table else return items_of(table, span).size
+  Set.of(keys.value.map(key => constant_key(key, span))).size
+}
+
+// Two of these are equal where Python's keys are.
+type ConstantKey = number(Int) | text(Text) | nothing | tuple(List<ConstantKey>)
+
+fn constant_key(key: Value, span: Span) -> ConstantKey {
+  match key {
+    :number(own) if own.constant() is some(n) => :number(n)
+    :text(text) => :text(text)
+    :nothing => :nothing
+    :collection(:tuple, parts) => :tuple(parts.value.map(part => constant_key(part, span)))
+    else => fail Unsupported { span, what: "the length of a table with these keys" }
+  }
+}
+
 pub fn subscript(table: Value, index: Value, span: Span) -> Value {
   table.for_each_case(span, case => {
     :dictionary(keys, items) =

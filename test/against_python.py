@@ -38,12 +38,14 @@ REPEATING = [
     "LETTERS[G % len(LETTERS)] == 'x'", "BY_KEY[G % 3]", "len(RAGGED[G % 2])", "0b1011 >> G % 4 & 1", "-5 >> G % 3 * 40",
     "+R", "5 & G", "R ** 0", "K and R", "0 and R", "K or R", "R if K > 2 else R", "bool(R or None)", "R in range(1, 3)",
     "bool((['', 'x'][G % 2] and R) or [[], [0]][G % 2])", "('x' * 2 + '.')[G % 3] == 'x'", "[R, 1] == [R, R]",
-    "R in range(-12, 12, 2)", "(R, R) in MOTIF", "MOTIF[G % 3, G % 3]", "(4 if R else 5) in range(-20, 5)",
+    "col % K in range(-12, 12, 2)", "(row % K, col % K) in MOTIF", "MOTIF[row % 3, col // K % 3]",
 ]
 # These may raise, or have no repeat.
 RISKY = ["G", "G < 500", "G * G", "G ^ G", "R // R", "G % R", "STEPS[R]", "RAGGED[G % 2][G % 3]", "BY_KEY[R]", "2 ** R", "1 << R"]
 # These drop a value, and have to keep its error.
 RISKY += ["[R, 6 // R][0]", "len([STEPS[R]])", "6 // R in []", "(6 % R) * 0", "6 // R & 0", "(6 // R) ** 0"]
+# A search copies its operand for each key, so a few of these inside each other make a formula that's too long.
+RISKY += ["R in range(-12, 12, 2)", "(R, R) in MOTIF", "MOTIF[G % 3, G % 3]", "(4 if R else 5) in range(-20, 5)"]
 RISKY += ["(9, 6 // R) in MOTIF", "MOTIF[R, R]", "9 >> R"]
 
 # A function's parameters, and then which of them are the row and the column.

@@ -10,6 +10,18 @@
   cancel each other both matter, and may be named. And the figure for the other terms is about this
   cloth: taking a named term out may uncover a cycle that it hid, as `col % 6 != 1` hides most of
   `col % 10 == 0` when they're joined by `or`.
+- **Should more Python be followed?** Each of these has a repeat and is reported as unknown: 20 `if`s in
+  a row that set a flag, a divisor that's chosen in two steps (`4 if a else 6 if b else 5`),
+  `MASKS[row % 2] & col`, `col >> row % 3 & 1`, a motif in 64 bits whose top bit is set, a table that
+  mixes numbers with `None` or text and is compared, and any file with an unused constant such as
+  `SETT = 24.5`. For the divisor, the mask and the shift, the report's reason is misleading, as it says
+  that no remainder wraps the column.
+- **Should more names choose the axes?** `def f(warp, weft)` and `def f(col_at, row_at)` are read with
+  the row first, and `def f(row, y)` with `row` as the column. Only the report's first line shows it.
+  The other way is to refuse names that are unknown or that clash.
+- **Should a file that Python can't load get a repeat?** `import nosuch` and a broken annotation are
+  passed over, since checking them means running code. So is a change that an import, the main block
+  or an assignment to `__builtins__` makes to what the function sees.
 - **Is Python that the command can't follow an error?** It's reported as unknown, with the place,
   since it's a formula with no derivable repeat.
 
@@ -27,7 +39,7 @@
    its column or row 0 would change a crossing, or leave one that can't be worked out. In a tile that
    wasn't evaluated, it's at least a value that the function uses.
 9. The terms that aren't named are within the limit together, and each one that's named would take
-   them past it.
+   them past it. For frames, the second part may fail if the report says that counting stopped.
 
 ## Other rules
 - The first parameter is the row, unless it's named `col`, `column`, `c`, `x` or `end`, or the second
@@ -56,4 +68,4 @@
   in for each other, enough of them are kept to make the cloth.
 - A formula is unknown if, with its names, helpers and branches written out, it has over 2,000,000
   parts or 2,000 levels, or takes over 5,000,000 steps or 1,000 nested steps to write out. About 18
-  `if`s in a row that don't return can reach that.
+  `if`s in a row that don't return can reach that, and so can 1,000 `elif`s.

@@ -289,3 +289,33 @@ test "the report says so if the frames of each term weren't all counted" with sc
       and answer.stdout.ends_with(warning)
   })
 }
+
+test "the warp is the column, though it comes first" with scenarios {
+  expected = """
+    Function: pattern, with `weft` as the row and `warp` as the column
+    Derived tile: 6 columns by 2 rows
+    Repeat: 6 columns by 2 rows
+    Frames: 3
+
+    Line  Term      Cycle
+       2  warp % 6  6 columns
+       2  weft % 2  2 rows
+
+    Too many frames: 3, and the loom has 2.
+      line 2: `warp % 6` makes 3 kinds of column.
+
+    """
+  with_tool(() => {
+    expect weave("def pattern(warp, weft):\n    return warp % 6 == weft % 2\n", "--frames 2")
+      == CommandResult { exit_code: 1, stdout: expected }
+  })
+}
+
+test "two parameters that name the same axis are refused" with scenarios {
+  with_tool(() => {
+    expect weave("def pattern(row, y):\n    return row % 3 == y % 2\n")
+      == refused("`row` and `y` both name the row")
+    expect weave("def pattern(Warp_at, X): return 1")
+      == refused("`Warp_at` and `X` both name the column")
+  })
+}

@@ -49,6 +49,11 @@ fn find_function(script: Script, wanted: Str?) -> (Text, Span) {
 }
 
 fn translated(script: Script, title: Str, span: Span) -> Pattern {
+  // A parameter that names an axis is never read as the other.
+  claim if succeeds {
+    named_axis(result.row_name) != :column and named_axis(result.column_name) != :row
+  }
+
   var translator = Translator { script }, assigned = List<Value>()
   for statement in script.blocks[script.top_level] {
     assigned.extend(translator.declare(statement))

@@ -64,6 +64,28 @@ test "the row comes first, unless the names say otherwise" {
   expect pattern_of("def f(col, row): return 1").row_name == "row"
 }
 
+const column_words: List<Text> = ["col", "column", "c", "x", "end", "warp"]
+const row_words: List<Text> = ["row", "r", "y", "pick", "weft"]
+const other_words: List<Text> = ["i", "cols", "row2", "_col", "_row", "at_x", "at_y", "é"]
+
+test "each pair of names settles the axes or is refused, whatever their case and endings" {
+  words = column_words + row_words + other_words
+  (first, second) = (each(words), each(words))
+  (a, b) = each(
+    (first, second + "_"),
+    (first.upper_ascii() + "_row", second + "_col_at"),
+    (first + "_at", second.replace("o", "O").replace("e", "E")),
+  )
+  source = "def f({a}, {b}): return {a} % 2"
+  if [column_words, row_words].any(same => same.has(first) and same.has(second)) {
+    expect pattern_of(source) fails _
+  } else if column_words.has(first) or row_words.has(second) {
+    expect row_of(source) == ".#.#.#.#" and pattern_of(source).column_name == a
+  } else {
+    expect row_of(source, 1) == "########" and pattern_of(source).row_name == a
+  }
+}
+
 test "the function is the one that's named, the only one, or `pattern`" {
   two = "def a(r, c): pass\ndef b(r, c): pass\n"
   expect pattern_of(two, "b").title == "b"

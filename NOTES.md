@@ -16,9 +16,6 @@
   mixes numbers with `None` or text and is compared, and any file with an unused constant such as
   `SETT = 24.5`. For the divisor, the mask and the shift, the report's reason is misleading, as it says
   that no remainder wraps the column.
-- **Should more names choose the axes?** `def f(warp, weft)` and `def f(col_at, row_at)` are read with
-  the row first, and `def f(row, y)` with `row` as the column. Only the report's first line shows it.
-  The other way is to refuse names that are unknown or that clash.
 - **Should a file that Python can't load get a repeat?** `import nosuch` and a broken annotation are
   passed over, since checking them means running code. So is a change that an import, the main block
   or an assignment to `__builtins__` makes to what the function sees.
@@ -40,10 +37,9 @@
    wasn't evaluated, it's at least a value that the function uses.
 9. The terms that aren't named are within the limit together, and each one that's named would take
    them past it. For frames, the second part may fail if the report says that counting stopped.
+10. A parameter that names an axis is never read as the other axis.
 
 ## Other rules
-- The first parameter is the row, unless it's named `col`, `column`, `c`, `x` or `end`, or the second
-  is named `row`, `r`, `y` or `pick`. Any further parameters need defaults.
 - The thread is on top where Python counts the result as true, so a missing `return` means below.
 - Rows and columns count from 0, and the cloth has no edges. So a selvage such as `col < 4` has no
   repeat, and nor does a function that only repeats from column 0 on.

@@ -55,6 +55,7 @@ fn no_pattern(problem: NoPattern) -> Text {
     :not_found(title) => "the file has no function named {title}"
     :several(titles) => "choose one of these with --function: {titles.join(", ")}"
     :wrong_parameters(title) => "{title} has to take a row and a column"
+    :same_axis(first, second, axis) => "`{first}` and `{second}` both name the {axis.name}"
   }
 }
 

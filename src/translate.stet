@@ -12,7 +12,12 @@ const max_steps = 5_000_000
 
 pub data Pattern { title: Text, row_name: Text, column_name: Text, formula: Formula }
 
-pub type NoPattern = no_functions | not_found(Text) | several(List<Text>) | wrong_parameters(Text)
+pub type NoPattern =
+  | no_functions
+  | not_found(Text)
+  | several(List<Text>)
+  | wrong_parameters(Text)
+  | same_axis(first: Text, second: Text, Axis)
 
 // A name with no value is a local that isn't assigned yet, or an import.
 type Scope = Map<Text, Value?>
@@ -67,6 +72,10 @@ fn translated(script: Script, title: Str, span: Span) -> Pattern {
 
   first = parameters[0]
   second = parameters[1]
+  if named_axis(first.title) is some(axis) and named_axis(second.title) == axis {
+    fail NoPattern.same_axis(first.title, second.title, axis)
+  }
+
   is_swapped = named_axis(first.title) == :column or named_axis(second.title) == :row
   (row, column) = if is_swapped { (second, first) } else { (first, second) }
   var arguments: List<Value> = [
@@ -86,9 +95,9 @@ fn translated(script: Script, title: Str, span: Span) -> Pattern {
 
 // The row comes first, unless the parameters' names say otherwise.
 fn named_axis(parameter: Str) -> Axis? {
-  match parameter {
-    "row" | "r" | "y" | "pick" => :row
-    "column" | "col" | "c" | "x" | "end" => :column
+  match parameter.cut('_').0.lower_ascii() {
+    "row" | "r" | "y" | "pick" | "weft" => :row
+    "column" | "col" | "c" | "x" | "end" | "warp" => :column
     else => none
   }
 }

@@ -78,7 +78,7 @@ test "each pair of names settles the axes or is refused, whatever their case and
   )
   source = "def f({a}, {b}): return {a} % 2"
   if [column_words, row_words].any(same => same.has(first) and same.has(second)) {
-    expect pattern_of(source) fails _
+    expect pattern_of(source) fails NoPattern.same_axis(_, _, _)
   } else if column_words.has(first) or row_words.has(second) {
     expect row_of(source) == ".#.#.#.#" and pattern_of(source).column_name == a
   } else {

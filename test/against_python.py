@@ -51,8 +51,8 @@ RISKY += ["(9, 6 // R) in MOTIF", "MOTIF[R, R]", "9 >> R"]
 # A function's parameters, and then which of them are the row and the column.
 SIGNATURES = [
     ("row, col", "row", "col"), ("i, j", "i", "j"), ("y, x, scale=2", "y", "x"), ("j, i", "j", "i"),
-    *((f"{column}, i", "i", column) for column in ["col", "column", "c", "x", "end"]),
-    *((f"j, {row}", row, "j") for row in ["row", "r", "y", "pick"]),
+    *((f"{column}, i", "i", column) for column in ["col", "column", "c", "x", "end", "warp", "Col_at"]),
+    *((f"j, {row}", row, "j") for row in ["row", "r", "y", "pick", "weft", "ROW_at"]),
 ]
 
 

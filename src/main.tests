@@ -319,3 +319,46 @@ test "two parameters that name the same axis are refused" with scenarios {
       == refused("`Warp_at` and `X` both name the column")
   })
 }
+
+const sett_notes =
+  "SETT = 24.5\nINCHES = 1200 / SETT\nYARN = \{\"count\": 2.5, \"fibre\": \"wool\"}\n"
+
+fn for_fractions(line: Int, code: Str) -> CommandResult {
+  reason = "The derivation can't follow arithmetic with fractions."
+  CommandResult { exit_code: 3, stdout: "Repeat: unknown\n  line {line}: `{code}`\n  {reason}\n" }
+}
+
+test "a note of the sett doesn't matter to a twill that never reads it" with scenarios {
+  expected = """
+    Function: pattern, with `row` as the row and `col` as the column
+    Derived tile: 4 columns by 4 rows
+    Repeat: 4 columns by 4 rows
+    Frames: 4
+
+    Line  Term             Cycle
+       5  (row + col) % 4  4 columns, 4 rows
+
+    It fits the loom.
+
+    """
+  with_tool(() => {
+    expect weave(sett_notes + returning("(row + col) % 4 < 2"), "--frames 4")
+      == CommandResult { stdout: expected }
+  })
+}
+
+test "a constant that's read is traced to its own fraction" with scenarios {
+  with_tool(() => {
+    expect weave(sett_notes + returning("int(col / INCHES) % 2")) == for_fractions(1, "24.5")
+    expect weave(sett_notes + returning("col % len(YARN)")) == for_fractions(3, "2.5")
+    expect weave(sett_notes + returning("row / 2.0 % 2")) == for_fractions(5, "row / 2.0")
+  })
+}
+
+test "a fraction that can't be worked out gives no repeat, though it isn't read" with scenarios {
+  with_tool(() => {
+    for code in ["1200 / 0", "1200 / (SETT - 24.5)"] {
+      expect weave("{sett_notes}PICKS = {code}\n" + returning("col % 2")) == for_fractions(4, code)
+    }
+  })
+}

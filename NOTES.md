@@ -1,6 +1,9 @@
 # Notes
 
 ## Open questions
+- **Should an unread constant be allowed to do more with a fraction than `+ - * /`?** The ticket names
+  only those. So `ENDS = int(SETT * 40)`, `SETT ** 2` or `SETT > 20` at the top still makes the repeat
+  unknown, though the function never reads it.
 - **What are the loom's limits?** SPEC.md names none. So the designer gives them, as a number of
   frames, a width and a height, and a limit that's left out isn't checked.
 - **Which term is at fault when several share the blame?** Cycles of 4 and 7 make a width of 28, and
@@ -12,9 +15,8 @@
   `col % 10 == 0` when they're joined by `or`.
 - **Should more Python be followed?** Each of these has a repeat and is reported as unknown: 20 `if`s in
   a row that set a flag, a divisor that's chosen in two steps (`4 if a else 6 if b else 5`),
-  `MASKS[row % 2] & col`, `col >> row % 3 & 1`, a motif in 64 bits whose top bit is set, a table that
-  mixes numbers with `None` or text and is compared, and any file with an unused constant such as
-  `SETT = 24.5`. For the divisor, the mask and the shift, the report's reason is misleading, as it says
+  `MASKS[row % 2] & col`, `col >> row % 3 & 1`, a motif in 64 bits whose top bit is set, and a table that
+  mixes numbers with `None` or text and is compared. For the divisor, the mask and the shift, the report's reason is misleading, as it says
   that no remainder wraps the column.
 - **Should a file that Python can't load get a repeat?** `import nosuch` and a broken annotation are
   passed over, since checking them means running code. So is a change that an import, the main block
@@ -38,6 +40,8 @@
 9. The terms that aren't named are within the limit together, and each one that's named would take
    them past it. For frames, the second part may fail if the report says that counting stopped.
 10. A parameter that names an axis is never read as the other axis.
+11. Adding an unread constant of fractions changes only line numbers in a report, unless it would raise
+    an error. Then no repeat is reported.
 
 ## Other rules
 - The thread is on top where Python counts the result as true, so a missing `return` means below.
@@ -46,6 +50,10 @@
 - A column that's always up, or always down, takes a frame like any other.
 - An `if __name__ == "__main__":` block is ignored. Any other code at the top of the file, apart from
   imports, assignments and functions, makes the repeat unknown, since it could change a table.
+- A constant comes from a fraction if working it out meets one, even if it ends up whole, as
+  `YARN["ends"]` or `len(WEIGHTS)` may. In `SETT, ENDS = 24.5, 4`, only `SETT` does.
+- A default counts as read only where its parameter is, and code that a constant condition skips reads nothing.
+- `1200 / 0` at the top makes the repeat unknown, with exit code 3, and the division is quoted.
 - Imports and annotations are taken to work. One that would stop Python loading the file isn't noticed.
 - Numbers have 64 bits with a sign, so 2**63 and any shift of 63 or more to the left make the repeat
   unknown. So does a negative power or shift, even where Python would raise an error.

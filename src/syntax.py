@@ -118,6 +118,9 @@ class Reader:
                 return Action.assign([Target.variable(name)], self.expression(value))
             case ast.AugAssign(ast.Name(name), operator, value) if type(operator) in ARITHMETIC:
                 return Action.update(name, ARITHMETIC[type(operator)], self.expression(value))
+            case ast.AugAssign(ast.Name(name) as left, ast.Div(), right):
+                ratio = Form.ratio(self.expression(left), self.expression(right))
+                return Action.assign([Target.variable(name)], self.add(self.span(node), ratio))
             case ast.If(test, yes, no):
                 return Action.branch(self.expression(test), self.block(yes), self.block(no))
             case ast.Return(None):
@@ -171,8 +174,10 @@ class Reader:
                 return Form.number(int(number)) if number < 2**63 else Form.unsupported("a number past 64 bits")
             case ast.Constant(str(text)) if printable(text) == text:
                 return Form.text(text)
-            case ast.Constant(float()) | ast.BinOp(_, ast.Div()):
-                return Form.unsupported("arithmetic with fractions")
+            case ast.Constant(float(fraction)):
+                return Form.fraction(fraction)
+            case ast.BinOp(left, ast.Div(), right):
+                return Form.ratio(self.expression(left), self.expression(right))
             case ast.Name(name):
                 return Form.variable(name)
             case ast.List(items) | ast.Tuple(items) | ast.Set(items):

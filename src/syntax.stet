@@ -47,6 +47,7 @@ pub data Expression { span: Span, form: Form }
 
 pub type Form =
   | number(Int)
+  | fraction(F64)
   | text(Text)
   | nothing
   | variable(Text)
@@ -54,6 +55,7 @@ pub type Form =
   | dictionary(List<(ExpressionId, ExpressionId)>)
   | unary(Unary, ExpressionId)
   | arithmetic(Arithmetic, ExpressionId, ExpressionId)
+  | ratio(ExpressionId, ExpressionId)  // As in `a / b`.
   | comparison(ExpressionId, List<(Comparison, ExpressionId)>)
   | logic(Logic, ExpressionId, ExpressionId)
   | conditional(ExpressionId, ExpressionId, ExpressionId)  // The test comes first.

@@ -34,7 +34,7 @@ fn is_key(key: Value) -> Bool {
     :collection(:list | :set, _) | :dictionary(_, _) => false
     :collection(:tuple | :range, parts) | :choice(_, parts, _) =>
       parts.value.all(part => is_key(part))
-    :number(_) | :nothing | :routine(_) | :text(_) => true
+    :number(_) | :fraction(_) | :nothing | :routine(_) | :text(_) => true
   }
 }
 

@@ -2,9 +2,10 @@
 // Names and helper functions are written out, and an `if` is followed both ways.
 import ./builtins { Builtin }
 import ./formula { Axis, Formula, Span }
+import ./fractions
 import ./node { Unsupported }
 import ./syntax { BlockId, Comparison, ExpressionId, Function, Script, Statement, Target }
-import ./value { Routine, Value }
+import ./value { Binding, Routine, Value }
 import ./tables
 
 // Recursion and rows of `if`s can multiply the paths through a function without end.
@@ -20,14 +21,26 @@ pub type NoPattern =
   | same_axis(first: Text, second: Text, Axis)
 
 // A name with no value is a local that isn't assigned yet, or an import.
-type Scope = Map<Text, Value?>
+type Scope = Map<Text, Binding?>
 
-type Translator { script: read Script, globals: Scope = Map(), steps: Int = 0 }
+type Translator {
+  script: read Script,
+  globals: Scope = Map(),
+  steps: Int = 0,
+  fraction: Span? = none,  // One that the constant or the function that's being followed has met.
+}
 
 pub fn pattern(script: Script, wanted: Str?) -> Pattern {
   (title, span) = find_function(script, wanted)
-  translated(script, title, span) catch TooDeep {} {
-    fail Unsupported { span, what: "code that recurses or branches this deeply" }
+  var translator = Translator { script }
+  translator.translated(title, span) catch e {
+    // Little can be done with a fraction, so it's to blame for whatever fails after it.
+    translator.refuse_fraction()
+    match e {
+      TooDeep(_) => fail Unsupported { span, what: "code that recurses or branches this deeply" }
+      Unsupported(problem) => fail problem
+      NoPattern(problem) => fail problem
+    }
   }
 }
 
@@ -53,18 +66,17 @@ fn find_function(script: Script, wanted: Str?) -> (Text, Span) {
   (title, defined.get(title) else fail NoPattern.not_found(title))
 }
 
-fn translated(script: Script, title: Str, span: Span) -> Pattern {
+fn Translator.translated(edit self, title: Str, span: Span) -> Pattern {
   // A parameter that names an axis is never read as the other.
   claim if succeeds {
     named_axis(result.row_name) != :column and named_axis(result.column_name) != :row
   }
 
-  var translator = Translator { script }, assigned = List<Value>()
-  for statement in script.blocks[script.top_level] {
-    assigned.extend(translator.declare(statement))
-  }
+  var assigned = List<Value>()
+  for statement in @script.blocks[@script.top_level] { assigned.extend(@declare(statement)) }
 
-  some(some(:routine(routine))) = translator.globals.get(title) else fail NoPattern.not_found(title)
+  some(some(Binding { value: :routine(routine), fraction })) =
+    @globals.get(title) else fail NoPattern.not_found(title)
   parameters = routine.function.parameters
   if not (parameters.size - routine.defaults.size <= 2 <= parameters.size) {
     fail NoPattern.wrong_parameters(title)
@@ -84,13 +96,20 @@ fn translated(script: Script, title: Str, span: Span) -> Pattern {
   ]
   if is_swapped { arguments.reverse() }
 
-  answer = value.after(assigned, translator.call(copy routine.value, arguments, span), span)
+  @fraction = fraction
+  returned = @call(copy routine.value, arguments, span)
+  @refuse_fraction()
+  answer = value.after(assigned, returned, span)
   Pattern {
     title,
     row_name: row.title,
     column_name: column.title,
     formula: answer.truth(span).formula.value,
   }
+}
+
+fn Translator.refuse_fraction(self) {
+  if @fraction is some(span) { fail fractions.unsupported(span) }
 }
 
 // The row comes first, unless the parameters' names say otherwise.
@@ -107,19 +126,44 @@ fn Translator.declare(edit self, statement: Statement) -> List<Value> {
   var scope: Scope = Map()
   computed: List<Value> = match statement.action {
     :define(function) => {
-      defaults = @values_of(function.defaults, scope)
-      scope[function.title] = Value.routine(Frozen.of(Routine { function, defaults }))
-      defaults
+      defaults = function.defaults.map(id => @constant(id))
+      scope[function.title] = Binding { value: :routine(Frozen.of(Routine { function, defaults })) }
+      defaults.map(given => given.value)
     }
     :imports(names) => {
       for name in names { scope[name] = none }
       []
     }
-    else => [@assign(statement, edit scope)]
+    else => {
+      assigned = @assign(statement, edit scope)
+      @hand_on_fraction(statement, edit scope)
+      [assigned]
+    }
   }
 
   for name, bound in scope { @globals[name] = bound }
   computed
+}
+
+fn Translator.constant(edit self, id: ExpressionId) -> Binding {
+  found = @value_of(id, Map())
+  Binding { value: found, fraction: @fraction.take() }
+}
+
+// A fraction that an assignment met stays with the names that it bound, until one of them is read.
+fn Translator.hand_on_fraction(edit self, statement: Statement, edit scope: Scope) {
+  fraction = @fraction.take() else return
+
+  // In `SETT, ENDS = 24.5, 4`, each name comes from its own item.
+  if statement.action is :assign([:unpack(names)], source)
+      and @script.expressions[source].form is :collection(:list | :tuple, items) {
+    for at, name in names { scope[name] = @constant(items[at]) }
+    return
+  }
+
+  for _, edit bound in scope {
+    if edit bound is some(binding) { binding.fraction = fraction }
+  }
 }
 
 // Follows an assignment, and returns its value. Any other statement is unsupported.
@@ -135,9 +179,9 @@ fn Translator.assign(edit self, statement: Statement, edit scope: Scope) -> Valu
       before = @look_up(name, scope, span)
 
       // On a list, this would change it under its other names too.
-      if not before.is_numeric() { fail value.not_a_number(span) }
+      if not before.is_numeric() and before is not :fraction(_) { fail value.not_a_number(span) }
       assigned = value.arithmetic(before, operator, @value_of(source, scope), span)
-      scope[name] = assigned
+      scope[name] = Binding { value: assigned }
       assigned
     }
     :unsupported(what) => fail Unsupported { span, what }
@@ -147,20 +191,21 @@ fn Translator.assign(edit self, statement: Statement, edit scope: Scope) -> Valu
 
 fn bind(target: Target, assigned: Value, edit scope: Scope, span: Span) {
   match target {
-    :variable(name) => scope[name] = assigned
+    :variable(name) => scope[name] = Binding { value: assigned }
     :unpack(names) => {
       for at, name in names {
-        scope[name] = tables.unpacked(assigned, at, names.size, span)
+        scope[name] = Binding { value: tables.unpacked(assigned, at, names.size, span) }
       }
     }
   }
 }
 
-fn Translator.look_up(self, name: Str, scope: Scope, span: Span) -> Value {
+fn Translator.look_up(edit self, name: Str, scope: Scope, span: Span) -> Value {
   binding = if scope.has(name) { scope.get(name) } else { @globals.get(name) }
   some(some(found)) = binding
     else fail Unsupported { span, what: "a name that the file gives no value here" }
-  found
+  @fraction = found.fraction else @fraction
+  found.value
 }
 
 fn Translator.call(edit self, routine: Routine, arguments: [Value], span: Span) -> Value {
@@ -172,7 +217,8 @@ fn Translator.call(edit self, routine: Routine, arguments: [Value], span: Span) 
 
   var scope: Scope = Map()
   for name in function.locals { scope[name] = none }
-  for at, argument in arguments + routine.defaults.last_items(missing) {
+  given = arguments.map(argument => Binding { value: argument })
+  for at, argument in given + routine.defaults.last_items(missing) {
     scope[function.parameters[at].title] = argument
   }
 
@@ -226,12 +272,24 @@ fn Translator.value_of(edit self, id: ExpressionId, scope: Scope) -> Value {
 
   match expression.form {
     :number(n) => value.number(n, span)
+    :fraction(fraction) => {
+      @fraction = @fraction else span
+      :fraction(fraction)
+    }
     :nothing => :nothing
     :variable(name) => @look_up(name, scope, span)
     :unary(operator, operand) => value.unary(operator, @value_of(operand, scope), span)
     :arithmetic(operator, left, right) => {
       first = @value_of(left, scope)
       value.arithmetic(first, operator, @value_of(right, scope), span)
+    }
+    :ratio(left, right) => {
+      @fraction = @fraction else span
+      first = @value_of(left, scope)
+      fractions.ratio(first, @value_of(right, scope), span) else {
+        @fraction = span  // A division by zero is quoted itself.
+        fail fractions.unsupported(span)
+      }
     }
     :comparison(first, rest) => {
       left = @value_of(first, scope)

@@ -3,12 +3,14 @@
 // An operation that leaves an operand out of its result has to keep that operand's errors, by
 // `after`. Otherwise a function that crashes in Python would get a repeat.
 import ./formula { Point, Span, place, position_in }
+import ./fractions
 import ./node { Node, Unsupported, in_python }
 import ./syntax { Arithmetic, Collection, Comparison, Function, Unary }
 import ./tables
 
 pub type Value =
   | number(Node)
+  | fraction(F64)
   | nothing
   | text(Text)
   | collection(Collection, Frozen<List<Value>>)
@@ -19,7 +21,10 @@ pub type Value =
   // is where the choice is made, which is the place to report if that fails.
   | choice(Node, Frozen<List<Value>>, Span)
 
-pub data Routine { function: Function, defaults: List<Value> }
+pub data Routine { function: Function, defaults: List<Binding> }
+
+// What a name stands for. A constant or a default that comes from fractions has the place of one.
+pub data Binding { value: Value, fraction: Span? = none }
 
 // What a value comes to at one crossing.
 pub spec type Outcome = raised | integer(Int) | other(Value)
@@ -81,7 +86,7 @@ pub fn Value.size(self) -> Int {
     :collection(_, items) => 1 + items.value.sum(item => item.size())
     :dictionary(keys, items) =>
       1 + keys.value.sum(key => key.size()) + items.value.sum(item => item.size())
-    :nothing | :routine(_) => 1
+    :fraction(_) | :nothing | :routine(_) => 1
   }
 }
 
@@ -210,6 +215,7 @@ pub fn Value.truth(self, span: Span) -> Node {
 
   match self {
     :number(own) => own.truth()
+    :fraction(_) => fail fractions.unsupported(span)
     :nothing => node.flag(false, span)
     :text(text) => node.flag(not text.is_empty(), span)
     :collection(_, items) | :dictionary(_, items) => node.flag(not items.is_empty(), span)
@@ -270,6 +276,7 @@ pub fn unary(operator: Unary, operand: Value, span: Span) -> Value {
   match operator {
     :plus => arithmetic(number(0, span), :add, operand, span)
     :minus => arithmetic(number(0, span), :subtract, operand, span)
+    :invert if not operand.is_numeric() => fail not_a_number(span)
     :invert => arithmetic(number(-1, span), :subtract, operand, span)
     :negate => :number(operand.truth(span).negated(span))
   }
@@ -286,6 +293,8 @@ pub fn arithmetic(left: Value, operator: Arithmetic, right: Value, span: Span) -
     return for_each_pair(left, right, span, (a, b) => {
       if a is :number(_) and b is :number(_) {
         arithmetic(a, operator, b, span)
+      } else if a is :fraction(_) or b is :fraction(_) {
+        fractions.arithmetic(a, operator, b, span)
       } else {
         tables.arithmetic(a, operator, b, span)
       }

@@ -7,8 +7,12 @@ import collections
 import random
 import re
 import sys
+import warnings
 
 import reports
+
+# Python remarks on the mistakes that are drawn on purpose.
+warnings.simplefilter("ignore", SyntaxWarning)
 
 # In a template, F is a fraction, N is any number, and T is a table with a fraction at [0].
 # These round, cancel and overflow, so it takes Python's exact values to tell which divisors are zero.

@@ -362,3 +362,58 @@ test "a fraction that can't be worked out gives no repeat, though it isn't read"
     }
   })
 }
+
+test "a divisor that's chosen in two steps has each of its cycles" with scenarios {
+  source = """
+    def pattern(row, col):
+        n = 2 if row % 3 == 0 else 3 if row % 3 == 1 else 4
+        return col % n == 0
+    """
+  expected = """
+    Function: pattern, with `row` as the row and `col` as the column
+    Derived tile: 12 columns by 3 rows
+    Repeat: 12 columns by 3 rows
+    Frames: 6
+
+    Line  Term     Cycle
+       2  row % 3  3 rows
+       3  col % n  2 columns, 3 columns, 4 columns
+
+    """
+  with_tool(() => { expect weave(source) == CommandResult { stdout: expected } })
+}
+
+test "a chosen mask may come before the column" with scenarios {
+  source = "MASKS = [1, 2]\ndef pattern(Col_at, n):\n    return MASKS[n % 2] & Col_at\n"
+  expected = """
+    Function: pattern, with `n` as the row and `Col_at` as the column
+    Derived tile: 4 columns by 2 rows
+    Repeat: 4 columns by 2 rows
+    Frames: 4
+
+    Line  Term                   Cycle
+       3  MASKS[n % 2] & Col_at  2 columns, 4 columns
+       3  n % 2                  2 rows
+
+    Each column's frame, and # where its thread lies on top:
+     1 2 3 4
+     . # . #
+     . . # #
+
+    """
+  with_tool(() => {
+    expect weave(source, "--draft") == CommandResult { stdout: expected }
+  })
+}
+
+const worked_out = "The derivation can't follow a divisor, mask or shift that isn't a constant or a choice among constants."
+
+fn unknown_at(code: Str, reason: Str) -> CommandResult {
+  CommandResult { exit_code: 3, stdout: "Repeat: unknown\n  line 2: `{code}`\n  {reason}\n" }
+}
+
+test "a shift that's worked out is unknown for that reason" with scenarios {
+  with_tool(() => {
+    expect weave(returning("col >> row % 3 & 1")) == unknown_at("col >> row % 3", worked_out)
+  })
+}

@@ -417,3 +417,47 @@ test "a shift that's worked out is unknown for that reason" with scenarios {
     expect weave(returning("col >> row % 3 & 1")) == unknown_at("col >> row % 3", worked_out)
   })
 }
+
+const unwrapped =
+  "This uses a value that changes with the column, and that no remainder wraps around."
+
+test "a worked-out divisor, mask or shift is the reason only where a constant would do"
+    with scenarios {
+  operator = each("%", "//", ">>", "&")
+  amount = each(
+    "(row % 3 + 1)",
+    "row",
+    "(2 if row % 2 else row % 3 + 1)",
+    "([1, 2][row % 2] & [3, 7][row % 2])",
+  )
+  with_tool(() => {
+    for (operand, part, reason) in [
+      ("col", "col {operator} {amount}", worked_out),
+      ("(col // 2 + row)", "(col // 2 + row) {operator} {amount}", worked_out),
+      ("(3 * (col * col) + 1)", "col * col", worked_out),
+      ("(col ^ row)", "col ^ row", worked_out),
+      ("(col if row % 2 else 0)", "col if row % 2 else 0", worked_out),
+      ("(col < 4)", "col < 4", unwrapped),
+      ("[1, 0][col * col]", "col * col", unwrapped),
+      ("((col ^ row) % 3)", "col ^ row", unwrapped),
+      ("((col ^ row) // 3)", "col ^ row", unwrapped),
+    ] {
+      expect weave(returning("({operand} {operator} {amount}) % 3")) == unknown_at(part, reason)
+    }
+  })
+}
+
+test "a constant divisor, mask or shift isn't called worked out" with scenarios {
+  code = each(
+    "col // 2",
+    "col & -2",
+    "-2 & col",
+    "col >> 70",
+    "col >> -1",
+    "col % 0",
+    "col & [-1, 2][row % 2]",
+  )
+  with_tool(() => {
+    expect weave(returning(code)).stdout.ends_with("{unwrapped}\n")
+  })
+}

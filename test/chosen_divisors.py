@@ -1,0 +1,95 @@
+#!/usr/bin/env python3
+"""Chooses a divisor, a mask or a shift among constants in random nested ways, and checks the report.
+
+Python has to agree with each crossing, and a single lookup with the term's cycles.
+It takes a seed and a count, for a longer search by hand.
+"""
+import collections
+import math
+import random
+import re
+import sys
+
+import reports
+
+PRELUDE = '''\
+def either(flag, a, b):
+    if flag:
+        return a
+    return b
+def at(table, index):
+    found = table[index % 3 - 1]
+    return found
+'''
+
+# In a template, C is a choice among constants, and B is 0 or 1. Between them, the Bs repeat at 6 by 6.
+CHOICES = [
+    "C if B else C", "C if B else C if B else C", "[C, C][B]", "[[C, C], [C, C]][B][B]", "{0: C, 1: C}[B]", "either(B, C, C)",
+    "at((C, C, C), row)", "{'a': C, 'b': C}['ab'[B]]", "((C, row) if B else (C, col))[0]", "[C, C][0 if B else 1]",
+]
+FLAGS = ["row % 2", "row % 3 == 0", "row % 3 == 1", "col % 2", "(row + col) % 3 == 2", "(row + col) % 2"]
+OPERANDS = ["col", "row", "(col + row)", "(2 * col - row)", "(col // 2)", "(col * row)", "(col % 12)"]
+
+# Each with its constants, and a test that keeps out those that raise.
+USES = [
+    ("{x} % n", [2, 3, 4, 6, -3, 0], "n"), ("{x} // n % 2", [1, 2, 3, -2, 0], "n"), ("divmod({x}, n)[1]", [2, 3, 4, 0], "n"),
+    ("{x} % (2 * n)", [1, 2, 3, 0], "n"), ("{x} % (n or 4)", [2, 3, 0], "1"), ("{x} >> n & 1", [0, 1, 2, -1], "n >= 0"),
+    ("{x} & n", [0, 1, 2, 3, 6], "1"), ("n & {x}", [0, 1, 2, 3, 6], "1"),
+]
+
+
+def choice(rng, constants, depth, chosen):
+    """Adds the constants that it writes to `chosen`."""
+    if depth <= 0:
+        chosen.append(rng.choice(constants))
+        return f"({chosen[-1]})"
+    part = lambda hole: f"({rng.choice(FLAGS)})" if hole[0] == "B" else choice(rng, constants, depth - rng.choice([1, 2]), chosen)
+    return "(" + re.sub(r"\b[BC]\b", part, rng.choice(CHOICES)) + ")"
+
+
+def design(chosen, use, guard):
+    return f"{PRELUDE}def pattern(row, col):\n    n = {chosen}\n    return {guard} and (\n        {use})\n"
+
+
+def last_cycles(source, report):
+    return [term for term in reports.table(report) if term.line == source.count("\n")]
+
+
+def check(rng):
+    use, constants, guard = rng.choice(USES)
+    use, guard, chosen = use.format(x=rng.choice(OPERANDS)), rng.choice([guard, guard, "1"]), []
+    source = design(choice(rng, constants, rng.randint(1, 3), chosen), use, guard)
+    run = reports.weave(source, {}, "--draft")
+    failure = f"{source}\n{run.stdout}{run.stderr}"
+    names = {}
+    exec(source, names)
+
+    if run.returncode != 0:
+        told = re.search(r"(?:divides by zero|negative power or shift) at row (\d+), column (\d+)", run.stdout + run.stderr)
+        assert told, failure
+        try:
+            names["pattern"](*map(int, told.groups()))
+        except (ZeroDivisionError, ValueError):
+            return "raises"
+        raise AssertionError(failure)
+
+    rows = [line.split() for line in run.stdout.split("on top:\n")[1].splitlines()[1:]]
+    tile = reports.derived_tile(run.stdout)
+    for row in range(-6, math.lcm(6, tile["row"])):
+        for column in range(-6, math.lcm(6, tile["column"])):
+            assert bool(names["pattern"](row, column)) == (rows[row % len(rows)][column % len(rows[0])] == "#"), failure
+
+    # The index never leaves 0, so nothing raises if the first constant doesn't.
+    single = design(f"{[2 if 2 in chosen else max(chosen), *chosen]}[row % 1]", use, guard)
+    assert last_cycles(source, run.stdout) == last_cycles(single, reports.weave(single, {}).stdout), failure
+    return "woven"
+
+
+def main(seed=1, count=150):
+    rng = random.Random(seed)
+    outcomes = collections.Counter(check(rng) for _ in range(count))
+    print(dict(outcomes))
+    assert len(outcomes) == 2
+
+
+main(*map(int, sys.argv[1:]))

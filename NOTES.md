@@ -14,10 +14,8 @@
   cloth: taking a named term out may uncover a cycle that it hid, as `col % 6 != 1` hides most of
   `col % 10 == 0` when they're joined by `or`.
 - **Should more Python be followed?** Each of these has a repeat and is reported as unknown: 20 `if`s in
-  a row that set a flag, a divisor that's chosen in two steps (`4 if a else 6 if b else 5`),
-  `MASKS[row % 2] & col`, `col >> row % 3 & 1`, a motif in 64 bits whose top bit is set, and a table that
-  mixes numbers with `None` or text and is compared. For the divisor, the mask and the shift, the report's reason is misleading, as it says
-  that no remainder wraps the column.
+  a row that set a flag, a motif in 64 bits whose top bit is set, and a table that mixes numbers with
+  `None` or text and is compared.
 - **Should a file that Python can't load get a repeat?** `import nosuch` and a broken annotation are
   passed over, since checking them means running code. So is a change that an import, the main block
   or an assignment to `__builtins__` makes to what the function sees.
@@ -42,6 +40,7 @@
 10. A parameter that names an axis is never read as the other axis.
 11. Adding an unread constant of fractions changes only line numbers in a report, unless it would raise
     an error. Then no repeat is reported.
+12. However a divisor, mask or shift is chosen, the crossings are the ones that Python gives.
 
 ## Other rules
 - The thread is on top where Python counts the result as true, so a missing `return` means below.
@@ -50,6 +49,11 @@
 - A column that's always up, or always down, takes a frame like any other.
 - An `if __name__ == "__main__":` block is ignored. Any other code at the top of the file, apart from
   imports, assignments and functions, makes the repeat unknown, since it could change a table.
+- Arithmetic between a choice among constants and one constant is still such a choice, as in `col % (2 * n)`.
+  Arithmetic between two choices is worked out.
+- A zero divisor or a negative shift in a choice is an error only at a crossing that reaches it.
+- A worked-out divisor, mask or shift is the reason given whichever side of it keeps growing, as in
+  `12 % col`. A cause inside it that no remainder could mend, such as `col < 4`, keeps its own reason.
 - A constant comes from a fraction if working it out meets one, even if it ends up whole, as
   `YARN["ends"]` or `len(WEIGHTS)` may. In `SETT, ENDS = 24.5, 4`, only `SETT` does.
 - A default counts as read only where its parameter is, and code that a constant condition skips reads nothing.

@@ -421,8 +421,7 @@ test "a shift that's worked out is unknown for that reason" with scenarios {
 const unwrapped =
   "This uses a value that changes with the column, and that no remainder wraps around."
 
-test "a worked-out divisor, mask or shift is the reason only where a constant would do"
-    with scenarios {
+test "a worked-out divisor, mask or shift is blamed just for what it has to wrap" with scenarios {
   operator = each("%", "//", ">>", "&")
   amount = each(
     "(row % 3 + 1)",
@@ -436,11 +435,11 @@ test "a worked-out divisor, mask or shift is the reason only where a constant wo
       ("(col // 2 + row)", "(col // 2 + row) {operator} {amount}", worked_out),
       ("(3 * (col * col) + 1)", "col * col", worked_out),
       ("(col ^ row)", "col ^ row", worked_out),
+      ("((col ^ row) // 3)", "col ^ row", worked_out),
       ("(col if row % 2 else 0)", "col if row % 2 else 0", worked_out),
       ("(col < 4)", "col < 4", unwrapped),
       ("[1, 0][col * col]", "col * col", unwrapped),
       ("((col ^ row) % 3)", "col ^ row", unwrapped),
-      ("((col ^ row) // 3)", "col ^ row", unwrapped),
     ] {
       expect weave(returning("({operand} {operator} {amount}) % 3")) == unknown_at(part, reason)
     }

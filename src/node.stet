@@ -13,7 +13,7 @@ pub data Unsupported { span: Span, what: Text }
 // A name stands for a copy of its formula, so a few lines can double it many times over. These
 // limits keep such a file from using up the stack, or days of time.
 pub const max_size = 2_000_000
-const max_height = 2_000
+pub const max_height = 2_000
 
 // Powers up to this are written out as products. A higher power of 2 or more doesn't fit in 64
 // bits.
@@ -24,7 +24,7 @@ pub type Node {
   pub readonly formula: Frozen<Formula>,
   pub readonly size: Int,
   pub readonly may_raise: Bool,
-  height: Int,
+  pub readonly height: Int,
   bound: Int?,
 }
   // An unused value's errors are dropped on the strength of these.
@@ -229,7 +229,7 @@ pub fn arithmetic(left: Node, operator: Arithmetic, right: Node, span: Span) -> 
     :power => power(left, right, span)
     :shift_left => binary(left, :multiply, power(number(2, span), right, span), span)
     // The derivation can follow a division by a constant, but that has to fit in 64 bits.
-    :shift_right if right.constant() is some(places) and places < 63 =>
+    :shift_right if right.constant() is some(places) and 0 <= places < 63 =>
       binary(left, :divide, power(number(2, span), right, span), span)
     :shift_right => binary(left, :shift_right, right, span)
     :bit_and if left.constant() is not none => {

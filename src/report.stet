@@ -100,6 +100,10 @@ fn Request.underived(self, axis: Axis, obstacle: Obstacle) -> Report {
       span,
       "This uses a value that changes with the {axis.name}, and that no remainder wraps around.",
     )
+    :worked_out(span) => @unknown(
+      span,
+      "The derivation can't follow a divisor, mask or shift that isn't a constant or a choice among constants.",
+    )
     :too_large(span) => @unknown(span, "Deriving this takes numbers past 64 bits.")
   }
 }

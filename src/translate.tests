@@ -197,6 +197,11 @@ test "a motif of 48 by 48 can be kept in a dictionary" {
   expect row_of(returning("\{{entries}}[row % 48, col % 48]"), 47) == ".##.##.#"
 }
 
+test "two motifs of 48 by 48 can mask each other" {
+  motifs = "A = [[1, 3, 0] * 16] * 48\nB = [[1, 2] * 24] * 48\n"
+  expect row_of(motifs + returning("A[row % 48][col % 48] & B[row % 48][col % 48]")) == "##..#.##"
+}
+
 test "a motif of 8 by 8 can be kept in the bits of one number" {
   expect row_of(returning("0x0F1E3C78F0E1C387 >> (row % 8 * 8 + col % 8) & 1"), 7) == "####...."
 }

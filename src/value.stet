@@ -2,9 +2,10 @@
 //
 // An operation that leaves an operand out of its result has to keep that operand's errors, by
 // `after`. Otherwise a function that crashes in Python would get a repeat.
-import ./formula { Point, Span, place, position_in }
+import ./formula { Axis, Point, Span, place, position_in }
 import ./fractions
 import ./node { Node, Unsupported, in_python }
+import ./period
 import ./syntax { Arithmetic, Collection, Comparison, Function, Unary }
 import ./tables
 
@@ -17,8 +18,8 @@ pub type Value =
   | dictionary(keys: Frozen<List<Value>>, items: Frozen<List<Value>>)
   | routine(Frozen<Routine>)
   // The option at an index that depends on the crossing. Numbers stay in this form only while all
-  // are constants, so that `col % (4 if odd else 6)` can be derived for each divisor. The span
-  // is where the choice is made, which is the place to report if that fails.
+  // are constants or such choices, so that `col % (4 if odd else 6)` can be derived for each
+  // divisor. The span is where the choice is made, which is the place to report if that fails.
   | choice(Node, Frozen<List<Value>>, Span)
 
 pub data Routine { function: Function, defaults: List<Binding> }
@@ -73,9 +74,22 @@ pub fn Value.is_numeric(self) -> Bool {
 
   match self {
     :number(_) => true
-    :choice(_, options, _) => options.value.all(option => option.constant() is not none)
+    :choice(_, options, _) => options.value.all(option => option.is_numeric())
     else => false
   }
+}
+
+// A number that's neither a constant nor a choice among them.
+fn Value.is_worked_out(self) -> Bool { self is :number(own) and own.constant() is none }
+
+// A number that no remainder has wrapped yet.
+fn Value.is_growing(self) -> Bool {
+  :number(own) = self else return false
+  for axis in Axis.all {
+    _ = period.derive(own.formula.value, axis) catch _ { return true }
+  }
+
+  false
 }
 
 pub fn Value.size(self) -> Int {
@@ -88,6 +102,13 @@ pub fn Value.size(self) -> Int {
       1 + keys.value.sum(key => key.size()) + items.value.sum(item => item.size())
     :fraction(_) | :nothing | :routine(_) => 1
   }
+}
+
+fn Value.height(self) -> Int {
+  :choice(index, options, _) = self else return 1
+  var tallest = index.height
+  for option in options.value { tallest = max(tallest, option.height()) }
+  1 + tallest
 }
 
 pub fn not_a_number(span: Span) -> Unsupported {
@@ -118,9 +139,9 @@ pub fn choose(index: Node, take options: List<Value>, span: Span) -> Value {
   if index.constant() is some(n) and position_in(n, options.size) is some(at) { return options[at] }
 
   is_formula =
-    options.all(option => option.is_numeric()) and options.any(option => option.constant() is none)
+    options.any(option => option.is_worked_out()) and options.all(option => option.is_numeric())
   choice = Value.choice(index, Frozen.of(options), span)
-  if choice.size() > node.max_size { fail node.too_long(span) }
+  if choice.size() > node.max_size or choice.height() > node.max_height { fail node.too_long(span) }
   if is_formula { :number(choice.as_node(span)) } else { choice }
 }
 
@@ -252,7 +273,7 @@ pub fn either(left: Value, take right: Value, span: Span) -> Value {
     }
   }
 
-  is_flag = left is :number(own) and own.is_index_below(2)
+  is_flag = left.is_numeric() and left.as_node(span).is_index_below(2)
   choose(left.truth(span), [right, if is_flag { number(1, span) } else { left }], span)
 }
 
@@ -302,7 +323,15 @@ pub fn arithmetic(left: Value, operator: Arithmetic, right: Value, span: Span) -
   }
 
   needs_constant = operator is :divide | :remainder | :shift_right | :bit_and
-  if right is :choice(_, _, _) and (needs_constant or left.constant() is not none) {
+  if needs_constant and right is :choice(_, _, _) and left.is_growing() {
+    return by_each_constant(left, operator, right, span)
+  }
+
+  if operator is :bit_and and left is :choice(_, _, _) and right.is_growing() {
+    return by_each_constant(right, operator, left, span)
+  }
+
+  if right is :choice(_, _, _) and left.constant() is not none {
     return right.for_each_case(span, case => arithmetic(left, operator, case, span))
   }
 
@@ -310,7 +339,25 @@ pub fn arithmetic(left: Value, operator: Arithmetic, right: Value, span: Span) -
     return left.for_each_case(span, case => arithmetic(case, operator, right, span))
   }
 
+  // This shows that a remainder is in range and doesn't raise. It isn't needed, so it's left out
+  // for nested choices, where it would copy one whole motif for each square of another.
+  if needs_constant
+      and right is :choice(_, options, _)
+      and options.value.all(option => option.constant() is not none) {
+    cases = right.for_each_case(span, case => arithmetic(left, operator, case, span))
+    return :number(cases.as_node(span))
+  }
+
   :number(node.arithmetic(left.as_node(span), operator, right.as_node(span), span))
+}
+
+// The derivation can only wrap a growing number by a constant, so each one gets its own copy of it.
+fn by_each_constant(growing: Value, operator: Arithmetic, choice: Value, span: Span) -> Value {
+  choice.for_each_case(span, case => {
+    // A zero divisor, which a condition may keep out, raises whatever it's given and wraps nothing.
+    on_one = arithmetic(number(1, span), operator, case, span)
+    if on_one.constant() is none { on_one } else { arithmetic(growing, operator, case, span) }
+  })
 }
 
 spec fn compares(left: Int?, comparison: Comparison, right: Int?) -> Bool? {

@@ -26,6 +26,20 @@ test "a divisor that's chosen from constants has a period" {
   expect period.derive(modulo(column(), divisor).as_node(here).formula.value, :column) == 12
 }
 
+fn nested(levels: Int) -> Value {
+  var choice = constant(0)
+  for _ in 0..levels {
+    choice = choose(node.position(:column, here), [constant(1), choice], here)
+  }
+
+  choice
+}
+
+test "a choice is refused as soon as it nests deeper than a formula may" {
+  expect at_column(nested(1_999), 1) == 0
+  expect nested(2_000) fails Unsupported { .. }
+}
+
 test "a value that's dropped still raises" {
   checked = after([modulo(constant(1), column())], each(constant(5), column()), here)
   expect at_column(checked, 5) == 5

@@ -39,6 +39,7 @@ REPEATING = [
     "+R", "5 & G", "R ** 0", "K and R", "0 and R", "K or R", "R if K > 2 else R", "bool(R or None)", "R in range(1, 3)",
     "bool((['', 'x'][G % 2] and R) or [[], [0]][G % 2])", "('x' * 2 + '.')[G % 3] == 'x'", "[R, 1] == [R, R]",
     "col % K in range(-12, 12, 2)", "(row % K, col % K) in MOTIF", "MOTIF[row % 3, col // K % 3]",
+    "G % (R and 2 or 3)", "G >> GRID[G % 2][G % 3] & 1", "STEPS[G % 4] & G",
 ]
 # These may raise, or have no repeat.
 RISKY = ["G", "G < 500", "G * G", "G ^ G", "R // R", "G % R", "STEPS[R]", "RAGGED[G % 2][G % 3]", "BY_KEY[R]", "2 ** R", "1 << R"]

@@ -32,9 +32,11 @@ OPERANDS = ["col", "row", "(col + row)", "(2 * col - row)", "(col // 2)", "(col 
 
 # Each with its constants, and a test that keeps out those that raise.
 USES = [
-    ("{x} % n", [2, 3, 4, 6, -3, 0], "n"), ("{x} // n % 2", [1, 2, 3, -2, 0], "n"), ("divmod({x}, n)[1]", [2, 3, 4, 0], "n"),
+    ("{x} % n", [2, 3, 4, 6, -3, 0], "n"), ("{x} // n % 2", [1, 2, 3, -2, 0], "n"),
     ("{x} % (2 * n)", [1, 2, 3, 0], "n"), ("{x} % (n or 4)", [2, 3, 0], "1"), ("{x} >> n & 1", [0, 1, 2, -1], "n >= 0"),
     ("{x} & n", [0, 1, 2, 3, 6], "1"), ("n & {x}", [0, 1, 2, 3, 6], "1"),
+    # The unused quotient is listed if it may raise. With this lookup it always may, however n is chosen.
+    ("divmod({x} + [0][row % -1], n)[1]", [2, 3, 4, 0], "n"),
 ]
 
 
@@ -79,7 +81,7 @@ def check(rng):
         for column in range(-6, math.lcm(6, tile["column"])):
             assert bool(names["pattern"](row, column)) == (rows[row % len(rows)][column % len(rows[0])] == "#"), failure
 
-    # The index never leaves 0, so nothing raises if the first constant doesn't.
+    # The index never leaves 0, so only the first constant has to be one that doesn't raise.
     single = design(f"{[2 if 2 in chosen else max(chosen), *chosen]}[row % 1]", use, guard)
     assert last_cycles(source, run.stdout) == last_cycles(single, reports.weave(single, {}).stdout), failure
     return "woven"

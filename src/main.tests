@@ -460,3 +460,32 @@ test "a constant divisor, mask or shift isn't called worked out" with scenarios 
     expect weave(returning(code)).stdout.ends_with("{unwrapped}\n")
   })
 }
+
+test "the other terms keep their figure when counting stops" with scenarios {
+  source = """
+    def pattern(row, col):
+        a = (row + col) % 6 < 2
+        b = (row * col) % 3 < 2
+        return b and a
+    """
+  expected = """
+    Function: pattern, with `row` as the row and `col` as the column
+    Derived tile: 6 columns by 6 rows
+    Repeat: 6 columns by 6 rows
+    Frames: 6
+
+    Line  Term             Cycle
+       2  (row + col) % 6  6 columns, 6 rows
+       3  (row * col) % 3  3 columns, 3 rows
+
+    Too many frames: 6, and the loom has 3.
+      line 2: `(row + col) % 6` makes 6 kinds of column.
+      The other terms need at most 3 frames.
+      Counting stopped at --max-crossings, so some of these may need fewer frames.
+
+    """
+  with_tool(() => {
+    expect weave(source, "--frames 3 --max-crossings 36")
+      == CommandResult { exit_code: 1, stdout: expected }
+  })
+}

@@ -137,12 +137,35 @@ def explains_frames(design, cycles, named, blame):
     )
 
 
+def bounds_frames(design, cycles, named, blame):
+    rest = [at for at in design.all if at not in named]
+    return design.frames_for(rest, cycles) <= blame.others and all(
+        design.frames_for([at], cycles) <= size for at, size in named.items()
+    )
+
+
+def check_cut_short(design, limit):
+    """With few crossings to spare, a figure may be too high, but never too low."""
+    for tiles in [1, 2, 4]:
+        run = reports.weave(design.source, {"frames": limit}, f"--max-crossings={tiles * math.prod(design.tile.values())}")
+        assert run.returncode in (0, 1) and not run.stderr, run.stderr
+        if "Counting stopped" not in run.stdout:
+            return
+        blame = reports.blame(run.stdout, reports.COMPLAINTS["frames"])
+        named = {term.line - 2: term.size for term in blame.named}
+        assert named and blame.others <= limit
+        assert any(bounds_frames(design, cycles, named, blame) for cycles in design.tightest_cycles("column")), run.stdout
+        yield "cut short", "with others" if blame.others > 1 else "alone"
+
+
 def check(design, rng):
     limits = {measure: rng.choice([1, 2, 3, 4, 6, 8, 12]) for measure in reports.AXES}
     run = reports.weave(design.source, limits)
     assert run.returncode in (0, 1) and not run.stderr, run.stderr
     assert "Counting stopped" not in run.stdout
     check_table(design, run.stdout)
+    for limit in [2, 4]:
+        yield from check_cut_short(design, limit)
 
     for measure, axis in reports.AXES.items():
         blame = reports.blame(run.stdout, reports.COMPLAINTS[measure])
@@ -171,7 +194,7 @@ def main(seed=1, count=150):
             raise
 
     print(dict(outcomes))
-    assert len(outcomes) == 6
+    assert len(outcomes) == 8
 
 
 main(*map(int, sys.argv[1:]))

@@ -36,7 +36,8 @@
    its column or row 0 would change a crossing, or leave one that can't be worked out. In a tile that
    wasn't evaluated, it's at least a value that the function uses.
 9. The terms that aren't named are within the limit together, and each one that's named would take
-   them past it. For frames, the second part may fail if the report says that counting stopped.
+   them past it. For frames, the second part may fail if the report says that counting stopped. The
+   figure for the other terms is never too low, even then.
 10. A parameter that names an axis is never read as the other axis.
 11. Adding an unread constant of fractions changes only line numbers in a report, unless it would raise
     an error. Then no repeat is reported.

@@ -126,20 +126,42 @@ spec fn is_fair_by_frames(blame: Blame, sortings: [Kinds], width: Int, limit: In
   }
 }
 
+spec fn Blame.unnamed(self, count: Int) -> [Bool] {
+  range_list(0, count).map(term => not @names(term))
+}
+
+// The terms that aren't named tell apart no more kinds than this.
+spec fn have_kinds_within(is_unnamed: [Bool], sortings: [Kinds], width: Int, frames: Int) -> Bool {
+  any kept: Kinds {
+    kept.of_column.size == width and sorts_by(kept, is_unnamed, sortings) and kept.count <= frames
+  }
+}
+
+// The figure for the others is never too low. It has a frame for each kind of column that they tell
+// apart, or for each different column that they weave in a whole trial.
+spec fn covers_the_rest(blame: Blame, trials: Trials) -> Bool {
+  rest = blame.unnamed(trials.sortings.size)
+  have_kinds_within(rest, trials.sortings, trials.samples.size, blame.others)
+    or trials.fit(rest, blame.others)
+}
+
 // Several kinds of column may weave alike, as where stripes cross. So the kinds only pick out the
 // suspects, and each that fits beside the others in a trial is let off.
 pub fn for_frames(edit trials: Trials, limit: Limit) -> Blame {
   claim result.others <= limit and not result.culprits.is_empty()
+  claim covers_the_rest(result, trials)
 
   // So a term that's held still is never named.
   claim every culprit in result.culprits { (old trials).found.cycles.get(culprit.term) != 1 }
 
   var blame = by_kinds(trials.sortings, trials.samples.size, limit)
   count = trials.sortings.size
+  proof fair_kinds_are_within(blame, trials.sortings, trials.samples.size, limit)
 
   // Terms can cancel, so letting one off may make room for another.
   loop {
     invariant blame.others <= limit and not blame.culprits.is_empty()
+    invariant covers_the_rest(blame, trials)
     invariant every culprit in blame.culprits { (old trials).found.cycles.get(culprit.term) != 1 }
 
     suspects = blame.culprits.sorted_by(culprit => culprit.size).map(culprit => culprit.term)
@@ -149,16 +171,26 @@ pub fn for_frames(edit trials: Trials, limit: Limit) -> Blame {
 
   // Where a trial is cut short, the kinds are still a bound.
   others = trials.frames_for(blame.rest(count), blame.others) else blame.others
-  culprits = blame.culprits.map(culprit => Culprit {
-    term: culprit.term,
-    size: trials.frames_for(Set.of([culprit.term]), culprit.size) else culprit.size,
-  })
+  var culprits = List<Culprit>()
+  for at, culprit in blame.culprits {
+    invariant culprits.size == at
+      and every done in 0..at { culprits[done].term == blame.culprits[done].term }
 
+    alone = List.filled_by(count, term => term == culprit.term)
+    culprits.push(Culprit {
+      ..culprit,
+      size: trials.frames_for(alone, culprit.size) else culprit.size,
+    })
+  }
+
+  proof same_terms_leave_same_rest(blame, Blame { culprits, others }, count)
   Blame { culprits, others }
 }
 
 // Tries the suspects together and then by halves, so that many stripes take a single trial.
 fn let_off(edit trials: Trials, take blame: Blame, suspects: [Size], limit: Limit) -> Blame {
+  proved require covers_the_rest(blame, trials)
+  claim covers_the_rest(result, trials)
   claim result.others <= max((old blame).others, limit)
   claim (old blame).culprits.is_empty() or not result.culprits.is_empty()
   claim every culprit in result.culprits { (old blame).culprits.has(culprit) }
@@ -181,10 +213,12 @@ fn let_off(edit trials: Trials, take blame: Blame, suspects: [Size], limit: Limi
   let_off(edit trials, halfway, suspects[half..], limit)
 }
 
-// The terms that aren't named.
-fn Blame.rest(self, count: Size) -> Set<Size> {
-  Set.of(List.filled_by(count, term => Size(term)))
-    .difference(Set.of(@culprits.map(culprit => culprit.term)))
+// True for each term that isn't named.
+fn Blame.rest(self, count: Size) -> List<Bool> {
+  claim result == @unnamed(count)
+
+  named = Set.of(@culprits.map(culprit => Int(culprit.term)))
+  List.filled_by(count, term => not named.has(term))
 }
 
 // Columns that no term tells apart share a frame. So a wide stripe costs less than a narrow twill.

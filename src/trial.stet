@@ -50,23 +50,64 @@ fn kinds_by(term: Term, cycle: Period, height: Period) -> Kinds {
   sorted
 }
 
+// The design with some terms moving through `columns`, and the rest held at each of `holds` in
+// turn.
+data Trial { paired: Formula, derived: Tile, columns: List<Size>, holds: List<Size> }
+
+fn Trial.crossing(self, held: Size, row: Int, column: Size) -> Bool? {
+  value_at(@paired, row, held * @derived.width + column).map(n => n != 0)
+}
+
+spec fn Trial.weave_alike(self, held: Size, a: Size, b: Size) -> Bool {
+  every row in 0..@derived.height { @crossing(held, row, a) == @crossing(held, row, b) }
+}
+
+// How many of these columns are different.
+spec fn Trial.frames(self, held: Size, columns: [Size]) -> Int {
+  claim 0 <= result <= columns.size
+
+  last = columns.last() else return 0
+  earlier = columns[..columns.size - 1]
+  @frames(held, earlier)
+    + if any other in earlier { @weave_alike(held, other, last) } { 0 } else { 1 }
+}
+
+spec fn Trial.fits(self, frames: Int) -> Bool {
+  every held in @holds { @frames(held, @columns) <= frames }
+}
+
+// The moving terms need no more frames than this, in a trial that's woven to its end.
+pub spec fn Trials.fit(self, is_moving: [Bool], frames: Int) -> Bool {
+  trial_of(@found, @derived, @samples, @sortings, is_moving).fits(frames)
+}
+
 // The most different columns that the moving terms make, wherever the rest are held. It stops
 // counting at `enough`, and returns none if the crossings run out first.
-pub fn Trials.frames_for(edit self, moving: Set<Size>, enough: Period) -> Period? {
+pub fn Trials.frames_for(edit self, is_moving: [Bool], enough: Period) -> Period? {
   claim if result is some(frames) { frames <= enough }
+  claim if result is some(frames) and frames < enough { @fit(is_moving, frames) }
 
-  columns = @columns_told_apart(term => moving.has(term))
-  ceiling = min(enough, columns.size)
-  held_terms =
-    List.filled_by(@sortings.size, term => Size(term)).filter(term => not moving.has(term))
-  paired = terms.paired(@found.formula, held_terms.map(term => @found.terms[term]), @derived.width)
-
+  trial = trial_of(@found, @derived, @samples, @sortings, is_moving)
+  ceiling = min(enough, trial.columns.size)
   var most: Period = 1
-  for held in @columns_told_apart(term => not moving.has(term)) {
+  for done, held in trial.holds {
+    invariant most <= ceiling
+    invariant every earlier in trial.holds[..done] { trial.frames(earlier, trial.columns) <= most }
+
     var lifts = Set<List<Bool?>>()
-    for column in columns {
+    for at, column in trial.columns {
+      invariant lifts.size <= most <= ceiling
+      invariant every earlier in trial.holds[..done] {
+        trial.frames(earlier, trial.columns) <= most
+      }
+
+      invariant lifts.size == trial.frames(held, trial.columns[..at])
+      invariant every lift: List<Bool?> {
+        lifts.has(lift) == any other in trial.columns[..at] { trial.is_lift(held, other, lift) }
+      }
+
       if most == ceiling { return most }
-      lifts.add(try @lift(paired, held * @derived.width + column))
+      lifts.add(try @lift(trial, held, column))
       most = max(most, lifts.size)
     }
   }
@@ -74,24 +115,49 @@ pub fn Trials.frames_for(edit self, moving: Set<Size>, enough: Period) -> Period
   most
 }
 
-// A column for each kind that these terms tell apart. They treat the others like one of those.
-fn Trials.columns_told_apart(self, is_counted: fn(Size) -> Bool) -> List<Size> {
-  var joint = all_alike(@samples.size)
-  for term, sorted in @sortings {
-    if is_counted(term) { joint = joint.refined(at => sorted.of_column[at]) }
-  }
-
-  joint.first_columns().map(at => @samples[at])
+spec fn Trial.is_lift(self, held: Size, column: Size, lift: [Bool?]) -> Bool {
+  lift.size == @derived.height
+    and every row in 0..@derived.height { lift[row] == @crossing(held, row, column) }
 }
 
-fn Trials.lift(edit self, formula: Formula, column: Int) -> List<Bool?>? {
-  if @crossings_left < @derived.height {
+fn trial_of(
+  found: Trimmed,
+  derived: Tile,
+  samples: [Size],
+  sortings: [Kinds],
+  is_moving: [Bool],
+) -> Trial {
+  claim not result.columns.is_empty()
+
+  held_terms = List.filled_by(sortings.size, term => Size(term)).filter(term => not is_moving[term])
+  Trial {
+    paired: terms.paired(found.formula, held_terms.map(term => found.terms[term]), derived.width),
+    derived,
+    columns: columns_told_apart(samples, sortings, is_moving),
+    holds: columns_told_apart(samples, sortings, is_moving.map(moves => not moves)),
+  }
+}
+
+// A column for each kind that these terms tell apart. They treat the others like one of those.
+fn columns_told_apart(samples: [Size], sortings: [Kinds], is_counted: [Bool]) -> List<Size> {
+  var joint = all_alike(samples.size)
+  for term, sorted in sortings {
+    if is_counted[term] { joint = joint.refined(at => sorted.of_column[at]) }
+  }
+
+  joint.first_columns().map(at => samples[at])
+}
+
+fn Trials.lift(edit self, trial: Trial, held: Size, column: Size) -> List<Bool?>? {
+  claim if result is some(lift) { trial.is_lift(held, column, lift) }
+
+  if @crossings_left < trial.derived.height {
     @is_cut_short = true
     return none
   }
 
-  @crossings_left -= @derived.height
-  List.filled_by(@derived.height, row => value_at(formula, row, column).map(n => n != 0))
+  @crossings_left -= trial.derived.height
+  List.filled_by(trial.derived.height, row => trial.crossing(held, row, column))
 }
 
 // The designer's formula has a value everywhere. But a part of it may have none where a condition

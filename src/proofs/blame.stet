@@ -153,3 +153,24 @@ proof fn fewer_kinds(coarse: Kinds, fine: Kinds) {
     fine.count,
   )
 }
+
+// Trials
+
+proof fn fair_kinds_are_within(blame: Blame, sortings: [Kinds], width: Int, limit: Int) {
+  require is_fair_by_frames(blame, sortings, width, limit)
+  claim have_kinds_within(blame.unnamed(sortings.size), sortings, width, blame.others)
+
+  prove every kept: Kinds {
+    if sorts_by_the_rest(kept, blame, sortings) {
+      sorts_by(kept, blame.unnamed(sortings.size), sortings)
+    }
+  }
+}
+
+proof fn same_terms_leave_same_rest(first: Blame, second: Blame, count: Size) {
+  require first.culprits.size == second.culprits.size
+  require every at, culprit in first.culprits { culprit.term == second.culprits[at].term }
+  claim first.unnamed(count) == second.unnamed(count)
+
+  prove every term in 0..count { first.names(term) == second.names(term) }
+}

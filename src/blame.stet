@@ -145,11 +145,26 @@ spec fn covers_the_rest(blame: Blame, trials: Trials) -> Bool {
     or trials.fit(rest, blame.others)
 }
 
+spec fn Blame.unnamed_or(self, term: Int, count: Int) -> [Bool] {
+  range_list(0, count).map(other => other == term or not @names(other))
+}
+
+// The term would take the others past the limit. If no other is named, that's the whole design.
+spec fn is_too_much(term: Size, blame: Blame, trials: Trials, limit: Int) -> Bool {
+  (every culprit in blame.culprits { culprit.term == term })
+    or not trials.fit(blame.unnamed_or(term, trials.sortings.size), limit)
+}
+
+spec fn names_none_that_fits(blame: Blame, trials: Trials, limit: Int) -> Bool {
+  every culprit in blame.culprits { is_too_much(culprit.term, blame, trials, limit) }
+}
+
 // Several kinds of column may weave alike, as where stripes cross. So the kinds only pick out the
 // suspects, and each that fits beside the others in a trial is let off.
 pub fn for_frames(edit trials: Trials, limit: Limit) -> Blame {
   claim result.others <= limit and not result.culprits.is_empty()
   claim covers_the_rest(result, trials)
+  claim trials.is_cut_short or names_none_that_fits(result, trials, limit)
 
   // So a term that's held still is never named.
   claim every culprit in result.culprits { (old trials).found.cycles.get(culprit.term) != 1 }
@@ -173,6 +188,7 @@ pub fn for_frames(edit trials: Trials, limit: Limit) -> Blame {
   others = trials.frames_for(blame.rest(count), blame.others) else blame.others
   var culprits = List<Culprit>()
   for at, culprit in blame.culprits {
+    invariant trials.is_cut_short or names_none_that_fits(blame, trials, limit)
     invariant culprits.size == at
       and every done in 0..at { culprits[done].term == blame.culprits[done].term }
 
@@ -183,7 +199,7 @@ pub fn for_frames(edit trials: Trials, limit: Limit) -> Blame {
     })
   }
 
-  proof same_terms_leave_same_rest(blame, Blame { culprits, others }, count)
+  proof only_the_terms_count(blame, Blame { culprits, others }, trials, limit)
   Blame { culprits, others }
 }
 
@@ -194,6 +210,16 @@ fn let_off(edit trials: Trials, take blame: Blame, suspects: [Size], limit: Limi
   claim result.others <= max((old blame).others, limit)
   claim (old blame).culprits.is_empty() or not result.culprits.is_empty()
   claim every culprit in result.culprits { (old blame).culprits.has(culprit) }
+  claim trials.is_cut_short or not (old trials).is_cut_short
+
+  // If nobody is let off, each suspect has been tried alone.
+  claim result.culprits.size <= (old blame).culprits.size
+  claim if result.culprits.size == (old blame).culprits.size {
+    result.culprits == (old blame).culprits
+      and (trials.is_cut_short or every term in suspects {
+        if result.names(term) { is_too_much(term, result, trials, limit) }
+      })
+  }
 
   fewer = Blame {
     ..blame,

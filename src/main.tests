@@ -489,3 +489,32 @@ test "the other terms keep their figure when counting stops" with scenarios {
       == CommandResult { exit_code: 1, stdout: expected }
   })
 }
+
+test "a term is let off if it fits once another has been" with scenarios {
+  source = """
+    def pattern(row, col):
+        a = (row * col) % 4 < 2
+        b = (row + col) % 4 < 3
+        c = (row + col) % 4 == 0
+        return (a or c) and b
+    """
+  expected = """
+    Function: pattern, with `row` as the row and `col` as the column
+    Derived tile: 4 columns by 4 rows
+    Repeat: 4 columns by 4 rows
+    Frames: 4
+
+    Line  Term             Cycle
+       2  (row * col) % 4  4 columns, 4 rows
+       3  (row + col) % 4  4 columns, 4 rows
+       4  (row + col) % 4  4 columns, 4 rows
+
+    Too many frames: 4, and the loom has 3.
+      line 3: `(row + col) % 4` makes 4 kinds of column.
+      The other terms need at most 3 frames.
+
+    """
+  with_tool(() => {
+    expect weave(source, "--frames 3") == CommandResult { exit_code: 1, stdout: expected }
+  })
+}

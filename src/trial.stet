@@ -65,6 +65,7 @@ spec fn Trial.weave_alike(self, held: Size, a: Size, b: Size) -> Bool {
 // How many of these columns are different.
 spec fn Trial.frames(self, held: Size, columns: [Size]) -> Int {
   claim 0 <= result <= columns.size
+  claim every size in 0..columns.size { @frames(held, columns[..size]) <= result }
 
   last = columns.last() else return 0
   earlier = columns[..columns.size - 1]
@@ -86,17 +87,19 @@ pub spec fn Trials.fit(self, is_moving: [Bool], frames: Int) -> Bool {
 pub fn Trials.frames_for(edit self, is_moving: [Bool], enough: Period) -> Period? {
   claim if result is some(frames) { frames <= enough }
   claim if result is some(frames) and frames < enough { @fit(is_moving, frames) }
+  claim if result is some(frames) and frames > 1 { not @fit(is_moving, frames - 1) }
+  claim @is_cut_short == (old @is_cut_short or result is none)
 
   trial = trial_of(@found, @derived, @samples, @sortings, is_moving)
   ceiling = min(enough, trial.columns.size)
   var most: Period = 1
   for done, held in trial.holds {
-    invariant most <= ceiling
+    invariant most <= ceiling and (most == 1 or not trial.fits(most - 1))
     invariant every earlier in trial.holds[..done] { trial.frames(earlier, trial.columns) <= most }
 
     var lifts = Set<List<Bool?>>()
     for at, column in trial.columns {
-      invariant lifts.size <= most <= ceiling
+      invariant lifts.size <= most <= ceiling and (most == 1 or not trial.fits(most - 1))
       invariant every earlier in trial.holds[..done] {
         trial.frames(earlier, trial.columns) <= most
       }

@@ -167,10 +167,17 @@ proof fn fair_kinds_are_within(blame: Blame, sortings: [Kinds], width: Int, limi
   }
 }
 
-proof fn same_terms_leave_same_rest(first: Blame, second: Blame, count: Size) {
+proof fn only_the_terms_count(first: Blame, second: Blame, trials: Trials, limit: Int) {
   require first.culprits.size == second.culprits.size
   require every at, culprit in first.culprits { culprit.term == second.culprits[at].term }
-  claim first.unnamed(count) == second.unnamed(count)
+  claim first.unnamed(trials.sortings.size) == second.unnamed(trials.sortings.size)
+  claim if names_none_that_fits(first, trials, limit) {
+    names_none_that_fits(second, trials, limit)
+  }
 
+  spec count = trials.sortings.size
   prove every term in 0..count { first.names(term) == second.names(term) }
+  prove every culprit in second.culprits {
+    first.unnamed_or(culprit.term, count) == second.unnamed_or(culprit.term, count)
+  }
 }

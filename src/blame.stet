@@ -176,8 +176,10 @@ pub fn for_frames(edit trials: Trials, limit: Limit) -> Blame {
   // Terms can cancel, so letting one off may make room for another.
   loop {
     invariant blame.others <= limit and not blame.culprits.is_empty()
-    invariant covers_the_rest(blame, trials)
     invariant every culprit in blame.culprits { (old trials).found.cycles.get(culprit.term) != 1 }
+
+    // The figure only ever changes to that of a whole trial.
+    invariant covers_the_rest(blame, trials)
 
     suspects = blame.culprits.sorted_by(culprit => culprit.size).map(culprit => culprit.term)
     blame = let_off(edit trials, blame, suspects, limit)

@@ -159,12 +159,6 @@ proof fn fewer_kinds(coarse: Kinds, fine: Kinds) {
 proof fn fair_kinds_are_within(blame: Blame, sortings: [Kinds], width: Int, limit: Int) {
   require is_fair_by_frames(blame, sortings, width, limit)
   claim have_kinds_within(blame.unnamed(sortings.size), sortings, width, blame.others)
-
-  prove every kept: Kinds {
-    if sorts_by_the_rest(kept, blame, sortings) {
-      sorts_by(kept, blame.unnamed(sortings.size), sortings)
-    }
-  }
 }
 
 proof fn only_the_terms_count(first: Blame, second: Blame, trials: Trials, limit: Int) {
@@ -173,11 +167,5 @@ proof fn only_the_terms_count(first: Blame, second: Blame, trials: Trials, limit
   claim first.unnamed(trials.sortings.size) == second.unnamed(trials.sortings.size)
   claim if names_none_that_fits(first, trials, limit) {
     names_none_that_fits(second, trials, limit)
-  }
-
-  spec count = trials.sortings.size
-  prove every term in 0..count { first.names(term) == second.names(term) }
-  prove every culprit in second.culprits {
-    first.unnamed_or(culprit.term, count) == second.unnamed_or(culprit.term, count)
   }
 }

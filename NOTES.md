@@ -4,23 +4,6 @@
 - **Should an unread constant be allowed to do more with a fraction than `+ - * /`?** The ticket names
   only those. So `ENDS = int(SETT * 40)`, `SETT ** 2` or `SETT > 20` at the top still makes the repeat
   unknown, though the function never reads it.
-- **What are the loom's limits?** SPEC.md names none. So the designer gives them, as a number of
-  frames, a width and a height, and a limit that's left out isn't checked.
-- **Which term is at fault when several share the blame?** Cycles of 4 and 7 make a width of 28, and
-  dropping either would fit 24. The report names as few different cycles as it can find, and in a tie keeps the
-  smaller ones, so here it names the 7.
-- **When does a term matter?** It's judged on the cloth as it is, one term at a time. So two terms that
-  cancel each other both matter, and may be named. And the figure for the other terms is about this
-  cloth: taking a named term out may uncover a cycle that it hid, as `col % 6 != 1` hides most of
-  `col % 10 == 0` when they're joined by `or`.
-- **Should more Python be followed?** Each of these has a repeat and is reported as unknown: 20 `if`s in
-  a row that set a flag, a motif in 64 bits whose top bit is set, and a table that mixes numbers with
-  `None` or text and is compared.
-- **Should a file that Python can't load get a repeat?** `import nosuch` and a broken annotation are
-  passed over, since checking them means running code. So is a change that an import, the main block
-  or an assignment to `__builtins__` makes to what the function sees.
-- **Is Python that the command can't follow an error?** It's reported as unknown, with the place,
-  since it's a formula with no derivable repeat.
 
 ## Rules that must always hold
 1. Shifting the pattern by the reported width or height never changes a crossing.
@@ -44,12 +27,15 @@
 12. However a divisor, mask or shift is chosen, the crossings are the ones that Python gives.
 
 ## Other rules
+- The designer gives the loom's limits, and the command has none of its own.
+- Python that the command can't follow isn't an error. It's reported as unknown, with the place.
 - The thread is on top where Python counts the result as true, so a missing `return` means below.
 - Rows and columns count from 0, and the cloth has no edges. So a selvage such as `col < 4` has no
   repeat, and nor does a function that only repeats from column 0 on.
 - A column that's always up, or always down, takes a frame like any other.
-- An `if __name__ == "__main__":` block is ignored. Any other code at the top of the file, apart from
-  imports, assignments and functions, makes the repeat unknown, since it could change a table.
+- The design is what importing the file gives, so an `if __name__ == "__main__":` block doesn't count.
+  Any other code at the top of the file, apart from imports, assignments and functions, makes the repeat
+  unknown, since it could change a table.
 - Arithmetic between a choice among constants and one constant is still such a choice, as in `col % (2 * n)`.
   Arithmetic between two choices is worked out.
 - A zero divisor or a negative shift in a choice is an error only at a crossing that reaches it.
@@ -59,9 +45,13 @@
   `YARN["ends"]` or `len(WEIGHTS)` may. In `SETT, ENDS = 24.5, 4`, only `SETT` does.
 - A default counts as read only where its parameter is, and code that a constant condition skips reads nothing.
 - `1200 / 0` at the top makes the repeat unknown, with exit code 3, and the division is quoted.
-- Imports and annotations are taken to work. One that would stop Python loading the file isn't noticed.
+- Imports and annotations are taken to work and to change nothing. So `import nosuch` and a broken
+  annotation aren't noticed, and nor is a change made by an import or through `__builtins__`.
+- A table that mixes numbers with `None` or text makes the repeat unknown where its item is compared or
+  used as a number.
 - Numbers have 64 bits with a sign, so 2**63 and any shift of 63 or more to the left make the repeat
-  unknown. So does a negative power or shift, even where Python would raise an error.
+  unknown, even in an unread constant such as `10**20 / 3`. So does a negative power or shift, even
+  where Python would raise an error.
 - A name with no value, or a call with the wrong arguments, makes the repeat unknown.
 - An error in a tile that's too large to evaluate isn't found. Such a tile gets no verdict, only a
   warning for each limit that it may pass. A warning's figure leaves out values that are never used.
@@ -73,6 +63,11 @@
   with the rest held at any one column. A term's "kinds of column" is that figure for it alone. If
   counting takes more than `--max-crossings`, the report says so. Its figures are then only upper
   bounds, and a term may be named that would fit.
+- Where several terms share the blame, the report names as few different cycles as it can find, and in a
+  tie keeps the smaller ones. So of cycles of 4 and 7 on a loom of 24 columns, it names the 7.
+- Whether a term matters is judged on the cloth as it is, one term at a time. So two terms that cancel
+  each other both matter, and may be named. The figure for the other terms is about this cloth too, and
+  taking a named term out may uncover a cycle that it hid.
 - Terms that can't change a crossing are held still before the others are judged. If several stand
   in for each other, enough of them are kept to make the cloth.
 - A formula is unknown if, with its names, helpers and branches written out, it has over 2,000,000

@@ -54,6 +54,24 @@ test "an error counts if Python would meet it, even in a value that isn't used" 
   expect row_of("N = 1 // 0\n" + returning("1")) fails FaultAt { .. }
 }
 
+test "imports and annotations are taken to work, and the main block doesn't count" {
+  source = """
+    import nosuch
+    SIZE: Nosuch = 2
+    def f(row: Nosuch, col): return col % SIZE
+    if __name__ == "__main__": SIZE = 3
+    """
+  expect row_of(source) == ".#.#.#.#"
+}
+
+test "a table of mixed kinds can be looked up, but not compared or added to" {
+  table = "T = [1, None, 'a', 0]\n"
+  expect row_of(table + returning("T[col % 4]")) == "#.#.#.#."
+  expect pattern_of(
+    table + returning(each("T[col % 4] == 1", "T[col % 4] + 1"))
+  ) fails Unsupported { .. }
+}
+
 test "a local name hides the file's, even before it's assigned" {
   expect pattern_of("n = 2\ndef f(row, col):\n  n += 1\n  return col % n") fails Unsupported { .. }
 }

@@ -1,9 +1,10 @@
 # Notes
 
 ## Open questions
-- **Should an unread constant be allowed to do more with a fraction than `+ - * /`?** The ticket names
-  only those. So `ENDS = int(SETT * 40)`, `SETT ** 2` or `SETT > 20` at the top still makes the repeat
-  unknown, though the function never reads it.
+- **Should an `if` at the top of the file be followed outside a loop?** The ticket names only loops, so
+  it's followed inside one, and elsewhere at the top it still makes the repeat unknown.
+- **Is a list "being looped over" in `RUN += RUN` or `RUN.extend(reversed(RUN))`?** It's taken not to be,
+  since Python's answer is plain. In `RUN.extend(n for n in RUN)` it is.
 
 ## Rules that must always hold
 1. Shifting the pattern by the reported width or height never changes a crossing.
@@ -25,6 +26,12 @@
 11. Adding an unread constant of fractions changes only line numbers in a report, unless it would raise
     an error. Then no repeat is reported.
 12. However a divisor, mask or shift is chosen, the crossings are the ones that Python gives.
+13. A design that builds its tables gets the same repeat, frames and draft as one with those tables
+    written out, or else is unknown for a reason that README.md gives.
+14. Whenever a repeat is reported, its crossings are those that running the design gives, in any order.
+    So a change to a shared list makes the repeat unknown.
+15. An error while building a table gives no repeat, even if the table is never read. A round that's
+    skipped raises nothing.
 
 ## Other rules
 - The designer gives the loom's limits, and the command has none of its own.
@@ -34,8 +41,18 @@
   repeat, and nor does a function that only repeats from column 0 on.
 - A column that's always up, or always down, takes a frame like any other.
 - The design is what importing the file gives, so an `if __name__ == "__main__":` block doesn't count.
-  Any other code at the top of the file, apart from imports, assignments and functions, makes the repeat
-  unknown, since it could change a table.
+  Any other code at the top of the file, apart from imports, assignments, functions, `for` loops, changes
+  to lists and calls by name, makes the repeat unknown, since it could change a table.
+- Whether a list is shared is judged when it's changed. So it may be changed again once its other name
+  has a new value, its loop has ended, or the helper that it was passed to has returned.
+- `append` and `extend` are followed only as statements of their own. The list has to be reached from a
+  name by constant indexes or keys. A dictionary or a set can't be changed.
+- A bound or an index counts as constant if it's the same in every case, as `len(MOTIF[row % 4])` may be.
+- A generator is also gone through on the spot by `min`, `max`, `in`, `*`, `extend`, `+=` and unpacking,
+  and as an arm of `a if test else b` in any such place. Passing it to a helper, or returning it, keeps it.
+- `min` or `max` of a generator that gives nothing at some crossing is reported as a look outside its table.
+- Built-ins and methods take no named arguments. A `*` in a call, a set or an assignment's names is unknown.
+- A term inside a loop or a comprehension is listed once, at its own line, with each of its cycles.
 - Arithmetic between a choice among constants and one constant is still such a choice, as in `col % (2 * n)`.
   Arithmetic between two choices is worked out.
 - A zero divisor or a negative shift in a choice is an error only at a crossing that reaches it.
@@ -43,6 +60,7 @@
   `12 % col`. A cause inside it that no remainder could mend, such as `col < 4`, keeps its own reason.
 - A constant comes from a fraction if working it out meets one, even if it ends up whole, as
   `YARN["ends"]` or `len(WEIGHTS)` may. In `SETT, ENDS = 24.5, 4`, only `SETT` does.
+  At the top, so does whatever is assigned or changed under a `for` or an `if` whose own line meets one.
 - A default counts as read only where its parameter is, and code that a constant condition skips reads nothing.
 - `1200 / 0` at the top makes the repeat unknown, with exit code 3, and the division is quoted.
 - Imports and annotations are taken to work and to change nothing. So `import nosuch` and a broken

@@ -518,3 +518,30 @@ test "a term is let off if it fits once another has been" with scenarios {
     expect weave(source, "--frames 3") == CommandResult { exit_code: 1, stdout: expected }
   })
 }
+
+fn cant_follow(code: Str, what: Str) -> CommandResult {
+  unknown_at(code, "The derivation can't follow {what}.")
+}
+
+test "another built-in is named, whatever its arguments are" with scenarios {
+  with_tool(() => {
+    for code in ["pow(2, col, 5)", "round(col / 2)", "sorted([1], key=abs)", "map(int, '01')"] {
+      expect weave(returning(code)) == cant_follow(code, "the built-in `{code.cut('(').0}`")
+    }
+
+    expect weave("def f(row, col):\n  print(col)")
+      == cant_follow("print(col)", "the built-in `print`")
+    expect weave(returning("[pow][0]")) == cant_follow("pow", "the built-in `pow`")
+    expect weave(returning("[abs][0]")) == cant_follow("abs", "the built-in `abs` outside a call")
+    expect weave(returning("power(2)"))
+      == cant_follow("power(2)", "a name that the file gives no value here")
+  })
+}
+
+test "a `while` loop is unknown" with scenarios {
+  expected = cant_follow("while n: n -= 1", "a `while` loop")
+  with_tool(() => {
+    expect weave("def f(row, n):\n  while n: n -= 1") == expected
+    expect weave("n = 3\nwhile n: n -= 1\n" + returning("1")) == expected
+  })
+}

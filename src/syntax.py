@@ -1,5 +1,6 @@
 """Turns Python's ast into the tree of syntax.stet. The designer's code is never run."""
 import ast
+import builtins
 import importlib.util
 import itertools
 import symtable
@@ -24,6 +25,7 @@ COMPARISONS = {
 }
 UNARY = {ast.UAdd: Unary.plus, ast.USub: Unary.minus, ast.Invert: Unary.invert, ast.Not: Unary.negate}
 COLLECTIONS = {ast.List: Collection.list, ast.Tuple: Collection.tuple, ast.Set: Collection.set}
+BUILTINS = [name for name in dir(builtins) if not name.startswith("_")] + ["__import__"]
 
 
 def parse(file: bytes) -> Script:
@@ -35,7 +37,7 @@ def parse(file: bytes) -> Script:
         reader = Reader(source)
         top_level = reader.block([node for node in tree.body if not is_main_guard(node)])
         reader.finish()
-        return Script(source, reader.all_expressions, reader.all_blocks, top_level)
+        return Script(source, reader.all_expressions, reader.all_blocks, top_level, BUILTINS)
     except SyntaxError as error:
         raise InvalidPython(error.lineno or None, printable(error.msg))
     except (ValueError, LookupError) as error:  # The bytes aren't text in the file's encoding.
@@ -131,8 +133,12 @@ class Reader:
                 return self.definition(node)
             case ast.Import(names) | ast.ImportFrom(_, names) if names[0].name != "*":
                 return Action.imports([each.asname or each.name.partition(".")[0] for each in names])
-            case ast.For() | ast.While():
+            case ast.Expr(ast.Call(ast.Name()) as call):
+                return Action.assign([], self.expression(call))
+            case ast.For():
                 return Action.unsupported("a loop")
+            case ast.While():
+                return Action.unsupported("a `while` loop")
         return Action.unsupported("this kind of statement")
 
     def definition(self, node):
@@ -150,7 +156,7 @@ class Reader:
 
         return Action.define(Function(
             node.name,
-            [Parameter(self.span(each), each.arg) for each in parameters],
+            [Parameter(self.span(each), each.arg, each in signature.args) for each in parameters],
             self.expressions(signature.defaults),
             self.locals[node.name, node.lineno],
             self.block(node.body),
@@ -197,13 +203,16 @@ class Reader:
                 return Form.conditional(*self.expressions([test, yes, no]))
             case ast.Subscript(table, index):
                 return Form.subscript(self.expression(table), self.expression(index))
-            case ast.Call(ast.Name(name), arguments, []):
-                return Form.call(name, self.expressions(arguments))
-            case ast.Call(ast.Name()):
-                return Form.unsupported("a call with named arguments")
+            case ast.Call(ast.Name(name), arguments, named):
+                return Form.call(name, self.expressions(arguments), [self.named(each) for each in named])
             case ast.Call():
                 return Form.unsupported("a call to a method or a library")
         return Form.unsupported("this kind of expression")
+
+    def named(self, argument):
+        if argument.arg is None:
+            return "", self.add(self.span(argument), Form.unsupported("`**` in a call"))
+        return argument.arg, self.expression(argument.value)
 
     def logic(self, operator, operands):
         """Reads `a and b and c` as `a and (b and c)`."""

@@ -15,6 +15,7 @@ pub data Script {
   expressions: List<Expression>,
   blocks: List<List<Statement>>,
   top_level: BlockId,
+  builtins: List<Text>,  // The names that Python gives a value to.
 }
 
 pub type ExpressionId = Size
@@ -23,13 +24,13 @@ pub type BlockId = Size
 pub data Statement { span: Span, action: Action }
 
 pub type Action =
-  | assign(List<Target>, ExpressionId)
+  | assign(List<Target>, ExpressionId)      // A call on a line of its own has no targets.
   | update(Text, Arithmetic, ExpressionId)  // As in `x += 1`.
   | branch(ExpressionId, BlockId, BlockId)
   | give(ExpressionId)  // A `return`.
   | define(Function)
   | imports(List<Text>)
-  | unsupported(Text)  // Says what kind of thing it is, as in "a loop".
+  | unsupported(Text)  // Says what kind of thing it is, as in "a decorator".
 
 pub type Target = variable(Text) | unpack(List<Text>)
 
@@ -41,7 +42,7 @@ pub data Function {
   body: BlockId,
 }
 
-pub data Parameter { span: Span, title: Text }
+pub data Parameter { span: Span, title: Text, may_be_named: Bool }
 
 pub data Expression { span: Span, form: Form }
 
@@ -60,7 +61,7 @@ pub type Form =
   | logic(Logic, ExpressionId, ExpressionId)
   | conditional(ExpressionId, ExpressionId, ExpressionId)  // The test comes first.
   | subscript(ExpressionId, ExpressionId)
-  | call(Text, List<ExpressionId>)
+  | call(Text, List<ExpressionId>, List<(Text, ExpressionId)>)  // The last are passed by name.
   | unsupported(Text)
 
 pub type Collection = list | tuple | set | range

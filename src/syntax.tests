@@ -21,7 +21,7 @@ test "spans count bytes, whatever the file's encoding and line endings" {
 
 test "the file isn't run, and its main block is left out" {
   expect only_action("while True: pass\nif __name__ == '__main__': print(1)")
-    == :unsupported("a loop")
+    == :unsupported("a `while` loop")
 }
 
 test "what could change a table or a function unseen is unsupported" {

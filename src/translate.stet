@@ -97,7 +97,7 @@ fn Translator.translated(edit self, title: Str, span: Span) -> Pattern {
   if is_swapped { arguments.reverse() }
 
   @fraction = fraction
-  returned = @call(copy routine.value, arguments, span)
+  returned = @call(copy routine.value, arguments, [], span)
   @refuse_fraction()
   answer = value.after(assigned, returned, span)
   Pattern {
@@ -201,6 +201,7 @@ fn bind(target: Target, assigned: Value, edit scope: Scope, span: Span) {
 }
 
 fn Translator.look_up(edit self, name: Str, scope: Scope, span: Span) -> Value {
+  if @is_builtin(name, scope) { @refuse_builtin(name, span) }
   binding = if scope.has(name) { scope.get(name) } else { @globals.get(name) }
   some(some(found)) = binding
     else fail Unsupported { span, what: "a name that the file gives no value here" }
@@ -208,21 +209,80 @@ fn Translator.look_up(edit self, name: Str, scope: Scope, span: Span) -> Value {
   found.value
 }
 
-fn Translator.call(edit self, routine: Routine, arguments: [Value], span: Span) -> Value {
-  function = routine.function
-  missing = function.parameters.size - arguments.size
-  if not (0 <= missing <= routine.defaults.size) {
-    fail Unsupported { span, what: "a call with the wrong number of arguments" }
+// The file's own names hide Python's.
+fn Translator.is_builtin(self, name: Str, scope: Scope) -> Bool {
+  not scope.has(name) and not @globals.has(name) and @script.builtins.any(own => own == name)
+}
+
+fn Translator.refuse_builtin(edit self, name: Str, span: Span) {
+  @fraction = none  // It would be refused for whole numbers too.
+  use = if Builtin.from_name(name) is none { "" } else { " outside a call" }
+  fail Unsupported { span, what: "the built-in `{name}`{use}" }
+}
+
+fn Translator.call_by_name(
+  edit self,
+  name: Str,
+  arguments: [ExpressionId],
+  named: [(Text, ExpressionId)],
+  scope: Scope,
+  span: Span,
+) -> Value {
+  if @is_builtin(name, scope) {
+    if Builtin.from_name(name) is some(builtin) {
+      if not named.is_empty() {
+        fail Unsupported { span, what: "a call with named arguments" }
+      }
+
+      return builtin.call(@values_of(arguments, scope), span)
+    }
+
+    @refuse_builtin(name, span)
+  }
+
+  given = @values_of(arguments + named.map(argument => argument.1), scope)
+  :routine(routine) = @look_up(name, scope, span)
+    else fail Unsupported { span, what: "a call to something that may not be a function" }
+  @call(routine.value, given, named.map(argument => argument.0), span)
+}
+
+// The last arguments are passed by the names.
+fn Translator.call(
+  edit self,
+  routine: Routine,
+  arguments: [Value],
+  names: [Text],
+  span: Span,
+) -> Value {
+  scope = starting_scope(routine, arguments, names, span)
+  value.after(arguments, @run(routine.function.body, [], scope), span)
+}
+
+fn starting_scope(routine: Routine, arguments: [Value], names: [Text], span: Span) -> Scope {
+  parameters = routine.function.parameters
+  in_order = arguments.size - names.size
+  wrong_number = "a call with the wrong number of arguments"
+  if in_order > parameters.size { fail Unsupported { span, what: wrong_number } }
+  if not names.all(
+    name => parameters[in_order..].any(own => own.may_be_named and own.title == name)
+  ) {
+    fail Unsupported { span, what: "a call with these named arguments" }
   }
 
   var scope: Scope = Map()
-  for name in function.locals { scope[name] = none }
-  given = arguments.map(argument => Binding { value: argument })
-  for at, argument in given + routine.defaults.last_items(missing) {
-    scope[function.parameters[at].title] = argument
+  for name in routine.function.locals { scope[name] = none }
+  for at, parameter in parameters {
+    scope[parameter.title] = if at < in_order {
+      Binding { value: arguments[at] }
+    } else if names.find(parameter.title) is some(place) {
+      Binding { value: arguments[in_order + place] }
+    } else {
+      routine.defaults.get(at + routine.defaults.size - parameters.size)
+        else fail Unsupported { span, what: wrong_number }
+    }
   }
 
-  value.after(arguments, @run(function.body, [], scope), span)
+  scope
 }
 
 // Returns what a function gives from the start of the block. `later` is what's left of the blocks
@@ -314,18 +374,7 @@ fn Translator.value_of(edit self, id: ExpressionId, scope: Scope) -> Value {
 
       value.choose(truth, @values_of([no, yes], scope), span)
     }
-    :call(name, arguments) => {
-      given = @values_of(arguments, scope)
-      if not scope.has(name)
-          and not @globals.has(name)
-          and Builtin.from_name(name) is some(builtin) {
-        return builtin.call(given, span)
-      }
-
-      :routine(routine) = @look_up(name, scope, span)
-        else fail Unsupported { span, what: "a call to something that may not be a function" }
-      @call(routine.value, given, span)
-    }
+    :call(name, arguments, named) => @call_by_name(name, arguments, named, scope, span)
     :text(text) => :text(text)
     :collection(kind, items) => tables.collection(kind, @values_of(items, scope), span)
     :dictionary(entries) => {

@@ -227,3 +227,24 @@ test "a motif of 8 by 8 can be kept in the bits of one number" {
 test "a dictionary's length can be its cycle" {
   expect row_of("D = \{0: 1, 1: 0, 2: 0}\n" + returning("D[col % len(D)]")) == "#..#..#."
 }
+
+const with_steps = "def steps(n, /, up=2, down=2): return n % (up + down) < up\n"
+
+test "arguments may be passed by name" {
+  call = each("steps(col, down=3, up=1)", "steps(col, 1, down=3)")
+  expect row_of(with_steps + "def pattern(row, col): return {call}") == "#...#..."
+  expect row_of(with_steps + "def pattern(row, col): return steps(col, down=1)") == "##.##.##"
+  expect row_of("def g(a): pass\ndef pattern(row, col): g(a=1 // col)") fails FaultAt { .. }
+}
+
+test "a name that Python wouldn't take for an argument is unsupported" {
+  call = each(
+    "steps(n=col)",
+    "steps(up=1)",
+    "steps(col, 1, up=1)",
+    "steps(col, side=1)",
+    `steps(col, **{'up': 1})`,
+    "max(1, 2, key=steps)",
+  )
+  expect pattern_of(with_steps + "def pattern(row, col): return {call}") fails Unsupported { .. }
+}

@@ -43,7 +43,7 @@ fn integer(case: Value, span: Span) -> Value {
 }
 
 fn range(arguments: [Value], span: Span) -> Value {
-  bounds = arguments.map(argument => argument.constant() else fail misused(span))
+  bounds = arguments.map(argument => argument.fixed() else fail misused(span))
   (start, stop, step) = match bounds {
     [last] => (0, last, 1)
     [first, last] => (first, last, 1)
@@ -58,5 +58,5 @@ fn range(arguments: [Value], span: Span) -> Value {
     next = n.checked_add(step)
   }
 
-  tables.collection(:range, items, span)
+  value.after(arguments, tables.collection(:range, items, span), span)
 }

@@ -125,10 +125,8 @@ class Reader:
                 return Action.assign([Target.variable(name)], self.add(self.span(node), ratio))
             case ast.If(test, yes, no):
                 return Action.branch(self.expression(test), self.block(yes), self.block(no))
-            case ast.Return(None):
-                return Action.give(self.add(self.span(node), Form.nothing))
             case ast.Return(value):
-                return Action.give(self.expression(value))
+                return Action.give(self.or_none(value, node))
             case ast.FunctionDef(name) if (name, node.lineno) in self.locals:
                 return self.definition(node)
             case ast.Import(names) | ast.ImportFrom(_, names) if names[0].name != "*":
@@ -168,6 +166,10 @@ class Reader:
     def expression(self, node):
         return self.reserve(self.all_expressions, lambda: Expression(self.span(node), self.form(node)))
 
+    def or_none(self, node, parent):
+        """An expression that's left out stands for None."""
+        return self.expression(node) if node else self.add(self.span(parent), Form.nothing)
+
     def add(self, span, form):
         self.all_expressions.append(Expression(span, form))
         return len(self.all_expressions) - 1
@@ -201,6 +203,9 @@ class Reader:
                 return self.logic(Logic.both if isinstance(operator, ast.And) else Logic.either, operands)
             case ast.IfExp(test, yes, no):
                 return Form.conditional(*self.expressions([test, yes, no]))
+            case ast.Subscript(table, ast.Slice(start, stop, step)):
+                bounds = [self.or_none(bound, node) for bound in (start, stop, step)]
+                return Form.slice(self.expression(table), *bounds)
             case ast.Subscript(table, index):
                 return Form.subscript(self.expression(table), self.expression(index))
             case ast.Call(ast.Name(name), arguments, named):

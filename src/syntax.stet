@@ -61,6 +61,7 @@ pub type Form =
   | logic(Logic, ExpressionId, ExpressionId)
   | conditional(ExpressionId, ExpressionId, ExpressionId)  // The test comes first.
   | subscript(ExpressionId, ExpressionId)
+  | slice(ExpressionId, start: ExpressionId, stop: ExpressionId, step: ExpressionId)
   | call(Text, List<ExpressionId>, List<(Text, ExpressionId)>)  // The last are passed by name.
   | unsupported(Text)
 

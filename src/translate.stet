@@ -1,9 +1,11 @@
 // Follows a pattern function with the row and the column left open, which gives its formula.
 // Names and helper functions are written out, and an `if` is followed both ways.
+import arrays
 import ./builtins { Builtin }
 import ./formula { Axis, Formula, Span }
 import ./fractions
 import ./node { Unsupported }
+import ./slices
 import ./syntax { BlockId, Comparison, ExpressionId, Function, Script, Statement, Target }
 import ./value { Binding, Routine, Value }
 import ./tables
@@ -384,6 +386,10 @@ fn Translator.value_of(edit self, id: ExpressionId, scope: Scope) -> Value {
     :subscript(table, index) => {
       found = @value_of(table, scope)
       tables.subscript(found, @value_of(index, scope), span)
+    }
+    :slice(table, start, stop, step) => {
+      found = @value_of(table, scope)
+      slices.slice(found, arrays.map([start, stop, step], bound => @value_of(bound, scope)), span)
     }
     :unsupported(what) => fail Unsupported { span, what }
   }

@@ -248,3 +248,45 @@ test "a name that Python wouldn't take for an argument is unsupported" {
   )
   expect pattern_of(with_steps + "def pattern(row, col): return {call}") fails Unsupported { .. }
 }
+
+// Fails unless the two expressions are equal in the first eight columns of the first four rows.
+fn expect_same(built: Str, written: Str, prelude: Str = "") {
+  for row in 0..4 {
+    expect row_of("{prelude}\ndef pattern(row, col): return ({built}) == ({written})", row)
+      == "########"
+  }
+}
+
+test "slices have Python's meaning" {
+  (built, written) = each(
+    ("[0, 1, 2, 3][-2:0:-1]", "[2, 1]"),
+    ("(0, 1, 2, 3)[1::2]", "(1, 3)"),
+    ("'aéc'[::-1]", "'céa'"),
+    ("range(9)[2:None:3]", "range(2, 9, 3)"),
+    ("[0, 1][-9:9] + [0, 1][9:-9:-1] + [0, 1][1:1] + [][::-1]", "[0, 1, 1, 0]"),
+    ("[0, 1, 2][1::0x7fffffffffffffff] + [0, 1, 2][::-0x7fffffffffffffff - 1]", "[1, 2]"),
+    ("['ab', 'cde'][row % 2][1:]", "['b', 'de'][row % 2]"),
+    ("[col, row, 1][:len(['ab', 'cd'][row % 2])]", "[col, row]"),
+    ("range(len(['ab', 'cd'][row % 2]))", "range(2)"),
+  )
+  expect_same(built, written)
+}
+
+test "a slice keeps the errors of what it leaves out, and of its bounds" {
+  expression = each("[1, 1 // col][:1]", "[1][:[1, 1][col]]", "range([1, 1][col])")
+  expect row_of(returning(expression)) fails FaultAt { .. }
+}
+
+test "a slice with changing bounds, or one that Python would refuse, is unsupported" {
+  expression = each(
+    "[1, 2][:col % 2]",
+    "[1, 2][[0, 1][col % 2]:]",
+    "[1][::0]",
+    "[1]['a':]",
+    `{1: 2}[:]`,
+    `{1}[:]`,
+    "col[:]",
+    "[[1]][:, 0]",
+  )
+  expect pattern_of(returning(expression)) fails Unsupported { .. }
+}

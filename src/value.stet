@@ -67,6 +67,17 @@ pub fn Value.constant(self) -> Int? {
   if self is :number(own) { own.constant() } else { none }
 }
 
+// The number that it is in every case. Unlike a constant it may raise, and that has to be kept.
+pub fn Value.fixed(self) -> Int? {
+  claim if result is some(n) {
+    every point: Point { @at(point) is :raised or identical(@at(point), :integer(n)) }
+  }
+
+  :choice(_, options, _) = self else return @constant()
+  first = try (try options.value.first()).fixed()
+  if options.value[1..].all(option => option.fixed() == first) { first } else { none }
+}
+
 pub fn Value.is_numeric(self) -> Bool {
   claim if result {
     every point: Point { @at(point) is not :other(_) }

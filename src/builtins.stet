@@ -2,7 +2,7 @@
 import ./formula { Operator, Span }
 import ./node { Unsupported }
 import ./tables
-import ./value { Value }
+import ./value { Value, misused }
 
 pub type Builtin = abs | bool | divmod | int | len | max | min | range
 
@@ -26,8 +26,6 @@ pub fn Builtin.call(self, arguments: [Value], span: Span) -> Value {
     else => fail misused(span)
   }
 }
-
-fn misused(span: Span) -> Unsupported { Unsupported { span, what: "a call with these arguments" } }
 
 fn extreme(operands: [Value], operator: Operator, span: Span) -> Value {
   if operands.is_empty() { fail misused(span) }

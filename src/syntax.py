@@ -7,7 +7,7 @@ import symtable
 import warnings
 
 from stet import (Action, Arithmetic, Collection, Comparison, Expression, Form, Function, InvalidPython,
-                  Logic, Parameter, Script, Span, Statement, Target, Unary)
+                  Logic, Method, Parameter, Script, Span, Statement, Target, Unary)
 
 # The compiler's advice on style would land in the command's own output.
 warnings.simplefilter("ignore")
@@ -25,6 +25,7 @@ COMPARISONS = {
 }
 UNARY = {ast.UAdd: Unary.plus, ast.USub: Unary.minus, ast.Invert: Unary.invert, ast.Not: Unary.negate}
 COLLECTIONS = {ast.List: Collection.list, ast.Tuple: Collection.tuple, ast.Set: Collection.set}
+METHODS = {"split": Method.split, "splitlines": Method.splitlines, "strip": Method.strip}
 BUILTINS = [name for name in dir(builtins) if not name.startswith("_")] + ["__import__"]
 
 
@@ -210,6 +211,8 @@ class Reader:
                 return Form.subscript(self.expression(table), self.expression(index))
             case ast.Call(ast.Name(name), arguments, named):
                 return Form.call(name, self.expressions(arguments), [self.named(each) for each in named])
+            case ast.Call(ast.Attribute(text, name), arguments, []) if name in METHODS:
+                return Form.method(self.expression(text), METHODS[name], self.expressions(arguments))
             case ast.Call():
                 return Form.unsupported("a call to a method or a library")
         return Form.unsupported("this kind of expression")

@@ -63,9 +63,11 @@ pub type Form =
   | subscript(ExpressionId, ExpressionId)
   | slice(ExpressionId, start: ExpressionId, stop: ExpressionId, step: ExpressionId)
   | call(Text, List<ExpressionId>, List<(Text, ExpressionId)>)  // The last are passed by name.
+  | method(ExpressionId, Method, List<ExpressionId>)
   | unsupported(Text)
 
 pub type Collection = list | tuple | set | range
+pub type Method = split | splitlines | strip
 pub type Unary = plus | minus | invert | negate
 pub type Logic = both | either
 

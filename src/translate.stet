@@ -9,6 +9,7 @@ import ./slices
 import ./syntax { BlockId, Comparison, ExpressionId, Function, Script, Statement, Target }
 import ./value { Binding, Routine, Value }
 import ./tables
+import ./texts
 
 // Recursion and rows of `if`s can multiply the paths through a function without end.
 const max_steps = 5_000_000
@@ -377,6 +378,10 @@ fn Translator.value_of(edit self, id: ExpressionId, scope: Scope) -> Value {
       value.choose(truth, @values_of([no, yes], scope), span)
     }
     :call(name, arguments, named) => @call_by_name(name, arguments, named, scope, span)
+    :method(receiver, method, arguments) => {
+      found = @value_of(receiver, scope)
+      texts.call(found, method, @values_of(arguments, scope), span)
+    }
     :text(text) => :text(text)
     :collection(kind, items) => tables.collection(kind, @values_of(items, scope), span)
     :dictionary(entries) => {

@@ -290,3 +290,30 @@ test "a slice with changing bounds, or one that Python would refuse, is unsuppor
   )
   expect pattern_of(returning(expression)) fails Unsupported { .. }
 }
+
+// The answers are Python's.
+test "text is split and stripped" {
+  (built, written) = each(
+    (`' a\u3000b\x1fc \n'.split()`, "['a', 'b', 'c']"),
+    ("' a b  c '.split(None, 1) + ' a '.split(None, 0) + ' '.split()", "['a', 'b  c ', 'a ']"),
+    ("'aéébé'.split('é') + ''.split(',')", "['a', '', 'b', '', '']"),
+    ("'a--b---c'.split('--', 1)", "['a', 'b---c']"),
+    (`'a\r\n\nb\rc\x0cd\u2028e\x1ff\n'.splitlines()`, `['a', '', 'b', 'c', 'd', 'e\x1ff']`),
+    (`'a\r\nb'.splitlines(True) + ''.splitlines()`, `['a\r\n', 'b']`),
+    (`'\xa0 a b\t'.strip() + '  '.strip(None) + 'é|c|é|'.strip('|é')`, "'a bc'"),
+    ("[' a', 'b '][row % 2].strip()", "'ab'[row % 2]"),
+  )
+  expect_same(built, written)
+}
+
+test "a method that Python would refuse, or any other, is unsupported" {
+  expression = each(
+    "'a'.split('')",
+    "'a'.split(1)",
+    "'a'.split(',', col % 2)",
+    "'a'.strip(1)",
+    "['a'].strip()",
+    "'a'.upper()",
+  )
+  expect pattern_of(returning(expression)) fails Unsupported { .. }
+}

@@ -126,6 +126,10 @@ pub fn not_a_number(span: Span) -> Unsupported {
   Unsupported { span, what: "an operation on something that may not be a number" }
 }
 
+pub fn misused(span: Span) -> Unsupported {
+  Unsupported { span, what: "a call with these arguments" }
+}
+
 pub fn Value.as_node(self, span: Span) -> Node {
   claim if succeeds { is_exactly(self, result) }
 

@@ -2,7 +2,9 @@
 import cli
 import io
 import system
+import ./draft { BadCrossing }
 import ./finding { Limit, Loom }
+import ./formula { FaultAt }
 import ./node { Unsupported }
 import ./report { Report, Request, Verdict }
 import ./syntax { InvalidPython, Parser }
@@ -36,6 +38,7 @@ fn examine(file: [u8], options: Options) -> Report {
   pattern = translate.pattern(script, options.function) catch e {
     return match e {
       Unsupported(problem) => request.unsupported(problem)
+      FaultAt(cause) => request.faulty(BadCrossing { row: 0, column: 0, cause })
       NoPattern(problem) => broken(no_pattern(problem))
     }
   }

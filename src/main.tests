@@ -545,3 +545,10 @@ test "a `while` loop is unknown" with scenarios {
     expect weave("n = 3\nwhile n: n -= 1\n" + returning("1")) == expected
   })
 }
+
+test "an error in a loop at the top is quoted, and not the table that it cut short" with scenarios {
+  source = "for n in range(4):\n    if 4 % n == 0: SIZE = n\n" + returning("col % SIZE")
+  with_tool(() => {
+    expect weave(source) == refused("line 2: `4 % n` divides by zero at row 0, column 0")
+  })
+}

@@ -108,7 +108,7 @@ fn Request.underived(self, axis: Axis, obstacle: Obstacle) -> Report {
   }
 }
 
-fn Request.faulty(self, bad: BadCrossing) -> Report {
+pub fn Request.faulty(self, bad: BadCrossing) -> Report {
   span = bad.cause.span
   at = "row {bad.row}, column {bad.column}"
   match bad.cause.fault {

@@ -7,7 +7,7 @@ import symtable
 import warnings
 
 from stet import (Action, Arithmetic, Collection, Comparison, Expression, Form, Function, InvalidPython,
-                  Logic, Method, Parameter, Script, Span, Statement, Target, Unary)
+                  Logic, Loop, Method, Parameter, Script, Span, Statement, Target, Unary)
 
 # The compiler's advice on style would land in the command's own output.
 warnings.simplefilter("ignore")
@@ -71,8 +71,8 @@ def target(node):
     match node:
         case ast.Name(name):
             return Target.variable(name)
-        case ast.Tuple(items) | ast.List(items) if items and all(isinstance(item, ast.Name) for item in items):
-            return Target.unpack([item.id for item in items])
+        case ast.Tuple(items) | ast.List(items) if items and all(parts := [target(item) for item in items]):
+            return Target.unpack(parts)
 
 
 class Reader:
@@ -134,8 +134,12 @@ class Reader:
                 return Action.imports([each.asname or each.name.partition(".")[0] for each in names])
             case ast.Expr(ast.Call(ast.Name()) as call):
                 return Action.assign([], self.expression(call))
-            case ast.For():
-                return Action.unsupported("a loop")
+            case ast.For(names, source, body, otherwise) if target(names):
+                return Action.repeat(Loop(target(names), self.expression(source), self.block(body), self.block(otherwise)))
+            case ast.Break():
+                return Action.leave_loop
+            case ast.Continue():
+                return Action.leave_round
             case ast.While():
                 return Action.unsupported("a `while` loop")
         return Action.unsupported("this kind of statement")

@@ -27,12 +27,17 @@ pub type Action =
   | assign(List<Target>, ExpressionId)      // A call on a line of its own has no targets.
   | update(Text, Arithmetic, ExpressionId)  // As in `x += 1`.
   | branch(ExpressionId, BlockId, BlockId)
+  | repeat(Loop)
+  | leave_loop          // A `break`.
+  | leave_round         // A `continue`.
   | give(ExpressionId)  // A `return`.
   | define(Function)
   | imports(List<Text>)
   | unsupported(Text)  // Says what kind of thing it is, as in "a decorator".
 
-pub type Target = variable(Text) | unpack(List<Text>)
+pub type Target = variable(Text) | unpack(List<Target>)
+
+pub data Loop { target: Target, source: ExpressionId, body: BlockId, otherwise: BlockId }
 
 pub data Function {
   title: Text,

@@ -53,21 +53,35 @@ pub fn members_of(table: Value, span: Span) -> List<Value> {
   keys.value
 }
 
+// What a loop over one case of a value meets.
+pub fn in_order(table: Value, span: Span) -> Frozen<List<Value>> {
+  match table {
+    :collection(:set, _) => fail Unsupported { span, what: "going through a set" }
+    :collection(_, items) => items
+    :text(_) => Frozen.of(items_of(table, span))
+    :dictionary(keys, _) => {
+      var seen = Set<ConstantKey>()
+      Frozen.of(keys.value.filter(key => seen.add(constant_key(key, "going through", span))))
+    }
+    else => fail Unsupported { span, what: "going through something that may not be a table" }
+  }
+}
+
 pub fn length(table: Value, span: Span) -> Size {
   :collection(:set, keys) | :dictionary(keys, _) = table else return items_of(table, span).size
-  Set.of(keys.value.map(key => constant_key(key, span))).size
+  Set.of(keys.value.map(key => constant_key(key, "the length of", span))).size
 }
 
 // Two of these are equal where Python's keys are.
 type ConstantKey = number(Int) | text(Text) | nothing | tuple(List<ConstantKey>)
 
-fn constant_key(key: Value, span: Span) -> ConstantKey {
+fn constant_key(key: Value, purpose: Str, span: Span) -> ConstantKey {
   match key {
     :number(own) if own.constant() is some(n) => :number(n)
     :text(text) => :text(text)
     :nothing => :nothing
-    :collection(:tuple, parts) => :tuple(parts.value.map(part => constant_key(part, span)))
-    else => fail Unsupported { span, what: "the length of a table with these keys" }
+    :collection(:tuple, parts) => :tuple(parts.value.map(part => constant_key(part, purpose, span)))
+    else => fail Unsupported { span, what: "{purpose} a table with these keys" }
   }
 }
 

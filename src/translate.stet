@@ -2,16 +2,19 @@
 // Names and helper functions are written out, and an `if` is followed both ways.
 import arrays
 import ./builtins { Builtin }
-import ./formula { Axis, Formula, Span }
+import ./formula { Axis, FaultAt, Formula, Span }
 import ./fractions
-import ./node { Unsupported }
+import ./node { Node, Unsupported }
+import ./risks { Risks }
 import ./slices
-import ./syntax { BlockId, Comparison, ExpressionId, Function, Script, Statement, Target }
+import ./syntax { BlockId, Comparison, ExpressionId, Function, Loop, Script, Statement, Target }
 import ./value { Binding, Routine, Value }
 import ./tables
 import ./texts
 
-// Recursion and rows of `if`s can multiply the paths through a function without end.
+part statements, walks
+
+// Recursion, loops and rows of `if`s can multiply the paths through a function without end.
 const max_steps = 5_000_000
 
 pub data Pattern { title: Text, row_name: Text, column_name: Text, formula: Formula }
@@ -24,11 +27,14 @@ pub type NoPattern =
   | same_axis(first: Text, second: Text, Axis)
 
 // A name with no value is a local that isn't assigned yet, or an import.
-type Scope = Map<Text, Binding?>
+type Names = Map<Text, Binding?>
+
+// The names that hide the file's own. At the top of the file there are none.
+data Scope { names: Names = Map(), is_top: Bool = false }
 
 type Translator {
   script: read Script,
-  globals: Scope = Map(),
+  globals: Names = Map(),
   steps: Int = 0,
   fraction: Span? = none,  // One that the constant or the function that's being followed has met.
 }
@@ -43,6 +49,7 @@ pub fn pattern(script: Script, wanted: Str?) -> Pattern {
       TooDeep(_) => fail Unsupported { span, what: "code that recurses or branches this deeply" }
       Unsupported(problem) => fail problem
       NoPattern(problem) => fail problem
+      FaultAt(cause) => fail cause
     }
   }
 }
@@ -76,7 +83,14 @@ fn Translator.translated(edit self, title: Str, span: Span) -> Pattern {
   }
 
   var assigned = List<Value>()
-  for statement in @script.blocks[@script.top_level] { assigned.extend(@declare(statement)) }
+  for at, statement in @script.blocks[@script.top_level] {
+    assigned.extend(@declare(statement, at).filter(found => found.may_raise()))
+
+    // An error may have cut the loop short, and then the tables aren't fit to be read.
+    if statement.action is :repeat(_) {
+      for found in assigned { _ = found.numbers_only(span).formula.evaluate(0, 0) }
+    }
+  }
 
   some(some(Binding { value: :routine(routine), fraction })) =
     @globals.get(title) else fail NoPattern.not_found(title)
@@ -125,87 +139,37 @@ fn named_axis(parameter: Str) -> Axis? {
 }
 
 // Follows a statement at the top of the file, and returns the values that it worked out.
-fn Translator.declare(edit self, statement: Statement) -> List<Value> {
-  var scope: Scope = Map()
-  computed: List<Value> = match statement.action {
+fn Translator.declare(edit self, statement: Statement, at: Size) -> List<Value> {
+  match statement.action {
     :define(function) => {
       defaults = function.defaults.map(id => @constant(id))
-      scope[function.title] = Binding { value: :routine(Frozen.of(Routine { function, defaults })) }
+      @globals[function.title] = Binding {
+        value: :routine(Frozen.of(Routine { function, defaults })),
+      }
+
       defaults.map(given => given.value)
     }
     :imports(names) => {
-      for name in names { scope[name] = none }
+      for name in names { @globals[name] = none }
       []
     }
+    :branch(_, _, _) => fail misplaced(statement.span)
     else => {
-      assigned = @assign(statement, edit scope)
-      @hand_on_fraction(statement, edit scope)
-      [assigned]
+      errors = @run(:lines(@script.top_level, at, at + 1), Scope { is_top: true })
+      @fraction = none
+      [errors]
     }
   }
-
-  for name, bound in scope { @globals[name] = bound }
-  computed
 }
 
 fn Translator.constant(edit self, id: ExpressionId) -> Binding {
-  found = @value_of(id, Map())
+  found = @value_of(id, Scope { is_top: true })
   Binding { value: found, fraction: @fraction.take() }
-}
-
-// A fraction that an assignment met stays with the names that it bound, until one of them is read.
-fn Translator.hand_on_fraction(edit self, statement: Statement, edit scope: Scope) {
-  fraction = @fraction.take() else return
-
-  // In `SETT, ENDS = 24.5, 4`, each name comes from its own item.
-  if statement.action is :assign([:unpack(names)], source)
-      and @script.expressions[source].form is :collection(:list | :tuple, items) {
-    for at, name in names { scope[name] = @constant(items[at]) }
-    return
-  }
-
-  for _, edit bound in scope {
-    if edit bound is some(binding) { binding.fraction = fraction }
-  }
-}
-
-// Follows an assignment, and returns its value. Any other statement is unsupported.
-fn Translator.assign(edit self, statement: Statement, edit scope: Scope) -> Value {
-  span = statement.span
-  match statement.action {
-    :assign(targets, source) => {
-      assigned = @value_of(source, scope)
-      for target in targets { bind(target, assigned, edit scope, span) }
-      assigned
-    }
-    :update(name, operator, source) => {
-      before = @look_up(name, scope, span)
-
-      // On a list, this would change it under its other names too.
-      if not before.is_numeric() and before is not :fraction(_) { fail value.not_a_number(span) }
-      assigned = value.arithmetic(before, operator, @value_of(source, scope), span)
-      scope[name] = Binding { value: assigned }
-      assigned
-    }
-    :unsupported(what) => fail Unsupported { span, what }
-    else => fail Unsupported { span, what: "this kind of statement here" }
-  }
-}
-
-fn bind(target: Target, assigned: Value, edit scope: Scope, span: Span) {
-  match target {
-    :variable(name) => scope[name] = Binding { value: assigned }
-    :unpack(names) => {
-      for at, name in names {
-        scope[name] = Binding { value: tables.unpacked(assigned, at, names.size, span) }
-      }
-    }
-  }
 }
 
 fn Translator.look_up(edit self, name: Str, scope: Scope, span: Span) -> Value {
   if @is_builtin(name, scope) { @refuse_builtin(name, span) }
-  binding = if scope.has(name) { scope.get(name) } else { @globals.get(name) }
+  binding = if scope.names.has(name) { scope.names.get(name) } else { @globals.get(name) }
   some(some(found)) = binding
     else fail Unsupported { span, what: "a name that the file gives no value here" }
   @fraction = found.fraction else @fraction
@@ -214,7 +178,7 @@ fn Translator.look_up(edit self, name: Str, scope: Scope, span: Span) -> Value {
 
 // The file's own names hide Python's.
 fn Translator.is_builtin(self, name: Str, scope: Scope) -> Bool {
-  not scope.has(name) and not @globals.has(name) and @script.builtins.any(own => own == name)
+  not scope.names.has(name) and not @globals.has(name) and @script.builtins.any(own => own == name)
 }
 
 fn Translator.refuse_builtin(edit self, name: Str, span: Span) {
@@ -258,7 +222,7 @@ fn Translator.call(
   span: Span,
 ) -> Value {
   scope = starting_scope(routine, arguments, names, span)
-  value.after(arguments, @run(routine.function.body, [], scope), span)
+  value.after(arguments, @run(@whole_block(routine.function.body), scope), span)
 }
 
 fn starting_scope(routine: Routine, arguments: [Value], names: [Text], span: Span) -> Scope {
@@ -272,10 +236,10 @@ fn starting_scope(routine: Routine, arguments: [Value], names: [Text], span: Spa
     fail Unsupported { span, what: "a call with these named arguments" }
   }
 
-  var scope: Scope = Map()
-  for name in routine.function.locals { scope[name] = none }
+  var scope = Scope {}
+  for name in routine.function.locals { scope.names[name] = none }
   for at, parameter in parameters {
-    scope[parameter.title] = if at < in_order {
+    scope.names[parameter.title] = if at < in_order {
       Binding { value: arguments[at] }
     } else if names.find(parameter.title) is some(place) {
       Binding { value: arguments[in_order + place] }
@@ -288,36 +252,9 @@ fn starting_scope(routine: Routine, arguments: [Value], names: [Text], span: Spa
   scope
 }
 
-// Returns what a function gives from the start of the block. `later` is what's left of the blocks
-// around it, with the last statement first.
-fn Translator.run(edit self, block: BlockId, later: [Statement], take scope: Scope) -> Value {
-  max_depth 1_000
-
-  var pending = later + @script.blocks[block].reversed()
-  var assigned = List<(Value, Span)>(), answer = Value.nothing
-  while pending.pop() is some(statement) {
-    match statement.action {
-      :give(source) => {
-        answer = @value_of(source, scope)
-        break
-      }
-      :branch(condition, yes, no) => {
-        truth = @value_of(condition, scope).truth(statement.span)
-        if truth.constant() is some(known) {
-          pending.extend(@script.blocks[if known == 0 { no } else { yes }].reversed())
-          continue
-        }
-
-        if_true = @run(yes, pending, copy scope)
-        answer = value.choose(truth, [@run(no, pending, scope), if_true], statement.span)
-        break
-      }
-      else => assigned.push((@assign(statement, edit scope), statement.span))
-    }
-  }
-
-  for (earlier, span) in reverse assigned { answer = value.after([earlier], answer, span) }
-  answer
+fn Translator.count_step(edit self, span: Span) {
+  @steps += 1
+  if @steps > max_steps { fail node.too_long(span) }
 }
 
 fn Translator.values_of(edit self, ids: [ExpressionId], scope: Scope) -> List<Value> {
@@ -330,8 +267,7 @@ fn Translator.value_of(edit self, id: ExpressionId, scope: Scope) -> Value {
 
   expression = @script.expressions[id]
   span = expression.span
-  @steps += 1
-  if @steps > max_steps { fail node.too_long(span) }
+  @count_step(span)
 
   match expression.form {
     :number(n) => value.number(n, span)

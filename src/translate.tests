@@ -1,4 +1,3 @@
-import ./formula { FaultAt }
 import ./syntax { Parser }
 
 fn pattern_of(source: Str, wanted: Str? = none) -> Pattern { pattern(Parser.parse(source), wanted) }
@@ -192,7 +191,6 @@ test "a wrong call, or code that could change a name unseen, is unsupported" {
     "def g(a): return 1\ndef pattern(row, col): return g(row, col)",
     "def g(a, b): return 1\ndef pattern(row, col): return g(row)",
     "g = 1\n" + returning("g(row)"),
-    "n = 2\nfor n in [3]: pass\n" + returning("col % n"),
     "n = 2\nif n: n = 3\n" + returning("col % n"),
     "def f(row, col):\n  while col > 3: col -= 3\n  return col % 2",
   )
@@ -316,4 +314,96 @@ test "a method that Python would refuse, or any other, is unsupported" {
     "'a'.upper()",
   )
   expect pattern_of(returning(expression)) fails Unsupported { .. }
+}
+
+// The body's lines aren't indented yet.
+fn function_of(body: Str) -> Text {
+  "def pattern(row, col):\n  " + body.replace("\n", "\n  ") + "\n"
+}
+
+test "a loop goes through each kind of table, or a choice of them" {
+  source = each(
+    "[1, 2, 3]",
+    "(1, 2, 3)",
+    "'123'",
+    "range(1, 4)",
+    `{1: 0, 2: 0, True: 0, 3: 0}`,
+    "[[4], '123', ()][row % 3]",
+    "[1, 2, 3 // row]",
+  )
+  body = "n = 0\nfor digit in {source}: n = 10 * n + int(digit)\nreturn col % 4 == n - 122"
+  expect row_of(function_of(body), 1) == ".#...#.."
+}
+
+test "a loop may break, continue, return and have an else" {
+  body = """
+    for n, (low, high) in [(2, (0, 3)), (3, (2, 6))]:
+        if not low <= col < high: continue
+        for k in range(n):
+            if col == 2 * k + n: break
+        else:
+            if col == 4: return True
+            continue
+        break
+    else:
+        return col == 7
+    return k == 0
+    """
+  expect row_of(function_of(body)) == "..###..#"
+}
+
+test "a loop at the top keeps its names, and its helpers see them" {
+  source = """
+    def doubled(): return 2 * n
+    for n in [3, 2, 1]:
+        SIZE = doubled()
+        if SIZE < 5: break
+    def pattern(row, col): return col % SIZE < n
+    """
+  expect row_of(source) == "##..##.."
+  expect row_of("n = 2\nfor n in [3]: pass\n" + returning("col % n")) == ".##.##.#"
+}
+
+test "a round raises only if it's reached" {
+  for skip in ["break", "continue", "return 1"] {
+    body = "for n in [1, 0]:\n  if col * n == 0: {skip}\n  x = 1 // col // n\nreturn 1"
+    expect row_of(function_of(body)) == "########"
+  }
+
+  raising = each(
+    "for n in [1, 0]: x = 1 // n",
+    "for n in [1, 1 // 0]: break",
+    "for n in [[1]][1]: pass",
+    "for n in range(3000): x = 1 // (n % 2)",
+    "for n in [1, 0]:\n  if 1 // n: SIZE = 2",
+  )
+  expect row_of(each(function_of(raising), raising + "\n" + returning("1"))) fails FaultAt { .. }
+}
+
+test "a loop over a set, or one that Python would refuse, is unsupported" {
+  body = each(
+    `for n in {1}: pass`,
+    `for n in {col % 2: 0, 1: 0}: pass`,
+    "for n in 3: pass",
+    "for a, b in [(1, 2, 3)]: pass",
+    "for n in range(col % 4): pass",
+    "for n in []: pass\nreturn n",
+  )
+  expect pattern_of(function_of(body)) fails Unsupported { .. }
+}
+
+test "a fraction in a loop at the top matters only to what comes from it" {
+  notes = """
+    ENDS = 0
+    for n in range(3):
+        for sett in [1.5, 2.5]: LAST = n
+        HALF = n / 2
+        ENDS += n
+
+    """
+  expect row_of(notes + returning("col % ENDS")) == ".##.##.#"
+  expect pattern_of(notes + returning("len([{each("HALF", "LAST", "sett")}])")) fails Unsupported {
+    what: "arithmetic with fractions",
+    ..,
+  }
 }

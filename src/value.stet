@@ -211,8 +211,22 @@ pub fn after(earlier: [Value], take wanted: Value, span: Span) -> Value {
   choose(node.binary(errors, :then, node.number(0, span), span), [wanted], span)
 }
 
+pub fn Value.may_raise(self) -> Bool {
+  claim if not result {
+    every point: Point { @at(point) is not :raised }
+  }
+
+  match self {
+    :number(own) => own.may_raise
+    :choice(index, options, _) => index.may_raise
+      or not index.is_index_below(options.size)
+      or options.value.any(option => option.may_raise())
+    else => false
+  }
+}
+
 // A formula that raises wherever the value does.
-fn Value.numbers_only(self, span: Span) -> Node {
+pub fn Value.numbers_only(self, span: Span) -> Node {
   claim if succeeds { raise_together(self, result) }
 
   match self {

@@ -1,0 +1,182 @@
+// Follows statements. Where the crossing decides what comes next, as at an `if`, all that's left of
+// the function is followed once for each way.
+part of translate
+
+type Task = lines(BlockId, at: Size, end: Size) | rounds(Loop, Walk, Span)
+
+// `fraction` is one that the `for`s and `if`s around the task have met.
+data Pending { task: Task, fraction: Span? }
+
+// One way through a function, or through a statement at the top. The next task is the last.
+data Path { pending: List<Pending>, scope: Scope, risks: Risks }
+
+type Turn = go_on | give(Value) | fork(Node, List<Task>, Span)
+
+fn Translator.whole_block(self, block: BlockId) -> Task {
+  :lines(block, 0, @script.blocks[block].size)
+}
+
+fn Translator.run(edit self, take task: Task, take scope: Scope) -> Value {
+  @follow(Path { pending: [Pending { task, fraction: none }], scope, risks: Risks() })
+}
+
+// Returns what the function gives from here on.
+fn Translator.follow(edit self, take path: Path) -> Value {
+  max_depth 1_000
+
+  while path.pending.pop() is some(next) {
+    if path.scope.is_top { @fraction = next.fraction }
+    match take @perform(take next.task, edit path) {
+      :go_on => {}
+      :give(answer) => return path.risks.before(answer)
+      :fork(index, tasks, span) => {
+        // No crossing is known at the top, so the index raises, and nothing after it is reached.
+        var answers = List.filled(tasks.size, Value.nothing)
+        if not path.scope.is_top {
+          for at, task in reverse tasks {
+            pending = path.pending + [Pending { task, fraction: none }]
+            answers[at] = @follow(Path { pending, scope: copy path.scope, risks: Risks() })
+          }
+        }
+
+        return path.risks.before(value.choose(index, answers, span))
+      }
+    }
+  }
+
+  path.risks.before(:nothing)
+}
+
+fn Translator.schedule(self, take task: Task, edit path: Path) {
+  path.pending.push(Pending { task, fraction: @fraction })
+}
+
+fn Translator.perform(edit self, take task: Task, edit path: Path) -> Turn {
+  match take task {
+    :lines(block, at, end) => {
+      if at == end { return :go_on }
+      if at + 1 < end { @schedule(:lines(block, at + 1, end), edit path) }
+      @execute(@script.blocks[block][at], edit path)
+    }
+    :rounds(header, walk, span) => @round(header, walk, span, edit path)
+  }
+}
+
+fn Translator.execute(edit self, statement: Statement, edit path: Path) -> Turn {
+  span = statement.span
+  match statement.action {
+    :give(source) => return :give(@value_of(source, path.scope))
+    :branch(condition, yes, no) => {
+      truth = @value_of(condition, path.scope).truth(span)
+      known = truth.constant() else return :fork(truth, [@whole_block(no), @whole_block(yes)], span)
+      @schedule(@whole_block(if known == 0 { no } else { yes }), edit path)
+    }
+    :repeat(header) => {
+      walk = @opened(header.source, path.scope, edit path.risks)
+      @schedule(:rounds(header, walk, span), edit path)
+    }
+    :leave_round | :leave_loop => {
+      while path.pending.last()?.task is some(:lines(_, _, _)) { _ = path.pending.pop() }
+      if statement.action is :leave_loop { _ = path.pending.pop() }
+    }
+    :assign(targets, source) => @assign(targets, source, span, edit path)
+    :update(name, operator, source) => {
+      before = @look_up(name, path.scope, span)
+
+      // On a list, this would change it under its other names too.
+      if not before.is_numeric() and before is not :fraction(_) { fail value.not_a_number(span) }
+      assigned = value.arithmetic(before, operator, @value_of(source, path.scope), span)
+      path.risks.keep(assigned, span)
+      @store(name, assigned, edit path.scope)
+    }
+    :define(_) | :imports(_) => fail misplaced(span)
+    :unsupported(what) => fail Unsupported { span, what }
+  }
+
+  :go_on
+}
+
+fn misplaced(span: Span) -> Unsupported {
+  Unsupported { span, what: "this kind of statement here" }
+}
+
+// Takes the next step of a `for` loop.
+fn Translator.round(edit self, header: Loop, take walk: Walk, span: Span, edit path: Path) -> Turn {
+  step = @next(edit walk, span) else {
+    @schedule(@whole_block(header.otherwise), edit path)
+    return :go_on
+  }
+
+  match step {
+    :branch(index, options, made_at) => return :fork(
+      index,
+      options.map(option => Task.rounds(header, option.then(walk), span)),
+      made_at,
+    )
+    :check(found) => {
+      path.risks.keep(found, span)
+      @schedule(:rounds(header, walk, span), edit path)
+    }
+    :item(item) => {
+      path.risks.keep(item, span)
+      @bind(header.target, item, edit path.scope, span)
+      @schedule(:rounds(header, walk, span), edit path)
+      @schedule(@whole_block(header.body), edit path)
+    }
+  }
+
+  :go_on
+}
+
+fn Translator.assign(
+  edit self,
+  targets: [Target],
+  source: ExpressionId,
+  span: Span,
+  edit path: Path,
+) {
+  around = @fraction
+  assigned = @value_of(source, path.scope)
+  path.risks.keep(assigned, span)
+
+  // In `SETT, ENDS = 24.5, 4`, each name comes from its own item.
+  if path.scope.is_top
+      and @fraction is not none
+      and targets is [:unpack(parts)]
+      and @script.expressions[source].form is :collection(:list | :tuple, items)
+      and items.size == parts.size {
+    fractions_met = items.map(item => {
+      @fraction = around
+      @constant(item).fraction
+    })
+
+    for at, part in parts {
+      @fraction = fractions_met[at]
+      @bind(part, tables.unpacked(assigned, at, parts.size, span), edit path.scope, span)
+    }
+
+    return
+  }
+
+  for target in targets { @bind(target, assigned, edit path.scope, span) }
+}
+
+fn Translator.bind(edit self, target: Target, assigned: Value, edit scope: Scope, span: Span) {
+  match target {
+    :variable(name) => @store(name, assigned, edit scope)
+    :unpack(parts) => {
+      for at, part in parts {
+        @bind(part, tables.unpacked(assigned, at, parts.size, span), edit scope, span)
+      }
+    }
+  }
+}
+
+// At the top, a fraction that was met stays with the name until that's read.
+fn Translator.store(edit self, name: Str, take assigned: Value, edit scope: Scope) {
+  if scope.is_top {
+    @globals[name] = Binding { value: assigned, fraction: @fraction }
+  } else {
+    scope.names[name] = Binding { value: assigned }
+  }
+}

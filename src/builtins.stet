@@ -4,7 +4,7 @@ import ./node { Unsupported }
 import ./tables
 import ./value { Value, misused }
 
-pub type Builtin = abs | bool | divmod | int | len | max | min | range
+pub type Builtin = abs | bool | divmod | int | len | list | max | min | range | tuple
 
 pub fn Builtin.call(self, arguments: [Value], span: Span) -> Value {
   match (self, arguments) {
@@ -22,6 +22,8 @@ pub fn Builtin.call(self, arguments: [Value], span: Span) -> Value {
       [table] = arguments else return extreme(arguments, operator, span)
       table.for_each_case(span, case => extreme(tables.members_of(case, span), operator, span))
     }
+    (:list, []) => tables.collection(:list, [], span)
+    (:tuple, []) => tables.collection(:tuple, [], span)
     (:range, _) => range(arguments, span)
     else => fail misused(span)
   }

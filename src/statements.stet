@@ -102,7 +102,7 @@ fn misplaced(span: Span) -> Unsupported {
 
 // Takes the next step of a `for` loop.
 fn Translator.round(edit self, header: Loop, take walk: Walk, span: Span, edit path: Path) -> Turn {
-  step = @next(edit walk, span) else {
+  step = @next(edit walk, path.scope, span) else {
     @schedule(@whole_block(header.otherwise), edit path)
     return :go_on
   }

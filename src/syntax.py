@@ -6,7 +6,7 @@ import itertools
 import symtable
 import warnings
 
-from stet import (Action, Arithmetic, Collection, Comparison, Expression, Form, Function, InvalidPython,
+from stet import (Action, Arithmetic, Clause, Collection, Comparison, Expression, Form, Function, InvalidPython,
                   Logic, Loop, Method, Parameter, Script, Span, Statement, Target, Unary)
 
 # The compiler's advice on style would land in the command's own output.
@@ -193,10 +193,19 @@ class Reader:
                 return Form.ratio(self.expression(left), self.expression(right))
             case ast.Name(name):
                 return Form.variable(name)
+            case ast.List(items) | ast.Tuple(items) if any(isinstance(item, ast.Starred) for item in items):
+                return Form.gathered(COLLECTIONS[type(node)], [self.spread(item) for item in items])
             case ast.List(items) | ast.Tuple(items) | ast.Set(items):
                 return Form.collection(COLLECTIONS[type(node)], self.expressions(items))
             case ast.Dict(keys, values) if all(keys):
                 return Form.dictionary(list(zip(self.expressions(keys), self.expressions(values))))
+            case ast.GeneratorExp(item):
+                return self.generator(node, self.expression(item))
+            case ast.ListComp(item) | ast.SetComp(item):
+                items = self.add(self.span(node), self.generator(node, self.expression(item)))
+                return Form.gathered(Collection.list if isinstance(node, ast.ListComp) else Collection.set, [items])
+            case ast.DictComp(key, value):
+                return Form.gathered_entries(self.add(self.span(node), self.generator(node, self.tuple(key, value))))
             case ast.UnaryOp(operator, operand):
                 return Form.unary(UNARY[type(operator)], self.expression(operand))
             case ast.BinOp(left, operator, right) if type(operator) in ARITHMETIC:
@@ -220,6 +229,22 @@ class Reader:
             case ast.Call():
                 return Form.unsupported("a call to a method or a library")
         return Form.unsupported("this kind of expression")
+
+    def tuple(self, *items):
+        return self.add(self.span(items[0], items[-1]), Form.collection(Collection.tuple, self.expressions(items)))
+
+    def spread(self, item):
+        """Reads `[a, *b]` as `[*(a,), *b]`."""
+        return self.expression(item.value) if isinstance(item, ast.Starred) else self.tuple(item)
+
+    def generator(self, node, item):
+        clauses = []
+        for each in node.generators:
+            if each.is_async or not target(each.target):
+                return Form.unsupported("this kind of expression")
+            clauses.append(Clause.over(target(each.target), self.expression(each.iter)))
+            clauses += map(Clause.only_if, self.expressions(each.ifs))
+        return Form.generator(item, clauses)
 
     def named(self, argument):
         if argument.arg is None:

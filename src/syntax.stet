@@ -59,6 +59,10 @@ pub type Form =
   | variable(Text)
   | collection(Collection, List<ExpressionId>)
   | dictionary(List<(ExpressionId, ExpressionId)>)
+  | generator(ExpressionId, List<Clause>)
+  // The items of each, as in `[*a, *b]` or a comprehension.
+  | gathered(Collection, List<ExpressionId>)
+  | gathered_entries(ExpressionId)  // A dictionary, from a generator of pairs.
   | unary(Unary, ExpressionId)
   | arithmetic(Arithmetic, ExpressionId, ExpressionId)
   | ratio(ExpressionId, ExpressionId)  // As in `a / b`.
@@ -71,6 +75,7 @@ pub type Form =
   | method(ExpressionId, Method, List<ExpressionId>)
   | unsupported(Text)
 
+pub type Clause = over(Target, ExpressionId) | only_if(ExpressionId)
 pub type Collection = list | tuple | set | range
 pub type Method = split | splitlines | strip
 pub type Unary = plus | minus | invert | negate

@@ -9,13 +9,23 @@ import ./value { Value }
 
 pub fn collection(kind: Collection, items: [Value], span: Span) -> Value {
   if kind is :set { require_keys(items, span) }
-  value.after(items, checked_size(:collection(kind, Frozen.of(copy items)), span), span)
+  value.after(items, of_items(kind, copy items, span), span)
+}
+
+// For items whose errors have been kept already.
+pub fn of_items(kind: Collection, take items: List<Value>, span: Span) -> Value {
+  checked_size(:collection(kind, Frozen.of(items)), span)
 }
 
 pub fn dictionary(keys: [Value], items: [Value], span: Span) -> Value {
   require_keys(keys, span)
   table = Value.dictionary(Frozen.of(copy keys), Frozen.of(copy items))
   value.after(keys + items, checked_size(table, span), span)
+}
+
+pub fn of_entries(pairs: [Value], span: Span) -> Value {
+  keys = pairs.map(pair => unpacked(pair, 0, 2, span))
+  dictionary(keys, pairs.map(pair => unpacked(pair, 1, 2, span)), span)
 }
 
 fn checked_size(take table: Value, span: Span) -> Value {

@@ -7,12 +7,14 @@ import ./fractions
 import ./node { Node, Unsupported }
 import ./risks { Risks }
 import ./slices
-import ./syntax { BlockId, Comparison, ExpressionId, Function, Loop, Script, Statement, Target }
+import ./syntax {
+  BlockId, Clause, Collection, Comparison, ExpressionId, Function, Loop, Script, Statement, Target,
+}
 import ./value { Binding, Routine, Value }
 import ./tables
 import ./texts
 
-part statements, walks
+part generators, statements, walks
 
 // Recursion, loops and rows of `if`s can multiply the paths through a function without end.
 const max_steps = 5_000_000
@@ -30,7 +32,15 @@ pub type NoPattern =
 type Names = Map<Text, Binding?>
 
 // The names that hide the file's own. At the top of the file there are none.
-data Scope { names: Names = Map(), is_top: Bool = false }
+data Scope {
+  names: Names = Map(),
+  outer: read Scope? = none,  // The scope around a generator.
+  is_top: Bool = false,
+}
+
+fn Scope.find(self, name: Str) -> Binding?? {
+  if @names.has(name) { @names.get(name) } else { (try @outer).find(name) }
+}
 
 type Translator {
   script: read Script,
@@ -169,7 +179,8 @@ fn Translator.constant(edit self, id: ExpressionId) -> Binding {
 
 fn Translator.look_up(edit self, name: Str, scope: Scope, span: Span) -> Value {
   if @is_builtin(name, scope) { @refuse_builtin(name, span) }
-  binding = if scope.names.has(name) { scope.names.get(name) } else { @globals.get(name) }
+  own = scope.find(name)
+  binding = if own is none { @globals.get(name) } else { own }
   some(some(found)) = binding
     else fail Unsupported { span, what: "a name that the file gives no value here" }
   @fraction = found.fraction else @fraction
@@ -178,7 +189,7 @@ fn Translator.look_up(edit self, name: Str, scope: Scope, span: Span) -> Value {
 
 // The file's own names hide Python's.
 fn Translator.is_builtin(self, name: Str, scope: Scope) -> Bool {
-  not scope.names.has(name) and not @globals.has(name) and @script.builtins.any(own => own == name)
+  scope.find(name) is none and not @globals.has(name) and @script.builtins.any(own => own == name)
 }
 
 fn Translator.refuse_builtin(edit self, name: Str, span: Span) {
@@ -201,7 +212,7 @@ fn Translator.call_by_name(
         fail Unsupported { span, what: "a call with named arguments" }
       }
 
-      return builtin.call(@values_of(arguments, scope), span)
+      return @call_builtin(builtin, arguments, scope, span)
     }
 
     @refuse_builtin(name, span)
@@ -211,6 +222,20 @@ fn Translator.call_by_name(
   :routine(routine) = @look_up(name, scope, span)
     else fail Unsupported { span, what: "a call to something that may not be a function" }
   @call(routine.value, given, named.map(argument => argument.0), span)
+}
+
+fn Translator.call_builtin(
+  edit self,
+  builtin: Builtin,
+  arguments: [ExpressionId],
+  scope: Scope,
+  span: Span,
+) -> Value {
+  match (builtin, arguments) {
+    (:list, [_]) => @gathered(:list, arguments, scope, span)
+    (:tuple, [_]) => @gathered(:tuple, arguments, scope, span)
+    else => builtin.call(@values_of(arguments, scope), span)
+  }
 }
 
 // The last arguments are passed by the names.
@@ -226,6 +251,8 @@ fn Translator.call(
 }
 
 fn starting_scope(routine: Routine, arguments: [Value], names: [Text], span: Span) -> Scope {
+  from constants
+
   parameters = routine.function.parameters
   in_order = arguments.size - names.size
   wrong_number = "a call with the wrong number of arguments"
@@ -324,6 +351,12 @@ fn Translator.value_of(edit self, id: ExpressionId, scope: Scope) -> Value {
       keys = entries.map(entry => @value_of(entry.0, scope))
       tables.dictionary(keys, entries.map(entry => @value_of(entry.1, scope)), span)
     }
+    :generator(_, _) => fail kept_for_later(span)
+    :gathered(:set, sources) => @gathered(:tuple, sources, scope, span)
+      .for_each_case(span, case => tables.collection(:set, tables.items_of(case, span), span))
+    :gathered(kind, sources) => @gathered(kind, sources, scope, span)
+    :gathered_entries(source) => @gathered(:tuple, [source], scope, span)
+      .for_each_case(span, case => tables.of_entries(tables.items_of(case, span), span))
     :subscript(table, index) => {
       found = @value_of(table, scope)
       tables.subscript(found, @value_of(index, scope), span)

@@ -407,3 +407,61 @@ test "a fraction in a loop at the top matters only to what comes from it" {
     ..,
   }
 }
+
+test "comprehensions, `list`, `tuple` and `*` build tables" {
+  (built, written) = each(
+    ("[n * k for n in range(4) if n if n != 2 for k in (n, 1) if k]", "[1, 1, 9, 3]"),
+    ("[a + b + c for a, (b, c) in [(1, (2, 3)), [0, (col, 1)]]]", "[6, col + 1]"),
+    ("[[n + k for k in range(n)] for n in range(3)]", "[[], [1], [2, 3]]"),
+    ("[n for n in range(3) if col % 3 != n]", "[[1, 2], [0, 2], [0, 1]][col % 3]"),
+    ("[k for n in (0, 1) for k in ['ab', 'c'][(row + n) % 2]]", "list(['abc', 'cab'][row % 2])"),
+    ("tuple(n for n in (k + 1 for k in [1, 2]))", "(2, 3)"),
+    ("list((n for n in 'ab') if row % 2 else 'c')", "['a', 'b'] if row % 2 else ['c']"),
+    ("[0, *range(1, 3), col, *(n for n in 'a')]", "[0, 1, 2, col, 'a']"),
+    (`(*{3: 0, 1: 0}, *[[], [2]][row % 2])`, "(3, 1, 2) if row % 2 else (3, 1)"),
+    (`{n % 2: n for n in range(4)}[col % 2]`, "2 + col % 2"),
+    (`len({n % 3 for n in range(9)})`, "3"),
+    ("(list(), tuple())", "([], ())"),
+  )
+  expect_same(built, written)
+}
+
+test "a comprehension's names are its own, but for its first table" {
+  expect_same("([col for col in [col + 1]], col)", "([col + 1], col)")
+  expect_same("([n for n in [[1, 2], [3]] for n in n], n)", "([1, 2, 3], 7)", "n = 7")
+  expect pattern_of("k = 1\n" + returning("[n for n in [1] if k for k in [1]]")) fails Unsupported {
+    ..,
+  }
+}
+
+test "a generator sees its names as they are when it's asked for an item" {
+  body = "n = 1\nfor k in (n * 2 for _ in range(3)): n = k\nreturn col % 9 == n - 5"
+  expect row_of(function_of(body)) == "...#...."
+}
+
+test "a comprehension raises in just the rounds that are reached" {
+  expect row_of(returning("[1 // n // col for n in (0, 1) if n if col]")) == ".#######"
+  expect row_of(function_of("for n in (1 // k for k in (1, 0)): return n")) == "########"
+  raising = each(
+    "[1 // n for n in (1, 0)]",
+    "[0 for _ in (1 // n for n in (1, 0))]",
+    "[n for n in (1, 0) if 1 // n]",
+    "[0 for n in (0, 1) for _ in [[]][n]]",
+  )
+  expect row_of(
+    each(function_of("unread = {raising}"), "UNREAD = {raising}\n" + returning("1"))
+  ) fails FaultAt { .. }
+  expect row_of(function_of("for n in [1 // k for k in (1, 0)]: return n")) fails FaultAt { .. }
+}
+
+test "a generator that's kept, or that goes through a set, is unsupported" {
+  body = each(
+    "later = (n for n in [1])",
+    "return (n for n in [1])",
+    "return len(n for n in [1])",
+    `return [n for n in {1}]`,
+    `return list({1})`,
+    `return [*{1}]`,
+  )
+  expect pattern_of(function_of(body)) fails Unsupported { .. }
+}

@@ -1,10 +1,13 @@
-// Goes through a table a step at a time, as Python's iterators do.
+// Goes through a table or a generator a step at a time, as Python's iterators do.
 part of translate
 
 // What's left to go through, with the source that comes next at the end.
 data Walk { sources: List<Source> = [] }
 
-type Source = table(items: Frozen<List<Value>>, at: Size) | ready(Frozen<List<Step>>, at: Size)
+type Source =
+  | table(items: Frozen<List<Value>>, at: Size)
+  | ready(Frozen<List<Step>>, at: Size)
+  | generator(Generator)
 
 // Whoever takes a step has to keep its errors.
 type Step =
@@ -18,12 +21,65 @@ fn Walk.of_steps(take steps: List<Step>) -> Walk { Walk.of(:ready(Frozen.of(step
 
 fn Walk.then(self, rest: Walk) -> Walk { Walk { sources: rest.sources + @sources } }
 
-// Starts to go through an expression. The errors of working it out are kept in `risks`.
+fn kept_for_later(span: Span) -> Unsupported {
+  Unsupported { span, what: "a generator or iterator that isn't gone through on the spot" }
+}
+
+// Starts to go through an expression, with a check for the errors of working it out.
+fn Translator.walk_of(edit self, id: ExpressionId, scope: Scope) -> Walk {
+  var risks = Risks()
+  var walk = @opened(id, scope, edit risks)
+  errors = risks.before(:nothing)
+  if errors.may_raise() { walk.sources.extend(Walk.of_steps([:check(errors)]).sources) }
+  walk
+}
+
+// The errors that Python would meet before it asks for the first item are kept in `risks`.
 fn Translator.opened(edit self, id: ExpressionId, scope: Scope, edit risks: Risks) -> Walk {
-  span = @script.expressions[id].span
-  table = @value_of(id, scope)
-  risks.keep(table, span)
-  through(table, span)
+  max_depth 1_000
+
+  expression = @script.expressions[id]
+  span = expression.span
+  match expression.form {
+    :generator(_, clauses) => @generator(id, clauses, scope, edit risks)
+    :gathered(:list | :tuple, sources) =>
+      Walk.of_steps(@all_steps(sources, scope, edit risks, span))
+    :conditional(condition, yes, no) => {
+      truth = @value_of(condition, scope).truth(span)
+      if truth.constant() is some(known) {
+        return @opened(if known == 0 { no } else { yes }, scope, edit risks)
+      }
+
+      arms = [no, yes]
+      Walk.of_steps([
+        branch(truth, 2, edit risks, span, (at, edit own) => @opened(arms[at], scope, edit own)),
+      ])
+    }
+    else => {
+      table = @value_of(id, scope)
+      risks.keep(table, span)
+      through(table, span)
+    }
+  }
+}
+
+// The errors of making each option count only where it's chosen.
+fn branch<E>(
+  index: Node,
+  count: Size,
+  edit risks: Risks,
+  span: Span,
+  option: fn(Size, edit Risks) -> Walk fails E,
+) -> Step {
+  var walks = List<Walk>(), errors = List<Value>()
+  for at in 0..count {
+    var own = Risks()
+    walks.push(option(at, edit own))
+    errors.push(own.before(:nothing))
+  }
+
+  risks.keep(value.choose(index, errors, span), span)
+  :branch(index, walks, span)
 }
 
 fn through(table: Value, span: Span) -> Walk {
@@ -37,27 +93,109 @@ fn through(table: Value, span: Span) -> Walk {
 }
 
 // Returns none once the walk has ended.
-fn Translator.next(edit self, edit walk: Walk, span: Span) -> Step? {
+fn Translator.next(edit self, edit walk: Walk, scope: Scope, span: Span) -> Step? {
+  max_depth 1_000
+
   while edit walk.sources.last() is some(source) {
-    if @step_of(edit source, span) is some(step) { return step }
+    if @step_of(edit source, scope, span) is some(step) { return step }
     _ = walk.sources.pop()
   }
 
   none
 }
 
-fn Translator.step_of(edit self, edit source: Source, span: Span) -> Step? {
-  @count_step(span)
+fn Translator.step_of(edit self, edit source: Source, scope: Scope, span: Span) -> Step? {
   match edit source {
     :table(items, at) => {
       item = try items.value.get(at)
+      @count_step(span)
       at += 1
       Step.item(item)
     }
     :ready(steps, at) => {
       step = try steps.value.get(at)
+      @count_step(span)
       at += 1
       step
     }
+    :generator(state) => @generate(edit state, scope)
   }
+}
+
+// Goes through each source to its end. All the errors are kept, so no step is a check.
+fn Translator.all_steps(
+  edit self,
+  sources: [ExpressionId],
+  scope: Scope,
+  edit risks: Risks,
+  span: Span,
+) -> List<Step> {
+  sources.flat_map(source => {
+    walk = @opened(source, scope, edit risks)
+    @finished(walk, scope, edit risks, span)
+  })
+}
+
+fn Translator.finished(
+  edit self,
+  take walk: Walk,
+  scope: Scope,
+  edit risks: Risks,
+  span: Span,
+) -> List<Step> {
+  max_depth 1_000
+
+  var steps = List<Step>()
+  while @next(edit walk, scope, span) is some(step) {
+    match step {
+      :check(found) => risks.keep(found, span)
+      :item(item) => {
+        risks.keep(item, span)
+        steps.push(step)
+      }
+      :branch(index, options, made_at) => steps.push(
+        branch(index, options.size, edit risks, made_at, (at, edit own) => {
+          Walk.of_steps(@finished(options[at], scope, edit own, span))
+        })
+      )
+    }
+  }
+
+  steps
+}
+
+// A list or a tuple of the items of each source.
+fn Translator.gathered(
+  edit self,
+  kind: Collection,
+  sources: [ExpressionId],
+  scope: Scope,
+  span: Span,
+) -> Value {
+  var risks = Risks()
+  steps = @all_steps(sources, scope, edit risks, span)
+  risks.before(as_table(kind, steps, span))
+}
+
+// Each branch multiplies the cases that the table has.
+fn as_table(kind: Collection, steps: [Step], span: Span) -> Value {
+  var table = tables.of_items(kind, [], span), items = List<Value>()
+  for step in steps {
+    match step {
+      :item(item) => items.push(item)
+      :branch(index, options, made_at) => {
+        table =
+          value.arithmetic(table, :add, tables.of_items(kind, replace(edit items, []), span), span)
+        cases = options.map(option => {
+          [:ready(own, _)] = option.sources else panic("a finished walk has its steps ready")
+          as_table(kind, own.value, span)
+        })
+
+        table = value.arithmetic(table, :add, value.choose(index, cases, made_at), span)
+      }
+      :check(_) => panic("a finished walk has no checks")
+    }
+  }
+
+  value.arithmetic(table, :add, tables.of_items(kind, items, span), span)
 }

@@ -4,7 +4,20 @@ import ./node { Unsupported }
 import ./tables
 import ./value { Value, misused }
 
-pub type Builtin = abs | bool | divmod | int | len | list | max | min | range | tuple
+pub type Builtin =
+  | abs
+  | bool
+  | divmod
+  | enumerate
+  | int
+  | len
+  | list
+  | max
+  | min
+  | range
+  | reversed
+  | tuple
+  | zip
 
 pub fn Builtin.call(self, arguments: [Value], span: Span) -> Value {
   match (self, arguments) {

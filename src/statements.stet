@@ -136,7 +136,12 @@ fn Translator.assign(
   edit path: Path,
 ) {
   around = @fraction
-  assigned = @value_of(source, path.scope)
+  assigned = if targets is [:unpack(_)] and @is_lazy(source, path.scope) {
+    @gathered(:tuple, [source], path.scope, span)
+  } else {
+    @value_of(source, path.scope)
+  }
+
   path.risks.keep(assigned, span)
 
   // In `SETT, ENDS = 24.5, 4`, each name comes from its own item.

@@ -8,13 +8,14 @@ import ./node { Node, Unsupported }
 import ./risks { Risks }
 import ./slices
 import ./syntax {
-  BlockId, Clause, Collection, Comparison, ExpressionId, Function, Loop, Script, Statement, Target,
+  BlockId, Clause, Collection, Comparison, ExpressionId, Form, Function, Loop, Script, Statement,
+  Target,
 }
 import ./value { Binding, Routine, Value }
 import ./tables
 import ./texts
 
-part generators, statements, walks
+part generators, iterators, statements, walks
 
 // Recursion, loops and rows of `if`s can multiply the paths through a function without end.
 const max_steps = 5_000_000
@@ -234,6 +235,7 @@ fn Translator.call_builtin(
   match (builtin, arguments) {
     (:list, [_]) => @gathered(:list, arguments, scope, span)
     (:tuple, [_]) => @gathered(:tuple, arguments, scope, span)
+    (:reversed | :enumerate | :zip, _) => fail kept_for_later(span)
     else => builtin.call(@values_of(arguments, scope), span)
   }
 }

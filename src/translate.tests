@@ -465,3 +465,48 @@ test "a generator that's kept, or that goes through a set, is unsupported" {
   )
   expect pattern_of(function_of(body)) fails Unsupported { .. }
 }
+
+test "`reversed`, `enumerate` and `zip` have Python's meaning" {
+  (built, written) = each(
+    (
+      `[*reversed([1, 2]), *reversed('ab'), *reversed({3: 0, 4: 0, 3: 1})]`,
+      "[2, 1, 'b', 'a', 4, 3]",
+    ),
+    ("list(reversed(range(3)) if row % 2 else range(3))", "[2, 1, 0] if row % 2 else [0, 1, 2]"),
+    ("[*enumerate('ab'), *enumerate('c', col)]", "[(0, 'a'), (1, 'b'), (col, 'c')]"),
+    ("list(enumerate(n for n in (1, 0) if n != col % 2))", "[(0, 1 - col % 2)]"),
+    ("[*zip('abc', range(2), reversed((5, 6, 7))), *zip()]", "[('a', 0, 7), ('b', 1, 6)]"),
+    (
+      "len(list(zip(['a', 'bcd'][row % 2], ['ef', 'ghi'][col % 2])))",
+      "2 + col % 2 if row % 2 else 1",
+    ),
+  )
+  expect_same(built, written)
+  expect row_of(function_of("a, b = reversed(divmod(col, 3))\nreturn a == b")) == "#...#..."
+}
+
+test "`zip` works out its arguments, and asks for items until the first one ends" {
+  expect row_of(returning("list(zip([1], (1 // n for n in (1, 0))))")) == "########"
+  raising = each(
+    "zip((1 // n for n in (1, 0)), [1])",
+    "zip([], [1 // 0])",
+    "zip([], (n for n in [1 // 0]))",
+    "zip([], [1 // 0] if col else [])",
+    "enumerate([], 1 // 0)",
+  )
+  expect row_of(function_of("for _ in {raising}: pass")) fails FaultAt { .. }
+}
+
+test "an iterator that's kept, or that Python would refuse, is unsupported" {
+  body = each(
+    "later = reversed([1])",
+    "later = [zip([1])]",
+    "return enumerate([1])",
+    "a = b, = zip([1])",
+    "return list(reversed(zip([1])))",
+    "return list(zip([], 1))",
+    "return list(enumerate([], 'a'))",
+    `return list(reversed({1}))`,
+  )
+  expect pattern_of(function_of(body)) fails Unsupported { .. }
+}

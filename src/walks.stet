@@ -8,6 +8,8 @@ type Source =
   | table(items: Frozen<List<Value>>, at: Size)
   | ready(Frozen<List<Step>>, at: Size)
   | generator(Generator)
+  | zip(Zip)
+  | counter(start: Value, count: Int)  // It never ends.
 
 // Whoever takes a step has to keep its errors.
 type Step =
@@ -40,6 +42,12 @@ fn Translator.opened(edit self, id: ExpressionId, scope: Scope, edit risks: Risk
 
   expression = @script.expressions[id]
   span = expression.span
+  if @called_builtin(expression.form, scope) is some(builtin)
+      and expression.form is :call(_, arguments, _)
+      and @opened_call(builtin, arguments, scope, edit risks, span) is some(walk) {
+    return walk
+  }
+
   match expression.form {
     :generator(_, clauses) => @generator(id, clauses, scope, edit risks)
     :gathered(:list | :tuple, sources) =>
@@ -58,7 +66,7 @@ fn Translator.opened(edit self, id: ExpressionId, scope: Scope, edit risks: Risk
     else => {
       table = @value_of(id, scope)
       risks.keep(table, span)
-      through(table, span)
+      through(table, :forward, span)
     }
   }
 }
@@ -82,13 +90,20 @@ fn branch<E>(
   :branch(index, walks, span)
 }
 
-fn through(table: Value, span: Span) -> Walk {
+type Direction = forward | backward
+
+fn through(table: Value, direction: Direction, span: Span) -> Walk {
   match table {
     // A choice of one only stands for errors, which have been kept.
-    :choice(_, options, _) if options.size == 1 => through(options.value[0], span)
-    :choice(index, options, made_at) =>
-      Walk.of_steps([:branch(index, options.value.map(option => through(option, span)), made_at)])
-    else => Walk.of(:table(tables.in_order(table, span), 0))
+    :choice(_, options, _) if options.size == 1 => through(options.value[0], direction, span)
+    :choice(index, options, made_at) => Walk.of_steps([
+      :branch(index, options.value.map(option => through(option, direction, span)), made_at),
+    ])
+    else => {
+      var items = tables.in_order(table, span)
+      if direction is :backward { items.edit_value(all => all.reverse()) }
+      Walk.of(:table(items, 0))
+    }
   }
 }
 
@@ -119,6 +134,11 @@ fn Translator.step_of(edit self, edit source: Source, scope: Scope, span: Span) 
       step
     }
     :generator(state) => @generate(edit state, scope)
+    :zip(state) => @zip_step(edit state, scope, span)
+    :counter(start, count) => {
+      count += 1
+      Step.item(value.arithmetic(start, :add, value.number(count - 1, span), span))
+    }
   }
 }
 

@@ -6,6 +6,8 @@ import ./value { Value, misused }
 
 pub type Builtin =
   | abs
+  | all
+  | any
   | bool
   | divmod
   | enumerate
@@ -16,6 +18,7 @@ pub type Builtin =
   | min
   | range
   | reversed
+  | sum
   | tuple
   | zip
 
@@ -42,7 +45,7 @@ pub fn Builtin.call(self, arguments: [Value], span: Span) -> Value {
   }
 }
 
-fn extreme(operands: [Value], operator: Operator, span: Span) -> Value {
+pub fn extreme(operands: [Value], operator: Operator, span: Span) -> Value {
   if operands.is_empty() { fail misused(span) }
   :number(tables.combined(operands.map(operand => operand.as_node(span)), operator, span))
 }

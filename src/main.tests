@@ -552,3 +552,133 @@ test "an error in a loop at the top is quoted, and not the table that it cut sho
     expect weave(source) == refused("line 2: `4 % n` divides by zero at row 0, column 0")
   })
 }
+
+test "a term in a generator is shown once, with each of its cycles" with scenarios {
+  source = """
+    def twill(row, col, up=2, down=2):
+        return (row + col) % (up + down) < up
+    def pattern(row, col):
+        return twill(row, col, down=3, up=1) or any(col % n == 0 for n in (6, 7))
+    """
+  expected = """
+    Function: pattern, with `row` as the row and `col` as the column
+    Derived tile: 84 columns by 4 rows
+    Repeat: 84 columns by 4 rows
+    Frames: 5
+
+    Line  Term                       Cycle
+       2  (row + col) % (up + down)  4 columns, 4 rows
+       4  col % n                    6 columns, 7 columns
+
+    Too wide: 84 columns, and the loom allows 24.
+      line 4: `col % n` brings a cycle of 7 columns.
+      The other terms come to 12 columns.
+
+    """
+  with_tool(() => {
+    expect weave(source, "--width 24") == CommandResult { exit_code: 1, stdout: expected }
+  })
+}
+
+test "a run is mirrored by a slice, and by `reversed`" with scenarios {
+  source = """
+    RUN = list(range(4))
+    POINT = RUN + RUN[-2:0:-1]
+    PICKS = [*RUN, *reversed(RUN)]
+    def pattern(row, col):
+        return (POINT[col % len(POINT)] + PICKS[row % len(PICKS)]) % 4 < 2
+    """
+  expected = """
+    Function: pattern, with `row` as the row and `col` as the column
+    Derived tile: 6 columns by 8 rows
+    Repeat: 6 columns by 8 rows
+    Frames: 4
+
+    Line  Term              Cycle
+       5  col % len(POINT)  6 columns
+       5  row % len(PICKS)  8 rows
+
+    Each column's frame, and # where its thread lies on top:
+     1 2 3 4 3 2
+     # # . . . #
+     # . . # . .
+     . . # # # .
+     . # # . # #
+     . # # . # #
+     . . # # # .
+     # . . # . .
+     # # . . . #
+
+    It fits the loom.
+
+    """
+  with_tool(() => {
+    expect weave(source, "--frames 4 --draft") == CommandResult { stdout: expected }
+  })
+}
+
+test "a motif is pasted as text" with scenarios {
+  source = """
+    HALF = \"\"\"
+        #..
+        .#.
+
+        .##
+    \"\"\".strip().splitlines()
+    MOTIF = [line.strip() + line.split()[0][::-1] for line in HALF if line]
+    SETTS = [n / 2 for n in range(4)]
+    def pattern(row, col):
+        return MOTIF[row % 3][col % 6] == "#"
+    """
+  expected = """
+    Function: pattern, with `row` as the row and `col` as the column
+    Derived tile: 6 columns by 3 rows
+    Repeat: 6 columns by 3 rows
+    Frames: 3
+
+    Line  Term     Cycle
+      10  row % 3  3 rows
+      10  col % 6  6 columns
+
+    Each column's frame, and # where its thread lies on top:
+     1 2 3 3 2 1
+     # . . . . #
+     . # . . # .
+     . # # # # .
+
+    """
+  with_tool(() => {
+    expect weave(source, "--draft") == CommandResult { stdout: expected }
+  })
+}
+
+test "a term in a loop is shown once, with each of its cycles" with scenarios {
+  source = """
+    STRIPES = [(8, 2), (12, 4)]
+    def pattern(row, col):
+        at = col % sum(width for width, _ in STRIPES)
+        for width, step in STRIPES:
+            if at < width:
+                return (row + col) % step < step // 2
+            at -= width
+    """
+  expected = """
+    Function: pattern, with `row` as the row and `col` as the column
+    Derived tile: 20 columns by 4 rows
+    Repeat: 20 columns by 4 rows
+    Frames: 6
+
+    Line  Term                                      Cycle
+       3  col % sum(width for width, _ in STRIPES)  20 columns
+       6  (row + col) % step                        2 columns, 4 columns, 2 rows, 4 rows
+
+    Too wide: 20 columns, and the loom allows 16.
+      line 3: `col % sum(width for width, _ in STRIPES)` brings a cycle of 20 columns.
+      The other terms come to 4 columns.
+
+    """
+  with_tool(() => {
+    expect weave(source, "--width 16 --frames 6")
+      == CommandResult { exit_code: 1, stdout: expected }
+  })
+}

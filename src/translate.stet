@@ -15,7 +15,7 @@ import ./value { Binding, Routine, Value }
 import ./tables
 import ./texts
 
-part generators, iterators, statements, walks
+part folds, generators, iterators, statements, walks
 
 // Recursion, loops and rows of `if`s can multiply the paths through a function without end.
 const max_steps = 5_000_000
@@ -235,9 +235,23 @@ fn Translator.call_builtin(
   match (builtin, arguments) {
     (:list, [_]) => @gathered(:list, arguments, scope, span)
     (:tuple, [_]) => @gathered(:tuple, arguments, scope, span)
+    (:any, [source]) => @folded(:any, @walk_of(source, scope), scope, span)
+    (:all, [source]) => @folded(:all, @walk_of(source, scope), scope, span)
+    (:sum, [_] | [_, _]) => @sum(arguments, scope, span)
+    (:max, [source]) if @is_lazy(source, scope) or @is_gathered(source) =>
+      @extreme(:max, source, scope, span)
+    (:min, [source]) if @is_lazy(source, scope) or @is_gathered(source) =>
+      @extreme(:min, source, scope, span)
+    (:len, [source]) if @is_gathered(source) =>
+      @folded(:count, @walk_of(source, scope), scope, span)
     (:reversed | :enumerate | :zip, _) => fail kept_for_later(span)
     else => builtin.call(@values_of(arguments, scope), span)
   }
+}
+
+// Such a list needn't be built to be summed up, which matters if its `if`s depend on the crossing.
+fn Translator.is_gathered(self, id: ExpressionId) -> Bool {
+  @script.expressions[id].form is :gathered(:list | :tuple, _)
 }
 
 // The last arguments are passed by the names.
@@ -382,6 +396,11 @@ fn Translator.chain(
   max_depth 1_000
 
   (comparison, next) = links[0]
+  if links.size == 1 and comparison is :inside | :outside and @is_lazy(next, scope) {
+    is_found = @search(left, next, scope, span)
+    return if comparison is :inside { is_found } else { value.unary(:negate, is_found, span) }
+  }
+
   right = @value_of(next, scope)
   holds = value.compare(left, comparison, right, span)
   if links.size == 1 or holds.constant() == 0 { return holds }

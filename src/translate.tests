@@ -510,3 +510,69 @@ test "an iterator that's kept, or that Python would refuse, is unsupported" {
   )
   expect pattern_of(function_of(body)) fails Unsupported { .. }
 }
+
+test "a walk is summed up as Python does it" {
+  (built, written) = each(
+    ("sum([col, 1, 2]) + sum(()) + sum(range(3), row)", "col + 6 + row"),
+    ("sum(n for n in range(9) if n <= col)", "col * (col + 1) // 2"),
+    ("sum(k for n in (0, 1) for k in [[1, 2], [4]][row % 2 * n])", "6 + row % 2"),
+    (
+      "sum(([n] * n for n in range(3) if n != col % 3), [7])",
+      "[[7, 1, 2, 2], [7, 2, 2], [7, 1]][col % 3]",
+    ),
+    ("(any([]), all([]), any(['', 'a']), all([2, 3]), all([[1], None]))", "(0, 1, 1, 1, 0)"),
+    ("any(col == n for n in range(9) if n % 4 == row)", "col % 4 == row"),
+    ("all(col != n for n in range(9) if n % 4 == row)", "col % 4 != row"),
+    (
+      "(max(-n for n in (9, 3, 0) if n >= col), min(reversed([col, 2])))",
+      "([0, -3, -9][(col > 0) + (col > 3)], min(col, 2))",
+    ),
+    ("len([n for n in range(40) if n < col])", "col"),
+    ("(col in reversed([1, 2]), (1, col) not in enumerate([0, 3]))", "(0 < col < 3, col != 3)"),
+  )
+  expect_same(built, written)
+}
+
+test "`any`, `all` and `in` stop at the first item that settles them" {
+  safe = each(
+    "any(1 // n for n in (1, 0))",
+    "any(n or missing for n in (1, 0))",
+    "not all(1 // n - 1 for n in (1, 0))",
+    "any(col < 2 if n else 8 // col for n in (1, 0))",
+    "1 in (1 // n for n in (1, 0))",
+  )
+  expect row_of(returning(safe)) == "########"
+
+  raising = each(
+    "any([1 // n for n in (1, 0)])",
+    "all(1 // n for n in (1, 0))",
+    "sum(0 for _ in [1 // col])",
+    "len([1 // col for _ in 'a'])",
+    "1 // col in (n for n in ())",
+    "max(n for n in (1, 2) if n <= col)",
+  )
+  expect row_of(returning(raising)) fails FaultAt { .. }
+}
+
+test "a sum that Python would refuse, or one of a set, is unsupported" {
+  expression = each(
+    "sum(['a'], '')",
+    "sum(['a'])",
+    "sum([[1]])",
+    "sum([(1,)], [])",
+    "sum(n for n in ['a'] if col)",
+    "sum()",
+    "any([], [])",
+    "max(n for n in ())",
+    `sum({1})`,
+    `any({1})`,
+  )
+  expect pattern_of(returning(expression)) fails Unsupported { .. }
+}
+
+test "an unread sum of fractions is added in Python's order" {
+  expect row_of("TOTAL = sum(n / 2 for n in range(4))\n" + returning("1")) == "########"
+  expect pattern_of("N = 1 / sum([1e16, 0, 1, 1, -1e16])\n" + returning("1")) fails Unsupported {
+    ..,
+  }
+}

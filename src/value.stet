@@ -6,7 +6,7 @@ import ./formula { Axis, Point, Span, place, position_in }
 import ./fractions
 import ./node { Node, Unsupported, in_python }
 import ./period
-import ./syntax { Arithmetic, Collection, Comparison, Function, Unary }
+import ./syntax { Arithmetic, Collection, Comparison, Function, Logic, Unary }
 import ./tables
 
 pub type Value =
@@ -304,6 +304,34 @@ pub fn either(left: Value, take right: Value, span: Span) -> Value {
 
   is_flag = left.is_numeric() and left.as_node(span).is_index_below(2)
   choose(left.truth(span), [right, if is_flag { number(1, span) } else { left }], span)
+}
+
+// What `a or b or …` gives if `decider` is true, and `a and b and …` if it's false. Python stops at
+// the first operand that raises or has that truth.
+spec fn first_to_decide(operands: [Value], decider: Bool, at: Int, point: Point) -> Bool {
+  0 <= at < operands.size
+    and (every before in 0..at { is_true(operands[before].at(point)) == (not decider) })
+    and (at == operands.size - 1 or is_true(operands[at].at(point)) != (not decider))
+}
+
+// Joins the operands by halves, so that a long run of them doesn't make a deep formula.
+pub fn in_turn(operands: [Value], operator: Logic, span: Span) -> Value {
+  require not operands.is_empty()
+  claim if succeeds {
+    every point: Point {
+      every at in 0..operands.size {
+        if first_to_decide(operands, operator is :either, at, point) {
+          identical(result.at(point), operands[at].at(point))
+        }
+      }
+    }
+  }
+
+  if operands.size == 1 { return operands[0] }
+  half = operands.size / 2
+  first = in_turn(operands[..half], operator, span)
+  second = in_turn(operands[half..], operator, span)
+  if operator is :both { both(first, second, span) } else { either(first, second, span) }
 }
 
 spec fn unary_in_python(operator: Unary, operand: Int?) -> Int? {

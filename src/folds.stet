@@ -1,0 +1,131 @@
+// Sums up a walk in one value. Each item is written once, whatever the `if`s before it, and the
+// items are joined by halves, so a long walk makes a formula that's neither huge nor deep.
+part of translate
+
+type Fold = sum | count | any | all | max | min | has(Value)
+
+// What it gives for no items, which changes nothing that it's joined to.
+fn Fold.of_nothing(self, span: Span) -> Value {
+  n = match self {
+    :sum | :count | :any | :has(_) => 0
+    :all => 1
+    :max => Int.min_value()
+    :min => Int.max_value()
+  }
+
+  value.number(n, span)
+}
+
+fn Fold.of_item(self, item: Value, span: Span) -> Value {
+  match self {
+    :sum => item
+    :count => value.after([item], value.number(1, span), span)
+    :any | :all => :number(item.truth(span))
+    :max | :min => :number(item.as_node(span))
+    :has(wanted) => value.compare(wanted, :equal, item, span)
+  }
+}
+
+// Whether Python asks for no more items after this part.
+fn Fold.is_settled_by(self, part: Value) -> Bool {
+  match self {
+    :any | :has(_) => part.fixed() == 1
+    :all => part.fixed() == 0
+    :sum | :count | :max | :min => false
+  }
+}
+
+fn Fold.joined(self, parts: [Value], span: Span) -> Value {
+  match self {
+    :any | :has(_) => value.in_turn(parts, :either, span)
+    :all => value.in_turn(parts, :both, span)
+    :sum | :count => total(parts, span)
+    :max => builtins.extreme(parts, :maximum, span)
+    :min => builtins.extreme(parts, :minimum, span)
+  }
+}
+
+fn total(parts: [Value], span: Span) -> Value {
+  // Fractions are rounded at each step, so their order matters.
+  if parts.size > 2 and not parts.any(part => part is :fraction(_)) {
+    half = parts.size / 2
+    return value.arithmetic(total(parts[..half], span), :add, total(parts[half..], span), span)
+  }
+
+  var sum = parts[0]
+  for part in parts[1..] { sum = value.arithmetic(sum, :add, part, span) }
+  sum
+}
+
+// The parts that are given come before the walk's own.
+fn Translator.folded(
+  edit self,
+  fold: Fold,
+  take walk: Walk,
+  scope: Scope,
+  span: Span,
+  take parts: List<Value> = [],
+) -> Value {
+  max_depth 1_000
+
+  var size = 0
+  while @next(edit walk, scope, span) is some(step) {
+    part = match step {
+      :item(item) => fold.of_item(item, span)
+      :check(found) => value.after([found], fold.of_nothing(span), span)
+      :branch(index, options, made_at) =>
+        value.choose(index, options.map(option => @folded(fold, copy option, scope, span)), made_at)
+    }
+
+    size += part.size()
+    if size > node.max_size { fail node.too_long(span) }
+    parts.push(part)
+    if fold.is_settled_by(part) { break }
+  }
+
+  if parts.is_empty() { fold.of_nothing(span) } else { fold.joined(parts, span) }
+}
+
+fn Translator.sum(edit self, arguments: [ExpressionId], scope: Scope, span: Span) -> Value {
+  walk = @walk_of(arguments[0], scope)
+  start = if arguments is [_, given] { @value_of(given, scope) } else { value.number(0, span) }
+  if start.is_numeric() { return @folded(:sum, walk, scope, span, [start]) }
+
+  // Tables are joined, as in `sum(BLOCKS, [])`.
+  var risks = Risks()
+  steps = @finished(walk, scope, edit risks, span)
+  risks.before(value.for_each_pair(start, as_table(:tuple, steps, span), span, (first, rest) => {
+    if first is not :collection(_, _) | :fraction(_) { fail value.misused(span) }
+    total([first] + tables.items_of(rest, span), span)
+  }))
+}
+
+// `max` or `min`, which raises where there's no item.
+fn Translator.extreme(
+  edit self,
+  fold: Fold,
+  source: ExpressionId,
+  scope: Scope,
+  span: Span,
+) -> Value {
+  var risks = Risks()
+  steps = @all_steps([source], scope, edit risks, span)
+  if steps.is_empty() { fail value.misused(span) }
+  best = @folded(fold, Walk.of_steps(steps), scope, span)
+  if steps.any(step => step is :item(_)) { return risks.before(best) }
+
+  is_empty = @folded(:count, Walk.of_steps(steps), scope, span).truth(span).negated(span)
+  risks.before(value.choose(is_empty, [best], span))
+}
+
+// `wanted in source`, for a generator or an iterator.
+fn Translator.search(
+  edit self,
+  wanted: Value,
+  source: ExpressionId,
+  scope: Scope,
+  span: Span,
+) -> Value {
+  walk = @walk_of(source, scope)
+  value.after([wanted], @folded(:has(wanted), walk, scope, span), span)
+}

@@ -95,7 +95,7 @@ fn Translator.sum(edit self, arguments: [ExpressionId], scope: Scope, span: Span
   var risks = Risks()
   steps = @finished(walk, scope, edit risks, span)
   risks.before(value.for_each_pair(start, as_table(:tuple, steps, span), span, (first, rest) => {
-    if first is not :collection(_, _) | :fraction(_) { fail value.misused(span) }
+    if first is not :collection(_, _, _) | :fraction(_) { fail value.misused(span) }
     total([first] + tables.items_of(rest, span), span)
   }))
 }

@@ -16,6 +16,7 @@ pub fn narrowed(
   span: Span,
   scan: fn([Size], Value) -> Value fails Unsupported,
 ) -> Value {
+  if only_candidate(keys, wanted) is some(at) { return scan([at], wanted) }
   everywhere = List.filled_by(keys.size, at => Size(at))
   groups = sorted_groups(keys) else return scan(everywhere, wanted)
   if groups.size <= max_scanned { return scan(everywhere, wanted) }
@@ -29,10 +30,38 @@ pub fn narrowed(
   })
 }
 
+// For a constant, it's the last key that's equal, or else any key. A loop may search in each round,
+// and this takes far less than sorting the keys.
+fn only_candidate(keys: [Value], wanted: Value) -> Size? {
+  if keys.is_empty() { return none }
+  var found: Size = 0
+  for at, key in keys {
+    if try is_same_constant(key, wanted) { found = at }
+  }
+
+  found
+}
+
+// Returns none unless they're constants of one kind.
+fn is_same_constant(a: Value, b: Value) -> Bool? {
+  match (a, b) {
+    (:text(left), :text(right)) => left == right
+    (:collection(:tuple, left, _), :collection(:tuple, right, _)) if left.size == right.size => {
+      var is_same = true
+      for at, part in left.value {
+        if not try is_same_constant(part, right.value[at]) { is_same = false }
+      }
+
+      is_same
+    }
+    else => (try a.constant()) == (try b.constant())
+  }
+}
+
 // A number by itself, or the items of a table that holds only numbers.
 fn numbers_in(key: Value) -> List<Value>? {
   if key.is_numeric() { return [key] }
-  :collection(:list | :tuple, items) = key else return none
+  :collection(:list | :tuple, items, _) = key else return none
   if items.value.all(item => item.is_numeric()) { items.value } else { none }
 }
 

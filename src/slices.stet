@@ -2,6 +2,7 @@
 import arrays
 import ./formula { Span }
 import ./node { Unsupported }
+import ./tables
 import ./value { Value }
 
 // `table[start:stop:step]`, where a bound that's left out is None.
@@ -17,9 +18,9 @@ pub fn slice(table: Value, bounds: [Value; 3], span: Span) -> Value {
       for at in positions(letters.size, start, stop, step) { part.push_char(letters[at]) }
       Value.text(part)
     }
-    :collection(kind, items) if kind is not :set => {
+    :collection(kind, items, _) if kind is not :set => {
       part = positions(items.size, start, stop, step).map(at => items.value[at])
-      Value.collection(kind, Frozen.of(part))
+      tables.of_items(kind, part, span)
     }
     else => fail Unsupported { span, what: "a slice of something that may not be a table" }
   })

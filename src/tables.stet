@@ -1,7 +1,8 @@
 // Lists, tuples, sets, ranges, strings and dictionaries. None of them is ever changed.
 //
 // A table's items have had their errors kept when it was built, so a lookup may drop the others.
-import ./formula { Operator, Point, Span }
+import ./facts
+import ./formula { Operator, Point, Span, position_in }
 import ./node { Node, Unsupported }
 import ./search
 import ./syntax { Arithmetic, Collection }
@@ -14,12 +15,13 @@ pub fn collection(kind: Collection, items: [Value], span: Span) -> Value {
 
 // For items whose errors have been kept already.
 pub fn of_items(kind: Collection, take items: List<Value>, span: Span) -> Value {
-  checked_size(:collection(kind, Frozen.of(items)), span)
+  known = facts.of(items)
+  checked_size(:collection(kind, Frozen.of(items), known), span)
 }
 
 pub fn dictionary(keys: [Value], items: [Value], span: Span) -> Value {
   require_keys(keys, span)
-  table = Value.dictionary(Frozen.of(copy keys), Frozen.of(copy items))
+  table = Value.dictionary(Frozen.of(copy keys), Frozen.of(copy items), facts.of(keys + items))
   value.after(keys + items, checked_size(table, span), span)
 }
 
@@ -29,8 +31,14 @@ pub fn of_entries(pairs: [Value], span: Span) -> Value {
 }
 
 fn checked_size(take table: Value, span: Span) -> Value {
-  if table.size() > node.max_size { fail node.too_long(span) }
+  require_size(table, span)
   table
+}
+
+pub fn require_size(table: Value, span: Span) {
+  is_too_deep =
+    table is :collection(_, _, known) | :dictionary(_, _, known) and known.depth > node.max_height
+  if is_too_deep or table.size() > node.max_size { fail node.too_long(span) }
 }
 
 fn require_keys(keys: [Value], span: Span) {
@@ -41,8 +49,8 @@ fn require_keys(keys: [Value], span: Span) {
 
 fn is_key(key: Value) -> Bool {
   match key {
-    :collection(:list | :set, _) | :dictionary(_, _) => false
-    :collection(:tuple | :range, parts) | :choice(_, parts, _) =>
+    :collection(:list | :set, _, _) | :dictionary(_, _, _) => false
+    :collection(:tuple | :range, parts, _) | :choice(_, parts, _) =>
       parts.value.all(part => is_key(part))
     :number(_) | :fraction(_) | :nothing | :routine(_) | :text(_) => true
   }
@@ -51,25 +59,29 @@ fn is_key(key: Value) -> Bool {
 // The items of one case of a value, in order.
 pub fn items_of(table: Value, span: Span) -> List<Value> {
   match table {
-    :collection(kind, items) if kind is not :set => items.value
+    :collection(kind, items, _) if kind is not :set => items.value
     :text(text) => text.char_list().map(letter => Value.text("{letter}"))
-    else => fail Unsupported { span, what: "a lookup in something that may not be a table" }
+    else => fail not_a_table(span)
   }
+}
+
+fn not_a_table(span: Span) -> Unsupported {
+  Unsupported { span, what: "a lookup in something that may not be a table" }
 }
 
 // What a loop over one case of a value would meet, in any order and perhaps more than once.
 pub fn members_of(table: Value, span: Span) -> List<Value> {
-  :collection(:set, keys) | :dictionary(keys, _) = table else return items_of(table, span)
+  :collection(:set, keys, _) | :dictionary(keys, _, _) = table else return items_of(table, span)
   keys.value
 }
 
 // What a loop over one case of a value meets.
 pub fn in_order(table: Value, span: Span) -> Frozen<List<Value>> {
   match table {
-    :collection(:set, _) => fail Unsupported { span, what: "going through a set" }
-    :collection(_, items) => items
+    :collection(:set, _, _) => fail Unsupported { span, what: "going through a set" }
+    :collection(_, items, _) => items
     :text(_) => Frozen.of(items_of(table, span))
-    :dictionary(keys, _) => {
+    :dictionary(keys, _, _) => {
       var seen = Set<ConstantKey>()
       Frozen.of(keys.value.filter(key => seen.add(constant_key(key, "going through", span))))
     }
@@ -78,7 +90,9 @@ pub fn in_order(table: Value, span: Span) -> Frozen<List<Value>> {
 }
 
 pub fn length(table: Value, span: Span) -> Size {
-  :collection(:set, keys) | :dictionary(keys, _) = table else return items_of(table, span).size
+  if table is :text(text) { return text.char_count() }
+  if table is :collection(kind, items, _) and kind is not :set { return items.size }
+  :collection(:set, keys, _) | :dictionary(keys, _, _) = table else fail not_a_table(span)
   Set.of(keys.value.map(key => constant_key(key, "the length of", span))).size
 }
 
@@ -90,17 +104,38 @@ fn constant_key(key: Value, purpose: Str, span: Span) -> ConstantKey {
     :number(own) if own.constant() is some(n) => :number(n)
     :text(text) => :text(text)
     :nothing => :nothing
-    :collection(:tuple, parts) => :tuple(parts.value.map(part => constant_key(part, purpose, span)))
+    :collection(:tuple, parts, _) =>
+      :tuple(parts.value.map(part => constant_key(part, purpose, span)))
     else => fail Unsupported { span, what: "{purpose} a table with these keys" }
   }
 }
 
 pub fn subscript(table: Value, index: Value, span: Span) -> Value {
   table.for_each_case(span, case => {
-    :dictionary(keys, items) =
-      case else return value.choose(index.as_node(span), items_of(case, span), span)
-    value.choose(key_position(keys.value, index, span), items.value, span)
+    if case is :dictionary(keys, items, _) {
+      return option_at(key_position(keys.value, index, span), items.value, span)
+    }
+
+    at = index.as_node(span)
+    match case {
+      :collection(kind, items, _) if kind is not :set => option_at(at, items.value, span)
+      :text(text) if letter_at(text, at) is some(letter) => Value.text(letter)
+      else => value.choose(at, items_of(case, span), span)
+    }
   })
+}
+
+// A loop may read a long table in each round, so a constant index doesn't copy it.
+fn option_at(index: Node, options: [Value], span: Span) -> Value {
+  if index.constant() is some(n) and position_in(n, options.size) is some(at) { return options[at] }
+  value.choose(index, copy options, span)
+}
+
+fn letter_at(text: Str, index: Node) -> Str? {
+  from text
+
+  at = try position_in(try index.constant(), text.char_count())
+  text[text.first_chars(at).size..].first_chars(1)
 }
 
 // The last key that's equal, or else a position past the end, so that the lookup raises.
@@ -134,8 +169,8 @@ pub fn unpacked(table: Value, at: Size, count: Size, span: Span) -> Value {
 pub fn arithmetic(left: Value, operator: Arithmetic, right: Value, span: Span) -> Value {
   joined: Value = match (left, operator, right) {
     (:text(a), :add, :text(b)) => :text(a + b)
-    (:collection(kind, a), :add, :collection(other, b))
-      if kind == other and kind is :list | :tuple => :collection(kind, Frozen.of(a.value + b.value))
+    (:collection(kind, a, _), :add, :collection(other, b, _))
+      if kind == other and kind is :list | :tuple => of_items(kind, a.value + b.value, span)
     (:number(_), :multiply, _) => repeated(right, left, span)
     (_, :multiply, :number(_)) => repeated(left, right, span)
     else => fail value.not_a_number(span)
@@ -152,10 +187,10 @@ fn repeated(table: Value, count: Value, span: Span) -> Value {
 
   match table {
     :text(text) => :text(text.repeat(times))
-    :collection(kind, items) if kind is :list | :tuple => {
+    :collection(kind, items, _) if kind is :list | :tuple => {
       var all = List<Value>()
       for _ in 0..times { all.extend(items.value) }
-      :collection(kind, Frozen.of(all))
+      of_items(kind, all, span)
     }
     else => fail value.not_a_number(span)
   }
@@ -176,7 +211,7 @@ fn equal_cases(left: Value, right: Value, span: Span) -> Node {
   match (left, right) {
     (:number(a), :number(b)) => node.compare(a, :equal, b, span)
     (:text(a), :text(b)) => node.flag(a == b, span)
-    (:collection(kind, a), :collection(other, b)) if kind == other and kind is not :set => {
+    (:collection(kind, a, _), :collection(other, b, _)) if kind == other and kind is not :set => {
       if a.size != b.size { return node.flag(false, span) }
       matches = List.filled_by(a.size, at => equal(a.value[at], b.value[at], span))
       if matches.is_empty() { node.flag(true, span) } else { combined(matches, :minimum, span) }
@@ -189,9 +224,10 @@ fn equal_cases(left: Value, right: Value, span: Span) -> Node {
 pub fn has(table: Value, wanted: Value, span: Span) -> Node {
   table
     .for_each_case(span, case => {
-      if case is :collection(:set, _) | :dictionary(_, _) { require_keys([wanted], span) }
+      if case is :collection(:set, _, _) | :dictionary(_, _, _) { require_keys([wanted], span) }
       match case {
-        :collection(_, members) | :dictionary(members, _) => has_member(members.value, wanted, span)
+        :collection(_, members, _) | :dictionary(members, _, _) =>
+          has_member(members.value, wanted, span)
         else => has_part(case, wanted, span)
       }
     })

@@ -74,3 +74,23 @@ test "keys that Python counts as equal are counted once, and keys that change ar
     ..,
   }
 }
+
+test "a constant finds the last of equal keys, or none" (more: List<i8>, wanted: i8) {
+  form = each(key_forms + ["'N'"])
+  keys = [0] + more.map(key => Int(key) / 16)
+  entries = List.filled_by(keys.size, at => "{form.replace("N", "({keys[at]})")}: {at}").join(", ")
+  key = form.replace("N", "({wanted / 16})")
+  last = keys.find_last_where(own => own == wanted / 16)
+  expect (formula_of("{key} in \{{entries}}").evaluate(0, 0) == 1) == (last is not none)
+  is_found = formula_of("\{{entries}}[{key}] == row")
+  if last is some(at) {
+    expect is_found.evaluate(at, 0) == 1
+  } else {
+    expect is_found.evaluate(0, 0) fails FaultAt { fault: :bad_index, .. }
+  }
+}
+
+test "a constant index counts letters, from either end" {
+  expect formula_of("'aéc'[1] + 'aéc'[2] + 'aéc'[-3] == 'éca'").evaluate(0, 0) == 1
+  expect formula_of("'aéc'[{each(3, -4)}]").evaluate(0, 0) fails FaultAt { fault: :bad_index, .. }
+}

@@ -576,3 +576,9 @@ test "an unread sum of fractions is added in Python's order" {
     ..,
   }
 }
+
+test "a loop can't nest a table deeper than a formula may be" {
+  nesting = "T = 1\nfor _ in range(N): T = [T]\n" + returning("len(T)")
+  expect row_of(nesting.replace("N", "2000")) == "########"
+  expect pattern_of(nesting.replace("N", "2001")) fails Unsupported { .. }
+}

@@ -2,6 +2,7 @@
 //
 // An operation that leaves an operand out of its result has to keep that operand's errors, by
 // `after`. Otherwise a function that crashes in Python would get a repeat.
+import ./facts { Facts }
 import ./formula { Axis, Point, Span, place, position_in }
 import ./fractions
 import ./node { Node, Unsupported, in_python }
@@ -14,8 +15,8 @@ pub type Value =
   | fraction(F64)
   | nothing
   | text(Text)
-  | collection(Collection, Frozen<List<Value>>)
-  | dictionary(keys: Frozen<List<Value>>, items: Frozen<List<Value>>)
+  | collection(Collection, Frozen<List<Value>>, Facts)
+  | dictionary(keys: Frozen<List<Value>>, items: Frozen<List<Value>>, Facts)
   | routine(Frozen<Routine>)
   // The option at an index that depends on the crossing. Numbers stay in this form only while all
   // are constants or such choices, so that `col % (4 if odd else 6)` can be derived for each
@@ -108,9 +109,7 @@ pub fn Value.size(self) -> Int {
     :number(own) => own.size
     :choice(index, options, _) => index.size + options.value.sum(option => option.size())
     :text(text) => 1 + text.size
-    :collection(_, items) => 1 + items.value.sum(item => item.size())
-    :dictionary(keys, items) =>
-      1 + keys.value.sum(key => key.size()) + items.value.sum(item => item.size())
+    :collection(_, _, known) | :dictionary(_, _, known) => known.size
     :fraction(_) | :nothing | :routine(_) => 1
   }
 }
@@ -247,7 +246,7 @@ pub spec fn is_true(outcome: Outcome) -> Bool? {
     :integer(n) => n != 0
     :other(:nothing) => false
     :other(:text(text)) => text.size > 0
-    :other(:collection(_, items) | :dictionary(_, items)) => items.value.size > 0
+    :other(:collection(_, items, _) | :dictionary(_, items, _)) => items.value.size > 0
     :other(_) => true
   }
 }
@@ -268,7 +267,7 @@ pub fn Value.truth(self, span: Span) -> Node {
     :fraction(_) => fail fractions.unsupported(span)
     :nothing => node.flag(false, span)
     :text(text) => node.flag(not text.is_empty(), span)
-    :collection(_, items) | :dictionary(_, items) => node.flag(not items.is_empty(), span)
+    :collection(_, items, _) | :dictionary(_, items, _) => node.flag(not items.is_empty(), span)
     :routine(_) => node.flag(true, span)
     :choice(index, options, made_at) => {
       flags = options.value.map(option => option.truth(span))

@@ -35,12 +35,14 @@ fn unbind(clauses: [Clause], edit names: Names) {
 fn names_in(target: Target) -> List<Text> {
   match target {
     :variable(name) => [name]
+    :item(_) => []
     :unpack(parts) => parts.flat_map(part => names_in(part))
   }
 }
 
 fn name_parts(target: Target, item: Value, edit names: Names, span: Span) {
   match target {
+    :item(_) => panic("a loop assigns only to names")
     :variable(name) => names[name] = Binding { value: item }
     :unpack(parts) => {
       for at, part in parts {

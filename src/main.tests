@@ -682,3 +682,107 @@ test "a term in a loop is shown once, with each of its cycles" with scenarios {
       == CommandResult { exit_code: 1, stdout: expected }
   })
 }
+
+test "a threading and a tie-up are built in loops" with scenarios {
+  source = """
+    THREADING = []
+    for shaft, units in zip((2, 3), (2, 1)):
+        for _ in range(units):
+            THREADING += [0, shaft, 1, shaft]
+    TIE = [[0] * 4 for _ in range(4)]
+    for treadle, (a, b) in enumerate([(0, 2), (0, 1), (1, 2), (2, 3)]):
+        TIE[treadle][a] = 1
+        TIE[treadle][b] = 1
+    def pattern(row, col):
+        return TIE[row % 4][THREADING[col % len(THREADING)]]
+    """
+  expected = """
+    Function: pattern, with `row` as the row and `col` as the column
+    Derived tile: 12 columns by 4 rows
+    Repeat: 12 columns by 4 rows
+    Frames: 4
+
+    Line  Term                  Cycle
+      10  row % 4               4 rows
+      10  col % len(THREADING)  12 columns
+
+    Each column's frame, and # where its thread lies on top:
+     1 2 3 2 1 2 3 2 1 4 3 4
+     # # . # # # . # # . . .
+     # . # . # . # . # . # .
+     . # # # . # # # . . # .
+     . # . # . # . # . # . #
+
+    Too wide: 12 columns, and the loom allows 8.
+      line 10: `col % len(THREADING)` brings a cycle of 12 columns.
+
+    """
+  with_tool(() => {
+    expect weave(source, "--width 8 --draft") == CommandResult { exit_code: 1, stdout: expected }
+  })
+}
+
+test "rows that are all one list can't be changed" with scenarios {
+  source = """
+    GRID = [[0] * 4] * 4
+    for i in range(4):
+        GRID[i][i] = 1
+    def pattern(row, col):
+        return GRID[row % 4][col % 4]
+    """
+  expected = """
+    Repeat: unknown
+      line 3: `GRID[i][i] = 1`
+      The derivation can't follow a change to a shared list.
+
+    """
+  with_tool(() => {
+    expect weave(source) == CommandResult { exit_code: 3, stdout: expected }
+  })
+}
+
+test "one crossing never affects another" with scenarios {
+  source = """
+    SEEN = []
+    def pattern(row, col):
+        SEEN.append(0)
+        return (len(SEEN) + row) % 2
+    """
+  expected = """
+    Repeat: unknown
+      line 3: `SEEN.append(0)`
+      The derivation can't follow a change to a shared list.
+
+    """
+  with_tool(() => {
+    expect weave(source) == CommandResult { exit_code: 3, stdout: expected }
+  })
+}
+
+test "a threading of 2,400 ends is built, and 200 bands are counted" with scenarios {
+  source = """
+    THREADING = []
+    for end in range(2400):
+        THREADING.append(end // 3 % 4 if end < 1200 else -end % 4)
+    def pattern(row, col):
+        at = col % len(THREADING)
+        band = sum(1 for edge in range(0, 2400, 12) if at >= edge)
+        return (THREADING[at] + band + row) % 4 < 2
+    """
+  expected = """
+    Function: pattern, with `row` as the row and `col` as the column
+    Derived tile: 2,400 columns by 4 rows
+    Repeat: 2,400 columns by 4 rows
+    Frames: 4
+
+    Line  Term                              Cycle
+       5  col % len(THREADING)              2,400 columns
+       7  (THREADING[at] + band + row) % 4  4 rows
+
+    It fits the loom.
+
+    """
+  with_tool(() => {
+    expect weave(source, "--frames 4") == CommandResult { stdout: expected }
+  })
+}

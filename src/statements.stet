@@ -2,7 +2,10 @@
 // the function is followed once for each way.
 part of translate
 
-type Task = lines(BlockId, at: Size, end: Size) | rounds(Loop, Walk, Span)
+type Task =
+  | lines(BlockId, at: Size, end: Size)
+  | rounds(Loop, Walk, Span)
+  | extension(Place, Walk, Span)
 
 // `fraction` is one that the `for`s and `if`s around the task have met.
 data Pending { task: Task, fraction: Span? }
@@ -59,6 +62,7 @@ fn Translator.perform(edit self, take task: Task, edit path: Path) -> Turn {
       @execute(@script.blocks[block][at], edit path)
     }
     :rounds(header, walk, span) => @round(header, walk, span, edit path)
+    :extension(place, walk, span) => @extend_by_one(place, walk, span, edit path)
   }
 }
 
@@ -80,15 +84,10 @@ fn Translator.execute(edit self, statement: Statement, edit path: Path) -> Turn 
       if statement.action is :leave_loop { _ = path.pending.pop() }
     }
     :assign(targets, source) => @assign(targets, source, span, edit path)
-    :update(name, operator, source) => {
-      before = @look_up(name, path.scope, span)
-
-      // On a list, this would change it under its other names too.
-      if not before.is_numeric() and before is not :fraction(_) { fail value.not_a_number(span) }
-      assigned = value.arithmetic(before, operator, @value_of(source, path.scope), span)
-      path.risks.keep(assigned, span)
-      @store(name, assigned, edit path.scope)
-    }
+    :update(target, current, operator, source) =>
+      @update(target, current, operator, source, span, edit path)
+    :append(table, source) => @append(table, source, span, edit path)
+    :extend(table, source) => @extend(table, source, span, edit path)
     :define(_) | :imports(_) => fail misplaced(span)
     :unsupported(what) => fail Unsupported { span, what }
   }
@@ -119,7 +118,7 @@ fn Translator.round(edit self, header: Loop, take walk: Walk, span: Span, edit p
     }
     :item(item) => {
       path.risks.keep(item, span)
-      @bind(header.target, item, edit path.scope, span)
+      @bind(header.target, item, item, span, edit path)
       @schedule(:rounds(header, walk, span), edit path)
       @schedule(@whole_block(header.body), edit path)
     }
@@ -157,21 +156,60 @@ fn Translator.assign(
 
     for at, part in parts {
       @fraction = fractions_met[at]
-      @bind(part, tables.unpacked(assigned, at, parts.size, span), edit path.scope, span)
+      @bind(part, tables.unpacked(assigned, at, parts.size, span), assigned, span, edit path)
     }
 
     return
   }
 
-  for target in targets { @bind(target, assigned, edit path.scope, span) }
+  for target in targets { @bind(target, assigned, assigned, span, edit path) }
 }
 
-fn Translator.bind(edit self, target: Target, assigned: Value, edit scope: Scope, span: Span) {
+fn Translator.update(
+  edit self,
+  target: Target,
+  current: ExpressionId,
+  operator: Arithmetic,
+  source: ExpressionId,
+  span: Span,
+  edit path: Path,
+) {
+  before = @value_of(current, path.scope)
+  if operator is :add and before.may_be(:list) {
+    // Python assigns the list back to its place, and a tuple refuses that.
+    if @script.expressions[current].form is :subscript(table, _)
+        and @value_of(table, path.scope).may_be(:tuple) {
+      fail lists.not_a_list(span)
+    }
+
+    return @extend(current, source, span, edit path)
+  }
+
+  if operator is not :add and not before.is_numeric() and before is not :fraction(_) {
+    fail value.not_a_number(span)
+  }
+
+  operand = @value_of(source, path.scope)
+  assigned = @identified(value.arithmetic(before, operator, operand, span))
+  path.risks.keep(assigned, span)
+  @bind(target, assigned, assigned, span, edit path)
+}
+
+// `held` is the whole of what the statement assigns.
+fn Translator.bind(
+  edit self,
+  target: Target,
+  assigned: Value,
+  held: Value,
+  span: Span,
+  edit path: Path,
+) {
   match target {
-    :variable(name) => @store(name, assigned, edit scope)
+    :variable(name) => @store(name, assigned, edit path.scope)
+    :item(id) => @assign_item(id, assigned, held, span, edit path)
     :unpack(parts) => {
       for at, part in parts {
-        @bind(part, tables.unpacked(assigned, at, parts.size, span), edit scope, span)
+        @bind(part, tables.unpacked(assigned, at, parts.size, span), held, span, edit path)
       }
     }
   }

@@ -66,13 +66,13 @@ def has_effects(annotation):
     return contains(annotation, ast.Call, ast.NamedExpr)
 
 
-def target(node):
-    """Returns None for anything but plain names, such as `table[0]`."""
+def is_target(node, may_have_items=False):
     match node:
-        case ast.Name(name):
-            return Target.variable(name)
-        case ast.Tuple(items) | ast.List(items) if items and all(parts := [target(item) for item in items]):
-            return Target.unpack(parts)
+        case ast.Subscript(_, index):
+            return may_have_items and not isinstance(index, ast.Slice)
+        case ast.Tuple(items) | ast.List(items):
+            return bool(items) and all(is_target(item, may_have_items) for item in items)
+    return isinstance(node, ast.Name)
 
 
 class Reader:
@@ -115,15 +115,21 @@ class Reader:
         match node:
             case ast.Pass() | ast.Expr(ast.Constant()):
                 return None
-            case ast.Assign(targets, value) if all(map(target, targets)):
-                return Action.assign([target(each) for each in targets], self.expression(value))
+            case ast.Assign(targets, value) if all(is_target(each, may_have_items=True) for each in targets):
+                return Action.assign([self.target(each) for each in targets], self.expression(value))
             case ast.AnnAssign(ast.Name(name), annotation, value) if value and not has_effects(annotation):
                 return Action.assign([Target.variable(name)], self.expression(value))
-            case ast.AugAssign(ast.Name(name), operator, value) if type(operator) in ARITHMETIC:
-                return Action.update(name, ARITHMETIC[type(operator)], self.expression(value))
-            case ast.AugAssign(ast.Name(name) as left, ast.Div(), right):
+            case ast.AugAssign(left, ast.Div(), right) if is_target(left, may_have_items=True):
                 ratio = Form.ratio(self.expression(left), self.expression(right))
-                return Action.assign([Target.variable(name)], self.add(self.span(node), ratio))
+                return Action.assign([self.target(left)], self.add(self.span(node), ratio))
+            case ast.AugAssign(left, operator, right) if type(operator) in ARITHMETIC and is_target(left, may_have_items=True):
+                # A name with no value is quoted with its statement.
+                current = self.add(self.span(node if isinstance(left, ast.Name) else left), self.form(left))
+                return Action.update(self.target(left), current, ARITHMETIC[type(operator)], self.expression(right))
+            case ast.Expr(ast.Call(ast.Attribute(table, "append"), [item], [])):
+                return Action.append(self.expression(table), self.expression(item))
+            case ast.Expr(ast.Call(ast.Attribute(table, "extend"), [items], [])):
+                return Action.extend(self.expression(table), self.expression(items))
             case ast.If(test, yes, no):
                 return Action.branch(self.expression(test), self.block(yes), self.block(no))
             case ast.Return(value):
@@ -134,8 +140,9 @@ class Reader:
                 return Action.imports([each.asname or each.name.partition(".")[0] for each in names])
             case ast.Expr(ast.Call(ast.Name()) as call):
                 return Action.assign([], self.expression(call))
-            case ast.For(names, source, body, otherwise) if target(names):
-                return Action.repeat(Loop(target(names), self.expression(source), self.block(body), self.block(otherwise)))
+            case ast.For(names, source, body, otherwise) if is_target(names):
+                blocks = self.block(body), self.block(otherwise)
+                return Action.repeat(Loop(self.target(names), self.expression(source), *blocks))
             case ast.Break():
                 return Action.leave_loop
             case ast.Continue():
@@ -143,6 +150,14 @@ class Reader:
             case ast.While():
                 return Action.unsupported("a `while` loop")
         return Action.unsupported("this kind of statement")
+
+    def target(self, node):
+        match node:
+            case ast.Name(name):
+                return Target.variable(name)
+            case ast.Subscript():
+                return Target.item(self.expression(node))
+        return Target.unpack([self.target(item) for item in node.elts])
 
     def definition(self, node):
         signature = node.args
@@ -240,9 +255,9 @@ class Reader:
     def generator(self, node, item):
         clauses = []
         for each in node.generators:
-            if each.is_async or not target(each.target):
+            if each.is_async or not is_target(each.target):
                 return Form.unsupported("this kind of expression")
-            clauses.append(Clause.over(target(each.target), self.expression(each.iter)))
+            clauses.append(Clause.over(self.target(each.target), self.expression(each.iter)))
             clauses += map(Clause.only_if, self.expressions(each.ifs))
         return Form.generator(item, clauses)
 

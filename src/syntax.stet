@@ -24,8 +24,10 @@ pub type BlockId = Size
 pub data Statement { span: Span, action: Action }
 
 pub type Action =
-  | assign(List<Target>, ExpressionId)      // A call on a line of its own has no targets.
-  | update(Text, Arithmetic, ExpressionId)  // As in `x += 1`.
+  | assign(List<Target>, ExpressionId)  // A call on a line of its own has no targets.
+  | update(Target, current: ExpressionId, Arithmetic, ExpressionId)  // As in `x += 1`.
+  | append(ExpressionId, ExpressionId)  // The list comes first.
+  | extend(ExpressionId, ExpressionId)
   | branch(ExpressionId, BlockId, BlockId)
   | repeat(Loop)
   | leave_loop          // A `break`.
@@ -35,7 +37,8 @@ pub type Action =
   | imports(List<Text>)
   | unsupported(Text)  // Says what kind of thing it is, as in "a decorator".
 
-pub type Target = variable(Text) | unpack(List<Target>)
+// An item is a subscript, as in `TIE[i][j]`. A loop assigns only to names.
+pub type Target = variable(Text) | item(ExpressionId) | unpack(List<Target>)
 
 pub data Loop { target: Target, source: ExpressionId, body: BlockId, otherwise: BlockId }
 

@@ -26,8 +26,10 @@ test "the file isn't run, and its main block is left out" {
 
 test "what could change a table or a function unseen is unsupported" {
   source = each(
-    "t[0] = 1",
-    "t.append(1)",
+    "t[:1] = [1]",
+    "t.reverse()",
+    "del t[0]",
+    "for t[0] in [1]: pass",
     "from tables import *",
     "x: t.pop() = 1",
     "@flip\ndef f(): pass",

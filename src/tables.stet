@@ -1,4 +1,4 @@
-// Lists, tuples, sets, ranges, strings and dictionaries. None of them is ever changed.
+// Lists, tuples, sets, ranges, strings and dictionaries. Only lists.stet changes one.
 //
 // A table's items have had their errors kept when it was built, so a lookup may drop the others.
 import ./facts
@@ -139,7 +139,7 @@ fn letter_at(text: Str, index: Node) -> Str? {
 }
 
 // The last key that's equal, or else a position past the end, so that the lookup raises.
-fn key_position(keys: [Value], wanted: Value, span: Span) -> Node {
+pub fn key_position(keys: [Value], wanted: Value, span: Span) -> Node {
   search
     .narrowed(keys, wanted, span, (places, sought) => {
       var position = value.number(keys.size, span)

@@ -2,20 +2,22 @@
 // Names and helper functions are written out, and an `if` is followed both ways.
 import arrays
 import ./builtins { Builtin }
+import ./facts { Identity }
 import ./formula { Axis, FaultAt, Formula, Span }
 import ./fractions
+import ./lists { Census, Change }
 import ./node { Node, Unsupported }
 import ./risks { Risks }
 import ./slices
 import ./syntax {
-  BlockId, Clause, Collection, Comparison, ExpressionId, Form, Function, Loop, Script, Statement,
-  Target,
+  Arithmetic, BlockId, Clause, Collection, Comparison, ExpressionId, Form, Function, Loop, Script,
+  Statement, Target,
 }
 import ./value { Binding, Routine, Value }
 import ./tables
 import ./texts
 
-part folds, generators, iterators, statements, walks
+part changes, folds, generators, iterators, statements, walks
 
 // Recursion, loops and rows of `if`s can multiply the paths through a function without end.
 const max_steps = 5_000_000
@@ -37,6 +39,7 @@ data Scope {
   names: Names = Map(),
   outer: read Scope? = none,  // The scope around a generator.
   is_top: Bool = false,
+  first_own: Identity = 0,  // Older lists came in as parameters, or from the top of the file.
 }
 
 fn Scope.find(self, name: Str) -> Binding?? {
@@ -47,6 +50,7 @@ type Translator {
   script: read Script,
   globals: Names = Map(),
   steps: Int = 0,
+  next_identity: Identity = 0,
   fraction: Span? = none,  // One that the constant or the function that's being followed has met.
 }
 
@@ -262,13 +266,15 @@ fn Translator.call(
   names: [Text],
   span: Span,
 ) -> Value {
-  scope = starting_scope(routine, arguments, names, span)
+  scope = Scope {
+    names: starting_names(routine, arguments, names, span),
+    first_own: @next_identity,
+  }
+
   value.after(arguments, @run(@whole_block(routine.function.body), scope), span)
 }
 
-fn starting_scope(routine: Routine, arguments: [Value], names: [Text], span: Span) -> Scope {
-  from constants
-
+fn starting_names(routine: Routine, arguments: [Value], names: [Text], span: Span) -> Names {
   parameters = routine.function.parameters
   in_order = arguments.size - names.size
   wrong_number = "a call with the wrong number of arguments"
@@ -279,10 +285,10 @@ fn starting_scope(routine: Routine, arguments: [Value], names: [Text], span: Spa
     fail Unsupported { span, what: "a call with these named arguments" }
   }
 
-  var scope = Scope {}
-  for name in routine.function.locals { scope.names[name] = none }
+  var locals: Names = Map()
+  for name in routine.function.locals { locals[name] = none }
   for at, parameter in parameters {
-    scope.names[parameter.title] = if at < in_order {
+    locals[parameter.title] = if at < in_order {
       Binding { value: arguments[at] }
     } else if names.find(parameter.title) is some(place) {
       Binding { value: arguments[in_order + place] }
@@ -292,7 +298,7 @@ fn starting_scope(routine: Routine, arguments: [Value], names: [Text], span: Spa
     }
   }
 
-  scope
+  locals
 }
 
 fn Translator.count_step(edit self, span: Span) {
@@ -304,15 +310,27 @@ fn Translator.values_of(edit self, ids: [ExpressionId], scope: Scope) -> List<Va
   ids.map(id => @value_of(id, scope))
 }
 
-// What a constant condition skips isn't followed, which lets a recursion on constants end.
 fn Translator.value_of(edit self, id: ExpressionId, scope: Scope) -> Value {
   max_depth 1_000
 
   expression = @script.expressions[id]
-  span = expression.span
-  @count_step(span)
+  @count_step(expression.span)
+  found = @work_out(expression.form, scope, expression.span)
+  @identified(found)
+}
 
-  match expression.form {
+fn Translator.identified(edit self, take found: Value) -> Value {
+  if lists.is_new(found) {
+    lists.identify(edit found, @next_identity)
+    @next_identity += 1
+  }
+
+  found
+}
+
+// What a constant condition skips isn't followed, which lets a recursion on constants end.
+fn Translator.work_out(edit self, form: Form, scope: Scope, span: Span) -> Value {
+  match form {
     :number(n) => value.number(n, span)
     :fraction(fraction) => {
       @fraction = @fraction else span

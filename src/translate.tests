@@ -582,3 +582,144 @@ test "a loop can't nest a table deeper than a formula may be" {
   expect row_of(nesting.replace("N", "2000")) == "########"
   expect pattern_of(nesting.replace("N", "2001")) fails Unsupported { .. }
 }
+
+// Runs the lines at the top of the file and then in the function, and compares T with a value.
+fn expect_built(lines: Str, written: Str) {
+  expect_same("T", written, lines)
+  expect_same(
+    "built()",
+    written,
+    function_of(lines + "\nreturn T").replace("pattern(row, col)", "built()"),
+  )
+}
+
+test "a list is changed in its place" {
+  (lines, written) = each(
+    ("T = []\nT.append(1)\nT.extend((2, 3))\nT += range(2)", "[1, 2, 3, 0, 1]"),
+    (
+      "T = [[0] * 2 for _ in 'ab']\nT[1][-2] = 1\nT[0][1] -= 2\nT[0] += [3]",
+      "[[0, -2, 3], [1, 0]]",
+    ),
+    ("T = [[1], [2]]\nT[0], T[1] = T[1], T[0]\nT[0].append(3)", "[[2, 3], [1]]"),
+    (`D = {'a': ([1],)}` + "\nD['a'][0].append(2)\nT = D['a']", "([1, 2],)"),
+    ("T = [1, 2]\nT += T\nT.extend(reversed(T))", "[1, 2, 1, 2, 2, 1, 2, 1]"),
+    ("T = [1]\nT.extend(T[-1] * 2 for _ in range(3))", "[1, 2, 4, 8]"),
+    ("T = ['a', (1,)]\nU = T[:]\nT[0] += 'b'\nT[1] += (2,)\nT += U", "['ab', (1, 2), 'a', (1,)]"),
+    ("T = 2\nT *= [0]\nT[0] = 1", "[1, 0]"),
+  )
+  expect_built(lines, written)
+}
+
+test "a list that depends on the crossing is changed in each case" {
+  body = """
+    T = [1] if col % 2 else [2, 3]
+    T.append(row)
+    if col % 4 == 0: T[0] = 4
+    T += (n for n in [5] if col > 5)
+    return sum(T) == [7, 1, 5, 1, 7, 1, 10, 6][col]
+    """
+  expect row_of(function_of(body)) == "########"
+}
+
+test "a list may be changed once it's no longer shared" {
+  lines = each(
+    "T = [1]\nU = T\nU = 0",
+    "T = [1]\nfor n in T: pass",
+    "T = [1]\nU = [T[:], list(T), T + [], T * 1, [*T]]",
+    "T = [0]\nfor n in T[:]: T[n] = 1",
+    "T = [0]\nfor n in T: pass\nelse: T[0] = 1",
+  )
+  expect_built(lines + "\nT.append(2)", "[1, 2]")
+  expect_same("T", "[1, 2]", "def same(t): return t\nT = same([1])\nsame(T)\nT.append(2)")
+}
+
+const changes: List<Text> = [
+  "L.append(1)", "L.extend([])", "L += [1]", "L[0] = 1", "L[0] += 1", "n, L[0] = 1, 2",
+]
+
+test "a change to a shared list is refused, and is the statement that's quoted" {
+  (lines, list) = each(
+    ("T = [0]\nU = T\nCHANGE", "T"),
+    ("T = U = [0]\nCHANGE", "U"),
+    ("T = [0]\nU = \{1: (T,)}\nCHANGE", "T"),
+    ("T = [[0]] * 2\nCHANGE", "T[1]"),
+    ("T = [[0]]\nU = T\nCHANGE", "T[0]"),
+    ("T = [[0]]\nU = T[:]\nCHANGE", "U[0]"),
+    ("T = [0]\nU = [[]]\nU[0].append(T)\nCHANGE", "T"),
+    ("T = [0]\nU = sum([], T)\nCHANGE", "T"),
+    ("T = [0]\nfor n in T: CHANGE", "T"),
+    ("T = [0]\nfor n in enumerate(reversed(T)): CHANGE", "T"),
+    ("T = [0]\nfor n in (k for _ in 'a' for k in T): CHANGE", "T"),
+    ("T = [0]\nfor n in [0, *[T]]: CHANGE", "T"),
+    ("T = [[0]]\nfor t in T: CHANGE", "t"),
+  )
+  change = each(changes).replace("L", list)
+  code = lines.replace("CHANGE", change)
+  expect_shared(each(function_of(code), code + "\n" + returning("1")), change)
+}
+
+test "a list that came into a function is shared, and so is one that a default holds" {
+  source = each(
+    "def g(L): CHANGE\ndef pattern(row, col): g([0])",
+    "def g(L=[0]): CHANGE\ndef pattern(row, col): g()",
+    "T = [[0]]\ndef pattern(row, col):\n  L = T[0]\n  CHANGE",
+    "L = [0]\ndef g(t=L): pass\nCHANGE\ndef pattern(row, col): pass",
+    "def pattern(row, col):\n  L = [0]\n  U = L if col % 2 else None\n  CHANGE",
+    "L = [0.5]\nU = L\nCHANGE\ndef pattern(row, col): pass",
+  )
+  change = each(changes)
+  expect_shared(source.replace("CHANGE", change), change)
+}
+
+test "a statement may itself share the list that it changes" {
+  change =
+    each("T.append(T)", "T[0] = [T]", "T[0], U = 1, T", "T += (n for n in T)", "T.extend(zip(T))")
+  expect_shared(function_of("T = [0]\n" + change), change)
+}
+
+fn expect_shared(source: Str, change: Str) {
+  _ = pattern_of(source) catch Unsupported(problem) {
+    expect problem.what == "a change to a shared list"
+    expect source[problem.span.start..problem.span.end] == change
+    return
+  }
+
+  panic("the change was followed")
+}
+
+test "a change raises where Python's would, though the list is never read" {
+  lines = "T = [[0]]\n" + each(
+    "T[1] = 1",
+    "T[1][0] = 1",
+    "T[0][-2] += 1",
+    "T.append(1 // 0)",
+    "T[0] = 1 // 0\nT[0] = 1",
+    "T += (1 // n for n in [0])",
+  )
+  expect row_of(each(function_of(lines), lines + "\n" + returning("1"))) fails FaultAt { .. }
+}
+
+test "any other change is unsupported" {
+  body = "T = [[0], (1, [2]), \{0: 0}]\n" + each(
+    "T[col % 2] = 1",
+    "T = [[], []]\nT[col % 2].append(1)",
+    "T[1][0] = 1",
+    "T[1][1] += [1]",
+    "T[1] += [1]",
+    "T[2][0] = 1",
+    "T[0] *= 2",
+    "T[:].append(1)",
+    "T.extend(1)",
+    "n = T.append(1)",
+  )
+  expect pattern_of(function_of(body)) fails Unsupported { .. }
+}
+
+test "a list that's given a fraction comes from it" {
+  notes = "RUN, SETTS = [], []\nfor n in range(3):\n  SETTS.append(n / 2)\n  RUN += [n]\n"
+  expect row_of(notes + returning("RUN[col % 3]")) == ".##.##.#"
+  expect pattern_of(notes + returning("len(SETTS)")) fails Unsupported {
+    what: "arithmetic with fractions",
+    ..,
+  }
+}

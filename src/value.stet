@@ -159,6 +159,14 @@ pub fn choose(index: Node, take options: List<Value>, span: Span) -> Value {
   if is_formula { :number(choice.as_node(span)) } else { choice }
 }
 
+pub fn Value.may_be(self, kind: Collection) -> Bool {
+  match self {
+    :collection(own, _, _) => own == kind
+    :choice(_, options, _) => options.value.any(option => option.may_be(kind))
+    else => false
+  }
+}
+
 // Applies `change` to each value that this one may turn out to be.
 pub fn Value.for_each_case(
   self,

@@ -5,7 +5,7 @@ part of translate
 data Walk { sources: List<Source> = [] }
 
 type Source =
-  | table(items: Frozen<List<Value>>, at: Size)
+  | table(whole: Value, items: Frozen<List<Value>>, at: Size)
   | ready(Frozen<List<Step>>, at: Size)
   | generator(Generator)
   | zip(Zip)
@@ -102,7 +102,7 @@ fn through(table: Value, direction: Direction, span: Span) -> Walk {
     else => {
       var items = tables.in_order(table, span)
       if direction is :backward { items.edit_value(all => all.reverse()) }
-      Walk.of(:table(items, 0))
+      Walk.of(:table(table, items, 0))
     }
   }
 }
@@ -121,7 +121,7 @@ fn Translator.next(edit self, edit walk: Walk, scope: Scope, span: Span) -> Step
 
 fn Translator.step_of(edit self, edit source: Source, scope: Scope, span: Span) -> Step? {
   match edit source {
-    :table(items, at) => {
+    :table(_, items, at) => {
       item = try items.value.get(at)
       @count_step(span)
       at += 1

@@ -51,6 +51,7 @@ fn Translator.refuse_shared(
       }
     }
 
+    @spend(census.visits / visits_per_part, span)
     if wanted < path.scope.first_own or census.places > 1 {
       @fraction = none  // It would be refused for whole numbers too.
       fail Unsupported { span, what: "a change to a shared list" }

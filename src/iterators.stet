@@ -31,11 +31,7 @@ fn Translator.opened_call(
 ) -> Walk? {
   match (builtin, arguments) {
     (:list | :tuple, [_]) => Walk.of_steps(@all_steps(arguments, scope, edit risks, span))
-    (:reversed, [source]) => {
-      table = @value_of(source, scope)
-      risks.keep(table, span)
-      through(table, :backward, span)
-    }
+    (:reversed, [source]) => @opened_table(source, :backward, scope, edit risks)
     (:enumerate, [source] | [source, _]) => {
       walk = @opened(source, scope, edit risks)
       start = if arguments is [_, given] { @value_of(given, scope) } else { value.number(0, span) }

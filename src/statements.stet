@@ -37,6 +37,7 @@ fn Translator.follow(edit self, take path: Path) -> Value {
         var answers = List.filled(tasks.size, Value.nothing)
         if not path.scope.is_top {
           for at, task in reverse tasks {
+            @count_fork(path.scope, span)
             pending = path.pending + [Pending { task, fraction: none }]
             answers[at] = @follow(Path { pending, scope: copy path.scope, risks: Risks() })
           }
@@ -77,11 +78,15 @@ fn Translator.execute(edit self, statement: Statement, edit path: Path) -> Turn 
     }
     :repeat(header) => {
       walk = @opened(header.source, path.scope, edit path.risks)
+      path.scope.loops += 1
       @schedule(:rounds(header, walk, span), edit path)
     }
     :leave_round | :leave_loop => {
       while path.pending.last()?.task is some(:lines(_, _, _)) { _ = path.pending.pop() }
-      if statement.action is :leave_loop { _ = path.pending.pop() }
+      if statement.action is :leave_loop {
+        _ = path.pending.pop()
+        path.scope.loops -= 1
+      }
     }
     :assign(targets, source) => @assign(targets, source, span, edit path)
     :update(target, current, operator, source) =>
@@ -102,6 +107,7 @@ fn misplaced(span: Span) -> Unsupported {
 // Takes the next step of a `for` loop.
 fn Translator.round(edit self, header: Loop, take walk: Walk, span: Span, edit path: Path) -> Turn {
   step = @next(edit walk, path.scope, span) else {
+    path.scope.loops -= 1
     @schedule(@whole_block(header.otherwise), edit path)
     return :go_on
   }
@@ -190,7 +196,8 @@ fn Translator.update(
   }
 
   operand = @value_of(source, path.scope)
-  assigned = @identified(value.arithmetic(before, operator, operand, span))
+  assigned = @identified(@arithmetic(before, operator, operand, path.scope, span))
+  @count_whole(assigned, path.scope, span)
   path.risks.keep(assigned, span)
   @bind(target, assigned, assigned, span, edit path)
 }

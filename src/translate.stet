@@ -17,10 +17,7 @@ import ./value { Binding, Routine, Value }
 import ./tables
 import ./texts
 
-part changes, folds, generators, iterators, statements, walks
-
-// Recursion, loops and rows of `if`s can multiply the paths through a function without end.
-const max_steps = 5_000_000
+part changes, effort, folds, generators, iterators, statements, walks
 
 pub data Pattern { title: Text, row_name: Text, column_name: Text, formula: Formula }
 
@@ -39,6 +36,7 @@ data Scope {
   names: Names = Map(),
   outer: read Scope? = none,  // The scope around a generator.
   is_top: Bool = false,
+  loops: Int = 0,           // How many are under way, here and in the callers.
   first_own: Identity = 0,  // Older lists came in as parameters, or from the top of the file.
 }
 
@@ -49,7 +47,7 @@ fn Scope.find(self, name: Str) -> Binding?? {
 type Translator {
   script: read Script,
   globals: Names = Map(),
-  steps: Int = 0,
+  effort: Int = 0,
   next_identity: Identity = 0,
   fraction: Span? = none,  // One that the constant or the function that's being followed has met.
 }
@@ -129,7 +127,7 @@ fn Translator.translated(edit self, title: Str, span: Span) -> Pattern {
   if is_swapped { arguments.reverse() }
 
   @fraction = fraction
-  returned = @call(copy routine.value, arguments, [], span)
+  returned = @call(copy routine.value, arguments, [], 0, span)
   @refuse_fraction()
   answer = value.after(assigned, returned, span)
   Pattern {
@@ -217,7 +215,9 @@ fn Translator.call_by_name(
         fail Unsupported { span, what: "a call with named arguments" }
       }
 
-      return @call_builtin(builtin, arguments, scope, span)
+      found = @call_builtin(builtin, arguments, scope, span)
+      @count_whole(found, scope, span)
+      return found
     }
 
     @refuse_builtin(name, span)
@@ -226,7 +226,7 @@ fn Translator.call_by_name(
   given = @values_of(arguments + named.map(argument => argument.1), scope)
   :routine(routine) = @look_up(name, scope, span)
     else fail Unsupported { span, what: "a call to something that may not be a function" }
-  @call(routine.value, given, named.map(argument => argument.0), span)
+  @call(routine.value, given, named.map(argument => argument.0), scope.loops, span)
 }
 
 fn Translator.call_builtin(
@@ -249,7 +249,14 @@ fn Translator.call_builtin(
     (:len, [source]) if @is_gathered(source) =>
       @folded(:count, @walk_of(source, scope), scope, span)
     (:reversed | :enumerate | :zip, _) => fail kept_for_later(span)
-    else => builtin.call(@values_of(arguments, scope), span)
+    else => {
+      given = @values_of(arguments, scope)
+      for argument in given {
+        if builtin is not :len or not is_indexed(argument) { @count_whole(argument, scope, span) }
+      }
+
+      builtin.call(given, span)
+    }
   }
 }
 
@@ -264,13 +271,16 @@ fn Translator.call(
   routine: Routine,
   arguments: [Value],
   names: [Text],
+  loops: Int,
   span: Span,
 ) -> Value {
   scope = Scope {
     names: starting_names(routine, arguments, names, span),
+    loops,
     first_own: @next_identity,
   }
 
+  @count_parts(scope.names.size, scope, span)
   value.after(arguments, @run(@whole_block(routine.function.body), scope), span)
 }
 
@@ -301,11 +311,6 @@ fn starting_names(routine: Routine, arguments: [Value], names: [Text], span: Spa
   locals
 }
 
-fn Translator.count_step(edit self, span: Span) {
-  @steps += 1
-  if @steps > max_steps { fail node.too_long(span) }
-}
-
 fn Translator.values_of(edit self, ids: [ExpressionId], scope: Scope) -> List<Value> {
   ids.map(id => @value_of(id, scope))
 }
@@ -316,6 +321,7 @@ fn Translator.value_of(edit self, id: ExpressionId, scope: Scope) -> Value {
   expression = @script.expressions[id]
   @count_step(expression.span)
   found = @work_out(expression.form, scope, expression.span)
+  @count_result(expression.form, found, scope, expression.span)
   @identified(found)
 }
 
@@ -341,7 +347,7 @@ fn Translator.work_out(edit self, form: Form, scope: Scope, span: Span) -> Value
     :unary(operator, operand) => value.unary(operator, @value_of(operand, scope), span)
     :arithmetic(operator, left, right) => {
       first = @value_of(left, scope)
-      value.arithmetic(first, operator, @value_of(right, scope), span)
+      @arithmetic(first, operator, @value_of(right, scope), scope, span)
     }
     :ratio(left, right) => {
       @fraction = @fraction else span
@@ -393,7 +399,9 @@ fn Translator.work_out(edit self, form: Form, scope: Scope, span: Span) -> Value
       .for_each_case(span, case => tables.of_entries(tables.items_of(case, span), span))
     :subscript(table, index) => {
       found = @value_of(table, scope)
-      tables.subscript(found, @value_of(index, scope), span)
+      key = @value_of(index, scope)
+      if key.constant() is none or not is_indexed(found) { @count_whole(found, scope, span) }
+      tables.subscript(found, key, span)
     }
     :slice(table, start, stop, step) => {
       found = @value_of(table, scope)
@@ -401,6 +409,23 @@ fn Translator.work_out(edit self, form: Form, scope: Scope, span: Span) -> Value
     }
     :unsupported(what) => fail Unsupported { span, what }
   }
+}
+
+fn Translator.arithmetic(
+  edit self,
+  left: Value,
+  operator: Arithmetic,
+  right: Value,
+  scope: Scope,
+  span: Span,
+) -> Value {
+  // To wrap a formula by a choice of constants, it has to be read through.
+  if operator is :divide | :remainder | :shift_right | :bit_and
+      and (left is not :number(_) or right is not :number(_)) {
+    @count_parts(left.size() + right.size(), scope, span)
+  }
+
+  value.arithmetic(left, operator, right, span)
 }
 
 // `a < b < c` is `a < b and b < c`.
@@ -421,6 +446,7 @@ fn Translator.chain(
 
   right = @value_of(next, scope)
   holds = value.compare(left, comparison, right, span)
+  if is_table(right) { @count_parts(right.size() + holds.size(), scope, span) }
   if links.size == 1 or holds.constant() == 0 { return holds }
   value.both(holds, @chain(right, links[1..], scope, span), span)
 }

@@ -63,12 +63,22 @@ fn Translator.opened(edit self, id: ExpressionId, scope: Scope, edit risks: Risk
         branch(truth, 2, edit risks, span, (at, edit own) => @opened(arms[at], scope, edit own)),
       ])
     }
-    else => {
-      table = @value_of(id, scope)
-      risks.keep(table, span)
-      through(table, :forward, span)
-    }
+    else => @opened_table(id, :forward, scope, edit risks)
   }
+}
+
+fn Translator.opened_table(
+  edit self,
+  id: ExpressionId,
+  direction: Direction,
+  scope: Scope,
+  edit risks: Risks,
+) -> Walk {
+  span = @script.expressions[id].span
+  table = @value_of(id, scope)
+  risks.keep(table, span)
+  if direction is :backward or not is_indexed(table) { @count_parts(table.size(), scope, span) }
+  through(table, direction, span)
 }
 
 // The errors of making each option count only where it's chosen.

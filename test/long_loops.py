@@ -1,0 +1,102 @@
+#!/usr/bin/env python3
+"""Runs designs at the sizes that README.md promises, and loops that are too long.
+
+The time allowed is several times what's promised, since the machine may be busy. Work that grew with the
+square of a loop's length would still pass it by far. With any argument, it prints each time.
+"""
+import sys
+import time
+
+import reports
+
+LOOKUP = "def pattern(row, col): return (T[col % len(T)] + row) % 4 < 2"
+THREADING = "T = [n // 3 % 4 if n < 1200 else -n % 4 for n in range(2400)]\n"
+
+# Each gives the same threading of 2,400 ends.
+BUILT = [
+    "T = []\nfor n in range(2400): T.append(n // 3 % 4 if n < 1200 else -n % 4)",
+    THREADING + "U, T = T, []\nfor n in range(len(U)): T = T + [U[n]]",
+    THREADING + "U, T = {n: shaft for n, shaft in enumerate(T)}, []\nfor n in U: T.append(U[n])",
+    THREADING + "U, T = '', T[:]\nfor n in T: U += '0123'[n]\nT = []\nfor n in range(len(U)): T.append(int(U[n]))",
+    THREADING + "BIG = [[0]] * 300_000\nU, T = T, []\nfor n in U: T.append(n)",
+    THREADING + "def built(U):\n  T = []\n  for n in U: T += [n]\n  return T\nT = built(T)",
+]
+# Each has 200 items that change with the column or the row.
+FOLDED = [
+    "sum(at >= edge for edge in range(0, 2400, 12))",
+    "sum(1 for edge in range(0, 2400, 12) if at >= edge)",
+    "sum([1 for edge in range(0, 2400, 12) if at >= edge])",
+    "sum(T[(col + n) % 2400] for n in range(200))",
+    "sum(n for n in range(200) if T[(col + n) % 2400] == row % 4)",
+    "sum([0, 1, 1, 0, 1][T[at] + n % 2] for n in range(200))",
+    "any(at == n * n % 2400 for n in range(200))",
+    "any(at == n * n % 2400 for n in range(200) if (row + n) % 4)",
+    "all([at != n * n % 2400 for n in range(200) if (row + n) % 4])",
+    "all(at != n * n % 2400 for n in range(200))",
+]
+# The first line comes before a loop of a million million rounds, and the second is its body.
+TOO_LONG = [
+    ("", "pass"),
+    ("T = []", "T.append(n)"),
+    ("T = []", "T.append([n])"),
+    ("T = []", "T = T + [n]"),
+    ("T = []", "T = [T]"),
+    ("T = [1]", "T += T"),
+    ("T = ()", "T += (n,)"),
+    ("T = ''", "T += 'ab'"),
+    ("T = []", "if n not in T: T.append(n)"),
+    ("T = [[0] for _ in range(100_000)]", "T[n % 9][0] = 1"),
+    ("", "T = range(500_000)"),
+    ("T = [0] * 500_000", "x = T[1:]"),
+    ("T = [0] * 500_000", "x = max(T)"),
+    ("T = [0] * 500_000", "x = sum(T)"),
+    ("T = [0] * 500_000", "x = T == T"),
+    ("T = [0] * 500_000", "x = any(1 for _ in reversed(T))"),
+    ("T = [0] * 500_000", "x = T[col % 9]"),
+    ("T = [col % 2] * 100_000", "x = T[col % 9]"),
+    ("T = range(10_000)", "x = col % 9 in T"),
+    ("T = 'é ' * 100_000", "x = T[-1]"),
+    ("T = 'é ' * 100_000", "x = T[::2]"),
+    ("T = 'é ' * 100_000", "x = T.split()"),
+    ("T = 'é ' * 100_000", "x = any(T)"),
+    ("T = {k: k for k in range(50_000)}", "x = T[1] + len(T)"),
+    ("x = 0", "x += col % 2"),
+    ("x = 0", "x = 1 // (col % 2 + 1)"),
+    ("x = 0", "if col % 7 == n: x += 1"),
+    ("T = []", "if col % 7 == n: return 1"),
+    ("T = [0] * 100_000", "if n < 30 and col % 7 == n: T[0] = 1"),
+    ("", "x = [k for k in range(200) if col % 7 == k]"),
+    ("", "x = sum(col % 7 * k for k in range(99_999) for _ in range(99_999))"),
+]
+
+
+def timed(source, seconds):
+    start = time.monotonic()
+    run = reports.weave(source, {"frames": 2, "width": 8}, "--function=pattern", "--draft")
+    taken = time.monotonic() - start
+    if sys.argv[1:]:
+        print(f"{taken:.2f} s, exit {run.returncode}: {source[-110:]!r}", flush=True)
+    assert taken < seconds, f"{taken:.1f} s for:\n{source}"
+    return run
+
+
+def draft(run):
+    assert run.returncode == 1, run.stdout + run.stderr
+    return reports.section(run.stdout, "Each column's frame")[2:]
+
+
+def draft_in_python(source, width):
+    names = {}
+    exec(source, names)
+    return [["#" if names["pattern"](row, col) else "." for col in range(width)] for row in range(4)]
+
+
+for source in [f"{lines}\n{LOOKUP}" for lines in BUILT] + [
+    f"{THREADING}def pattern(row, col):\n  at = col % 2400\n  return (T[at] + {fold} + row) % 4 < 2" for fold in FOLDED
+]:
+    assert [line.split() for line in draft(timed(source, 5))] == draft_in_python(source, 2400), source
+
+for before, body in TOO_LONG:
+    source = f"def pattern(row, col):\n  {before}\n  for _ in range(10**6):\n    for n in range(10**6):\n      {body}\n"
+    run = timed(source, 30)
+    assert run.returncode == 3 and run.stdout.endswith(("written out.\n", "this deeply.\n")), source + run.stdout + run.stderr

@@ -19,7 +19,7 @@ fn Fold.of_nothing(self, span: Span) -> Value {
 fn Fold.of_item(self, item: Value, span: Span) -> Value {
   match self {
     :sum => item
-    :count => value.after([item], value.number(1, span), span)
+    :count => value.number(1, span)  // It's only given finished steps, whose errors are kept.
     :any | :all => :number(item.truth(span))
     :max | :min => :number(item.as_node(span))
     :has(wanted) => value.compare(wanted, :equal, item, span)
@@ -36,6 +36,7 @@ fn Fold.is_settled_by(self, part: Value) -> Bool {
 }
 
 fn Fold.joined(self, parts: [Value], span: Span) -> Value {
+  if parts.is_empty() { return @of_nothing(span) }
   match self {
     :any | :has(_) => value.in_turn(parts, :either, span)
     :all => value.in_turn(parts, :both, span)
@@ -83,17 +84,62 @@ fn Translator.folded(
     if fold.is_settled_by(part) { break }
   }
 
-  if parts.is_empty() { fold.of_nothing(span) } else { fold.joined(parts, span) }
+  fold.joined(parts, span)
+}
+
+// A few cases of constants are summed up one by one. That gives a choice among constants, as the
+// tables would if they were written out, so it may be a divisor.
+fn Translator.folded_steps(
+  edit self,
+  fold: Fold,
+  steps: [Step],
+  scope: Scope,
+  span: Span,
+  start: [Value] = [],
+) -> Value {
+  if constant_cases(steps) is none {
+    return @folded(fold, Walk.of_steps(copy steps), scope, span, copy start)
+  }
+
+  as_table(:tuple, steps, span).for_each_case(span, case => {
+    fold.joined(start + tables.items_of(case, span).map(item => fold.of_item(item, span)), span)
+  })
+}
+
+const max_cases = 64
+
+// How many tables the steps may give. It's none if there are many, or if an item isn't constant.
+fn constant_cases(steps: [Step]) -> Int? {
+  var cases = 1
+  for step in steps {
+    if step is :item(item) { _ = try item.constant() }
+    :branch(_, options, _) = step else continue
+    var own = 0
+    for option in options { own += try constant_cases(option.finished_steps()) }
+    cases *= own
+    if cases > max_cases { return none }
+  }
+
+  cases
+}
+
+fn Translator.length(edit self, source: ExpressionId, scope: Scope, span: Span) -> Value {
+  var risks = Risks()
+  steps = @all_steps([source], scope, edit risks, span)
+  risks.before(@folded_steps(:count, steps, scope, span))
 }
 
 fn Translator.sum(edit self, arguments: [ExpressionId], scope: Scope, span: Span) -> Value {
-  walk = @walk_of(arguments[0], scope)
+  var risks = Risks()
+  walk = @opened(arguments[0], scope, edit risks)
   start = if arguments is [_, given] { @value_of(given, scope) } else { value.number(0, span) }
-  if start.is_numeric() { return @folded(:sum, walk, scope, span, [start]) }
+  risks.keep(start, span)
+  steps = @finished(walk, scope, edit risks, span)
+  if start.is_numeric() {
+    return risks.before(@folded_steps(:sum, steps, scope, span, [start]))
+  }
 
   // Tables are joined, as in `sum(BLOCKS, [])`.
-  var risks = Risks()
-  steps = @finished(walk, scope, edit risks, span)
   risks.before(value.for_each_pair(start, as_table(:tuple, steps, span), span, (first, rest) => {
     if first is not :collection(_, _, _) | :fraction(_) { fail value.misused(span) }
     total([first] + tables.items_of(rest, span), span)
@@ -111,10 +157,10 @@ fn Translator.extreme(
   var risks = Risks()
   steps = @all_steps([source], scope, edit risks, span)
   if steps.is_empty() { fail value.misused(span) }
-  best = @folded(fold, Walk.of_steps(steps), scope, span)
+  best = @folded_steps(fold, steps, scope, span)
   if steps.any(step => step is :item(_)) { return risks.before(best) }
 
-  is_empty = @folded(:count, Walk.of_steps(steps), scope, span).truth(span).negated(span)
+  is_empty = @folded_steps(:count, steps, scope, span).truth(span).negated(span)
   risks.before(value.choose(is_empty, [best], span))
 }
 

@@ -141,13 +141,16 @@ fn Translator.assign(
   edit path: Path,
 ) {
   around = @fraction
-  assigned = if targets is [:unpack(_)] and @is_lazy(source, path.scope) {
+  var assigned = if targets is [:unpack(_)] and @is_lazy(source, path.scope) {
     @gathered(:tuple, [source], path.scope, span)
   } else {
     @value_of(source, path.scope)
   }
 
   path.risks.keep(assigned, span)
+
+  // Otherwise each lookup in a comprehension's list would copy the errors of all its rounds.
+  if @is_gathered(source, path.scope) { assigned = without_checks(assigned) }
 
   // In `SETT, ENDS = 24.5, 4`, each name comes from its own item.
   if path.scope.is_top

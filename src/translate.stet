@@ -242,12 +242,11 @@ fn Translator.call_builtin(
     (:any, [source]) => @folded(:any, @walk_of(source, scope), scope, span)
     (:all, [source]) => @folded(:all, @walk_of(source, scope), scope, span)
     (:sum, [_] | [_, _]) => @sum(arguments, scope, span)
-    (:max, [source]) if @is_lazy(source, scope) or @is_gathered(source) =>
+    (:max, [source]) if @is_lazy(source, scope) or @is_gathered(source, scope) =>
       @extreme(:max, source, scope, span)
-    (:min, [source]) if @is_lazy(source, scope) or @is_gathered(source) =>
+    (:min, [source]) if @is_lazy(source, scope) or @is_gathered(source, scope) =>
       @extreme(:min, source, scope, span)
-    (:len, [source]) if @is_gathered(source) =>
-      @folded(:count, @walk_of(source, scope), scope, span)
+    (:len, [source]) if @is_gathered(source, scope) => @length(source, scope, span)
     (:reversed | :enumerate | :zip, _) => fail kept_for_later(span)
     else => {
       given = @values_of(arguments, scope)
@@ -261,8 +260,9 @@ fn Translator.call_builtin(
 }
 
 // Such a list needn't be built to be summed up, which matters if its `if`s depend on the crossing.
-fn Translator.is_gathered(self, id: ExpressionId) -> Bool {
-  @script.expressions[id].form is :gathered(:list | :tuple, _)
+fn Translator.is_gathered(self, id: ExpressionId, scope: Scope) -> Bool {
+  form = @script.expressions[id].form
+  form is :gathered(:list | :tuple, _) or @called_builtin(form, scope) is some(:list | :tuple)
 }
 
 // The last arguments are passed by the names.

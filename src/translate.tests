@@ -1,3 +1,4 @@
+import ./period
 import ./syntax { Parser }
 
 fn pattern_of(source: Str, wanted: Str? = none) -> Pattern { pattern(Parser.parse(source), wanted) }
@@ -722,4 +723,11 @@ test "a list that's given a fraction comes from it" {
     what: "arithmetic with fractions",
     ..,
   }
+}
+
+test "a few cases of constants are summed up to a choice, which may be a divisor" {
+  divisor = each("sum(N)", "2 * len([N])", "max(N) + 1")
+  source = returning("col % ({divisor.replace("N", "n for n in (1, 2, 3) if n != 2 or row % 2")})")
+  expect row_of(source) == ".###.###"
+  expect 12 % period.derive(pattern_of(source).formula, :column) == 0
 }

@@ -23,6 +23,11 @@ fn Walk.of_steps(take steps: List<Step>) -> Walk { Walk.of(:ready(Frozen.of(step
 
 fn Walk.then(self, rest: Walk) -> Walk { Walk { sources: rest.sources + @sources } }
 
+fn Walk.finished_steps(self) -> [Step] {
+  [:ready(steps, _)] = @sources else panic("a finished walk has its steps ready")
+  steps.value
+}
+
 fn kept_for_later(span: Span) -> Unsupported {
   Unsupported { span, what: "a generator or iterator that isn't gone through on the spot" }
 }
@@ -102,10 +107,10 @@ fn branch<E>(
 
 type Direction = forward | backward
 
-fn through(table: Value, direction: Direction, span: Span) -> Walk {
+// The table's errors have to be kept already.
+fn through(found: Value, direction: Direction, span: Span) -> Walk {
+  table = without_checks(found)
   match table {
-    // A choice of one only stands for errors, which have been kept.
-    :choice(_, options, _) if options.size == 1 => through(options.value[0], direction, span)
     :choice(index, options, made_at) => Walk.of_steps([
       :branch(index, options.value.map(option => through(option, direction, span)), made_at),
     ])
@@ -114,6 +119,15 @@ fn through(table: Value, direction: Direction, span: Span) -> Walk {
       if direction is :backward { items.edit_value(all => all.reverse()) }
       Walk.of(:table(table, items, 0))
     }
+  }
+}
+
+// A choice of one only stands for errors.
+fn without_checks(found: Value) -> Value {
+  if found is :choice(_, options, _) and options.size == 1 {
+    without_checks(options.value[0])
+  } else {
+    found
   }
 }
 
@@ -175,12 +189,14 @@ fn Translator.finished(
 ) -> List<Step> {
   max_depth 1_000
 
-  var steps = List<Step>()
+  var steps = List<Step>(), size = 0
   while @next(edit walk, scope, span) is some(step) {
     match step {
       :check(found) => risks.keep(found, span)
       :item(item) => {
         risks.keep(item, span)
+        size += item.size()
+        if size > node.max_size { fail node.too_long(span) }
         steps.push(step)
       }
       :branch(index, options, made_at) => steps.push(
@@ -216,11 +232,7 @@ fn as_table(kind: Collection, steps: [Step], span: Span) -> Value {
       :branch(index, options, made_at) => {
         table =
           value.arithmetic(table, :add, tables.of_items(kind, replace(edit items, []), span), span)
-        cases = options.map(option => {
-          [:ready(own, _)] = option.sources else panic("a finished walk has its steps ready")
-          as_table(kind, own.value, span)
-        })
-
+        cases = options.map(option => as_table(kind, option.finished_steps(), span))
         table = value.arithmetic(table, :add, value.choose(index, cases, made_at), span)
       }
       :check(_) => panic("a finished walk has no checks")

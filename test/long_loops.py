@@ -12,6 +12,8 @@ import reports
 LOOKUP = "def pattern(row, col): return (T[col % len(T)] + row) % 4 < 2"
 THREADING = "T = [n // 3 % 4 if n < 1200 else -n % 4 for n in range(2400)]\n"
 
+NEAR = "  NEAR = [T[at // 2 + n] for n in range(200)]\n"
+
 # Each gives the same threading of 2,400 ends.
 BUILT = [
     "T = []\nfor n in range(2400): T.append(n // 3 % 4 if n < 1200 else -n % 4)",
@@ -29,6 +31,7 @@ FOLDED = [
     "sum(T[(col + n) % 2400] for n in range(200))",
     "sum(n for n in range(200) if T[(col + n) % 2400] == row % 4)",
     "sum([0, 1, 1, 0, 1][T[at] + n % 2] for n in range(200))",
+    "sum(NEAR[n] for n in range(len(NEAR)))",
     "any(at == n * n % 2400 for n in range(200))",
     "any(at == n * n % 2400 for n in range(200) if (row + n) % 4)",
     "all([at != n * n % 2400 for n in range(200) if (row + n) % 4])",
@@ -92,7 +95,8 @@ def draft_in_python(source, width):
 
 
 for source in [f"{lines}\n{LOOKUP}" for lines in BUILT] + [
-    f"{THREADING}def pattern(row, col):\n  at = col % 2400\n  return (T[at] + {fold} + row) % 4 < 2" for fold in FOLDED
+    f"{THREADING}def pattern(row, col):\n  at = col % 2400\n{NEAR * ('NEAR' in fold)}  return (T[at] + {fold} + row) % 4 < 2"
+    for fold in FOLDED
 ]:
     assert [line.split() for line in draft(timed(source, 5))] == draft_in_python(source, 2400), source
 

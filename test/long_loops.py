@@ -83,22 +83,18 @@ def timed(source, seconds):
     return run
 
 
-def draft(run):
-    assert run.returncode == 1, run.stdout + run.stderr
-    return reports.section(run.stdout, "Each column's frame")[2:]
-
-
 def draft_in_python(source, width):
     names = {}
     exec(source, names)
-    return [["#" if names["pattern"](row, col) else "." for col in range(width)] for row in range(4)]
+    return [[bool(names["pattern"](row, col)) for col in range(width)] for row in range(4)]
 
 
 for source in [f"{lines}\n{LOOKUP}" for lines in BUILT] + [
     f"{THREADING}def pattern(row, col):\n  at = col % 2400\n{NEAR * ('NEAR' in fold)}  return (T[at] + {fold} + row) % 4 < 2"
     for fold in FOLDED
 ]:
-    assert [line.split() for line in draft(timed(source, 5))] == draft_in_python(source, 2400), source
+    run = timed(source, 5)
+    assert run.returncode == 1 and reports.draft(run.stdout) == draft_in_python(source, 2400), source
 
 for before, body in TOO_LONG:
     source = f"def pattern(row, col):\n  {before}\n  for _ in range(10**6):\n    for n in range(10**6):\n      {body}\n"

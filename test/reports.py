@@ -58,3 +58,8 @@ def blame(report, title):
     others = numbers(r"(\d[\d,]*)", lines.pop())[0] if lines and lines[-1].startswith("  The other terms") else 1
     named = [re.fullmatch(r"  line (\d+): `(.*)` (?:brings a cycle of|makes) (\S+) .*", line).groups() for line in lines]
     return Blame(needed, limit, [Named(int(line), code, number(size)) for line, code, size in named], others)
+
+
+def draft(report):
+    """The rows of the repeat, with True where the thread lies on top."""
+    return [[mark == "#" for mark in line.split()] for line in section(report, "Each column's frame")[2:]]

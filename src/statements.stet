@@ -183,7 +183,12 @@ fn Translator.update(
   span: Span,
   edit path: Path,
 ) {
-  before = @value_of(current, path.scope)
+  before = if target is :variable(name) {
+    @look_up(name, path.scope, span)
+  } else {
+    @value_of(current, path.scope)
+  }
+
   if operator is :add and before.may_be(:list) {
     // Python assigns the list back to its place, and a tuple refuses that.
     if @script.expressions[current].form is :subscript(table, _)

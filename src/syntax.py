@@ -123,9 +123,8 @@ class Reader:
                 ratio = Form.ratio(self.expression(left), self.expression(right))
                 return Action.assign([self.target(left)], self.add(self.span(node), ratio))
             case ast.AugAssign(left, operator, right) if type(operator) in ARITHMETIC and is_target(left, may_have_items=True):
-                # A name with no value is quoted with its statement.
-                current = self.add(self.span(node if isinstance(left, ast.Name) else left), self.form(left))
-                return Action.update(self.target(left), current, ARITHMETIC[type(operator)], self.expression(right))
+                operands = self.expression(left), ARITHMETIC[type(operator)], self.expression(right)
+                return Action.update(self.target(left), *operands)
             case ast.Expr(ast.Call(ast.Attribute(table, "append"), [item], [])):
                 return Action.append(self.expression(table), self.expression(item))
             case ast.Expr(ast.Call(ast.Attribute(table, "extend"), [items], [])):

@@ -76,3 +76,8 @@ expect_text out 'Frames: 3,000'
 } > ifs.py
 expect_exit 1 timeout 30 "$PROGRAM" ifs.py --frames 8
 expect_text out 'makes 480 kinds of column'
+
+# This is just within the limit on steps, where reading the name in `a += 1` doesn't count as one.
+printf 'def f(n):\n a = n\n a += 1\n a -= 1\n return 1 if a < 2 else f(a - 1) + f(a - 2)\n' > steps.py
+printf 'def pattern(row, col): return col %% 2 + f(26)\n' >> steps.py
+expect_exit 0 "$PROGRAM" steps.py

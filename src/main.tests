@@ -786,3 +786,11 @@ test "a threading of 2,400 ends is built, and 200 bands are counted" with scenar
     expect weave(source, "--frames 4") == CommandResult { stdout: expected }
   })
 }
+
+test "an error in a comprehension at the top is quoted, and not the use of its table"
+    with scenarios {
+  source = "SIZES = [12 // n for n in range(4)]\n" + returning("col % SIZES[row % 4]")
+  with_tool(() => {
+    expect weave(source) == refused("line 1: `12 // n` divides by zero at row 0, column 0")
+  })
+}

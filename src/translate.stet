@@ -48,6 +48,7 @@ type Translator {
   script: read Script,
   globals: Names = Map(),
   effort: Int = 0,
+  has_looped: Bool = false,
   next_identity: Identity = 0,
   fraction: Span? = none,  // One that the constant or the function that's being followed has met.
 }
@@ -99,8 +100,9 @@ fn Translator.translated(edit self, title: Str, span: Span) -> Pattern {
   for at, statement in @script.blocks[@script.top_level] {
     assigned.extend(@declare(statement, at).filter(found => found.may_raise()))
 
-    // An error may have cut the loop short, and then the tables aren't fit to be read.
-    if statement.action is :repeat(_) {
+    // An error may have cut a loop short, or left a hole in a table, which then isn't fit to be
+    // read.
+    if @has_looped {
       for found in assigned { _ = found.numbers_only(span).formula.evaluate(0, 0) }
     }
   }

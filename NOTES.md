@@ -51,6 +51,10 @@
 - A generator is also gone through on the spot by `min`, `max`, `in`, `*`, `extend`, `+=` and unpacking,
   and as an arm of `a if test else b` in any such place. Passing it to a helper, or returning it, keeps it.
 - `min` or `max` of a generator that gives nothing at some crossing is reported as a look outside its table.
+- `sum`, `len`, `min` or `max` of up to 64 cases of constants is a choice among constants, so it may be a divisor.
+- An error at the top of the file, in or before a loop or comprehension, is reported at row 0, column 0, with
+  exit code 2. An error of a kind that's never followed, such as a slice with a step of 0 or unpacking the
+  wrong number of items, makes the repeat unknown, even in a round that only some crossings would reach.
 - Built-ins and methods take no named arguments. A `*` in a call, a set or an assignment's names is unknown.
 - A term inside a loop or a comprehension is listed once, at its own line, with each of its cycles.
 - Arithmetic between a choice among constants and one constant is still such a choice, as in `col % (2 * n)`.
@@ -90,4 +94,5 @@
   in for each other, enough of them are kept to make the cloth.
 - A formula is unknown if, with its names, helpers and branches written out, it has over 2,000,000
   parts or 2,000 levels, or takes over 5,000,000 steps or 1,000 nested steps to write out. About 18
-  `if`s in a row that don't return can reach that, and so can 1,000 `elif`s.
+  `if`s in a row that don't return can reach that, and so can 1,000 `elif`s. A change to a list also takes
+  a step for every 64 values that are searched for its other holders.

@@ -122,8 +122,8 @@ class Reader:
             case ast.AugAssign(left, ast.Div(), right) if is_target(left, may_have_items=True):
                 ratio = Form.ratio(self.expression(left), self.expression(right))
                 return Action.assign([self.target(left)], self.add(self.span(node), ratio))
-            case ast.AugAssign(left, operator, right) if type(operator) in ARITHMETIC and is_target(left, may_have_items=True):
-                operands = self.expression(left), ARITHMETIC[type(operator)], self.expression(right)
+            case ast.AugAssign(left, sign, right) if type(sign) in ARITHMETIC and is_target(left, may_have_items=True):
+                operands = self.expression(left), ARITHMETIC[type(sign)], self.expression(right)
                 return Action.update(self.target(left), *operands)
             case ast.Expr(ast.Call(ast.Attribute(table, "append"), [item], [])):
                 return Action.append(self.expression(table), self.expression(item))

@@ -1,5 +1,4 @@
 // Takes Python's slices of lists, tuples, strings and ranges.
-import arrays
 import ./formula { Span }
 import ./node { Unsupported }
 import ./tables
@@ -7,8 +6,9 @@ import ./value { Value }
 
 // `table[start:stop:step]`, where a bound that's left out is None.
 pub fn slice(table: Value, bounds: [Value; 3], span: Span) -> Value {
-  [start, stop, stride] = arrays.map(bounds, bound => as_bound(bound, span))
-  step = stride else 1
+  start = as_bound(bounds[0], span)
+  stop = as_bound(bounds[1], span)
+  step = as_bound(bounds[2], span) else 1
   if step == 0 { fail Unsupported { span, what: "a slice with a step of 0" } }
 
   parts = table.for_each_case(span, case => match case {

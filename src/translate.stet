@@ -1,6 +1,5 @@
 // Follows a pattern function with the row and the column left open, which gives its formula.
 // Names and helper functions are written out, and an `if` is followed both ways.
-import arrays
 import ./builtins { Builtin }
 import ./facts { Identity }
 import ./formula { Axis, FaultAt, Formula, Span }
@@ -407,7 +406,8 @@ fn Translator.work_out(edit self, form: Form, scope: Scope, span: Span) -> Value
     }
     :slice(table, start, stop, step) => {
       found = @value_of(table, scope)
-      slices.slice(found, arrays.map([start, stop, step], bound => @value_of(bound, scope)), span)
+      bounds = [@value_of(start, scope), @value_of(stop, scope), @value_of(step, scope)]
+      slices.slice(found, bounds, span)
     }
     :unsupported(what) => fail Unsupported { span, what }
   }

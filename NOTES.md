@@ -1,10 +1,11 @@
 # Notes
 
 ## Open questions
-- **Should an `if` at the top of the file be followed outside a loop?** The ticket names only loops, so
-  it's followed inside one, and elsewhere at the top it still makes the repeat unknown.
-- **Is a list "being looped over" in `RUN += RUN` or `RUN.extend(reversed(RUN))`?** It's taken not to be,
-  since Python's answer is plain. In `RUN.extend(n for n in RUN)` it is.
+- **Should an `assert` that fails, or a `print` that raises, be passed over too?** The ticket says that each
+  is as `pass`, but rule 5 gives no repeat where Python would raise. The rule is kept, so such a design exits
+  with 2. If that can't be settled, it's unknown. So is `assert col >= 0`, since the cloth has no edges.
+- **Does printing a fraction in the function count as reading it?** The ticket lets off only the top of the
+  file, so it does. A helper that's called from the top is let off.
 
 ## Rules that must always hold
 1. Shifting the pattern by the reported width or height never changes a crossing.
@@ -32,6 +33,9 @@
     So a change to a shared list makes the repeat unknown.
 15. An error while building a table gives no repeat, even if the table is never read. A round that's
     skipped raises nothing.
+16. Unless a `print` or an `assert` may raise an error, or holds something that can't be followed, a design
+    gets the same repeat, frames, draft and exit code as it would with `pass` in place of each.
+17. Nothing that a design prints ever appears in the command's output, except as quoted code.
 
 ## Other rules
 - The designer gives the loom's limits, and the command has none of its own.
@@ -41,10 +45,18 @@
   repeat, and nor does a function that only repeats from column 0 on.
 - A column that's always up, or always down, takes a frame like any other.
 - The design is what importing the file gives, so an `if __name__ == "__main__":` block doesn't count.
-  Any other code at the top of the file, apart from imports, assignments, functions, `for` loops, changes
-  to lists and calls by name, makes the repeat unknown, since it could change a table.
+  Any other code at the top of the file, apart from imports, assignments, functions, `if`s, `for` loops,
+  asserts, changes to lists and calls by name, makes the repeat unknown, since it could change a table.
+  So does a `def` or an import that's reached inside an `if` or a loop, and an `else` on the main block.
+- An error in a `print` or an `assert` is looked for only if the design would otherwise get a repeat.
+- An assert's message has to be one that can be followed, even if the assert always holds. A zero divisor
+  or a bad index in it doesn't count, since Python works it out only once the assert has failed.
+- A `print` with any named argument but a constant `sep` or `end` is unknown as "the built-in `print`".
+  A file's own `print` is a helper like any other.
 - Whether a list is shared is judged when it's changed. So it may be changed again once its other name
   has a new value, its loop has ended, or the helper that it was passed to has returned.
+- A list isn't being looped over in `RUN += RUN` or `RUN.extend(reversed(RUN))`, since Python's answer is
+  plain. In `RUN.extend(n for n in RUN)` it is.
 - `append` and `extend` are followed only as statements of their own. The list has to be reached from a
   name by constant indexes or keys. A dictionary or a set can't be changed.
 - A bound or an index counts as constant if it's the same in every case, as `len(MOTIF[row % 4])` may be.
@@ -52,9 +64,10 @@
   and as an arm of `a if test else b` in any such place. Passing it to a helper, or returning it, keeps it.
 - `min` or `max` of a generator that gives nothing at some crossing is reported as a look outside its table.
 - `sum`, `len`, `min` or `max` of up to 64 cases of constants is a choice among constants, so it may be a divisor.
-- An error at the top of the file, in or before a loop or comprehension, is reported at row 0, column 0, with
-  exit code 2. An error of a kind that's never followed, such as a slice with a step of 0 or unpacking the
-  wrong number of items, makes the repeat unknown, even in a round that only some crossings would reach.
+- An error at the top of the file, in or before an `if`, a loop or a comprehension, is reported at row 0,
+  column 0, with exit code 2. An error of a kind that's never followed, such as a slice with a step of 0 or
+  unpacking the wrong number of items, makes the repeat unknown, even in a round that only some crossings
+  would reach.
 - Built-ins and methods take no named arguments. A `*` in a call, a set or an assignment's names is unknown.
 - A term inside a loop or a comprehension is listed once, at its own line, with each of its cycles.
 - Arithmetic between a choice among constants and one constant is still such a choice, as in `col % (2 * n)`.
@@ -95,4 +108,5 @@
 - A formula is unknown if, with its names, helpers and branches written out, it has over 2,000,000
   parts or 2,000 levels, or takes over 5,000,000 steps or 1,000 nested steps to write out. About 18
   `if`s in a row that don't return can reach that, and so can 1,000 `elif`s. A change to a list also takes
-  a step for every 64 values that are searched for its other holders.
+  a step for every 64 values that are searched for its other holders. Prints and asserts have 5,000,000
+  steps of their own, so they never use up the design's.

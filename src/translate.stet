@@ -99,9 +99,9 @@ fn Translator.translated(edit self, title: Str, span: Span) -> Pattern {
   for at, statement in @script.blocks[@script.top_level] {
     assigned.extend(@declare(statement, at).filter(found => found.may_raise()))
 
-    // An error may have cut a loop short, or left a hole in a table, which then isn't fit to be
-    // read.
-    if @has_looped {
+    // An error may have cut a loop or an `if` short, or left a hole in a table, which then isn't
+    // fit to be read.
+    if @has_looped or statement.action is :branch(_, _, _) {
       for found in assigned { _ = found.numbers_only(span).formula.evaluate(0, 0) }
     }
   }
@@ -167,7 +167,6 @@ fn Translator.declare(edit self, statement: Statement, at: Size) -> List<Value> 
       for name in names { @globals[name] = none }
       []
     }
-    :branch(_, _, _) => fail misplaced(statement.span)
     else => {
       errors = @run(:lines(@script.top_level, at, at + 1), Scope { is_top: true })
       @fraction = none

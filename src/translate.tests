@@ -192,7 +192,7 @@ test "a wrong call, or code that could change a name unseen, is unsupported" {
     "def g(a): return 1\ndef pattern(row, col): return g(row, col)",
     "def g(a, b): return 1\ndef pattern(row, col): return g(row)",
     "g = 1\n" + returning("g(row)"),
-    "n = 2\nif n: n = 3\n" + returning("col % n"),
+    "n = 2\nif n: del n\n" + returning("col % n"),
     "def f(row, col):\n  while col > 3: col -= 3\n  return col % 2",
   )
   expect pattern_of(source) fails Unsupported { .. }
@@ -730,4 +730,23 @@ test "a few cases of constants are summed up to a choice, which may be a divisor
   source = returning("col % ({divisor.replace("N", "n for n in (1, 2, 3) if n != 2 or row % 2")})")
   expect row_of(source) == ".###.###"
   expect 12 % period.derive(pattern_of(source).formula, :column) == 0
+}
+
+test "an `if` at the top is followed, and what it skips isn't" {
+  lines = each(
+    "n = 2\nif n: n = 3",
+    "if 0: n = sorted([1 // 0])\nelif 'a': n = 3\nelse: import pdb",
+    "T = [0]\nif T:\n  for k in T[:]: T += [k, k]\n  if len(T) > 1: n = len(T)",
+    "n = 3\nif len([0.5]): NOTE = 1",
+  )
+  expect row_of(lines + "\n" + returning("col % n")) == ".##.##.#"
+}
+
+test "an `if` at the top raises, and is refused, just as it is in a loop" {
+  around = each("", "for _ in [0]:\n ")
+  use = "\n" + returning("col % n")
+  expect row_of(around + "if [1][1]: n = 2" + use) fails FaultAt { .. }
+  for line in ["if len([0.5]): n = 2", "if 1: import n", "if __name__ != '__main__': n = 2"] {
+    expect pattern_of(around + line + use) fails Unsupported { .. }
+  }
 }

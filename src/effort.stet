@@ -8,11 +8,14 @@ const max_steps = 5_000_000
 // the parts that are handled count too.
 const parts_per_step = 8
 const bytes_per_part = 16
-const visits_per_part = 8  // In the search for the holders of a list.
+const visits_per_part = 8   // In the search for the holders of a list, or in reading a check.
+const parts_per_check = 64  // Each is kept to the end, and has its own tile.
 
+// Prints and asserts are counted apart, so that they can't use up the steps of the design.
 fn Translator.spend(edit self, parts: Int, span: Span) {
-  @effort += parts
-  if @effort > max_steps * parts_per_step { fail node.too_long(span) }
+  edit spent = if @open_asides > 0 { @aside_effort } else { @effort }
+  spent += parts
+  if spent > max_steps * parts_per_step { fail node.too_long(span) }
 }
 
 fn Translator.count_step(edit self, span: Span) { @spend(parts_per_step, span) }

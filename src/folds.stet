@@ -69,21 +69,33 @@ fn Translator.folded(
 ) -> Value {
   max_depth 1_000
 
-  var size = 0
+  since = @checks.size
+  var size = 0, made = List.filled(parts.size, List<Check>())
   while @next(edit walk, scope, span) is some(step) {
     part = match step {
       :item(item) => fold.of_item(item, span)
       :check(found) => value.after([found], fold.of_nothing(span), span)
-      :branch(index, options, made_at) =>
-        value.choose(index, options.map(option => @folded(fold, copy option, scope, span)), made_at)
+      :branch(index, options, made_at) => {
+        cases = List.filled_by(options.size, at => {
+          before = @checks.size
+          case = @folded(fold, copy options[at], scope, span)
+          @confine_checks(before, index, at, options.size)
+          case
+        })
+
+        value.choose(index, cases, made_at)
+      }
     }
 
     size += part.size()
     if size > node.max_size { fail node.too_long(span) }
     parts.push(part)
+    made.push(@checks.split_off(since))
     if fold.is_settled_by(part) { break }
   }
 
+  made.push(@checks.split_off(since))  // From finding that there are no more items.
+  @keep_until_settled(fold, parts, made, span)
   fold.joined(parts, span)
 }
 

@@ -2,6 +2,7 @@
 import cli
 import io
 import system
+import ./checks
 import ./draft { BadCrossing }
 import ./finding { Limit, Loom }
 import ./formula { FaultAt }
@@ -43,7 +44,13 @@ fn examine(file: [u8], options: Options) -> Report {
     }
   }
 
-  request.report(pattern, finding.examine(pattern.formula, options.max_crossings))
+  found = finding.examine(pattern.formula, options.max_crossings)
+  if found is :woven(_, _)
+      and checks.first_problem(pattern.checks, options.max_crossings) is some(problem) {
+    return request.failed_check(problem)
+  }
+
+  request.report(pattern, found)
 }
 
 fn broken(take text: Text) -> Report { Report { verdict: :broken, text } }

@@ -529,7 +529,7 @@ test "another built-in is named, whatever its arguments are" with scenarios {
       expect weave(returning(code)) == cant_follow(code, "the built-in `{code.cut('(').0}`")
     }
 
-    expect weave("def f(row, col):\n  print(col)")
+    expect weave("def f(row, col):\n  return print(col)")
       == cant_follow("print(col)", "the built-in `print`")
     expect weave(returning("[pow][0]")) == cant_follow("pow", "the built-in `pow`")
     expect weave(returning("[abs][0]")) == cant_follow("abs", "the built-in `abs` outside a call")
@@ -792,5 +792,156 @@ test "an error in a comprehension at the top is quoted, and not the use of its t
   source = "SIZES = [12 // n for n in range(4)]\n" + returning("col % SIZES[row % 4]")
   with_tool(() => {
     expect weave(source) == refused("line 1: `12 // n` divides by zero at row 0, column 0")
+  })
+}
+
+test "a print in the function brings no term" with scenarios {
+  source = """
+    def pattern(row, col):
+        up = (row + col) % 4 < 2
+        print(row, col, up, sep=", ", end=";")
+        print(col % 7)
+        print()
+        return up
+    """
+  expected = """
+    Function: pattern, with `row` as the row and `col` as the column
+    Derived tile: 4 columns by 4 rows
+    Repeat: 4 columns by 4 rows
+    Frames: 4
+
+    Line  Term             Cycle
+       2  (row + col) % 4  4 columns, 4 rows
+
+    It fits the loom.
+
+    """
+  with_tool(() => {
+    expect weave(source, "--width 4") == CommandResult { stdout: expected }
+  })
+}
+
+test "a run is mirrored and printed under `if`s at the top" with scenarios {
+  source = """
+    DEBUG = True
+    MIRROR = True
+    RUN = [0, 1, 2, 3]
+    if MIRROR:
+        RUN += RUN[-2:0:-1]
+    else:
+        RUN += [0, 1]
+    if DEBUG:
+        print(RUN)
+
+
+    def pattern(row, col):
+        return RUN[col % len(RUN)] == row % 4
+
+
+    if __name__ == "__main__":
+        RUN.append(0)
+    """
+  expected = """
+    Function: pattern, with `row` as the row and `col` as the column
+    Derived tile: 6 columns by 4 rows
+    Repeat: 6 columns by 4 rows
+    Frames: 4
+
+    Line  Term            Cycle
+      13  col % len(RUN)  6 columns
+      13  row % 4         4 rows
+
+    Each column's frame, and # where its thread lies on top:
+     1 2 3 4 3 2
+     # . . . . .
+     . # . . . #
+     . . # . # .
+     . . . # . .
+
+    """
+  with_tool(() => {
+    expect weave(source, "--draft") == CommandResult { stdout: expected }
+  })
+}
+
+test "a print doesn't hide why a repeat is unknown" with scenarios {
+  source = """
+    def pattern(row, col):
+        print("crossing", row, col)
+        if col < 4:
+            return (row + col) % 2
+        return (row + col) % 4 < 2
+    """
+  expected = """
+    Repeat: unknown
+      line 3: `col < 4`
+      This uses a value that changes with the column, and that no remainder wraps around.
+
+    """
+  with_tool(() => {
+    expect weave(source) == CommandResult { exit_code: 3, stdout: expected }
+  })
+}
+
+test "what can't be followed in a print is quoted itself" with scenarios {
+  source = """
+    RUN = [2, 0, 3, 1]
+    print(sorted(RUN))
+
+
+    def pattern(row, col):
+        return RUN[col % 4] == row % 4
+    """
+  expected = """
+    Repeat: unknown
+      line 2: `sorted(RUN)`
+      The derivation can't follow the built-in `sorted`.
+
+    """
+  with_tool(() => {
+    expect weave(source) == CommandResult { exit_code: 3, stdout: expected }
+  })
+}
+
+// A twill, after the lines of the function's body.
+fn twill_after(lines: Str) -> Text {
+  "def pattern(row, col):\n  {lines.replace("\n", "\n  ")}\n  return (row + col) % 4 < 2\n"
+}
+
+test "a print that can't raise changes nothing in the report" with scenarios {
+  with_tool(() => {
+    options = "--draft --frames 3 --max-crossings 16"
+    for line in [
+      "print(col < 4, [row, None], pattern, 'text', end='', sep=', ' * 2)",
+      "print(col * (12 // (col % 7 + 1)), 12 // (row % 11 + 1))",
+      "print(col % 7 and 12 // (col % 7))",
+      "print(any(n > 1 for n in range(3)))",
+    ] {
+      expect weave(twill_after(line), options) == weave(twill_after("pass"), options)
+    }
+  })
+}
+
+test "a print that would raise gives no repeat" with scenarios {
+  with_tool(() => {
+    expect weave(twill_after("print(row, 12 // (col % 7 - 5))"))
+      == refused("line 2: `12 // (col % 7 - 5)` divides by zero at row 0, column 5")
+    expect weave(twill_after("if row % 3: print([0][col % 2])"))
+      == refused("line 2: `[0][col % 2]` looks outside its table at row 1, column 1")
+    expect weave("print([][0])\n" + returning("1"))
+      == refused("line 1: `[][0]` looks outside its table at row 0, column 0")
+  })
+}
+
+test "a print that may raise, for all that can be told, is unknown" with scenarios {
+  with_tool(() => {
+    expect weave(twill_after("print([0, 1][col])")) == unknown_at(
+      "[0, 1][col]",
+      "This uses a value that changes with the column, and that no remainder wraps around.",
+    )
+    expect weave(twill_after("print(1 // (col % 17))"), "--max-crossings 16") == unknown_at(
+      "print(1 // (col % 17))",
+      "Checking this for errors takes more crossings than --max-crossings allows.",
+    )
   })
 }

@@ -2,6 +2,7 @@
 import printf
 import unicode
 import ./blame { Blame }
+import ./checks { Problem }
 import ./cloth { Cloth }
 import ./draft { BadCrossing, Draft, Tile, weaves }
 import ./finding { Excess, Finding, Limit, Loom, Measure, is_within }
@@ -119,6 +120,20 @@ pub fn Request.faulty(self, bad: BadCrossing) -> Report {
     }
     :negative_power => @unknown(span, "This has a negative power or shift at {at}.")
     :too_large => @unknown(span, "This takes numbers past 64 bits at {at}.")
+  }
+}
+
+pub fn Request.failed_check(self, problem: Problem) -> Report {
+  claim result.verdict is :broken | :unknown
+
+  match problem.found {
+    :faulty(bad) => @faulty(bad)
+    :underived(axis, obstacle) => @underived(axis, obstacle)
+    :unevaluated(_) => @unknown(
+      problem.span,
+      "Checking this for errors takes more crossings than --max-crossings allows.",
+    )
+    :woven(_, _) => panic("a check that has a repeat has passed")
   }
 }
 

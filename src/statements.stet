@@ -39,7 +39,9 @@ fn Translator.follow(edit self, take path: Path) -> Value {
           for at, task in reverse tasks {
             @count_fork(path.scope, span)
             pending = path.pending + [Pending { task, fraction: none }]
+            since = @checks.size
             answers[at] = @follow(Path { pending, scope: copy path.scope, risks: Risks() })
+            @confine_checks(since, index, at, tasks.size)
           }
         }
 
@@ -88,6 +90,7 @@ fn Translator.execute(edit self, statement: Statement, edit path: Path) -> Turn 
         path.scope.loops -= 1
       }
     }
+    :assign([], call) if @is_print(call, path.scope) => @pass_over(call, path.scope, span)
     :assign(targets, source) => @assign(targets, source, span, edit path)
     :update(target, current, operator, source) =>
       @update(target, current, operator, source, span, edit path)

@@ -1,6 +1,7 @@
 // Follows a pattern function with the row and the column left open, which gives its formula.
 // Names and helper functions are written out, and an `if` is followed both ways.
 import ./builtins { Builtin }
+import ./checks { Check }
 import ./facts { Identity }
 import ./formula { Axis, FaultAt, Formula, Span }
 import ./fractions
@@ -16,9 +17,16 @@ import ./value { Binding, Routine, Value }
 import ./tables
 import ./texts
 
-part changes, effort, folds, generators, iterators, statements, walks
+part asides, changes, effort, folds, generators, iterators, statements, walks
 
-pub data Pattern { title: Text, row_name: Text, column_name: Text, formula: Formula }
+// The formula is the one that the design would have without its prints and asserts.
+pub data Pattern {
+  title: Text,
+  row_name: Text,
+  column_name: Text,
+  formula: Formula,
+  checks: List<Check>,
+}
 
 pub type NoPattern =
   | no_functions
@@ -49,7 +57,11 @@ type Translator {
   effort: Int = 0,
   has_looped: Bool = false,
   next_identity: Identity = 0,
-  fraction: Span? = none,  // One that the constant or the function that's being followed has met.
+  fraction: Span? = none,    // One that the constant or the function that's being followed has met.
+  is_weaving: Bool = false,  // The top of the file is done, and the function is being followed.
+  checks: List<Check> = [],
+  open_asides: Int = 0,  // How many prints and asserts are under way.
+  aside_effort: Int = 0,
 }
 
 pub fn pattern(script: Script, wanted: Str?) -> Pattern {
@@ -128,6 +140,7 @@ fn Translator.translated(edit self, title: Str, span: Span) -> Pattern {
   if is_swapped { arguments.reverse() }
 
   @fraction = fraction
+  @is_weaving = true
   returned = @call(copy routine.value, arguments, [], 0, span)
   @refuse_fraction()
   answer = value.after(assigned, returned, span)
@@ -136,6 +149,7 @@ fn Translator.translated(edit self, title: Str, span: Span) -> Pattern {
     row_name: row.title,
     column_name: column.title,
     formula: answer.truth(span).formula.value,
+    checks: replace(edit @checks, []),
   }
 }
 
@@ -364,8 +378,9 @@ fn Translator.work_out(edit self, form: Form, scope: Scope, span: Span) -> Value
     :logic(operator, left, right) => {
       first = @value_of(left, scope)
       deciding = if operator is :both { 0 } else { 1 }
-      if first.truth(span).constant() == deciding { return first }
-      second = @value_of(right, scope)
+      truth = first.truth(span)
+      if truth.constant() == deciding { return first }
+      second = @value_where(truth, 1 - deciding, right, scope)
       if operator is :both {
         value.both(first, second, span)
       } else {
@@ -378,7 +393,8 @@ fn Translator.work_out(edit self, form: Form, scope: Scope, span: Span) -> Value
         return @value_of(if known == 0 { no } else { yes }, scope)
       }
 
-      value.choose(truth, @values_of([no, yes], scope), span)
+      otherwise = @value_where(truth, 0, no, scope)
+      value.choose(truth, [otherwise, @value_where(truth, 1, yes, scope)], span)
     }
     :call(name, arguments, named) => @call_by_name(name, arguments, named, scope, span)
     :method(receiver, method, arguments) => {
@@ -449,5 +465,8 @@ fn Translator.chain(
   holds = value.compare(left, comparison, right, span)
   if is_table(right) { @count_parts(right.size() + holds.size(), scope, span) }
   if links.size == 1 or holds.constant() == 0 { return holds }
-  value.both(holds, @chain(right, links[1..], scope, span), span)
+  since = @checks.size
+  rest = @chain(right, links[1..], scope, span)
+  @confine_checks(since, holds.truth(span), 1, 2)
+  value.both(holds, rest, span)
 }

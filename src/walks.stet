@@ -65,7 +65,13 @@ fn Translator.opened(edit self, id: ExpressionId, scope: Scope, edit risks: Risk
 
       arms = [no, yes]
       Walk.of_steps([
-        branch(truth, 2, edit risks, span, (at, edit own) => @opened(arms[at], scope, edit own)),
+        @branch(
+          truth,
+          2,
+          edit risks,
+          span,
+          (edit translator, at, edit own) => translator.opened(arms[at], scope, edit own),
+        ),
       ])
     }
     else => @opened_table(id, :forward, scope, edit risks)
@@ -87,17 +93,20 @@ fn Translator.opened_table(
 }
 
 // The errors of making each option count only where it's chosen.
-fn branch<E>(
+fn Translator.branch<E>(
+  edit self,
   index: Node,
   count: Size,
   edit risks: Risks,
   span: Span,
-  option: fn(Size, edit Risks) -> Walk fails E,
+  option: fn(edit Translator, Size, edit Risks) -> Walk fails E,
 ) -> Step {
   var walks = List<Walk>(), errors = List<Value>()
   for at in 0..count {
     var own = Risks()
-    walks.push(option(at, edit own))
+    since = @checks.size
+    walks.push(option(edit self, at, edit own))
+    @confine_checks(since, index, at, count)
     errors.push(own.before(:nothing))
   }
 
@@ -201,8 +210,8 @@ fn Translator.finished(
         steps.push(step)
       }
       :branch(index, options, made_at) => steps.push(
-        branch(index, options.size, edit risks, made_at, (at, edit own) => {
-          Walk.of_steps(@finished(options[at], scope, edit own, span))
+        @branch(index, options.size, edit risks, made_at, (edit translator, at, edit own) => {
+          Walk.of_steps(translator.finished(options[at], scope, edit own, span))
         })
       )
     }

@@ -25,7 +25,7 @@ expect_exit 1 "$PROGRAM" twill.py --frames 3
 
 # The designer's file is never run.
 { echo 'print("ran" + "away")'; cat twill.py; } > eager.py
-expect_exit 3 "$PROGRAM" eager.py
+expect_exit 0 "$PROGRAM" eager.py
 if grep -q ranaway out err; then echo 'the file was run'; exit 1; fi
 
 expect_exit 2 "$PROGRAM" missing.py

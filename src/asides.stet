@@ -1,0 +1,84 @@
+// Passes over an aside, which is a print or an assert. It leaves nothing behind but checks, since
+// no expression can change a name or a list.
+part of translate
+
+// The file's own `print` is a helper like any other.
+fn Translator.is_print(self, id: ExpressionId, scope: Scope) -> Bool {
+  @script.expressions[id].form is :call(name, _, _) and name == "print" and @is_builtin(name, scope)
+}
+
+fn Translator.pass_over(edit self, call: ExpressionId, scope: Scope, span: Span) {
+  has_looped = @has_looped
+  @open_asides += 1
+  @count_step(span)
+  @print(call, scope, span)
+  @open_asides -= 1
+  @has_looped = has_looped
+}
+
+fn Translator.print(edit self, call: ExpressionId, scope: Scope, span: Span) {
+  :call(name, arguments, named) = @script.expressions[call].form else panic("expected a call")
+  for argument in arguments { _ = @shown(argument, scope, span) }
+  for (option, text) in named {
+    if option is not "sep" | "end" or @shown(text, scope, span) is not :text(_) {
+      @refuse_builtin(name, span)
+    }
+  }
+}
+
+// Follows a value that's only shown, and keeps its errors.
+fn Translator.shown(edit self, id: ExpressionId, scope: Scope, span: Span) -> Value {
+  before = @fraction
+  found = @value_of(id, scope)
+  if found.may_raise() { @keep_check(found.numbers_only(span), span) }
+  if not @is_weaving { @fraction = before }
+  found
+}
+
+fn Translator.keep_check(edit self, risk: Node, span: Span) {
+  @spend(parts_per_check + risk.size / visits_per_part, span)
+  @checks.push(:has_value(risk.formula.value, span))
+}
+
+// Whatever follows code that only some crossings reach has to call this after it, with the number
+// of checks that there were before. The code is the index's option at `at`, of `count`.
+fn Translator.confine_checks(edit self, since: Size, index: Node, at: Size, count: Size) {
+  if @checks.size == since { return }
+  inner = @checks.split_off(since)
+  @checks.push(checks.in_option(inner, index, at, count))
+}
+
+// Follows code that's reached only where the truth is `at`.
+fn Translator.value_where(
+  edit self,
+  truth: Node,
+  at: Size,
+  id: ExpressionId,
+  scope: Scope,
+) -> Value {
+  since = @checks.size
+  found = @value_of(id, scope)
+  @confine_checks(since, truth, at, 2)
+  found
+}
+
+// `made` has the checks of each step of a fold, which count only until a part has settled it.
+fn Translator.keep_until_settled(
+  edit self,
+  fold: Fold,
+  parts: [Value],
+  made: [List<Check>],
+  span: Span,
+) {
+  if made.all(own => own.is_empty()) { return }
+  if made.size == 1 { return @checks.extend(made[0]) }
+
+  half = made.size / 2
+  @keep_until_settled(fold, parts[..half], made[..half], span)
+  since = @checks.size
+  @keep_until_settled(fold, parts[half..], made[half..], span)
+  if fold is :any | :all | :has(_) {
+    so_far = fold.joined(parts[..half], span).truth(span)
+    @confine_checks(since, so_far, if fold is :all { 1 } else { 0 }, 2)
+  }
+}

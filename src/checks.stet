@@ -1,0 +1,71 @@
+// Looks for the errors of prints and asserts. They're kept out of the pattern's formula, so that
+// they bring no terms and don't lengthen its tile.
+import ./finding { Finding, Limit }
+import ./formula { Formula, Operator, Shape, Span }
+import ./node { Node }
+
+// The span is that of a print or an assert.
+pub type Check =
+  | has_value(Formula, Span)
+  | only_if(Formula, Frozen<List<Check>>, Span)  // These are reached where the formula isn't 0.
+
+// A check that fails or can't be settled, and what was found in place of its repeat.
+pub data Problem { span: Span, found: Finding }
+
+// The checks count only where the index takes the option at `at`, of `count`.
+pub fn in_option(take inner: List<Check>, index: Node, at: Size, count: Size) -> Check {
+  require not inner.is_empty()
+
+  :has_value(_, span) | :only_if(_, _, span) = inner[0]
+  position = binary(index.formula.value, :remainder, number(count, span), span)
+  :only_if(binary(position, :equal, number(at, span), span), Frozen.of(inner), span)
+}
+
+// Each check has a tile of its own, so their cycles don't multiply.
+pub fn first_problem(all: [Check], max_crossings: Limit) -> Problem? {
+  for check in all {
+    if problem_of(check, max_crossings) is some(problem) { return problem }
+  }
+
+  none
+}
+
+fn problem_of(check: Check, max_crossings: Limit) -> Problem? {
+  found = finding.examine(as_formula(check), max_crossings)
+  if found is :woven(_, _) { return none }
+  match check {
+    :has_value(_, span) => Problem { span, found }
+    // A condition that can't be evaluated doesn't matter to checks that pass everywhere.
+    :only_if(_, inner, _) => Problem {
+      span: (try first_problem(inner.value, max_crossings)).span,
+      found,
+    }
+  }
+}
+
+// It's 0 wherever it has a value.
+fn as_formula(check: Check) -> Formula {
+  match check {
+    :has_value(formula, span) => binary(formula, :then, number(0, span), span)
+    :only_if(condition, inner, span) => {
+      is_skipped = binary(condition, :equal, number(0, span), span)
+      options: List<Formula> = [one_by_one(inner.value, span), number(0, span)]
+      Formula { span, shape: :pick(Frozen.of(is_skipped), Frozen.of(options)) }
+    }
+  }
+}
+
+// Splits the checks in halves, so that a long loop's don't make a deep formula.
+fn one_by_one(all: [Check], span: Span) -> Formula {
+  if all.is_empty() { return number(0, span) }
+  if all.size == 1 { return as_formula(all[0]) }
+  half = all.size / 2
+  binary(one_by_one(all[..half], span), :then, one_by_one(all[half..], span), span)
+}
+
+// Unlike a Node, these have no limit on their size. The steps of making a check have been counted.
+fn binary(take left: Formula, operator: Operator, take right: Formula, span: Span) -> Formula {
+  Formula { span, shape: Shape.binary(operator, Frozen.of(left), Frozen.of(right)) }
+}
+
+fn number(n: Int, span: Span) -> Formula { Formula { span, shape: :number(n) } }

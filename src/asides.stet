@@ -7,11 +7,17 @@ fn Translator.is_print(self, id: ExpressionId, scope: Scope) -> Bool {
   @script.expressions[id].form is :call(name, _, _) and name == "print" and @is_builtin(name, scope)
 }
 
-fn Translator.pass_over(edit self, call: ExpressionId, scope: Scope, span: Span) {
+fn Translator.pass_over(edit self, statement: Statement, scope: Scope) {
+  span = statement.span
   has_looped = @has_looped
   @open_asides += 1
   @count_step(span)
-  @print(call, scope, span)
+  match statement.action {
+    :assign(_, call) => @print(call, scope, span)
+    :insist(condition, message) => @insist(condition, message, scope, span)
+    else => panic("expected a print or an assert")
+  }
+
   @open_asides -= 1
   @has_looped = has_looped
 }
@@ -26,18 +32,48 @@ fn Translator.print(edit self, call: ExpressionId, scope: Scope, span: Span) {
   }
 }
 
+fn Translator.insist(
+  edit self,
+  condition: ExpressionId,
+  message: ExpressionId,
+  scope: Scope,
+  span: Span,
+) {
+  before = @fraction
+  truth = @value_of(condition, scope).truth(span)
+  if truth.constant() != 1 {
+    @keep_check(:is_true(truth.formula.value, span), truth.size, span)
+  }
+
+  @forget_fractions(before)
+
+  // Python works the message out only once the assert has failed, so its errors add nothing.
+  since = @checks.size
+  _ = @shown(message, scope, span)
+  @checks.truncate(since)
+}
+
 // Follows a value that's only shown, and keeps its errors.
 fn Translator.shown(edit self, id: ExpressionId, scope: Scope, span: Span) -> Value {
   before = @fraction
   found = @value_of(id, scope)
-  if found.may_raise() { @keep_check(found.numbers_only(span), span) }
-  if not @is_weaving { @fraction = before }
+  if found.may_raise() {
+    risk = found.numbers_only(span)
+    @keep_check(:has_value(risk.formula.value, span), risk.size, span)
+  }
+
+  @forget_fractions(before)
   found
 }
 
-fn Translator.keep_check(edit self, risk: Node, span: Span) {
-  @spend(parts_per_check + risk.size / visits_per_part, span)
-  @checks.push(:has_value(risk.formula.value, span))
+// At the top, nothing comes from a fraction that only an aside has met.
+fn Translator.forget_fractions(edit self, before: Span?) {
+  if not @is_weaving { @fraction = before }
+}
+
+fn Translator.keep_check(edit self, take check: Check, size: Int, span: Span) {
+  @spend(parts_per_check + size / visits_per_part, span)
+  @checks.push(check)
 }
 
 // Whatever follows code that only some crossings reach has to call this after it, with the number

@@ -1,5 +1,6 @@
 // Looks for the errors of prints and asserts. They're kept out of the pattern's formula, so that
 // they bring no terms and don't lengthen its tile.
+import ./draft { BadCrossing }
 import ./finding { Finding, Limit }
 import ./formula { Formula, Operator, Shape, Span }
 import ./node { Node }
@@ -7,16 +8,22 @@ import ./node { Node }
 // The span is that of a print or an assert.
 pub type Check =
   | has_value(Formula, Span)
+  | is_true(Formula, Span)
   | only_if(Formula, Frozen<List<Check>>, Span)  // These are reached where the formula isn't 0.
 
 // A check that fails or can't be settled, and what was found in place of its repeat.
-pub data Problem { span: Span, found: Finding }
+pub data Problem { span: Span, found: Finding, is_false_assert: Bool }
+
+fn Check.span(self) -> Span {
+  :has_value(_, span) | :is_true(_, span) | :only_if(_, _, span) = self
+  span
+}
 
 // The checks count only where the index takes the option at `at`, of `count`.
 pub fn in_option(take inner: List<Check>, index: Node, at: Size, count: Size) -> Check {
   require not inner.is_empty()
 
-  :has_value(_, span) | :only_if(_, _, span) = inner[0]
+  span = inner[0].span()
   position = binary(index.formula.value, :remainder, number(count, span), span)
   :only_if(binary(position, :equal, number(at, span), span), Frozen.of(inner), span)
 }
@@ -33,26 +40,40 @@ pub fn first_problem(all: [Check], max_crossings: Limit) -> Problem? {
 fn problem_of(check: Check, max_crossings: Limit) -> Problem? {
   found = finding.examine(as_formula(check), max_crossings)
   if found is :woven(_, _) { return none }
+
+  // A condition that can't be evaluated doesn't matter to checks that pass everywhere.
+  span = if check is :only_if(_, inner, _) {
+    (try first_problem(inner.value, max_crossings)).span
+  } else {
+    check.span()
+  }
+
+  Problem { span, found, is_false_assert: found is :faulty(bad) and is_assert(check, bad) }
+}
+
+// Nothing else in a formula has the place of a whole assert.
+fn is_assert(check: Check, bad: BadCrossing) -> Bool {
   match check {
-    :has_value(_, span) => Problem { span, found }
-    // A condition that can't be evaluated doesn't matter to checks that pass everywhere.
-    :only_if(_, inner, _) => Problem {
-      span: (try first_problem(inner.value, max_crossings)).span,
-      found,
-    }
+    :has_value(_, _) => false
+    :is_true(_, span) => span == bad.cause.span
+    :only_if(_, inner, _) => inner.value.any(own => is_assert(own, bad))
   }
 }
 
-// It's 0 wherever it has a value.
+// It's 0 where the check passes, and has no value elsewhere.
 fn as_formula(check: Check) -> Formula {
   match check {
     :has_value(formula, span) => binary(formula, :then, number(0, span), span)
-    :only_if(condition, inner, span) => {
-      is_skipped = binary(condition, :equal, number(0, span), span)
-      options: List<Formula> = [one_by_one(inner.value, span), number(0, span)]
-      Formula { span, shape: :pick(Frozen.of(is_skipped), Frozen.of(options)) }
-    }
+    :is_true(formula, span) => by_truth(formula, [number(0, span)], span)
+    :only_if(condition, inner, span) =>
+      by_truth(condition, [one_by_one(inner.value, span), number(0, span)], span)
   }
+}
+
+// The first option where the condition is true, and elsewhere the second, if there is one.
+fn by_truth(take condition: Formula, take options: List<Formula>, span: Span) -> Formula {
+  is_false = binary(condition, :equal, number(0, span), span)
+  Formula { span, shape: :pick(Frozen.of(is_false), Frozen.of(options)) }
 }
 
 // Splits the checks in halves, so that a long loop's don't make a deep formula.

@@ -945,3 +945,90 @@ test "a print that may raise, for all that can be told, is unknown" with scenari
     )
   })
 }
+
+test "a print and an assert at the top are passed over" with scenarios {
+  source = """
+    THREADING = [0, 1, 2, 3, 2, 1]
+    print(len(THREADING), "ends")
+    assert len(THREADING) == 6, "a point draft"
+
+
+    def pattern(row, col):
+        return (THREADING[col % len(THREADING)] + row) % 4 < 2
+    """
+  expected = """
+    Function: pattern, with `row` as the row and `col` as the column
+    Derived tile: 6 columns by 4 rows
+    Repeat: 6 columns by 4 rows
+    Frames: 4
+
+    Line  Term                                         Cycle
+       7  (THREADING[col % len(THREADING)] + row) % 4  4 rows
+       7  col % len(THREADING)                         6 columns
+
+    Each column's frame, and # where its thread lies on top:
+     1 2 3 4 3 2
+     # # . . . #
+     # . . # . .
+     . . # # # .
+     . # # . # #
+
+    It fits the loom.
+
+    """
+  with_tool(() => {
+    expect weave(source, "--frames 4 --draft") == CommandResult { stdout: expected }
+  })
+}
+
+test "an assert that always holds changes nothing in the report" with scenarios {
+  with_tool(() => {
+    options = "--draft --frames 3 --max-crossings 16"
+    for line in [
+      "assert 'text', 1 // 0",
+      "assert col % 7 != (col + 1) % 7, [row, col][col]",
+      "assert col % 7 != (col + 1) % 7; assert row % 11 != (row + 1) % 11",
+      "assert col + 1 > col",
+    ] {
+      expect weave(twill_after(line), options) == weave(twill_after("pass"), options)
+    }
+
+    // The condition and the assert have too many crossings together.
+    guarded = "if row % 4:\n  "
+    expect weave(twill_after(guarded + "assert col % 7 != (col + 1) % 7"), options)
+      == weave(twill_after(guarded + "pass"), options)
+  })
+}
+
+test "an assert that fails at some crossing gives no repeat" with scenarios {
+  with_tool(() => {
+    expect weave("TIE = [1]\nassert len(TIE) == 4, 'a ' + 'twill'\n" + returning("1"))
+      == refused("line 2: `assert len(TIE) == 4, 'a ' + 'twill'` fails at row 0, column 0")
+    expect weave(twill_after("assert col % 97 < 96"))
+      == refused("line 2: `assert col % 97 < 96` fails at row 0, column 96")
+    expect weave(twill_after("if row % 3 == 2:\n  assert col % 9 < 8\n  assert col % 2 < 1"))
+      == refused("line 4: `assert col % 2 < 1` fails at row 2, column 1")
+    expect weave(twill_after("assert [1][col % 2]"))
+      == refused("line 2: `[1][col % 2]` looks outside its table at row 0, column 1")
+  })
+}
+
+test "an assert about an edge is unknown, since the cloth has none" with scenarios {
+  with_tool(() => {
+    for code in ["col >= 0", "col < 1000000"] {
+      expect weave(twill_after("assert {code}")) == unknown_at(
+        code,
+        "This uses a value that changes with the column, and that no remainder wraps around.",
+      )
+    }
+  })
+}
+
+test "a design that has no repeat with `pass` keeps its report, though an assert fails"
+    with scenarios {
+  with_tool(() => {
+    for expression in ["col < 4", "1 // (col % 2)", "(col + row) % 9999"] {
+      expect weave("assert 0\n" + returning(expression)) == weave("pass\n" + returning(expression))
+    }
+  })
+}

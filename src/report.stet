@@ -127,6 +127,10 @@ pub fn Request.failed_check(self, problem: Problem) -> Report {
   claim result.verdict is :broken | :unknown
 
   match problem.found {
+    :faulty(bad) if problem.is_false_assert => Report {
+      verdict: :broken,
+      text: "{@quote(bad.cause.span)} fails at row {bad.row}, column {bad.column}",
+    }
     :faulty(bad) => @faulty(bad)
     :underived(axis, obstacle) => @underived(axis, obstacle)
     :unevaluated(_) => @unknown(

@@ -90,7 +90,8 @@ fn Translator.execute(edit self, statement: Statement, edit path: Path) -> Turn 
         path.scope.loops -= 1
       }
     }
-    :assign([], call) if @is_print(call, path.scope) => @pass_over(call, path.scope, span)
+    :assign([], call) if @is_print(call, path.scope) => @pass_over(statement, path.scope)
+    :insist(_, _) => @pass_over(statement, path.scope)
     :assign(targets, source) => @assign(targets, source, span, edit path)
     :update(target, current, operator, source) =>
       @update(target, current, operator, source, span, edit path)

@@ -131,6 +131,8 @@ class Reader:
                 return Action.extend(self.expression(table), self.expression(items))
             case ast.If(test, yes, no):
                 return Action.branch(self.expression(test), self.block(yes), self.block(no))
+            case ast.Assert(test, message):
+                return Action.insist(self.expression(test), self.or_none(message, node))
             case ast.Return(value):
                 return Action.give(self.or_none(value, node))
             case ast.FunctionDef(name) if (name, node.lineno) in self.locals:

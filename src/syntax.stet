@@ -30,9 +30,10 @@ pub type Action =
   | extend(ExpressionId, ExpressionId)
   | branch(ExpressionId, BlockId, BlockId)
   | repeat(Loop)
-  | leave_loop          // A `break`.
-  | leave_round         // A `continue`.
-  | give(ExpressionId)  // A `return`.
+  | leave_loop                                   // A `break`.
+  | leave_round                                  // A `continue`.
+  | give(ExpressionId)                           // A `return`.
+  | insist(ExpressionId, message: ExpressionId)  // An `assert`.
   | define(Function)
   | imports(List<Text>)
   | unsupported(Text)  // Says what kind of thing it is, as in "a decorator".

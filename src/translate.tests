@@ -763,8 +763,8 @@ fn checks_of(source: Str) -> Text {
   drawn
 }
 
-test "a print raises at just the crossings that reach it" {
-  helper = "def g(n=1):\n  print(1 // 0)\n  return n\n"
+test "a print or an assert raises at just the crossings that reach it" {
+  helper = "def g(n=1):\n  {each("print(1 // 0)", "assert 0")}\n  return n\n"
   body = each(
     "if col % 2: g()",
     "if col % 2 == 0: return\ng()",
@@ -782,6 +782,7 @@ test "a print raises at just the crossings that reach it" {
     "x = 0 in (g() if n else col % 2 for n in range(2))",
     "x = list(zip([[], [1]][col % 2], (g() for n in [1])))",
     "print(col % 2 and g())",
+    "assert col % 2 == 0 or g(), g()",
   )
   expect checks_of(helper + function_of(body)) == ".x.x.x.x"
 }
@@ -817,4 +818,16 @@ test "a fraction that's printed counts as read only in the function" {
   ] {
     expect pattern_of(top + line) fails Unsupported { what: "arithmetic with fractions", .. }
   }
+}
+
+test "what can't be followed in an assert or its message is unsupported, though it holds" {
+  line =
+    each("assert sorted([1])", "assert 1, sorted([1])", "assert 0.5 > 0", "assert [] is not None")
+  expect pattern_of(each(function_of(line), line + "\n" + returning("1"))) fails Unsupported { .. }
+}
+
+test "a fraction in an assert counts as read only in the function" {
+  size = "def size():\n  assert len([0.5]), 1 / 3\n  return 3\n"
+  expect row_of(size + "n = size()\n" + function_of("return col % n")) == ".##.##.#"
+  expect pattern_of(size + function_of("return col % size()")) fails Unsupported { .. }
 }

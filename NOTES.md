@@ -51,6 +51,9 @@
 - An error in a `print` or an `assert` is looked for only if the design would otherwise get a repeat.
 - An assert's message has to be one that can be followed, even if the assert always holds. A zero divisor
   or a bad index in it doesn't count, since Python works it out only once the assert has failed.
+- In a `print` or an `assert`, an f-string may be joined to text, repeated, chosen, put in a table or passed
+  to a helper. Its letters aren't worked out, so testing, comparing, measuring or cutting it is unknown.
+  One that's written in a helper is unknown, even if only a `print` calls that helper.
 - A `print` with any named argument but a constant `sep` or `end` is unknown as "the built-in `print`".
   A file's own `print` is a helper like any other.
 - Whether a list is shared is judged when it's changed. So it may be changed again once its other name

@@ -7,8 +7,9 @@ fn Translator.is_print(self, id: ExpressionId, scope: Scope) -> Bool {
   @script.expressions[id].form is :call(name, _, _) and name == "print" and @is_builtin(name, scope)
 }
 
-fn Translator.pass_over(edit self, statement: Statement, scope: Scope) {
+fn Translator.pass_over(edit self, statement: Statement, outer: Scope) {
   span = statement.span
+  scope = Scope { outer, is_aside: true, loops: outer.loops }
   has_looped = @has_looped
   @open_asides += 1
   @count_step(span)
@@ -51,6 +52,12 @@ fn Translator.insist(
   since = @checks.size
   _ = @shown(message, scope, span)
   @checks.truncate(since)
+}
+
+fn Translator.formatted(edit self, parts: [ExpressionId], scope: Scope, span: Span) -> Value {
+  if not scope.is_aside { fail Unsupported { span, what: "this kind of expression" } }
+  for part in parts { _ = @shown(part, scope, span) }
+  :formatted
 }
 
 // Follows a value that's only shown, and keeps its errors.

@@ -5,7 +5,7 @@ import ./finding { Finding, Limit }
 import ./formula { Formula, Operator, Shape, Span }
 import ./node { Node }
 
-// The span is that of a print or an assert.
+// The span is that of a print, an assert or an f-string in one.
 pub type Check =
   | has_value(Formula, Span)
   | is_true(Formula, Span)

@@ -35,6 +35,6 @@ pub fn Facts.look_inside(edit self, part: Value, depth: Int = 1) {
     }
     :choice(_, options, _) => for option in options.value { @look_inside(option, depth + 1) }
     :routine(routine) => for given in routine.defaults { @look_inside(given.value, depth) }
-    :number(_) | :fraction(_) | :nothing | :text(_) => {}
+    :number(_) | :fraction(_) | :formatted | :nothing | :text(_) => {}
   }
 }

@@ -53,7 +53,13 @@ fn name_parts(target: Target, item: Value, edit names: Names, span: Span) {
 }
 
 fn Translator.generate(edit self, edit state: Generator, outer: Scope) -> Step? {
-  var scope = Scope { names: replace(edit state.names, Map()), outer, loops: outer.loops + 1 }
+  var scope = Scope {
+    names: replace(edit state.names, Map()),
+    outer,
+    is_aside: outer.is_aside,
+    loops: outer.loops + 1,
+  }
+
   step = @advance(edit state, edit scope, outer)
   state.names = take scope.names
   step

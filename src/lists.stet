@@ -57,7 +57,7 @@ pub fn Census.add(edit self, held: Value) {
 
       @places = most
     }
-    :number(_) | :fraction(_) | :nothing | :text(_) => {}
+    :number(_) | :fraction(_) | :formatted | :nothing | :text(_) => {}
   }
 }
 

@@ -1032,3 +1032,97 @@ test "a design that has no repeat with `pass` keeps its report, though an assert
     }
   })
 }
+
+test "an assert in a helper is passed over" with scenarios {
+  source = """
+    THREADING = [0, 1, 2, 3, 0, 1, 2, 3, 2, 1]
+    TIE = [[1, 1, 0, 0], [0, 1, 1, 0], [0, 0, 1, 1], [1, 0, 0, 1]]
+
+
+    def shaft(end):
+        n = THREADING[end % len(THREADING)]
+        assert 0 <= n < 4, f"no shaft \{n}"
+        return n
+
+
+    def pattern(row, col):
+        return TIE[row % 4][shaft(col)]
+    """
+  expected = """
+    Function: pattern, with `row` as the row and `col` as the column
+    Derived tile: 10 columns by 4 rows
+    Repeat: 10 columns by 4 rows
+    Frames: 4
+
+    Line  Term                  Cycle
+       6  end % len(THREADING)  10 columns
+      12  row % 4               4 rows
+
+    Too wide: 10 columns, and the loom allows 8.
+      line 6: `end % len(THREADING)` brings a cycle of 10 columns.
+
+    """
+  with_tool(() => {
+    expect weave(source, "--width 8") == CommandResult { exit_code: 1, stdout: expected }
+  })
+}
+
+test "a fraction and a growing list are printed at the top" with scenarios {
+  source = """
+    ENDS = 1200
+    SETT = 24.5
+    print(f"\{ENDS} ends make \{ENDS / SETT} inches")
+    RUN = []
+    for n in range(5):
+        RUN.append(2 * n % 5)
+        print(n, RUN)
+        assert len(RUN) == n + 1
+
+
+    def pattern(row, col):
+        return RUN[col % 5] != row % 5
+    """
+  expected = """
+    Function: pattern, with `row` as the row and `col` as the column
+    Derived tile: 5 columns by 5 rows
+    Repeat: 5 columns by 5 rows
+    Frames: 5
+
+    Line  Term     Cycle
+      12  col % 5  5 columns
+      12  row % 5  5 rows
+
+    Each column's frame, and # where its thread lies on top:
+     1 2 3 4 5
+     . # # # #
+     # # # . #
+     # . # # #
+     # # # # .
+     # # . # #
+
+    Too many frames: 5, and the loom has 4.
+      line 12: `col % 5` makes 5 kinds of column.
+
+    """
+  with_tool(() => {
+    expect weave(source, "--frames 4 --draft") == CommandResult { exit_code: 1, stdout: expected }
+  })
+}
+
+test "an f-string with a format, or outside a print or an assert, is unknown" with scenarios {
+  with_tool(() => {
+    expect weave("SETT = 24.5\nprint(SETT, f'\{SETT:.1f}')\n" + returning("1"))
+      == cant_follow(`f'{SETT:.1f}'`, "this kind of expression")
+    expect weave(twill_after(`x = f'{col}'`)) == cant_follow(`f'{col}'`, "this kind of expression")
+  })
+}
+
+test "a field of an f-string is quoted itself, unless Python has misplaced it" with scenarios {
+  with_tool(() => {
+    expect weave(twill_after(`print('é', f'é {row} {1 // (col % 2)}')`))
+      == refused("line 2: `1 // (col % 2)` divides by zero at row 0, column 0")
+    expect weave("print(f\"\"\"éé\{'''a\né'''[9]}\"\"\")\n" + returning("1")) == refused(
+      "line 1: `f\"\"\"éé\{'''a é'''[9]}\"\"\"` looks outside its table at row 0, column 0"
+    )
+  })
+}

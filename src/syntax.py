@@ -66,6 +66,19 @@ def has_effects(annotation):
     return contains(annotation, ast.Call, ast.NamedExpr)
 
 
+def has_format(part):
+    return isinstance(part, ast.FormattedValue) and bool(part.format_spec and part.format_spec.values)
+
+
+def mend_places(f_string):
+    """Python 3.11 misplaces a string of several lines inside a field, so the whole f-string stands for that field."""
+    for field in f_string.values:
+        inside = list(ast.walk(field.value)) if isinstance(field, ast.FormattedValue) else []
+        if any(isinstance(node, (ast.Constant, ast.JoinedStr)) and node.end_lineno > node.lineno for node in inside):
+            for node in inside:
+                ast.copy_location(node, f_string)
+
+
 def is_target(node, may_have_items=False):
     match node:
         case ast.Subscript(_, index):
@@ -203,6 +216,10 @@ class Reader:
                 return Form.number(int(number)) if number < 2**63 else Form.unsupported("a number past 64 bits")
             case ast.Constant(str(text)) if printable(text) == text:
                 return Form.text(text)
+            case ast.JoinedStr(parts) if not any(map(has_format, parts)):
+                mend_places(node)
+                fields = [part.value if isinstance(part, ast.FormattedValue) else part for part in parts]
+                return Form.formatted(self.expressions(fields))
             case ast.Constant(float(fraction)):
                 return Form.fraction(fraction)
             case ast.BinOp(left, ast.Div(), right):

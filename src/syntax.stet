@@ -59,6 +59,7 @@ pub type Form =
   | number(Int)
   | fraction(F64)
   | text(Text)
+  | formatted(List<ExpressionId>)  // An f-string's text and fields. No field has a format.
   | nothing
   | variable(Text)
   | collection(Collection, List<ExpressionId>)

@@ -52,7 +52,7 @@ fn is_key(key: Value) -> Bool {
     :collection(:list | :set, _, _) | :dictionary(_, _, _) => false
     :collection(:tuple | :range, parts, _) | :choice(_, parts, _) =>
       parts.value.all(part => is_key(part))
-    :number(_) | :fraction(_) | :nothing | :routine(_) | :text(_) => true
+    :number(_) | :fraction(_) | :formatted | :nothing | :routine(_) | :text(_) => true
   }
 }
 
@@ -169,6 +169,7 @@ pub fn unpacked(table: Value, at: Size, count: Size, span: Span) -> Value {
 pub fn arithmetic(left: Value, operator: Arithmetic, right: Value, span: Span) -> Value {
   joined: Value = match (left, operator, right) {
     (:text(a), :add, :text(b)) => :text(a + b)
+    (:text(_) | :formatted, :add, :text(_) | :formatted) => :formatted
     (:collection(kind, a, _), :add, :collection(other, b, _))
       if kind == other and kind is :list | :tuple => of_items(kind, a.value + b.value, span)
     (:number(_), :multiply, _) => repeated(right, left, span)
@@ -187,6 +188,7 @@ fn repeated(table: Value, count: Value, span: Span) -> Value {
 
   match table {
     :text(text) => :text(text.repeat(times))
+    :formatted => :formatted
     :collection(kind, items, _) if kind is :list | :tuple => {
       var all = List<Value>()
       for _ in 0..times { all.extend(items.value) }

@@ -41,8 +41,9 @@ type Names = Map<Text, Binding?>
 // The names that hide the file's own. At the top of the file there are none.
 data Scope {
   names: Names = Map(),
-  outer: read Scope? = none,  // The scope around a generator.
+  outer: read Scope? = none,  // The scope around a generator, a print or an assert.
   is_top: Bool = false,
+  is_aside: Bool = false,   // The code is written inside a print or an assert.
   loops: Int = 0,           // How many are under way, here and in the callers.
   first_own: Identity = 0,  // Older lists came in as parameters, or from the top of the file.
 }
@@ -402,6 +403,7 @@ fn Translator.work_out(edit self, form: Form, scope: Scope, span: Span) -> Value
       texts.call(found, method, @values_of(arguments, scope), span)
     }
     :text(text) => :text(text)
+    :formatted(parts) => @formatted(parts, scope, span)
     :collection(kind, items) => tables.collection(kind, @values_of(items, scope), span)
     :dictionary(entries) => {
       keys = entries.map(entry => @value_of(entry.0, scope))

@@ -782,6 +782,7 @@ test "a print or an assert raises at just the crossings that reach it" {
     "x = 0 in (g() if n else col % 2 for n in range(2))",
     "x = list(zip([[], [1]][col % 2], (g() for n in [1])))",
     "print(col % 2 and g())",
+    `print(f'{g()}' if col % 2 else '')`,
     "assert col % 2 == 0 or g(), g()",
   )
   expect checks_of(helper + function_of(body)) == ".x.x.x.x"
@@ -830,4 +831,34 @@ test "a fraction in an assert counts as read only in the function" {
   size = "def size():\n  assert len([0.5]), 1 / 3\n  return 3\n"
   expect row_of(size + "n = size()\n" + function_of("return col % n")) == ".##.##.#"
   expect pattern_of(size + function_of("return col % size()")) fails Unsupported { .. }
+}
+
+test "an f-string may be anywhere in a print or an assert, so long as it's only shown" {
+  text = each(
+    `f'{col} {[row, None]!r} {col % 7 = } {row:}' f''`,
+    `f'{f"{col}"}'`,
+    `'a' + f'{col}' * 2 + f'{row}'`,
+    `f'{col}' if col % 2 else 'even'`,
+    `[f'{n}' for k in range(3) for n in range(k)]`,
+    `marked(f'{col}')`,
+  )
+  line = each("print({text})", "assert col % 8 < 8, {text}")
+  expect checks_of("def marked(text): return '#' + text\n" + function_of(line)) == "........"
+}
+
+test "an f-string whose letters matter, or that a helper writes, is unsupported" {
+  line = each(
+    `assert f'{col}'`,
+    `assert f'{col}' == '1'`,
+    `print(f'{col}'[1])`,
+    `print({f'{col}': 1}['0'])`,
+    `print(f'{col}' + 1)`,
+    `print(1, sep=f'{col}')`,
+    `print(f'{col:{row}}')`,
+    `print(f'{sorted([1])}')`,
+    `print(label(col))`,
+    "print = unread\nprint(f'\{col}')",
+  )
+  helpers = "def label(n): return f'\{n}'\ndef unread(text): pass\n"
+  expect pattern_of(helpers + function_of(line)) fails Unsupported { .. }
 }

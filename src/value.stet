@@ -15,6 +15,7 @@ pub type Value =
   | fraction(F64)
   | nothing
   | text(Text)
+  | formatted  // Text from an f-string. Its letters aren't worked out, since it's only shown.
   | collection(Collection, Frozen<List<Value>>, Facts)
   | dictionary(keys: Frozen<List<Value>>, items: Frozen<List<Value>>, Facts)
   | routine(Frozen<Routine>)
@@ -110,7 +111,7 @@ pub fn Value.size(self) -> Int {
     :choice(index, options, _) => index.size + options.value.sum(option => option.size())
     :text(text) => 1 + text.size
     :collection(_, _, known) | :dictionary(_, _, known) => known.size
-    :fraction(_) | :nothing | :routine(_) => 1
+    :fraction(_) | :formatted | :nothing | :routine(_) => 1
   }
 }
 
@@ -273,6 +274,7 @@ pub fn Value.truth(self, span: Span) -> Node {
   match self {
     :number(own) => own.truth()
     :fraction(_) => fail fractions.unsupported(span)
+    :formatted => fail Unsupported { span, what: "a test of an f-string" }
     :nothing => node.flag(false, span)
     :text(text) => node.flag(not text.is_empty(), span)
     :collection(_, items, _) | :dictionary(_, items, _) => node.flag(not items.is_empty(), span)

@@ -79,7 +79,9 @@ fn Translator.forget_fractions(edit self, before: Span?) {
 }
 
 fn Translator.keep_check(edit self, take check: Check, size: Int, span: Span) {
-  @spend(parts_per_check + size / visits_per_part, span)
+  @spend(size / visits_per_part, span)
+  if check.is_sure_to_pass() { return }
+  @spend(parts_per_check, span)
   @checks.push(check)
 }
 

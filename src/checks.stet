@@ -4,6 +4,7 @@ import ./draft { BadCrossing }
 import ./finding { Finding, Limit }
 import ./formula { Formula, Operator, Shape, Span }
 import ./node { Node }
+import ./ranges
 
 // The span is that of a print, an assert or an f-string in one.
 pub type Check =
@@ -18,6 +19,9 @@ fn Check.span(self) -> Span {
   :has_value(_, span) | :is_true(_, span) | :only_if(_, _, span) = self
   span
 }
+
+// Such a check needn't be kept.
+pub fn Check.is_sure_to_pass(self) -> Bool { ranges.of(as_formula(self)) is not none }
 
 // The checks count only where the index takes the option at `at`, of `count`.
 pub fn in_option(take inner: List<Check>, index: Node, at: Size, count: Size) -> Check {

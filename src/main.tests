@@ -1126,3 +1126,16 @@ test "a field of an f-string is quoted itself, unless Python has misplaced it" w
     )
   })
 }
+
+test "a print or an assert that its ranges settle needs no tile" with scenarios {
+  with_tool(() => {
+    for line in [
+      "assert 0 <= (row * col) % 1000003 < 1000003 and [1, 3, 2][row % 3]",
+      "assert row % 9967 + col % 9973 <= 9966 + 9972",
+      "print(col // (row % 9967 + col % 9973 + 1))",
+      "print([0, 1, 2][col % 2 + 1] if col < 4 else 0)",
+    ] {
+      expect weave(twill_after(line), "--draft") == weave(twill_after("pass"), "--draft")
+    }
+  })
+}

@@ -181,4 +181,5 @@ def main(seed=1, count=250):
     assert outcomes["raises"] and outcomes["too long"] < count / 10
 
 
-main(*map(int, sys.argv[1:]))
+if __name__ == "__main__":
+    main(*map(int, sys.argv[1:]))

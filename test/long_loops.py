@@ -4,6 +4,8 @@
 The time allowed is several times what's promised, since the machine may be busy. Work that grew with the
 square of a loop's length would still pass it by far. With any argument, it prints each time.
 """
+import contextlib
+import io
 import sys
 import time
 
@@ -12,6 +14,15 @@ import reports
 LOOKUP = "def pattern(row, col): return (T[col % len(T)] + row) % 4 < 2"
 THREADING = "T = [n // 3 % 4 if n < 1200 else -n % 4 for n in range(2400)]\n"
 
+# Ranges settle the first assert, and the second has to be evaluated.
+HELPERS = """
+def checked(n):
+  assert 0 <= n < 4, f"no shaft {n}"
+  return n
+def apart(a, b):
+  assert a != a + b + 1
+  return a == b
+"""
 NEAR = "  NEAR = [T[at // 2 + n] for n in range(200)]\n"
 
 # Each gives the same threading of 2,400 ends.
@@ -22,6 +33,7 @@ BUILT = [
     THREADING + "U, T = '', T[:]\nfor n in T: U += '0123'[n]\nT = []\nfor n in range(len(U)): T.append(int(U[n]))",
     THREADING + "BIG = [[0]] * 300_000\nU, T = T, []\nfor n in U: T.append(n)",
     THREADING + "def built(U):\n  T = []\n  for n in U: T += [n]\n  return T\nT = built(T)",
+    THREADING + "U, T = T, []\nfor n in U:\n  T.append(n)\n  print(f'{n} in {T}')\n  assert T[-1] == n and len(T) <= len(U), T",
 ]
 # Each has 200 items that change with the column or the row.
 FOLDED = [
@@ -36,6 +48,9 @@ FOLDED = [
     "any(at == n * n % 2400 for n in range(200) if (row + n) % 4)",
     "all([at != n * n % 2400 for n in range(200) if (row + n) % 4])",
     "all(at != n * n % 2400 for n in range(200))",
+    "sum(checked(T[(col + n) % 2400]) for n in range(200))",
+    "any(checked(T[(col + n) % 2400]) == row % 4 + 1 for n in range(200))",
+    "any(apart(at, n * n % 2400) for n in range(200) if (row + n) % 4)",
 ]
 # The first line comes before a loop of a million million rounds, and the second is its body.
 TOO_LONG = [
@@ -70,6 +85,10 @@ TOO_LONG = [
     ("T = [0] * 100_000", "if n < 30 and col % 7 == n: T[0] = 1"),
     ("", "x = [k for k in range(200) if col % 7 == k]"),
     ("", "x = sum(col % 7 * k for k in range(99_999) for _ in range(99_999))"),
+    ("", "print()"),
+    ("", "assert col % 7 != (col + 1) % 7"),
+    ("x = [0, 1] * 100_000; x = x[col % len(x)] + 1 // (row % 2 + 1)", "print(x + row)"),
+    ("T = range(10_000)", "assert col % 9 in T"),
 ]
 
 
@@ -85,12 +104,13 @@ def timed(source, seconds):
 
 def draft_in_python(source, width):
     names = {}
-    exec(source, names)
+    with contextlib.redirect_stdout(io.StringIO()):
+        exec(source, names)
     return [[bool(names["pattern"](row, col)) for col in range(width)] for row in range(4)]
 
 
 for source in [f"{lines}\n{LOOKUP}" for lines in BUILT] + [
-    f"{THREADING}def pattern(row, col):\n  at = col % 2400\n{NEAR * ('NEAR' in fold)}  return (T[at] + {fold} + row) % 4 < 2"
+    f"{THREADING}{HELPERS}def pattern(row, col):\n  at = col % 2400\n{NEAR * ('NEAR' in fold)}  return (T[at] + {fold} + row) % 4 < 2"
     for fold in FOLDED
 ]:
     run = timed(source, 5)

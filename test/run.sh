@@ -81,3 +81,12 @@ expect_text out 'makes 480 kinds of column'
 printf 'def f(n):\n a = n\n a += 1\n a -= 1\n return 1 if a < 2 else f(a - 1) + f(a - 2)\n' > steps.py
 printf 'def pattern(row, col): return col %% 2 + f(26)\n' >> steps.py
 expect_exit 0 "$PROGRAM" steps.py
+
+# Prints and asserts have steps of their own, so they don't take that design past the limit.
+sed 's/^ a += 1$/&\n assert a > n/' steps.py > asserted.py
+expect_exit 0 "$PROGRAM" asserted.py
+
+# An assert is evaluated over the largest tile, to its last crossing.
+{ cat twill.py; echo 'def pattern(row, col):'; echo '    assert col % 10_000_000 < 9_999_999'; } > last.py
+expect_exit 2 "$PROGRAM" last.py
+expect_text err 'fails at row 0, column 9999999'

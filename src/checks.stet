@@ -2,7 +2,7 @@
 // they bring no terms and don't lengthen its tile.
 import ./draft { BadCrossing }
 import ./finding { Finding, Limit }
-import ./formula { Formula, Operator, Shape, Span }
+import ./formula { Formula, Operator, Point, Shape, Span, value }
 import ./node { Node }
 import ./ranges
 
@@ -15,13 +15,32 @@ pub type Check =
 // A check that fails or can't be settled, and what was found in place of its repeat.
 pub data Problem { span: Span, found: Finding, is_false_assert: Bool }
 
+// The print or the assert doesn't stop the design at this crossing. A condition's own errors are in
+// the pattern's formula, or in another check.
+pub spec fn passes(check: Check, point: Point) -> Bool {
+  match check {
+    :has_value(formula, _) => value(formula, point) is not none
+    :is_true(formula, _) => value(formula, point) is some(n) and n != 0
+    :only_if(condition, inner, _) => value(condition, point) is none | some(0)
+      or every own in inner.value { passes(own, point) }
+  }
+}
+
+pub spec fn always_passes(check: Check) -> Bool {
+  every point: Point { passes(check, point) }
+}
+
 fn Check.span(self) -> Span {
   :has_value(_, span) | :is_true(_, span) | :only_if(_, _, span) = self
   span
 }
 
 // Such a check needn't be kept.
-pub fn Check.is_sure_to_pass(self) -> Bool { ranges.of(as_formula(self)) is not none }
+pub fn Check.is_sure_to_pass(self) -> Bool {
+  claim if result { always_passes(self) }
+
+  ranges.of(as_formula(self)) is not none
+}
 
 // The checks count only where the index takes the option at `at`, of `count`.
 pub fn in_option(take inner: List<Check>, index: Node, at: Size, count: Size) -> Check {
@@ -34,6 +53,10 @@ pub fn in_option(take inner: List<Check>, index: Node, at: Size, count: Size) ->
 
 // Each check has a tile of its own, so their cycles don't multiply.
 pub fn first_problem(all: [Check], max_crossings: Limit) -> Problem? {
+  claim if result is none {
+    every check in all { always_passes(check) }
+  }
+
   for check in all {
     if problem_of(check, max_crossings) is some(problem) { return problem }
   }
@@ -42,6 +65,8 @@ pub fn first_problem(all: [Check], max_crossings: Limit) -> Problem? {
 }
 
 fn problem_of(check: Check, max_crossings: Limit) -> Problem? {
+  claim if result is none { always_passes(check) }
+
   found = finding.examine(as_formula(check), max_crossings)
   if found is :woven(_, _) { return none }
 
@@ -66,6 +91,8 @@ fn is_assert(check: Check, bad: BadCrossing) -> Bool {
 
 // It's 0 where the check passes, and has no value elsewhere.
 fn as_formula(check: Check) -> Formula {
+  claim every point: Point { value(result, point) is none or passes(check, point) }
+
   match check {
     :has_value(formula, span) => binary(formula, :then, number(0, span), span)
     :is_true(formula, span) => by_truth(formula, [number(0, span)], span)
@@ -82,6 +109,10 @@ fn by_truth(take condition: Formula, take options: List<Formula>, span: Span) ->
 
 // Splits the checks in halves, so that a long loop's don't make a deep formula.
 fn one_by_one(all: [Check], span: Span) -> Formula {
+  claim every point: Point {
+    value(result, point) is none or every check in all { passes(check, point) }
+  }
+
   if all.is_empty() { return number(0, span) }
   if all.size == 1 { return as_formula(all[0]) }
   half = all.size / 2

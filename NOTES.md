@@ -47,7 +47,7 @@
 - The design is what importing the file gives, so an `if __name__ == "__main__":` block doesn't count.
   Any other code at the top of the file, apart from imports, assignments, functions, `if`s, `for` loops,
   asserts, changes to lists and calls by name, makes the repeat unknown, since it could change a table.
-  So does a `def` or an import that's reached inside an `if` or a loop, and an `else` on the main block.
+  So does a `def` or an import that's reached inside an `if` or a loop. The main block's `else` counts.
 - An error in a `print` or an `assert` is looked for only if the design would otherwise get a repeat.
 - An assert's message has to be one that can be followed, even if the assert always holds. A zero divisor
   or a bad index in it doesn't count, since Python works it out only once the assert has failed.

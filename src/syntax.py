@@ -36,7 +36,7 @@ def parse(file: bytes) -> Script:
         # Some mistakes, such as a `return` outside a function, are only found by compiling.
         compile(source, "pattern", "exec", dont_inherit=True)
         reader = Reader(source)
-        top_level = reader.block([node for node in tree.body if not is_main_guard(node)])
+        top_level = reader.block([each for node in tree.body for each in on_import(node)])
         reader.finish()
         return Script(source, reader.all_expressions, reader.all_blocks, top_level, BUILTINS)
     except SyntaxError as error:
@@ -51,11 +51,12 @@ def printable(text):
     return text.encode(errors="replace").decode()
 
 
-def is_main_guard(node):
+def on_import(node):
+    """What's left of a statement at the top without the main block."""
     match node:
-        case ast.If(ast.Compare(ast.Name("__name__"), [ast.Eq()], [ast.Constant("__main__")]), _, []):
-            return True
-    return False
+        case ast.If(ast.Compare(ast.Name("__name__"), [ast.Eq()], [ast.Constant("__main__")]), _, otherwise):
+            return otherwise
+    return [node]
 
 
 def contains(node, *kinds):

@@ -738,6 +738,7 @@ test "an `if` at the top is followed, and what it skips isn't" {
     "if 0: n = sorted([1 // 0])\nelif 'a': n = 3\nelse: import pdb",
     "T = [0]\nif T:\n  for k in T[:]: T += [k, k]\n  if len(T) > 1: n = len(T)",
     "n = 3\nif len([0.5]): NOTE = 1",
+    "if __name__ == '__main__': n = 2\nelse: n = 3",
   )
   expect row_of(lines + "\n" + returning("col % n")) == ".##.##.#"
 }

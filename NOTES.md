@@ -33,8 +33,8 @@
     So a change to a shared list makes the repeat unknown.
 15. An error while building a table gives no repeat, even if the table is never read. A round that's
     skipped raises nothing.
-16. Unless a `print` or an `assert` may raise an error, or holds something that can't be followed, a design
-    gets the same repeat, frames, draft and exit code as it would with `pass` in place of each.
+16. A design gets the same repeat, frames, draft and exit code as it would with `pass` in place of each
+    `print` and `assert`, unless one raises an error, or is unknown for a reason that README.md gives.
 17. Nothing that a design prints ever appears in the command's output, except as quoted code.
 
 ## Other rules

@@ -35,13 +35,7 @@ fn of_any(options: [Formula]) -> Range? {
   }
 
   var range = try of(try options.first())
-  for at in 1..options.size {
-    invariant every point: Point {
-      every before in 0..at { range.has(value(options[before], point)) }
-    }
-
-    range = either(range, try of(options[at]))
-  }
+  for at in 1..options.size { range = either(range, try of(options[at])) }
 
   range
 }

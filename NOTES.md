@@ -1,11 +1,7 @@
 # Notes
 
 ## Open questions
-- **Should an `assert` that fails, or a `print` that raises, be passed over too?** The ticket says that each
-  is as `pass`, but rule 5 gives no repeat where Python would raise. The rule is kept, so such a design exits
-  with 2. If that can't be settled, it's unknown. So is `assert col >= 0`, since the cloth has no edges.
-- **Does printing a fraction in the function count as reading it?** The ticket lets off only the top of the
-  file, so it does. A helper that's called from the top is let off.
+None.
 
 ## Rules that must always hold
 1. Shifting the pattern by the reported width or height never changes a crossing.

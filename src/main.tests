@@ -1139,3 +1139,23 @@ test "a print or an assert that its ranges settle needs no tile" with scenarios 
     }
   })
 }
+
+test "a file that has a main block and sets its own `__name__` is unknown" with scenarios {
+  source = """
+    __name__ = "__main__"
+    N = 4
+    if __name__ == "__main__":
+        N = 6
+    def pattern(row, col):
+        return (row + col) % N < 2
+    """
+  expected = """
+    Repeat: unknown
+      line 1: `__name__ = "__main__"`
+      The derivation can't follow a file that has a main block and sets its own `__name__`.
+
+    """
+  with_tool(() => {
+    expect weave(source) == CommandResult { exit_code: 3, stdout: expected }
+  })
+}

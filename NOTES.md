@@ -44,6 +44,8 @@ None.
   Any other code at the top of the file, apart from imports, assignments, functions, `if`s, `for` loops,
   asserts, changes to lists and calls by name, makes the repeat unknown, since it could change a table.
   So does a `def` or an import that's reached inside an `if` or a loop. The main block's `else` counts.
+- Beside a main block, any statement at the top that binds `__name__` is quoted as unknown, even after the block,
+  and even an import, a `def` or a `for`. One that's never reached, as in the main block itself, doesn't count.
 - An error in a `print` or an `assert` is looked for only if the design would otherwise get a repeat.
 - An assert's message has to be one that can be followed, even if the assert always holds. A zero divisor
   or a bad index in it doesn't count, since Python works it out only once the assert has failed.

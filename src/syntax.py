@@ -35,8 +35,9 @@ def parse(file: bytes) -> Script:
         tree = ast.parse(source)
         # Some mistakes, such as a `return` outside a function, are only found by compiling.
         compile(source, "pattern", "exec", dont_inherit=True)
-        reader = Reader(source)
-        top_level = reader.block([each for node in tree.body for each in on_import(node)])
+        imported = [each for node in tree.body for each in (node.orelse if is_main_block(node) else [node])]
+        reader = Reader(source, renamings(imported) if any(map(is_main_block, tree.body)) else set())
+        top_level = reader.block(imported)
         reader.finish()
         return Script(source, reader.all_expressions, reader.all_blocks, top_level, BUILTINS)
     except SyntaxError as error:
@@ -51,12 +52,37 @@ def printable(text):
     return text.encode(errors="replace").decode()
 
 
-def on_import(node):
-    """What's left of a statement at the top without the main block."""
+def is_main_block(node):
     match node:
-        case ast.If(ast.Compare(ast.Name("__name__"), [ast.Eq()], [ast.Constant("__main__")]), _, otherwise):
-            return otherwise
-    return [node]
+        case ast.If(ast.Compare(ast.Name("__name__"), [ast.Eq()], [ast.Constant("__main__")])):
+            return True
+    return False
+
+
+def renamings(top_level):
+    """The statements that give the file's `__name__` a value, so that importing it may run the main block."""
+    statements = list(top_level)
+    for node in statements:
+        if isinstance(node, (ast.If, ast.For)):
+            statements += node.body + node.orelse
+    return {node for node in statements if "__name__" in bound_names(node)}
+
+
+def bound_names(statement):
+    match statement:
+        case ast.FunctionDef(name):
+            return [name]
+        case ast.Import(names) | ast.ImportFrom(_, names):
+            return [each.asname or each.name.partition(".")[0] for each in names]
+        case ast.Assign(targets):
+            return [name for target in targets for name in stored_names(target)]
+        case ast.AnnAssign(target) | ast.AugAssign(target) | ast.For(target):
+            return stored_names(target)
+    return []
+
+
+def stored_names(target):
+    return [part.id for part in ast.walk(target) if isinstance(part, ast.Name) and isinstance(part.ctx, ast.Store)]
 
 
 def contains(node, *kinds):
@@ -92,7 +118,8 @@ def is_target(node, may_have_items=False):
 class Reader:
     """Gives each block and expression its id at once, and reads it later, so that deep code takes no recursion."""
 
-    def __init__(self, source):
+    def __init__(self, source, renamings):
+        self.renamings = renamings
         sizes = (len(line.encode()) + 1 for line in source.split("\n"))
         self.line_starts = [0, *itertools.accumulate(sizes)]
         self.all_expressions = []
@@ -127,6 +154,8 @@ class Reader:
     def action(self, node):
         """Returns None for a statement that does nothing."""
         match node:
+            case _ if node in self.renamings:
+                return Action.unsupported("a file that has a main block and sets its own `__name__`")
             case ast.Pass() | ast.Expr(ast.Constant()):
                 return None
             case ast.Assign(targets, value) if all(is_target(each, may_have_items=True) for each in targets):
@@ -152,7 +181,7 @@ class Reader:
             case ast.FunctionDef(name) if (name, node.lineno) in self.locals:
                 return self.definition(node)
             case ast.Import(names) | ast.ImportFrom(_, names) if names[0].name != "*":
-                return Action.imports([each.asname or each.name.partition(".")[0] for each in names])
+                return Action.imports(bound_names(node))
             case ast.Expr(ast.Call(ast.Name()) as call):
                 return Action.assign([], self.expression(call))
             case ast.For(names, source, body, otherwise) if is_target(names):

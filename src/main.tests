@@ -1159,3 +1159,37 @@ test "a file that has a main block and sets its own `__name__` is unknown" with 
     expect weave(source) == CommandResult { exit_code: 3, stdout: expected }
   })
 }
+
+test "a threading is pasted with spaces and signs" with scenarios {
+  source = """
+    THREADING = [int(n) for n in "1, 2, 3 ,\\t4, +3, 2\\n".split(",")]
+    STEP = int("-1")
+
+
+    def pattern(row, col):
+        return (THREADING[col % len(THREADING)] + STEP * row) % 4 < 2
+    """
+  expected = """
+    Function: pattern, with `row` as the row and `col` as the column
+    Derived tile: 6 columns by 4 rows
+    Repeat: 6 columns by 4 rows
+    Frames: 4
+
+    Line  Term                                                Cycle
+       6  (THREADING[col % len(THREADING)] + STEP * row) % 4  4 rows
+       6  col % len(THREADING)                                6 columns
+
+    Each column's frame, and # where its thread lies on top:
+     1 2 3 4 3 2
+     # . . # . .
+     # # . . . #
+     . # # . # #
+     . . # # # .
+
+    It fits the loom.
+
+    """
+  with_tool(() => {
+    expect weave(source, "--frames 4 --draft") == CommandResult { stdout: expected }
+  })
+}

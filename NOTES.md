@@ -69,6 +69,8 @@ None.
   column 0, with exit code 2. An error of a kind that's never followed, such as a slice with a step of 0 or
   unpacking the wrong number of items, makes the repeat unknown, even in a round that only some crossings
   would reach.
+- Around a number, `int` takes each kind of space that Python's does. Text of over 4,300 digits is unknown, since
+  Python refuses it. So is text with underscores or with digits other than 0 to 9, though Python reads it.
 - Built-ins and methods take no named arguments. A `*` in a call, a set or an assignment's names is unknown.
 - A term inside a loop or a comprehension is listed once, at its own line, with each of its cycles.
 - Arithmetic between a choice among constants and one constant is still such a choice, as in `col % (2 * n)`.

@@ -2,6 +2,7 @@
 import ./formula { Operator, Span }
 import ./node { Unsupported }
 import ./tables
+import ./texts
 import ./value { Value, misused }
 
 pub type Builtin =
@@ -53,7 +54,7 @@ pub fn extreme(operands: [Value], operator: Operator, span: Span) -> Value {
 fn integer(case: Value, span: Span) -> Value {
   match case {
     :number(_) => case
-    :text(digits) => value.number(digits.parse_digits(10) else fail misused(span), span)
+    :text(text) => value.number(texts.whole_number(text) else fail misused(span), span)
     else => fail misused(span)
   }
 }

@@ -1,4 +1,4 @@
-// Python's `split`, `splitlines` and `strip`, which turn a pasted motif into a table.
+// Python's `split`, `splitlines`, `strip` and `int`, which turn a pasted motif into a table.
 import ./formula { Span }
 import ./node { Unsupported }
 import ./syntax { Method }
@@ -24,6 +24,16 @@ pub fn call(receiver: Value, method: Method, arguments: [Value], span: Span) -> 
       else => fail value.misused(span)
     }
   })
+}
+
+// Python's `int` raises an error for more digits than this, even if they're mostly leading zeros.
+const max_digits = 4_300
+
+// Python's `int` allows the same spaces around a number as `strip` takes off, but for four.
+pub fn whole_number(text: Str) -> Int? {
+  number = stripped(text, letter => is_space(letter) and Int(letter) is not 0x1c..=0x1f)
+  if number.bytes.count(byte => byte.is_digit()) > max_digits { return none }
+  number.to_int()
 }
 
 fn as_list(parts: [Str], span: Span) -> Value {

@@ -1193,3 +1193,48 @@ test "a threading is pasted with spaces and signs" with scenarios {
     expect weave(source, "--frames 4 --draft") == CommandResult { stdout: expected }
   })
 }
+
+test "a threading of 2,400 ends is woven by a lift plan of 1,000 picks" with scenarios {
+  column = "   6  col % 2400  2,400 columns\n"
+  row = "   6  row % 1000  1,000 rows\n"
+  (lift, crossing, options, exit_code, ending) = each(
+    (
+      "[(p * p // 5 + s * (p % 3 * 2 + 1)) % 16 // 8 for s in range(16)]",
+      "LIFTS[row % 1000][THREADING[col % 2400]]",
+      "--frames 16",
+      0,
+      "{row}{column}\nIt fits the loom.\n",
+    ),
+    (
+      "[(p * p // 5 + k * (p % 3 * 2 + 1)) % 16 for k in range(8)]",
+      "THREADING[col % 2400] in LIFTS[row % 1000]",
+      "--frames 16 --width 1200",
+      1,
+      "{column}{row}\nToo wide: 2,400 columns, and the loom allows 1,200.\n"
+        + "  line 6: `col % 2400` brings a cycle of 2,400 columns.\n",
+    ),
+    (
+      "(p * p * 2654435761 >> 9) % 65536",
+      "LIFTS[row % 1000] >> THREADING[col % 2400] & 1",
+      "--height 600",
+      1,
+      "{row}{column}\nToo tall: 1,000 rows, and the loom allows 600.\n"
+        + "  line 6: `row % 1000` brings a cycle of 1,000 rows.\n",
+    ),
+  )
+  source = "THREADING = [(n * n // 7 + n // 100) % 16 for n in range(2400)]\n"
+    + "LIFTS = [{lift} for p in range(1000)]\n\n\n{returning(crossing)}"
+  start = """
+    Function: pattern, with `row` as the row and `col` as the column
+    Derived tile: 2,400 columns by 1,000 rows
+    Repeat: 2,400 columns by 1,000 rows
+    Frames: 16
+
+    Line  Term        Cycle
+
+    """
+  with_tool(() => {
+    expect weave(source, options)
+      == CommandResult { exit_code: u8(exit_code), stdout: start + ending }
+  })
+}

@@ -113,3 +113,6 @@ None.
   `if`s in a row that don't return can reach that, and so can 1,000 `elif`s. A change to a list also takes
   a step for every 64 values that are searched for its other holders. Prints and asserts have 5,000,000
   steps of their own, so they never use up the design's.
+- A design that's too long, and in which two long values meet, is written out once more, with the same limits.
+  One value is then copied for each different constant of the other, and not for each of its cases. So an item
+  that the threading never selects brings no term there.

@@ -97,9 +97,9 @@ pub fn length(table: Value, span: Span) -> Size {
 }
 
 // Two of these are equal where Python's keys are.
-type ConstantKey = number(Int) | text(Text) | nothing | tuple(List<ConstantKey>)
+pub type ConstantKey = number(Int) | text(Text) | nothing | tuple(List<ConstantKey>)
 
-fn constant_key(key: Value, purpose: Str, span: Span) -> ConstantKey {
+pub fn constant_key(key: Value, purpose: Str, span: Span) -> ConstantKey {
   match key {
     :number(own) if own.constant() is some(n) => :number(n)
     :text(text) => :text(text)

@@ -6,6 +6,7 @@ import ./facts { Identity }
 import ./formula { Axis, FaultAt, Formula, Span }
 import ./fractions
 import ./lists { Census, Change }
+import ./merges
 import ./node { Node, Unsupported }
 import ./risks { Risks }
 import ./slices
@@ -17,7 +18,7 @@ import ./value { Binding, Routine, Value }
 import ./tables
 import ./texts
 
-part asides, changes, effort, folds, generators, iterators, statements, walks
+part asides, changes, detours, effort, folds, generators, iterators, statements, walks
 
 // The formula is the one that the design would have without its prints and asserts.
 pub data Pattern {
@@ -63,14 +64,24 @@ type Translator {
   checks: List<Check> = [],
   open_asides: Int = 0,  // How many prints and asserts are under way.
   aside_effort: Int = 0,
+  has_detour: Bool = false,
+  is_second_try: Bool = false,
 }
 
 pub fn pattern(script: Script, wanted: Str?) -> Pattern {
   (title, span) = find_function(script, wanted)
-  var translator = Translator { script }
-  translator.translated(title, span) catch e {
+  var first = Translator { script }
+  first.attempt(title, span) catch Unsupported(problem) {
+    if not first.has_detour { fail problem }
+    var second = Translator { script, is_second_try: true }
+    second.attempt(title, span)
+  }
+}
+
+fn Translator.attempt(edit self, title: Str, span: Span) -> Pattern {
+  @translated(title, span) catch e {
     // Little can be done with a fraction, so it's to blame for whatever fails after it.
-    translator.refuse_fraction()
+    @refuse_fraction()
     match e {
       TooDeep(_) => fail Unsupported { span, what: "code that recurses or branches this deeply" }
       Unsupported(problem) => fail problem
@@ -419,7 +430,8 @@ fn Translator.work_out(edit self, form: Form, scope: Scope, span: Span) -> Value
       found = @value_of(table, scope)
       key = @value_of(index, scope)
       if key.constant() is none or not is_indexed(found) { @count_whole(found, scope, span) }
-      tables.subscript(found, key, span)
+      may_copy = found is :choice(_, _, _) | :dictionary(_, _, _)
+      @on_pair(found, key, may_copy, span, (a, b) => tables.subscript(a, b, span))
     }
     :slice(table, start, stop, step) => {
       found = @value_of(table, scope)
@@ -439,12 +451,11 @@ fn Translator.arithmetic(
   span: Span,
 ) -> Value {
   // To wrap a formula by a choice of constants, it has to be read through.
-  if operator is :divide | :remainder | :shift_right | :bit_and
-      and (left is not :number(_) or right is not :number(_)) {
-    @count_parts(left.size() + right.size(), scope, span)
-  }
+  is_by_choice = operator is :divide | :remainder | :shift_right | :bit_and
+    and (left is not :number(_) or right is not :number(_))
+  if is_by_choice { @count_parts(left.size() + right.size(), scope, span) }
 
-  value.arithmetic(left, operator, right, span)
+  @on_pair(left, right, is_by_choice, span, (a, b) => value.arithmetic(a, operator, b, span))
 }
 
 // `a < b < c` is `a < b and b < c`.
@@ -464,7 +475,8 @@ fn Translator.chain(
   }
 
   right = @value_of(next, scope)
-  holds = value.compare(left, comparison, right, span)
+  may_copy = not (left.is_numeric() and right.is_numeric())
+  holds = @on_pair(left, right, may_copy, span, (a, b) => value.compare(a, comparison, b, span))
   if is_table(right) { @count_parts(right.size() + holds.size(), scope, span) }
   if links.size == 1 or holds.constant() == 0 { return holds }
   since = @checks.size

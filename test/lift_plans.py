@@ -36,7 +36,11 @@ WAYS = [
     (number, mask, "1 << SHAFT & LIFT"),
     (number, mask, "LIFT // 2 ** SHAFT % 2"),
     (number, mask, "(LIFT + row % 2 * 65536) >> SHAFT & 1"),
+    (number, list, "any(SHAFT == n for n in LIFT)"),
+    (number, flags, "sum(up for n, up in enumerate(LIFT) if n == SHAFT)"),
+    (number, tuple, "holds(LIFT, SHAFT)"),
 ]
+HELPER = "def holds(items, wanted):\n  for item in reversed(items):\n    if item == wanted: return True\n"
 BODIES = [
     "return {}",
     "lift = LIFT\n  shaft = SHAFT\n  if {}:\n    return True",
@@ -47,7 +51,8 @@ def design(threading, lifts, way, body):
     as_shaft, as_lift, crossing = way
     body = body.format(crossing if body.startswith("return") else crossing.lower())
     body = body.replace("LIFT", "LIFTS[row % len(LIFTS)]").replace("SHAFT", "THREADING[col % len(THREADING)]")
-    return f"THREADING = {list(map(as_shaft, threading))}\nLIFTS = {list(map(as_lift, lifts))}\ndef pattern(row, col):\n  {body}\n"
+    tables = f"THREADING = {list(map(as_shaft, threading))}\nLIFTS = {list(map(as_lift, lifts))}\n"
+    return f"{tables}{HELPER}def pattern(row, col):\n  {body}\n"
 
 
 def timed(source, limits, *options):

@@ -115,4 +115,5 @@ None.
   steps of their own, so they never use up the design's.
 - A design that's too long, and in which two long values meet, is written out once more, with the same limits.
   One value is then copied for each different constant of the other, and not for each of its cases. So an item
-  that the threading never selects brings no term there.
+  that the threading never selects brings no term there. A loop over a choice of 64 tables or more is then followed
+  once for each length, so its items aren't constants, and can't be the index of a change.

@@ -3,9 +3,9 @@
 // it has got no repeat without them.
 part of translate
 
-// Returns whether to take the detour that has come up.
-fn Translator.detours(edit self) -> Bool {
-  @has_detour = true
+// Notes that long values have come up, and returns whether to take the detour.
+fn Translator.merges_long_values(edit self) -> Bool {
+  @has_long_values = true
   @is_second_try
 }
 
@@ -18,7 +18,7 @@ fn Translator.on_pair(
   span: Span,
   operation: fn(Value, Value) -> Value fails Unsupported,
 ) -> Value {
-  if may_copy and merges.is_long_pair(left, right) and @detours() {
+  if may_copy and merges.is_long_pair(left, right) and @merges_long_values() {
     merges.by_constants(left, right, span, operation)
   } else {
     operation(left, right)

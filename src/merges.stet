@@ -10,6 +10,9 @@ import ./value { Value }
 const max_short = 8
 const max_copied = 10_000
 
+// A choice of this many tables is worth going through by their lengths.
+const min_tables = 64
+
 // Merging is worth it for a value that has this many parts for each of its constants.
 const min_parts_each = 4
 
@@ -70,4 +73,40 @@ fn of_range(number: Node, most: Int, span: Span) -> Merged? {
     index: node.binary(number, :subtract, node.number(low, span), span),
     constants: List.filled_by(high - low + 1, at => value.number(low + at, span)),
   }
+}
+
+pub fn has_many_tables(table: Value) -> Bool { case_count(table) >= min_tables }
+
+fn case_count(found: Value) -> Int {
+  :choice(_, options, _) = found else return 1
+  options.value.sum(option => case_count(option))
+}
+
+// Turns a choice among tables into a choice among their lengths, which the index makes. Each length
+// has one list of items, and each item is a choice among those that the tables have there.
+pub fn by_length(table: Value, span: Span) -> (Node, List<List<Value>>) {
+  tuples = table.for_each_case(
+    span,
+    case => tables.of_items(:tuple, tables.in_order(case, span).value, span),
+  )
+  var samples = Map<Size, Value>(), size = 0
+  places = tuples.for_each_case(span, case => {
+    value.number(samples.position_or_insert(tables.length(case, span), case), span)
+  })
+
+  options = samples.map((length, sample) => List.filled_by(length, at => {
+    // The item isn't read where the table has another length, so any will do there.
+    item = tuples.for_each_case(span, case => {
+      tables.in_order(
+        if tables.length(case, span) == length { case } else { sample },
+        span,
+      ).value[at]
+    })
+
+    size += item.size()
+    if size > node.max_size { fail node.too_long(span) }
+    item
+  }))
+
+  (places.as_node(span), options)
 }

@@ -81,6 +81,8 @@ pub fn too_long(span: Span) -> Unsupported {
   Unsupported { span, what: "a formula that's this long once it's written out" }
 }
 
+pub fn Unsupported.is_too_long(self) -> Bool { self == too_long(@span) }
+
 fn leaf(take shape: Shape, bound: Int?, span: Span) -> Node {
   proved require shape is :number(_) | :position(_), is_bounded(Formula { span, shape }, bound)
 

@@ -64,7 +64,7 @@ type Translator {
   checks: List<Check> = [],
   open_asides: Int = 0,  // How many prints and asserts are under way.
   aside_effort: Int = 0,
-  has_detour: Bool = false,
+  has_long_values: Bool = false,  // A detour has come up that would keep them short.
   is_second_try: Bool = false,
 }
 
@@ -72,7 +72,7 @@ pub fn pattern(script: Script, wanted: Str?) -> Pattern {
   (title, span) = find_function(script, wanted)
   var first = Translator { script }
   first.attempt(title, span) catch Unsupported(problem) {
-    if not first.has_detour { fail problem }
+    if not (first.has_long_values and problem.is_too_long()) { fail problem }
     var second = Translator { script, is_second_try: true }
     second.attempt(title, span)
   }

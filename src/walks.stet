@@ -89,7 +89,11 @@ fn Translator.opened_table(
   table = @value_of(id, scope)
   risks.keep(table, span)
   if direction is :backward or not is_indexed(table) { @count_parts(table.size(), scope, span) }
-  through(table, direction, span)
+  if merges.has_many_tables(table) and @merges_long_values() {
+    through_by_length(table, direction, span)
+  } else {
+    through(table, direction, span)
+  }
 }
 
 // The errors of making each option count only where it's chosen.
@@ -123,12 +127,20 @@ fn through(found: Value, direction: Direction, span: Span) -> Walk {
     :choice(index, options, made_at) => Walk.of_steps([
       :branch(index, options.value.map(option => through(option, direction, span)), made_at),
     ])
-    else => {
-      var items = tables.in_order(table, span)
-      if direction is :backward { items.edit_value(all => all.reverse()) }
-      Walk.of(:table(table, items, 0))
-    }
+    else => through_items(table, tables.in_order(table, span), direction)
   }
+}
+
+// What comes after this is followed once for each length, and not for each table.
+fn through_by_length(choice: Value, direction: Direction, span: Span) -> Walk {
+  (index, options) = merges.by_length(choice, span)
+  walks = options.map(items => through_items(choice, Frozen.of(items), direction))
+  Walk.of_steps([:branch(index, walks, span)])
+}
+
+fn through_items(table: Value, take items: Frozen<List<Value>>, direction: Direction) -> Walk {
+  if direction is :backward { items.edit_value(all => all.reverse()) }
+  Walk.of(:table(table, items, 0))
 }
 
 // A choice of one only stands for errors.

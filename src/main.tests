@@ -1238,3 +1238,17 @@ test "a threading of 2,400 ends is woven by a lift plan of 1,000 picks" with sce
       == CommandResult { exit_code: u8(exit_code), stdout: start + ending }
   })
 }
+
+test "a division by zero is quoted itself, and not what it fails to wrap" with scenarios {
+  with_tool(() => {
+    empty = "THREADING = list(range(4, 0))\n\n\n"
+    expect weave(empty + returning("THREADING[col % len(THREADING)] == row % 4"))
+      == refused("line 5: `col % len(THREADING)` divides by zero at row 0, column 0")
+    expect weave(returning("col % 0"))
+      == refused("line 2: `col % 0` divides by zero at row 0, column 0")
+    expect weave(returning("col // 0 % 2"))
+      == refused("line 2: `col // 0` divides by zero at row 0, column 0")
+    expect weave("BLOCKS = 0\nSIZE = 24 // BLOCKS\n\n\n" + returning("(row + col) % SIZE < 2"))
+      == refused("line 2: `24 // BLOCKS` divides by zero at row 0, column 0")
+  })
+}

@@ -65,8 +65,8 @@ None.
   and as an arm of `a if test else b` in any such place. Passing it to a helper, or returning it, keeps it.
 - `min` or `max` of a generator that gives nothing at some crossing is reported as a look outside its table.
 - `sum`, `len`, `min` or `max` of up to 64 cases of constants is a choice among constants, so it may be a divisor.
-- An error at the top of the file, in or before an `if`, a loop or a comprehension, is reported at row 0,
-  column 0, with exit code 2. An error of a kind that's never followed, such as a slice with a step of 0 or
+- An error at the top of the file is reported at row 0, column 0, with exit code 2, whatever comes
+  after it. An error of a kind that's never followed, such as a slice with a step of 0 or
   unpacking the wrong number of items, makes the repeat unknown, even in a round that only some crossings
   would reach.
 - Around a number, `int` takes each kind of space that Python's does. Text of over 4,300 digits is unknown, since

@@ -10,7 +10,6 @@ fn Translator.is_print(self, id: ExpressionId, scope: Scope) -> Bool {
 fn Translator.pass_over(edit self, statement: Statement, outer: Scope) {
   span = statement.span
   scope = Scope { outer, is_aside: true, loops: outer.loops }
-  has_looped = @has_looped
   @open_asides += 1
   @count_step(span)
   match statement.action {
@@ -20,7 +19,6 @@ fn Translator.pass_over(edit self, statement: Statement, outer: Scope) {
   }
 
   @open_asides -= 1
-  @has_looped = has_looped
 }
 
 fn Translator.print(edit self, call: ExpressionId, scope: Scope, span: Span) {

@@ -447,15 +447,8 @@ test "a worked-out divisor, mask or shift is blamed just for what it has to wrap
 }
 
 test "a constant divisor, mask or shift isn't called worked out" with scenarios {
-  code = each(
-    "col // 2",
-    "col & -2",
-    "-2 & col",
-    "col >> 70",
-    "col >> -1",
-    "col % 0",
-    "col & [-1, 2][row % 2]",
-  )
+  code =
+    each("col // 2", "col & -2", "-2 & col", "col >> 70", "col >> -1", "col & [-1, 2][row % 2]")
   with_tool(() => {
     expect weave(returning(code)).stdout.ends_with("{unwrapped}\n")
   })

@@ -57,7 +57,6 @@ type Translator {
   script: read Script,
   globals: Names = Map(),
   effort: Int = 0,
-  has_looped: Bool = false,
   next_identity: Identity = 0,
   fraction: Span? = none,    // One that the constant or the function that's being followed has met.
   is_weaving: Bool = false,  // The top of the file is done, and the function is being followed.
@@ -119,14 +118,10 @@ fn Translator.translated(edit self, title: Str, span: Span) -> Pattern {
     named_axis(result.row_name) != :column and named_axis(result.column_name) != :row
   }
 
-  var assigned = List<Value>()
+  // An error at the top stops the import, so nothing after it is followed.
   for at, statement in @script.blocks[@script.top_level] {
-    assigned.extend(@declare(statement, at).filter(found => found.may_raise()))
-
-    // An error may have cut a loop or an `if` short, or left a hole in a table, which then isn't
-    // fit to be read.
-    if @has_looped or statement.action is :branch(_, _, _) {
-      for found in assigned { _ = found.numbers_only(span).formula.evaluate(0, 0) }
+    for found in @declare(statement, at) {
+      if found.may_raise() { _ = found.numbers_only(span).formula.evaluate(0, 0) }
     }
   }
 
@@ -155,12 +150,11 @@ fn Translator.translated(edit self, title: Str, span: Span) -> Pattern {
   @is_weaving = true
   returned = @call(copy routine.value, arguments, [], 0, span)
   @refuse_fraction()
-  answer = value.after(assigned, returned, span)
   Pattern {
     title,
     row_name: row.title,
     column_name: column.title,
-    formula: answer.truth(span).formula.value,
+    formula: returned.truth(span).formula.value,
     checks: replace(edit @checks, []),
   }
 }

@@ -388,6 +388,15 @@ pub fn arithmetic(left: Value, operator: Arithmetic, right: Value, span: Span) -
     })
   }
 
+  // A zero divisor raises whatever it's given, so there's nothing for it to wrap.
+  if operator is :divide | :remainder and right.constant() == 0 and left.is_growing() {
+    return after(
+      [left],
+      :number(node.arithmetic(node.number(1, span), operator, right.as_node(span), span)),
+      span,
+    )
+  }
+
   needs_constant = operator is :divide | :remainder | :shift_right | :bit_and
   if needs_constant and right is :choice(_, _, _) and left.is_growing() {
     return by_each_constant(left, operator, right, span)

@@ -156,7 +156,6 @@ fn without_checks(found: Value) -> Value {
 fn Translator.next(edit self, edit walk: Walk, scope: Scope, span: Span) -> Step? {
   max_depth 1_000
 
-  @has_looped = true
   while edit walk.sources.last() is some(source) {
     if @step_of(edit source, scope, span) is some(step) { return step }
     _ = walk.sources.pop()

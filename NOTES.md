@@ -75,7 +75,9 @@ None.
 - A term inside a loop or a comprehension is listed once, at its own line, with each of its cycles.
 - Arithmetic between a choice among constants and one constant is still such a choice, as in `col % (2 * n)`.
   Arithmetic between two choices is worked out.
-- A zero divisor or a negative shift in a choice is an error only at a crossing that reaches it.
+- A zero divisor is an error at each crossing that reaches it, whatever it divides, and only there. So is a negative
+  shift in a choice. If several parts of a line would raise at one crossing, any of them may be quoted.
+- A constant that's divided by zero is quoted itself, even where it's used as a divisor, a mask, a shift or a size.
 - A worked-out divisor, mask or shift is the reason given whichever side of it keeps growing, as in
   `12 % col`. A cause inside it that no remainder could mend, such as `col < 4`, keeps its own reason.
 - A constant comes from a fraction if working it out meets one, even if it ends up whole, as

@@ -27,10 +27,6 @@ pub fn Builtin.call(self, arguments: [Value], span: Span) -> Value {
   match (self, arguments) {
     (:abs, [only]) => extreme([only, value.unary(:minus, only, span)], :maximum, span)
     (:bool, [only]) => :number(only.truth(span))
-    (:divmod, [a, b]) => {
-      parts = [value.arithmetic(a, :divide, b, span), value.arithmetic(a, :remainder, b, span)]
-      tables.collection(:tuple, parts, span)
-    }
     (:int, [only]) => only.for_each_case(span, case => integer(case, span))
     (:len, [only]) =>
       only.for_each_case(span, case => value.number(tables.length(case, span), span))

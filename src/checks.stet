@@ -4,6 +4,7 @@ import ./draft { BadCrossing }
 import ./finding { Finding, Limit }
 import ./formula { Formula, Operator, Point, Shape, Span, value }
 import ./node { Node }
+import ./period
 import ./ranges
 
 // The span is that of a print, an assert or an f-string in one.
@@ -41,6 +42,8 @@ pub fn Check.is_sure_to_pass(self) -> Bool {
 
   ranges.of(as_formula(self)) is not none
 }
+
+pub fn Check.has_periods(self) -> Bool { period.has_periods(as_formula(self)) }
 
 // The checks count only where the index takes the option at `at`, of `count`.
 pub fn in_option(take inner: List<Check>, index: Node, at: Size, count: Size) -> Check {

@@ -1241,6 +1241,8 @@ test "a division by zero is quoted itself, and not what it fails to wrap" with s
       == refused("line 2: `col % 0` divides by zero at row 0, column 0")
     expect weave(returning("col // 0 % 2"))
       == refused("line 2: `col // 0` divides by zero at row 0, column 0")
+    expect weave(returning("(col + 6 // (row % 2)) % 0"))
+      == refused("line 2: `6 // (row % 2)` divides by zero at row 0, column 0")
     expect weave("BLOCKS = 0\nSIZE = 24 // BLOCKS\n\n\n" + returning("(row + col) % SIZE < 2"))
       == refused("line 2: `24 // BLOCKS` divides by zero at row 0, column 0")
   })

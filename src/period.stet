@@ -48,6 +48,14 @@ pub fn derive(formula: Formula, axis: Axis) -> Period {
   period_of(formula, axis, exactly, :own, formula.span)
 }
 
+pub fn has_periods(formula: Formula) -> Bool {
+  for axis in Axis.all {
+    _ = derive(formula, axis) catch _ { return false }
+  }
+
+  true
+}
+
 // Returns a shift whose steps add up to a multiple of the modulus. `user` is what needs it.
 fn period_of(formula: Formula, axis: Axis, modulus: Modulus, need: Need, user: Span) -> Period {
   claim if succeeds { drifts(formula, axis, modulus, result, 0) }

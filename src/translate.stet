@@ -8,6 +8,7 @@ import ./fractions
 import ./lists { Census, Change }
 import ./merges
 import ./node { Node, Unsupported }
+import ./period
 import ./risks { Risks }
 import ./slices
 import ./syntax {
@@ -63,18 +64,27 @@ type Translator {
   checks: List<Check> = [],
   open_asides: Int = 0,  // How many prints and asserts are under way.
   aside_effort: Int = 0,
-  has_long_values: Bool = false,  // A detour has come up that would keep them short.
+  has_long_values: Bool = false,   // A detour has come up that would keep them short.
+  has_zero_divisor: Bool = false,  // Or one that would keep a constant from being worked out.
   is_second_try: Bool = false,
 }
 
 pub fn pattern(script: Script, wanted: Str?) -> Pattern {
   (title, span) = find_function(script, wanted)
   var first = Translator { script }
-  first.attempt(title, span) catch Unsupported(problem) {
-    if not (first.has_long_values and problem.is_too_long()) { fail problem }
-    var second = Translator { script, is_second_try: true }
-    second.attempt(title, span)
+  var second = Translator { script, is_second_try: true }
+  found = first.attempt(title, span) catch Unsupported(problem) {
+    if first.has_long_values and problem.is_too_long() { return second.attempt(title, span) }
+    if not first.has_zero_divisor { fail problem }
+    return second.attempt(title, span) catch Unsupported(_) { fail problem }
   }
+
+  if not first.has_zero_divisor or found.has_periods() { return found }
+  second.attempt(title, span) catch Unsupported(_) { found }
+}
+
+fn Pattern.has_periods(self) -> Bool {
+  period.has_periods(@formula) and @checks.all(check => check.has_periods())
 }
 
 fn Translator.attempt(edit self, title: Str, span: Span) -> Pattern {
@@ -274,6 +284,11 @@ fn Translator.call_builtin(
         if builtin is not :len or not is_indexed(argument) { @count_whole(argument, scope, span) }
       }
 
+      if builtin is :divmod and given is [a, b] {
+        parts = [@operate(a, :divide, b, span), @operate(a, :remainder, b, span)]
+        return tables.collection(:tuple, parts, span)
+      }
+
       builtin.call(given, span)
     }
   }
@@ -445,11 +460,14 @@ fn Translator.arithmetic(
   span: Span,
 ) -> Value {
   // To wrap a formula by a choice of constants, it has to be read through.
-  is_by_choice = operator is :divide | :remainder | :shift_right | :bit_and
-    and (left is not :number(_) or right is not :number(_))
-  if is_by_choice { @count_parts(left.size() + right.size(), scope, span) }
+  if is_by_choice(left, operator, right) { @count_parts(left.size() + right.size(), scope, span) }
 
-  @on_pair(left, right, is_by_choice, span, (a, b) => value.arithmetic(a, operator, b, span))
+  @operate(left, operator, right, span)
+}
+
+fn is_by_choice(left: Value, operator: Arithmetic, right: Value) -> Bool {
+  operator is :divide | :remainder | :shift_right | :bit_and
+    and (left is not :number(_) or right is not :number(_))
 }
 
 // `a < b < c` is `a < b and b < c`.

@@ -3,7 +3,7 @@
 // An operation that leaves an operand out of its result has to keep that operand's errors, by
 // `after`. Otherwise a function that crashes in Python would get a repeat.
 import ./facts { Facts }
-import ./formula { Axis, Point, Span, place, position_in }
+import ./formula { Point, Span, place, position_in }
 import ./fractions
 import ./node { Node, Unsupported, in_python }
 import ./period
@@ -97,12 +97,7 @@ fn Value.is_worked_out(self) -> Bool { self is :number(own) and own.constant() i
 
 // A number that no remainder has wrapped yet.
 fn Value.is_growing(self) -> Bool {
-  :number(own) = self else return false
-  for axis in Axis.all {
-    _ = period.derive(own.formula.value, axis) catch _ { return true }
-  }
-
-  false
+  self is :number(own) and not period.has_periods(own.formula.value)
 }
 
 pub fn Value.size(self) -> Int {

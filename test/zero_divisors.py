@@ -54,24 +54,34 @@ def design(rng):
 
 
 def in_python(source, row, column):
-    """The crossing, or else the message that quotes the division."""
+    """The crossing, or else the place of the division that raises."""
     names = {"print": lambda _: None}
     try:
         exec(source, names)
         return bool(names["pattern"](row, column))
     except ZeroDivisionError as error:
-        place = traceback.extract_tb(error.__traceback__)[-1]
-        code = source.splitlines()[place.lineno - 1][place.colno:place.end_colno]
-        return f"weave: line {place.lineno}: `{code}` divides by zero at row {row}, column {column}\n"
+        return traceback.extract_tb(error.__traceback__)[-1]
+
+
+def messages(source, row, column):
+    """Quotes the division that raises. If a later one on its line would raise there too, that may be quoted."""
+    lines = source.splitlines()
+    line = in_python(source, row, column).lineno
+    while not isinstance(place := in_python("\n".join(lines), row, column), bool) and place.lineno == line:
+        start, end = place.colno, place.end_colno
+        code = source.splitlines()[line - 1][start:end]
+        yield f"weave: line {line}: `{code if len(code) <= 60 else code[:59] + '…'}` divides by zero at row {row}, column {column}\n"
+        harmless = "(1, 1)" if code.startswith("divmod") else "1"
+        lines[line - 1] = lines[line - 1][:start] + harmless.ljust(end - start) + lines[line - 1][end:]
 
 
 def check(source):
     run = reports.weave(source, {}, "--draft")
     failure = f"{source}\n{run.stdout}{run.stderr}"
     cloth = {(row, column): in_python(source, row, column) for row in range(-6, 6) for column in range(-6, 6)}
-    if any(isinstance(outcome, str) for outcome in cloth.values()):
+    if not all(isinstance(outcome, bool) for outcome in cloth.values()):
         assert run.returncode == 2, failure
-        assert run.stderr == in_python(source, *reports.numbers(r"at row (\d+), column (\d+)", run.stderr)), failure
+        assert run.stderr in messages(source, *reports.numbers(r"at row (\d+), column (\d+)", run.stderr)), failure
         return "raises"
 
     assert run.returncode == 0, failure

@@ -1,0 +1,71 @@
+#!/usr/bin/env python3
+"""Times designs that use a value again and again, which mustn't be worked out again for each use.
+
+The time allowed is several times what's needed, since the machine may be busy. With any argument, it prints each time.
+"""
+import sys
+import time
+
+import reports
+
+CREPE = """\
+def pattern(row, col):
+    s = (col * 5 + row * 3) % 128
+    for _ in range(10):
+        bit = (s ^ s >> 1) & 1
+        s = s >> 1 | bit << 6
+    return s & 1
+"""
+CREPE_REPORT = """\
+Function: pattern, with `row` as the row and `col` as the column
+Derived tile: 128 columns by 128 rows
+Repeat: 32 columns by 32 rows
+Frames: 32
+
+Line  Term                       Cycle
+   2  (col * 5 + row * 3) % 128  128 columns, 128 rows
+"""
+CREPE_BLAME = """
+Too many frames: 32, and the loom has 8.
+  line 2: `(col * 5 + row * 3) % 128` makes 32 kinds of column.
+"""
+
+TARTAN = """\
+WIDTHS = [n * n // 7 % 9 + 2 for n in range(153)]
+def colour(n):
+    at = n % sum(WIDTHS)
+    for stripe, width in enumerate(WIDTHS):
+        if at < width:
+            return stripe % 2
+        at -= width
+    return 0
+def pattern(row, col):
+    return colour(col) if (row + col) % 4 < 2 else colour(row)
+"""
+TARTAN_REPORT = """\
+Function: pattern, with `row` as the row and `col` as the column
+Derived tile: 800 columns by 800 rows
+Repeat: 800 columns by 800 rows
+Frames: 8
+
+Line  Term             Cycle
+   3  n % sum(WIDTHS)  800 columns, 800 rows
+  10  (row + col) % 4  4 columns, 4 rows
+
+It fits the loom.
+"""
+
+
+def timed(source, limits, *options):
+    start = time.monotonic()
+    run = reports.weave(source, limits, *options)
+    taken = time.monotonic() - start
+    if sys.argv[1:]:
+        print(f"{taken:.2f} s, {limits}: {source[-130:]!r}", flush=True)
+    assert taken < 10, f"{taken:.1f} s for:\n{source}"
+    return run
+
+
+assert timed(TARTAN, {"frames": 8}).stdout == TARTAN_REPORT
+assert timed(CREPE, {}).stdout == CREPE_REPORT
+assert timed(CREPE, {"frames": 8}).stdout == CREPE_REPORT + CREPE_BLAME

@@ -69,3 +69,28 @@ def timed(source, limits, *options):
 assert timed(TARTAN, {"frames": 8}).stdout == TARTAN_REPORT
 assert timed(CREPE, {}).stdout == CREPE_REPORT
 assert timed(CREPE, {"frames": 8}).stdout == CREPE_REPORT + CREPE_BLAME
+
+# Each is a round of a loop that makes `s` from itself, with as many rounds as the limit on a formula's size allows.
+ROUNDS = [
+    ("s = (s * s + 1) % 251", 15),
+    ("s ^= s << 3 & 255; s ^= s >> 5", 7),
+    ("s = s >> 1 ^ 184 if s & 1 else s >> 1", 10),
+    ("s = T[s % 16] + T[s // 16 % 16] * 16", 13),
+    ("s = max(s - 9, 9 - s) + s % 3", 9),
+    ("s, t = t, (s + t) % 256", 22),
+    ("s = mixed(mixed(s))", 7),
+    ("t = s * 3 // 2 % 256; s = (s + t) % 256; assert (s - t) % 256 != 256 + s // 256 * s", 13),
+    ("if s < n % 3: return n % 2\n    s -= n % 3", 400),
+]
+PRELUDE = "T = [n * n // 3 % 16 for n in range(16)]\ndef mixed(n): return (n + n // 4 + 7) % 256\n"
+
+# Every limit is passed, so the tile is also read to name the terms, and to count the frames that they need.
+for body, rounds in ROUNDS:
+    source = f"{PRELUDE}def pattern(row, col):\n  s = t = (col * 5 + row * 3) % 256\n  for n in range({rounds}):\n    {body}\n"
+    source += "  return s // 4 % 2 or col % 2 == row % 2 == 0\n"
+    run = timed(source, {"frames": 2, "width": 2, "height": 2}, "--draft")
+    assert run.returncode == 1, source + run.stdout + run.stderr
+    names, rows = {}, reports.draft(run.stdout)
+    exec(source, names)
+    for row in range(256):
+        assert [bool(names["pattern"](row, col)) for col in range(256)] == rows[row % len(rows)] * (256 // len(rows[0])), source

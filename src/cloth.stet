@@ -1,5 +1,6 @@
 // Compares a changed formula with the cloth that the designer's own formula makes.
 import ./draft { Draft, Tile, crossing, drawn }
+import ./evaluator { Evaluator }
 import ./formula { Axis, FaultAt, Formula, Point, meets_fault }
 
 // The change is along the axis. It's compared on the whole derived tile, since it may uncover a
@@ -30,13 +31,13 @@ pub spec fn Cloth.is_spoiled_by(self, formula: Formula) -> Bool {
   any place: Place { @is_flaw(formula, place) }
 }
 
-pub fn Cloth.has_flaw_at(self, formula: Formula, place: Place) -> Bool {
-  claim if result { @is_flaw(formula, place) }
+pub fn Cloth.has_flaw_at(self, edit changed: Evaluator, place: Place) -> Bool {
+  claim if result { @is_flaw(changed.formula, place) }
   claim if not result {
-    @agrees(formula, Point { row: place.row, column: place.column })
+    @agrees(changed.formula, Point { row: place.row, column: place.column })
   }
 
-  number = formula.evaluate(place.row, place.column) catch _ { return true }
+  number = changed.evaluate(place.row, place.column) catch _ { return true }
   (number != 0) != @design.is_on_top(place.row, place.column)
 }
 
@@ -44,10 +45,11 @@ pub fn Cloth.has_flaw_at(self, formula: Formula, place: Place) -> Bool {
 pub fn Cloth.has_flaw(self, formula: Formula, edit suspect: Place) -> Bool {
   claim if result { @is_spoiled_by(formula) } else { @is_drawn_by(formula) }
 
-  if @has_flaw_at(formula, suspect) { return true }
+  var changed = Evaluator(formula)
+  if @has_flaw_at(edit changed, suspect) { return true }
   start = if @axis is :row { suspect.row } else { suspect.column }
-  suspect = @find_flaw(formula, start, @derived.along(@axis))
-    else @find_flaw(formula, 0, start)
+  suspect = @find_flaw(edit changed, start, @derived.along(@axis))
+    else @find_flaw(edit changed, 0, start)
     else return false
   true
 }
@@ -60,10 +62,10 @@ spec fn Cloth.agrees_across(self, formula: Formula, position: Int) -> Bool {
 }
 
 // Searches the columns, or the rows, from `first` up to `end`.
-fn Cloth.find_flaw(self, formula: Formula, first: Int, end: Int) -> Place? {
-  claim if result is some(place) { @is_flaw(formula, place) }
+fn Cloth.find_flaw(self, edit changed: Evaluator, first: Int, end: Int) -> Place? {
+  claim if result is some(place) { @is_flaw(changed.formula, place) }
   claim if result is none {
-    every position in first..end { @agrees_across(formula, position) }
+    every position in first..end { @agrees_across(changed.formula, position) }
   }
 
   for position in first..end {
@@ -74,7 +76,7 @@ fn Cloth.find_flaw(self, formula: Formula, first: Int, end: Int) -> Place? {
         Place { row: across, column: position }
       }
 
-      if @has_flaw_at(formula, place) { return place }
+      if @has_flaw_at(edit changed, place) { return place }
     }
   }
 

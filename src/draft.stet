@@ -1,5 +1,6 @@
 // Evaluates a derived tile, reduces it to the smallest repeat, and gives each distinct column a
 // frame.
+import ./evaluator { Evaluator }
 import ./formula { Axis, FaultAt, Formula, Point, meets_fault, quotient, value }
 import ./period { Period, Probe, repeats, shifted }
 
@@ -125,6 +126,7 @@ fn thread(formula: Formula, tile: Tile) -> Draft {
   claim if fails bad { is_real(bad, formula) }
 
   var threading = List<Size>(), lifts = List<List<Bool>>(), frames = Map<List<Bool>, Size>()
+  var evaluator = Evaluator(formula)
   for column in 0..tile.width {
     invariant threading.size == column
     invariant every lift, frame in frames { frame < lifts.size and lifts[frame] == lift }
@@ -133,7 +135,7 @@ fn thread(formula: Formula, tile: Tile) -> Draft {
       threading[done] < lifts.size and is_column(lifts[threading[done]], formula, done)
     }
 
-    lift = evaluate_column(formula, column, tile.height)
+    lift = evaluate_column(edit evaluator, column, tile.height)
     if frames.get(lift) is some(frame) {
       threading.push(frame)
     } else {
@@ -146,13 +148,16 @@ fn thread(formula: Formula, tile: Tile) -> Draft {
   Draft { tile, threading, lifts }
 }
 
-fn evaluate_column(formula: Formula, column: Int, height: Period) -> List<Bool> {
-  claim if succeeds { result.size == height and is_column(result, formula, column) }
-  claim if fails bad { is_real(bad, formula) }
+fn evaluate_column(edit evaluator: Evaluator, column: Int, height: Period) -> List<Bool> {
+  claim if succeeds {
+    result.size == height and is_column(result, evaluator.formula, column)
+  }
+
+  claim if fails bad { is_real(bad, evaluator.formula) }
 
   var lift = List<Bool>()
   for row in 0..height {
-    number = formula.evaluate(row, column) catch cause { fail BadCrossing { row, column, cause } }
+    number = evaluator.evaluate(row, column) catch cause { fail BadCrossing { row, column, cause } }
     lift.push(number != 0)
   }
 

@@ -57,6 +57,30 @@ pub spec fn value(formula: Formula, point: Point) -> Int? {
   }
 }
 
+// The value, or none where working it out meets a fault. Unlike Python, that includes a number past
+// 64 bits.
+pub spec fn machine_value(formula: Formula, point: Point) -> Int? {
+  claim result is none or result == value(formula, point)
+
+  match formula.shape {
+    :number(_) | :position(_) => value(formula, point)
+    :binary(operator, left, right) => machine_operation(
+      operator,
+      try machine_value(left.value, point),
+      try machine_value(right.value, point),
+    )
+    :pick(index, options) => {
+      at = try place(try machine_value(index.value, point), options.value.size)
+      machine_value(options.value[at], point)
+    }
+  }
+}
+
+pub spec fn machine_operation(operator: Operator, a: Int, b: Int) -> Int? {
+  n = try operation(operator, a, b)
+  if -(1 << 63) <= n < 1 << 63 { n } else { none }
+}
+
 pub spec fn place(index: Int, size: Int) -> Int? {
   claim if result is some(at) { 0 <= at < size }
 
@@ -137,6 +161,8 @@ pub spec fn has_fault(operator: Operator, a: Int, b: Int, fault: Fault) -> Bool 
 
 pub fn Formula.evaluate(self, row: Int, column: Int) -> Int {
   claim if succeeds { value(self, Point { row, column }) == result }
+  claim if succeeds { machine_value(self, Point { row, column }) == result }
+  claim if fails { machine_value(self, Point { row, column }) is none }
   claim if fails cause { meets_fault(self, Point { row, column }, cause) }
   claim if fails FaultAt { fault, .. } {
     fault is :too_large or value(self, Point { row, column }) is none
@@ -165,7 +191,7 @@ pub fn position_in(index: Int, size: Size) -> Size? {
   if index < 0 { index + size } else { index }
 }
 
-pub fn Operator.apply(self, a: Int, b: Int) -> Int {
+pub inline fn Operator.apply(self, a: Int, b: Int) -> Int {
   claim if succeeds { operation(self, a, b) == result }
   claim if fails fault { has_fault(self, a, b, fault) }
   claim if fails fault { fault is :too_large or operation(self, a, b) is none }

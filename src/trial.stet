@@ -1,8 +1,10 @@
 // Counts the frames that some of a design's terms need, by weaving it with the rest held still.
 import ./draft { Tile }
-import ./formula { Formula }
+import ./evaluator { Evaluator }
+import ./formula { Formula, Point, machine_value }
 import ./kinds { Kinds, all_alike }
 import ./period { Period }
+import ./steps { Steps }
 import ./terms { Term }
 import ./trim { Trimmed }
 
@@ -41,10 +43,36 @@ pub fn Trials.new(found: Trimmed, derived: Tile, max_crossings: Int) -> Trials {
 fn kinds_by(term: Term, cycle: Period, height: Period) -> Kinds {
   claim if cycle == 1 { result.count == 1 }
 
-  var sorted = all_alike(cycle)
-  for use in term.distinct_uses() {
-    if sorted.count == cycle { break }
-    sorted = sorted.refined(column => List.filled_by(height, row => value_at(use, row, column)))
+  // Uses are worked out together, since each may build on the one before. The batches double,
+  // since the first few uses often tell all the columns apart.
+  uses = term.distinct_uses()
+  var sorted = all_alike(cycle), done: Size = 0
+  while done < uses.size and sorted.count < cycle {
+    batch = uses[done..].first_items(done + 1)
+    sorted = refined_by(sorted, batch, height)
+    done += batch.size
+  }
+
+  sorted
+}
+
+// The designer's formula has a value everywhere. But a use may have none where a condition skips
+// it.
+fn refined_by(take sorted: Kinds, uses: [Formula], height: Period) -> Kinds {
+  var steps = Steps.of(uses, Int.max_value()) else panic("there's no limit on the steps")
+
+  // The rows are taken a band at a time, so that a column's values are about as many as its rows.
+  band = height.ceil_div(uses.size)
+  for top in 0..height by band {
+    if sorted.count == sorted.of_column.size { break }
+    sorted = sorted.refined(column => {
+      var values = List<Int?>()
+      for row in top..min(top + band, height) {
+        for use in 0..uses.size { values.push(steps.value_at(use, row, column)) }
+      }
+
+      values
+    })
   }
 
   sorted
@@ -54,8 +82,8 @@ fn kinds_by(term: Term, cycle: Period, height: Period) -> Kinds {
 // turn.
 data Trial { paired: Formula, derived: Tile, columns: List<Size>, holds: List<Size> }
 
-fn Trial.crossing(self, held: Size, row: Int, column: Size) -> Bool? {
-  value_at(@paired, row, held * @derived.width + column).map(n => n != 0)
+spec fn Trial.crossing(self, held: Size, row: Int, column: Size) -> Bool? {
+  (try machine_value(@paired, Point { row, column: held * @derived.width + column })) != 0
 }
 
 spec fn Trial.weave_alike(self, held: Size, a: Size, b: Size) -> Bool {
@@ -92,7 +120,7 @@ pub fn Trials.frames_for(edit self, is_moving: [Bool], enough: Period) -> Period
 
   trial = trial_of(@found, @derived, @samples, @sortings, is_moving)
   ceiling = min(enough, trial.columns.size)
-  var most: Period = 1
+  var most: Period = 1, paired = Evaluator(trial.paired)
   for done, held in trial.holds {
     invariant most <= ceiling and (most == 1 or not trial.fits(most - 1))
     invariant every earlier in trial.holds[..done] { trial.frames(earlier, trial.columns) <= most }
@@ -110,7 +138,7 @@ pub fn Trials.frames_for(edit self, is_moving: [Bool], enough: Period) -> Period
       }
 
       if most == ceiling { return most }
-      lifts.add(try @lift(trial, held, column))
+      lifts.add(try @lift(trial, edit paired, held, column))
       most = max(most, lifts.size)
     }
   }
@@ -151,8 +179,16 @@ fn columns_told_apart(samples: [Size], sortings: [Kinds], is_counted: [Bool]) ->
   joint.first_columns().map(at => samples[at])
 }
 
-fn Trials.lift(edit self, trial: Trial, held: Size, column: Size) -> List<Bool?>? {
+fn Trials.lift(
+  edit self,
+  trial: Trial,
+  edit paired: Evaluator,
+  held: Size,
+  column: Size,
+) -> List<Bool?>? {
+  proved require identical(paired.formula, trial.paired)
   claim if result is some(lift) { trial.is_lift(held, column, lift) }
+  claim @is_cut_short == (old @is_cut_short or result is none)
 
   if @crossings_left < trial.derived.height {
     @is_cut_short = true
@@ -160,11 +196,10 @@ fn Trials.lift(edit self, trial: Trial, held: Size, column: Size) -> List<Bool?>
   }
 
   @crossings_left -= trial.derived.height
-  List.filled_by(trial.derived.height, row => trial.crossing(held, row, column))
-}
+  var lift = List<Bool?>()
+  for row in 0..trial.derived.height {
+    lift.push(paired.value_at(row, held * trial.derived.width + column).map(n => n != 0))
+  }
 
-// The designer's formula has a value everywhere. But a part of it may have none where a condition
-// skips it, or where the condition is held still.
-fn value_at(formula: Formula, row: Int, column: Int) -> Int? {
-  formula.evaluate(row, column) catch _ { none }
+  lift
 }

@@ -1,6 +1,7 @@
 // Takes out of a formula what never shows in the cloth, so that it gets no blame.
 import ./cloth { Cloth, Place, origin }
 import ./draft { weaves }
+import ./evaluator { Evaluator }
 import ./formula { Formula, Point, value }
 import ./period { Period }
 import ./terms { Term }
@@ -109,8 +110,8 @@ fn hold_idle_terms(formula: Formula, found: [Term], cloth: Cloth) -> (Formula, L
     var held = formula
     for at, term in found {
       if needed_at[at] is not none { continue }
-      cut = term.cut(held, cloth.axis, 1)
-      if cloth.has_flaw_at(cut, place) { needed_at[at] = place } else { held = cut }
+      var cut = Evaluator(term.cut(held, cloth.axis, 1))
+      if cloth.has_flaw_at(edit cut, place) { needed_at[at] = place } else { held = cut.formula }
     }
 
     if not needed_at.has(none) { return (formula, needed_at) }

@@ -1,0 +1,73 @@
+// Works one formula out at many crossings. Turning it into steps means reading all of it, which a
+// long table or a few crossings wouldn't repay. So that's tried once the crossings have cost as
+// much, and now and then after that, with a limit on the steps that grows with their cost.
+import ./formula { FaultAt, Formula, Point, machine_value, meets_fault, value }
+import ./steps { Steps }
+
+// A new step may be made for each time that this many parts have been worked out.
+const parts_per_step = 256
+
+// Each try comes after this many times the crossings of the one before.
+const backoff = 8
+
+pub type Evaluator {
+  pub readonly formula: Formula,
+  steps: Steps? = none,
+  crossings: Int = 0,  // How many have been worked out without steps.
+  next_try: Int = 1,
+}
+  claim @steps is not some(steps) or steps.gives(0, @formula)
+
+pub fn Evaluator.new(formula: Formula) -> Evaluator { Evaluator { formula } }
+
+pub inline fn Evaluator.value_at(edit self, row: Int, column: Int) -> Int? {
+  claim result == machine_value(@formula, Point { row, column })
+
+  if @steps is none and @crossings == @next_try { @try_steps() }
+  if edit @steps is some(steps) { return steps.value_at(0, row, column) }
+
+  @crossings += 1
+  @formula.evaluate(row, column) catch _ { none }
+}
+
+fn Evaluator.try_steps(edit self) {
+  cost = cost_of(@formula)
+  spent = @crossings * cost.per_crossing
+  if spent >= cost.parts { @steps = Steps.of([@formula], spent / parts_per_step) }
+  @next_try = max(@crossings * backoff, cost.parts.ceil_div(cost.per_crossing))
+}
+
+// Steps have no places in the file, so it takes the formula itself to say what a fault is.
+pub fn Evaluator.evaluate(edit self, row: Int, column: Int) -> Int {
+  claim if succeeds { value(@formula, Point { row, column }) == result }
+  claim if fails cause { meets_fault(@formula, Point { row, column }, cause) }
+  claim if fails FaultAt { fault, .. } {
+    fault is :too_large or value(@formula, Point { row, column }) is none
+  }
+
+  @value_at(row, column) else @formula.evaluate(row, column)
+}
+
+// How many parts a formula has, and the most of them that one crossing works out.
+data Cost { parts: Int, per_crossing: Int }
+
+fn cost_of(formula: Formula) -> Cost {
+  match formula.shape {
+    :number(_) | :position(_) => Cost { parts: 1, per_crossing: 1 }
+    :binary(_, left, right) => {
+      (a, b) = (cost_of(left.value), cost_of(right.value))
+      Cost { parts: 1 + a.parts + b.parts, per_crossing: 1 + a.per_crossing + b.per_crossing }
+    }
+    :pick(index, options) => {
+      first = cost_of(index.value)
+      var parts = 1 + first.parts, dearest = 0
+      for option in options.value {
+        cost = cost_of(option)
+        parts += cost.parts
+        dearest = max(dearest, cost.per_crossing)
+      }
+
+      Cost { parts, per_crossing: 1 + first.per_crossing + dearest }
+    }
+  }
+}

@@ -1,0 +1,143 @@
+// Formulas as a list of steps. A name stands for a copy of its formula, so a loop can make
+// thousands of copies of one part. Here they're all one step, which is worked out once at a
+// crossing.
+import ./formula {
+  Axis, Formula, Operator, Point, machine_operation, machine_value, place, position_in,
+}
+
+part proofs/steps
+
+type Operand = number(Int) | position(Axis) | step(Size)
+
+// A step's operands are among the steps before it.
+type Step = binary(Operator, Operand, Operand) | pick(Operand, List<Operand>)
+
+// What a step came to, at the last crossing that needed it.
+data Known { row: Int, column: Int, number: Int }
+
+// There's an answer for each formula.
+pub type Steps { all: List<Step>, answers: List<Operand>, known: List<Known?> }
+  claim is_ordered(@all) and is_up_to_date(@known, @all)
+  claim every answer in @answers { is_among(answer, @all.size) }
+
+// The formula at `which` has these values.
+pub spec fn Steps.gives(self, which: Int, formula: Formula) -> Bool {
+  0 <= which < @answers.size and stands_for(@answers[which], @all, formula)
+}
+
+// Returns none if it would take more steps than `most`.
+pub fn Steps.of(formulas: [Formula], most: Int) -> Steps? {
+  claim if result is some(steps) {
+    every which, formula in formulas { steps.gives(which, formula) }
+  }
+
+  var list = Listing { most }
+  answers = try list.add_all(formulas)
+  Steps { known: List.filled(list.all.size, none), all: take list.all, answers }
+}
+
+type Listing { all: List<Step> = [], places: Map<Step, Size> = Map(), most: Int }
+  claim is_ordered(@all)
+  claim every step, at in @places { at < @all.size and @all[at] == step }
+
+fn Listing.add_all(edit self, formulas: [Formula]) -> List<Operand>? {
+  claim extends(@all, old @all)
+  claim if result is some(operands) { stand_for(operands, @all, formulas) }
+
+  var operands = List<Operand>()
+  for done, formula in formulas {
+    invariant extends(@all, old @all) and stand_for(operands, @all, formulas[..done])
+
+    spec before = @all
+    operand = try @add(formula)
+    proof more_steps_change_nothing(before, @all)
+    operands.push(operand)
+  }
+
+  operands
+}
+
+// Adds each of the formula's parts that isn't a step yet.
+fn Listing.add(edit self, formula: Formula) -> Operand? {
+  claim extends(@all, old @all)
+  claim if result is some(operand) { stands_for(operand, @all, formula) }
+
+  step: Step = match formula.shape {
+    :number(n) => return Operand.number(n)
+    :position(axis) => return Operand.position(axis)
+    :binary(operator, left, right) => {
+      first = try @add(left.value)
+      spec before = @all
+      second = try @add(right.value)
+      proof more_steps_change_nothing(before, @all)
+      :binary(operator, first, second)
+    }
+    :pick(index, options) => {
+      first = try @add(index.value)
+      spec before = @all
+      rest = try @add_all(options.value)
+      proof more_steps_change_nothing(before, @all)
+      :pick(first, rest)
+    }
+  }
+
+  spec earlier = @all
+  prove is_step_for(step, earlier, formula)
+  at = @places.get_or_insert(step, @all.size)
+  if at == @all.size { @all.push(step) }
+  proof placed_step(earlier, @all, at, formula)
+  if @all.size > @most { none } else { Operand.step(at) }
+}
+
+// The value of the formula at `which`.
+pub fn Steps.value_at(edit self, which: Size, row: Int, column: Int) -> Int? {
+  claim every formula: Formula {
+    if @gives(which, formula) { result == machine_value(formula, Point { row, column }) }
+  }
+
+  claim every other: Int {
+    every formula: Formula { @gives(other, formula) == (old self).gives(other, formula) }
+  }
+
+  work_out(@answers[which], @all, edit @known, row, column)
+}
+
+inline fn work_out(
+  operand: Operand,
+  all: [Step],
+  edit known: [Known?],
+  row: Int,
+  column: Int,
+) -> Int? {
+  proved require is_ordered(all), is_up_to_date(known, all), is_among(operand, all.size)
+  claim result == meaning(operand, all, Point { row, column }) and is_up_to_date(known, all)
+
+  match operand {
+    :number(n) => n
+    :position(axis) => if axis is :row { row } else { column }
+    :step(at) if known[at] is some(last) and last.row == row and last.column == column =>
+      last.number
+    :step(at) => take_step(at, all, edit known, row, column)
+  }
+}
+
+fn take_step(at: Size, all: [Step], edit known: [Known?], row: Int, column: Int) -> Int? {
+  proved require is_ordered(all), is_up_to_date(known, all), at < all.size
+  claim result == meaning(:step(at), all, Point { row, column }) and is_up_to_date(known, all)
+
+  proof step_reads_operands(all, at)
+  number = match all[at] {
+    :binary(operator, left, right) => {
+      a = try work_out(left, all, edit known, row, column)
+      b = try work_out(right, all, edit known, row, column)
+      operator.apply(a, b) catch _ { return none }
+    }
+    :pick(index, options) => {
+      chosen = try position_in(try work_out(index, all, edit known, row, column), options.size)
+      try work_out(options[chosen], all, edit known, row, column)
+    }
+  }
+
+  known[at] = Known { row, column, number }
+  number
+}

@@ -182,8 +182,21 @@ pub fn paired(formula: Formula, held: [Term], width: Period) -> Formula {
 
 // A stand-in mentions the position once, so the mentions keep their numbers.
 fn with_stand_ins(formula: Formula, axis: Axis, stand_in: fn(Int) -> Formula?) -> Formula {
-  var mention_count = 0
-  replace_in(formula, axis, stand_in, edit mention_count) else formula
+  var done = Replaced {}
+  replace_in(formula, axis, stand_in, edit done) else formula
+}
+
+// A part with fewer mentions than this isn't worth looking for among the earlier ones.
+const min_shared_mentions = 32
+
+// `parts` has the first changed part for each place in the file and number of mentions.
+type Replaced { mention_count: Int = 0, parts: Map<(Span, Int), Formula> = Map() }
+
+// The copies of a name's formula share their memory. Keeping that so makes them quicker to read.
+fn Replaced.shared(edit self, take part: Formula, mentions: Int) -> Formula {
+  if mentions < min_shared_mentions { return part }
+  earlier = @parts.get_or_insert((part.span, mentions), part)
+  if earlier == part { earlier } else { part }
 }
 
 // Returns none if the part doesn't change. What doesn't change is shared, since a table may be
@@ -192,25 +205,26 @@ fn replace_in(
   part: Formula,
   axis: Axis,
   stand_in: fn(Int) -> Formula?,
-  edit mention_count: Int,
+  edit done: Replaced,
 ) -> Formula? {
+  before = done.mention_count
   shape: Shape = match part.shape {
     :position(moving) if moving == axis => {
-      mention_count += 1
-      return stand_in(mention_count - 1)
+      done.mention_count += 1
+      return stand_in(before)
     }
     :number(_) | :position(_) => return none
     :binary(operator, left, right) => {
-      a = replace_in(left.value, axis, stand_in, edit mention_count)
-      b = replace_in(right.value, axis, stand_in, edit mention_count)
+      a = replace_in(left.value, axis, stand_in, edit done)
+      b = replace_in(right.value, axis, stand_in, edit done)
       if a is none and b is none { return none }
       :binary(operator, frozen_or(a, left), frozen_or(b, right))
     }
     :pick(index, options) => {
-      new_index = replace_in(index.value, axis, stand_in, edit mention_count)
+      new_index = replace_in(index.value, axis, stand_in, edit done)
       var new_options = options, is_changed = new_index is not none
       for at, option in options.value {
-        changed = replace_in(option, axis, stand_in, edit mention_count) else continue
+        changed = replace_in(option, axis, stand_in, edit done) else continue
         new_options.edit_value(all => all[at] = changed)
         is_changed = true
       }
@@ -220,7 +234,7 @@ fn replace_in(
     }
   }
 
-  Formula { span: part.span, shape }
+  done.shared(Formula { span: part.span, shape }, done.mention_count - before)
 }
 
 fn frozen_or(take changed: Formula?, original: Frozen<Formula>) -> Frozen<Formula> {

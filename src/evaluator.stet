@@ -4,6 +4,9 @@
 import ./formula { FaultAt, Formula, Point, machine_value, meets_fault, value }
 import ./steps { Steps }
 
+// A crossing of fewer parts than this is quicker without steps.
+const min_parts = 16
+
 // A new step may be made for each time that this many parts have been worked out.
 const parts_per_step = 256
 
@@ -32,6 +35,8 @@ pub inline fn Evaluator.value_at(edit self, row: Int, column: Int) -> Int? {
 
 fn Evaluator.try_steps(edit self) {
   cost = cost_of(@formula)
+  if cost.per_crossing < min_parts { return }
+
   spent = @crossings * cost.per_crossing
   if spent >= cost.parts { @steps = Steps.of([@formula], spent / parts_per_step) }
   @next_try = max(@crossings * backoff, cost.parts.ceil_div(cost.per_crossing))
@@ -48,7 +53,10 @@ pub fn Evaluator.evaluate(edit self, row: Int, column: Int) -> Int {
   @value_at(row, column) else @formula.evaluate(row, column)
 }
 
-// How many parts a formula has, and the most of them that one crossing works out.
+// A longer table is judged by this many of its options.
+const max_sampled = 16
+
+// About how many parts a formula has, and the most of them that one crossing works out.
 data Cost { parts: Int, per_crossing: Int }
 
 fn cost_of(formula: Formula) -> Cost {
@@ -61,9 +69,10 @@ fn cost_of(formula: Formula) -> Cost {
     :pick(index, options) => {
       first = cost_of(index.value)
       var parts = 1 + first.parts, dearest = 0
-      for option in options.value {
-        cost = cost_of(option)
-        parts += cost.parts
+      stride = max(options.size.ceil_div(max_sampled), 1)
+      for at in 0..options.size by stride {
+        cost = cost_of(options.value[at])
+        parts += cost.parts * min(stride, options.size - at)
         dearest = max(dearest, cost.per_crossing)
       }
 

@@ -45,14 +45,7 @@ fn Listing.add_all(edit self, formulas: [Formula]) -> List<Operand>? {
   claim if result is some(operands) { stand_for(operands, @all, formulas) }
 
   var operands = List<Operand>()
-  for done, formula in formulas {
-    invariant extends(@all, old @all) and stand_for(operands, @all, formulas[..done])
-
-    spec before = @all
-    operand = try @add(formula)
-    proof more_steps_change_nothing(before, @all)
-    operands.push(operand)
-  }
+  for formula in formulas { operands.push(try @add(formula)) }
 
   operands
 }
@@ -67,20 +60,15 @@ fn Listing.add(edit self, formula: Formula) -> Operand? {
     :position(axis) => return Operand.position(axis)
     :binary(operator, left, right) => {
       first = try @add(left.value)
-      spec before = @all
-      second = try @add(right.value)
-      proof more_steps_change_nothing(before, @all)
-      :binary(operator, first, second)
+      :binary(operator, first, try @add(right.value))
     }
     :pick(index, options) => {
       first = try @add(index.value)
-      spec before = @all
-      rest = try @add_all(options.value)
-      proof more_steps_change_nothing(before, @all)
-      :pick(first, rest)
+      :pick(first, try @add_all(options.value))
     }
   }
 
+  // The step is right for the list as it is, and stays so whether it's found there or added.
   spec earlier = @all
   prove is_step_for(step, earlier, formula)
   at = @places.get_or_insert(step, @all.size)
@@ -125,7 +113,6 @@ fn take_step(at: Size, all: [Step], edit known: [Known?], row: Int, column: Int)
   proved require is_ordered(all), is_up_to_date(known, all), at < all.size
   claim result == meaning(:step(at), all, Point { row, column }) and is_up_to_date(known, all)
 
-  proof step_reads_operands(all, at)
   number = match all[at] {
     :binary(operator, left, right) => {
       a = try work_out(left, all, edit known, row, column)

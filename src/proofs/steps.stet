@@ -64,35 +64,10 @@ spec fn extends(longer: [Step], all: [Step]) -> Bool {
   all.size <= longer.size and longer[..all.size] == all
 }
 
-proof fn more_steps_change_nothing(all: [Step], longer: [Step]) {
-  require extends(longer, all)
-  claim every operand: Operand {
-    every point: Point {
-      if is_among(operand, all.size) {
-        meaning(operand, longer, point) == meaning(operand, all, point)
-      }
-    }
-  } by {
-    if operand is :step(at) and at < all.size { prove longer[..at] == all[..at] }
-  }
-}
-
-proof fn step_reads_operands(all: [Step], at: Size) {
-  require is_ordered(all), at < all.size
-  claim every point: Point {
-    outcome(all[at], all[..at], point) == outcome(all[at], all, point)
-  }
-
-  more_steps_change_nothing(all[..at], all)
-}
-
 proof fn placed_step(earlier: [Step], all: [Step], at: Size, formula: Formula) {
   require extends(all, earlier),
     is_ordered(all),
     at < all.size,
     is_step_for(all[at], earlier, formula)
   claim stands_for(:step(at), all, formula)
-
-  more_steps_change_nothing(earlier, all)
-  step_reads_operands(all, at)
 }

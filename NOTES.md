@@ -117,5 +117,6 @@ None.
   steps of their own, so they never use up the design's.
 - A design that's too long, and in which two long values meet, is written out once more, with the same limits.
   One value is then copied for each different constant of the other, and not for each of its cases. So an item
-  that the threading never selects brings no term there. A loop over a choice of 64 tables or more is then followed
-  once for each length, so its items aren't constants, and can't be the index of a change.
+  that the threading never selects brings no term there. A loop over a choice of 64 tables or more is then
+  followed once for each length, so its items aren't constants, and can't be the index of a change. A loop that
+  goes through all the picks, and looks the threading up in each, may still be too long.

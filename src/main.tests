@@ -1247,3 +1247,147 @@ test "a division by zero is quoted itself, and not what it fails to wrap" with s
       == refused("line 2: `24 // BLOCKS` divides by zero at row 0, column 0")
   })
 }
+
+test "a tile that's too large to evaluate is warned of only the limits that it may pass"
+    with scenarios {
+  source = """
+    def twill(row, col):
+        return (row + col) % 4 < 2
+
+
+    def spotted(row, col):
+        return twill(row, col) or (col % 1009 == 0 and row % 1013 == 0)
+    """
+  expected = """
+    Function: spotted, with `row` as the row and `col` as the column
+    Derived tile: 4,036 columns by 4,052 rows
+    Repeat: not reduced, since the tile has more crossings than --max-crossings allows
+    Frames: not counted
+
+    Line  Term             Cycle
+       2  (row + col) % 4  4 columns, 4 rows
+       6  col % 1009       1,009 columns
+       6  row % 1013       1,013 rows
+
+    It may be too wide: up to 4,036, and the limit is 96.
+      line 6: `col % 1009` brings a cycle of 1,009 columns.
+      The other terms come to 4 columns.
+
+    """
+  with_tool(() => {
+    expect weave(source, "--function spotted --width 96 --height 5000")
+      == CommandResult { exit_code: 3, stdout: expected }
+  })
+}
+
+test "a division by zero that no crossing reaches is passed over" with scenarios {
+  source = """
+    BLOCKS = 0
+
+
+    def pattern(row, col):
+        if col % 2 == 2:
+            size = 24 // BLOCKS
+            return (row + col) % size < 2
+        return (row + col) % 3 < 2
+    """
+  expected = """
+    Function: pattern, with `row` as the row and `col` as the column
+    Derived tile: 6 columns by 3 rows
+    Repeat: 3 columns by 3 rows
+    Frames: 3
+
+    Line  Term             Cycle
+       5  col % 2          2 columns
+       8  (row + col) % 3  3 columns, 3 rows
+
+    Each column's frame, and # where its thread lies on top:
+     1 2 3
+     # # .
+     # . #
+     . # #
+
+    """
+  with_tool(() => {
+    expect weave(source, "--draft") == CommandResult { stdout: expected }
+  })
+}
+
+test "a loop over the lifted shafts is followed at full width" with scenarios {
+  source = """
+    THREADING = [(n * n // 7 + n // 100) % 16 for n in range(2400)]
+    LIFTS = [[(p * p // 5 + 3 * k) % 16 for k in range(p % 7 + 2)] for p in range(1000)]
+
+
+    def pattern(row, col):
+        return any(shaft == THREADING[col % 2400] for shaft in LIFTS[row % 1000])
+    """
+  expected = """
+    Function: pattern, with `row` as the row and `col` as the column
+    Derived tile: 2,400 columns by 1,000 rows
+    Repeat: 2,400 columns by 1,000 rows
+    Frames: 16
+
+    Line  Term        Cycle
+       6  col % 2400  2,400 columns
+       6  row % 1000  1,000 rows
+
+    Too many frames: 16, and the loom has 12.
+      line 6: `col % 2400` makes 16 kinds of column.
+
+    """
+  with_tool(() => {
+    expect weave(source, "--frames 12") == CommandResult { exit_code: 1, stdout: expected }
+  })
+}
+
+test "of two functions, only the one that reads what comes from a fraction is unknown"
+    with scenarios {
+  source = """
+    SETT, ENDS = 24.5, 4
+    for weight in [1.5, 2.5]:
+        PICKS = 6
+
+
+    def plain(row, col):
+        return (row + col) % ENDS < 2
+
+
+    def heavy(row, col):
+        return (row + col) % PICKS < 2
+    """
+  expected = """
+    Function: plain, with `row` as the row and `col` as the column
+    Derived tile: 4 columns by 4 rows
+    Repeat: 4 columns by 4 rows
+    Frames: 4
+
+    Line  Term                Cycle
+       7  (row + col) % ENDS  4 columns, 4 rows
+
+    """
+  with_tool(() => {
+    expect weave(source, "--function plain") == CommandResult { stdout: expected }
+    expect weave(source, "--function heavy") == for_fractions(2, "1.5")
+  })
+}
+
+test "an assert in a helper fails at the first crossing that reaches it with a bad value"
+    with scenarios {
+  source = """
+    def lifted(shaft, row):
+        assert shaft < 4, f"no shaft \{shaft}"
+        return (shaft + row) % 4 < 2
+
+
+    def pattern(row, col):
+        shaft = col % 6
+        if row % 3 == 2:
+            return lifted(shaft, row)
+        return shaft < 4 and lifted(shaft, row)
+    """
+  with_tool(() => {
+    expect weave(source)
+      == refused("line 2: `assert shaft < 4, f\"no shaft \{shaft}\"` fails at row 2, column 4")
+  })
+}

@@ -3,10 +3,37 @@
 // it has got no repeat without them.
 part of translate
 
-// Notes that long values have come up, and returns whether to take the detour.
-fn Translator.merges_long_values(edit self) -> Bool {
-  @has_long_values = true
-  @is_second_try
+// A first try goes direct, and a second takes every detour that it meets.
+type Route = direct | by_detours
+
+// Each is named for what it gets around.
+type Detour =
+  | long_values   // One would be copied for each case of another.
+  | zero_divisor  // What's divided by it wouldn't be a constant.
+
+// The detour that may mend the first try's answer. If there's none, there's no second try.
+fn needed_detour(first: Answer, met: Set<Detour>) -> Detour? {
+  if met.has(:long_values) and first is :refused(problem) and problem.is_too_long {
+    :long_values
+  } else if met.has(:zero_divisor) and not first.has_periods() {
+    :zero_divisor
+  } else {
+    none
+  }
+}
+
+fn Answer.has_periods(self) -> Bool {
+  :followed(found) = self else return false
+  period.has_periods(found.formula) and found.checks.all(check => check.has_periods())
+}
+
+// A first try that was too long may have stopped short of the real reason, so any second answer
+// wins. Past a zero divisor, a refusal may be due to the stand-in, so the first answer stays.
+fn second_try_wins(detour: Detour, second: Answer) -> Bool {
+  match detour {
+    :long_values => true
+    :zero_divisor => second is :followed(_)
+  }
 }
 
 // `may_copy` says that the operation may copy one operand for each case or key of the other.
@@ -18,11 +45,12 @@ fn Translator.on_pair(
   span: Span,
   operation: fn(Value, Value) -> Value fails Unsupported,
 ) -> Value {
-  if may_copy and merges.is_long_pair(left, right) and @merges_long_values() {
-    merges.by_constants(left, right, span, operation)
-  } else {
-    operation(left, right)
+  if may_copy and merges.is_long_pair(left, right) {
+    @detours_met.add(:long_values)
+    if @route is :by_detours { return merges.by_constants(left, right, span, operation) }
   }
+
+  operation(left, right)
 }
 
 fn Translator.operate(
@@ -33,8 +61,8 @@ fn Translator.operate(
   span: Span,
 ) -> Value {
   if operator is :divide | :remainder and divides_by_zero(left, right) {
-    @has_zero_divisor = true
-    if @is_second_try { return with_stand_ins(left, operator, right, span) }
+    @detours_met.add(:zero_divisor)
+    if @route is :by_detours { return with_stand_ins(left, operator, right, span) }
   }
 
   may_copy = is_by_choice(left, operator, right)

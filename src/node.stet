@@ -8,7 +8,7 @@ import ./syntax { Arithmetic }
 part proofs/node
 
 // Code that has no formula. `what` completes "the command can't follow …".
-pub data Unsupported { span: Span, what: Text }
+pub data Unsupported { span: Span, what: Text, is_too_long: Bool = false }
 
 // A name stands for a copy of its formula, so a few lines can double it many times over. These
 // limits keep such a file from using up the stack, or days of time.
@@ -78,10 +78,8 @@ pub spec fn truth_of(number: Int?) -> Int? {
 }
 
 pub fn too_long(span: Span) -> Unsupported {
-  Unsupported { span, what: "a formula that's this long once it's written out" }
+  Unsupported { span, what: "a formula that's this long once it's written out", is_too_long: true }
 }
-
-pub fn Unsupported.is_too_long(self) -> Bool { self == too_long(@span) }
 
 fn leaf(take shape: Shape, bound: Int?, span: Span) -> Node {
   proved require shape is :number(_) | :position(_), is_bounded(Formula { span, shape }, bound)

@@ -64,40 +64,43 @@ type Translator {
   checks: List<Check> = [],
   open_asides: Int = 0,  // How many prints and asserts are under way.
   aside_effort: Int = 0,
-  has_long_values: Bool = false,   // A detour has come up that would keep them short.
-  has_zero_divisor: Bool = false,  // Or one that would keep a constant from being worked out.
-  is_second_try: Bool = false,
+  route: Route,
+  detours_met: Set<Detour> = Set(),  // Whether or not the route took them.
 }
+
+// What a try comes to, unless it fails for an error at the top or for want of a pattern function.
+type Answer = followed(Pattern) | refused(Unsupported)
 
 pub fn pattern(script: Script, wanted: Str?) -> Pattern {
   (title, span) = find_function(script, wanted)
-  var first = Translator { script }
-  var second = Translator { script, is_second_try: true }
-  found = first.attempt(title, span) catch Unsupported(problem) {
-    if first.has_long_values and problem.is_too_long() { return second.attempt(title, span) }
-    if not first.has_zero_divisor { fail problem }
-    return second.attempt(title, span) catch Unsupported(_) { fail problem }
+  var direct = Translator { script, route: :direct }
+  var answer = direct.attempt(title, span)
+  if needed_detour(answer, direct.detours_met) is some(detour) {
+    var roundabout = Translator { script, route: :by_detours }
+    second = roundabout.attempt(title, span)
+    if second_try_wins(detour, second) { answer = second }
   }
 
-  if not first.has_zero_divisor or found.has_periods() { return found }
-  second.attempt(title, span) catch Unsupported(_) { found }
+  match take answer {
+    :followed(found) => found
+    :refused(problem) => fail problem
+  }
 }
 
-fn Pattern.has_periods(self) -> Bool {
-  period.has_periods(@formula) and @checks.all(check => check.has_periods())
-}
-
-fn Translator.attempt(edit self, title: Str, span: Span) -> Pattern {
-  @translated(title, span) catch e {
+fn Translator.attempt(edit self, title: Str, span: Span) -> Answer {
+  found = @translated(title, span) catch e {
     // Little can be done with a fraction, so it's to blame for whatever fails after it.
-    @refuse_fraction()
-    match e {
-      TooDeep(_) => fail Unsupported { span, what: "code that recurses or branches this deeply" }
-      Unsupported(problem) => fail problem
+    if @fraction is some(place) { return :refused(fractions.unsupported(place)) }
+    return match e {
+      TooDeep(_) =>
+        :refused(Unsupported { span, what: "code that recurses or branches this deeply" })
+      Unsupported(problem) => :refused(problem)
       NoPattern(problem) => fail problem
       FaultAt(cause) => fail cause
     }
   }
+
+  :followed(found)
 }
 
 // Without a name, it's the file's only function, or else the one called `pattern`.
@@ -159,7 +162,7 @@ fn Translator.translated(edit self, title: Str, span: Span) -> Pattern {
   @fraction = fraction
   @is_weaving = true
   returned = @call(copy routine.value, arguments, [], 0, span)
-  @refuse_fraction()
+  if @fraction is some(place) { fail fractions.unsupported(place) }
   Pattern {
     title,
     row_name: row.title,
@@ -167,10 +170,6 @@ fn Translator.translated(edit self, title: Str, span: Span) -> Pattern {
     formula: returned.truth(span).formula.value,
     checks: replace(edit @checks, []),
   }
-}
-
-fn Translator.refuse_fraction(self) {
-  if @fraction is some(span) { fail fractions.unsupported(span) }
 }
 
 // The row comes first, unless the parameters' names say otherwise.

@@ -89,11 +89,12 @@ fn Translator.opened_table(
   table = @value_of(id, scope)
   risks.keep(table, span)
   if direction is :backward or not is_indexed(table) { @count_parts(table.size(), scope, span) }
-  if merges.has_many_tables(table) and @merges_long_values() {
-    through_by_length(table, direction, span)
-  } else {
-    through(table, direction, span)
+  if merges.has_many_tables(table) {
+    @detours_met.add(:long_values)
+    if @route is :by_detours { return through_by_length(table, direction, span) }
   }
+
+  through(table, direction, span)
 }
 
 // The errors of making each option count only where it's chosen.

@@ -53,37 +53,40 @@ fn Translator.on_pair(
   operation(left, right)
 }
 
-fn Translator.operate(
+fn Translator.arithmetic_or_detour(
   edit self,
   left: Value,
   operator: Arithmetic,
   right: Value,
   span: Span,
 ) -> Value {
-  if operator is :divide | :remainder and divides_by_zero(left, right) {
+  if divides_by_zero(left, operator, right) {
     @detours_met.add(:zero_divisor)
     if @route is :by_detours { return with_stand_ins(left, operator, right, span) }
   }
 
-  may_copy = is_by_choice(left, operator, right)
+  may_copy = value.is_by_choice(left, operator, right)
   @on_pair(left, right, may_copy, span, (a, b) => value.arithmetic(a, operator, b, span))
 }
 
 // The divisor is 0, or a constant is divided by a choice that has a 0 in it.
-fn divides_by_zero(left: Value, right: Value) -> Bool {
+fn divides_by_zero(left: Value, operator: Arithmetic, right: Value) -> Bool {
   if right is :choice(_, options, _) and left.constant() is not none {
-    return options.value.any(option => divides_by_zero(left, option))
+    return options.value.any(option => divides_by_zero(left, operator, option))
   }
 
-  right.constant() == 0 and left.is_numeric()
+  value.is_zero_divisor(operator, right) and left.is_numeric()
 }
 
 // A division by zero isn't a constant, so it couldn't be a divisor or a size, and that use would
 // get the blame. This gives a constant that raises the same error. No crossing ever sees its value.
 fn with_stand_ins(left: Value, operator: Arithmetic, right: Value, span: Span) -> Value {
-  one = value.number(1, span)
+  stand_in = value.number(1, span)
   right.for_each_case(span, case => {
-    if case.constant() != 0 { return value.arithmetic(left, operator, case, span) }
-    value.after([left, value.arithmetic(one, operator, case, span)], one, span)
+    if value.is_zero_divisor(operator, case) {
+      value.after([left, value.error_alone(operator, case, span)], stand_in, span)
+    } else {
+      value.arithmetic(left, operator, case, span)
+    }
   })
 }

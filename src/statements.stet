@@ -208,7 +208,7 @@ fn Translator.update(
   }
 
   operand = @value_of(source, path.scope)
-  assigned = @identified(@arithmetic(before, operator, operand, path.scope, span))
+  assigned = @identified(@counted_arithmetic(before, operator, operand, path.scope, span))
   @count_whole(assigned, path.scope, span)
   path.risks.keep(assigned, span)
   @bind(target, assigned, assigned, span, edit path)

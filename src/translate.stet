@@ -284,7 +284,10 @@ fn Translator.call_builtin(
       }
 
       if builtin is :divmod and given is [a, b] {
-        parts = [@operate(a, :divide, b, span), @operate(a, :remainder, b, span)]
+        parts = [
+          @arithmetic_or_detour(a, :divide, b, span),
+          @arithmetic_or_detour(a, :remainder, b, span),
+        ]
         return tables.collection(:tuple, parts, span)
       }
 
@@ -381,7 +384,7 @@ fn Translator.work_out(edit self, form: Form, scope: Scope, span: Span) -> Value
     :unary(operator, operand) => value.unary(operator, @value_of(operand, scope), span)
     :arithmetic(operator, left, right) => {
       first = @value_of(left, scope)
-      @arithmetic(first, operator, @value_of(right, scope), scope, span)
+      @counted_arithmetic(first, operator, @value_of(right, scope), scope, span)
     }
     :ratio(left, right) => {
       @fraction = @fraction else span
@@ -450,7 +453,8 @@ fn Translator.work_out(edit self, form: Form, scope: Scope, span: Span) -> Value
   }
 }
 
-fn Translator.arithmetic(
+// The arithmetic of an expression or a statement, which counts towards the design's steps.
+fn Translator.counted_arithmetic(
   edit self,
   left: Value,
   operator: Arithmetic,
@@ -458,15 +462,11 @@ fn Translator.arithmetic(
   scope: Scope,
   span: Span,
 ) -> Value {
-  // To wrap a formula by a choice of constants, it has to be read through.
-  if is_by_choice(left, operator, right) { @count_parts(left.size() + right.size(), scope, span) }
+  if value.is_by_choice(left, operator, right) {
+    @count_parts(left.size() + right.size(), scope, span)
+  }
 
-  @operate(left, operator, right, span)
-}
-
-fn is_by_choice(left: Value, operator: Arithmetic, right: Value) -> Bool {
-  operator is :divide | :remainder | :shift_right | :bit_and
-    and (left is not :number(_) or right is not :number(_))
+  @arithmetic_or_detour(left, operator, right, span)
 }
 
 // `a < b < c` is `a < b and b < c`.

@@ -10,6 +10,8 @@ import ./period
 import ./syntax { Arithmetic, Collection, Comparison, Function, Logic, Unary }
 import ./tables
 
+part arithmetic
+
 pub type Value =
   | number(Node)
   | fraction(F64)
@@ -362,72 +364,6 @@ pub fn unary(operator: Unary, operand: Value, span: Span) -> Value {
     :invert => arithmetic(number(-1, span), :subtract, operand, span)
     :negate => :number(operand.truth(span).negated(span))
   }
-}
-
-pub fn arithmetic(left: Value, operator: Arithmetic, right: Value, span: Span) -> Value {
-  claim if succeeds and left is :number(a) and right is :number(b) {
-    every point: Point {
-      identical(result.at(point), outcome_of(in_python(a.at(point), operator, b.at(point))))
-    }
-  }
-
-  if not left.is_numeric() or not right.is_numeric() {
-    return for_each_pair(left, right, span, (a, b) => {
-      if a is :number(_) and b is :number(_) {
-        arithmetic(a, operator, b, span)
-      } else if a is :fraction(_) or b is :fraction(_) {
-        fractions.arithmetic(a, operator, b, span)
-      } else {
-        tables.arithmetic(a, operator, b, span)
-      }
-    })
-  }
-
-  // A zero divisor raises whatever it's given, so there's nothing for it to wrap.
-  if operator is :divide | :remainder and right.constant() == 0 and left.is_growing() {
-    return after(
-      [left],
-      :number(node.arithmetic(node.number(1, span), operator, right.as_node(span), span)),
-      span,
-    )
-  }
-
-  needs_constant = operator is :divide | :remainder | :shift_right | :bit_and
-  if needs_constant and right is :choice(_, _, _) and left.is_growing() {
-    return by_each_constant(left, operator, right, span)
-  }
-
-  if operator is :bit_and and left is :choice(_, _, _) and right.is_growing() {
-    return by_each_constant(right, operator, left, span)
-  }
-
-  if right is :choice(_, _, _) and left.constant() is not none {
-    return right.for_each_case(span, case => arithmetic(left, operator, case, span))
-  }
-
-  if left is :choice(_, _, _) and right.constant() is not none {
-    return left.for_each_case(span, case => arithmetic(case, operator, right, span))
-  }
-
-  // This shows that a remainder is in range and doesn't raise. It isn't needed, so it's left out
-  // for nested choices, where it would copy one whole motif for each square of another.
-  if needs_constant
-      and right is :choice(_, options, _)
-      and options.value.all(option => option.constant() is not none) {
-    cases = right.for_each_case(span, case => arithmetic(left, operator, case, span))
-    return :number(cases.as_node(span))
-  }
-
-  :number(node.arithmetic(left.as_node(span), operator, right.as_node(span), span))
-}
-
-// The derivation can only wrap a growing number by a constant, so each one gets its own copy of it.
-fn by_each_constant(growing: Value, operator: Arithmetic, choice: Value, span: Span) -> Value {
-  choice.for_each_case(span, case => {
-    // A zero divisor, which a condition may keep out, raises whatever it's given and wraps nothing.
-    on_one = arithmetic(number(1, span), operator, case, span)
-    if on_one.constant() is none { on_one } else { arithmetic(growing, operator, case, span) }
-  })
 }
 
 spec fn compares(left: Int?, comparison: Comparison, right: Int?) -> Bool? {

@@ -47,9 +47,7 @@ fn Translator.insist(
   @forget_fractions(before)
 
   // Python works the message out only once the assert has failed, so its errors add nothing.
-  since = @checks.size
-  _ = @shown(message, scope, span)
-  @checks.truncate(since)
+  _ = @with_checks((edit inner) => inner.shown(message, scope, span))
 }
 
 fn Translator.formatted(edit self, parts: [ExpressionId], scope: Scope, span: Span) -> Value {
@@ -83,15 +81,31 @@ fn Translator.keep_check(edit self, take check: Check, size: Int, span: Span) {
   @checks.push(check)
 }
 
-// Whatever follows code that only some crossings reach has to call this after it, with the number
-// of checks that there were before. The code is the index's option at `at`, of `count`.
-fn Translator.confine_checks(edit self, since: Size, index: Node, at: Size, count: Size) {
-  if @checks.size == since { return }
-  inner = @checks.split_off(since)
-  @checks.push(checks.in_option(inner, index, at, count))
+// Follows some code, and hands back the checks that it made instead of keeping them.
+fn Translator.with_checks<T, E>(
+  edit self,
+  follow: fn(edit Translator) -> T fails E,
+) -> (T, List<Check>) {
+  since = @checks.size
+  found = follow(edit self)
+  (found, @checks.split_off(since))
 }
 
-// Follows code that's reached only where the truth is `at`.
+// Follows code that only some crossings reach, so that its checks count only at those. The code is
+// the index's option at `at`, of `count`.
+fn Translator.only_where<T, E>(
+  edit self,
+  index: Node,
+  at: Size,
+  count: Size,
+  follow: fn(edit Translator) -> T fails E,
+) -> T {
+  (found, made) = @with_checks(follow)
+  @checks.append(checks.in_option(made, index, at, count))
+  found
+}
+
+// Follows an expression that's reached only where the truth is `at`.
 fn Translator.value_where(
   edit self,
   truth: Node,
@@ -99,29 +113,5 @@ fn Translator.value_where(
   id: ExpressionId,
   scope: Scope,
 ) -> Value {
-  since = @checks.size
-  found = @value_of(id, scope)
-  @confine_checks(since, truth, at, 2)
-  found
-}
-
-// `made` has the checks of each step of a fold, which count only until a part has settled it.
-fn Translator.keep_until_settled(
-  edit self,
-  fold: Fold,
-  parts: [Value],
-  made: [List<Check>],
-  span: Span,
-) {
-  if made.all(own => own.is_empty()) { return }
-  if made.size == 1 { return @checks.extend(made[0]) }
-
-  half = made.size / 2
-  @keep_until_settled(fold, parts[..half], made[..half], span)
-  since = @checks.size
-  @keep_until_settled(fold, parts[half..], made[half..], span)
-  if fold is :any | :all | :has(_) {
-    so_far = fold.joined(parts[..half], span).truth(span)
-    @confine_checks(since, so_far, if fold is :all { 1 } else { 0 }, 2)
-  }
+  @only_where(truth, at, 2, (edit inner) => inner.value_of(id, scope))
 }

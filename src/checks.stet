@@ -46,12 +46,10 @@ pub fn Check.is_sure_to_pass(self) -> Bool {
 pub fn Check.has_periods(self) -> Bool { period.has_periods(as_formula(self)) }
 
 // The checks count only where the index takes the option at `at`, of `count`.
-pub fn in_option(take inner: List<Check>, index: Node, at: Size, count: Size) -> Check {
-  require not inner.is_empty()
-
-  span = inner[0].span()
+pub fn in_option(take inner: List<Check>, index: Node, at: Size, count: Size) -> List<Check> {
+  span = inner.first()?.span() else return []
   position = binary(index.formula.value, :remainder, number(count, span), span)
-  :only_if(binary(position, :equal, number(at, span), span), Frozen.of(inner), span)
+  [:only_if(binary(position, :equal, number(at, span), span), Frozen.of(inner), span)]
 }
 
 // Each check has a tile of its own, so their cycles don't multiply.

@@ -69,34 +69,64 @@ fn Translator.folded(
 ) -> Value {
   max_depth 1_000
 
-  since = @checks.size
-  var size = 0, made = List.filled(parts.size, List<Check>())
-  while @next(edit walk, scope, span) is some(step) {
-    part = match step {
-      :item(item) => fold.of_item(item, span)
-      :check(found) => value.after([found], fold.of_nothing(span), span)
-      :branch(index, options, made_at) => {
-        cases = List.filled_by(options.size, at => {
-          before = @checks.size
-          case = @folded(fold, copy options[at], scope, span)
-          @confine_checks(before, index, at, options.size)
-          case
-        })
+  var size = 0, made = List.filled(parts.size, List<Check>()), is_settled = false
+  loop {
+    // Finding that there are no more items may make checks too.
+    (next, own) = @with_checks((edit inner) => {
+      if is_settled { return none }
+      inner.next_part(fold, edit walk, scope, span)
+    })
 
-        value.choose(index, cases, made_at)
-      }
-    }
-
+    made.push(own)
+    part = next else break
     size += part.size()
     if size > node.max_size { fail node.too_long(span) }
+    is_settled = fold.is_settled_by(part)
     parts.push(part)
-    made.push(@checks.split_off(since))
-    if fold.is_settled_by(part) { break }
   }
 
-  made.push(@checks.split_off(since))  // From finding that there are no more items.
-  @keep_until_settled(fold, parts, made, span)
+  @checks.append(fold.until_settled(parts, made, span))
   fold.joined(parts, span)
+}
+
+// Returns none once the walk has ended.
+fn Translator.next_part(
+  edit self,
+  fold: Fold,
+  edit walk: Walk,
+  scope: Scope,
+  span: Span,
+) -> Value? {
+  match try @next(edit walk, scope, span) {
+    :item(item) => fold.of_item(item, span)
+    :check(found) => value.after([found], fold.of_nothing(span), span)
+    :branch(index, options, made_at) => {
+      cases = List.filled_by(
+        options.size,
+        at => @only_where(index, at, options.size, (edit inner) => {
+          inner.folded(fold, copy options[at], scope, span)
+        }),
+      )
+      value.choose(index, cases, made_at)
+    }
+  }
+}
+
+// `made` has the checks of each part, which count only until an earlier one has settled the fold.
+fn Fold.until_settled(self, parts: [Value], made: [List<Check>], span: Span) -> List<Check> {
+  if made.all(own => own.is_empty()) { return [] }
+  if made.size == 1 { return made[0] }
+
+  half = made.size / 2
+  var kept = @until_settled(parts[..half], made[..half], span)
+  var later = @until_settled(parts[half..], made[half..], span)
+  if self is :any | :all | :has(_) {
+    so_far = @joined(parts[..half], span).truth(span)
+    later = checks.in_option(later, so_far, if self is :all { 1 } else { 0 }, 2)
+  }
+
+  kept.append(later)
+  kept
 }
 
 // A few cases of constants are summed up one by one. That gives a choice among constants, as the

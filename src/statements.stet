@@ -38,10 +38,10 @@ fn Translator.follow(edit self, take path: Path) -> Value {
         if not path.scope.is_top {
           for at, task in reverse tasks {
             @count_fork(path.scope, span)
-            pending = path.pending + [Pending { task, fraction: none }]
-            since = @checks.size
-            answers[at] = @follow(Path { pending, scope: copy path.scope, risks: Risks() })
-            @confine_checks(since, index, at, tasks.size)
+            answers[at] = @only_where(index, at, tasks.size, (edit inner) => {
+              pending = path.pending + [Pending { task, fraction: none }]
+              inner.follow(Path { pending, scope: copy path.scope, risks: Risks() })
+            })
           }
         }
 

@@ -490,8 +490,7 @@ fn Translator.chain(
   holds = @on_pair(left, right, may_copy, span, (a, b) => value.compare(a, comparison, b, span))
   if is_table(right) { @count_parts(right.size() + holds.size(), scope, span) }
   if links.size == 1 or holds.constant() == 0 { return holds }
-  since = @checks.size
-  rest = @chain(right, links[1..], scope, span)
-  @confine_checks(since, holds.truth(span), 1, 2)
+  truth = holds.truth(span)
+  rest = @only_where(truth, 1, 2, (edit inner) => inner.chain(right, links[1..], scope, span))
   value.both(holds, rest, span)
 }

@@ -109,9 +109,7 @@ fn Translator.branch<E>(
   var walks = List<Walk>(), errors = List<Value>()
   for at in 0..count {
     var own = Risks()
-    since = @checks.size
-    walks.push(option(edit self, at, edit own))
-    @confine_checks(since, index, at, count)
+    walks.push(@only_where(index, at, count, (edit inner) => option(edit inner, at, edit own)))
     errors.push(own.before(:nothing))
   }
 

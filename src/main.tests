@@ -1391,3 +1391,29 @@ test "an assert in a helper fails at the first crossing that reaches it with a b
       == refused("line 2: `assert shaft < 4, f\"no shaft \{shaft}\"` fails at row 2, column 4")
   })
 }
+
+test "in an assignment of several items at the top, each name comes from its own" with scenarios {
+  notes = "A, B, (C, D) = 0.5, 3, (2, len([1.5]))\nfor _ in [2.5]: E, F = 3.5, A\n"
+  with_tool(() => {
+    expect weave(notes + returning("col % B")).exit_code == 0
+    for (name, line, code) in [("A", 1, "0.5"), ("C", 1, "1.5"), ("E", 2, "2.5"), ("F", 1, "0.5")] {
+      expect weave(notes + returning("len([{name}])")) == for_fractions(line, code)
+    }
+  })
+}
+
+test "a fraction is blamed for what's refused after it, unless whole numbers would be refused too"
+    with scenarios {
+  with_tool(() => {
+    for (line, expected) in [
+      ("A, B = 0.5, missing", for_fractions(2, "0.5")),
+      ("A = [0.5, 1.5, SETT, 2.5, missing]", for_fractions(1, "24.5")),
+      ("if len([0.5]): print(missing)", for_fractions(2, "0.5")),
+      ("print(0.5, missing)", cant_follow("missing", "a name that the file gives no value here")),
+      ("A, B = 0.5, round(1)", cant_follow("round(1)", "the built-in `round`")),
+      ("A, B = 0.5, SETT / 0", for_fractions(2, "SETT / 0")),
+    ] {
+      expect weave("SETT = 24.5\n{line}\n" + returning("1")) == expected
+    }
+  })
+}

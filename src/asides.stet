@@ -26,7 +26,7 @@ fn Translator.print(edit self, call: ExpressionId, scope: Scope, span: Span) {
   for argument in arguments { _ = @shown(argument, scope, span) }
   for (option, text) in named {
     if option is not "sep" | "end" or @shown(text, scope, span) is not :text(_) {
-      @refuse_builtin(name, span)
+      fail refused_builtin(name, span)
     }
   }
 }
@@ -38,13 +38,12 @@ fn Translator.insist(
   scope: Scope,
   span: Span,
 ) {
-  before = @fraction
-  truth = @value_of(condition, scope).truth(span)
-  if truth.constant() != 1 {
-    @keep_check(:is_true(truth.formula.value, span), truth.size, span)
-  }
-
-  @forget_fractions(before)
+  @traced_aside((edit inner) => {
+    truth = inner.value_of(condition, scope).truth(span)
+    if truth.constant() != 1 {
+      inner.keep_check(:is_true(truth.formula.value, span), truth.size, span)
+    }
+  })
 
   // Python works the message out only once the assert has failed, so its errors add nothing.
   _ = @with_checks((edit inner) => inner.shown(message, scope, span))
@@ -58,20 +57,15 @@ fn Translator.formatted(edit self, parts: [ExpressionId], scope: Scope, span: Sp
 
 // Follows a value that's only shown, and keeps its errors.
 fn Translator.shown(edit self, id: ExpressionId, scope: Scope, span: Span) -> Value {
-  before = @fraction
-  found = @value_of(id, scope)
-  if found.may_raise() {
-    risk = found.numbers_only(span)
-    @keep_check(:has_value(risk.formula.value, span), risk.size, span)
-  }
+  @traced_aside((edit inner) => {
+    found = inner.value_of(id, scope)
+    if found.may_raise() {
+      risk = found.numbers_only(span)
+      inner.keep_check(:has_value(risk.formula.value, span), risk.size, span)
+    }
 
-  @forget_fractions(before)
-  found
-}
-
-// At the top, nothing comes from a fraction that only an aside has met.
-fn Translator.forget_fractions(edit self, before: Span?) {
-  if not @is_weaving { @fraction = before }
+    found
+  })
 }
 
 fn Translator.keep_check(edit self, take check: Check, size: Int, span: Span) {

@@ -53,8 +53,8 @@ fn Translator.refuse_shared(
 
     @spend(census.visits / visits_per_part, span)
     if wanted < path.scope.first_own or census.places > 1 {
-      @fraction = none  // It would be refused for whole numbers too.
-      fail Unsupported { span, what: "a change to a shared list" }
+      // It would be refused for whole numbers too, so no fraction is to blame.
+      fail Outright { problem: Unsupported { span, what: "a change to a shared list" } }
     }
   }
 }
@@ -109,7 +109,7 @@ fn Translator.change(edit self, place: Place, wanted: Change, span: Span, edit s
   edit binding = bound else panic("the list was found under this name")
   lists.change(edit binding.value, place.keys, wanted, span)
   tables.require_size(binding.value, span)
-  if scope.is_top { binding.fraction = @fraction }
+  if scope.is_top { binding.fraction = @trace.fraction() }
 }
 
 // `table[index] = item`, where `held` is the whole of what the statement assigns.

@@ -7,8 +7,8 @@ type Task =
   | rounds(Loop, Walk, Span)
   | extension(Place, Walk, Span)
 
-// `fraction` is one that the `for`s and `if`s around the task have met.
-data Pending { task: Task, fraction: Span? }
+// At the top, the trace has what the `for`s and `if`s around the task have met.
+data Pending { task: Task, trace: Trace = :clear }
 
 // One way through a function, or through a statement at the top. The next task is the last.
 data Path { pending: List<Pending>, scope: Scope, risks: Risks }
@@ -20,7 +20,7 @@ fn Translator.whole_block(self, block: BlockId) -> Task {
 }
 
 fn Translator.run(edit self, take task: Task, take scope: Scope) -> Value {
-  @follow(Path { pending: [Pending { task, fraction: none }], scope, risks: Risks() })
+  @follow(Path { pending: [Pending { task }], scope, risks: Risks() })
 }
 
 // Returns what the function gives from here on.
@@ -28,7 +28,7 @@ fn Translator.follow(edit self, take path: Path) -> Value {
   max_depth 1_000
 
   while path.pending.pop() is some(next) {
-    if path.scope.is_top { @fraction = next.fraction }
+    if path.scope.is_top { @resume(next.trace) }
     match take @perform(take next.task, edit path) {
       :go_on => {}
       :give(answer) => return path.risks.before(answer)
@@ -39,7 +39,7 @@ fn Translator.follow(edit self, take path: Path) -> Value {
           for at, task in reverse tasks {
             @count_fork(path.scope, span)
             answers[at] = @only_where(index, at, tasks.size, (edit inner) => {
-              pending = path.pending + [Pending { task, fraction: none }]
+              pending = path.pending + [Pending { task }]
               inner.follow(Path { pending, scope: copy path.scope, risks: Risks() })
             })
           }
@@ -54,7 +54,7 @@ fn Translator.follow(edit self, take path: Path) -> Value {
 }
 
 fn Translator.schedule(self, take task: Task, edit path: Path) {
-  path.pending.push(Pending { task, fraction: @fraction })
+  path.pending.push(Pending { task, trace: @trace })
 }
 
 fn Translator.perform(edit self, take task: Task, edit path: Path) -> Turn {
@@ -144,7 +144,13 @@ fn Translator.assign(
   span: Span,
   edit path: Path,
 ) {
-  around = @fraction
+  if path.scope.is_top
+      and targets is [:unpack(parts)]
+      and @script.expressions[source].form is :collection(:list | :tuple, items)
+      and items.size == parts.size {
+    return @assign_in_pairs(parts, source, span, edit path)
+  }
+
   var assigned = if targets is [:unpack(_)] and @is_lazy(source, path.scope) {
     @gathered(:tuple, [source], path.scope, span)
   } else {
@@ -155,27 +161,24 @@ fn Translator.assign(
 
   // Otherwise each lookup in a comprehension's list would copy the errors of all its rounds.
   if @is_gathered(source, path.scope) { assigned = without_checks(assigned) }
-
-  // In `SETT, ENDS = 24.5, 4`, each name comes from its own item.
-  if path.scope.is_top
-      and @fraction is not none
-      and targets is [:unpack(parts)]
-      and @script.expressions[source].form is :collection(:list | :tuple, items)
-      and items.size == parts.size {
-    fractions_met = items.map(item => {
-      @fraction = around
-      @constant(item).fraction
-    })
-
-    for at, part in parts {
-      @fraction = fractions_met[at]
-      @bind(part, tables.unpacked(assigned, at, parts.size, span), assigned, span, edit path)
-    }
-
-    return
-  }
-
   for target in targets { @bind(target, assigned, assigned, span, edit path) }
+}
+
+// In `SETT, ENDS = 24.5, 4` at the top, each name comes from its own item.
+fn Translator.assign_in_pairs(
+  edit self,
+  parts: [Target],
+  source: ExpressionId,
+  span: Span,
+  edit path: Path,
+) {
+  (assigned, traces) = @traced_items(source, path.scope)
+  path.risks.keep(assigned, span)
+  has_fractions = traces.any(own => own is not :clear)
+  for at, part in parts {
+    if has_fractions { @resume(traces[at]) }
+    @bind(part, tables.unpacked(assigned, at, parts.size, span), assigned, span, edit path)
+  }
 }
 
 fn Translator.update(
@@ -237,7 +240,7 @@ fn Translator.bind(
 // At the top, a fraction that was met stays with the name until that's read.
 fn Translator.store(edit self, name: Str, take assigned: Value, edit scope: Scope) {
   if scope.is_top {
-    @globals[name] = Binding { value: assigned, fraction: @fraction }
+    @globals[name] = Binding { value: assigned, fraction: @trace.fraction() }
   } else {
     scope.names[name] = Binding { value: assigned }
   }

@@ -19,7 +19,7 @@ import ./value { Binding, Routine, Value }
 import ./tables
 import ./texts
 
-part asides, changes, detours, effort, folds, generators, iterators, statements, walks
+part asides, changes, detours, effort, folds, generators, iterators, statements, traces, walks
 
 // The formula is the one that the design would have without its prints and asserts.
 pub data Pattern {
@@ -59,7 +59,7 @@ type Translator {
   globals: Names = Map(),
   effort: Int = 0,
   next_identity: Identity = 0,
-  fraction: Span? = none,    // One that the constant or the function that's being followed has met.
+  trace: Trace = :clear,     // traces.stet says what this holds.
   is_weaving: Bool = false,  // The top of the file is done, and the function is being followed.
   checks: List<Check> = [],
   open_asides: Int = 0,  // How many prints and asserts are under way.
@@ -89,12 +89,11 @@ pub fn pattern(script: Script, wanted: Str?) -> Pattern {
 
 fn Translator.attempt(edit self, title: Str, span: Span) -> Answer {
   found = @translated(title, span) catch e {
-    // Little can be done with a fraction, so it's to blame for whatever fails after it.
-    if @fraction is some(place) { return :refused(fractions.unsupported(place)) }
+    if e is not Outright(_) and @refused_fraction() is some(problem) { return :refused(problem) }
     return match e {
       TooDeep(_) =>
         :refused(Unsupported { span, what: "code that recurses or branches this deeply" })
-      Unsupported(problem) => :refused(problem)
+      Unsupported(problem) | Outright { problem } => :refused(problem)
       NoPattern(problem) => fail problem
       FaultAt(cause) => fail cause
     }
@@ -139,7 +138,7 @@ fn Translator.translated(edit self, title: Str, span: Span) -> Pattern {
   }
 
   some(some(Binding { value: :routine(routine), fraction })) =
-    @globals.get(title) else fail NoPattern.not_found(title)
+    copy @globals.get(title) else fail NoPattern.not_found(title)
   parameters = routine.function.parameters
   if not (parameters.size - routine.defaults.size <= 2 <= parameters.size) {
     fail NoPattern.wrong_parameters(title)
@@ -159,10 +158,10 @@ fn Translator.translated(edit self, title: Str, span: Span) -> Pattern {
   ]
   if is_swapped { arguments.reverse() }
 
-  @fraction = fraction
+  @meet_name(fraction)
   @is_weaving = true
-  returned = @call(copy routine.value, arguments, [], 0, span)
-  if @fraction is some(place) { fail fractions.unsupported(place) }
+  returned = @call(routine.value, arguments, [], 0, span)
+  if @refused_fraction() is some(problem) { fail problem }
   Pattern {
     title,
     row_name: row.title,
@@ -185,7 +184,7 @@ fn named_axis(parameter: Str) -> Axis? {
 fn Translator.declare(edit self, statement: Statement, at: Size) -> List<Value> {
   match statement.action {
     :define(function) => {
-      defaults = function.defaults.map(id => @constant(id))
+      defaults = function.defaults.map(id => @default_of(id))
       @globals[function.title] = Binding {
         value: :routine(Frozen.of(Routine { function, defaults })),
       }
@@ -197,25 +196,25 @@ fn Translator.declare(edit self, statement: Statement, at: Size) -> List<Value> 
       []
     }
     else => {
-      errors = @run(:lines(@script.top_level, at, at + 1), Scope { is_top: true })
-      @fraction = none
+      line = Task.lines(@script.top_level, at, at + 1)
+      (errors, _) = @traced((edit inner) => inner.run(line, Scope { is_top: true }))
       [errors]
     }
   }
 }
 
-fn Translator.constant(edit self, id: ExpressionId) -> Binding {
-  found = @value_of(id, Scope { is_top: true })
-  Binding { value: found, fraction: @fraction.take() }
+fn Translator.default_of(edit self, id: ExpressionId) -> Binding {
+  (found, own) = @traced((edit inner) => inner.value_of(id, Scope { is_top: true }))
+  Binding { value: found, fraction: own.fraction() }
 }
 
 fn Translator.look_up(edit self, name: Str, scope: Scope, span: Span) -> Value {
-  if @is_builtin(name, scope) { @refuse_builtin(name, span) }
+  if @is_builtin(name, scope) { fail refused_builtin(name, span) }
   own = scope.find(name)
   binding = if own is none { @globals.get(name) } else { own }
   some(some(found)) = binding
     else fail Unsupported { span, what: "a name that the file gives no value here" }
-  @fraction = found.fraction else @fraction
+  @meet_name(found.fraction)
   found.value
 }
 
@@ -224,10 +223,10 @@ fn Translator.is_builtin(self, name: Str, scope: Scope) -> Bool {
   scope.find(name) is none and not @globals.has(name) and @script.builtins.any(own => own == name)
 }
 
-fn Translator.refuse_builtin(edit self, name: Str, span: Span) {
-  @fraction = none  // It would be refused for whole numbers too.
+// It would be refused for whole numbers too, so no fraction is to blame.
+fn refused_builtin(name: Str, span: Span) -> Outright {
   use = if Builtin.from_name(name) is none { "" } else { " outside a call" }
-  fail Unsupported { span, what: "the built-in `{name}`{use}" }
+  Outright { problem: Unsupported { span, what: "the built-in `{name}`{use}" } }
 }
 
 fn Translator.call_by_name(
@@ -249,7 +248,7 @@ fn Translator.call_by_name(
       return found
     }
 
-    @refuse_builtin(name, span)
+    fail refused_builtin(name, span)
   }
 
   given = @values_of(arguments + named.map(argument => argument.1), scope)
@@ -353,11 +352,21 @@ fn Translator.values_of(edit self, ids: [ExpressionId], scope: Scope) -> List<Va
 }
 
 fn Translator.value_of(edit self, id: ExpressionId, scope: Scope) -> Value {
+  @counted_value(id, scope, (edit inner, form, span) => inner.work_out(form, scope, span))
+}
+
+// Counts the steps of working an expression out, and identifies the list if it makes one.
+fn Translator.counted_value<E>(
+  edit self,
+  id: ExpressionId,
+  scope: Scope,
+  work: fn(edit Translator, Form, Span) -> Value fails E,
+) -> Value {
   max_depth 1_000
 
   expression = @script.expressions[id]
   @count_step(expression.span)
-  found = @work_out(expression.form, scope, expression.span)
+  found = work(edit self, expression.form, expression.span)
   @count_result(expression.form, found, scope, expression.span)
   @identified(found)
 }
@@ -376,7 +385,7 @@ fn Translator.work_out(edit self, form: Form, scope: Scope, span: Span) -> Value
   match form {
     :number(n) => value.number(n, span)
     :fraction(fraction) => {
-      @fraction = @fraction else span
+      @meet_fraction(span)
       :fraction(fraction)
     }
     :nothing => :nothing
@@ -387,12 +396,10 @@ fn Translator.work_out(edit self, form: Form, scope: Scope, span: Span) -> Value
       @counted_arithmetic(first, operator, @value_of(right, scope), scope, span)
     }
     :ratio(left, right) => {
-      @fraction = @fraction else span
+      @meet_fraction(span)
       first = @value_of(left, scope)
-      fractions.ratio(first, @value_of(right, scope), span) else {
-        @fraction = span  // A division by zero is quoted itself.
-        fail fractions.unsupported(span)
-      }
+      fractions.ratio(first, @value_of(right, scope), span)
+        else fail Outright { problem: fractions.unsupported(span) }  // It divides by zero.
     }
     :comparison(first, rest) => {
       left = @value_of(first, scope)

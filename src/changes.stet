@@ -72,11 +72,11 @@ fn count_walk(walk: Walk, edit census: Census) {
 fn count_source(source: Source, edit census: Census) {
   match source {
     :table(whole, _, _) => census.add(whole)
-    :ready(steps, _) => for step in steps.value {
-      match step {
+    :ready(events, _) => for event in events.value {
+      match event {
         :item(item) => census.add(item)
         :branch(_, options, _) => for option in options { count_walk(option, edit census) }
-        :check(_) => {}
+        :risk(_) => {}
       }
     }
     :generator(state) => {
@@ -167,8 +167,8 @@ fn Translator.extend_by_one(
   span: Span,
   edit path: Path,
 ) -> Turn {
-  step = @next(edit walk, path.scope, span) else return :go_on
-  if step is :branch(index, options, made_at) {
+  event = @next(edit walk, path.scope, span) else return :go_on
+  if event is :branch(index, options, made_at) {
     return :fork(
       index,
       options.map(option => Task.extension(place, option.then(walk), span)),
@@ -177,7 +177,7 @@ fn Translator.extend_by_one(
   }
 
   @schedule(:extension(place, walk, span), edit path)
-  if step is :check(found) { path.risks.keep(found, span) }
-  if step is :item(item) { @add_item(place, item, span, edit path) }
+  if event is :risk(found) { path.risks.keep(found, span) }
+  if event is :item(item) { @add_item(place, item, span, edit path) }
   :go_on
 }

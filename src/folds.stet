@@ -19,7 +19,7 @@ fn Fold.of_nothing(self, span: Span) -> Value {
 fn Fold.of_item(self, item: Value, span: Span) -> Value {
   match self {
     :sum => item
-    :count => value.number(1, span)  // It's only given finished steps, whose errors are kept.
+    :count => value.number(1, span)  // It's only given finished events, whose errors are kept.
     :any | :all => :number(item.truth(span))
     :max | :min => :number(item.as_node(span))
     :has(wanted) => value.compare(wanted, :equal, item, span)
@@ -99,7 +99,7 @@ fn Translator.next_part(
 ) -> Value? {
   match try @next(edit walk, scope, span) {
     :item(item) => fold.of_item(item, span)
-    :check(found) => value.after([found], fold.of_nothing(span), span)
+    :risk(found) => value.after([found], fold.of_nothing(span), span)
     :branch(index, options, made_at) => {
       cases = List.filled_by(
         options.size,
@@ -131,33 +131,33 @@ fn Fold.until_settled(self, parts: [Value], made: [List<Check>], span: Span) -> 
 
 // A few cases of constants are summed up one by one. That gives a choice among constants, as the
 // tables would if they were written out, so it may be a divisor.
-fn Translator.folded_steps(
+fn Translator.folded_events(
   edit self,
   fold: Fold,
-  steps: [Step],
+  events: [Event],
   scope: Scope,
   span: Span,
   start: [Value] = [],
 ) -> Value {
-  if constant_cases(steps) is none {
-    return @folded(fold, Walk.of_steps(copy steps), scope, span, copy start)
+  if constant_cases(events) is none {
+    return @folded(fold, Walk.of_events(copy events), scope, span, copy start)
   }
 
-  as_table(:tuple, steps, span).for_each_case(span, case => {
+  as_table(:tuple, events, span).for_each_case(span, case => {
     fold.joined(start + tables.items_of(case, span).map(item => fold.of_item(item, span)), span)
   })
 }
 
 const max_cases = 64
 
-// How many tables the steps may give. It's none if there are many, or if an item isn't constant.
-fn constant_cases(steps: [Step]) -> Int? {
+// How many tables the events may give. It's none if there are many, or if an item isn't constant.
+fn constant_cases(events: [Event]) -> Int? {
   var cases = 1
-  for step in steps {
-    if step is :item(item) { _ = try item.constant() }
-    :branch(_, options, _) = step else continue
+  for event in events {
+    if event is :item(item) { _ = try item.constant() }
+    :branch(_, options, _) = event else continue
     var own = 0
-    for option in options { own += try constant_cases(option.finished_steps()) }
+    for option in options { own += try constant_cases(option.finished_events()) }
     cases *= own
     if cases > max_cases { return none }
   }
@@ -167,8 +167,8 @@ fn constant_cases(steps: [Step]) -> Int? {
 
 fn Translator.length(edit self, source: ExpressionId, scope: Scope, span: Span) -> Value {
   var risks = Risks()
-  steps = @all_steps([source], scope, edit risks, span)
-  risks.before(@folded_steps(:count, steps, scope, span))
+  events = @all_events([source], scope, edit risks, span)
+  risks.before(@folded_events(:count, events, scope, span))
 }
 
 fn Translator.sum(edit self, arguments: [ExpressionId], scope: Scope, span: Span) -> Value {
@@ -176,13 +176,13 @@ fn Translator.sum(edit self, arguments: [ExpressionId], scope: Scope, span: Span
   walk = @opened(arguments[0], scope, edit risks)
   start = if arguments is [_, given] { @value_of(given, scope) } else { value.number(0, span) }
   risks.keep(start, span)
-  steps = @finished(walk, scope, edit risks, span)
+  events = @finished(walk, scope, edit risks, span)
   if start.is_numeric() {
-    return risks.before(@folded_steps(:sum, steps, scope, span, [start]))
+    return risks.before(@folded_events(:sum, events, scope, span, [start]))
   }
 
   // Tables are joined, as in `sum(BLOCKS, [])`.
-  risks.before(value.for_each_pair(start, as_table(:tuple, steps, span), span, (first, rest) => {
+  risks.before(value.for_each_pair(start, as_table(:tuple, events, span), span, (first, rest) => {
     if first is not :collection(_, _, _) | :fraction(_) { fail value.misused(span) }
     total([first] + tables.items_of(rest, span), span)
   }))
@@ -197,12 +197,12 @@ fn Translator.extreme(
   span: Span,
 ) -> Value {
   var risks = Risks()
-  steps = @all_steps([source], scope, edit risks, span)
-  if steps.is_empty() { fail value.misused(span) }
-  best = @folded_steps(fold, steps, scope, span)
-  if steps.any(step => step is :item(_)) { return risks.before(best) }
+  events = @all_events([source], scope, edit risks, span)
+  if events.is_empty() { fail value.misused(span) }
+  best = @folded_events(fold, events, scope, span)
+  if events.any(event => event is :item(_)) { return risks.before(best) }
 
-  is_empty = @folded_steps(:count, steps, scope, span).truth(span).negated(span)
+  is_empty = @folded_events(:count, events, scope, span).truth(span).negated(span)
   risks.before(value.choose(is_empty, [best], span))
 }
 

@@ -52,7 +52,7 @@ fn name_parts(target: Target, item: Value, edit names: Names, span: Span) {
   }
 }
 
-fn Translator.generate(edit self, edit state: Generator, outer: Scope) -> Step? {
+fn Translator.generate(edit self, edit state: Generator, outer: Scope) -> Event? {
   var scope = Scope {
     names: replace(edit state.names, Map()),
     outer,
@@ -60,12 +60,12 @@ fn Translator.generate(edit self, edit state: Generator, outer: Scope) -> Step? 
     loops: outer.loops + 1,
   }
 
-  step = @advance(edit state, edit scope, outer)
+  event = @advance(edit state, edit scope, outer)
   state.names = take scope.names
-  step
+  event
 }
 
-fn Translator.advance(edit self, edit state: Generator, edit scope: Scope, outer: Scope) -> Step? {
+fn Translator.advance(edit self, edit state: Generator, edit scope: Scope, outer: Scope) -> Event? {
   from constants
 
   expression = @script.expressions[state.id]
@@ -75,14 +75,14 @@ fn Translator.advance(edit self, edit state: Generator, edit scope: Scope, outer
   loop {
     if state.clause.take() is some(at) {
       match clauses.get(at) {
-        none => return Step.item(@value_of(element, scope))
+        none => return Event.item(@value_of(element, scope))
         some(:over(_, source)) => state.loops.push((at, @walk_of(source, scope)))
         some(:only_if(condition)) => {
           truth = @value_of(condition, scope).truth(span)
           known = truth.constant() else {
             passed = Generator { id: state.id, names: scope.names, loops: [], clause: at + 1 }
             unbind(clauses[at..], edit scope.names)
-            return Step.branch(truth, [Walk {}, Walk.of(:generator(passed))], span)
+            return Event.branch(truth, [Walk {}, Walk.of(:generator(passed))], span)
           }
 
           if known != 0 { state.clause = at + 1 }
@@ -94,19 +94,19 @@ fn Translator.advance(edit self, edit state: Generator, edit scope: Scope, outer
 
     edit innermost = state.loops.last() else return none
     at = innermost.0
-    step = if at == 0 {
+    event = if at == 0 {
       @next(edit innermost.1, outer, span)
     } else {
       @next(edit innermost.1, scope, span)
     }
 
-    match step {
+    match event {
       none => _ = state.loops.pop()
-      some(:check(_)) => return step
+      some(:risk(_)) => return event
       some(:item(item)) => {
         if clauses[at] is :over(target, _) { name_parts(target, item, edit scope.names, span) }
         state.clause = at + 1
-        if item.may_raise() { return Step.check(item) }
+        if item.may_raise() { return Event.risk(item) }
       }
       some(:branch(index, options, made_at)) => {
         walks = options.map(option => Walk.of(:generator(Generator {
@@ -118,7 +118,7 @@ fn Translator.advance(edit self, edit state: Generator, edit scope: Scope, outer
 
         // What these names are left with depends on the crossing.
         unbind(clauses[at..], edit scope.names)
-        return Step.branch(index, walks, made_at)
+        return Event.branch(index, walks, made_at)
       }
     }
   }

@@ -30,7 +30,7 @@ fn Translator.opened_call(
   span: Span,
 ) -> Walk? {
   match (builtin, arguments) {
-    (:list | :tuple, [_]) => Walk.of_steps(@all_steps(arguments, scope, edit risks, span))
+    (:list | :tuple, [_]) => Walk.of_events(@all_events(arguments, scope, edit risks, span))
     (:reversed, [source]) => @opened_table(source, :backward, scope, edit risks)
     (:enumerate, [source] | [source, _]) => {
       walk = @opened(source, scope, edit risks)
@@ -46,16 +46,16 @@ fn Translator.opened_call(
   }
 }
 
-fn Translator.zip_step(edit self, edit zip: Zip, scope: Scope, span: Span) -> Step? {
+fn Translator.zip_event(edit self, edit zip: Zip, scope: Scope, span: Span) -> Event? {
   if zip.walks.is_empty() { return none }
   while zip.row.size < zip.walks.size {
     at = zip.row.size
     match try @next(edit zip.walks[at], scope, span) {
-      :check(found) => return Step.check(found)
+      :risk(found) => return Event.risk(found)
       :item(item) => {
         // It's been worked out, even if a later walk ends.
         zip.row.push(item)
-        if item.may_raise() { return Step.check(item) }
+        if item.may_raise() { return Event.risk(item) }
       }
       :branch(index, options, made_at) => {
         // Which items meet from here on depends on the option, so each gets all that's left.
@@ -66,10 +66,10 @@ fn Translator.zip_step(edit self, edit zip: Zip, scope: Scope, span: Span) -> St
         })
 
         zip.walks.clear()
-        return Step.branch(index, walks, made_at)
+        return Event.branch(index, walks, made_at)
       }
     }
   }
 
-  Step.item(tables.of_items(:tuple, replace(edit zip.row, []), span))
+  Event.item(tables.of_items(:tuple, replace(edit zip.row, []), span))
 }

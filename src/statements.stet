@@ -108,21 +108,21 @@ fn misplaced(span: Span) -> Unsupported {
   Unsupported { span, what: "this kind of statement here" }
 }
 
-// Takes the next step of a `for` loop.
+// Takes the next event of a `for` loop.
 fn Translator.round(edit self, header: Loop, take walk: Walk, span: Span, edit path: Path) -> Turn {
-  step = @next(edit walk, path.scope, span) else {
+  event = @next(edit walk, path.scope, span) else {
     path.scope.loops -= 1
     @schedule(@whole_block(header.otherwise), edit path)
     return :go_on
   }
 
-  match step {
+  match event {
     :branch(index, options, made_at) => return :fork(
       index,
       options.map(option => Task.rounds(header, option.then(walk), span)),
       made_at,
     )
-    :check(found) => {
+    :risk(found) => {
       path.risks.keep(found, span)
       @schedule(:rounds(header, walk, span), edit path)
     }
@@ -160,7 +160,7 @@ fn Translator.assign(
   path.risks.keep(assigned, span)
 
   // Otherwise each lookup in a comprehension's list would copy the errors of all its rounds.
-  if @is_gathered(source, path.scope) { assigned = without_checks(assigned) }
+  if @is_gathered(source, path.scope) { assigned = without_risks(assigned) }
   for target in targets { @bind(target, assigned, assigned, span, edit path) }
 }
 

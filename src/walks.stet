@@ -1,4 +1,4 @@
-// Goes through a table or a generator a step at a time, as Python's iterators do.
+// Goes through a table or a generator an item at a time, as Python's iterators do.
 part of translate
 
 // What's left to go through, with the source that comes next at the end.
@@ -6,38 +6,38 @@ data Walk { sources: List<Source> = [] }
 
 type Source =
   | table(whole: Value, items: Frozen<List<Value>>, at: Size)
-  | ready(Frozen<List<Step>>, at: Size)
+  | ready(Frozen<List<Event>>, at: Size)
   | generator(Generator)
   | zip(Zip)
   | counter(start: Value, count: Int)  // It never ends.
 
-// Whoever takes a step has to keep its errors.
-type Step =
+// What a walk comes to next. Whoever takes it has to keep its errors.
+type Event =
   | item(Value)
-  | check(Value)  // This is worked out on the way, and matters only for its errors.
+  | risk(Value)  // This is worked out on the way, and matters only for its errors.
   | branch(Node, List<Walk>, Span)  // The walk at the index comes next, and then the rest.
 
 fn Walk.of(take source: Source) -> Walk { Walk { sources: [source] } }
 
-fn Walk.of_steps(take steps: List<Step>) -> Walk { Walk.of(:ready(Frozen.of(steps), 0)) }
+fn Walk.of_events(take events: List<Event>) -> Walk { Walk.of(:ready(Frozen.of(events), 0)) }
 
 fn Walk.then(self, rest: Walk) -> Walk { Walk { sources: rest.sources + @sources } }
 
-fn Walk.finished_steps(self) -> [Step] {
-  [:ready(steps, _)] = @sources else panic("a finished walk has its steps ready")
-  steps.value
+fn Walk.finished_events(self) -> [Event] {
+  [:ready(events, _)] = @sources else panic("a finished walk has its events ready")
+  events.value
 }
 
 fn kept_for_later(span: Span) -> Unsupported {
   Unsupported { span, what: "a generator or iterator that isn't gone through on the spot" }
 }
 
-// Starts to go through an expression, with a check for the errors of working it out.
+// Starts to go through an expression, with the errors of working it out as its first event.
 fn Translator.walk_of(edit self, id: ExpressionId, scope: Scope) -> Walk {
   var risks = Risks()
   var walk = @opened(id, scope, edit risks)
   errors = risks.before(:nothing)
-  if errors.may_raise() { walk.sources.extend(Walk.of_steps([:check(errors)]).sources) }
+  if errors.may_raise() { walk.sources.extend(Walk.of_events([:risk(errors)]).sources) }
   walk
 }
 
@@ -56,7 +56,7 @@ fn Translator.opened(edit self, id: ExpressionId, scope: Scope, edit risks: Risk
   match expression.form {
     :generator(_, clauses) => @generator(id, clauses, scope, edit risks)
     :gathered(:list | :tuple, sources) =>
-      Walk.of_steps(@all_steps(sources, scope, edit risks, span))
+      Walk.of_events(@all_events(sources, scope, edit risks, span))
     :conditional(condition, yes, no) => {
       truth = @value_of(condition, scope).truth(span)
       if truth.constant() is some(known) {
@@ -64,7 +64,7 @@ fn Translator.opened(edit self, id: ExpressionId, scope: Scope, edit risks: Risk
       }
 
       arms = [no, yes]
-      Walk.of_steps([
+      Walk.of_events([
         @branch(
           truth,
           2,
@@ -105,7 +105,7 @@ fn Translator.branch<E>(
   edit risks: Risks,
   span: Span,
   option: fn(edit Translator, Size, edit Risks) -> Walk fails E,
-) -> Step {
+) -> Event {
   var walks = List<Walk>(), errors = List<Value>()
   for at in 0..count {
     var own = Risks()
@@ -121,9 +121,9 @@ type Direction = forward | backward
 
 // The table's errors have to be kept already.
 fn through(found: Value, direction: Direction, span: Span) -> Walk {
-  table = without_checks(found)
+  table = without_risks(found)
   match table {
-    :choice(index, options, made_at) => Walk.of_steps([
+    :choice(index, options, made_at) => Walk.of_events([
       :branch(index, options.value.map(option => through(option, direction, span)), made_at),
     ])
     else => through_items(table, tables.in_order(table, span), direction)
@@ -134,7 +134,7 @@ fn through(found: Value, direction: Direction, span: Span) -> Walk {
 fn through_by_length(choice: Value, direction: Direction, span: Span) -> Walk {
   (index, options) = merges.by_length(choice, span)
   walks = options.map(items => through_items(choice, Frozen.of(items), direction))
-  Walk.of_steps([:branch(index, walks, span)])
+  Walk.of_events([:branch(index, walks, span)])
 }
 
 fn through_items(table: Value, take items: Frozen<List<Value>>, direction: Direction) -> Walk {
@@ -143,57 +143,57 @@ fn through_items(table: Value, take items: Frozen<List<Value>>, direction: Direc
 }
 
 // A choice of one only stands for errors.
-fn without_checks(found: Value) -> Value {
+fn without_risks(found: Value) -> Value {
   if found is :choice(_, options, _) and options.size == 1 {
-    without_checks(options.value[0])
+    without_risks(options.value[0])
   } else {
     found
   }
 }
 
 // Returns none once the walk has ended.
-fn Translator.next(edit self, edit walk: Walk, scope: Scope, span: Span) -> Step? {
+fn Translator.next(edit self, edit walk: Walk, scope: Scope, span: Span) -> Event? {
   max_depth 1_000
 
   while edit walk.sources.last() is some(source) {
-    if @step_of(edit source, scope, span) is some(step) { return step }
+    if @event_of(edit source, scope, span) is some(event) { return event }
     _ = walk.sources.pop()
   }
 
   none
 }
 
-fn Translator.step_of(edit self, edit source: Source, scope: Scope, span: Span) -> Step? {
+fn Translator.event_of(edit self, edit source: Source, scope: Scope, span: Span) -> Event? {
   match edit source {
     :table(_, items, at) => {
       item = try items.value.get(at)
       @count_step(span)
       at += 1
-      Step.item(item)
+      Event.item(item)
     }
-    :ready(steps, at) => {
-      step = try steps.value.get(at)
+    :ready(events, at) => {
+      event = try events.value.get(at)
       @count_step(span)
       at += 1
-      step
+      event
     }
     :generator(state) => @generate(edit state, scope)
-    :zip(state) => @zip_step(edit state, scope, span)
+    :zip(state) => @zip_event(edit state, scope, span)
     :counter(start, count) => {
       count += 1
-      Step.item(value.arithmetic(start, :add, value.number(count - 1, span), span))
+      Event.item(value.arithmetic(start, :add, value.number(count - 1, span), span))
     }
   }
 }
 
-// Goes through each source to its end. All the errors are kept, so no step is a check.
-fn Translator.all_steps(
+// Goes through each source to its end. All the errors are kept, so no event is a risk.
+fn Translator.all_events(
   edit self,
   sources: [ExpressionId],
   scope: Scope,
   edit risks: Risks,
   span: Span,
-) -> List<Step> {
+) -> List<Event> {
   sources.flat_map(source => {
     walk = @opened(source, scope, edit risks)
     @finished(walk, scope, edit risks, span)
@@ -206,28 +206,28 @@ fn Translator.finished(
   scope: Scope,
   edit risks: Risks,
   span: Span,
-) -> List<Step> {
+) -> List<Event> {
   max_depth 1_000
 
-  var steps = List<Step>(), size = 0
-  while @next(edit walk, scope, span) is some(step) {
-    match step {
-      :check(found) => risks.keep(found, span)
+  var events = List<Event>(), size = 0
+  while @next(edit walk, scope, span) is some(event) {
+    match event {
+      :risk(found) => risks.keep(found, span)
       :item(item) => {
         risks.keep(item, span)
         size += item.size()
         if size > node.max_size { fail node.too_long(span) }
-        steps.push(step)
+        events.push(event)
       }
-      :branch(index, options, made_at) => steps.push(
+      :branch(index, options, made_at) => events.push(
         @branch(index, options.size, edit risks, made_at, (edit translator, at, edit own) => {
-          Walk.of_steps(translator.finished(options[at], scope, edit own, span))
+          Walk.of_events(translator.finished(options[at], scope, edit own, span))
         })
       )
     }
   }
 
-  steps
+  events
 }
 
 // A list or a tuple of the items of each source.
@@ -239,23 +239,23 @@ fn Translator.gathered(
   span: Span,
 ) -> Value {
   var risks = Risks()
-  steps = @all_steps(sources, scope, edit risks, span)
-  risks.before(as_table(kind, steps, span))
+  events = @all_events(sources, scope, edit risks, span)
+  risks.before(as_table(kind, events, span))
 }
 
 // Each branch multiplies the cases that the table has.
-fn as_table(kind: Collection, steps: [Step], span: Span) -> Value {
+fn as_table(kind: Collection, events: [Event], span: Span) -> Value {
   var table = tables.of_items(kind, [], span), items = List<Value>()
-  for step in steps {
-    match step {
+  for event in events {
+    match event {
       :item(item) => items.push(item)
       :branch(index, options, made_at) => {
         table =
           value.arithmetic(table, :add, tables.of_items(kind, replace(edit items, []), span), span)
-        cases = options.map(option => as_table(kind, option.finished_steps(), span))
+        cases = options.map(option => as_table(kind, option.finished_events(), span))
         table = value.arithmetic(table, :add, value.choose(index, cases, made_at), span)
       }
-      :check(_) => panic("a finished walk has no checks")
+      :risk(_) => panic("a finished walk has no risks")
     }
   }
 

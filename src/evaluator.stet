@@ -1,48 +1,52 @@
-// Works one formula out at many crossings. Turning it into steps means reading all of it, which a
-// long table or a few crossings wouldn't repay. So that's tried once the crossings have cost as
-// much, and now and then after that, with a limit on the steps that grows with their cost.
+// Works one formula out at many crossings. Turning it into instructions means reading all of it,
+// which a long table or a few crossings wouldn't repay. So that's tried once the crossings have
+// cost as much, and now and then after that, with a limit on the instructions that grows with their
+// cost.
 import ./formula { FaultAt, Formula, Point, machine_value, meets_fault, value }
-import ./steps { Steps }
+import ./instructions { Instructions }
 
-// A crossing of fewer parts than this is quicker without steps.
+// A crossing of fewer parts than this is quicker without instructions.
 const min_parts = 16
 
-// A new step may be made for each time that this many parts have been worked out.
-const parts_per_step = 256
+// A new instruction may be made for each time that this many parts have been worked out.
+const parts_per_instruction = 256
 
 // Each try comes after this many times the crossings of the one before.
 const backoff = 8
 
 pub type Evaluator {
   pub readonly formula: Formula,
-  steps: Steps? = none,
-  crossings: Int = 0,  // How many have been worked out without steps.
+  instructions: Instructions? = none,
+  crossings: Int = 0,  // How many have been worked out without instructions.
   next_try: Int = 1,
 }
-  claim @steps is not some(steps) or steps.gives(0, @formula)
+  claim @instructions is not some(instructions) or instructions.gives(0, @formula)
 
 pub fn Evaluator.new(formula: Formula) -> Evaluator { Evaluator { formula } }
 
 pub inline fn Evaluator.value_at(edit self, row: Int, column: Int) -> Int? {
   claim result == machine_value(@formula, Point { row, column })
 
-  if @steps is none and @crossings == @next_try { @try_steps() }
-  if edit @steps is some(steps) { return steps.value_at(0, row, column) }
+  if @instructions is none and @crossings == @next_try { @try_instructions() }
+  if edit @instructions is some(instructions) { return instructions.value_at(0, row, column) }
 
   @crossings += 1
   @formula.evaluate(row, column) catch _ { none }
 }
 
-fn Evaluator.try_steps(edit self) {
+fn Evaluator.try_instructions(edit self) {
   cost = cost_of(@formula)
   if cost.per_crossing < min_parts { return }
 
   spent = @crossings * cost.per_crossing
-  if spent >= cost.parts { @steps = Steps.of([@formula], spent / parts_per_step) }
+  if spent >= cost.parts {
+    @instructions = Instructions.of([@formula], spent / parts_per_instruction)
+  }
+
   @next_try = max(@crossings * backoff, cost.parts.ceil_div(cost.per_crossing))
 }
 
-// Steps have no places in the file, so it takes the formula itself to say what a fault is.
+// Instructions have no places in the file, so it takes the formula itself to say what a fault is.
 pub fn Evaluator.evaluate(edit self, row: Int, column: Int) -> Int {
   claim if succeeds { value(@formula, Point { row, column }) == result }
   claim if fails cause { meets_fault(@formula, Point { row, column }, cause) }

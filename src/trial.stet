@@ -4,7 +4,7 @@ import ./evaluator { Evaluator }
 import ./formula { Formula, Point, machine_value }
 import ./kinds { Kinds, all_alike }
 import ./period { Period }
-import ./steps { Steps }
+import ./instructions { Instructions }
 import ./terms { Term }
 import ./trim { Trimmed }
 
@@ -59,7 +59,8 @@ fn kinds_by(term: Term, cycle: Period, height: Period) -> Kinds {
 // The designer's formula has a value everywhere. But a use may have none where a condition skips
 // it.
 fn refined_by(take sorted: Kinds, uses: [Formula], height: Period) -> Kinds {
-  var steps = Steps.of(uses, Int.max_value()) else panic("there's no limit on the steps")
+  var instructions =
+    Instructions.of(uses, Int.max_value()) else panic("there's no limit on the instructions")
 
   // The rows are taken a band at a time, so that a column's values are about as many as its rows.
   band = height.ceil_div(uses.size)
@@ -68,7 +69,7 @@ fn refined_by(take sorted: Kinds, uses: [Formula], height: Period) -> Kinds {
     sorted = sorted.refined(column => {
       var values = List<Int?>()
       for row in top..min(top + band, height) {
-        for use in 0..uses.size { values.push(steps.value_at(use, row, column)) }
+        for use in 0..uses.size { values.push(instructions.value_at(use, row, column)) }
       }
 
       values

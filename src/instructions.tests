@@ -7,13 +7,14 @@ fn squared(rounds: Int) -> Formula {
   found
 }
 
-test "a part is one step, however often it's used, and in whichever formula" {
-  steps = Steps.of([squared(12), squared(3), squared(12)], 25) else panic("expected 25 steps")
-  expect steps.all.size == 25
-  expect Steps.of([squared(12)], 24) is none
+test "a part is one instruction, however often it's used, and in whichever formula" {
+  instructions = Instructions.of([squared(12), squared(3), squared(12)], 25)
+    else panic("expected 25 instructions")
+  expect instructions.all.size == 25
+  expect Instructions.of([squared(12)], 24) is none
 }
 
-test "steps give each formula's value, or none at a fault, in any order" (
+test "instructions give each formula's value, or none at a fault, in any order" (
   crossings: List<(i8, i8)>,
 ) {
   formulas = [
@@ -23,11 +24,11 @@ test "steps give each formula's value, or none at a fault, in any order" (
     binary(squared(3), :multiply, number(1 << 56)),
     column(),
   ]
-  var steps = Steps.of(formulas, 99) else panic("expected few steps")
+  var instructions = Instructions.of(formulas, 99) else panic("expected few instructions")
   for (down, across) in crossings {
     for which, formula in formulas {
       plain: Int? = formula.evaluate(down / 32, across / 32) catch _ { none }
-      expect steps.value_at(which, down / 32, across / 32) == plain
+      expect instructions.value_at(which, down / 32, across / 32) == plain
     }
   }
 }

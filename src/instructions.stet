@@ -1,44 +1,44 @@
-// Formulas as a list of steps. A name stands for a copy of its formula, so a loop can make
-// thousands of copies of one part. Here they're all one step, which is worked out once at a
+// Formulas as a list of instructions. A name stands for a copy of its formula, so a loop can make
+// thousands of copies of one part. Here they're all one instruction, which is worked out once at a
 // crossing.
 import ./formula {
   Axis, Formula, Operator, Point, machine_operation, machine_value, place, position_in,
 }
 
-part proofs/steps
+part proofs/instructions
 
-type Operand = number(Int) | position(Axis) | step(Size)
+type Operand = number(Int) | position(Axis) | instruction(Size)
 
-// A step's operands are among the steps before it.
-type Step = binary(Operator, Operand, Operand) | pick(Operand, List<Operand>)
+// An instruction's operands are among the instructions before it.
+type Instruction = binary(Operator, Operand, Operand) | pick(Operand, List<Operand>)
 
-// What a step came to, at the last crossing that needed it.
+// What an instruction came to, at the last crossing that needed it.
 data Known { row: Int, column: Int, number: Int }
 
 // There's an answer for each formula.
-pub type Steps { all: List<Step>, answers: List<Operand>, known: List<Known?> }
+pub type Instructions { all: List<Instruction>, answers: List<Operand>, known: List<Known?> }
   claim is_ordered(@all) and is_up_to_date(@known, @all)
   claim every answer in @answers { is_among(answer, @all.size) }
 
 // The formula at `which` has these values.
-pub spec fn Steps.gives(self, which: Int, formula: Formula) -> Bool {
+pub spec fn Instructions.gives(self, which: Int, formula: Formula) -> Bool {
   0 <= which < @answers.size and stands_for(@answers[which], @all, formula)
 }
 
-// Returns none if it would take more steps than `most`.
-pub fn Steps.of(formulas: [Formula], most: Int) -> Steps? {
-  claim if result is some(steps) {
-    every which, formula in formulas { steps.gives(which, formula) }
+// Returns none if it would take more instructions than `most`.
+pub fn Instructions.of(formulas: [Formula], most: Int) -> Instructions? {
+  claim if result is some(instructions) {
+    every which, formula in formulas { instructions.gives(which, formula) }
   }
 
   var list = Listing { most }
   answers = try list.add_all(formulas)
-  Steps { known: List.filled(list.all.size, none), all: take list.all, answers }
+  Instructions { known: List.filled(list.all.size, none), all: take list.all, answers }
 }
 
-type Listing { all: List<Step> = [], places: Map<Step, Size> = Map(), most: Int }
+type Listing { all: List<Instruction> = [], places: Map<Instruction, Size> = Map(), most: Int }
   claim is_ordered(@all)
-  claim every step, at in @places { at < @all.size and @all[at] == step }
+  claim every instruction, at in @places { at < @all.size and @all[at] == instruction }
 
 fn Listing.add_all(edit self, formulas: [Formula]) -> List<Operand>? {
   claim extends(@all, old @all)
@@ -50,12 +50,12 @@ fn Listing.add_all(edit self, formulas: [Formula]) -> List<Operand>? {
   operands
 }
 
-// Adds each of the formula's parts that isn't a step yet.
+// Adds each of the formula's parts that isn't an instruction yet.
 fn Listing.add(edit self, formula: Formula) -> Operand? {
   claim extends(@all, old @all)
   claim if result is some(operand) { stands_for(operand, @all, formula) }
 
-  step: Step = match formula.shape {
+  instruction: Instruction = match formula.shape {
     :number(n) => return Operand.number(n)
     :position(axis) => return Operand.position(axis)
     :binary(operator, left, right) => {
@@ -68,17 +68,17 @@ fn Listing.add(edit self, formula: Formula) -> Operand? {
     }
   }
 
-  // The step is right for the list as it is, and stays so whether it's found there or added.
+  // The instruction is right for the list as it is, and stays so whether it's found there or added.
   spec earlier = @all
-  prove is_step_for(step, earlier, formula)
-  at = @places.get_or_insert(step, @all.size)
-  if at == @all.size { @all.push(step) }
-  proof placed_step(earlier, @all, at, formula)
-  if @all.size > @most { none } else { Operand.step(at) }
+  prove is_instruction_for(instruction, earlier, formula)
+  at = @places.get_or_insert(instruction, @all.size)
+  if at == @all.size { @all.push(instruction) }
+  proof placed_instruction(earlier, @all, at, formula)
+  if @all.size > @most { none } else { Operand.instruction(at) }
 }
 
 // The value of the formula at `which`.
-pub fn Steps.value_at(edit self, which: Size, row: Int, column: Int) -> Int? {
+pub fn Instructions.value_at(edit self, which: Size, row: Int, column: Int) -> Int? {
   claim every formula: Formula {
     if @gives(which, formula) { result == machine_value(formula, Point { row, column }) }
   }
@@ -92,7 +92,7 @@ pub fn Steps.value_at(edit self, which: Size, row: Int, column: Int) -> Int? {
 
 inline fn work_out(
   operand: Operand,
-  all: [Step],
+  all: [Instruction],
   edit known: [Known?],
   row: Int,
   column: Int,
@@ -103,15 +103,16 @@ inline fn work_out(
   match operand {
     :number(n) => n
     :position(axis) => if axis is :row { row } else { column }
-    :step(at) if known[at] is some(last) and last.row == row and last.column == column =>
+    :instruction(at) if known[at] is some(last) and last.row == row and last.column == column =>
       last.number
-    :step(at) => take_step(at, all, edit known, row, column)
+    :instruction(at) => carry_out(at, all, edit known, row, column)
   }
 }
 
-fn take_step(at: Size, all: [Step], edit known: [Known?], row: Int, column: Int) -> Int? {
+fn carry_out(at: Size, all: [Instruction], edit known: [Known?], row: Int, column: Int) -> Int? {
   proved require is_ordered(all), is_up_to_date(known, all), at < all.size
-  claim result == meaning(:step(at), all, Point { row, column }) and is_up_to_date(known, all)
+  claim result == meaning(:instruction(at), all, Point { row, column })
+    and is_up_to_date(known, all)
 
   number = match all[at] {
     :binary(operator, left, right) => {

@@ -44,7 +44,7 @@ pub fn Builtin.call(self, arguments: [Value], span: Span) -> Value {
 
 pub fn extreme(operands: [Value], operator: Operator, span: Span) -> Value {
   if operands.is_empty() { fail misused(span) }
-  :number(tables.combined(operands.map(operand => operand.as_node(span)), operator, span))
+  :number(node.combined(operands.map(operand => operand.as_node(span)), operator, span))
 }
 
 fn integer(case: Value, span: Span) -> Value {

@@ -2,16 +2,16 @@
 part of translate
 
 // Where a list is held, as in `TIE[i]`. It may be a different list in each case of a choice.
-data Place { name: Text, keys: List<Value>, lists: List<Identity> }
+data Holder { name: Text, keys: List<Value>, lists: List<Identity> }
 
 // `held` is what the statement itself holds, such as the item that's added.
-fn Translator.place_of(
+fn Translator.holder_of(
   edit self,
   id: ExpressionId,
   held: Value,
   span: Span,
   edit path: Path,
-) -> Place {
+) -> Holder {
   found = @value_of(id, path.scope)
   path.risks.keep(found, span)
   identities = lists.identities(found, span)
@@ -20,7 +20,7 @@ fn Translator.place_of(
   var keys = List<Value>(), table = id
   loop {
     match @script.expressions[table].form {
-      :variable(name) => return Place { name, keys: keys.reversed(), lists: identities }
+      :variable(name) => return Holder { name, keys: keys.reversed(), lists: identities }
       :subscript(outer, index) => {
         keys.push(@value_of(index, path.scope))
         table = outer
@@ -102,12 +102,12 @@ fn count_extension(walk: Walk, edit census: Census) {
   }
 }
 
-fn Translator.change(edit self, place: Place, wanted: Change, span: Span, edit scope: Scope) {
-  if place.lists.is_empty() { return }  // Looking it up has raised.
+fn Translator.change(edit self, holder: Holder, wanted: Change, span: Span, edit scope: Scope) {
+  if holder.lists.is_empty() { return }  // Looking it up has raised.
   edit names = if scope.is_top { @globals } else { scope.names }
-  edit bound = names[place.name]
+  edit bound = names[holder.name]
   edit binding = bound else panic("the list was found under this name")
-  lists.change(edit binding.value, place.keys, wanted, span)
+  lists.change(edit binding.value, holder.keys, wanted, span)
   tables.require_size(binding.value, span)
   if scope.is_top { binding.fraction = @trace.fraction() }
 }
@@ -122,12 +122,12 @@ fn Translator.assign_item(
   edit path: Path,
 ) {
   :subscript(table, index) = @script.expressions[id].form else panic("expected a subscript")
-  place = @place_of(table, held, span, edit path)
+  holder = @holder_of(table, held, span, edit path)
   at = @value_of(index, path.scope).fixed() else fail lists.varying_index(span)
 
   // It raises wherever reading the item would.
   path.risks.keep(@value_of(id, path.scope), span)
-  @change(place, :assign(at, item), span, edit path.scope)
+  @change(holder, :assign(at, item), span, edit path.scope)
 }
 
 fn Translator.append(
@@ -137,14 +137,14 @@ fn Translator.append(
   span: Span,
   edit path: Path,
 ) {
-  place = @place_of(table, :nothing, span, edit path)
-  @add_item(place, @value_of(source, path.scope), span, edit path)
+  holder = @holder_of(table, :nothing, span, edit path)
+  @add_item(holder, @value_of(source, path.scope), span, edit path)
 }
 
-fn Translator.add_item(edit self, place: Place, item: Value, span: Span, edit path: Path) {
+fn Translator.add_item(edit self, holder: Holder, item: Value, span: Span, edit path: Path) {
   path.risks.keep(item, span)
-  @refuse_shared(place.lists, item, path, span)
-  @change(place, :append(item), span, edit path.scope)
+  @refuse_shared(holder.lists, item, path, span)
+  @change(holder, :append(item), span, edit path.scope)
 }
 
 // The items are added one at a time, since a generator may read the list as it grows.
@@ -155,14 +155,14 @@ fn Translator.extend(
   span: Span,
   edit path: Path,
 ) {
-  place = @place_of(table, :nothing, span, edit path)
+  holder = @holder_of(table, :nothing, span, edit path)
   walk = @opened(source, path.scope, edit path.risks)
-  @schedule(:extension(place, walk, span), edit path)
+  @schedule(:extension(holder, walk, span), edit path)
 }
 
 fn Translator.extend_by_one(
   edit self,
-  place: Place,
+  holder: Holder,
   take walk: Walk,
   span: Span,
   edit path: Path,
@@ -171,13 +171,13 @@ fn Translator.extend_by_one(
   if event is :branch(index, options, made_at) {
     return :fork(
       index,
-      options.map(option => Task.extension(place, option.then(walk), span)),
+      options.map(option => Task.extension(holder, option.then(walk), span)),
       made_at,
     )
   }
 
-  @schedule(:extension(place, walk, span), edit path)
+  @schedule(:extension(holder, walk, span), edit path)
   if event is :risk(found) { path.risks.keep(found, span) }
-  if event is :item(item) { @add_item(place, item, span, edit path) }
+  if event is :item(item) { @add_item(holder, item, span, edit path) }
   :go_on
 }

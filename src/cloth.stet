@@ -7,9 +7,9 @@ import ./formula { Axis, FaultAt, Formula, Point, meets_fault }
 // cycle that the smallest repeat doesn't have.
 pub data Cloth { design: read Draft, derived: Tile, axis: Axis }
 
-pub data Place { row: Int, column: Int }
+pub data Crossing { row: Int, column: Int }
 
-pub const origin = Place { row: 0, column: 0 }
+pub const origin = Crossing { row: 0, column: 0 }
 
 spec fn Cloth.agrees(self, formula: Formula, point: Point) -> Bool {
   crossing(formula, point) == drawn(@design, point)
@@ -22,27 +22,27 @@ pub spec fn Cloth.is_drawn_by(self, formula: Formula) -> Bool {
 }
 
 // The formula's crossing isn't the cloth's, or can't be worked out.
-spec fn Cloth.is_flaw(self, formula: Formula, place: Place) -> Bool {
-  point = Point { row: place.row, column: place.column }
+spec fn Cloth.is_flaw(self, formula: Formula, at: Crossing) -> Bool {
+  point = Point { row: at.row, column: at.column }
   not @agrees(formula, point) or any cause: FaultAt { meets_fault(formula, point, cause) }
 }
 
 pub spec fn Cloth.is_spoiled_by(self, formula: Formula) -> Bool {
-  any place: Place { @is_flaw(formula, place) }
+  any at: Crossing { @is_flaw(formula, at) }
 }
 
-pub fn Cloth.has_flaw_at(self, edit changed: Evaluator, place: Place) -> Bool {
-  claim if result { @is_flaw(changed.formula, place) }
+pub fn Cloth.has_flaw_at(self, edit changed: Evaluator, at: Crossing) -> Bool {
+  claim if result { @is_flaw(changed.formula, at) }
   claim if not result {
-    @agrees(changed.formula, Point { row: place.row, column: place.column })
+    @agrees(changed.formula, Point { row: at.row, column: at.column })
   }
 
-  number = changed.evaluate(place.row, place.column) catch _ { return true }
-  (number != 0) != @design.is_on_top(place.row, place.column)
+  number = changed.evaluate(at.row, at.column) catch _ { return true }
+  (number != 0) != @design.is_on_top(at.row, at.column)
 }
 
 // Searches onward from `suspect`, and leaves the flaw there. The next one is often at or near it.
-pub fn Cloth.has_flaw(self, formula: Formula, edit suspect: Place) -> Bool {
+pub fn Cloth.has_flaw(self, formula: Formula, edit suspect: Crossing) -> Bool {
   claim if result { @is_spoiled_by(formula) } else { @is_drawn_by(formula) }
 
   var changed = Evaluator(formula)
@@ -62,21 +62,21 @@ spec fn Cloth.agrees_across(self, formula: Formula, position: Int) -> Bool {
 }
 
 // Searches the columns, or the rows, from `first` up to `end`.
-fn Cloth.find_flaw(self, edit changed: Evaluator, first: Int, end: Int) -> Place? {
-  claim if result is some(place) { @is_flaw(changed.formula, place) }
+fn Cloth.find_flaw(self, edit changed: Evaluator, first: Int, end: Int) -> Crossing? {
+  claim if result is some(at) { @is_flaw(changed.formula, at) }
   claim if result is none {
     every position in first..end { @agrees_across(changed.formula, position) }
   }
 
   for position in first..end {
     for across in 0..(if @axis is :row { @derived.width } else { @derived.height }) {
-      place = if @axis is :row {
-        Place { row: position, column: across }
+      at = if @axis is :row {
+        Crossing { row: position, column: across }
       } else {
-        Place { row: across, column: position }
+        Crossing { row: across, column: position }
       }
 
-      if @has_flaw_at(edit changed, place) { return place }
+      if @has_flaw_at(edit changed, at) { return at }
     }
   }
 

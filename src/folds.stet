@@ -202,7 +202,7 @@ fn Translator.extreme(
   best = @folded_events(fold, events, scope, span)
   if events.any(event => event is :item(_)) { return risks.before(best) }
 
-  is_empty = @folded_events(:count, events, scope, span).truth(span).negated(span)
+  is_empty = @folded_events(:count, events, scope, span).truth(span).logical_not(span)
   risks.before(value.choose(is_empty, [best], span))
 }
 

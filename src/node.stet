@@ -184,10 +184,10 @@ pub fn Node.truth(self) -> Node {
     every point: Point { result.at(point) == truth_of(@at(point)) }
   }
 
-  if @is_index_below(2) { self } else { @negated(@formula.span).negated(@formula.span) }
+  if @is_index_below(2) { self } else { @logical_not(@formula.span).logical_not(@formula.span) }
 }
 
-pub fn Node.negated(self, span: Span) -> Node {
+pub fn Node.logical_not(self, span: Span) -> Node {
   claim if succeeds {
     every point: Point {
       result.at(point) == applied(1, :subtract, truth_of(@at(point)))
@@ -282,4 +282,23 @@ fn masked(operand: Node, mask: Node, span: Span) -> Node {
   }
 
   binary(operand, :bits(:both), mask, span)
+}
+
+// Splits the operands in halves, so that a long table doesn't make a deep formula.
+pub fn combined(operands: [Node], operator: Operator, span: Span) -> Node {
+  require not operands.is_empty()
+  claim if succeeds and operator is :then {
+    every point: Point {
+      (result.at(point) is none) == any operand in operands { operand.at(point) is none }
+    }
+  }
+
+  if operands.size == 1 { return operands[0] }
+  half = operands.size / 2
+  binary(
+    combined(operands[..half], operator, span),
+    operator,
+    combined(operands[half..], operator, span),
+    span,
+  )
 }

@@ -5,7 +5,7 @@ part of translate
 type Task =
   | lines(BlockId, at: Size, end: Size)
   | rounds(Loop, Walk, Span)
-  | extension(Place, Walk, Span)
+  | extension(Holder, Walk, Span)
 
 // At the top, the trace has what the `for`s and `if`s around the task have met.
 data Pending { task: Task, trace: Trace = :clear }
@@ -65,7 +65,7 @@ fn Translator.perform(edit self, take task: Task, edit path: Path) -> Turn {
       @execute(@script.blocks[block][at], edit path)
     }
     :rounds(header, walk, span) => @round(header, walk, span, edit path)
-    :extension(place, walk, span) => @extend_by_one(place, walk, span, edit path)
+    :extension(holder, walk, span) => @extend_by_one(holder, walk, span, edit path)
   }
 }
 
@@ -197,7 +197,7 @@ fn Translator.update(
   }
 
   if operator is :add and before.may_be(:list) {
-    // Python assigns the list back to its place, and a tuple refuses that.
+    // Python assigns the list back to its holder, and a tuple refuses that.
     if @script.expressions[current].form is :subscript(table, _)
         and @value_of(table, path.scope).may_be(:tuple) {
       fail lists.not_a_list(span)

@@ -23,7 +23,7 @@ COMPARISONS = {
     ast.LtE: Comparison.at_most, ast.Gt: Comparison.greater, ast.GtE: Comparison.at_least,
     ast.In: Comparison.inside, ast.NotIn: Comparison.outside,
 }
-UNARY = {ast.UAdd: Unary.plus, ast.USub: Unary.minus, ast.Invert: Unary.invert, ast.Not: Unary.negate}
+UNARY = {ast.UAdd: Unary.plus, ast.USub: Unary.minus, ast.Invert: Unary.invert, ast.Not: Unary.logical_not}
 COLLECTIONS = {ast.List: Collection.list, ast.Tuple: Collection.tuple, ast.Set: Collection.set}
 METHODS = {"split": Method.split, "splitlines": Method.splitlines, "strip": Method.strip}
 BUILTINS = [name for name in dir(builtins) if not name.startswith("_")] + ["__import__"]

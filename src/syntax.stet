@@ -83,7 +83,7 @@ pub type Form =
 pub type Clause = over(Target, ExpressionId) | only_if(ExpressionId)
 pub type Collection = list | tuple | set | range
 pub type Method = split | splitlines | strip
-pub type Unary = plus | minus | invert | negate
+pub type Unary = plus | minus | invert | logical_not
 pub type Logic = both | either
 
 pub type Arithmetic =

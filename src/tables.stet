@@ -216,7 +216,11 @@ fn equal_cases(left: Value, right: Value, span: Span) -> Node {
     (:collection(kind, a, _), :collection(other, b, _)) if kind == other and kind is not :set => {
       if a.size != b.size { return node.flag(false, span) }
       matches = List.filled_by(a.size, at => equal(a.value[at], b.value[at], span))
-      if matches.is_empty() { node.flag(true, span) } else { combined(matches, :minimum, span) }
+      if matches.is_empty() {
+        node.flag(true, span)
+      } else {
+        node.combined(matches, :minimum, span)
+      }
     }
     else => fail Unsupported { span, what: "a comparison of these kinds of value" }
   }
@@ -239,7 +243,7 @@ pub fn has(table: Value, wanted: Value, span: Span) -> Node {
 fn has_member(members: [Value], wanted: Value, span: Span) -> Value {
   if members.is_empty() { return value.after([wanted], value.number(0, span), span) }
   search.narrowed(members, wanted, span, (places, sought) => {
-    Value.number(combined(places.map(at => equal(sought, members[at], span)), :maximum, span))
+    Value.number(node.combined(places.map(at => equal(sought, members[at], span)), :maximum, span))
   })
 }
 
@@ -249,23 +253,4 @@ fn has_part(whole: Value, wanted: Value, span: Span) -> Value {
       else fail Unsupported { span, what: "a search in something that may not be a table" }
     Value.number(node.flag(text.contains(part), span))
   })
-}
-
-// Splits the operands in halves, so that a long table doesn't make a deep formula.
-pub fn combined(operands: [Node], operator: Operator, span: Span) -> Node {
-  require not operands.is_empty()
-  claim if succeeds and operator is :then {
-    every point: Point {
-      (result.at(point) is none) == any operand in operands { operand.at(point) is none }
-    }
-  }
-
-  if operands.size == 1 { return operands[0] }
-  half = operands.size / 2
-  node.binary(
-    combined(operands[..half], operator, span),
-    operator,
-    combined(operands[half..], operator, span),
-    span,
-  )
 }

@@ -489,7 +489,7 @@ fn Translator.chain(
   (comparison, next) = links[0]
   if links.size == 1 and comparison is :inside | :outside and @is_lazy(next, scope) {
     is_found = @search(left, next, scope, span)
-    return if comparison is :inside { is_found } else { value.unary(:negate, is_found, span) }
+    return if comparison is :inside { is_found } else { value.unary(:logical_not, is_found, span) }
   }
 
   right = @value_of(next, scope)

@@ -1,5 +1,5 @@
 // Takes out of a formula what never shows in the cloth, so that it gets no blame.
-import ./cloth { Cloth, Place, origin }
+import ./cloth { Cloth, Crossing, origin }
 import ./draft { weaves }
 import ./evaluator { Evaluator }
 import ./formula { Formula, Point, value }
@@ -74,7 +74,7 @@ pub fn trimmed(formula: Formula, cloth: Cloth) -> Trimmed {
   var current = held
   var cycles: List<Period> =
     List.filled_by(found.size, at => if needed_at[at] is none { 1 } else { found[at].period })
-  var suspects = needed_at.map(place => place else origin)
+  var suspects = needed_at.map(suspect => suspect else origin)
 
   // One cut can make way for another, so this goes on until a whole round finds none.
   loop {
@@ -99,23 +99,27 @@ pub fn trimmed(formula: Formula, cloth: Cloth) -> Trimmed {
 }
 
 // Holds all the terms still, and at each flaw lets go of those that it takes to mend it. Returns
-// the formula with the rest held, and the place where each term was let go. This reads the tile
+// the formula with the rest held, and the crossing where each term was let go. This reads the tile
 // about twice, where trying the terms one by one could read it once for each.
-fn hold_idle_terms(formula: Formula, found: [Term], cloth: Cloth) -> (Formula, List<Place?>) {
+fn hold_idle_terms(formula: Formula, found: [Term], cloth: Cloth) -> (Formula, List<Crossing?>) {
   proved require cloth.is_drawn_by(formula)
   claim cloth.is_drawn_by(result.0)
 
-  var needed_at: List<Place?> = List.filled(found.size, none), place = origin
+  var needed_at: List<Crossing?> = List.filled(found.size, none), suspect = origin
   loop {
     var held = formula
     for at, term in found {
       if needed_at[at] is not none { continue }
       var cut = Evaluator(term.cut(held, cloth.axis, 1))
-      if cloth.has_flaw_at(edit cut, place) { needed_at[at] = place } else { held = cut.formula }
+      if cloth.has_flaw_at(edit cut, suspect) {
+        needed_at[at] = suspect
+      } else {
+        held = cut.formula
+      }
     }
 
     if not needed_at.has(none) { return (formula, needed_at) }
-    if not cloth.has_flaw(held, edit place) { return (held, needed_at) }
+    if not cloth.has_flaw(held, edit suspect) { return (held, needed_at) }
   }
 }
 
@@ -124,7 +128,7 @@ fn shortest_cut(
   cycle: Period,
   formula: Formula,
   cloth: Cloth,
-  edit suspect: Place,
+  edit suspect: Crossing,
 ) -> (Period, Formula)? {
   claim if result is some((_, cut)) { cloth.is_drawn_by(cut) }
   claim if result is none { needs_cycle(term, cycle, formula, cloth) }

@@ -208,7 +208,7 @@ pub fn after(earlier: [Value], take wanted: Value, span: Span) -> Value {
   risks = earlier.map(value => value.numbers_only(span)).filter(risk => risk.may_raise)
   if risks.is_empty() { return wanted }
 
-  errors = tables.combined(risks, :then, span)
+  errors = node.combined(risks, :then, span)
   if wanted is :number(own) and own.constant() is none {
     return :number(node.binary(errors, :then, own, span))
   }
@@ -346,7 +346,7 @@ spec fn unary_in_python(operator: Unary, operand: Int?) -> Int? {
     :plus => n
     :minus => -n
     :invert => -(n + 1)
-    :negate => as_flag(n == 0)
+    :logical_not => as_flag(n == 0)
   }
 }
 
@@ -362,7 +362,7 @@ pub fn unary(operator: Unary, operand: Value, span: Span) -> Value {
     :minus => arithmetic(number(0, span), :subtract, operand, span)
     :invert if not operand.is_numeric() => fail not_a_number(span)
     :invert => arithmetic(number(-1, span), :subtract, operand, span)
-    :negate => :number(operand.truth(span).negated(span))
+    :logical_not => :number(operand.truth(span).logical_not(span))
   }
 }
 
@@ -395,13 +395,13 @@ pub fn compare(left: Value, comparison: Comparison, right: Value, span: Span) ->
 
   :number(match comparison {
     :equal => tables.equal(left, right, span)
-    :unequal => tables.equal(left, right, span).negated(span)
+    :unequal => tables.equal(left, right, span).logical_not(span)
     :less => less(left, right, span)
-    :at_least => less(left, right, span).negated(span)
+    :at_least => less(left, right, span).logical_not(span)
     :greater => less(right, left, span)
-    :at_most => less(right, left, span).negated(span)
+    :at_most => less(right, left, span).logical_not(span)
     :inside => tables.has(right, left, span)
-    :outside => tables.has(right, left, span).negated(span)
+    :outside => tables.has(right, left, span).logical_not(span)
   })
 }
 

@@ -1,6 +1,5 @@
 import ./cloth { Cloth }
 import ./finding
-import ./formula { Axis }
 import ./syntax { Parser }
 import ./translate
 import ./trim
@@ -10,7 +9,7 @@ fn blamed(expression: Str, measure: finding.Measure, limit: Int) -> Text {
   script = Parser.parse("def pattern(row, col): return {expression}")
   design = translate.pattern(script, none).formula
   :woven(derived, found) = finding.examine(design, 1_000_000) else panic("expected a repeat")
-  axis: Axis = if measure is :height { :row } else { :column }
+  axis = measure.axis()
   shown = trim.trimmed(design, Cloth { design: found, derived, axis })
   blame = match measure {
     :width => for_length(shown.cycles, found.tile.width, limit)

@@ -10,6 +10,11 @@ pub data Loom { width: Limit?, height: Limit?, frames: Limit? }
 
 pub type Measure = width | height | frames
 
+// Frames are counted along the columns.
+pub fn Measure.axis(self) -> Axis {
+  if self is :height { :row } else { :column }
+}
+
 pub type Finding =
   | woven(derived: Tile, Draft)
   | unevaluated(Tile)  // It has too many crossings.

@@ -3,6 +3,7 @@ import cli
 import io
 import system
 import ./checks
+import ./complaints
 import ./draft { BadCrossing }
 import ./finding { Limit, Loom }
 import ./formula { FaultAt }
@@ -29,13 +30,7 @@ Options is cli.Cli { file as "FILE", function as "--function NAME" }
 fn examine(file: [u8], options: Options) -> Report {
   script = Parser.parse(file) catch e { return broken(invalid_python(e)) }
   loom = Loom { width: options.width, height: options.height, frames: options.frames }
-  request = Request {
-    source: script.source,
-    loom,
-    shows_draft: options.draft,
-    max_crossings: options.max_crossings,
-  }
-
+  request = Request { source: script.source, loom, shows_draft: options.draft }
   pattern = translate.pattern(script, options.function) catch e {
     return match e {
       Unsupported(problem) => request.unsupported(problem)
@@ -50,7 +45,8 @@ fn examine(file: [u8], options: Options) -> Report {
     return request.failed_check(problem)
   }
 
-  request.report(pattern, found)
+  against = complaints.about(found, pattern.formula, loom, options.max_crossings)
+  request.report(pattern, found, against)
 }
 
 fn broken(take text: Text) -> Report { Report { verdict: :broken, text } }

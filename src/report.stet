@@ -1,18 +1,15 @@
-// Words a finding for the designer.
+// Words a finding, and the complaints about it, for the designer.
 import printf
 import unicode
-import ./blame { Blame }
 import ./checks { Problem }
-import ./cloth { Cloth }
-import ./draft { BadCrossing, Draft, Tile, weaves }
-import ./finding { Excess, Finding, Limit, Loom, Measure, is_within }
+import ./complaints { Complaint }
+import ./draft { BadCrossing, Draft, Tile }
+import ./finding { Excess, Finding, Loom, Measure, is_within }
 import ./formula { Axis, Formula, Span }
 import ./node { Unsupported }
-import ./period { Obstacle, Period }
-import ./terms { Term }
+import ./period { Obstacle }
+import ./terms
 import ./translate { Pattern }
-import ./trial { Trials }
-import ./trim { Trimmed }
 
 const max_quoted_chars = 60
 
@@ -25,14 +22,14 @@ pub table Verdict | exit_code: u8 {
 
 pub data Report { verdict: Verdict, text: Text }
 
-pub data Request { source: Str, loom: Loom, shows_draft: Bool, max_crossings: Limit }
+pub data Request { source: Str, loom: Loom, shows_draft: Bool }
 
 pub fn Request.unsupported(self, problem: Unsupported) -> Report {
   @unknown(problem.span, "The derivation can't follow {problem.what}.")
 }
 
-pub fn Request.report(self, pattern: Pattern, found: Finding) -> Report {
-  proved require if found is :woven(_, design) { weaves(design, pattern.formula) }
+pub fn Request.report(self, pattern: Pattern, found: Finding, against: [Complaint]) -> Report {
+  proved require if found is :woven(_, design) { against.is_empty() == is_within(@loom, design) }
 
   // Only a design that was woven gets a verdict on its size, and that follows the loom's limits.
   claim (result.verdict is :fits) == (found is :woven(_, design) and is_within(@loom, design))
@@ -42,57 +39,41 @@ pub fn Request.report(self, pattern: Pattern, found: Finding) -> Report {
     == (found is :faulty(bad) and bad.cause.fault is :zero_divisor | :bad_index)
 
   match found {
-    :woven(derived, design) => @woven(pattern, derived, design)
-    :unevaluated(derived) => @unevaluated(pattern, derived)
+    :woven(derived, design) => @woven(pattern, derived, design, against)
+    :unevaluated(derived) => @unevaluated(pattern, derived, against)
     :underived(axis, obstacle) => @underived(axis, obstacle)
     :faulty(bad) => @faulty(bad)
   }
 }
 
-fn Request.woven(self, pattern: Pattern, derived: Tile, design: Draft) -> Report {
-  proved require weaves(design, pattern.formula)
-
+fn Request.woven(
+  self,
+  pattern: Pattern,
+  derived: Tile,
+  design: Draft,
+  against: [Complaint],
+) -> Report {
   var sections: List<Text> = [
     heading(pattern, derived)
       + "Repeat: {dimensions(design.tile)}\nFrames: {design.lifts.size.with_commas()}\n",
   ]
   sections.extend(@term_table(pattern.formula))
   if @shows_draft { sections.push(drawing(design)) }
-
-  excesses = @loom.excesses(design)
-  var by_axis = Map<Axis, Trimmed>()
-  for excess in excesses {
-    axis = axis_of(excess.measure)
-    if not by_axis.has(axis) {
-      by_axis[axis] = trim.trimmed(pattern.formula, Cloth { design, derived, axis })
-    }
-
-    sections.push(@complaint(by_axis[axis], derived, design.tile, excess))
-  }
-
-  if excesses.is_empty() and @loom != Loom { width: none, height: none, frames: none } {
+  sections.extend(against.map(complaint => @complaint(complaint)))
+  if against.is_empty() and @loom != Loom { width: none, height: none, frames: none } {
     sections.push("It fits the loom.\n")
   }
 
-  Report {
-    verdict: if excesses.is_empty() { :fits } else { :too_large },
-    text: sections.join("\n"),
-  }
+  Report { verdict: if against.is_empty() { :fits } else { :too_large }, text: sections.join("\n") }
 }
 
-fn Request.unevaluated(self, pattern: Pattern, derived: Tile) -> Report {
+fn Request.unevaluated(self, pattern: Pattern, derived: Tile, against: [Complaint]) -> Report {
   text = heading(pattern, derived)
     + "Repeat: not reduced, since the tile has more crossings than --max-crossings allows\n"
     + "Frames: not counted\n"
-  used = trim.without_unused(pattern.formula)
-  bound = Tile { width: shorter_period(used, :column), height: shorter_period(used, :row) }
-  warnings = Measure.all.filter_map(measure => @warning(used, bound, measure))
+  warnings = against.map(complaint => @warning(complaint))
   sections = [text] + @term_table(pattern.formula) + warnings
   Report { verdict: :unknown, text: sections.join("\n") }
-}
-
-fn shorter_period(used: Formula, axis: Axis) -> Period {
-  period.derive(used, axis) catch _ { panic("leaving out unused values can only shorten a period") }
 }
 
 fn Request.underived(self, axis: Axis, obstacle: Obstacle) -> Report {
@@ -174,72 +155,54 @@ fn Request.term_table(self, formula: Formula) -> List<Text> {
   [unicode.format_table(distinct(rows), [:right])]
 }
 
-fn Request.complaint(self, found: Trimmed, derived: Tile, repeat: Tile, excess: Excess) -> Text {
-  needed = excess.needed.with_commas()
-  limit = excess.limit.with_commas()
-  match excess.measure {
-    :width => "Too wide: {needed} columns, and the loom allows {limit}.\n" + @cycles_at_fault(
-      found.terms,
-      blame.for_length(found.cycles, repeat.width, excess.limit),
-      :column,
-    )
-    :height => "Too tall: {needed} rows, and the loom allows {limit}.\n" + @cycles_at_fault(
-      found.terms,
-      blame.for_length(found.cycles, repeat.height, excess.limit),
-      :row,
-    )
-    :frames => "Too many frames: {needed}, and the loom has {limit}.\n"
-      + @kinds_at_fault(found, derived, excess.limit)
+table too_much(measure: Measure) -> Str {
+  :width  => "wide"
+  :height => "tall"
+  :frames => "many frames"
+}
+
+// For a limit that a woven design passes.
+fn Request.complaint(self, complaint: Complaint) -> Text {
+  Excess { measure, needed, limit } = complaint.excess
+  title = "Too {too_much(measure)}"
+  match measure {
+    :width | :height =>
+      "{title}: {threads(needed, measure.axis())}, and the loom allows {limit.with_commas()}.\n"
+        + @named_cycles(complaint)
+    :frames => "{title}: {needed.with_commas()}, and the loom has {limit.with_commas()}.\n"
+      + @named_kinds(complaint)
   }
 }
 
-// Frames are counted along the columns.
-fn axis_of(measure: Measure) -> Axis {
-  if measure is :height { :row } else { :column }
+// For a limit that a tile which wasn't evaluated may pass.
+fn Request.warning(self, complaint: Complaint) -> Text {
+  Excess { measure, needed, limit } = complaint.excess
+  doubt = "It may {if measure is :frames { "need" } else { "be" }} too {too_much(measure)}"
+  "{doubt}: up to {needed.with_commas()}, and the limit is {limit.with_commas()}.\n"
+    + @named_cycles(complaint)
 }
 
-// A tile that wasn't evaluated only bounds the repeat. It needs at most a frame for each column.
-fn Request.warning(self, formula: Formula, bound: Tile, measure: Measure) -> Text? {
-  doubt = match measure {
-    :width => "be too wide"
-    :height => "be too tall"
-    :frames => "need too many frames"
-  }
-
-  axis = axis_of(measure)
-  limit = try @loom.limit(measure)
-  if bound.along(axis) <= limit { return none }
-  found = terms.along(formula, axis)
-  "It may {doubt}: up to {bound.along(axis).with_commas()}, and the limit is {limit.with_commas()}.\n"
-    + @cycles_at_fault(
-      found,
-      blame.for_length(found.map(term => term.period), bound.along(axis), limit),
-      axis,
-    )
-}
-
-fn Request.cycles_at_fault(self, all: [Term], found: Blame, axis: Axis) -> Text {
-  var lines = found.culprits.map(
-    culprit => "  {@quote(all[culprit.term].span)} brings a cycle of {threads(culprit.size, axis)}.\n"
+fn Request.named_cycles(self, complaint: Complaint) -> Text {
+  axis = complaint.excess.measure.axis()
+  var lines = complaint.named.map(
+    term => "  {@quote(term.span)} brings a cycle of {threads(term.size, axis)}.\n"
   )
-  if found.others > 1 {
-    lines.push("  The other terms come to {threads(found.others, axis)}.\n")
+  if complaint.others > 1 {
+    lines.push("  The other terms come to {threads(complaint.others, axis)}.\n")
   }
 
   distinct(lines).join("")
 }
 
-fn Request.kinds_at_fault(self, shown: Trimmed, derived: Tile, limit: Limit) -> Text {
-  var trials = Trials(shown, derived, @max_crossings)
-  found = blame.for_frames(edit trials, limit)
-  var lines = found.culprits.map(
-    culprit => "  {@quote(shown.terms[culprit.term].span)} makes {culprit.size.with_commas()} kinds of column.\n"
+fn Request.named_kinds(self, complaint: Complaint) -> Text {
+  var lines = complaint.named.map(
+    term => "  {@quote(term.span)} makes {term.size.with_commas()} kinds of column.\n"
   )
-  if found.others > 1 {
-    lines.push("  The other terms need at most {found.others.with_commas()} frames.\n")
+  if complaint.others > 1 {
+    lines.push("  The other terms need at most {complaint.others.with_commas()} frames.\n")
   }
 
-  if trials.is_cut_short {
+  if complaint.is_cut_short {
     lines.push("  Counting stopped at --max-crossings, so some of these may need fewer frames.\n")
   }
 

@@ -1,18 +1,8 @@
 // These tests run the real main, and the real Python parser, on a simulated machine.
-import server/scenarios { CommandResult, run_command, write_file }
+import server/scenarios { CommandResult, run_command }
+import ./designs { cant_follow, function_of, refused, returning, unknown_at, unwrapped, weave }
 
-fn with_tool(scene: fn()) { scenarios.run(main, autostart: false, scene) }
-
-fn weave(source: Str, options: Str = "") -> CommandResult {
-  write_file("design.py", source)
-  run_command("design.py {options}")
-}
-
-fn returning(expression: Str) -> Text { "def pattern(row, col):\n    return {expression}\n" }
-
-fn refused(message: Str) -> CommandResult {
-  CommandResult { exit_code: 2, stderr: "weave: {message}\n" }
-}
+pub fn with_tool(scene: fn()) { scenarios.run(main, autostart: false, scene) }
 
 test "a design is reduced, threaded and drawn" with scenarios {
   expected = """
@@ -55,15 +45,9 @@ test "a design fits at each limit, and not below it" with scenarios {
 }
 
 test "a formula with no derivable repeat is unknown, however regular it looks" with scenarios {
-  expected = """
-    Repeat: unknown
-      line 2: `col < 1000000`
-      This uses a value that changes with the column, and that no remainder wraps around.
-
-    """
   with_tool(() => {
     expect weave(returning("(row + col) % 2 and col < 1000000"))
-      == CommandResult { exit_code: 3, stdout: expected }
+      == unknown_at(2, "col < 1000000", unwrapped(:column))
     for expression in [
       "math.cos(math.pi * col) > 0",
       "row / 2 % 2",
@@ -228,16 +212,9 @@ test "each kind of fault is told with its own place" with scenarios {
         "col % 2**62 + col % 3",
         "Deriving this takes numbers past 64 bits.",
       ),
-      (
-        "col % 2 or row < 9",
-        "row < 9",
-        "This uses a value that changes with the row, and that no remainder wraps around.",
-      ),
+      ("col % 2 or row < 9", "row < 9", unwrapped(:row)),
     ] {
-      expect weave(returning(expression)) == CommandResult {
-        exit_code: 3,
-        stdout: "Repeat: unknown\n  line 2: `{part}`\n  {reason}\n",
-      }
+      expect weave(returning(expression)) == unknown_at(2, part, reason)
     }
   })
 }
@@ -323,10 +300,7 @@ test "two parameters that name the same axis are refused" with scenarios {
 const sett_notes =
   "SETT = 24.5\nINCHES = 1200 / SETT\nYARN = \{\"count\": 2.5, \"fibre\": \"wool\"}\n"
 
-fn for_fractions(line: Int, code: Str) -> CommandResult {
-  reason = "The derivation can't follow arithmetic with fractions."
-  CommandResult { exit_code: 3, stdout: "Repeat: unknown\n  line {line}: `{code}`\n  {reason}\n" }
-}
+const with_fractions = cant_follow("arithmetic with fractions")
 
 test "a note of the sett doesn't matter to a twill that never reads it" with scenarios {
   expected = """
@@ -349,16 +323,19 @@ test "a note of the sett doesn't matter to a twill that never reads it" with sce
 
 test "a constant that's read is traced to its own fraction" with scenarios {
   with_tool(() => {
-    expect weave(sett_notes + returning("int(col / INCHES) % 2")) == for_fractions(1, "24.5")
-    expect weave(sett_notes + returning("col % len(YARN)")) == for_fractions(3, "2.5")
-    expect weave(sett_notes + returning("row / 2.0 % 2")) == for_fractions(5, "row / 2.0")
+    expect weave(sett_notes + returning("int(col / INCHES) % 2"))
+      == unknown_at(1, "24.5", with_fractions)
+    expect weave(sett_notes + returning("col % len(YARN)")) == unknown_at(3, "2.5", with_fractions)
+    expect weave(sett_notes + returning("row / 2.0 % 2"))
+      == unknown_at(5, "row / 2.0", with_fractions)
   })
 }
 
 test "a fraction that can't be worked out gives no repeat, though it isn't read" with scenarios {
   with_tool(() => {
     for code in ["1200 / 0", "1200 / (SETT - 24.5)"] {
-      expect weave("{sett_notes}PICKS = {code}\n" + returning("col % 2")) == for_fractions(4, code)
+      expect weave("{sett_notes}PICKS = {code}\n" + returning("col % 2"))
+        == unknown_at(4, code, with_fractions)
     }
   })
 }
@@ -406,20 +383,14 @@ test "a chosen mask may come before the column" with scenarios {
   })
 }
 
-const worked_out = "The derivation can't follow a divisor, mask or shift that isn't a constant or a choice among constants."
-
-fn unknown_at(code: Str, reason: Str) -> CommandResult {
-  CommandResult { exit_code: 3, stdout: "Repeat: unknown\n  line 2: `{code}`\n  {reason}\n" }
-}
+const worked_out =
+  cant_follow("a divisor, mask or shift that isn't a constant or a choice among constants")
 
 test "a shift that's worked out is unknown for that reason" with scenarios {
   with_tool(() => {
-    expect weave(returning("col >> row % 3 & 1")) == unknown_at("col >> row % 3", worked_out)
+    expect weave(returning("col >> row % 3 & 1")) == unknown_at(2, "col >> row % 3", worked_out)
   })
 }
-
-const unwrapped =
-  "This uses a value that changes with the column, and that no remainder wraps around."
 
 test "a worked-out divisor, mask or shift is blamed just for what it has to wrap" with scenarios {
   operator = each("%", "//", ">>", "&")
@@ -437,11 +408,11 @@ test "a worked-out divisor, mask or shift is blamed just for what it has to wrap
       ("(col ^ row)", "col ^ row", worked_out),
       ("((col ^ row) // 3)", "col ^ row", worked_out),
       ("(col if row % 2 else 0)", "col if row % 2 else 0", worked_out),
-      ("(col < 4)", "col < 4", unwrapped),
-      ("[1, 0][col * col]", "col * col", unwrapped),
-      ("((col ^ row) % 3)", "col ^ row", unwrapped),
+      ("(col < 4)", "col < 4", unwrapped(:column)),
+      ("[1, 0][col * col]", "col * col", unwrapped(:column)),
+      ("((col ^ row) % 3)", "col ^ row", unwrapped(:column)),
     ] {
-      expect weave(returning("({operand} {operator} {amount}) % 3")) == unknown_at(part, reason)
+      expect weave(returning("({operand} {operator} {amount}) % 3")) == unknown_at(2, part, reason)
     }
   })
 }
@@ -450,7 +421,7 @@ test "a constant divisor, mask or shift isn't called worked out" with scenarios 
   code =
     each("col // 2", "col & -2", "-2 & col", "col >> 70", "col >> -1", "col & [-1, 2][row % 2]")
   with_tool(() => {
-    expect weave(returning(code)).stdout.ends_with("{unwrapped}\n")
+    expect weave(returning(code)).stdout.ends_with("{unwrapped(:column)}\n")
   })
 }
 
@@ -512,27 +483,25 @@ test "a term is let off if it fits once another has been" with scenarios {
   })
 }
 
-fn cant_follow(code: Str, what: Str) -> CommandResult {
-  unknown_at(code, "The derivation can't follow {what}.")
-}
-
 test "another built-in is named, whatever its arguments are" with scenarios {
   with_tool(() => {
     for code in ["pow(2, col, 5)", "round(col / 2)", "sorted([1], key=abs)", "map(int, '01')"] {
-      expect weave(returning(code)) == cant_follow(code, "the built-in `{code.cut('(').0}`")
+      expect weave(returning(code))
+        == unknown_at(2, code, cant_follow("the built-in `{code.cut('(').0}`"))
     }
 
     expect weave("def f(row, col):\n  return print(col)")
-      == cant_follow("print(col)", "the built-in `print`")
-    expect weave(returning("[pow][0]")) == cant_follow("pow", "the built-in `pow`")
-    expect weave(returning("[abs][0]")) == cant_follow("abs", "the built-in `abs` outside a call")
+      == unknown_at(2, "print(col)", cant_follow("the built-in `print`"))
+    expect weave(returning("[pow][0]")) == unknown_at(2, "pow", cant_follow("the built-in `pow`"))
+    expect weave(returning("[abs][0]"))
+      == unknown_at(2, "abs", cant_follow("the built-in `abs` outside a call"))
     expect weave(returning("power(2)"))
-      == cant_follow("power(2)", "a name that the file gives no value here")
+      == unknown_at(2, "power(2)", cant_follow("a name that the file gives no value here"))
   })
 }
 
 test "a `while` loop is unknown" with scenarios {
-  expected = cant_follow("while n: n -= 1", "a `while` loop")
+  expected = unknown_at(2, "while n: n -= 1", cant_follow("a `while` loop"))
   with_tool(() => {
     expect weave("def f(row, n):\n  while n: n -= 1") == expected
     expect weave("n = 3\nwhile n: n -= 1\n" + returning("1")) == expected
@@ -723,14 +692,9 @@ test "rows that are all one list can't be changed" with scenarios {
     def pattern(row, col):
         return GRID[row % 4][col % 4]
     """
-  expected = """
-    Repeat: unknown
-      line 3: `GRID[i][i] = 1`
-      The derivation can't follow a change to a shared list.
-
-    """
   with_tool(() => {
-    expect weave(source) == CommandResult { exit_code: 3, stdout: expected }
+    expect weave(source)
+      == unknown_at(3, "GRID[i][i] = 1", cant_follow("a change to a shared list"))
   })
 }
 
@@ -741,14 +705,9 @@ test "one crossing never affects another" with scenarios {
         SEEN.append(0)
         return (len(SEEN) + row) % 2
     """
-  expected = """
-    Repeat: unknown
-      line 3: `SEEN.append(0)`
-      The derivation can't follow a change to a shared list.
-
-    """
   with_tool(() => {
-    expect weave(source) == CommandResult { exit_code: 3, stdout: expected }
+    expect weave(source)
+      == unknown_at(3, "SEEN.append(0)", cant_follow("a change to a shared list"))
   })
 }
 
@@ -865,14 +824,8 @@ test "a print doesn't hide why a repeat is unknown" with scenarios {
             return (row + col) % 2
         return (row + col) % 4 < 2
     """
-  expected = """
-    Repeat: unknown
-      line 3: `col < 4`
-      This uses a value that changes with the column, and that no remainder wraps around.
-
-    """
   with_tool(() => {
-    expect weave(source) == CommandResult { exit_code: 3, stdout: expected }
+    expect weave(source) == unknown_at(3, "col < 4", unwrapped(:column))
   })
 }
 
@@ -885,21 +838,13 @@ test "what can't be followed in a print is quoted itself" with scenarios {
     def pattern(row, col):
         return RUN[col % 4] == row % 4
     """
-  expected = """
-    Repeat: unknown
-      line 2: `sorted(RUN)`
-      The derivation can't follow the built-in `sorted`.
-
-    """
   with_tool(() => {
-    expect weave(source) == CommandResult { exit_code: 3, stdout: expected }
+    expect weave(source) == unknown_at(2, "sorted(RUN)", cant_follow("the built-in `sorted`"))
   })
 }
 
 // A twill, after the lines of the function's body.
-fn twill_after(lines: Str) -> Text {
-  "def pattern(row, col):\n  {lines.replace("\n", "\n  ")}\n  return (row + col) % 4 < 2\n"
-}
+fn twill_after(lines: Str) -> Text { function_of("{lines}\nreturn (row + col) % 4 < 2") }
 
 test "a print that can't raise changes nothing in the report" with scenarios {
   with_tool(() => {
@@ -928,11 +873,10 @@ test "a print that would raise gives no repeat" with scenarios {
 
 test "a print that may raise, for all that can be told, is unknown" with scenarios {
   with_tool(() => {
-    expect weave(twill_after("print([0, 1][col])")) == unknown_at(
-      "[0, 1][col]",
-      "This uses a value that changes with the column, and that no remainder wraps around.",
-    )
+    expect weave(twill_after("print([0, 1][col])"))
+      == unknown_at(2, "[0, 1][col]", unwrapped(:column))
     expect weave(twill_after("print(1 // (col % 17))"), "--max-crossings 16") == unknown_at(
+      2,
       "print(1 // (col % 17))",
       "Checking this for errors takes more crossings than --max-crossings allows.",
     )
@@ -1009,10 +953,7 @@ test "an assert that fails at some crossing gives no repeat" with scenarios {
 test "an assert about an edge is unknown, since the cloth has none" with scenarios {
   with_tool(() => {
     for code in ["col >= 0", "col < 1000000"] {
-      expect weave(twill_after("assert {code}")) == unknown_at(
-        code,
-        "This uses a value that changes with the column, and that no remainder wraps around.",
-      )
+      expect weave(twill_after("assert {code}")) == unknown_at(2, code, unwrapped(:column))
     }
   })
 }
@@ -1105,8 +1046,9 @@ test "a fraction and a growing list are printed at the top" with scenarios {
 test "an f-string with a format, or outside a print or an assert, is unknown" with scenarios {
   with_tool(() => {
     expect weave("SETT = 24.5\nprint(SETT, f'\{SETT:.1f}')\n" + returning("1"))
-      == cant_follow(`f'{SETT:.1f}'`, "this kind of expression")
-    expect weave(twill_after(`x = f'{col}'`)) == cant_follow(`f'{col}'`, "this kind of expression")
+      == unknown_at(2, `f'{SETT:.1f}'`, cant_follow("this kind of expression"))
+    expect weave(twill_after(`x = f'{col}'`))
+      == unknown_at(2, `f'{col}'`, cant_follow("this kind of expression"))
   })
 }
 
@@ -1142,14 +1084,12 @@ test "a file that has a main block and sets its own `__name__` is unknown" with 
     def pattern(row, col):
         return (row + col) % N < 2
     """
-  expected = """
-    Repeat: unknown
-      line 1: `__name__ = "__main__"`
-      The derivation can't follow a file that has a main block and sets its own `__name__`.
-
-    """
   with_tool(() => {
-    expect weave(source) == CommandResult { exit_code: 3, stdout: expected }
+    expect weave(source) == unknown_at(
+      1,
+      `__name__ = "__main__"`,
+      cant_follow("a file that has a main block and sets its own `__name__`"),
+    )
   })
 }
 
@@ -1368,7 +1308,7 @@ test "of two functions, only the one that reads what comes from a fraction is un
     """
   with_tool(() => {
     expect weave(source, "--function plain") == CommandResult { stdout: expected }
-    expect weave(source, "--function heavy") == for_fractions(2, "1.5")
+    expect weave(source, "--function heavy") == unknown_at(2, "1.5", with_fractions)
   })
 }
 
@@ -1397,7 +1337,7 @@ test "in an assignment of several items at the top, each name comes from its own
   with_tool(() => {
     expect weave(notes + returning("col % B")).exit_code == 0
     for (name, line, code) in [("A", 1, "0.5"), ("C", 1, "1.5"), ("E", 2, "2.5"), ("F", 1, "0.5")] {
-      expect weave(notes + returning("len([{name}])")) == for_fractions(line, code)
+      expect weave(notes + returning("len([{name}])")) == unknown_at(line, code, with_fractions)
     }
   })
 }
@@ -1406,12 +1346,15 @@ test "a fraction is blamed for what's refused after it, unless whole numbers wou
     with scenarios {
   with_tool(() => {
     for (line, expected) in [
-      ("A, B = 0.5, missing", for_fractions(2, "0.5")),
-      ("A = [0.5, 1.5, SETT, 2.5, missing]", for_fractions(1, "24.5")),
-      ("if len([0.5]): print(missing)", for_fractions(2, "0.5")),
-      ("print(0.5, missing)", cant_follow("missing", "a name that the file gives no value here")),
-      ("A, B = 0.5, round(1)", cant_follow("round(1)", "the built-in `round`")),
-      ("A, B = 0.5, SETT / 0", for_fractions(2, "SETT / 0")),
+      ("A, B = 0.5, missing", unknown_at(2, "0.5", with_fractions)),
+      ("A = [0.5, 1.5, SETT, 2.5, missing]", unknown_at(1, "24.5", with_fractions)),
+      ("if len([0.5]): print(missing)", unknown_at(2, "0.5", with_fractions)),
+      (
+        "print(0.5, missing)",
+        unknown_at(2, "missing", cant_follow("a name that the file gives no value here")),
+      ),
+      ("A, B = 0.5, round(1)", unknown_at(2, "round(1)", cant_follow("the built-in `round`"))),
+      ("A, B = 0.5, SETT / 0", unknown_at(2, "SETT / 0", with_fractions)),
     ] {
       expect weave("SETT = 24.5\n{line}\n" + returning("1")) == expected
     }

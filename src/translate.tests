@@ -1,20 +1,5 @@
+import ./designs { expect_same, function_of, pattern_of, returning, row_of }
 import ./period
-import ./syntax { Parser }
-
-fn pattern_of(source: Str, wanted: Str? = none) -> Pattern { pattern(Parser.parse(source), wanted) }
-
-// The first eight crossings of a row.
-fn row_of(source: Str, row: Int = 0) -> Text {
-  found = pattern_of(source)
-  var drawn = ""
-  for column in 0..8 {
-    drawn.add(if found.formula.evaluate(row, column) != 0 { "#" } else { "." })
-  }
-
-  drawn
-}
-
-fn returning(expression: Str) -> Text { "def f(row, col): return {expression}" }
 
 test "expressions have Python's meaning" {
   expect row_of(returning("(col - row) % 4 < 2"), 1) == ".##..##."
@@ -117,7 +102,7 @@ test "the function is the one that's named, the only one, or `pattern`" {
 }
 
 test "endless recursion and a flood of branches are unsupported" {
-  expect pattern_of(returning("col == 0 or f(row, col - 1)")) fails Unsupported { .. }
+  expect pattern_of(returning("col == 0 or pattern(row, col - 1)")) fails Unsupported { .. }
   branches = "  if col % 7 == 1: row += 1\n".repeat(40)
   expect pattern_of("def f(row, col):\n{branches}  return row % 2") fails Unsupported { .. }
 }
@@ -248,14 +233,6 @@ test "a name that Python wouldn't take for an argument is unsupported" {
   expect pattern_of(with_steps + "def pattern(row, col): return {call}") fails Unsupported { .. }
 }
 
-// Fails unless the two expressions are equal in the first eight columns of the first four rows.
-fn expect_same(built: Str, written: Str, prelude: Str = "") {
-  for row in 0..4 {
-    expect row_of("{prelude}\ndef pattern(row, col): return ({built}) == ({written})", row)
-      == "########"
-  }
-}
-
 test "slices have Python's meaning" {
   (built, written) = each(
     ("[0, 1, 2, 3][-2:0:-1]", "[2, 1]"),
@@ -315,11 +292,6 @@ test "a method that Python would refuse, or any other, is unsupported" {
     "'a'.upper()",
   )
   expect pattern_of(returning(expression)) fails Unsupported { .. }
-}
-
-// The body's lines aren't indented yet.
-fn function_of(body: Str) -> Text {
-  "def pattern(row, col):\n  " + body.replace("\n", "\n  ") + "\n"
 }
 
 test "a loop goes through each kind of table, or a choice of them" {

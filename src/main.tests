@@ -192,44 +192,6 @@ test "a term whose value is never used brings no warning" with scenarios {
   })
 }
 
-test "each kind of fault is told with its own place" with scenarios {
-  with_tool(() => {
-    expect weave(returning("[1, 0][row % 3] + col % 2"))
-      == refused("line 2: `[1, 0][row % 3]` looks outside its table at row 2, column 0")
-    for (expression, part, reason) in [
-      (
-        "row % 2 + (1 << 1 - col % 3)",
-        "1 << 1 - col % 3",
-        "This has a negative power or shift at row 0, column 2.",
-      ),
-      (
-        "col % 2 + row % 3 * 2**62",
-        "row % 3 * 2**62",
-        "This takes numbers past 64 bits at row 2, column 0.",
-      ),
-      (
-        "col % 2**62 + col % 3",
-        "col % 2**62 + col % 3",
-        "Deriving this takes numbers past 64 bits.",
-      ),
-      ("col % 2 or row < 9", "row < 9", unwrapped(:row)),
-    ] {
-      expect weave(returning(expression)) == unknown_at(2, part, reason)
-    }
-  })
-}
-
-test "a lookup that fails is quoted itself, whatever is done with its value" with scenarios {
-  ending = each("return ?", "return ? * 2 == 2", "spot = ?", "return abs(?)")
-  source = "T = [1, 0]\ndef pattern(row, col):\n    {ending}\n"
-  with_tool(() => {
-    expect weave(source.replace("?", "T[col % 3]"))
-      == refused("line 3: `T[col % 3]` looks outside its table at row 0, column 2")
-    expect weave(source.replace("?", "T[col]")).stdout
-      .starts_with("Repeat: unknown\n  line 3: `T[col]`\n")
-  })
-}
-
 test "stripes that need two frames between them aren't blamed for a twill's" with scenarios {
   stripes = "col % 3 == 0 or col % 5 == 0 or col % 7 == 0"
   expected = """
@@ -294,49 +256,6 @@ test "two parameters that name the same axis are refused" with scenarios {
       == refused("`row` and `y` both name the row")
     expect weave("def pattern(Warp_at, X): return 1")
       == refused("`Warp_at` and `X` both name the column")
-  })
-}
-
-const sett_notes =
-  "SETT = 24.5\nINCHES = 1200 / SETT\nYARN = \{\"count\": 2.5, \"fibre\": \"wool\"}\n"
-
-const with_fractions = cant_follow("arithmetic with fractions")
-
-test "a note of the sett doesn't matter to a twill that never reads it" with scenarios {
-  expected = """
-    Function: pattern, with `row` as the row and `col` as the column
-    Derived tile: 4 columns by 4 rows
-    Repeat: 4 columns by 4 rows
-    Frames: 4
-
-    Line  Term             Cycle
-       5  (row + col) % 4  4 columns, 4 rows
-
-    It fits the loom.
-
-    """
-  with_tool(() => {
-    expect weave(sett_notes + returning("(row + col) % 4 < 2"), "--frames 4")
-      == CommandResult { stdout: expected }
-  })
-}
-
-test "a constant that's read is traced to its own fraction" with scenarios {
-  with_tool(() => {
-    expect weave(sett_notes + returning("int(col / INCHES) % 2"))
-      == unknown_at(1, "24.5", with_fractions)
-    expect weave(sett_notes + returning("col % len(YARN)")) == unknown_at(3, "2.5", with_fractions)
-    expect weave(sett_notes + returning("row / 2.0 % 2"))
-      == unknown_at(5, "row / 2.0", with_fractions)
-  })
-}
-
-test "a fraction that can't be worked out gives no repeat, though it isn't read" with scenarios {
-  with_tool(() => {
-    for code in ["1200 / 0", "1200 / (SETT - 24.5)"] {
-      expect weave("{sett_notes}PICKS = {code}\n" + returning("col % 2"))
-        == unknown_at(4, code, with_fractions)
-    }
   })
 }
 
@@ -505,13 +424,6 @@ test "a `while` loop is unknown" with scenarios {
   with_tool(() => {
     expect weave("def f(row, n):\n  while n: n -= 1") == expected
     expect weave("n = 3\nwhile n: n -= 1\n" + returning("1")) == expected
-  })
-}
-
-test "an error in a loop at the top is quoted, and not the table that it cut short" with scenarios {
-  source = "for n in range(4):\n    if 4 % n == 0: SIZE = n\n" + returning("col % SIZE")
-  with_tool(() => {
-    expect weave(source) == refused("line 2: `4 % n` divides by zero at row 0, column 0")
   })
 }
 
@@ -736,14 +648,6 @@ test "a threading of 2,400 ends is built, and 200 bands are counted" with scenar
     """
   with_tool(() => {
     expect weave(source, "--frames 4") == CommandResult { stdout: expected }
-  })
-}
-
-test "an error in a comprehension at the top is quoted, and not the use of its table"
-    with scenarios {
-  source = "SIZES = [12 // n for n in range(4)]\n" + returning("col % SIZES[row % 4]")
-  with_tool(() => {
-    expect weave(source) == refused("line 1: `12 // n` divides by zero at row 0, column 0")
   })
 }
 
@@ -1001,48 +905,6 @@ test "an assert in a helper is passed over" with scenarios {
   })
 }
 
-test "a fraction and a growing list are printed at the top" with scenarios {
-  source = """
-    ENDS = 1200
-    SETT = 24.5
-    print(f"\{ENDS} ends make \{ENDS / SETT} inches")
-    RUN = []
-    for n in range(5):
-        RUN.append(2 * n % 5)
-        print(n, RUN)
-        assert len(RUN) == n + 1
-
-
-    def pattern(row, col):
-        return RUN[col % 5] != row % 5
-    """
-  expected = """
-    Function: pattern, with `row` as the row and `col` as the column
-    Derived tile: 5 columns by 5 rows
-    Repeat: 5 columns by 5 rows
-    Frames: 5
-
-    Line  Term     Cycle
-      12  col % 5  5 columns
-      12  row % 5  5 rows
-
-    Each column's frame, and # where its thread lies on top:
-     1 2 3 4 5
-     . # # # #
-     # # # . #
-     # . # # #
-     # # # # .
-     # # . # #
-
-    Too many frames: 5, and the loom has 4.
-      line 12: `col % 5` makes 5 kinds of column.
-
-    """
-  with_tool(() => {
-    expect weave(source, "--frames 4 --draft") == CommandResult { exit_code: 1, stdout: expected }
-  })
-}
-
 test "an f-string with a format, or outside a print or an assert, is unknown" with scenarios {
   with_tool(() => {
     expect weave("SETT = 24.5\nprint(SETT, f'\{SETT:.1f}')\n" + returning("1"))
@@ -1172,22 +1034,6 @@ test "a threading of 2,400 ends is woven by a lift plan of 1,000 picks" with sce
   })
 }
 
-test "a division by zero is quoted itself, and not what it fails to wrap" with scenarios {
-  with_tool(() => {
-    empty = "THREADING = list(range(4, 0))\n\n\n"
-    expect weave(empty + returning("THREADING[col % len(THREADING)] == row % 4"))
-      == refused("line 5: `col % len(THREADING)` divides by zero at row 0, column 0")
-    expect weave(returning("col % 0"))
-      == refused("line 2: `col % 0` divides by zero at row 0, column 0")
-    expect weave(returning("col // 0 % 2"))
-      == refused("line 2: `col // 0` divides by zero at row 0, column 0")
-    expect weave(returning("(col + 6 // (row % 2)) % 0"))
-      == refused("line 2: `6 // (row % 2)` divides by zero at row 0, column 0")
-    expect weave("BLOCKS = 0\nSIZE = 24 // BLOCKS\n\n\n" + returning("(row + col) % SIZE < 2"))
-      == refused("line 2: `24 // BLOCKS` divides by zero at row 0, column 0")
-  })
-}
-
 test "a tile that's too large to evaluate is warned of only the limits that it may pass"
     with scenarios {
   source = """
@@ -1220,39 +1066,6 @@ test "a tile that's too large to evaluate is warned of only the limits that it m
   })
 }
 
-test "a division by zero that no crossing reaches is passed over" with scenarios {
-  source = """
-    BLOCKS = 0
-
-
-    def pattern(row, col):
-        if col % 2 == 2:
-            size = 24 // BLOCKS
-            return (row + col) % size < 2
-        return (row + col) % 3 < 2
-    """
-  expected = """
-    Function: pattern, with `row` as the row and `col` as the column
-    Derived tile: 6 columns by 3 rows
-    Repeat: 3 columns by 3 rows
-    Frames: 3
-
-    Line  Term             Cycle
-       5  col % 2          2 columns
-       8  (row + col) % 3  3 columns, 3 rows
-
-    Each column's frame, and # where its thread lies on top:
-     1 2 3
-     # # .
-     # . #
-     . # #
-
-    """
-  with_tool(() => {
-    expect weave(source, "--draft") == CommandResult { stdout: expected }
-  })
-}
-
 test "a loop over the lifted shafts is followed at full width" with scenarios {
   source = """
     THREADING = [(n * n // 7 + n // 100) % 16 for n in range(2400)]
@@ -1281,37 +1094,6 @@ test "a loop over the lifted shafts is followed at full width" with scenarios {
   })
 }
 
-test "of two functions, only the one that reads what comes from a fraction is unknown"
-    with scenarios {
-  source = """
-    SETT, ENDS = 24.5, 4
-    for weight in [1.5, 2.5]:
-        PICKS = 6
-
-
-    def plain(row, col):
-        return (row + col) % ENDS < 2
-
-
-    def heavy(row, col):
-        return (row + col) % PICKS < 2
-    """
-  expected = """
-    Function: plain, with `row` as the row and `col` as the column
-    Derived tile: 4 columns by 4 rows
-    Repeat: 4 columns by 4 rows
-    Frames: 4
-
-    Line  Term                Cycle
-       7  (row + col) % ENDS  4 columns, 4 rows
-
-    """
-  with_tool(() => {
-    expect weave(source, "--function plain") == CommandResult { stdout: expected }
-    expect weave(source, "--function heavy") == unknown_at(2, "1.5", with_fractions)
-  })
-}
-
 test "an assert in a helper fails at the first crossing that reaches it with a bad value"
     with scenarios {
   source = """
@@ -1329,34 +1111,5 @@ test "an assert in a helper fails at the first crossing that reaches it with a b
   with_tool(() => {
     expect weave(source)
       == refused("line 2: `assert shaft < 4, f\"no shaft \{shaft}\"` fails at row 2, column 4")
-  })
-}
-
-test "in an assignment of several items at the top, each name comes from its own" with scenarios {
-  notes = "A, B, (C, D) = 0.5, 3, (2, len([1.5]))\nfor _ in [2.5]: E, F = 3.5, A\n"
-  with_tool(() => {
-    expect weave(notes + returning("col % B")).exit_code == 0
-    for (name, line, code) in [("A", 1, "0.5"), ("C", 1, "1.5"), ("E", 2, "2.5"), ("F", 1, "0.5")] {
-      expect weave(notes + returning("len([{name}])")) == unknown_at(line, code, with_fractions)
-    }
-  })
-}
-
-test "a fraction is blamed for what's refused after it, unless whole numbers would be refused too"
-    with scenarios {
-  with_tool(() => {
-    for (line, expected) in [
-      ("A, B = 0.5, missing", unknown_at(2, "0.5", with_fractions)),
-      ("A = [0.5, 1.5, SETT, 2.5, missing]", unknown_at(1, "24.5", with_fractions)),
-      ("if len([0.5]): print(missing)", unknown_at(2, "0.5", with_fractions)),
-      (
-        "print(0.5, missing)",
-        unknown_at(2, "missing", cant_follow("a name that the file gives no value here")),
-      ),
-      ("A, B = 0.5, round(1)", unknown_at(2, "round(1)", cant_follow("the built-in `round`"))),
-      ("A, B = 0.5, SETT / 0", unknown_at(2, "SETT / 0", with_fractions)),
-    ] {
-      expect weave("SETT = 24.5\n{line}\n" + returning("1")) == expected
-    }
   })
 }

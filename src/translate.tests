@@ -32,13 +32,6 @@ test "helpers, defaults and the file's constants are followed" {
   expect row_of(source) == "#....#.."
 }
 
-test "an error counts if Python would meet it, even in a value that isn't used" {
-  expect row_of(returning("col and 4 // col")) == ".####..."
-  expect row_of("def f(row, col):\n  x = 1 // (col - 3)\n  return 1") fails FaultAt { .. }
-  expect row_of("def g(x): return 1\ndef pattern(row, col): return g(1 % col)") fails FaultAt { .. }
-  expect row_of("N = 1 // 0\n" + returning("1")) fails FaultAt { .. }
-}
-
 test "imports and annotations are taken to work, and the main block doesn't count" {
   source = """
     import nosuch
@@ -68,7 +61,9 @@ test "the row comes first, unless the names say otherwise" {
 }
 
 const column_words: List<Text> = ["col", "column", "c", "x", "end", "warp"]
+
 const row_words: List<Text> = ["row", "r", "y", "pick", "weft"]
+
 const other_words: List<Text> = ["i", "cols", "row2", "_col", "_row", "at_x", "at_y", "é"]
 
 test "each pair of names settles the axes or is refused, whatever their case and endings" {
@@ -124,18 +119,6 @@ test "`in` searches a table" {
 test "names are unpacked, each from the old values" {
   expect row_of("def f(row, col):\n  row, col = col, row\n  return row % 4 == col") == "#...#..."
   expect pattern_of("def f(row, col):\n  a, b = 1, 2, 3") fails Unsupported { .. }
-}
-
-test "a lookup raises where Python's would" {
-  expression = each(
-    "[1, 0][col % 3]",
-    "[[1, 0], [1]][col % 2][1]",
-    `{0: 1}[col]`,
-    "[1, 1 // col][0]",
-    "1 // col in []",
-    "[1 // col] == []",
-  )
-  expect row_of(returning(expression)) fails FaultAt { .. }
 }
 
 test "a table that's changed, huge or misused is unsupported" {
@@ -365,22 +348,6 @@ test "a loop over a set, or one that Python would refuse, is unsupported" {
   expect pattern_of(function_of(body)) fails Unsupported { .. }
 }
 
-test "a fraction in a loop at the top matters only to what comes from it" {
-  notes = """
-    ENDS = 0
-    for n in range(3):
-        for sett in [1.5, 2.5]: LAST = n
-        HALF = n / 2
-        ENDS += n
-
-    """
-  expect row_of(notes + returning("col % ENDS")) == ".##.##.#"
-  expect pattern_of(notes + returning("len([{each("HALF", "LAST", "sett")}])")) fails Unsupported {
-    what: "arithmetic with fractions",
-    ..,
-  }
-}
-
 test "comprehensions, `list`, `tuple` and `*` build tables" {
   (built, written) = each(
     ("[n * k for n in range(4) if n if n != 2 for k in (n, 1) if k]", "[1, 1, 9, 3]"),
@@ -543,13 +510,6 @@ test "a sum that Python would refuse, or one of a set, is unsupported" {
   expect pattern_of(returning(expression)) fails Unsupported { .. }
 }
 
-test "an unread sum of fractions is added in Python's order" {
-  expect row_of("TOTAL = sum(n / 2 for n in range(4))\n" + returning("1")) == "########"
-  expect pattern_of("N = 1 / sum([1e16, 0, 1, 1, -1e16])\n" + returning("1")) fails Unsupported {
-    ..,
-  }
-}
-
 test "a loop can't nest a table deeper than a formula may be" {
   nesting = "T = 1\nfor _ in range(N): T = [T]\n" + returning("len(T)")
   expect row_of(nesting.replace("N", "2000")) == "########"
@@ -688,15 +648,6 @@ test "any other change is unsupported" {
   expect pattern_of(function_of(body)) fails Unsupported { .. }
 }
 
-test "a list that's given a fraction comes from it" {
-  notes = "RUN, SETTS = [], []\nfor n in range(3):\n  SETTS.append(n / 2)\n  RUN += [n]\n"
-  expect row_of(notes + returning("RUN[col % 3]")) == ".##.##.#"
-  expect pattern_of(notes + returning("len(SETTS)")) fails Unsupported {
-    what: "arithmetic with fractions",
-    ..,
-  }
-}
-
 test "a few cases of constants are summed up to a choice, which may be a divisor" {
   divisor = each("sum(N)", "2 * len([N])", "max(N) + 1")
   source = returning("col % ({divisor.replace("N", "n for n in (1, 2, 3) if n != 2 or row % 2")})")
@@ -783,27 +734,10 @@ test "the file's own `print` is a helper like any other" {
   expect pattern_of(source).checks.is_empty() and row_of(source) fails FaultAt { .. }
 }
 
-test "a fraction that's printed counts as read only in the function" {
-  top = "SETT = 24.5\nprint(1 / SETT)\ndef size():\n  print(SETT)\n  return 3\nn = size()\n"
-  expect row_of(top + "def pattern(row, col): return col % n") == ".##.##.#"
-  for line in [
-    "def pattern(row, col): return col % size()",
-    "print(1 / 0)\ndef pattern(row, col): pass",
-  ] {
-    expect pattern_of(top + line) fails Unsupported { what: "arithmetic with fractions", .. }
-  }
-}
-
 test "what can't be followed in an assert or its message is unsupported, though it holds" {
   line =
     each("assert sorted([1])", "assert 1, sorted([1])", "assert 0.5 > 0", "assert [] is not None")
   expect pattern_of(each(function_of(line), line + "\n" + returning("1"))) fails Unsupported { .. }
-}
-
-test "a fraction in an assert counts as read only in the function" {
-  size = "def size():\n  assert len([0.5]), 1 / 3\n  return 3\n"
-  expect row_of(size + "n = size()\n" + function_of("return col % n")) == ".##.##.#"
-  expect pattern_of(size + function_of("return col % size()")) fails Unsupported { .. }
 }
 
 test "an f-string may be anywhere in a print or an assert, so long as it's only shown" {

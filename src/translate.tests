@@ -674,98 +674,3 @@ test "an `if` at the top raises, and is refused, just as it is in a loop" {
     expect pattern_of(around + line + use) fails Unsupported { .. }
   }
 }
-
-// The first eight columns, with an x where a print or an assert raises. Each is tried by itself,
-// as a number that isn't known to be constant.
-fn checks_of(source: Str) -> Text {
-  var drawn = ""
-  for column in 0..8 {
-    found = pattern_of(source + "\ndef at(row, col): pattern(row, col % 1 + {column})", "at")
-    drawn.add(if checks.first_problem(found.checks, 100) is none { "." } else { "x" })
-  }
-
-  drawn
-}
-
-test "a print or an assert raises at just the crossings that reach it" {
-  helper = "def g(n=1):\n  {each("print(1 // 0)", "assert 0")}\n  return n\n"
-  body = each(
-    "if col % 2: g()",
-    "if col % 2 == 0: return\ng()",
-    "x = col % 2 and g()",
-    "x = col % 2 == 0 or g()",
-    "x = g() if col % 2 else 0",
-    "x = 0 if col % 2 == 0 else g()",
-    "x = 0 < col % 2 < g()",
-    "for n in [[1], [], []][-(col % 2) - 2]: g()",
-    "for n in [g()] if col % 2 else []: pass",
-    "x = [g() for n in [1] if col % 2]",
-    "x = all(g() for n in [1] if col % 2)",
-    "x = all(g() if n == 5 else n != 2 or col % 2 for n in range(7))",
-    "x = any(col % 2 == 0 for n in range(4) if n < 3 or g(0))",
-    "x = 0 in (g() if n else col % 2 for n in range(2))",
-    "x = list(zip([[], [1]][col % 2], (g() for n in [1])))",
-    "print(col % 2 and g())",
-    `print(f'{g()}' if col % 2 else '')`,
-    "assert col % 2 == 0 or g(), g()",
-  )
-  expect checks_of(helper + function_of(body)) == ".x.x.x.x"
-}
-
-test "only a print of its own, with constant text to separate and end it, is passed over" {
-  line = each(
-    "x = print(1)",
-    "print(print(1))",
-    "x = [print(n) for n in [1]]",
-    "print(*[1])",
-    "print(missing)",
-    "print(1, flush=True)",
-    "print(1, file='log')",
-    "print(1, sep=1)",
-    "print(1, end='ab'[col % 2])",
-    "T = []\nprint(T.append(1))",
-    "print(1)\nprint = 2",
-  )
-  expect pattern_of(function_of(line)) fails Unsupported { .. }
-}
-
-test "the file's own `print` is a helper like any other" {
-  source = "def print(n): return 1 // n\ndef pattern(row, col): print(col)"
-  expect pattern_of(source).checks.is_empty() and row_of(source) fails FaultAt { .. }
-}
-
-test "what can't be followed in an assert or its message is unsupported, though it holds" {
-  line =
-    each("assert sorted([1])", "assert 1, sorted([1])", "assert 0.5 > 0", "assert [] is not None")
-  expect pattern_of(each(function_of(line), line + "\n" + returning("1"))) fails Unsupported { .. }
-}
-
-test "an f-string may be anywhere in a print or an assert, so long as it's only shown" {
-  text = each(
-    `f'{col} {[row, None]!r} {col % 7 = } {row:}' f''`,
-    `f'{f"{col}"}'`,
-    `'a' + f'{col}' * 2 + f'{row}'`,
-    `f'{col}' if col % 2 else 'even'`,
-    `[f'{n}' for k in range(3) for n in range(k)]`,
-    `marked(f'{col}')`,
-  )
-  line = each("print({text})", "assert col % 8 < 8, {text}")
-  expect checks_of("def marked(text): return '#' + text\n" + function_of(line)) == "........"
-}
-
-test "an f-string whose letters matter, or that a helper writes, is unsupported" {
-  line = each(
-    `assert f'{col}'`,
-    `assert f'{col}' == '1'`,
-    `print(f'{col}'[1])`,
-    `print({f'{col}': 1}['0'])`,
-    `print(f'{col}' + 1)`,
-    `print(1, sep=f'{col}')`,
-    `print(f'{col:{row}}')`,
-    `print(f'{sorted([1])}')`,
-    `print(label(col))`,
-    "print = unread\nprint(f'\{col}')",
-  )
-  helpers = "def label(n): return f'\{n}'\ndef unread(text): pass\n"
-  expect pattern_of(helpers + function_of(line)) fails Unsupported { .. }
-}

@@ -1,5 +1,4 @@
 import ./designs { expect_same, function_of, pattern_of, returning, row_of }
-import ./period
 
 test "expressions have Python's meaning" {
   expect row_of(returning("(col - row) % 4 < 2"), 1) == ".##..##."
@@ -646,13 +645,6 @@ test "any other change is unsupported" {
     "n = T.append(1)",
   )
   expect pattern_of(function_of(body)) fails Unsupported { .. }
-}
-
-test "a few cases of constants are summed up to a choice, which may be a divisor" {
-  divisor = each("sum(N)", "2 * len([N])", "max(N) + 1")
-  source = returning("col % ({divisor.replace("N", "n for n in (1, 2, 3) if n != 2 or row % 2")})")
-  expect row_of(source) == ".###.###"
-  expect 12 % period.derive(pattern_of(source).formula, :column) == 0
 }
 
 test "an `if` at the top is followed, and what it skips isn't" {

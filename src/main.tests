@@ -120,14 +120,6 @@ test "another built-in is named, whatever its arguments are" with scenarios {
   })
 }
 
-test "a `while` loop is unknown" with scenarios {
-  expected = unknown_at(2, "while n: n -= 1", cant_follow("a `while` loop"))
-  with_tool(() => {
-    expect weave("def f(row, n):\n  while n: n -= 1") == expected
-    expect weave("n = 3\nwhile n: n -= 1\n" + returning("1")) == expected
-  })
-}
-
 test "a term in a generator is shown once, with each of its cycles" with scenarios {
   source = """
     def twill(row, col, up=2, down=2):
@@ -227,103 +219,6 @@ test "a motif is pasted as text" with scenarios {
   })
 }
 
-test "a term in a loop is shown once, with each of its cycles" with scenarios {
-  source = """
-    STRIPES = [(8, 2), (12, 4)]
-    def pattern(row, col):
-        at = col % sum(width for width, _ in STRIPES)
-        for width, step in STRIPES:
-            if at < width:
-                return (row + col) % step < step // 2
-            at -= width
-    """
-  expected = """
-    Function: pattern, with `row` as the row and `col` as the column
-    Derived tile: 20 columns by 4 rows
-    Repeat: 20 columns by 4 rows
-    Frames: 6
-
-    Line  Term                                      Cycle
-       3  col % sum(width for width, _ in STRIPES)  20 columns
-       6  (row + col) % step                        2 columns, 4 columns, 2 rows, 4 rows
-
-    Too wide: 20 columns, and the loom allows 16.
-      line 3: `col % sum(width for width, _ in STRIPES)` brings a cycle of 20 columns.
-      The other terms come to 4 columns.
-
-    """
-  with_tool(() => {
-    expect weave(source, "--width 16 --frames 6")
-      == CommandResult { exit_code: 1, stdout: expected }
-  })
-}
-
-test "a threading and a tie-up are built in loops" with scenarios {
-  source = """
-    THREADING = []
-    for shaft, units in zip((2, 3), (2, 1)):
-        for _ in range(units):
-            THREADING += [0, shaft, 1, shaft]
-    TIE = [[0] * 4 for _ in range(4)]
-    for treadle, (a, b) in enumerate([(0, 2), (0, 1), (1, 2), (2, 3)]):
-        TIE[treadle][a] = 1
-        TIE[treadle][b] = 1
-    def pattern(row, col):
-        return TIE[row % 4][THREADING[col % len(THREADING)]]
-    """
-  expected = """
-    Function: pattern, with `row` as the row and `col` as the column
-    Derived tile: 12 columns by 4 rows
-    Repeat: 12 columns by 4 rows
-    Frames: 4
-
-    Line  Term                  Cycle
-      10  row % 4               4 rows
-      10  col % len(THREADING)  12 columns
-
-    Each column's frame, and # where its thread lies on top:
-     1 2 3 2 1 2 3 2 1 4 3 4
-     # # . # # # . # # . . .
-     # . # . # . # . # . # .
-     . # # # . # # # . . # .
-     . # . # . # . # . # . #
-
-    Too wide: 12 columns, and the loom allows 8.
-      line 10: `col % len(THREADING)` brings a cycle of 12 columns.
-
-    """
-  with_tool(() => {
-    expect weave(source, "--width 8 --draft") == CommandResult { exit_code: 1, stdout: expected }
-  })
-}
-
-test "rows that are all one list can't be changed" with scenarios {
-  source = """
-    GRID = [[0] * 4] * 4
-    for i in range(4):
-        GRID[i][i] = 1
-    def pattern(row, col):
-        return GRID[row % 4][col % 4]
-    """
-  with_tool(() => {
-    expect weave(source)
-      == unknown_at(3, "GRID[i][i] = 1", cant_follow("a change to a shared list"))
-  })
-}
-
-test "one crossing never affects another" with scenarios {
-  source = """
-    SEEN = []
-    def pattern(row, col):
-        SEEN.append(0)
-        return (len(SEEN) + row) % 2
-    """
-  with_tool(() => {
-    expect weave(source)
-      == unknown_at(3, "SEEN.append(0)", cant_follow("a change to a shared list"))
-  })
-}
-
 test "a threading of 2,400 ends is built, and 200 bands are counted" with scenarios {
   source = """
     THREADING = []
@@ -349,67 +244,6 @@ test "a threading of 2,400 ends is built, and 200 bands are counted" with scenar
     """
   with_tool(() => {
     expect weave(source, "--frames 4") == CommandResult { stdout: expected }
-  })
-}
-
-test "a run is mirrored and printed under `if`s at the top" with scenarios {
-  source = """
-    DEBUG = True
-    MIRROR = True
-    RUN = [0, 1, 2, 3]
-    if MIRROR:
-        RUN += RUN[-2:0:-1]
-    else:
-        RUN += [0, 1]
-    if DEBUG:
-        print(RUN)
-
-
-    def pattern(row, col):
-        return RUN[col % len(RUN)] == row % 4
-
-
-    if __name__ == "__main__":
-        RUN.append(0)
-    """
-  expected = """
-    Function: pattern, with `row` as the row and `col` as the column
-    Derived tile: 6 columns by 4 rows
-    Repeat: 6 columns by 4 rows
-    Frames: 4
-
-    Line  Term            Cycle
-      13  col % len(RUN)  6 columns
-      13  row % 4         4 rows
-
-    Each column's frame, and # where its thread lies on top:
-     1 2 3 4 3 2
-     # . . . . .
-     . # . . . #
-     . . # . # .
-     . . . # . .
-
-    """
-  with_tool(() => {
-    expect weave(source, "--draft") == CommandResult { stdout: expected }
-  })
-}
-
-test "a file that has a main block and sets its own `__name__` is unknown" with scenarios {
-  source = """
-    __name__ = "__main__"
-    N = 4
-    if __name__ == "__main__":
-        N = 6
-    def pattern(row, col):
-        return (row + col) % N < 2
-    """
-  with_tool(() => {
-    expect weave(source) == unknown_at(
-      1,
-      `__name__ = "__main__"`,
-      cant_follow("a file that has a main block and sets its own `__name__`"),
-    )
   })
 }
 

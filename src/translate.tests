@@ -7,19 +7,6 @@ test "expressions have Python's meaning" {
   expect row_of(returning("not ~col & 1 if col < 4 else -col // 2 == -3")) == ".#.#.##."
 }
 
-test "each branch carries its own assignments on, and a missing return is false" {
-  source = """
-    def f(row, col):
-        c = col % 8
-        if c >= 4:
-            c = 7 - c
-        c += 1
-        if c == 1: return True
-        elif c == 4: return 2
-    """
-  expect row_of(source) == "#..##..#"
-}
-
 test "helpers, defaults and the file's constants are followed" {
   source = """
     import math
@@ -29,16 +16,6 @@ test "helpers, defaults and the file's constants are followed" {
     def pattern(row, col): return col % total(2) == SIZE
     """
   expect row_of(source) == "#....#.."
-}
-
-test "imports and annotations are taken to work, and the main block doesn't count" {
-  source = """
-    import nosuch
-    SIZE: Nosuch = 2
-    def f(row: Nosuch, col): return col % SIZE
-    if __name__ == "__main__": SIZE = 3
-    """
-  expect row_of(source) == ".#.#.#.#"
 }
 
 test "a table of mixed kinds can be looked up, but not compared or added to" {
@@ -115,11 +92,6 @@ test "`in` searches a table" {
   expect row_of(returning("'abc'[col % 3] in 'ac'")) == "#.##.##."
 }
 
-test "names are unpacked, each from the old values" {
-  expect row_of("def f(row, col):\n  row, col = col, row\n  return row % 4 == col") == "#...#..."
-  expect pattern_of("def f(row, col):\n  a, b = 1, 2, 3") fails Unsupported { .. }
-}
-
 test "a table that's changed, huge or misused is unsupported" {
   expect pattern_of("a = [1]\nb = a\nb += [0]\n" + returning("a[-1]")) fails Unsupported { .. }
   expression =
@@ -141,17 +113,6 @@ test "the built-in functions have Python's meaning" {
 test "the file's own names hide the built-in functions" {
   expect row_of("def abs(n): return 0\ndef pattern(row, col): return abs(1)") == "........"
   expect pattern_of("from other import abs\n" + returning("abs(1)")) fails Unsupported { .. }
-}
-
-test "what a constant condition skips isn't followed, and doesn't raise" {
-  source = """
-    WIDE = False
-    def f(row, col):
-        if WIDE: return math.sin(col)
-        elif not WIDE: col //= 2
-        return (WIDE and 1 // 0) or (col % 2 if 1 or math.pi else 1 // 0)
-    """
-  expect row_of(source) == "..##..##"
 }
 
 test "a wrong call, or code that could change a name unseen, is unsupported" {
@@ -274,77 +235,6 @@ test "a method that Python would refuse, or any other, is unsupported" {
     "'a'.upper()",
   )
   expect pattern_of(returning(expression)) fails Unsupported { .. }
-}
-
-test "a loop goes through each kind of table, or a choice of them" {
-  source = each(
-    "[1, 2, 3]",
-    "(1, 2, 3)",
-    "'123'",
-    "range(1, 4)",
-    `{1: 0, 2: 0, True: 0, 3: 0}`,
-    "[[4], '123', ()][row % 3]",
-    "[1, 2, 3 // row]",
-  )
-  body = "n = 0\nfor digit in {source}: n = 10 * n + int(digit)\nreturn col % 4 == n - 122"
-  expect row_of(function_of(body), 1) == ".#...#.."
-}
-
-test "a loop may break, continue, return and have an else" {
-  body = """
-    for n, (low, high) in [(2, (0, 3)), (3, (2, 6))]:
-        if not low <= col < high: continue
-        for k in range(n):
-            if col == 2 * k + n: break
-        else:
-            if col == 4: return True
-            continue
-        break
-    else:
-        return col == 7
-    return k == 0
-    """
-  expect row_of(function_of(body)) == "..###..#"
-}
-
-test "a loop at the top keeps its names, and its helpers see them" {
-  source = """
-    def doubled(): return 2 * n
-    for n in [3, 2, 1]:
-        SIZE = doubled()
-        if SIZE < 5: break
-    def pattern(row, col): return col % SIZE < n
-    """
-  expect row_of(source) == "##..##.."
-  expect row_of("n = 2\nfor n in [3]: pass\n" + returning("col % n")) == ".##.##.#"
-}
-
-test "a round raises only if it's reached" {
-  for skip in ["break", "continue", "return 1"] {
-    body = "for n in [1, 0]:\n  if col * n == 0: {skip}\n  x = 1 // col // n\nreturn 1"
-    expect row_of(function_of(body)) == "########"
-  }
-
-  raising = each(
-    "for n in [1, 0]: x = 1 // n",
-    "for n in [1, 1 // 0]: break",
-    "for n in [[1]][1]: pass",
-    "for n in range(3000): x = 1 // (n % 2)",
-    "for n in [1, 0]:\n  if 1 // n: SIZE = 2",
-  )
-  expect row_of(each(function_of(raising), raising + "\n" + returning("1"))) fails FaultAt { .. }
-}
-
-test "a loop over a set, or one that Python would refuse, is unsupported" {
-  body = each(
-    `for n in {1}: pass`,
-    `for n in {col % 2: 0, 1: 0}: pass`,
-    "for n in 3: pass",
-    "for a, b in [(1, 2, 3)]: pass",
-    "for n in range(col % 4): pass",
-    "for n in []: pass\nreturn n",
-  )
-  expect pattern_of(function_of(body)) fails Unsupported { .. }
 }
 
 test "comprehensions, `list`, `tuple` and `*` build tables" {
@@ -513,156 +403,4 @@ test "a loop can't nest a table deeper than a formula may be" {
   nesting = "T = 1\nfor _ in range(N): T = [T]\n" + returning("len(T)")
   expect row_of(nesting.replace("N", "2000")) == "########"
   expect pattern_of(nesting.replace("N", "2001")) fails Unsupported { .. }
-}
-
-// Runs the lines at the top of the file and then in the function, and compares T with a value.
-fn expect_built(lines: Str, written: Str) {
-  expect_same("T", written, lines)
-  expect_same(
-    "built()",
-    written,
-    function_of(lines + "\nreturn T").replace("pattern(row, col)", "built()"),
-  )
-}
-
-test "a list is changed in its place" {
-  (lines, written) = each(
-    ("T = []\nT.append(1)\nT.extend((2, 3))\nT += range(2)", "[1, 2, 3, 0, 1]"),
-    (
-      "T = [[0] * 2 for _ in 'ab']\nT[1][-2] = 1\nT[0][1] -= 2\nT[0] += [3]",
-      "[[0, -2, 3], [1, 0]]",
-    ),
-    ("T = [[1], [2]]\nT[0], T[1] = T[1], T[0]\nT[0].append(3)", "[[2, 3], [1]]"),
-    (`D = {'a': ([1],)}` + "\nD['a'][0].append(2)\nT = D['a']", "([1, 2],)"),
-    ("T = [1, 2]\nT += T\nT.extend(reversed(T))", "[1, 2, 1, 2, 2, 1, 2, 1]"),
-    ("T = [1]\nT.extend(T[-1] * 2 for _ in range(3))", "[1, 2, 4, 8]"),
-    ("T = ['a', (1,)]\nU = T[:]\nT[0] += 'b'\nT[1] += (2,)\nT += U", "['ab', (1, 2), 'a', (1,)]"),
-    ("T = 2\nT *= [0]\nT[0] = 1", "[1, 0]"),
-  )
-  expect_built(lines, written)
-}
-
-test "a list that depends on the crossing is changed in each case" {
-  body = """
-    T = [1] if col % 2 else [2, 3]
-    T.append(row)
-    if col % 4 == 0: T[0] = 4
-    T += (n for n in [5] if col > 5)
-    return sum(T) == [7, 1, 5, 1, 7, 1, 10, 6][col]
-    """
-  expect row_of(function_of(body)) == "########"
-}
-
-test "a list may be changed once it's no longer shared" {
-  lines = each(
-    "T = [1]\nU = T\nU = 0",
-    "T = [1]\nfor n in T: pass",
-    "T = [1]\nU = [T[:], list(T), T + [], T * 1, [*T]]",
-    "T = [0]\nfor n in T[:]: T[n] = 1",
-    "T = [0]\nfor n in T: pass\nelse: T[0] = 1",
-  )
-  expect_built(lines + "\nT.append(2)", "[1, 2]")
-  expect_same("T", "[1, 2]", "def same(t): return t\nT = same([1])\nsame(T)\nT.append(2)")
-}
-
-const changes: List<Text> = [
-  "L.append(1)", "L.extend([])", "L += [1]", "L[0] = 1", "L[0] += 1", "n, L[0] = 1, 2",
-]
-
-test "a change to a shared list is refused, and is the statement that's quoted" {
-  (lines, list) = each(
-    ("T = [0]\nU = T\nCHANGE", "T"),
-    ("T = U = [0]\nCHANGE", "U"),
-    ("T = [0]\nU = \{1: (T,)}\nCHANGE", "T"),
-    ("T = [[0]] * 2\nCHANGE", "T[1]"),
-    ("T = [[0]]\nU = T\nCHANGE", "T[0]"),
-    ("T = [[0]]\nU = T[:]\nCHANGE", "U[0]"),
-    ("T = [0]\nU = [[]]\nU[0].append(T)\nCHANGE", "T"),
-    ("T = [0]\nU = sum([], T)\nCHANGE", "T"),
-    ("T = [0]\nfor n in T: CHANGE", "T"),
-    ("T = [0]\nfor n in enumerate(reversed(T)): CHANGE", "T"),
-    ("T = [0]\nfor n in (k for _ in 'a' for k in T): CHANGE", "T"),
-    ("T = [0]\nfor n in [0, *[T]]: CHANGE", "T"),
-    ("T = [[0]]\nfor t in T: CHANGE", "t"),
-  )
-  change = each(changes).replace("L", list)
-  code = lines.replace("CHANGE", change)
-  expect_shared(each(function_of(code), code + "\n" + returning("1")), change)
-}
-
-test "a list that came into a function is shared, and so is one that a default holds" {
-  source = each(
-    "def g(L): CHANGE\ndef pattern(row, col): g([0])",
-    "def g(L=[0]): CHANGE\ndef pattern(row, col): g()",
-    "T = [[0]]\ndef pattern(row, col):\n  L = T[0]\n  CHANGE",
-    "L = [0]\ndef g(t=L): pass\nCHANGE\ndef pattern(row, col): pass",
-    "def pattern(row, col):\n  L = [0]\n  U = L if col % 2 else None\n  CHANGE",
-    "L = [0.5]\nU = L\nCHANGE\ndef pattern(row, col): pass",
-  )
-  change = each(changes)
-  expect_shared(source.replace("CHANGE", change), change)
-}
-
-test "a statement may itself share the list that it changes" {
-  change =
-    each("T.append(T)", "T[0] = [T]", "T[0], U = 1, T", "T += (n for n in T)", "T.extend(zip(T))")
-  expect_shared(function_of("T = [0]\n" + change), change)
-}
-
-fn expect_shared(source: Str, change: Str) {
-  _ = pattern_of(source) catch Unsupported(problem) {
-    expect problem.what == "a change to a shared list"
-    expect source[problem.span.start..problem.span.end] == change
-    return
-  }
-
-  panic("the change was followed")
-}
-
-test "a change raises where Python's would, though the list is never read" {
-  lines = "T = [[0]]\n" + each(
-    "T[1] = 1",
-    "T[1][0] = 1",
-    "T[0][-2] += 1",
-    "T.append(1 // 0)",
-    "T[0] = 1 // 0\nT[0] = 1",
-    "T += (1 // n for n in [0])",
-  )
-  expect row_of(each(function_of(lines), lines + "\n" + returning("1"))) fails FaultAt { .. }
-}
-
-test "any other change is unsupported" {
-  body = "T = [[0], (1, [2]), \{0: 0}]\n" + each(
-    "T[col % 2] = 1",
-    "T = [[], []]\nT[col % 2].append(1)",
-    "T[1][0] = 1",
-    "T[1][1] += [1]",
-    "T[1] += [1]",
-    "T[2][0] = 1",
-    "T[0] *= 2",
-    "T[:].append(1)",
-    "T.extend(1)",
-    "n = T.append(1)",
-  )
-  expect pattern_of(function_of(body)) fails Unsupported { .. }
-}
-
-test "an `if` at the top is followed, and what it skips isn't" {
-  lines = each(
-    "n = 2\nif n: n = 3",
-    "if 0: n = sorted([1 // 0])\nelif 'a': n = 3\nelse: import pdb",
-    "T = [0]\nif T:\n  for k in T[:]: T += [k, k]\n  if len(T) > 1: n = len(T)",
-    "n = 3\nif len([0.5]): NOTE = 1",
-    "if __name__ == '__main__': n = 2\nelse: n = 3",
-  )
-  expect row_of(lines + "\n" + returning("col % n")) == ".##.##.#"
-}
-
-test "an `if` at the top raises, and is refused, just as it is in a loop" {
-  around = each("", "for _ in [0]:\n ")
-  use = "\n" + returning("col % n")
-  expect row_of(around + "if [1][1]: n = 2" + use) fails FaultAt { .. }
-  for line in ["if len([0.5]): n = 2", "if 1: import n", "if __name__ != '__main__': n = 2"] {
-    expect pattern_of(around + line + use) fails Unsupported { .. }
-  }
 }

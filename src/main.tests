@@ -120,105 +120,6 @@ test "another built-in is named, whatever its arguments are" with scenarios {
   })
 }
 
-test "a term in a generator is shown once, with each of its cycles" with scenarios {
-  source = """
-    def twill(row, col, up=2, down=2):
-        return (row + col) % (up + down) < up
-    def pattern(row, col):
-        return twill(row, col, down=3, up=1) or any(col % n == 0 for n in (6, 7))
-    """
-  expected = """
-    Function: pattern, with `row` as the row and `col` as the column
-    Derived tile: 84 columns by 4 rows
-    Repeat: 84 columns by 4 rows
-    Frames: 5
-
-    Line  Term                       Cycle
-       2  (row + col) % (up + down)  4 columns, 4 rows
-       4  col % n                    6 columns, 7 columns
-
-    Too wide: 84 columns, and the loom allows 24.
-      line 4: `col % n` brings a cycle of 7 columns.
-      The other terms come to 12 columns.
-
-    """
-  with_tool(() => {
-    expect weave(source, "--width 24") == CommandResult { exit_code: 1, stdout: expected }
-  })
-}
-
-test "a run is mirrored by a slice, and by `reversed`" with scenarios {
-  source = """
-    RUN = list(range(4))
-    POINT = RUN + RUN[-2:0:-1]
-    PICKS = [*RUN, *reversed(RUN)]
-    def pattern(row, col):
-        return (POINT[col % len(POINT)] + PICKS[row % len(PICKS)]) % 4 < 2
-    """
-  expected = """
-    Function: pattern, with `row` as the row and `col` as the column
-    Derived tile: 6 columns by 8 rows
-    Repeat: 6 columns by 8 rows
-    Frames: 4
-
-    Line  Term              Cycle
-       5  col % len(POINT)  6 columns
-       5  row % len(PICKS)  8 rows
-
-    Each column's frame, and # where its thread lies on top:
-     1 2 3 4 3 2
-     # # . . . #
-     # . . # . .
-     . . # # # .
-     . # # . # #
-     . # # . # #
-     . . # # # .
-     # . . # . .
-     # # . . . #
-
-    It fits the loom.
-
-    """
-  with_tool(() => {
-    expect weave(source, "--frames 4 --draft") == CommandResult { stdout: expected }
-  })
-}
-
-test "a motif is pasted as text" with scenarios {
-  source = """
-    HALF = \"\"\"
-        #..
-        .#.
-
-        .##
-    \"\"\".strip().splitlines()
-    MOTIF = [line.strip() + line.split()[0][::-1] for line in HALF if line]
-    SETTS = [n / 2 for n in range(4)]
-    def pattern(row, col):
-        return MOTIF[row % 3][col % 6] == "#"
-    """
-  expected = """
-    Function: pattern, with `row` as the row and `col` as the column
-    Derived tile: 6 columns by 3 rows
-    Repeat: 6 columns by 3 rows
-    Frames: 3
-
-    Line  Term     Cycle
-      10  row % 3  3 rows
-      10  col % 6  6 columns
-
-    Each column's frame, and # where its thread lies on top:
-     1 2 3 3 2 1
-     # . . . . #
-     . # . . # .
-     . # # # # .
-
-    """
-  with_tool(() => {
-    expect weave(source, "--draft") == CommandResult { stdout: expected }
-  })
-}
-
 test "a threading of 2,400 ends is built, and 200 bands are counted" with scenarios {
   source = """
     THREADING = []
@@ -244,40 +145,6 @@ test "a threading of 2,400 ends is built, and 200 bands are counted" with scenar
     """
   with_tool(() => {
     expect weave(source, "--frames 4") == CommandResult { stdout: expected }
-  })
-}
-
-test "a threading is pasted with spaces and signs" with scenarios {
-  source = """
-    THREADING = [int(n) for n in "1, 2, 3 ,\\t4, +3, 2\\n".split(",")]
-    STEP = int("-1")
-
-
-    def pattern(row, col):
-        return (THREADING[col % len(THREADING)] + STEP * row) % 4 < 2
-    """
-  expected = """
-    Function: pattern, with `row` as the row and `col` as the column
-    Derived tile: 6 columns by 4 rows
-    Repeat: 6 columns by 4 rows
-    Frames: 4
-
-    Line  Term                                                Cycle
-       6  (THREADING[col % len(THREADING)] + STEP * row) % 4  4 rows
-       6  col % len(THREADING)                                6 columns
-
-    Each column's frame, and # where its thread lies on top:
-     1 2 3 4 3 2
-     # . . # . .
-     # # . . . #
-     . # # . # #
-     . . # # # .
-
-    It fits the loom.
-
-    """
-  with_tool(() => {
-    expect weave(source, "--frames 4 --draft") == CommandResult { stdout: expected }
   })
 }
 

@@ -1,3 +1,5 @@
+// Looking tables up, and searching them.
+import ./designs { pattern_of, returning, row_of }
 import ./formula { FaultAt, Formula, position_in }
 import ./syntax { Parser }
 import ./translate
@@ -20,6 +22,39 @@ fn work_at(formula: Formula, column: Int) -> Int {
 
 // Ways to write a key that's made from a number.
 const key_forms: List<Text> = ["N", "(N,)", "(N // 5, N % 5)", "(N % 3, 7, -N)"]
+
+test "lists, strings and dictionaries are looked up" {
+  expect row_of(returning("([1] * 2 + 2 * [0])[col % 4 - 1]")) == ".##..##."
+  expect row_of(returning("('é..', '.é')[row % 2][col % 2] == 'é'"), 1) == ".#.#.#.#"
+  expect row_of(returning(`{0: 0, 1: 0, 2: 1, 0: 1}[col % 3]`)) == "#.##.##."
+  expect row_of(returning(`{(0, 0): 'a', (0, 1): ''}[row, col % 2]`)) == "#.#.#.#."
+  expect row_of(returning("'01'[col % 2]")) == "########"
+}
+
+test "`in` searches a table" {
+  expect row_of(returning("col % 4 in (0, 3)")) == "#..##..#"
+  expect row_of(returning(`(row, col % 4) not in {(0, 1), (1, 2), ()}`)) == "#.###.##"
+  expect row_of(returning("'abc'[col % 3] in 'ac'")) == "#.##.##."
+}
+
+test "a table of mixed kinds can be looked up, but not compared or added to" {
+  table = "T = [1, None, 'a', 0]\n"
+  expect row_of(table + returning("T[col % 4]")) == "#.#.#.#."
+  expect pattern_of(
+    table + returning(each("T[col % 4] == 1", "T[col % 4] + 1"))
+  ) fails Unsupported { .. }
+}
+
+test "a dictionary's length can be its cycle" {
+  expect row_of("D = \{0: 1, 1: 0, 2: 0}\n" + returning("D[col % len(D)]")) == "#..#..#."
+}
+
+test "a table that's changed, huge or misused is unsupported" {
+  expect pattern_of("a = [1]\nb = a\nb += [0]\n" + returning("a[-1]")) fails Unsupported { .. }
+  expression =
+    each("[0] * 10**12", "[1] + (1,)", `{1, 2}[0]`, `{[1]}`, "'a' < 'b'", "col[0]", "'a' * col")
+  expect pattern_of(returning(expression)) fails Unsupported { .. }
+}
 
 test "a search among thousands of constants takes little work at each crossing" {
   form = each(key_forms)

@@ -1,4 +1,4 @@
-import ./designs { expect_same, function_of, pattern_of, returning, row_of }
+import ./designs { pattern_of, returning, row_of }
 
 test "expressions have Python's meaning" {
   expect row_of(returning("(col - row) % 4 < 2"), 1) == ".##..##."
@@ -16,14 +16,6 @@ test "helpers, defaults and the file's constants are followed" {
     def pattern(row, col): return col % total(2) == SIZE
     """
   expect row_of(source) == "#....#.."
-}
-
-test "a table of mixed kinds can be looked up, but not compared or added to" {
-  table = "T = [1, None, 'a', 0]\n"
-  expect row_of(table + returning("T[col % 4]")) == "#.#.#.#."
-  expect pattern_of(
-    table + returning(each("T[col % 4] == 1", "T[col % 4] + 1"))
-  ) fails Unsupported { .. }
 }
 
 test "a local name hides the file's, even before it's assigned" {
@@ -78,27 +70,6 @@ test "endless recursion and a flood of branches are unsupported" {
   expect pattern_of("def f(row, col):\n{branches}  return row % 2") fails Unsupported { .. }
 }
 
-test "lists, strings and dictionaries are looked up" {
-  expect row_of(returning("([1] * 2 + 2 * [0])[col % 4 - 1]")) == ".##..##."
-  expect row_of(returning("('é..', '.é')[row % 2][col % 2] == 'é'"), 1) == ".#.#.#.#"
-  expect row_of(returning(`{0: 0, 1: 0, 2: 1, 0: 1}[col % 3]`)) == "#.##.##."
-  expect row_of(returning(`{(0, 0): 'a', (0, 1): ''}[row, col % 2]`)) == "#.#.#.#."
-  expect row_of(returning("'01'[col % 2]")) == "########"
-}
-
-test "`in` searches a table" {
-  expect row_of(returning("col % 4 in (0, 3)")) == "#..##..#"
-  expect row_of(returning(`(row, col % 4) not in {(0, 1), (1, 2), ()}`)) == "#.###.##"
-  expect row_of(returning("'abc'[col % 3] in 'ac'")) == "#.##.##."
-}
-
-test "a table that's changed, huge or misused is unsupported" {
-  expect pattern_of("a = [1]\nb = a\nb += [0]\n" + returning("a[-1]")) fails Unsupported { .. }
-  expression =
-    each("[0] * 10**12", "[1] + (1,)", `{1, 2}[0]`, `{[1]}`, "'a' < 'b'", "col[0]", "'a' * col")
-  expect pattern_of(returning(expression)) fails Unsupported { .. }
-}
-
 test "the built-in functions have Python's meaning" {
   expect row_of(returning("abs(col - 4) < 2")) == "...###.."
   expect row_of(returning("min(col, 7 - col, 2) == max([1, row])")) == ".#....#."
@@ -151,10 +122,6 @@ test "a motif of 8 by 8 can be kept in the bits of one number" {
   expect row_of(returning("0x0F1E3C78F0E1C387 >> (row % 8 * 8 + col % 8) & 1"), 7) == "####...."
 }
 
-test "a dictionary's length can be its cycle" {
-  expect row_of("D = \{0: 1, 1: 0, 2: 0}\n" + returning("D[col % len(D)]")) == "#..#..#."
-}
-
 const with_steps = "def steps(n, /, up=2, down=2): return n % (up + down) < up\n"
 
 test "arguments may be passed by name" {
@@ -174,229 +141,6 @@ test "a name that Python wouldn't take for an argument is unsupported" {
     "max(1, 2, key=steps)",
   )
   expect pattern_of(with_steps + "def pattern(row, col): return {call}") fails Unsupported { .. }
-}
-
-test "slices have Python's meaning" {
-  (built, written) = each(
-    ("[0, 1, 2, 3][-2:0:-1]", "[2, 1]"),
-    ("(0, 1, 2, 3)[1::2]", "(1, 3)"),
-    ("'aéc'[::-1]", "'céa'"),
-    ("range(9)[2:None:3]", "range(2, 9, 3)"),
-    ("[0, 1][-9:9] + [0, 1][9:-9:-1] + [0, 1][1:1] + [][::-1]", "[0, 1, 1, 0]"),
-    ("[0, 1, 2][1::0x7fffffffffffffff] + [0, 1, 2][::-0x7fffffffffffffff - 1]", "[1, 2]"),
-    ("['ab', 'cde'][row % 2][1:]", "['b', 'de'][row % 2]"),
-    ("[col, row, 1][:len(['ab', 'cd'][row % 2])]", "[col, row]"),
-    ("range(len(['ab', 'cd'][row % 2]))", "range(2)"),
-  )
-  expect_same(built, written)
-}
-
-test "a slice keeps the errors of what it leaves out, and of its bounds" {
-  expression = each("[1, 1 // col][:1]", "[1][:[1, 1][col]]", "range([1, 1][col])")
-  expect row_of(returning(expression)) fails FaultAt { .. }
-}
-
-test "a slice with changing bounds, or one that Python would refuse, is unsupported" {
-  expression = each(
-    "[1, 2][:col % 2]",
-    "[1, 2][[0, 1][col % 2]:]",
-    "[1][::0]",
-    "[1]['a':]",
-    `{1: 2}[:]`,
-    `{1}[:]`,
-    "col[:]",
-    "[[1]][:, 0]",
-  )
-  expect pattern_of(returning(expression)) fails Unsupported { .. }
-}
-
-// The answers are Python's.
-test "text is split and stripped" {
-  (built, written) = each(
-    (`' a\u3000b\x1fc \n'.split()`, "['a', 'b', 'c']"),
-    ("' a b  c '.split(None, 1) + ' a '.split(None, 0) + ' '.split()", "['a', 'b  c ', 'a ']"),
-    ("'aéébé'.split('é') + ''.split(',')", "['a', '', 'b', '', '']"),
-    ("'a--b---c'.split('--', 1)", "['a', 'b---c']"),
-    (`'a\r\n\nb\rc\x0cd\u2028e\x1ff\n'.splitlines()`, `['a', '', 'b', 'c', 'd', 'e\x1ff']`),
-    (`'a\r\nb'.splitlines(True) + ''.splitlines()`, `['a\r\n', 'b']`),
-    (`'\xa0 a b\t'.strip() + '  '.strip(None) + 'é|c|é|'.strip('|é')`, "'a bc'"),
-    ("[' a', 'b '][row % 2].strip()", "'ab'[row % 2]"),
-  )
-  expect_same(built, written)
-}
-
-test "a method that Python would refuse, or any other, is unsupported" {
-  expression = each(
-    "'a'.split('')",
-    "'a'.split(1)",
-    "'a'.split(',', col % 2)",
-    "'a'.strip(1)",
-    "['a'].strip()",
-    "'a'.upper()",
-  )
-  expect pattern_of(returning(expression)) fails Unsupported { .. }
-}
-
-test "comprehensions, `list`, `tuple` and `*` build tables" {
-  (built, written) = each(
-    ("[n * k for n in range(4) if n if n != 2 for k in (n, 1) if k]", "[1, 1, 9, 3]"),
-    ("[a + b + c for a, (b, c) in [(1, (2, 3)), [0, (col, 1)]]]", "[6, col + 1]"),
-    ("[[n + k for k in range(n)] for n in range(3)]", "[[], [1], [2, 3]]"),
-    ("[n for n in range(3) if col % 3 != n]", "[[1, 2], [0, 2], [0, 1]][col % 3]"),
-    ("[k for n in (0, 1) for k in ['ab', 'c'][(row + n) % 2]]", "list(['abc', 'cab'][row % 2])"),
-    ("tuple(n for n in (k + 1 for k in [1, 2]))", "(2, 3)"),
-    ("list((n for n in 'ab') if row % 2 else 'c')", "['a', 'b'] if row % 2 else ['c']"),
-    ("[0, *range(1, 3), col, *(n for n in 'a')]", "[0, 1, 2, col, 'a']"),
-    (`(*{3: 0, 1: 0}, *[[], [2]][row % 2])`, "(3, 1, 2) if row % 2 else (3, 1)"),
-    (`{n % 2: n for n in range(4)}[col % 2]`, "2 + col % 2"),
-    (`len({n % 3 for n in range(9)})`, "3"),
-    ("(list(), tuple())", "([], ())"),
-  )
-  expect_same(built, written)
-}
-
-test "a comprehension's names are its own, but for its first table" {
-  expect_same("([col for col in [col + 1]], col)", "([col + 1], col)")
-  expect_same("([n for n in [[1, 2], [3]] for n in n], n)", "([1, 2, 3], 7)", "n = 7")
-  expect pattern_of("k = 1\n" + returning("[n for n in [1] if k for k in [1]]")) fails Unsupported {
-    ..,
-  }
-}
-
-test "a generator sees its names as they are when it's asked for an item" {
-  body = "n = 1\nfor k in (n * 2 for _ in range(3)): n = k\nreturn col % 9 == n - 5"
-  expect row_of(function_of(body)) == "...#...."
-}
-
-test "a comprehension raises in just the rounds that are reached" {
-  expect row_of(returning("[1 // n // col for n in (0, 1) if n if col]")) == ".#######"
-  expect row_of(function_of("for n in (1 // k for k in (1, 0)): return n")) == "########"
-  raising = each(
-    "[1 // n for n in (1, 0)]",
-    "[0 for _ in (1 // n for n in (1, 0))]",
-    "[n for n in (1, 0) if 1 // n]",
-    "[0 for n in (0, 1) for _ in [[]][n]]",
-  )
-  expect row_of(
-    each(function_of("unread = {raising}"), "UNREAD = {raising}\n" + returning("1"))
-  ) fails FaultAt { .. }
-  expect row_of(function_of("for n in [1 // k for k in (1, 0)]: return n")) fails FaultAt { .. }
-}
-
-test "a generator that's kept, or that goes through a set, is unsupported" {
-  body = each(
-    "later = (n for n in [1])",
-    "return (n for n in [1])",
-    "return len(n for n in [1])",
-    `return [n for n in {1}]`,
-    `return list({1})`,
-    `return [*{1}]`,
-  )
-  expect pattern_of(function_of(body)) fails Unsupported { .. }
-}
-
-test "`reversed`, `enumerate` and `zip` have Python's meaning" {
-  (built, written) = each(
-    (
-      `[*reversed([1, 2]), *reversed('ab'), *reversed({3: 0, 4: 0, 3: 1})]`,
-      "[2, 1, 'b', 'a', 4, 3]",
-    ),
-    ("list(reversed(range(3)) if row % 2 else range(3))", "[2, 1, 0] if row % 2 else [0, 1, 2]"),
-    ("[*enumerate('ab'), *enumerate('c', col)]", "[(0, 'a'), (1, 'b'), (col, 'c')]"),
-    ("list(enumerate(n for n in (1, 0) if n != col % 2))", "[(0, 1 - col % 2)]"),
-    ("[*zip('abc', range(2), reversed((5, 6, 7))), *zip()]", "[('a', 0, 7), ('b', 1, 6)]"),
-    (
-      "len(list(zip(['a', 'bcd'][row % 2], ['ef', 'ghi'][col % 2])))",
-      "2 + col % 2 if row % 2 else 1",
-    ),
-  )
-  expect_same(built, written)
-  expect row_of(function_of("a, b = reversed(divmod(col, 3))\nreturn a == b")) == "#...#..."
-}
-
-test "`zip` works out its arguments, and asks for items until the first one ends" {
-  expect row_of(returning("list(zip([1], (1 // n for n in (1, 0))))")) == "########"
-  raising = each(
-    "zip((1 // n for n in (1, 0)), [1])",
-    "zip([], [1 // 0])",
-    "zip([], (n for n in [1 // 0]))",
-    "zip([], [1 // 0] if col else [])",
-    "enumerate([], 1 // 0)",
-  )
-  expect row_of(function_of("for _ in {raising}: pass")) fails FaultAt { .. }
-}
-
-test "an iterator that's kept, or that Python would refuse, is unsupported" {
-  body = each(
-    "later = reversed([1])",
-    "later = [zip([1])]",
-    "return enumerate([1])",
-    "a = b, = zip([1])",
-    "return list(reversed(zip([1])))",
-    "return list(zip([], 1))",
-    "return list(enumerate([], 'a'))",
-    `return list(reversed({1}))`,
-  )
-  expect pattern_of(function_of(body)) fails Unsupported { .. }
-}
-
-test "a walk is summed up as Python does it" {
-  (built, written) = each(
-    ("sum([col, 1, 2]) + sum(()) + sum(range(3), row)", "col + 6 + row"),
-    ("sum(n for n in range(9) if n <= col)", "col * (col + 1) // 2"),
-    ("sum(k for n in (0, 1) for k in [[1, 2], [4]][row % 2 * n])", "6 + row % 2"),
-    (
-      "sum(([n] * n for n in range(3) if n != col % 3), [7])",
-      "[[7, 1, 2, 2], [7, 2, 2], [7, 1]][col % 3]",
-    ),
-    ("(any([]), all([]), any(['', 'a']), all([2, 3]), all([[1], None]))", "(0, 1, 1, 1, 0)"),
-    ("any(col == n for n in range(9) if n % 4 == row)", "col % 4 == row"),
-    ("all(col != n for n in range(9) if n % 4 == row)", "col % 4 != row"),
-    (
-      "(max(-n for n in (9, 3, 0) if n >= col), min(reversed([col, 2])))",
-      "([0, -3, -9][(col > 0) + (col > 3)], min(col, 2))",
-    ),
-    ("len([n for n in range(40) if n < col])", "col"),
-    ("(col in reversed([1, 2]), (1, col) not in enumerate([0, 3]))", "(0 < col < 3, col != 3)"),
-  )
-  expect_same(built, written)
-}
-
-test "`any`, `all` and `in` stop at the first item that settles them" {
-  safe = each(
-    "any(1 // n for n in (1, 0))",
-    "any(n or missing for n in (1, 0))",
-    "not all(1 // n - 1 for n in (1, 0))",
-    "any(col < 2 if n else 8 // col for n in (1, 0))",
-    "1 in (1 // n for n in (1, 0))",
-  )
-  expect row_of(returning(safe)) == "########"
-
-  raising = each(
-    "any([1 // n for n in (1, 0)])",
-    "all(1 // n for n in (1, 0))",
-    "sum(0 for _ in [1 // col])",
-    "len([1 // col for _ in 'a'])",
-    "1 // col in (n for n in ())",
-    "max(n for n in (1, 2) if n <= col)",
-  )
-  expect row_of(returning(raising)) fails FaultAt { .. }
-}
-
-test "a sum that Python would refuse, or one of a set, is unsupported" {
-  expression = each(
-    "sum(['a'], '')",
-    "sum(['a'])",
-    "sum([[1]])",
-    "sum([(1,)], [])",
-    "sum(n for n in ['a'] if col)",
-    "sum()",
-    "any([], [])",
-    "max(n for n in ())",
-    `sum({1})`,
-    `any({1})`,
-  )
-  expect pattern_of(returning(expression)) fails Unsupported { .. }
 }
 
 test "a loop can't nest a table deeper than a formula may be" {

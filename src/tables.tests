@@ -1,12 +1,8 @@
 // Looking tables up, and searching them.
 import ./designs { pattern_of, returning, row_of }
 import ./formula { FaultAt, Formula, position_in }
-import ./syntax { Parser }
-import ./translate
 
-fn formula_of(expression: Str) -> Formula {
-  translate.pattern(Parser.parse("def f(row, col): return {expression}"), none).formula
-}
+fn formula_of(expression: Str) -> Formula { pattern_of(returning(expression)).formula }
 
 // How many parts of the formula are worked out at a crossing of row 0.
 fn work_at(formula: Formula, column: Int) -> Int {

@@ -1,14 +1,10 @@
 #!/usr/bin/env python3
-"""Writes random pattern functions, and compares the built program's reports with what Python gives.
-
-It takes a seed and a count, for a longer search by hand.
-"""
+"""Writes random pattern functions, and compares the built program's reports with what Python gives."""
 import collections
 import math
-import random
 import re
-import sys
 
+import harness
 import reports
 from reports import numbers
 
@@ -55,6 +51,11 @@ SIGNATURES = [
     *((f"{column}, i", "i", column) for column in ["col", "column", "c", "x", "end", "warp", "Col_at"]),
     *((f"j, {row}", row, "j") for row in ["row", "r", "y", "pick", "weft", "ROW_at"]),
 ]
+
+
+class Design(collections.namedtuple("Design", "source title row_name column_name is_risky tile_limits")):
+    def __str__(self):
+        return self.source
 
 
 class Writer:
@@ -169,7 +170,8 @@ def check_raises(pattern, message):
     raise AssertionError("Python doesn't raise there")
 
 
-def check(source, title, row_name, column_name, is_risky, max_crossings, rng):
+def check_run(design, max_crossings, rng):
+    source, title, row_name, column_name, is_risky, _ = design
     limits = {measure: rng.choice([1, 2, 4, 8, 24]) for measure in reports.AXES if rng.random() < 0.8}
     choice = [] if title == "pattern" else [f"--function={title}"]
     run = reports.weave(source, limits, "--draft", f"--max-crossings={max_crossings}", *choice)
@@ -198,26 +200,21 @@ def check(source, title, row_name, column_name, is_risky, max_crossings, rng):
     return "too large" if run.returncode else "fits"
 
 
-def main(seed=1, count=200):
-    rng = random.Random(seed)
-    outcomes = collections.Counter()
-    for number in range(count):
-        is_risky = number % 2
-        title = rng.choice(["pattern", "twill"])
-        parameters, row_name, column_name = rng.choice(SIGNATURES)
-        renamed = lambda word: row_name if word[0] == "row" else column_name
-        body = re.sub(r"\b(row|col)\b", renamed, Writer(rng, is_risky).body())
-        source = f"{PRELUDE}def {title}({parameters}):\n{body}"
-        try:
-            # These tiles are small, so it takes a second run to get one that isn't reduced.
-            for max_crossings in [20000, 6] if number % 3 == 0 else [20000]:
-                outcomes[check(source, title, row_name, column_name, is_risky, max_crossings, rng)] += 1
-        except Exception:
-            print(source)
-            raise
-
-    print(dict(outcomes))
-    assert all(outcomes[each] for each in ["fits", "too large", "unknown", "raises", "not reduced"])
+def draw(rng, number):
+    is_risky = number % 2
+    title = rng.choice(["pattern", "twill"])
+    parameters, row_name, column_name = rng.choice(SIGNATURES)
+    renamed = lambda word: row_name if word[0] == "row" else column_name
+    body = re.sub(r"\b(row|col)\b", renamed, Writer(rng, is_risky).body())
+    # These tiles are small, so it takes a second run to get one that isn't reduced.
+    tile_limits = [20000, 6] if number % 3 == 0 else [20000]
+    return Design(f"{PRELUDE}def {title}({parameters}):\n{body}", title, row_name, column_name, is_risky, tile_limits)
 
 
-main(*map(int, sys.argv[1:]))
+def check(design, rng):
+    for max_crossings in design.tile_limits:
+        yield check_run(design, max_crossings, rng)
+
+
+outcomes = harness.search(draw, check, 200)
+assert all(outcomes[each] for each in ["fits", "too large", "unknown", "raises", "not reduced"])

@@ -1,17 +1,13 @@
 #!/usr/bin/env python3
 """Strews prints and asserts over random designs, and runs them in Python. One that raises must get no repeat,
 and any other must get just the report that it gets with `pass` in place of each.
-
-It takes a seed and a count, for a longer search by hand.
 """
-import collections
 import contextlib
 import io
-import random
 import re
-import sys
 
 import built_tables
+import harness
 import reports
 
 # A call raises only for one number, so it matters which calls are reached.
@@ -49,7 +45,7 @@ class Writer(built_tables.Writer):
         return [re.sub(r"\b[NLS]\b", filled, self.rng.choice(ASIDES)).replace("S0", "', '")]
 
 
-def design(rng):
+def draw(rng, _):
     writer = Writer(rng)
     writer.lists.append("TOP")
     top = ["total = 0", "TOP = [1, 0]", *writer.statement(1, [])]
@@ -79,7 +75,7 @@ def raises(source, crossings):
     return False
 
 
-def check(source):
+def check(source, _):
     plain = outcome(re.sub(r"^( *)(print\(|assert ).*", r"\1pass", source, flags=re.M))
     found = code, report, message = outcome(source)
     assert "SECRET" not in re.sub("`.*`", "", report + message)
@@ -95,19 +91,5 @@ def check(source):
     return "raises"
 
 
-def main(seed=1, count=200):
-    rng = random.Random(seed)
-    outcomes = collections.Counter()
-    for _ in range(count):
-        source = design(rng)
-        try:
-            outcomes[check(source)] += 1
-        except Exception:
-            print(source)
-            raise
-
-    print(dict(outcomes))
-    assert min(outcomes["raises"], outcomes["passed over"]) > count / 5
-
-
-main(*map(int, sys.argv[1:]))
+outcomes = harness.search(draw, check, 200)
+assert min(outcomes["raises"], outcomes["passed over"]) > outcomes.total() / 5

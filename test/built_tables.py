@@ -1,14 +1,12 @@
 #!/usr/bin/env python3
 """Writes random designs that build their tables, and compares each report with what Python gives, and
 with the report on the same tables written out.
-
-It takes a seed and a count, for a longer search by hand.
 """
 import collections
-import random
 import re
 import sys
 
+import harness
 import reports
 
 ERRORS = (ZeroDivisionError, LookupError, ValueError)
@@ -98,9 +96,13 @@ class Writer:
         return ["    " + line for _ in range(self.rng.randint(1, 2)) for line in self.statement(depth, exits)]
 
 
-def design(rng, is_risky):
-    """Returns the top of the file, and the function."""
-    writer = Writer(rng, is_risky, ["total"])
+class Design(collections.namedtuple("Design", "top function")):
+    def __str__(self):
+        return PRELUDE + self.top + self.function
+
+
+def draw(rng, number):
+    writer = Writer(rng, is_risky=number % 2, numbers=["total"])
     top = ["total = 0", f"TOP = [1] + {writer.expression('L', 3)}"]
     writer.lists.append("TOP")
     top += writer.statement(0, []) + writer.loop(2, [])
@@ -110,7 +112,7 @@ def design(rng, is_risky):
     writer.lists.append("OWN")
     body += writer.block(1, ["return total % 2"])
     body.append(f"    return (sum(n * k for k, n in enumerate(OWN, 1)) + TOP[col % len(TOP)] + total + {writer.expression('N', 3)}) % 3 == 0")
-    return "\n".join(top) + "\n", "def pattern(row, col):\n" + "\n".join(body) + "\n"
+    return Design("\n".join(top) + "\n", "def pattern(row, col):\n" + "\n".join(body) + "\n")
 
 
 class TooLong(Exception):
@@ -142,8 +144,8 @@ def shown(report):
     return re.findall(r"^(?:Repeat|Frames): .*", report, re.M), reports.section(report, "Each column's frame")
 
 
-def check(top, function, rng):
-    source = PRELUDE + top + function
+def check(design, rng):
+    source = str(design)
     run = reports.weave(source, {}, "--draft", "--function=pattern")
     if run.stdout.endswith("written out.\n"):
         return "too long"
@@ -161,25 +163,11 @@ def check(top, function, rng):
     for row, col in rng.sample(places, min(len(places), 200)):
         assert bool(names["pattern"](row, col)) == rows[row % len(rows)][col % len(rows[0])], (row, col)
 
-    written = reports.weave(f"{PRELUDE}TOP = {names['TOP']}\n{function}", {}, "--draft", "--function=pattern")
+    written = reports.weave(f"{PRELUDE}TOP = {names['TOP']}\n{design.function}", {}, "--draft", "--function=pattern")
     assert shown(written.stdout) == shown(run.stdout)
     return "woven"
 
 
-def main(seed=1, count=250):
-    rng = random.Random(seed)
-    outcomes = collections.Counter()
-    for number in range(count):
-        top, function = design(rng, is_risky=number % 2)
-        try:
-            outcomes[check(top, function, rng)] += 1
-        except Exception:
-            print(PRELUDE + top + function)
-            raise
-
-    print(dict(outcomes))
-    assert outcomes["raises"] and outcomes["too long"] < count / 10
-
-
 if __name__ == "__main__":
-    main(*map(int, sys.argv[1:]))
+    outcomes = harness.search(draw, check, 250)
+    assert outcomes["raises"] and outcomes["too long"] < outcomes.total() / 10

@@ -2,14 +2,12 @@
 """Chooses a divisor, a mask or a shift among constants in random nested ways, and checks the report.
 
 Python has to agree with each crossing, and a single lookup with the term's cycles.
-It takes a seed and a count, for a longer search by hand.
 """
 import collections
 import math
-import random
 import re
-import sys
 
+import harness
 import reports
 
 PRELUDE = '''\
@@ -49,18 +47,23 @@ def choice(rng, constants, depth, chosen):
     return "(" + re.sub(r"\b[BC]\b", part, rng.choice(CHOICES)) + ")"
 
 
-def design(chosen, use, guard):
-    return f"{PRELUDE}def pattern(row, col):\n    n = {chosen}\n    return {guard} and (\n        {use})\n"
+class Design(collections.namedtuple("Design", "choice constants use guard")):
+    def __str__(self):
+        return f"{PRELUDE}def pattern(row, col):\n    n = {self.choice}\n    return {self.guard} and (\n        {self.use})\n"
+
+
+def draw(rng, _):
+    use, constants, guard = rng.choice(USES)
+    use, guard, chosen = use.format(x=rng.choice(OPERANDS)), rng.choice([guard, guard, "1"]), []
+    return Design(choice(rng, constants, rng.randint(1, 3), chosen), chosen, use, guard)
 
 
 def last_cycles(source, report):
     return [term for term in reports.table(report) if term.line == source.count("\n")]
 
 
-def check(rng):
-    use, constants, guard = rng.choice(USES)
-    use, guard, chosen = use.format(x=rng.choice(OPERANDS)), rng.choice([guard, guard, "1"]), []
-    source = design(choice(rng, constants, rng.randint(1, 3), chosen), use, guard)
+def check(design, _):
+    source, chosen = str(design), design.constants
     run = reports.weave(source, {}, "--draft")
     failure = f"{source}\n{run.stdout}{run.stderr}"
     names = {}
@@ -82,16 +85,9 @@ def check(rng):
             assert bool(names["pattern"](row, column)) == (rows[row % len(rows)][column % len(rows[0])] == "#"), failure
 
     # The index never leaves 0, so only the first constant has to be one that doesn't raise.
-    single = design(f"{[2 if 2 in chosen else max(chosen), *chosen]}[row % 1]", use, guard)
+    single = str(design._replace(choice=f"{[2 if 2 in chosen else max(chosen), *chosen]}[row % 1]"))
     assert last_cycles(source, run.stdout) == last_cycles(single, reports.weave(single, {}).stdout), failure
     return "woven"
 
 
-def main(seed=1, count=150):
-    rng = random.Random(seed)
-    outcomes = collections.Counter(check(rng) for _ in range(count))
-    print(dict(outcomes))
-    assert len(outcomes) == 2
-
-
-main(*map(int, sys.argv[1:]))
+assert len(harness.search(draw, check, 150)) == 2

@@ -7,12 +7,13 @@ It takes a seed, for a longer search by hand.
 import random
 import re
 import sys
-import time
 
+import harness
 import reports
 
 ENDS, PICKS, SHAFTS = 2400, 1000, 16
 LETTERS = "ABCDEFGHIJKLMNOP"
+SECONDS = 15
 
 # How a shaft is written in the threading, how a pick's lifted shafts are, and how the two meet.
 number = lambda shaft: shaft
@@ -55,22 +56,19 @@ def design(threading, lifts, way, body):
     return f"{tables}{HELPER}def pattern(row, col):\n  {body}\n"
 
 
-def timed(source, limits, *options):
-    start = time.monotonic()
-    run = reports.weave(source, limits, *options)
-    assert time.monotonic() - start < 15, source[-200:]
-    return run, f"{source[-200:]}\n{run.stdout[:1000]}{run.stderr}"
+def failure(run):
+    return run.stdout[:1000] + run.stderr
 
 
 def check(threading, lifts, way, body, drawing):
     limits = {"frames": 8, "width": 8, "height": 8}
-    run, failure = timed(design(threading, lifts, way, body), limits, "--draft")
-    assert run.returncode == 1 and "Frames: 16\n" in run.stdout, failure
-    assert [line.replace(" ", "") for line in reports.section(run.stdout, "Each column's frame")[2:]] == drawing, failure
+    run = harness.timed(SECONDS, design(threading, lifts, way, body), limits, "--draft")
+    assert run.returncode == 1 and "Frames: 16\n" in run.stdout, failure(run)
+    assert [line.replace(" ", "") for line in reports.section(run.stdout, "Each column's frame")[2:]] == drawing, failure(run)
 
     short = reports.weave(design(threading[:48], lifts, way, body), limits)
     without_drawing = re.sub(r"Each column's frame[^T]*", "", run.stdout)
-    assert without_drawing == re.sub(r"\b48 columns", "2,400 columns", short.stdout), f"{failure}\n{short.stdout}"
+    assert without_drawing == re.sub(r"\b48 columns", "2,400 columns", short.stdout), f"{failure(run)}\n{short.stdout}"
 
 
 def main(seed=1):
@@ -83,10 +81,10 @@ def main(seed=1):
 
     # A pick that's one shaft short is an error just where that shaft is threaded.
     short_pick = (number, lambda lifted: flags(lifted)[:SHAFTS - (lifted is lifts[700])], "LIFT[SHAFT]")
-    run, failure = timed(design(threading, lifts, short_pick, BODIES[0]), {})
-    assert run.stderr.endswith(f"looks outside its table at row 700, column {threading.index(SHAFTS - 1)}\n"), failure
-    run, failure = timed(design([shaft % (SHAFTS - 1) for shaft in threading], lifts, short_pick, BODIES[0]), {})
-    assert "Frames: 15\n" in run.stdout, failure
+    run = harness.timed(SECONDS, design(threading, lifts, short_pick, BODIES[0]), {})
+    assert run.stderr.endswith(f"looks outside its table at row 700, column {threading.index(SHAFTS - 1)}\n"), failure(run)
+    run = harness.timed(SECONDS, design([shaft % (SHAFTS - 1) for shaft in threading], lifts, short_pick, BODIES[0]), {})
+    assert "Frames: 15\n" in run.stdout, failure(run)
 
     # Other long lookups meet in the same way, such as the colours of the warp and the weft.
     colours = (letter, lambda lifted: letter(lifted[0]), "SHAFT == LIFT")

@@ -2,15 +2,15 @@
 """Runs designs at the sizes that README.md promises, and loops that are too long.
 
 The time allowed is several times what's promised, since the machine may be busy. Work that grew with the
-square of a loop's length would still pass it by far. With any argument, it prints each time.
+square of a loop's length would still pass it by far.
 """
 import contextlib
 import io
-import sys
-import time
 
+import harness
 import reports
 
+OPTIONS = {"frames": 2, "width": 8}, "--function=pattern", "--draft"
 LOOKUP = "def pattern(row, col): return (T[col % len(T)] + row) % 4 < 2"
 THREADING = "T = [n // 3 % 4 if n < 1200 else -n % 4 for n in range(2400)]\n"
 
@@ -92,16 +92,6 @@ TOO_LONG = [
 ]
 
 
-def timed(source, seconds):
-    start = time.monotonic()
-    run = reports.weave(source, {"frames": 2, "width": 8}, "--function=pattern", "--draft")
-    taken = time.monotonic() - start
-    if sys.argv[1:]:
-        print(f"{taken:.2f} s, exit {run.returncode}: {source[-110:]!r}", flush=True)
-    assert taken < seconds, f"{taken:.1f} s for:\n{source}"
-    return run
-
-
 def draft_in_python(source, width):
     names = {}
     with contextlib.redirect_stdout(io.StringIO()):
@@ -113,10 +103,10 @@ for source in [f"{lines}\n{LOOKUP}" for lines in BUILT] + [
     f"{THREADING}{HELPERS}def pattern(row, col):\n  at = col % 2400\n{NEAR * ('NEAR' in fold)}  return (T[at] + {fold} + row) % 4 < 2"
     for fold in FOLDED
 ]:
-    run = timed(source, 5)
+    run = harness.timed(5, source, *OPTIONS)
     assert run.returncode == 1 and reports.draft(run.stdout) == draft_in_python(source, 2400), source
 
 for before, body in TOO_LONG:
     source = f"def pattern(row, col):\n  {before}\n  for _ in range(10**6):\n    for n in range(10**6):\n      {body}\n"
-    run = timed(source, 30)
+    run = harness.timed(30, source, *OPTIONS)
     assert run.returncode == 3 and run.stdout.endswith(("written out.\n", "this deeply.\n")), source + run.stdout + run.stderr

@@ -2,14 +2,12 @@
 """Builds random designs out of terms whose cycles are known, and checks what's said about each term.
 
 Python can give each of these terms a position of its own, and so see what the cloth owes to it.
-It takes a seed and a count, for a longer search by hand.
 """
 import collections
 import itertools
 import math
-import random
-import sys
 
+import harness
 import reports
 
 # `cycles` is the term's own along each axis, `inner` is the term inside it, and `view` is what the design takes from it.
@@ -70,6 +68,9 @@ class Design:
         self.crossing = names["crossing"]
         self.tile = {axis: math.lcm(*(term.cycles[axis] for term in self.terms)) for axis in ["column", "row"]}
 
+    def __str__(self):
+        return self.source
+
     def thread(self, axis, positions):
         """The crossings of one column or row, where each term has its own position along the axis."""
         if axis == "column":
@@ -108,6 +109,12 @@ class Design:
             len({column_at(column, held) for column in positions(moving)})
             for held in positions(at for at in self.all if at not in moving)
         )
+
+
+def draw(rng, _):
+    while math.prod((design := Design(rng)).tile.values()) > MAX_CROSSINGS:
+        pass
+    return design
 
 
 def divisors(number):
@@ -182,19 +189,4 @@ def check(design, rng):
         yield measure, "with others" if blame.others > 1 else "alone"
 
 
-def main(seed=1, count=150):
-    rng = random.Random(seed)
-    outcomes = collections.Counter()
-    designs = (design for design in iter(lambda: Design(rng), None) if math.prod(design.tile.values()) <= MAX_CROSSINGS)
-    for design in itertools.islice(designs, count):
-        try:
-            outcomes.update(check(design, rng))
-        except Exception:
-            print(design.source)
-            raise
-
-    print(dict(outcomes))
-    assert len(outcomes) == 8
-
-
-main(*map(int, sys.argv[1:]))
+assert len(harness.search(draw, check, 150)) == 8

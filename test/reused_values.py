@@ -1,12 +1,9 @@
 #!/usr/bin/env python3
-"""Times designs that use a value again and again, which mustn't be worked out again for each use.
-
-The time allowed is several times what's needed, since the machine may be busy. With any argument, it prints each time.
-"""
-import sys
-import time
-
+"""Times designs that use a value again and again, which mustn't be worked out again for each use."""
+import harness
 import reports
+
+SECONDS = 10
 
 CREPE = """\
 def pattern(row, col):
@@ -55,20 +52,9 @@ Line  Term             Cycle
 It fits the loom.
 """
 
-
-def timed(source, limits, *options):
-    start = time.monotonic()
-    run = reports.weave(source, limits, *options)
-    taken = time.monotonic() - start
-    if sys.argv[1:]:
-        print(f"{taken:.2f} s, {limits}: {source[-130:]!r}", flush=True)
-    assert taken < 10, f"{taken:.1f} s for:\n{source}"
-    return run
-
-
-assert timed(TARTAN, {"frames": 8}).stdout == TARTAN_REPORT
-assert timed(CREPE, {}).stdout == CREPE_REPORT
-assert timed(CREPE, {"frames": 8}).stdout == CREPE_REPORT + CREPE_BLAME
+assert harness.timed(SECONDS, TARTAN, {"frames": 8}).stdout == TARTAN_REPORT
+assert harness.timed(SECONDS, CREPE, {}).stdout == CREPE_REPORT
+assert harness.timed(SECONDS, CREPE, {"frames": 8}).stdout == CREPE_REPORT + CREPE_BLAME
 
 # Each is a round of a loop that makes `s` from itself, with as many rounds as the limit on a formula's size allows.
 ROUNDS = [
@@ -88,7 +74,7 @@ PRELUDE = "T = [n * n // 3 % 16 for n in range(16)]\ndef mixed(n): return (n + n
 for body, rounds in ROUNDS:
     source = f"{PRELUDE}def pattern(row, col):\n  s = t = (col * 5 + row * 3) % 256\n  for n in range({rounds}):\n    {body}\n"
     source += "  return s // 4 % 2 or col % 2 == row % 2 == 0\n"
-    run = timed(source, {"frames": 2, "width": 2, "height": 2}, "--draft")
+    run = harness.timed(SECONDS, source, {"frames": 2, "width": 2, "height": 2}, "--draft")
     assert run.returncode == 1, source + run.stdout + run.stderr
     names, rows = {}, reports.draft(run.stdout)
     exec(source, names)

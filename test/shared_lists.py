@@ -2,14 +2,12 @@
 """Writes random lines that share and change lists, and runs them in Python to see which list each one changes.
 
 The first change to a shared list has to be quoted. If there's none, the tables have to end up as Python's do.
-It takes a seed and a count, for a longer search by hand.
 """
 import collections
 import contextlib
-import random
 import re
-import sys
 
+import harness
 import reports
 
 NAMES = "ABC"
@@ -78,7 +76,13 @@ def in_python(lines):
     return [names[name] for name in NAMES]
 
 
-def check(rng, is_at_top):
+class Design(collections.namedtuple("Design", "source quote")):
+    def __str__(self):
+        return self.source
+
+
+def draw(rng, number):
+    is_at_top = number % 2
     first_line = 3 if is_at_top else 4
     lines, watched = START[:], START[:]
     for _ in range(rng.randint(2, 7)):
@@ -96,20 +100,16 @@ def check(rng, is_at_top):
         source = HELPERS + "\n".join([*lines, f"def pattern(row, col): {ending}"])
     else:
         source = HELPERS + "\n    ".join(["def pattern(row, col):", *lines, ending])
-    report = reports.weave(source, {}, "--function=pattern").stdout
+    return Design(source, quote)
 
-    if quote:
-        assert report == f"Repeat: unknown\n  {quote}\n  The derivation can't follow a change to a shared list.\n", source + report
+
+def check(design, _):
+    report = reports.weave(design.source, {}, "--function=pattern").stdout
+    if design.quote:
+        assert report == f"Repeat: unknown\n  {design.quote}\n  The derivation can't follow a change to a shared list.\n", report
         return "shared"
-    assert "\nRepeat: 2 columns by 1 row\n" in report, source + report
+    assert "\nRepeat: 2 columns by 1 row\n" in report, report
     return "followed"
 
 
-def main(seed=1, count=300):
-    rng = random.Random(seed)
-    outcomes = collections.Counter(check(rng, is_at_top=number % 2) for number in range(count))
-    print(dict(outcomes))
-    assert len(outcomes) == 2
-
-
-main(*map(int, sys.argv[1:]))
+assert len(harness.search(draw, check, 300)) == 2

@@ -1,14 +1,9 @@
 #!/usr/bin/env python3
-"""Adds random constants of fractions to a design, and checks that they matter only if they're read or raise.
-
-It takes a seed and a count, for a longer search by hand.
-"""
-import collections
-import random
+"""Adds random constants of fractions to a design, and checks that they matter only if they're read or raise."""
 import re
-import sys
 import warnings
 
+import harness
 import reports
 
 # Python remarks on the mistakes that are drawn on purpose.
@@ -50,6 +45,9 @@ class Notes:
         for number in range(rng.randint(1, 4)):
             self.add(f"NOTE_{number}")
 
+    def __str__(self):
+        return PRELUDE + "".join(line + "\n" for line in self.lines)
+
     def expression(self, kind, depth):
         if kind == "N":
             return self.rng.choice(["0", "1", "2", "1200", "True", *[self.expression("F", depth)] * 3])
@@ -81,7 +79,7 @@ def outcome(source):
 
 
 def check(notes, rng):
-    text = PRELUDE + "".join(line + "\n" for line in notes.lines)
+    text = str(notes)
     try:
         exec(text, {})
     except (ZeroDivisionError, LookupError, TypeError, NameError):
@@ -102,19 +100,4 @@ def check(notes, rng):
     return "harmless"
 
 
-def main(seed=1, count=120):
-    rng = random.Random(seed)
-    outcomes = collections.Counter()
-    for _ in range(count):
-        notes = Notes(rng)
-        try:
-            outcomes[check(notes, rng)] += 1
-        except Exception:
-            print(PRELUDE + "\n".join(notes.lines))
-            raise
-
-    print(dict(outcomes))
-    assert len(outcomes) == 2
-
-
-main(*map(int, sys.argv[1:]))
+assert len(harness.search(lambda rng, _: Notes(rng), check, 120)) == 2

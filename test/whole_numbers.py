@@ -1,12 +1,6 @@
 #!/usr/bin/env python3
-"""Gives `int` random text, and checks the number, or that there's none, against Python's own `int`.
-
-It takes a seed and a count, for a longer search by hand.
-"""
-import collections
-import random
-import sys
-
+"""Gives `int` random text, and checks the number, or that there's none, against Python's own `int`."""
+import harness
 import reports
 
 # Python's `strip` takes off all of these. Its `int` refuses four of them.
@@ -15,12 +9,21 @@ SIGNS = ["", "", "", "+", "+", "-", "-", "--", "+-", "- ", "−"]
 DIGITS = ["0", "7", "007", "120", str(2**63 - 1), str(2**63), "0" * 4299 + "1", "0" * 4300 + "1"]
 OTHERS = ["", "1 2", "1.0", "1e3", "0x1", "1-", "a", "1\0", "\u200b1", "_1"]
 
+# These are tried first.
+EDGES = [f"{space}1{space}" for space in SPACES] + [sign + digits for sign in ["", "-"] for digits in DIGITS]
+
 
 def padding(rng):
     return "".join(rng.choices(rng.choice([" \t\r\n", SPACES]), k=rng.randrange(3)))
 
 
-def check(text):
+def draw(rng, number):
+    if number < len(EDGES):
+        return EDGES[number]
+    return padding(rng) + rng.choice(SIGNS) + rng.choice(DIGITS * 2 + OTHERS) + padding(rng)
+
+
+def check(text, _):
     try:
         number = int(text)
     except ValueError:
@@ -36,16 +39,7 @@ def check(text):
         assert "\nRepeat: 3 columns" in run.stdout, failure
     else:
         assert run.returncode == 3 and run.stdout.startswith("Repeat: unknown\n  line 1: `int("), failure
-    return is_followed
+    return "followed" if is_followed else "unknown"
 
 
-def main(seed=1, count=200):
-    rng = random.Random(seed)
-    texts = [f"{space}1{space}" for space in SPACES] + [sign + digits for sign in ["", "-"] for digits in DIGITS]
-    texts += [padding(rng) + rng.choice(SIGNS) + rng.choice(DIGITS * 2 + OTHERS) + padding(rng) for _ in range(count)]
-    outcomes = collections.Counter(map(check, texts))
-    print(dict(outcomes))
-    assert len(outcomes) == 2
-
-
-main(*map(int, sys.argv[1:]))
+assert len(harness.search(draw, check, len(EDGES) + 200)) == 2

@@ -2,14 +2,11 @@
 """Puts a division by zero in designs that would have a repeat without it, and runs them in Python.
 
 If Python raises, the command has to quote the division that it raises at. Otherwise it has to give Python's crossings.
-It takes a seed and a count, for a longer search by hand.
 """
-import collections
-import random
 import re
-import sys
 import traceback
 
+import harness
 import reports
 
 PRELUDE = "BLOCKS, EMPTY, WIDTHS, ENDS = 0, [], [2, 3, 0], [12, 24]\n"
@@ -41,7 +38,7 @@ ASIDES = ["def pattern(row, col):\n  if GUARD: print(USE)\n  return col % 2"]
 GUARDS = ["True", "row % 3 < 2", "row % 3 == 2 and col % 4 == 3", "col % 2", "col % 2 == 2"]
 
 
-def design(rng):
+def draw(rng, _):
     use = rng.choice(WRAPS + USES + FIXED_USES)
     place = rng.choice(PLACES + ASIDES if use in WRAPS else PLACES + TOP_PLACES)
     zeros = ZEROS if use in FIXED_USES or place in TOP_PLACES else ZEROS + CHOSEN_ZEROS * 2
@@ -75,7 +72,7 @@ def messages(source, row, column):
         lines[line - 1] = lines[line - 1][:start] + harmless.ljust(end - start) + lines[line - 1][end:]
 
 
-def check(source):
+def check(source, _):
     run = reports.weave(source, {}, "--draft")
     failure = f"{source}\n{run.stdout}{run.stderr}"
     cloth = {(row, column): in_python(source, row, column) for row in range(-6, 6) for column in range(-6, 6)}
@@ -90,11 +87,4 @@ def check(source):
     return "woven"
 
 
-def main(seed=1, count=300):
-    rng = random.Random(seed)
-    outcomes = collections.Counter(check(design(rng)) for _ in range(count))
-    print(dict(outcomes))
-    assert len(outcomes) == 2
-
-
-main(*map(int, sys.argv[1:]))
+assert len(harness.search(draw, check, 300)) == 2

@@ -5,6 +5,7 @@ import math
 import re
 
 import harness
+import in_python
 import reports
 from reports import numbers
 
@@ -95,14 +96,13 @@ def least_shift(items):
 
 def check_draft(pattern, report, rng):
     width, height, frames = numbers(r"Repeat: (\S+) columns? by (\S+) rows?\nFrames: (\S+)", report)
-    threading, *rows = [line.split() for line in report.split("on top:\n")[1].splitlines()[:height + 1]]
+    threading, rows = reports.threading(report), reports.draft(report)
     columns = list(zip(*rows))
     assert (len(columns), len(rows)) == (width, height)
 
     inside = [(row, column) for row in range(height) for column in range(width)]
     far = [(rng.randrange(-10**size, 10**size), rng.randrange(-10**size, 10**size)) for size in [2, 4, 25] * 100]
-    for row, column in inside + far:
-        assert bool(pattern(row, column)) == (rows[row % height][column % width] == "#"), (row, column)
+    in_python.check_crossings(report, pattern, inside + far)
 
     assert (least_shift(columns), least_shift(rows)) == (width, height)
     assert frames == len(set(columns)) == len(set(threading)) == len(set(zip(threading, columns)))
@@ -175,9 +175,8 @@ def check_run(design, max_crossings, rng):
     limits = {measure: rng.choice([1, 2, 4, 8, 24]) for measure in reports.AXES if rng.random() < 0.8}
     choice = [] if title == "pattern" else [f"--function={title}"]
     run = reports.weave(source, limits, "--draft", f"--max-crossings={max_crossings}", *choice)
-    names = {}
-    exec(source, names)
-    pattern = lambda row, column: names[title](**{row_name: row, column_name: column})
+    function = in_python.function(source, title)
+    pattern = lambda row, column: function(**{row_name: row, column_name: column})
 
     if run.stdout.startswith("Repeat: unknown"):
         assert run.returncode == 3 and is_risky, run.stdout

@@ -8,7 +8,10 @@ import re
 
 import built_tables
 import harness
+import in_python
 import reports
+
+OPTIONS = {"frames": 2, "width": 4}, "--draft", "--function=pattern"
 
 # A call raises only for one number, so it matters which calls are reached.
 HELPERS = """
@@ -58,29 +61,23 @@ def draw(rng, _):
     return built_tables.PRELUDE + HELPERS + "\n".join([*top, "def pattern(row, col):", *body]) + "\n"
 
 
-def outcome(source):
-    run = reports.weave(source, {"frames": 2, "width": 4}, "--draft", "--function=pattern")
-    return run.returncode, run.stdout, run.stderr
-
-
 def raises(source, crossings):
-    names = {}
     try:
+        pattern = in_python.function(source)
         with contextlib.redirect_stdout(io.StringIO()):
-            exec(source, names)
             for row, col in crossings:
-                names["pattern"](row, col)
+                pattern(row, col)
     except (AssertionError, ZeroDivisionError, LookupError):
         return True
     return False
 
 
 def check(source, _):
-    plain = outcome(re.sub(r"^( *)(print\(|assert ).*", r"\1pass", source, flags=re.M))
-    found = code, report, message = outcome(source)
+    plain = reports.weave(re.sub(r"^( *)(print\(|assert ).*", r"\1pass", source, flags=re.M), *OPTIONS)
+    found = code, report, message = reports.weave(source, *OPTIONS)
     assert "SECRET" not in re.sub("`.*`", "", report + message)
-    if plain[0] > 1:
-        assert code == plain[0]
+    if plain.returncode > 1:
+        assert code == plain.returncode
         return "no repeat anyway"
     if not raises(source, [(row, col) for row in range(2) for col in range(30)]):
         assert found == plain, found

@@ -7,6 +7,7 @@ import re
 import sys
 
 import harness
+import in_python
 import reports
 
 ERRORS = (ZeroDivisionError, LookupError, ValueError)
@@ -158,10 +159,8 @@ def check(design, rng):
         return "raises"
 
     assert run.returncode == 0, run.stdout + run.stderr
-    rows = reports.draft(run.stdout)
     places = [(row, col) for row in range(-2, 2) for col in range(reports.derived_tile(run.stdout)["column"])]
-    for row, col in rng.sample(places, min(len(places), 200)):
-        assert bool(names["pattern"](row, col)) == rows[row % len(rows)][col % len(rows[0])], (row, col)
+    in_python.check_crossings(run.stdout, names["pattern"], rng.sample(places, min(len(places), 200)))
 
     written = reports.weave(f"{PRELUDE}TOP = {names['TOP']}\n{design.function}", {}, "--draft", "--function=pattern")
     assert shown(written.stdout) == shown(run.stdout)

@@ -4,10 +4,12 @@
 Python has to agree with each crossing, and a single lookup with the term's cycles.
 """
 import collections
+import itertools
 import math
 import re
 
 import harness
+import in_python
 import reports
 
 PRELUDE = '''\
@@ -65,24 +67,21 @@ def last_cycles(source, report):
 def check(design, _):
     source, chosen = str(design), design.constants
     run = reports.weave(source, {}, "--draft")
-    failure = f"{source}\n{run.stdout}{run.stderr}"
-    names = {}
-    exec(source, names)
+    failure = run.stdout + run.stderr
+    pattern = in_python.function(source)
 
     if run.returncode != 0:
         told = re.search(r"(?:divides by zero|negative power or shift) at row (\d+), column (\d+)", run.stdout + run.stderr)
         assert told, failure
         try:
-            names["pattern"](*map(int, told.groups()))
+            pattern(*map(int, told.groups()))
         except (ZeroDivisionError, ValueError):
             return "raises"
         raise AssertionError(failure)
 
-    rows = [line.split() for line in run.stdout.split("on top:\n")[1].splitlines()[1:]]
     tile = reports.derived_tile(run.stdout)
-    for row in range(-6, math.lcm(6, tile["row"])):
-        for column in range(-6, math.lcm(6, tile["column"])):
-            assert bool(names["pattern"](row, column)) == (rows[row % len(rows)][column % len(rows[0])] == "#"), failure
+    rows, columns = (range(-6, math.lcm(6, tile[axis])) for axis in ["row", "column"])
+    in_python.check_crossings(run.stdout, pattern, itertools.product(rows, columns))
 
     # The index never leaves 0, so only the first constant has to be one that doesn't raise.
     single = str(design._replace(choice=f"{[2 if 2 in chosen else max(chosen), *chosen]}[row % 1]"))

@@ -9,6 +9,7 @@ import re
 import sys
 
 import harness
+import in_python
 import reports
 
 ENDS, PICKS, SHAFTS = 2400, 1000, 16
@@ -60,11 +61,11 @@ def failure(run):
     return run.stdout[:1000] + run.stderr
 
 
-def check(threading, lifts, way, body, drawing):
+def check(threading, lifts, way, body, draft):
     limits = {"frames": 8, "width": 8, "height": 8}
     run = harness.timed(SECONDS, design(threading, lifts, way, body), limits, "--draft")
     assert run.returncode == 1 and "Frames: 16\n" in run.stdout, failure(run)
-    assert [line.replace(" ", "") for line in reports.section(run.stdout, "Each column's frame")[2:]] == drawing, failure(run)
+    assert reports.draft(run.stdout) == draft, failure(run)
 
     short = reports.weave(design(threading[:48], lifts, way, body), limits)
     without_drawing = re.sub(r"Each column's frame[^T]*", "", run.stdout)
@@ -75,9 +76,9 @@ def main(seed=1):
     rng = random.Random(seed)
     threading = rng.sample(range(SHAFTS), SHAFTS) + rng.choices(range(SHAFTS), k=ENDS - SHAFTS)
     lifts = [rng.sample(range(SHAFTS), rng.randint(1, SHAFTS - 1)) for _ in range(PICKS)]
-    drawing = ["".join(".#"[shaft in lifted] for shaft in threading) for lifted in lifts]
+    draft = in_python.draft(lambda row, col: threading[col] in lifts[row], ENDS, PICKS)
     for at, way in enumerate(WAYS):
-        check(threading, lifts, way, BODIES[(at + seed) % 2], drawing)
+        check(threading, lifts, way, BODIES[(at + seed) % 2], draft)
 
     # A pick that's one shaft short is an error just where that shaft is threaded.
     short_pick = (number, lambda lifted: flags(lifted)[:SHAFTS - (lifted is lifts[700])], "LIFT[SHAFT]")
@@ -88,8 +89,8 @@ def main(seed=1):
 
     # Other long lookups meet in the same way, such as the colours of the warp and the weft.
     colours = (letter, lambda lifted: letter(lifted[0]), "SHAFT == LIFT")
-    drawing = ["".join(".#"[shaft == lifted[0]] for shaft in threading) for lifted in lifts]
-    check(threading, lifts, colours, BODIES[0], drawing)
+    draft = in_python.draft(lambda row, col: threading[col] == lifts[row][0], ENDS, PICKS)
+    check(threading, lifts, colours, BODIES[0], draft)
 
 
 main(*map(int, sys.argv[1:]))

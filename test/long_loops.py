@@ -4,10 +4,8 @@
 The time allowed is several times what's promised, since the machine may be busy. Work that grew with the
 square of a loop's length would still pass it by far.
 """
-import contextlib
-import io
-
 import harness
+import in_python
 import reports
 
 OPTIONS = {"frames": 2, "width": 8}, "--function=pattern", "--draft"
@@ -91,20 +89,12 @@ TOO_LONG = [
     ("T = range(10_000)", "assert col % 9 in T"),
 ]
 
-
-def draft_in_python(source, width):
-    names = {}
-    with contextlib.redirect_stdout(io.StringIO()):
-        exec(source, names)
-    return [[bool(names["pattern"](row, col)) for col in range(width)] for row in range(4)]
-
-
 for source in [f"{lines}\n{LOOKUP}" for lines in BUILT] + [
     f"{THREADING}{HELPERS}def pattern(row, col):\n  at = col % 2400\n{NEAR * ('NEAR' in fold)}  return (T[at] + {fold} + row) % 4 < 2"
     for fold in FOLDED
 ]:
     run = harness.timed(5, source, *OPTIONS)
-    assert run.returncode == 1 and reports.draft(run.stdout) == draft_in_python(source, 2400), source
+    assert run.returncode == 1 and reports.draft(run.stdout) == in_python.draft(in_python.function(source), 2400, 4), source
 
 for before, body in TOO_LONG:
     source = f"def pattern(row, col):\n  {before}\n  for _ in range(10**6):\n    for n in range(10**6):\n      {body}\n"

@@ -7,6 +7,7 @@ import itertools
 import sys
 import types
 
+import in_python
 import reports
 
 sys.modules["mill"] = types.SimpleNamespace(__name__="__main__", __spec__=None, MAIN="__main__")
@@ -48,5 +49,4 @@ for binding, place in itertools.product(BINDINGS, PLACES):
         # A `def` or an import that's reached inside an `if` is never followed.
         assert binding.startswith(("def", "from")) and quoted + "  The derivation can't follow this kind of statement here" in run.stdout, failure
     else:
-        size = names["N"]
-        assert reports.draft(run.stdout) == [[names["pattern"](row, col) for col in range(size)] for row in range(size)], failure
+        assert reports.draft(run.stdout) == in_python.draft(names["pattern"], names["N"], names["N"]), failure

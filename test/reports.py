@@ -8,6 +8,7 @@ COMPLAINTS = {"width": "Too wide", "height": "Too tall", "frames": "Too many fra
 WARNINGS = {"width": "It may be too wide", "height": "It may be too tall", "frames": "It may need too many frames"}
 AXES = {"width": "column", "height": "row", "frames": "column"}
 
+Run = collections.namedtuple("Run", "returncode stdout stderr")
 Listed = collections.namedtuple("Listed", "line code axis cycle")
 Named = collections.namedtuple("Named", "line code size")
 Blame = collections.namedtuple("Blame", "needed limit named others")
@@ -17,7 +18,8 @@ def weave(source, limits, *options):
     with open("design.py", "w") as file:
         file.write(source)
     options += tuple(f"--{measure}={limit}" for measure, limit in limits.items())
-    return subprocess.run([os.environ["PROGRAM"], "design.py", *options], capture_output=True, text=True, timeout=60)
+    done = subprocess.run([os.environ["PROGRAM"], "design.py", *options], capture_output=True, text=True, timeout=60)
+    return Run(done.returncode, done.stdout, done.stderr)
 
 
 def number(text):
@@ -58,6 +60,11 @@ def blame(report, title):
     others = numbers(r"(\d[\d,]*)", lines.pop())[0] if lines and lines[-1].startswith("  The other terms") else 1
     named = [re.fullmatch(r"  line (\d+): `(.*)` (?:brings a cycle of|makes) (\S+) .*", line).groups() for line in lines]
     return Blame(needed, limit, [Named(int(line), code, number(size)) for line, code, size in named], others)
+
+
+def threading(report):
+    """Each column's frame."""
+    return section(report, "Each column's frame")[1].split()
 
 
 def draft(report):

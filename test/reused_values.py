@@ -1,6 +1,9 @@
 #!/usr/bin/env python3
 """Times designs that use a value again and again, which mustn't be worked out again for each use."""
+import itertools
+
 import harness
+import in_python
 import reports
 
 SECONDS = 10
@@ -76,7 +79,5 @@ for body, rounds in ROUNDS:
     source += "  return s // 4 % 2 or col % 2 == row % 2 == 0\n"
     run = harness.timed(SECONDS, source, {"frames": 2, "width": 2, "height": 2}, "--draft")
     assert run.returncode == 1, source + run.stdout + run.stderr
-    names, rows = {}, reports.draft(run.stdout)
-    exec(source, names)
-    for row in range(256):
-        assert [bool(names["pattern"](row, col)) for col in range(256)] == rows[row % len(rows)] * (256 // len(rows[0])), source
+    assert 256 % len(reports.threading(run.stdout)) == 0, source
+    in_python.check_crossings(run.stdout, in_python.function(source), itertools.product(range(256), repeat=2))

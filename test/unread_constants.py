@@ -17,6 +17,7 @@ FRACTIONS = ["F + N", "N + F", "F - N", "N - F", "F * N", "N * F", "N / N", "N /
 TABLES = ["[F, N]", "(F, 'wool', None)", "{0: F, 2: T}", "{'count': T}['count']", "[F, {F, 1}]", "[F] * 2 + [{F: T}]"]
 MISTAKES = ["~F", "F & 1", "1 << F", "F + 'a'", "[1] * F", "None / F", "T / 2", "T[9]", "[1, 2][F]", "F[0]", "F * (1 // 0)", "F + missing"]
 
+OPTIONS = {"frames": 4, "width": 24}, "--draft", "--max-crossings=5000", "--function=pattern"
 PRELUDE = "def per_inch(ends, sett=12.5): return ends / sett\n"
 DESIGNS = ["(row + col) % 4 < 2", "col % 7 == 0 or (row + col) % 6 < 3", "col < 4", "[1, 0][col % 3]", "col % 999 < row % 998"]
 
@@ -73,28 +74,24 @@ class Notes:
         self.names[kind].append(name)
 
 
-def outcome(source):
-    run = reports.weave(source, {"frames": 4, "width": 24}, "--draft", "--max-crossings=5000", "--function=pattern")
-    return run.returncode, run.stdout, run.stderr
-
-
 def check(notes, rng):
     text = str(notes)
     try:
         exec(text, {})
     except (ZeroDivisionError, LookupError, TypeError, NameError):
-        code, report, _ = outcome(f"{text}def pattern(row, col): return col % 2")
+        code, report, _ = reports.weave(f"{text}def pattern(row, col): return col % 2", *OPTIONS)
         assert (code, report.split("\n")[0]) in [(2, ""), (3, "Repeat: unknown")], report
         return "raises"
 
     # Blank lines stand in for the notes, so that not even the line numbers change.
     before, after = rng.choice([("{}", ""), ("", "{}")])
     source = f"ONE = 1\n{before}def pattern(row, col): return ONE and {rng.choice(DESIGNS)}\n{after}"
-    assert outcome(source.format(text)) == outcome(source.format("\n" * text.count("\n"))), source
+    blank = "\n" * text.count("\n")
+    assert reports.weave(source.format(text), *OPTIONS) == reports.weave(source.format(blank), *OPTIONS), source
 
     name = rng.choice(notes.names["F"] + notes.names["T"])
     reader = rng.choice(READERS).replace("NAME", name)
-    code, report, _ = outcome(text + reader)
+    code, report, _ = reports.weave(text + reader, *OPTIONS)
     quoted = re.fullmatch(r"Repeat: unknown\n  line (\d+): `.*[./e].*`\n  The derivation can't follow arithmetic with fractions.\n", report)
     assert code == 3 and quoted and int(quoted[1]) in notes.sources[name], f"{reader}\n{report}"
     return "harmless"

@@ -7,6 +7,7 @@ import re
 import traceback
 
 import harness
+import in_python
 import reports
 
 PRELUDE = "BLOCKS, EMPTY, WIDTHS, ENDS = 0, [], [2, 3, 0], [12, 24]\n"
@@ -50,7 +51,7 @@ def draw(rng, _):
     return PRELUDE + re.sub(r"\b(Z|G|S|NAME)\b", lambda hole: rng.choice(holes[hole[0]]), source) + "\n"
 
 
-def in_python(source, row, column):
+def crossing_or_error(source, row, column):
     """The crossing, or else the place of the division that raises."""
     names = {"print": lambda _: None}
     try:
@@ -63,8 +64,8 @@ def in_python(source, row, column):
 def messages(source, row, column):
     """Quotes the division that raises. If a later one on its line would raise there too, that may be quoted."""
     lines = source.splitlines()
-    line = in_python(source, row, column).lineno
-    while not isinstance(place := in_python("\n".join(lines), row, column), bool) and place.lineno == line:
+    line = crossing_or_error(source, row, column).lineno
+    while not isinstance(place := crossing_or_error("\n".join(lines), row, column), bool) and place.lineno == line:
         start, end = place.colno, place.end_colno
         code = source.splitlines()[line - 1][start:end]
         yield f"weave: line {line}: `{code if len(code) <= 60 else code[:59] + '…'}` divides by zero at row {row}, column {column}\n"
@@ -74,16 +75,15 @@ def messages(source, row, column):
 
 def check(source, _):
     run = reports.weave(source, {}, "--draft")
-    failure = f"{source}\n{run.stdout}{run.stderr}"
-    cloth = {(row, column): in_python(source, row, column) for row in range(-6, 6) for column in range(-6, 6)}
+    failure = run.stdout + run.stderr
+    cloth = {(row, column): crossing_or_error(source, row, column) for row in range(-6, 6) for column in range(-6, 6)}
     if not all(isinstance(outcome, bool) for outcome in cloth.values()):
         assert run.returncode == 2, failure
         assert run.stderr in messages(source, *reports.numbers(r"at row (\d+), column (\d+)", run.stderr)), failure
         return "raises"
 
     assert run.returncode == 0, failure
-    rows = reports.draft(run.stdout)
-    assert all(rows[row % len(rows)][column % len(rows[0])] == is_on_top for (row, column), is_on_top in cloth.items()), failure
+    in_python.check_crossings(run.stdout, lambda row, column: cloth[row, column], cloth)
     return "woven"
 
 

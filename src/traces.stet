@@ -28,7 +28,8 @@ fn Translator.meet_name(edit self, fraction: Span?) {
   if fraction is some(span) { @trace = @trace.then(:from_name(span)) }
 }
 
-// Goes on from a trace that was put by.
+// Starts the next line at the top, or the next name that it assigns, with the trace that was kept
+// for it.
 fn Translator.resume(edit self, trace: Trace) { @trace = trace }
 
 // Follows a stretch, and hands back what it met. That counts for the code around it only if the
@@ -75,5 +76,5 @@ fn Translator.refused_fraction(self) -> Unsupported? {
   fractions.unsupported(try @trace.fraction())
 }
 
-// The exception is this refusal, which is quoted itself whatever was met before it.
+// A refusal that no fraction is to blame for. It's quoted itself, whatever was met before it.
 data Outright { problem: Unsupported }
